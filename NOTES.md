@@ -1,0 +1,22 @@
+# Notes
+
+## Open questions about the spec
+- **When does "that night" end?** The library has no clock or time zone, so the timetable lists the
+  moments at which its nights end, such as 04:00 local time each day. A fallback counts if all of
+  its rides are boarded by then, even if the last one arrives later.
+- **Does a boarding cutoff move with a delay?** Here it does. If an operator closes check-in on
+  time for a late ferry, a traveler could be offered a sailing that they can't check in for.
+- **What is "time" when arriving by a deadline?** Here it's when the traveler has to set off, so
+  those journeys trade leaving later against fewer transfers.
+- **What is "at risk"?** Here it's a connection that has no fallback that night, and less spare time
+  than the query's margin, which is ten minutes by default.
+
+## Rules that must always hold
+1. I can really make every journey that I'm offered, on the latest information: nothing in it is
+   canceled, and there's time for each walk and each boarding cutoff, before or after midnight.
+2. I'm never offered a journey when another beats it on both time and transfers, even when a
+   delayed bus gets overtaken. And if there's a way to get there, I'm offered one.
+3. If missing a connection would leave me with no way to get there that night, it's marked.
+4. The spare minutes that I'm shown are never more than I have, and the fallback that I'm shown is
+   one that I can still make after I've missed the connection.
+5. Old news never replaces newer news, and a delay never brings back a canceled ferry.

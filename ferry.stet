@@ -1,0 +1,3 @@
+// A journey planner for island buses and ferries.
+
+pub module
