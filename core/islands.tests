@@ -1,0 +1,36 @@
+// An invented archipelago, and helpers for writing timetables in tests.
+//
+//   Kirkton --bus-- Mill --bus-- Harbor ..walk.. Pier ~~ferry~~ Skerry ~~ferry~~ Holm
+//                                                                                 | bus
+//                                                                               Lighthouse
+
+import ./timetable { Call, Timetable, Trip, WalkingLink }
+
+// Returns a time on the first day of 1970. Hours from 24 on are after midnight.
+pub fn at(hour: Int, minute: Int) -> Int { (hour * 60 + minute) * 60 }
+
+pub fn minutes(count: Int) -> Int { count * 60 }
+
+pub fn bus(id: Str, calls: [(Str, Int)]) -> Trip {
+  Trip { id, calls: calls.map(((stop, time)) => Call { stop, arrives: time, leaves: time }) }
+}
+
+// Boarding for a ferry closes ten minutes before it leaves.
+pub fn sailing(id: Str, calls: [(Str, Int)]) -> Trip {
+  var trip = bus(id, calls)
+  for edit call in trip.calls { call.cutoff = minutes(10) }
+  trip
+}
+
+// Returns the archipelago with these trips. The walk to the pier takes five minutes each way.
+pub fn with_trips(take trips: List<Trip>) -> Timetable {
+  Timetable {
+    stops: ["Kirkton", "Mill", "Harbor", "Pier", "Skerry", "Holm", "Lighthouse"],
+    trips,
+    walks: [
+      WalkingLink { from: "Harbor", to: "Pier", seconds: minutes(5) },
+      WalkingLink { from: "Pier", to: "Harbor", seconds: minutes(5) },
+    ],
+    night_ends: [at(4, 0), at(28, 0), at(52, 0)],
+  }
+}

@@ -1,0 +1,77 @@
+// The timetable as the server hands it over, and the reasons that it can be refused.
+//
+// Every time is a count of seconds since 1970 in UTC, so midnight and clock changes need no
+// special handling. The numbers are plain Ints, and are checked as they come in, so that a bad
+// one from a feed is a failure that names its trip and not a stopped call.
+
+// The last second of the year 9999. It bounds times and durations, so that their sums can't
+// overflow.
+pub const max_seconds = 253_402_300_799
+
+pub data Timetable {
+  // The id of every bus stop and pier.
+  stops: List<Text>,
+  trips: List<Trip>,
+  walks: List<WalkingLink> = [],
+  // When each night ends, such as 04:00 local time on each day, in any order. A fallback has to be
+  // boarded by then. The last of them can't be before any scheduled departure.
+  night_ends: List<Int>,
+}
+
+// One run of a bus or a ferry, on one date.
+pub data Trip { id: Text, calls: List<Call> }
+
+// A trip's visit to a stop.
+pub data Call {
+  stop: Text,
+  arrives: Int,
+  leaves: Int,
+  // How many seconds before it leaves a traveler has to be at the stop.
+  cutoff: Int = 0,
+  no_boarding: Bool = false,
+  no_alighting: Bool = false,
+}
+
+// A walk in one direction.
+pub data WalkingLink { from: Text, to: Text, seconds: Int }
+
+// Why a timetable, an update or a query was refused.
+pub data Problem { kind: ProblemKind, subject: Text }
+
+pub table ProblemKind | description: Str {
+  unknown_stop        | "unknown stop"
+  duplicate_stop      | "stop listed twice"
+  duplicate_trip      | "trip listed twice"
+  too_few_calls       | "trip with fewer than two calls"
+  times_out_of_order  | "times go backward"
+  out_of_range        | "time or duration out of range"
+  after_last_night    | "departure after the last night's end"
+}
+
+pub Problem is Shown {
+  fn text(self) -> Text { "{@kind.description}: {@subject}" }
+}
+
+pub fn is_in_range(seconds: Int) -> Bool { 0 <= seconds <= max_seconds }
+
+// Refuses a trip that no vehicle could run, or one whose night isn't known.
+pub fn Trip.check(self, last_night_end: Int?) fails Problem {
+  if @calls.size < 2 { fail Problem { kind: :too_few_calls, subject: @id } }
+
+  for at, call in @calls {
+    if @call_problem(at, last_night_end) is some(kind) {
+      fail Problem { kind, subject: "{@id}, call {at} at {call.stop}" }
+    }
+  }
+}
+
+fn Trip.call_problem(self, at: Size, last_night_end: Int?) -> ProblemKind? {
+  call = @calls[at]
+  if not [call.arrives, call.leaves, call.cutoff].all(is_in_range) { return :out_of_range }
+  if call.leaves < call.arrives { return :times_out_of_order }
+  if at > 0 and call.arrives < @calls[at - 1].leaves { return :times_out_of_order }
+
+  is_last = at == @calls.size - 1
+  has_a_night = last_night_end is some(end) and call.leaves <= end
+  if is_last or has_a_night { none } else { :after_last_night }
+}
