@@ -20,3 +20,11 @@
 4. The spare minutes that I'm shown are never more than I have, and the fallback that I'm shown is
    one that I can still make after I've missed the connection.
 5. Old news never replaces newer news, and a delay never brings back a canceled ferry.
+
+## Other rules
+- A delay carries unchanged to the end of its trip, or as far as a report that's at least as new. No
+  time is assumed to be made up at a stop, and a delay doesn't pass to the vessel's next trip.
+- If newer news puts a trip at a stop before it could have left the last one, the older delay gives way.
+- Of two updates with the same issue time, a cancellation or a skip beats its undoing, and for the
+  same arrival or departure, the delay that's delivered last wins.
+- A trip that's cut short is reported by skipping each call that it won't reach.

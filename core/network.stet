@@ -1,10 +1,11 @@
-// A timetable that has been checked, with its stops and trips numbered.
+// A timetable that has been checked and is kept up to date, with its stops and trips numbered.
 
+import ./live { LiveTrip, Update }
 import ./timetable { Problem, Timetable, Trip, WalkingLink, is_in_range }
 
 pub type Network {
   pub readonly stops: List<Text> = [],
-  pub readonly trips: List<Trip> = [],
+  pub readonly trips: List<LiveTrip> = [],
   pub readonly links: List<Link> = [],
   stop_numbers: Map<Text, Size> = Map(),
   trip_numbers: Map<Text, Size> = Map(),
@@ -36,10 +37,10 @@ fn Network.add_stop(edit self, id: Str) fails Problem {
 fn Network.add_trip(edit self, trip: Trip) fails Problem {
   if @trip_numbers.has(trip.id) { fail Problem { kind: :duplicate_trip, subject: trip.id } }
   trip.check(@night_ends.last())
-  for call in trip.calls { _ = @stop_number(call.stop) }
+  stops = trip.calls.map(call => @stop_number(call.stop))
 
   @trip_numbers[trip.id] = @trips.size
-  @trips.push(trip)
+  @trips.push(LiveTrip.new(trip, stops))
 }
 
 fn Network.add_walk(edit self, walk: WalkingLink) fails Problem {
@@ -53,6 +54,14 @@ fn Network.add_walk(edit self, walk: WalkingLink) fails Problem {
 
 pub fn Network.stop_number(self, id: Str) -> Size fails Problem {
   @stop_numbers.get(id) else fail Problem { kind: :unknown_stop, subject: id }
+}
+
+pub fn Network.trip_number(self, id: Str) -> Size fails Problem {
+  @trip_numbers.get(id) else fail Problem { kind: :unknown_trip, subject: id }
+}
+
+pub fn Network.apply(edit self, update: Update) fails Problem {
+  @trips[@trip_number(update.trip)].apply(update.issued, update.change)
 }
 
 // Returns the end of the night that a time belongs to, or none if it's after the last night.

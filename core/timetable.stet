@@ -40,6 +40,8 @@ pub data Problem { kind: ProblemKind, subject: Text }
 
 pub table ProblemKind | description: Str {
   unknown_stop        | "unknown stop"
+  unknown_trip        | "unknown trip"
+  unknown_call        | "unknown call"
   duplicate_stop      | "stop listed twice"
   duplicate_trip      | "trip listed twice"
   too_few_calls       | "trip with fewer than two calls"
