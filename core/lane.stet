@@ -1,0 +1,70 @@
+// A lane is a set of trips that make the same calls and never overtake one another, so the first
+// of them that a traveler can catch is also the first to reach every later stop.
+
+// A trip as the search sees it.
+pub data Run { trip: Size, calls: List<TimedCall> }
+
+pub data TimedCall { halt: Halt, closes: Int, arrives: Int }
+
+pub data Halt { stop: Size, can_board: Bool, can_alight: Bool }
+
+// Each trip has a row, earliest first, and each call has a column.
+pub type Lane { pub readonly trips: List<Size>, pub readonly columns: List<Column> }
+
+// For each row, when boarding closes at this call, and when the trip arrives there.
+pub data Column { halt: Halt, closes: List<Int>, arrives: List<Int> }
+
+pub fn Lane.new(run: Run) -> Lane {
+  columns = run.calls.map(call => {
+    Column { halt: call.halt, closes: [call.closes], arrives: [call.arrives] }
+  })
+
+  Lane { trips: [run.trip], columns }
+}
+
+// Adds a run, unless it makes other calls, or would overtake or be overtaken here.
+pub fn Lane.admit(edit self, run: Run) -> Bool {
+  row = @row_for(run) else return false
+  @trips.insert(row, run.trip)
+  for at, call in run.calls {
+    @columns[at].closes.insert(row, call.closes)
+    @columns[at].arrives.insert(row, call.arrives)
+  }
+
+  true
+}
+
+// Returns a row at which the run would keep every column in order.
+fn Lane.row_for(self, run: Run) -> Size? {
+  if run.calls.size != @columns.size { return none }
+
+  var first = 0, last = @trips.size
+  for at, call in run.calls {
+    column = @columns[at]
+    if column.halt != call.halt { return none }
+
+    first = max(first, count_before(column.closes, call.closes))
+    first = max(first, count_before(column.arrives, call.arrives))
+    last = min(last, count_up_to(column.closes, call.closes))
+    last = min(last, count_up_to(column.arrives, call.arrives))
+    if first > last { return none }
+  }
+
+  last
+}
+
+pub fn Lane.remove(edit self, trip: Size) {
+  row = @trips.find(trip) else panic("a trip is only removed from its own lane")
+  _ = @trips.remove(row)
+  for edit column in @columns {
+    _ = column.closes.remove(row)
+    _ = column.arrives.remove(row)
+  }
+}
+
+// Returns the first row that a traveler can catch at this call, or the row count if there's none.
+pub fn Column.first_catchable(self, ready: Int) -> Size { count_before(@closes, ready) }
+
+fn count_before(times: [Int], limit: Int) -> Size { times.partition_point(time => time < limit) }
+
+fn count_up_to(times: [Int], limit: Int) -> Size { times.partition_point(time => time <= limit) }
