@@ -28,3 +28,7 @@
 - Of two updates with the same issue time, a cancellation or a skip beats its undoing, and for the
   same arrival or departure, the delay that's delivered last wins.
 - A trip that's cut short is reported by skipping each call that it won't reach.
+- A traveler who reaches a stop at the very second that boarding closes gets on. There's no other
+  minimum time to change, so a bus stop that needs one gives its calls a cutoff.
+- A walk may join any number of links. Walking isn't a transfer, so a journey on foot competes with
+  a direct ride, and wins a tie.

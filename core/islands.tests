@@ -34,3 +34,18 @@ pub fn with_trips(take trips: List<Trip>) -> Timetable {
     night_ends: [at(4, 0), at(28, 0), at(52, 0)],
   }
 }
+
+// An evening's service. The last ferry sails after midnight, and a bus waits for it on Holm.
+pub fn evening() -> Timetable {
+  with_trips([
+    bus("bus1", [("Kirkton", at(20, 0)), ("Mill", at(20, 15)), ("Harbor", at(20, 30))]),
+    bus("bus2", [("Kirkton", at(20, 20)), ("Mill", at(20, 35)), ("Harbor", at(20, 50))]),
+    bus("bus3", [("Kirkton", at(23, 20)), ("Mill", at(23, 35)), ("Harbor", at(23, 50))]),
+    sailing("fast", [("Pier", at(20, 50)), ("Skerry", at(21, 10))]),
+    sailing("hop", [("Skerry", at(21, 25)), ("Holm", at(21, 45))]),
+    sailing("slow", [("Pier", at(21, 20)), ("Skerry", at(22, 0)), ("Holm", at(22, 40))]),
+    sailing("last", [("Pier", at(24, 20)), ("Holm", at(25, 20))]),
+    bus("owl", [("Holm", at(25, 30)), ("Lighthouse", at(25, 50))]),
+    sailing("dawn", [("Pier", at(31, 0)), ("Holm", at(32, 0))]),
+  ])
+}

@@ -57,7 +57,7 @@ pub Problem is Shown {
 pub fn is_in_range(seconds: Int) -> Bool { 0 <= seconds <= max_seconds }
 
 // Refuses a trip that no vehicle could run, or one whose night isn't known.
-pub fn Trip.check(self, last_night_end: Int?) fails Problem {
+internal fn Trip.check(self, last_night_end: Int?) fails Problem {
   if @calls.size < 2 { fail Problem { kind: :too_few_calls, subject: @id } }
 
   for at, call in @calls {

@@ -1,0 +1,86 @@
+import ./core/islands { at, bus, evening, minutes, with_trips }
+
+fn clock(time: Int) -> Text { "{time / 3600}:{(time / 60 % 60).zero_pad(2)}" }
+
+// Sums up an itinerary, as in "20:00 bus1 walk fast 21:10".
+fn outline(itinerary: Itinerary) -> Text {
+  legs = itinerary.legs.map(leg => if leg.ride is some(ride) { ride.trip } else { "walk" })
+  ([clock(itinerary.leaves)] + legs + [clock(itinerary.arrives)]).join(" ")
+}
+
+fn leaving(from: Str, to: Str, leave_after: Int) -> Query { Query { from, to, leave_after } }
+
+fn offers(islands: Planner, query: Query) -> List<Text> { islands.plan(query).map(outline) }
+
+fn late(trip: Str, call: Int, seconds: Int) -> Update {
+  Update { trip, issued: 1, change: :leaves_late(Delay { call, seconds }) }
+}
+
+fn canceled(trip: Str) -> Update { Update { trip, issued: 1, change: :cancel } }
+
+test "an earlier arrival is weighed against fewer transfers" {
+  expect offers(Planner.new(evening()), leaving("Kirkton", "Holm", at(20, 0)))
+    == ["20:00 bus1 walk slow 22:40", "20:00 bus1 walk fast hop 21:45"]
+}
+
+test "the walk and the cutoff count to the second" {
+  var islands = Planner.new(evening())
+  query = leaving("Kirkton", "Skerry", at(20, 0))
+  islands.apply(late("bus1", 0, minutes(5)))
+  expect offers(islands, query) == ["20:05 bus1 walk fast 21:10"]
+
+  islands.apply(late("bus1", 0, minutes(5) + 1))
+  expect offers(islands, query) == ["20:05 bus1 walk slow 22:00"]
+}
+
+test "a journey carries on past midnight" {
+  expect offers(Planner.new(evening()), leaving("Kirkton", "Lighthouse", at(23, 0)))
+    == ["23:20 bus3 walk last owl 25:50"]
+}
+
+test "a delayed bus is overtaken by the one behind it" {
+  var islands = Planner.new(evening())
+  islands.apply(late("bus1", 1, minutes(40)))
+  expect offers(islands, leaving("Kirkton", "Harbor", at(20, 0))) == ["20:20 bus2 20:50"]
+  expect offers(islands, leaving("Kirkton", "Mill", at(20, 0))) == ["20:00 bus1 20:15"]
+}
+
+test "a late ferry can be caught by someone who would have missed it" {
+  var islands = Planner.new(evening())
+  islands.apply(late("fast", 0, minutes(20)))
+  expect offers(islands, leaving("Pier", "Skerry", at(21, 0))) == ["21:00 fast 21:30"]
+}
+
+test "a canceled trip or a skipped pier isn't offered, but a ferry can be ridden past it" {
+  var islands = Planner.new(evening())
+  islands.apply(canceled("fast"))
+  islands.apply(Update { trip: "slow", issued: 1, change: :skip_call(1) })
+  expect offers(islands, leaving("Pier", "Skerry", at(20, 0))).is_empty()
+  expect offers(islands, leaving("Pier", "Holm", at(20, 0))) == ["21:10 slow 22:40"]
+}
+
+test "of a walk and a direct bus, only the one that arrives first is offered" {
+  islands = Planner.new(with_trips([bus("shuttle", [("Harbor", at(9, 0)), ("Pier", at(9, 2))])]))
+  expect offers(islands, leaving("Harbor", "Pier", at(8, 59))) == ["9:00 shuttle 9:02"]
+  expect offers(islands, leaving("Harbor", "Pier", at(8, 50))) == ["8:50 walk 8:55"]
+}
+
+test "walking links are joined up, and the walk is timed to end as boarding closes" {
+  var schedule = evening()
+  schedule.walks.push(WalkingLink { from: "Mill", to: "Harbor", seconds: minutes(20) })
+  islands = Planner.new(schedule)
+  expect offers(islands, leaving("Mill", "Skerry", at(19, 0))) == ["20:15 walk walk fast 21:10"]
+  expect offers(islands, leaving("Harbor", "Mill", at(19, 0))).is_empty()
+}
+
+test "someone who's already there has a journey with no legs" {
+  expect offers(Planner.new(evening()), leaving("Mill", "Mill", at(9, 0))) == ["9:00 9:00"]
+}
+
+test "a bad query or update is refused" {
+  var islands = Planner.new(evening())
+  expect islands.plan(leaving("Oz", "Holm", 0)) fails Problem { kind: :unknown_stop, .. }
+  expect islands.plan(leaving("Holm", "Oz", 0)) fails Problem { kind: :unknown_stop, .. }
+  expect islands.plan(leaving("Pier", "Holm", -1)) fails Problem { kind: :out_of_range, .. }
+  expect islands.apply(canceled("ark")) fails Problem { kind: :unknown_trip, .. }
+}
