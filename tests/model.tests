@@ -1,0 +1,147 @@
+// A slow, plain planner, written from the rules in SPEC.md and NOTES.md. It shares the library's
+// types and none of its code, and tries every ride and walk again until nothing improves.
+
+import ferry { Call, Itinerary, Timetable, Trip, Update }
+
+pub data Model { timetable: Timetable, trips: List<Trip> }
+
+// The earliest time at which the traveler can be at each stop.
+pub type Reach = Map<Text, Int>
+
+// An offer's time and its number of transfers.
+pub type Score = (Int, Int)
+
+// The updates are in the order that they were delivered.
+pub fn Model.new(timetable: Timetable, updates: [Update]) -> Model {
+  trips =
+    timetable.trips.map(trip => as_running(trip, updates.filter(news => news.trip == trip.id)))
+  Model { timetable, trips }
+}
+
+fn as_running(trip: Trip, updates: [Update]) -> Trip {
+  var calls = copy trip.calls
+  for position, _ in trip.calls {
+    edit call = calls[position]
+    call.arrives += delay_at(updates, (position, false))
+    call.leaves += delay_at(updates, (position, true))
+    if is_withdrawn(updates, :cancel, :reinstate)
+        or is_withdrawn(updates, :skip_call(position), :restore_call(position)) {
+      call.no_boarding = true
+      call.no_alighting = true
+    }
+  }
+
+  for position in reverse 0..calls.size {
+    if position + 1 < calls.size and calls[position].leaves >= calls[position + 1].arrives {
+      delay = calls[position + 1].arrives - trip.calls[position + 1].arrives
+      calls[position].leaves = trip.calls[position].leaves + delay
+    }
+
+    calls[position].arrives = min(calls[position].arrives, calls[position].leaves)
+  }
+
+  Trip { id: trip.id, calls }
+}
+
+// A place is a call's position, and whether it's the departure there.
+fn delay_at(updates: [Update], place: (Int, Bool)) -> Int {
+  var reports = List<(Int, (Int, Bool), Int, Int)>()
+  for delivered, update in updates {
+    (delay, is_departure) = match update.change {
+      :arrives_late(delay) => (delay, false)
+      :leaves_late(delay) => (delay, true)
+      else => continue
+    }
+
+    reported_at = (delay.call, is_departure)
+    if reported_at <= place {
+      reports.push((update.issued, reported_at, delivered, delay.seconds))
+    }
+  }
+
+  if reports.max() is some(newest) { newest.3 } else { 0 }
+}
+
+fn is_withdrawn(updates: [Update], withdrawal: ferry.Change, undoing: ferry.Change) -> Bool {
+  updates.any(update => {
+    update.change == withdrawal
+      and not updates.any(other => other.change == undoing and other.issued > update.issued)
+  })
+}
+
+fn closes(call: Call) -> Int { call.leaves - call.cutoff }
+
+fn improve(edit reach: Reach, stop: Str, time: Int) {
+  if reach.get(stop) is some(known) and known <= time { return }
+  reach[stop] = time
+}
+
+fn Model.after_walking(self, take start: Reach) -> Reach {
+  var reach = start
+  for _ in @timetable.stops {
+    for walk in @timetable.walks {
+      if reach.get(walk.from) is some(time) { improve(edit reach, walk.to, time + walk.seconds) }
+    }
+  }
+
+  reach
+}
+
+fn Model.after_a_ride(self, before: Reach) -> Reach {
+  var reach = copy before
+  for trip in @trips {
+    for position, call in trip.calls {
+      ready = before.get(call.stop) else continue
+      if call.no_boarding or ready > closes(call) { continue }
+      for later in trip.calls[position + 1..] {
+        if not later.no_alighting { improve(edit reach, later.stop, later.arrives) }
+      }
+    }
+  }
+
+  @after_walking(reach)
+}
+
+// Returns the arrivals that nothing beats, fewest transfers first.
+pub fn Model.best_arrivals(self, from: Str, time: Int, to: Str) -> List<Score> {
+  var reach = @after_a_ride(@after_walking(Map.of_pairs([("{from}", time)])))
+  var scores = List<Score>()
+  for transfers, _ in @timetable.stops {
+    if reach.get(to) is some(arrives) and scores.all(score => arrives < score.0) {
+      scores.push((arrives, transfers))
+    }
+
+    reach = @after_a_ride(reach)
+  }
+
+  scores
+}
+
+// Follows an itinerary as a traveler would, and expects each thing that it says to be true.
+pub fn Model.travel(self, itinerary: Itinerary, from: Str, ready: Int, to: Str) {
+  expect itinerary.leaves >= ready
+  var place = "{from}", time = itinerary.leaves, rides = 0
+  for leg in itinerary.legs {
+    expect leg.from == place and leg.leaves >= time
+    if leg.ride is some(ride) {
+      trip = @trips.first_where(trip => trip.id == ride.trip) else panic("no such trip")
+      on = trip.calls[ride.from_call]
+      off = trip.calls[ride.to_call]
+      expect ride.from_call < ride.to_call and not on.no_boarding and not off.no_alighting
+      expect (on.stop, on.leaves, off.stop, off.arrives)
+        == (leg.from, leg.leaves, leg.to, leg.arrives)
+      expect time <= closes(on) and ride.boarding_closes == closes(on)
+      if rides == 0 { expect time == closes(on) }
+      rides += 1
+    } else {
+      expect @timetable.walks.any(walk => {
+        walk.from == leg.from and walk.to == leg.to and walk.seconds == leg.arrives - leg.leaves
+      })
+    }
+
+    place = leg.to
+    time = leg.arrives
+  }
+
+  expect place == to and time == itinerary.arrives and itinerary.transfers == max(rides - 1, 0)
+}

@@ -1,0 +1,91 @@
+// Compares the planner with the model, on invented archipelagos in random storms. Their days last
+// only a minute or two, so that ties, overtaking and near misses are common.
+
+import ferry { Call, Change, Delay, Planner, Query, Timetable, Trip, Update, WalkingLink }
+import random { Rng }
+import ./model { Model }
+
+const stop_count = 6
+
+fn any_stop(edit rng: Rng) -> Text { "s{rng.below(stop_count)}" }
+
+// Several trips share each route, at different speeds, and a route may loop.
+fn archipelago(edit rng: Rng) -> Timetable {
+  var trips = List<Trip>()
+  for _ in 0..rng.between(3, 8) {
+    route = List.filled_by(Size(rng.between(2, 4)), _ => any_stop(edit rng))
+    for _ in 0..rng.between(1, 5) { trips.push(trip_along(edit rng, "t{trips.size}", route)) }
+  }
+
+  walks = List.filled_by(Size(rng.below(5)), _ => {
+    WalkingLink { from: any_stop(edit rng), to: any_stop(edit rng), seconds: rng.below(12) }
+  })
+
+  stops = List.filled_by(stop_count, n => "s{n}")
+  Timetable { stops, trips, walks, night_ends: [200, rng.between(30, 90)] }
+}
+
+fn trip_along(edit rng: Rng, id: Str, route: [Text]) -> Trip {
+  var calls = List<Call>(), time = rng.between(10, 70)
+  for stop in route {
+    leaves = time + rng.below(3)
+    calls.push(Call {
+      stop,
+      arrives: time,
+      leaves,
+      cutoff: rng.below(4),
+      no_boarding: rng.chance(0.04),
+      no_alighting: rng.chance(0.04),
+    })
+
+    time = leaves + rng.below(9)
+  }
+
+  Trip { id, calls }
+}
+
+fn any_update(edit rng: Rng, trips: [Trip]) -> Update {
+  trip = trips[rng.below(trips.size)]
+  call = rng.below(trip.calls.size)
+  delay = Delay { call, seconds: rng.between(-5, 25) }
+  change: Change = match rng.below(10) {
+    0 => :cancel
+    1 => :reinstate
+    2 => :skip_call(call)
+    3 => :restore_call(call)
+    4..=6 => :arrives_late(delay)
+    else => :leaves_late(delay)
+  }
+
+  Update { trip: trip.id, issued: rng.below(5), change }
+}
+
+// Asks questions before the storm, and after each burst of news.
+fn through_a_storm(seed: u64, check: fn(Planner, Model, edit Rng)) {
+  var rng = random.new(seed)
+  timetable = archipelago(edit rng)
+  var planner = Planner.new(timetable), updates = List<Update>()
+  for _ in 0..4 {
+    model = Model.new(timetable, updates)
+    for _ in 0..5 { check(planner, model, edit rng) }
+    for _ in 0..12 {
+      update = any_update(edit rng, timetable.trips)
+      planner.apply(update)
+      updates.push(update)
+    }
+  }
+}
+
+fn any_query(edit rng: Rng) -> Query {
+  Query { from: any_stop(edit rng), to: any_stop(edit rng), leave_after: rng.below(50) }
+}
+
+test "leaving after a time, the journeys are possible, and are the best there are" (seed: u64) {
+  through_a_storm(seed, (planner, model, edit rng) => {
+    query = any_query(edit rng)
+    offers = planner.plan(query)
+    expect offers.map(offer => (offer.arrives, offer.transfers))
+      == model.best_arrivals(query.from, query.leave_after, query.to)
+    for offer in offers { model.travel(offer, query.from, query.leave_after, query.to) }
+  })
+}
