@@ -4,8 +4,10 @@
 pub module
 
 import ./core/itinerary
+import ./core/journey
 import ./core/live
 import ./core/planner
+import ./core/query
 import ./core/timetable
 
 pub type Planner = planner.Planner
@@ -19,7 +21,9 @@ pub type Update = live.Update
 pub type Change = live.Change
 pub type Delay = live.Delay
 
-pub type Query = planner.Query
+pub type Query = query.Query
+pub type Journey = journey.Journey
+pub type Connection = journey.Connection
 pub type Itinerary = itinerary.Itinerary
 pub type Leg = itinerary.Leg
 pub type Ride = itinerary.Ride

@@ -10,7 +10,22 @@ fn outline(itinerary: Itinerary) -> Text {
 
 fn leaving(from: Str, to: Str, leave_after: Int) -> Query { Query { from, to, leave_after } }
 
-fn offers(islands: Planner, query: Query) -> List<Text> { islands.plan(query).map(outline) }
+fn offers(islands: Planner, query: Query) -> List<Text> {
+  islands.plan(query).map(journey => outline(journey.itinerary))
+}
+
+// Sums up each connection of the journey with the fewest transfers.
+fn connections(islands: Planner, query: Query) -> List<Text> {
+  journey = islands.plan(query)[0]
+  journey.connections.map(connection => {
+    var line = "{journey.itinerary.legs[connection.leg].from} +{connection.spare_minutes}"
+    if connection.fallback is some(fallback) { line.add(" or {outline(fallback)}") }
+    if connection.is_last_tonight { line.add(" last") }
+    if connection.is_at_risk { line.add(" at risk") }
+    if connection.is_overnight { line.add(" overnight") }
+    line
+  })
+}
 
 fn late(trip: Str, call: Int, seconds: Int) -> Update {
   Update { trip, issued: 1, change: :leaves_late(Delay { call, seconds }) }
@@ -82,5 +97,60 @@ test "a bad query or update is refused" {
   expect islands.plan(leaving("Oz", "Holm", 0)) fails Problem { kind: :unknown_stop, .. }
   expect islands.plan(leaving("Holm", "Oz", 0)) fails Problem { kind: :unknown_stop, .. }
   expect islands.plan(leaving("Pier", "Holm", -1)) fails Problem { kind: :out_of_range, .. }
+  expect islands.plan(Query { ..leaving("Pier", "Holm", 0), margin_minutes: -1 }) fails Problem {
+    kind: :out_of_range,
+    ..,
+  }
+
   expect islands.apply(canceled("ark")) fails Problem { kind: :unknown_trip, .. }
+}
+
+test "each connection has its spare minutes and its fallback" {
+  expect connections(Planner.new(evening()), leaving("Kirkton", "Skerry", at(19, 50)))
+    == ["Kirkton +10 or 20:20 bus2 walk slow 22:00", "Pier +5 or 21:10 slow 22:00"]
+}
+
+test "the last ferry is marked, and so is the bus that feeds it, as tomorrow's is no fallback" {
+  expect connections(Planner.new(evening()), leaving("Kirkton", "Holm", at(23, 0)))
+    == ["Kirkton +20 last", "Pier +15 last"]
+}
+
+test "a delay puts the last ferry at risk" {
+  var islands = Planner.new(evening())
+  query = leaving("Kirkton", "Holm", at(23, 0))
+  islands.apply(late("bus3", 1, minutes(5)))
+  expect connections(islands, query)[1] == "Pier +10 last"
+
+  islands.apply(late("bus3", 1, minutes(5) + 1))
+  expect connections(islands, query)[1] == "Pier +9 last at risk"
+  expect connections(islands, Query { ..query, margin_minutes: 9 })[1] == "Pier +9 last"
+}
+
+test "a sailing after midnight is a fallback, until it's canceled" {
+  var islands = Planner.new(evening())
+  query = leaving("Pier", "Holm", at(21, 5))
+  expect connections(islands, query) == ["Pier +5 or 24:10 last 25:20"]
+
+  islands.apply(canceled("last"))
+  expect connections(islands, query) == ["Pier +5 last at risk"]
+}
+
+test "a later ferry is no fallback if it doesn't get the traveler all the way" {
+  var islands = Planner.new(evening())
+  query = leaving("Pier", "Lighthouse", at(21, 0))
+  expect connections(islands, query) == ["Pier +10 or 24:10 last owl 25:50", "Holm +170 last"]
+
+  islands.apply(late("last", 0, minutes(11)))
+  expect connections(islands, query) == ["Pier +10 last", "Holm +170 last"]
+}
+
+test "a wait for the morning's ferry is marked" {
+  expect connections(Planner.new(evening()), leaving("Pier", "Holm", at(24, 11)))
+    == ["Pier +399 last overnight"]
+}
+
+test "a last ferry that's delayed past the night's end doesn't gain a fallback" {
+  var islands = Planner.new(evening())
+  islands.apply(late("last", 0, minutes(240)))
+  expect connections(islands, leaving("Pier", "Holm", at(24, 0))) == ["Pier +250 last overnight"]
 }

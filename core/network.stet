@@ -60,6 +60,8 @@ pub fn Network.trip_number(self, id: Str) -> Size fails Problem {
   @trip_numbers.get(id) else fail Problem { kind: :unknown_trip, subject: id }
 }
 
+pub fn Network.trip(self, id: Str) -> read LiveTrip? { @trips[try @trip_numbers.get(id)] }
+
 pub fn Network.apply(edit self, update: Update) fails Problem {
   @trips[@trip_number(update.trip)].apply(update.issued, update.change)
 }

@@ -2,17 +2,12 @@
 
 import ./index { Index }
 import ./itinerary { Itinerary }
+import ./journey { Journey, assess }
 import ./live { Update }
 import ./network { Network }
-import ./scan { Start, scan }
-import ./timetable { Problem, Timetable, is_in_range }
-
-pub data Query {
-  from: Text,
-  to: Text,
-  // The traveler can't set off before this. It's often the time now.
-  leave_after: Int,
-}
+import ./query { Query, Request }
+import ./scan { Limits, scan }
+import ./timetable { Problem, Timetable }
 
 // A timetable and the latest news of its trips, ready to be searched.
 pub type Planner { network: Network, forward: Index }
@@ -31,12 +26,11 @@ export fn Planner.apply(edit self, update: Update) fails Problem {
 }
 
 // Returns each journey that no other beats on both time and transfers, fewest transfers first.
-export fn Planner.plan(self, query: Query) -> List<Itinerary> fails Problem {
-  if not is_in_range(query.leave_after) { fail Problem { kind: :out_of_range, subject: "query" } }
-
-  start = Start { stop: @network.stop_number(query.from), time: query.leave_after }
-  paths = scan(@forward, [start], @network.stop_number(query.to))
-  unbeaten(paths.map(path => Itinerary.new(@network, path, start.time)))
+export fn Planner.plan(self, query: Query) -> List<Journey> fails Problem {
+  request = Request.new(@network, query)
+  paths = scan(@forward, [request.start], request.target, Limits {})
+  options = unbeaten(paths.map(path => Itinerary.new(@network, path, query.leave_after)))
+  options.map(option => assess(@network, @forward, request, option))
 }
 
 // The search counts rides, but a walk and a single ride both have no transfers.

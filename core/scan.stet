@@ -15,10 +15,16 @@ pub type Hop = walk(Link) | ride(Stretch)
 // A part of a trip, between two of its calls.
 pub data Stretch { trip: Size, from_call: Size, to_call: Size }
 
+pub data Limits {
+  // A ride is only taken if its boarding closes by then.
+  last_boarding: Int = Int.max_value(),
+}
+
 // Returns a path for each number of rides that gets there sooner than fewer would, fewest first.
-pub fn scan(index: Index, starts: [Start], target: Size) -> List<Path> {
+pub fn scan(index: Index, starts: [Start], target: Size, limits: Limits) -> List<Path> {
   var search = Search {
     target,
+    limits,
     horizon: Int.max_value(),
     earliest: List.filled(index.visits.size, Int.max_value()),
     best_labels: List<Size?>.filled(index.visits.size, none),
@@ -44,6 +50,7 @@ pub fn scan(index: Index, starts: [Start], target: Size) -> List<Path> {
 
 type Search {
   target: Size,
+  limits: Limits,
   // An arrival after this is no use, wherever it is.
   horizon: Int,
   // Every arrival that was an improvement, in the order that they were found.
@@ -150,6 +157,8 @@ fn Search.ride_lane(edit self, lane: Lane, first_call: Size) {
 
     row = column.first_catchable(ready)
     closes = column.closes.get(row) else continue
+    if closes > @limits.last_boarding { continue }
+
     offered = Seat { row, call, label, spare: closes - ready }
     if held is some(seat) and not offered.is_better_than(seat) { continue }
     held = offered

@@ -1,7 +1,7 @@
 // A slow, plain planner, written from the rules in SPEC.md and NOTES.md. It shares the library's
 // types and none of its code, and tries every ride and walk again until nothing improves.
 
-import ferry { Call, Itinerary, Timetable, Trip, Update }
+import ferry { Call, Itinerary, Journey, Query, Timetable, Trip, Update }
 
 pub data Model { timetable: Timetable, trips: List<Trip> }
 
@@ -144,4 +144,55 @@ pub fn Model.travel(self, itinerary: Itinerary, from: Str, ready: Int, to: Str) 
   }
 
   expect place == to and time == itinerary.arrives and itinerary.transfers == max(rides - 1, 0)
+}
+
+// Returns the model with no boarding after a night's end.
+fn Model.until(self, night_end: Int) -> Model {
+  var trips = copy @trips
+  for edit trip in trips {
+    for edit call in trip.calls {
+      if closes(call) > night_end { call.no_boarding = true }
+    }
+  }
+
+  Model { timetable: @timetable, trips }
+}
+
+// Expects a journey to have a connection for each boarding, with the right fallback and marks.
+pub fn Model.check_connections(self, journey: Journey, query: Query) {
+  var ready = query.leave_after, checked = 0
+  for position, leg in journey.itinerary.legs {
+    ride = leg.ride else {
+      ready += leg.arrives - leg.leaves
+      continue
+    }
+
+    connection = journey.connections[checked]
+    spare = ride.boarding_closes - ready
+    expect connection.leg == position and connection.spare_minutes == spare / 60
+    expect connection.is_overnight
+      == @timetable.night_ends.any(end => ready <= end < ride.boarding_closes)
+
+    has_fallback = @check_fallback(connection.fallback, leg.from, ride, query.to)
+    expect connection.is_last_tonight == not has_fallback
+    expect connection.is_at_risk == (not has_fallback and spare < query.margin_minutes * 60)
+    ready = leg.arrives
+    checked += 1
+  }
+
+  expect journey.connections.size == checked
+}
+
+// Returns whether there's a way on that night, and expects the fallback to be the quickest.
+fn Model.check_fallback(self, fallback: Itinerary?, stop: Str, ride: ferry.Ride, to: Str) -> Bool {
+  trip = @timetable.trips.first_where(trip => trip.id == ride.trip) else panic("no such trip")
+  due = min(closes(trip.calls[ride.from_call]), ride.boarding_closes)
+  night_end = @timetable.night_ends.filter(end => end >= due).min() else panic("no night")
+  tonight = @until(night_end)
+  missed = ride.boarding_closes + 1
+  scores = if missed > night_end { List<Score>() } else { tonight.best_arrivals(stop, missed, to) }
+
+  expect fallback.map(way => (way.arrives, way.transfers)) == scores.last()
+  if fallback is some(way) { tonight.travel(way, stop, missed, to) }
+  not scores.is_empty()
 }

@@ -77,15 +77,23 @@ fn through_a_storm(seed: u64, check: fn(Planner, Model, edit Rng)) {
 }
 
 fn any_query(edit rng: Rng) -> Query {
-  Query { from: any_stop(edit rng), to: any_stop(edit rng), leave_after: rng.below(50) }
+  Query {
+    from: any_stop(edit rng),
+    to: any_stop(edit rng),
+    leave_after: rng.below(50),
+    margin_minutes: rng.below(3),
+  }
 }
 
 test "leaving after a time, the journeys are possible, and are the best there are" (seed: u64) {
   through_a_storm(seed, (planner, model, edit rng) => {
     query = any_query(edit rng)
     offers = planner.plan(query)
-    expect offers.map(offer => (offer.arrives, offer.transfers))
+    expect offers.map(offer => (offer.itinerary.arrives, offer.itinerary.transfers))
       == model.best_arrivals(query.from, query.leave_after, query.to)
-    for offer in offers { model.travel(offer, query.from, query.leave_after, query.to) }
+    for offer in offers {
+      model.travel(offer.itinerary, query.from, query.leave_after, query.to)
+      model.check_connections(offer, query)
+    }
   })
 }

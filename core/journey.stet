@@ -1,0 +1,80 @@
+// An itinerary with its connections: how much time each has to spare, and what if it's missed.
+
+import ./index { Index }
+import ./itinerary { Itinerary, Ride }
+import ./network { Network }
+import ./query { Request }
+import ./scan { Limits, Start, scan }
+
+pub data Journey { itinerary: Itinerary, connections: List<Connection> }
+
+// Each boarding is a connection, including the first, since that may be the last ferry.
+pub data Connection {
+  // The position of the leg that's boarded.
+  leg: Int,
+  // The whole minutes between reaching the stop and the close of boarding. For the first ride,
+  // that's for a traveler who sets off at the query's leave_after.
+  spare_minutes: Int,
+  // The quickest way to the destination that night, for someone at the stop just as it's missed.
+  fallback: Itinerary?,
+  // There's no fallback.
+  is_last_tonight: Bool,
+  // There's no fallback, and less time to spare than the query's margin.
+  is_at_risk: Bool,
+  // The night ends while the traveler is waiting for this ride.
+  is_overnight: Bool,
+}
+
+pub fn assess(
+  network: Network,
+  index: Index,
+  request: Request,
+  take itinerary: Itinerary,
+) -> Journey {
+  var connections = List<Connection>(), ready = request.query.leave_after
+  for position, leg in itinerary.legs {
+    ride = leg.ride else {
+      ready += leg.arrives - leg.leaves
+      continue
+    }
+
+    fallback = fallback_for(network, index, request, ride)
+    is_overnight = network.night_end(ready) is some(end) and end < ride.boarding_closes
+    spare = ride.boarding_closes - ready
+    connections.push(
+      connection(position, spare, request.query.margin_minutes, fallback, is_overnight)
+    )
+    ready = leg.arrives
+  }
+
+  Journey { itinerary, connections }
+}
+
+fn connection(
+  leg: Int,
+  spare_seconds: Int,
+  margin_minutes: Int,
+  take fallback: Itinerary?,
+  is_overnight: Bool,
+) -> Connection {
+  spare_minutes = spare_seconds.floor_div(60)
+  is_last_tonight = fallback is none
+  is_at_risk = is_last_tonight and spare_minutes < margin_minutes
+  Connection { leg, spare_minutes, fallback, is_last_tonight, is_at_risk, is_overnight }
+}
+
+fn fallback_for(network: Network, index: Index, request: Request, ride: Ride) -> Itinerary? {
+  trip = network.trip(ride.trip) else panic("a ride names a trip of its network")
+  call = trip.schedule.calls[ride.from_call]
+
+  // A ferry that's delayed until morning is still last night's, so the morning's isn't its
+  // fallback.
+  night_end = network.night_end(min(call.leaves - call.cutoff, ride.boarding_closes))
+    else panic("every scheduled departure has a night")
+  missed = Start { stop: trip.stops[ride.from_call], time: ride.boarding_closes + 1 }
+  if missed.time > night_end { return none }
+
+  paths = scan(index, [missed], request.target, Limits { last_boarding: night_end })
+  quickest = try paths.last()
+  Itinerary.new(network, quickest, missed.time)
+}
