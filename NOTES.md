@@ -31,7 +31,8 @@
 - A traveler who reaches a stop at the very second that boarding closes gets on. There's no other
   minimum time to change, so a bus stop that needs one gives its calls a cutoff.
 - A walk may join any number of links. Walking isn't a transfer, so a journey on foot competes with
-  a direct ride, and wins a tie.
+  a direct ride.
 - A fallback starts at the connection's stop, one second after boarding closes, and may be on foot.
 - A connection belongs to the night in which it was due to close, or did close if that's earlier.
   So one that's delayed past that night's end has no fallback.
+- A fallback may arrive after the query's deadline.

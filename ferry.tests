@@ -10,6 +10,10 @@ fn outline(itinerary: Itinerary) -> Text {
 
 fn leaving(from: Str, to: Str, leave_after: Int) -> Query { Query { from, to, leave_after } }
 
+fn arriving(from: Str, to: Str, arrive_by: Int) -> Query {
+  Query { from, to, leave_after: at(12, 0), arrive_by }
+}
+
 fn offers(islands: Planner, query: Query) -> List<Text> {
   islands.plan(query).map(journey => outline(journey.itinerary))
 }
@@ -102,6 +106,11 @@ test "a bad query or update is refused" {
     ..,
   }
 
+  expect islands.plan(arriving("Pier", "Holm", Int.min_value())) fails Problem {
+    kind: :out_of_range,
+    ..,
+  }
+
   expect islands.apply(canceled("ark")) fails Problem { kind: :unknown_trip, .. }
 }
 
@@ -153,4 +162,34 @@ test "a last ferry that's delayed past the night's end doesn't gain a fallback" 
   var islands = Planner.new(evening())
   islands.apply(late("last", 0, minutes(240)))
   expect connections(islands, leaving("Pier", "Holm", at(24, 0))) == ["Pier +250 last overnight"]
+}
+
+test "arriving by a time, leaving later is weighed against fewer transfers" {
+  var schedule = evening()
+  schedule.trips.push(bus("mail", [("Kirkton", at(18, 0)), ("Holm", at(22, 0))]))
+  islands = Planner.new(schedule)
+  expect offers(islands, arriving("Kirkton", "Holm", at(22, 40)))
+    == ["18:00 mail 22:00", "20:20 bus2 walk slow 22:40"]
+  expect offers(islands, arriving("Kirkton", "Holm", at(22, 40) - 1))
+    == ["18:00 mail 22:00", "20:00 bus1 walk fast hop 21:45"]
+}
+
+test "arriving by a time, a journey that has already left isn't offered" {
+  islands = Planner.new(evening())
+  query = arriving("Kirkton", "Holm", at(23, 0))
+  expect offers(islands, Query { ..query, leave_after: at(20, 20) }).size == 1
+  expect offers(islands, Query { ..query, leave_after: at(20, 20) + 1 }).is_empty()
+  expect offers(islands, arriving("Mill", "Mill", at(11, 0))).is_empty()
+}
+
+test "arriving by a time, a bus that's overtaken is passed over" {
+  var islands = Planner.new(evening())
+  islands.apply(late("bus1", 1, minutes(40)))
+  expect offers(islands, arriving("Kirkton", "Harbor", at(21, 0))) == ["20:20 bus2 20:50"]
+  expect offers(islands, arriving("Mill", "Harbor", at(21, 10))) == ["20:55 bus1 21:10"]
+}
+
+test "planning tonight for tomorrow's deadline isn't a wait overnight" {
+  expect connections(Planner.new(evening()), arriving("Pier", "Holm", at(33, 0)))
+    == ["Pier +1130 last"]
 }

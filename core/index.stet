@@ -4,7 +4,12 @@ import ./lane { Halt, Lane, Run, TimedCall }
 import ./live { LiveTrip }
 import ./network { Link, Network }
 
+// A backward index has every trip and walk reversed, and every time negated. The search for the
+// earliest arrival then finds the latest departure.
+pub type Direction = forward | backward
+
 pub type Index {
+  direction: Direction,
   pub readonly lanes: List<Lane> = [],
   // For each stop, the calls that lanes make there.
   pub readonly visits: List<List<Visit>>,
@@ -18,14 +23,23 @@ pub type Index {
 
 pub data Visit { lane: Size, call: Size }
 
-pub fn Index.new(network: Network) -> Index {
+pub fn Index.new(network: Network, direction: Direction) -> Index {
   var index = Index {
+    direction,
     visits: List.filled(network.stops.size, List<Visit>()),
     walks: List.filled(network.stops.size, List<Link>()),
     lane_of: List<Size?>.filled(network.trips.size, none),
   }
 
-  for link in network.links { index.walks[link.from].push(link) }
+  for link in network.links {
+    walk = match direction {
+      :forward => link
+      :backward => Link { ..link, from: link.to, to: link.from }
+    }
+
+    index.walks[walk.from].push(walk)
+  }
+
   for number, trip in network.trips { index.refile(number, trip) }
 
   index
@@ -38,7 +52,13 @@ pub fn Index.refile(edit self, number: Size, trip: LiveTrip) {
     if @lanes[lane].trips.is_empty() { @close_lane(lane) }
   }
 
-  if not trip.is_canceled() { @lane_of[number] = @file(run_of(number, trip)) }
+  if trip.is_canceled() { return }
+
+  run = run_of(number, trip)
+  @lane_of[number] = match @direction {
+    :forward => @file(run)
+    :backward => @file(run.mirrored())
+  }
 }
 
 fn Index.file(edit self, run: Run) -> Size {

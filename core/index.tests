@@ -18,7 +18,7 @@ fn Index.follow(edit self, edit network: Network, trip: Size, issued: Int, chang
 fn Index.rows(self) -> List<List<Size>> { @visits[0].map(visit => @lanes[visit.lane].trips) }
 
 test "a bus that's late from the start changes places in its lane" {
-  var network = three_buses(), index = Index.new(network)
+  var network = three_buses(), index = Index.new(network, :forward)
   expect index.rows() == [[0, 1, 2]]
 
   index.follow(edit network, 0, 1, :arrives_late(Delay { call: 0, seconds: minutes(30) }))
@@ -26,7 +26,7 @@ test "a bus that's late from the start changes places in its lane" {
 }
 
 test "a bus that's overtaken on the way gets a lane of its own, until it recovers" {
-  var network = three_buses(), index = Index.new(network)
+  var network = three_buses(), index = Index.new(network, :forward)
   index.follow(edit network, 0, 1, :leaves_late(Delay { call: 1, seconds: minutes(30) }))
   expect index.rows() == [[1, 2], [0]]
 
@@ -35,14 +35,14 @@ test "a bus that's overtaken on the way gets a lane of its own, until it recover
 }
 
 test "a canceled bus has no lane, and one that skips a stop has its own" {
-  var network = three_buses(), index = Index.new(network)
+  var network = three_buses(), index = Index.new(network, :forward)
   index.follow(edit network, 0, 1, :cancel)
   index.follow(edit network, 1, 1, :skip_call(1))
   expect index.rows() == [[2], [1]]
 }
 
 test "a long stream of updates doesn't pile up lanes" {
-  var network = three_buses(), index = Index.new(network)
+  var network = three_buses(), index = Index.new(network, :forward)
   for issued in 0..600 {
     call = issued / 2 % 3
     change: Change = if issued % 2 == 0 { :skip_call(call) } else { :restore_call(call) }

@@ -50,8 +50,7 @@ internal fn Itinerary.new(network: Network, path: Path, ready: Int) -> Itinerary
     leg.arrives += wait
   }
 
-  rides = legs.count(leg => leg.ride is not none)
-  Itinerary { leaves: ready + wait, arrives: time, transfers: max(rides - 1, 0), legs }
+  Itinerary { leaves: ready + wait, arrives: time, transfers: path.transfers(), legs }
 }
 
 fn ride_leg(network: Network, stretch: Stretch) -> Leg {

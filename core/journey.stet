@@ -39,7 +39,11 @@ pub fn assess(
     }
 
     fallback = fallback_for(network, index, request, ride)
-    is_overnight = network.night_end(ready) is some(end) and end < ride.boarding_closes
+
+    // Someone who plans ahead for a deadline isn't waiting until they set off.
+    is_waiting = request.query.arrive_by is none or not connections.is_empty()
+    is_overnight =
+      is_waiting and network.night_end(ready) is some(end) and end < ride.boarding_closes
     spare = ride.boarding_closes - ready
     connections.push(
       connection(position, spare, request.query.margin_minutes, fallback, is_overnight)

@@ -8,6 +8,21 @@ pub data TimedCall { halt: Halt, closes: Int, arrives: Int }
 
 pub data Halt { stop: Size, can_board: Bool, can_alight: Bool }
 
+// Returns the run with time flowing backward, so that getting off becomes boarding.
+pub fn Run.mirrored(self) -> Run {
+  calls = @calls.reversed().map(call => TimedCall {
+    halt: Halt {
+      stop: call.halt.stop,
+      can_board: call.halt.can_alight,
+      can_alight: call.halt.can_board,
+    },
+    closes: -call.arrives,
+    arrives: -call.closes,
+  })
+
+  Run { trip: @trip, calls }
+}
+
 // Each trip has a row, earliest first, and each call has a column.
 pub type Lane { pub readonly trips: List<Size>, pub readonly columns: List<Column> }
 

@@ -12,10 +12,14 @@ pub data Path { start: Size, hops: List<Hop>, arrives: Int }
 
 pub type Hop = walk(Link) | ride(Stretch)
 
+pub fn Path.transfers(self) -> Int { max(@hops.count(hop => hop is :ride(_)) - 1, 0) }
+
 // A part of a trip, between two of its calls.
 pub data Stretch { trip: Size, from_call: Size, to_call: Size }
 
 pub data Limits {
+  last_arrival: Int = Int.max_value(),
+  max_rides: Int = Int.max_value(),
   // A ride is only taken if its boarding closes by then.
   last_boarding: Int = Int.max_value(),
 }
@@ -25,7 +29,7 @@ pub fn scan(index: Index, starts: [Start], target: Size, limits: Limits) -> List
   var search = Search {
     target,
     limits,
-    horizon: Int.max_value(),
+    horizon: limits.last_arrival,
     earliest: List.filled(index.visits.size, Int.max_value()),
     best_labels: List<Size?>.filled(index.visits.size, none),
     boarding_labels: List<Size?>.filled(index.visits.size, none),
@@ -34,7 +38,7 @@ pub fn scan(index: Index, starts: [Start], target: Size, limits: Limits) -> List
 
   for position, start in starts { _ = search.reach(start.stop, start.time, :start(position)) }
 
-  var paths = List<Path>(), round_start = 0
+  var paths = List<Path>(), round_start = 0, rides = 0
   loop {
     search.walk(index, round_start)
     if search.best_labels[target] is some(label) and label >= round_start {
@@ -42,9 +46,10 @@ pub fn scan(index: Index, starts: [Start], target: Size, limits: Limits) -> List
     }
 
     round_end = search.labels.size
-    if round_end == round_start { return paths }
+    if round_end == round_start or rides >= limits.max_rides { return paths }
     search.ride(index, round_start)
     round_start = round_end
+    rides += 1
   }
 }
 

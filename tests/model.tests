@@ -117,6 +117,26 @@ pub fn Model.best_arrivals(self, from: Str, time: Int, to: Str) -> List<Score> {
   scores
 }
 
+// Returns the departures that nothing beats, fewest transfers first, by trying every second.
+pub fn Model.best_departures(
+  self,
+  from: Str,
+  earliest: Int,
+  to: Str,
+  deadline: Int,
+) -> List<Score> {
+  var scores = List<Score>()
+  for time in reverse earliest..deadline + 1 {
+    for (arrives, transfers) in @best_arrivals(from, time, to) {
+      if arrives <= deadline and scores.all(score => transfers < score.1) {
+        scores.insert(0, (time, transfers))
+      }
+    }
+  }
+
+  scores
+}
+
 // Follows an itinerary as a traveler would, and expects each thing that it says to be true.
 pub fn Model.travel(self, itinerary: Itinerary, from: Str, ready: Int, to: Str) {
   expect itinerary.leaves >= ready
@@ -168,10 +188,11 @@ pub fn Model.check_connections(self, journey: Journey, query: Query) {
     }
 
     connection = journey.connections[checked]
+    is_waiting = checked > 0 or query.arrive_by is none
     spare = ride.boarding_closes - ready
     expect connection.leg == position and connection.spare_minutes == spare / 60
     expect connection.is_overnight
-      == @timetable.night_ends.any(end => ready <= end < ride.boarding_closes)
+      == (is_waiting and @timetable.night_ends.any(end => ready <= end < ride.boarding_closes))
 
     has_fallback = @check_fallback(connection.fallback, leg.from, ride, query.to)
     expect connection.is_last_tonight == not has_fallback

@@ -97,3 +97,21 @@ test "leaving after a time, the journeys are possible, and are the best there ar
     }
   })
 }
+
+test "arriving by a time, the journeys are possible, and are the best there are" (seed: u64) {
+  through_a_storm(seed, (planner, model, edit rng) => {
+    asked = any_query(edit rng)
+    deadline = asked.leave_after + rng.below(50)
+    query = Query { ..asked, arrive_by: deadline }
+    offers = planner.plan(query)
+    expect offers.map(offer => (offer.itinerary.leaves, offer.itinerary.transfers))
+      == model.best_departures(query.from, query.leave_after, query.to, deadline)
+    for offer in offers {
+      way = offer.itinerary
+      expect way.arrives <= deadline
+      expect model.best_arrivals(query.from, way.leaves, query.to).has((way.arrives, way.transfers))
+      model.travel(way, query.from, query.leave_after, query.to)
+      model.check_connections(offer, query)
+    }
+  })
+}
