@@ -36,3 +36,6 @@
 - A connection belongs to the night in which it was due to close, or did close if that's earlier.
   So one that's delayed past that night's end has no fallback.
 - A fallback may arrive after the query's deadline.
+- Of the journeys with the same arrival and transfers, the one that sets off last is offered. But taking the
+  first rides is offered instead if that has fewer nights on the way, or failing that fewer connections
+  at risk, or failing that fewer with no fallback.

@@ -39,7 +39,7 @@ fn canceled(trip: Str) -> Update { Update { trip, issued: 1, change: :cancel } }
 
 test "an earlier arrival is weighed against fewer transfers" {
   expect offers(Planner.new(evening()), leaving("Kirkton", "Holm", at(20, 0)))
-    == ["20:00 bus1 walk slow 22:40", "20:00 bus1 walk fast hop 21:45"]
+    == ["20:20 bus2 walk slow 22:40", "20:00 bus1 walk fast hop 21:45"]
 }
 
 test "the walk and the cutoff count to the second" {
@@ -192,4 +192,35 @@ test "arriving by a time, a bus that's overtaken is passed over" {
 test "planning tonight for tomorrow's deadline isn't a wait overnight" {
   expect connections(Planner.new(evening()), arriving("Pier", "Holm", at(33, 0)))
     == ["Pier +1130 last"]
+}
+
+test "a later bus that makes the same ferry is preferred, unless it has no fallback" {
+  var islands = Planner.new(evening())
+  islands.apply(canceled("fast"))
+  query = leaving("Kirkton", "Holm", at(19, 0))
+  expect offers(islands, query) == ["20:20 bus2 walk slow 22:40"]
+
+  islands.apply(canceled("bus3"))
+  expect offers(islands, query) == ["20:00 bus1 walk slow 22:40"]
+}
+
+test "a later bus that puts the last ferry at risk isn't preferred" {
+  var islands = Planner.new(evening())
+  islands.apply(canceled("fast"))
+  islands.apply(late("bus2", 1, minutes(6)))
+  expect connections(islands, leaving("Kirkton", "Skerry", at(19, 0)))
+    == ["Kirkton +60 or 20:20 bus2 walk slow 22:00", "Pier +35 last"]
+}
+
+test "nobody is sent to sleep on the pier when the morning's bus would do, even if it's tight" {
+  var schedule = evening()
+  schedule.trips.push(bus("early", [("Kirkton", at(30, 10)), ("Harbor", at(30, 44))]))
+  var islands = Planner.new(schedule)
+  islands.apply(canceled("last"))
+  query = leaving("Kirkton", "Holm", at(23, 0))
+  expect offers(islands, query) == ["30:10 early walk dawn 32:00"]
+  expect connections(islands, query) == ["Kirkton +430 last overnight", "Pier +1 last at risk"]
+
+  islands.apply(canceled("early"))
+  expect connections(islands, query) == ["Kirkton +20 last", "Pier +415 last overnight"]
 }

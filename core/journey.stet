@@ -25,6 +25,16 @@ pub data Connection {
   is_overnight: Bool,
 }
 
+// Ranks how likely a journey is to strand its traveler, with the worst kind of trouble first. The
+// wait for the first ride doesn't count as a night out, as it's spent where they already are.
+internal fn Journey.exposure(self) -> (Int, Int, Int) {
+  (
+    @connections[min(1, @connections.size)..].count(connection => connection.is_overnight),
+    @connections.count(connection => connection.is_at_risk),
+    @connections.count(connection => connection.is_last_tonight),
+  )
+}
+
 pub fn assess(
   network: Network,
   index: Index,

@@ -42,16 +42,32 @@ export fn Planner.plan(self, query: Query) -> List<Journey> fails Problem {
 
 fn Planner.arriving_early(self, request: Request) -> List<Journey> {
   paths = scan(@forward, [request.start], request.target, Limits {})
-  paths.map(path => @journey(request, Itinerary.new(@network, path, request.start.time)))
+  paths.map(path => @without_needless_waits(request, path))
+}
+
+// The search boards the first bus, even if that means hours on a pier. A later one that makes the
+// same arrival is better, unless it's likelier to leave the traveler stranded.
+fn Planner.without_needless_waits(self, request: Request, path: Path) -> Journey {
+  backward = @scan_back(request, path.arrives, path.transfers() + 1)
+  latest = backward.last() else panic("a way that was found forward can be found backward")
+  late = @journey(request, @retrace(request, latest, path.arrives))
+  if late.exposure() == (0, 0, 0) { return late }
+
+  early = @journey(request, Itinerary.new(@network, path, request.start.time))
+  if early.exposure() < late.exposure() { early } else { late }
 }
 
 fn Planner.leaving_late(self, request: Request, deadline: Int) -> List<Journey> {
-  @scan_back(request, deadline).map(path => @journey(request, @retrace(request, path, deadline)))
+  paths = @scan_back(request, deadline, Int.max_value())
+  paths.map(path => @journey(request, @retrace(request, path, deadline)))
 }
 
-fn Planner.scan_back(self, request: Request, deadline: Int) -> List<Path> {
+fn Planner.scan_back(self, request: Request, deadline: Int, max_rides: Int) -> List<Path> {
   end = Start { stop: request.target, time: -deadline }
-  scan(@backward, [end], request.start.stop, Limits { last_arrival: -request.start.time })
+  scan(@backward, [end], request.start.stop, Limits {
+    last_arrival: -request.start.time,
+    max_rides,
+  })
 }
 
 // A backward path takes the last ride that it can at every stage. This sets off at the same time,
