@@ -3,6 +3,7 @@
 
 pub module
 
+import ./core/aboard
 import ./core/itinerary
 import ./core/journey
 import ./core/live
@@ -22,6 +23,9 @@ pub type Change = live.Change
 pub type Delay = live.Delay
 
 pub type Query = query.Query
+pub type Origin = query.Origin
+pub type Aboard = aboard.Aboard
+
 pub type Journey = journey.Journey
 pub type Connection = journey.Connection
 pub type Itinerary = itinerary.Itinerary

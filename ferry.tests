@@ -8,10 +8,16 @@ fn outline(itinerary: Itinerary) -> Text {
   ([clock(itinerary.leaves)] + legs + [clock(itinerary.arrives)]).join(" ")
 }
 
-fn leaving(from: Str, to: Str, leave_after: Int) -> Query { Query { from, to, leave_after } }
+fn leaving(from: Str, to: Str, leave_after: Int) -> Query {
+  Query { from: :stop(from), to, leave_after }
+}
 
 fn arriving(from: Str, to: Str, arrive_by: Int) -> Query {
-  Query { from, to, leave_after: at(12, 0), arrive_by }
+  Query { from: :stop(from), to, leave_after: at(12, 0), arrive_by }
+}
+
+fn riding(trip: Str, next_call: Int, to: Str, now: Int) -> Query {
+  Query { from: :aboard(Aboard { trip, next_call }), to, leave_after: now }
 }
 
 fn offers(islands: Planner, query: Query) -> List<Text> {
@@ -223,4 +229,48 @@ test "nobody is sent to sleep on the pier when the morning's bus would do, even 
 
   islands.apply(canceled("early"))
   expect connections(islands, query) == ["Kirkton +20 last", "Pier +415 last overnight"]
+}
+
+test "someone aboard stays on without a cutoff, or changes to arrive sooner" {
+  var islands = Planner.new(evening())
+  islands.apply(late("hop", 0, minutes(45)))
+  query = riding("slow", 1, "Holm", at(21, 55))
+  expect offers(islands, query) == ["21:55 slow 22:40", "21:55 slow hop 22:30"]
+  expect connections(islands, query).is_empty()
+  expect offers(islands, Query { ..query, arrive_by: at(22, 35) }) == ["21:55 slow hop 22:30"]
+}
+
+test "someone on a bus that's held up is told that the last ferry is at risk" {
+  var islands = Planner.new(evening())
+  islands.apply(late("bus3", 1, minutes(12)))
+  expect connections(islands, riding("bus3", 1, "Holm", at(23, 40))) == ["Pier +3 last at risk"]
+}
+
+test "a bus that's overdue is known to be late, though no feed has said so" {
+  islands = Planner.new(evening())
+  expect connections(islands, riding("bus3", 1, "Holm", at(23, 45))) == ["Pier +5 last at risk"]
+  expect offers(islands, riding("bus3", 1, "Holm", at(23, 51))) == ["23:51 bus3 walk dawn 32:00"]
+}
+
+test "an overdue bus can't be boarded again at its stale times" {
+  var loop_line = bus("loop", [("Kirkton", at(9, 0)), ("Mill", at(9, 10)), ("Harbor", at(9, 50))])
+  loop_line.calls[1].leaves = at(9, 40)
+  islands = Planner.new(with_trips([loop_line]))
+  expect offers(islands, riding("loop", 0, "Harbor", at(9, 5))) == ["9:05 loop 9:55"]
+}
+
+test "someone aboard can't get off at a call that's past or skipped" {
+  var islands = Planner.new(evening())
+  expect offers(islands, riding("slow", 2, "Skerry", at(22, 10))).is_empty()
+
+  islands.apply(Update { trip: "slow", issued: 1, change: :skip_call(1) })
+  expect offers(islands, riding("slow", 1, "Skerry", at(21, 30))).is_empty()
+}
+
+test "a traveler has to be aboard a trip that's running" {
+  var islands = Planner.new(evening())
+  islands.apply(canceled("slow"))
+  expect islands.plan(riding("slow", 1, "Holm", 0)) fails Problem { kind: :trip_canceled, .. }
+  expect islands.plan(riding("fast", 2, "Holm", 0)) fails Problem { kind: :unknown_call, .. }
+  expect islands.plan(riding("ark", 0, "Holm", 0)) fails Problem { kind: :unknown_trip, .. }
 }

@@ -19,12 +19,34 @@ pub data Ride {
   trip: Text,
   from_call: Int,
   to_call: Int,
-  // The traveler has to be at the stop by then.
-  boarding_closes: Int,
+  // The traveler has to be at the stop by then. It's none if they're already aboard, and the leg
+  // then starts at the query's time, from the trip's next call.
+  boarding_closes: Int?,
 }
 
 // Spells out a path for a traveler who's at its start by `ready`.
 internal fn Itinerary.new(network: Network, path: Path, ready: Int) -> Itinerary {
+  var legs = legs_of(network, path, ready)
+
+  // The wait for the first ride is spent before the walk to it, and not after.
+  wait = first_wait(legs, ready)
+  for edit leg in legs {
+    if leg.ride is not none { break }
+    leg.leaves += wait
+    leg.arrives += wait
+  }
+
+  Itinerary { leaves: ready + wait, arrives: path.arrives, transfers: path.transfers(), legs }
+}
+
+// Spells out a path that starts where the traveler gets off the ride that they're on.
+internal fn Itinerary.after(network: Network, current: Leg, path: Path) -> Itinerary {
+  var legs = legs_of(network, path, current.arrives)
+  legs.insert(0, current)
+  Itinerary { leaves: current.leaves, arrives: path.arrives, transfers: path.rides(), legs }
+}
+
+fn legs_of(network: Network, path: Path, ready: Int) -> List<Leg> {
   var legs = List<Leg>(), time = ready
   for hop in path.hops {
     leg = match hop {
@@ -42,15 +64,7 @@ internal fn Itinerary.new(network: Network, path: Path, ready: Int) -> Itinerary
     legs.push(leg)
   }
 
-  // The wait for the first ride is spent before the walk to it, and not after.
-  wait = first_wait(legs, ready)
-  for edit leg in legs {
-    if leg.ride is not none { break }
-    leg.leaves += wait
-    leg.arrives += wait
-  }
-
-  Itinerary { leaves: ready + wait, arrives: time, transfers: path.transfers(), legs }
+  legs
 }
 
 fn ride_leg(network: Network, stretch: Stretch) -> Leg {
@@ -69,7 +83,7 @@ fn ride_leg(network: Network, stretch: Stretch) -> Leg {
 fn first_wait(legs: [Leg], ready: Int) -> Int {
   var time = ready
   for leg in legs {
-    if leg.ride is some(ride) { return ride.boarding_closes - time }
+    if leg.ride is some(ride) and ride.boarding_closes is some(closes) { return closes - time }
     time = leg.arrives
   }
 

@@ -41,24 +41,22 @@ pub fn assess(
   request: Request,
   take itinerary: Itinerary,
 ) -> Journey {
-  var connections = List<Connection>(), ready = request.query.leave_after
+  query = request.query
+  var connections = List<Connection>(), ready = query.leave_after
   for position, leg in itinerary.legs {
-    ride = leg.ride else {
+    if leg.ride is some(ride) and ride.boarding_closes is some(closes) {
+      fallback = fallback_for(network, index, request, ride, closes)
+
+      // Someone who plans ahead for a deadline isn't waiting until they set off.
+      is_waiting = query.goal() == :arrive_early or not connections.is_empty()
+      is_overnight = is_waiting and network.night_end(ready) is some(end) and end < closes
+      connections.push(
+        connection(position, closes - ready, query.margin_minutes, fallback, is_overnight)
+      )
+      ready = leg.arrives
+    } else {
       ready += leg.arrives - leg.leaves
-      continue
     }
-
-    fallback = fallback_for(network, index, request, ride)
-
-    // Someone who plans ahead for a deadline isn't waiting until they set off.
-    is_waiting = request.query.arrive_by is none or not connections.is_empty()
-    is_overnight =
-      is_waiting and network.night_end(ready) is some(end) and end < ride.boarding_closes
-    spare = ride.boarding_closes - ready
-    connections.push(
-      connection(position, spare, request.query.margin_minutes, fallback, is_overnight)
-    )
-    ready = leg.arrives
   }
 
   Journey { itinerary, connections }
@@ -77,18 +75,25 @@ fn connection(
   Connection { leg, spare_minutes, fallback, is_last_tonight, is_at_risk, is_overnight }
 }
 
-fn fallback_for(network: Network, index: Index, request: Request, ride: Ride) -> Itinerary? {
+fn fallback_for(
+  network: Network,
+  index: Index,
+  request: Request,
+  ride: Ride,
+  closes: Int,
+) -> Itinerary? {
   trip = network.trip(ride.trip) else panic("a ride names a trip of its network")
   call = trip.schedule.calls[ride.from_call]
 
   // A ferry that's delayed until morning is still last night's, so the morning's isn't its
   // fallback.
-  night_end = network.night_end(min(call.leaves - call.cutoff, ride.boarding_closes))
+  night_end = network.night_end(min(call.leaves - call.cutoff, closes))
     else panic("every scheduled departure has a night")
-  missed = Start { stop: trip.stops[ride.from_call], time: ride.boarding_closes + 1 }
+  missed = Start { stop: trip.stops[ride.from_call], time: closes + 1 }
   if missed.time > night_end { return none }
 
-  paths = scan(index, [missed], request.target, Limits { last_boarding: night_end })
+  limits = Limits { last_boarding: night_end, avoided_trip: request.avoided_trip() }
+  paths = scan(index, [missed], request.target, limits)
   quickest = try paths.last()
   Itinerary.new(network, quickest, missed.time)
 }

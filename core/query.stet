@@ -1,5 +1,6 @@
 // What a traveler asks for.
 
+import ./aboard { Aboard, Exits }
 import ./network { Network }
 import ./scan { Start }
 import ./timetable { Problem, is_in_range }
@@ -7,18 +8,30 @@ import ./timetable { Problem, is_in_range }
 export const default_margin_minutes = 10
 
 pub data Query {
-  from: Text,
+  from: Origin,
   to: Text,
-  // The traveler can't set off before this. It's often the time now.
+  // The traveler can't set off before this. For someone aboard, it's the time now.
   leave_after: Int,
   // With a deadline, it's leaving later that's traded against transfers, and not arriving earlier.
+  // Someone aboard has already left, so for them it only rules out the journeys that are too slow.
   arrive_by: Int? = none,
   // A connection with no fallback is at risk if it has fewer spare minutes than this.
   margin_minutes: Int = default_margin_minutes,
 }
 
+pub type Origin = stop(Text) | aboard(Aboard)
+
+// Which time a traveler weighs against transfers.
+pub type Goal = arrive_early | leave_late
+
+internal fn Query.goal(self) -> Goal {
+  if @arrive_by is not none and @from is :stop(_) { :leave_late } else { :arrive_early }
+}
+
 // A query that has been checked, in the search's terms.
-pub data Request { query: Query, start: Start, target: Size }
+pub data Request { query: Query, position: Position, target: Size }
+
+pub type Position = ashore(Start) | aboard(Exits)
 
 pub fn Request.new(network: Network, query: Query) -> Request fails Problem {
   has_bad_deadline = query.arrive_by is some(deadline) and not is_in_range(deadline)
@@ -26,6 +39,15 @@ pub fn Request.new(network: Network, query: Query) -> Request fails Problem {
     fail Problem { kind: :out_of_range, subject: "query" }
   }
 
-  start = Start { stop: network.stop_number(query.from), time: query.leave_after }
-  Request { query, start, target: network.stop_number(query.to) }
+  position: Position = match query.from {
+    :stop(id) => :ashore(Start { stop: network.stop_number(id), time: query.leave_after })
+    :aboard(aboard) => :aboard(Exits.new(network, aboard, query.leave_after))
+  }
+
+  Request { query, position, target: network.stop_number(query.to) }
+}
+
+// Returns a trip that the traveler can't board, whatever its times say.
+pub fn Request.avoided_trip(self) -> Size? {
+  if @position is :aboard(exits) { exits.overdue_trip } else { none }
 }

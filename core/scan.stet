@@ -12,7 +12,9 @@ pub data Path { start: Size, hops: List<Hop>, arrives: Int }
 
 pub type Hop = walk(Link) | ride(Stretch)
 
-pub fn Path.transfers(self) -> Int { max(@hops.count(hop => hop is :ride(_)) - 1, 0) }
+pub fn Path.rides(self) -> Int { @hops.count(hop => hop is :ride(_)) }
+
+pub fn Path.transfers(self) -> Int { max(@rides() - 1, 0) }
 
 // A part of a trip, between two of its calls.
 pub data Stretch { trip: Size, from_call: Size, to_call: Size }
@@ -22,6 +24,7 @@ pub data Limits {
   max_rides: Int = Int.max_value(),
   // A ride is only taken if its boarding closes by then.
   last_boarding: Int = Int.max_value(),
+  avoided_trip: Size? = none,
 }
 
 // Returns a path for each number of rides that gets there sooner than fewer would, fewest first.
@@ -160,7 +163,8 @@ fn Search.ride_lane(edit self, lane: Lane, first_call: Size) {
     ready = @labels[label].time
     if held is some(seat) and column.closes[seat.row] < ready { continue }
 
-    row = column.first_catchable(ready)
+    var row = column.first_catchable(ready)
+    if @limits.avoided_trip is some(trip) and lane.trips.get(row) == trip { row += 1 }
     closes = column.closes.get(row) else continue
     if closes > @limits.last_boarding { continue }
 

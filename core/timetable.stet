@@ -48,6 +48,7 @@ pub table ProblemKind | description: Str {
   times_out_of_order  | "times go backward"
   out_of_range        | "time or duration out of range"
   after_last_night    | "departure after the last night's end"
+  trip_canceled       | "aboard a canceled trip"
 }
 
 pub Problem is Shown {

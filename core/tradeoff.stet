@@ -2,8 +2,7 @@
 
 import ./itinerary { Itinerary }
 import ./journey { Journey }
-
-pub type Goal = arrive_early | leave_late
+import ./query { Goal }
 
 // Drops each journey that another matches or beats on both counts. Of equals, the first is kept.
 pub fn unbeaten(journeys: [Journey], goal: Goal) -> List<Journey> {

@@ -1,7 +1,7 @@
 // A slow, plain planner, written from the rules in SPEC.md and NOTES.md. It shares the library's
 // types and none of its code, and tries every ride and walk again until nothing improves.
 
-import ferry { Call, Itinerary, Journey, Query, Timetable, Trip, Update }
+import ferry { Call, Itinerary, Journey, Leg, Query, Timetable, Trip, Update }
 
 pub data Model { timetable: Timetable, trips: List<Trip> }
 
@@ -104,7 +104,12 @@ fn Model.after_a_ride(self, before: Reach) -> Reach {
 
 // Returns the arrivals that nothing beats, fewest transfers first.
 pub fn Model.best_arrivals(self, from: Str, time: Int, to: Str) -> List<Score> {
-  var reach = @after_a_ride(@after_walking(Map.of_pairs([("{from}", time)])))
+  @best_onward(@after_a_ride(@after_walking(Map.of_pairs([("{from}", time)]))), to)
+}
+
+// The same, given where the traveler can get to with no transfers.
+pub fn Model.best_onward(self, direct: Reach, to: Str) -> List<Score> {
+  var reach = @after_walking(direct)
   var scores = List<Score>()
   for transfers, _ in @timetable.stops {
     if reach.get(to) is some(arrives) and scores.all(score => arrives < score.0) {
@@ -115,6 +120,28 @@ pub fn Model.best_arrivals(self, from: Str, time: Int, to: Str) -> List<Score> {
   }
 
   scores
+}
+
+// For someone aboard, returns when they'd reach each call from the next on, and the model that's
+// left for them to use, which lacks their own trip if it's overdue.
+pub fn Model.for_passenger(self, id: Str, next_call: Int, now: Int) -> (List<Call>, Model) {
+  trip = @trips.first_where(trip => trip.id == id) else panic("no such trip")
+  overdue = max(now - trip.calls[next_call].leaves, 0)
+  ahead =
+    trip.calls[next_call..].map(call => Call { ..call, arrives: max(call.arrives + overdue, now) })
+  (
+    ahead,
+    Model { timetable: @timetable, trips: @trips.filter(other => other.id != id or overdue == 0) },
+  )
+}
+
+pub fn exits(calls: [Call]) -> Reach {
+  var reach = Reach()
+  for call in calls {
+    if not call.no_alighting { improve(edit reach, call.stop, call.arrives) }
+  }
+
+  reach
 }
 
 // Returns the departures that nothing beats, fewest transfers first, by trying every second.
@@ -140,8 +167,19 @@ pub fn Model.best_departures(
 // Follows an itinerary as a traveler would, and expects each thing that it says to be true.
 pub fn Model.travel(self, itinerary: Itinerary, from: Str, ready: Int, to: Str) {
   expect itinerary.leaves >= ready
-  var place = "{from}", time = itinerary.leaves, rides = 0
-  for leg in itinerary.legs {
+  expect @follow(itinerary.legs, from, itinerary.leaves, to) == itinerary.arrives
+  expect itinerary.transfers == max(itinerary.legs.count(leg => leg.ride is not none) - 1, 0)
+
+  // There's no slack before the first ride, so nobody is told to set off sooner than they must.
+  first = itinerary.legs.find_where(leg => leg.ride is not none) else return
+  walking = itinerary.legs[..first].sum(leg => leg.arrives - leg.leaves)
+  expect itinerary.legs[first].ride?.boarding_closes == itinerary.leaves + walking
+}
+
+// Expects the legs to be possible, and returns when they end.
+pub fn Model.follow(self, legs: [Leg], from: Str, ready: Int, to: Str) -> Int {
+  var place = "{from}", time = ready
+  for leg in legs {
     expect leg.from == place and leg.leaves >= time
     if leg.ride is some(ride) {
       trip = @trips.first_where(trip => trip.id == ride.trip) else panic("no such trip")
@@ -151,8 +189,6 @@ pub fn Model.travel(self, itinerary: Itinerary, from: Str, ready: Int, to: Str) 
       expect (on.stop, on.leaves, off.stop, off.arrives)
         == (leg.from, leg.leaves, leg.to, leg.arrives)
       expect time <= closes(on) and ride.boarding_closes == closes(on)
-      if rides == 0 { expect time == closes(on) }
-      rides += 1
     } else {
       expect @timetable.walks.any(walk => {
         walk.from == leg.from and walk.to == leg.to and walk.seconds == leg.arrives - leg.leaves
@@ -163,7 +199,8 @@ pub fn Model.travel(self, itinerary: Itinerary, from: Str, ready: Int, to: Str) 
     time = leg.arrives
   }
 
-  expect place == to and time == itinerary.arrives and itinerary.transfers == max(rides - 1, 0)
+  expect place == to
+  time
 }
 
 // Returns the model with no boarding after a night's end.
@@ -187,12 +224,17 @@ pub fn Model.check_connections(self, journey: Journey, query: Query) {
       continue
     }
 
+    closing = ride.boarding_closes else {
+      ready = leg.arrives
+      continue
+    }
+
     connection = journey.connections[checked]
-    is_waiting = checked > 0 or query.arrive_by is none
-    spare = ride.boarding_closes - ready
+    is_waiting = checked > 0 or query.arrive_by is none or query.from is :aboard(_)
+    spare = closing - ready
     expect connection.leg == position and connection.spare_minutes == spare / 60
     expect connection.is_overnight
-      == (is_waiting and @timetable.night_ends.any(end => ready <= end < ride.boarding_closes))
+      == (is_waiting and @timetable.night_ends.any(end => ready <= end < closing))
 
     has_fallback = @check_fallback(connection.fallback, leg.from, ride, query.to)
     expect connection.is_last_tonight == not has_fallback
@@ -207,10 +249,11 @@ pub fn Model.check_connections(self, journey: Journey, query: Query) {
 // Returns whether there's a way on that night, and expects the fallback to be the quickest.
 fn Model.check_fallback(self, fallback: Itinerary?, stop: Str, ride: ferry.Ride, to: Str) -> Bool {
   trip = @timetable.trips.first_where(trip => trip.id == ride.trip) else panic("no such trip")
-  due = min(closes(trip.calls[ride.from_call]), ride.boarding_closes)
+  closing = ride.boarding_closes else panic("only a boarding can be missed")
+  due = min(closes(trip.calls[ride.from_call]), closing)
   night_end = @timetable.night_ends.filter(end => end >= due).min() else panic("no night")
   tonight = @until(night_end)
-  missed = ride.boarding_closes + 1
+  missed = closing + 1
   scores = if missed > night_end { List<Score>() } else { tonight.best_arrivals(stop, missed, to) }
 
   expect fallback.map(way => (way.arrives, way.transfers)) == scores.last()

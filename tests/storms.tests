@@ -1,9 +1,11 @@
 // Compares the planner with the model, on invented archipelagos in random storms. Their days last
 // only a minute or two, so that ties, overtaking and near misses are common.
 
-import ferry { Call, Change, Delay, Planner, Query, Timetable, Trip, Update, WalkingLink }
+import ferry {
+  Aboard, Call, Change, Delay, Origin, Planner, Query, Timetable, Trip, Update, WalkingLink,
+}
 import random { Rng }
-import ./model { Model }
+import ./model { Model, exits }
 
 const stop_count = 6
 
@@ -76,23 +78,19 @@ fn through_a_storm(seed: u64, check: fn(Planner, Model, edit Rng)) {
   }
 }
 
-fn any_query(edit rng: Rng) -> Query {
-  Query {
-    from: any_stop(edit rng),
-    to: any_stop(edit rng),
-    leave_after: rng.below(50),
-    margin_minutes: rng.below(3),
-  }
+fn any_query(edit rng: Rng, from: Origin) -> Query {
+  Query { from, to: any_stop(edit rng), leave_after: rng.below(50), margin_minutes: rng.below(3) }
 }
 
 test "leaving after a time, the journeys are possible, and are the best there are" (seed: u64) {
   through_a_storm(seed, (planner, model, edit rng) => {
-    query = any_query(edit rng)
+    from = any_stop(edit rng)
+    query = any_query(edit rng, :stop(from))
     offers = planner.plan(query)
     expect offers.map(offer => (offer.itinerary.arrives, offer.itinerary.transfers))
-      == model.best_arrivals(query.from, query.leave_after, query.to)
+      == model.best_arrivals(from, query.leave_after, query.to)
     for offer in offers {
-      model.travel(offer.itinerary, query.from, query.leave_after, query.to)
+      model.travel(offer.itinerary, from, query.leave_after, query.to)
       model.check_connections(offer, query)
     }
   })
@@ -100,18 +98,53 @@ test "leaving after a time, the journeys are possible, and are the best there ar
 
 test "arriving by a time, the journeys are possible, and are the best there are" (seed: u64) {
   through_a_storm(seed, (planner, model, edit rng) => {
-    asked = any_query(edit rng)
+    from = any_stop(edit rng)
+    asked = any_query(edit rng, :stop(from))
     deadline = asked.leave_after + rng.below(50)
     query = Query { ..asked, arrive_by: deadline }
     offers = planner.plan(query)
     expect offers.map(offer => (offer.itinerary.leaves, offer.itinerary.transfers))
-      == model.best_departures(query.from, query.leave_after, query.to, deadline)
+      == model.best_departures(from, query.leave_after, query.to, deadline)
     for offer in offers {
       way = offer.itinerary
       expect way.arrives <= deadline
-      expect model.best_arrivals(query.from, way.leaves, query.to).has((way.arrives, way.transfers))
-      model.travel(way, query.from, query.leave_after, query.to)
+      expect model.best_arrivals(from, way.leaves, query.to).has((way.arrives, way.transfers))
+      model.travel(way, from, query.leave_after, query.to)
       model.check_connections(offer, query)
+    }
+  })
+}
+
+test "for someone aboard, the journeys are possible, and are the best there are" (seed: u64) {
+  through_a_storm(seed, (planner, model, edit rng) => {
+    trip = model.trips[rng.below(model.trips.size)]
+    next_call = rng.below(trip.calls.size)
+    now = max(trip.calls[next_call].arrives + rng.between(-8, 8), 0)
+    asked = any_query(edit rng, :aboard(Aboard { trip: trip.id, next_call }))
+    query = Query {
+      ..asked,
+      leave_after: now,
+      arrive_by: if rng.chance(0.3) { now + 20 } else { none },
+    }
+
+    offers = planner.plan(query) catch problem {
+      expect problem.kind == :trip_canceled and trip.calls.all(call => call.no_alighting)
+      return
+    }
+
+    (ahead, rest) = model.for_passenger(trip.id, next_call, now)
+    best = rest.best_onward(exits(ahead), query.to)
+    expect offers.map(offer => (offer.itinerary.arrives, offer.itinerary.transfers))
+      == best.filter(score => score.0 <= (query.arrive_by else score.0))
+    for offer in offers {
+      legs = offer.itinerary.legs
+      ride = legs[0].ride else panic("the first leg is the ride that they're on")
+      exit = ahead[ride.to_call - next_call]
+      expect ride.trip == trip.id and ride.boarding_closes is none and not exit.no_alighting
+      expect (legs[0].leaves, legs[0].to, legs[0].arrives) == (now, exit.stop, exit.arrives)
+      expect rest.follow(legs[1..], exit.stop, exit.arrives, query.to) == offer.itinerary.arrives
+      expect offer.itinerary.transfers == offer.connections.size
+      rest.check_connections(offer, query)
     }
   })
 }
