@@ -1,0 +1,3 @@
+module islands/ferry
+
+go 1.24

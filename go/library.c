@@ -1,0 +1,2 @@
+#include "lib/ferry_rt.c"
+#include "lib/ferry_try.c"
