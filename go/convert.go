@@ -1,6 +1,6 @@
 package ferry
 
-// #include "lib/ferry.h"
+// #include "library.h"
 import "C"
 
 import (
@@ -94,6 +94,36 @@ func (a *arena) query(q Query) *C.ferry_Query {
 	out.margin_minutes = C.int64_t(q.MarginMinutes)
 	if q.MarginMinutes == 0 {
 		out.margin_minutes = C.ferry_default_margin_minutes
+	}
+	return out
+}
+
+func (a *arena) update(u Update) *C.ferry_Update {
+	if u.Issued.IsZero() {
+		a.err = fmt.Errorf("%w: an update of %q has no Issued time", ErrMalformed, u.Trip)
+	}
+
+	out := allocate[C.ferry_Update](a, 1)
+	out.trip = a.text(u.Trip)
+	out.issued = C.int64_t(u.Issued.UnixMicro())
+
+	change := &out.change
+	delay := C.ferry_Delay{call: C.int64_t(u.Call), seconds: C.int64_t(u.Delay / time.Second)}
+	switch u.Change {
+	case ArrivesLate:
+		change.kind, *member[C.ferry_Delay](&change.anon0) = C.ferry_Change_arrives_late, delay
+	case LeavesLate:
+		change.kind, *member[C.ferry_Delay](&change.anon0) = C.ferry_Change_leaves_late, delay
+	case Cancel:
+		change.kind = C.ferry_Change_cancel
+	case Reinstate:
+		change.kind = C.ferry_Change_reinstate
+	case SkipCall:
+		change.kind, *member[C.int64_t](&change.anon0) = C.ferry_Change_skip_call, delay.call
+	case RestoreCall:
+		change.kind, *member[C.int64_t](&change.anon0) = C.ferry_Change_restore_call, delay.call
+	default:
+		a.err = fmt.Errorf("%w: an update of %q has an unknown Change", ErrMalformed, u.Trip)
 	}
 	return out
 }

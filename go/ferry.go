@@ -4,8 +4,7 @@
 package ferry
 
 // #cgo LDFLAGS: ${SRCDIR}/lib/libferry.a
-// #include <stdlib.h>
-// #include "lib/ferry.h"
+// #include "library.h"
 import "C"
 
 import (

@@ -1,3 +1,3 @@
 module islands/ferry
 
-go 1.24
+go 1.25

@@ -1,7 +1,6 @@
 package ferry
 
-// #include <stdlib.h>
-// #include "lib/ferry.h"
+// #include "library.h"
 import "C"
 
 import "unsafe"
