@@ -78,7 +78,22 @@ pub fn Lane.remove(edit self, trip: Size) {
 }
 
 // Returns the first row that a traveler can catch at this call, or the row count if there's none.
-pub fn Column.first_catchable(self, ready: Int) -> Size { count_before(@closes, ready) }
+// The likely row is tried before a search, since a traveler can seldom better the trip they're on.
+pub fn Column.first_catchable(self, ready: Int, likely: Size?) -> Size {
+  if likely is some(row) and @closes[row] >= ready and (row == 0 or @closes[row - 1] < ready) {
+    return row
+  }
+
+  count_before(@closes, ready)
+}
+
+// Returns false if nothing can be boarded here between two times.
+pub fn Column.spans(self, from: Int, to: Int) -> Bool {
+  @halt.can_board
+    and @closes.first() is some(first)
+    and first <= to
+    and @closes[@closes.size - 1] >= from
+}
 
 fn count_before(times: [Int], limit: Int) -> Size { times.partition_point(time => time < limit) }
 

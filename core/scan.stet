@@ -132,6 +132,10 @@ fn Search.ride(edit self, index: Index, round_start: Size) {
     stop = @labels[label].stop
     @boarding_labels[stop] = label
     for visit in index.visits[stop] {
+      // A storm leaves many lanes with only a few trips, and most of those run at another time.
+      column = index.lanes[visit.lane].columns[visit.call]
+      if not column.spans(@labels[label].time, @last_useful_boarding()) { continue }
+
       known = @first_calls[visit.lane]
       if known is none { lanes.push(visit.lane) }
       @first_calls[visit.lane] = if known is some(call) {
@@ -149,6 +153,8 @@ fn Search.ride(edit self, index: Index, round_start: Size) {
   for label in waiting { @boarding_labels[@labels[label].stop] = none }
 }
 
+fn Search.last_useful_boarding(self) -> Int { min(@horizon, @limits.last_boarding) }
+
 fn Search.ride_lane(edit self, lane: Lane, first_call: Size) {
   var held: Seat? = none
   for call in first_call..lane.columns.size {
@@ -163,10 +169,10 @@ fn Search.ride_lane(edit self, lane: Lane, first_call: Size) {
     ready = @labels[label].time
     if held is some(seat) and column.closes[seat.row] < ready { continue }
 
-    var row = column.first_catchable(ready)
+    var row = column.first_catchable(ready, held?.row)
     if @limits.avoided_trip is some(trip) and lane.trips.get(row) == trip { row += 1 }
     closes = column.closes.get(row) else continue
-    if closes > @limits.last_boarding { continue }
+    if closes > @last_useful_boarding() { continue }
 
     offered = Seat { row, call, label, spare: closes - ready }
     if held is some(seat) and not offered.is_better_than(seat) { continue }
