@@ -31,10 +31,10 @@ pub fn Index.new(network: Network, direction: Direction) -> Index {
     lane_of: List<Size?>.filled(network.trips.size, none),
   }
 
-  for link in network.links {
+  for (from, to), seconds in network.links {
     walk = match direction {
-      :forward => link
-      :backward => Link { ..link, from: link.to, to: link.from }
+      :forward => Link { from, to, seconds }
+      :backward => Link { from: to, to: from, seconds }
     }
 
     index.walks[walk.from].push(walk)

@@ -6,7 +6,8 @@ import ./timetable { Problem, Timetable, Trip, WalkingLink, is_in_range }
 pub type Network {
   pub readonly stops: List<Text> = [],
   pub readonly trips: List<LiveTrip> = [],
-  pub readonly links: List<Link> = [],
+  // The quickest link from one stop to another.
+  pub readonly links: Map<(Size, Size), Int> = Map(),
   stop_numbers: Map<Text, Size> = Map(),
   trip_numbers: Map<Text, Size> = Map(),
   night_ends: List<Int>,
@@ -48,8 +49,9 @@ fn Network.add_walk(edit self, walk: WalkingLink) fails Problem {
     fail Problem { kind: :out_of_range, subject: "walk from {walk.from} to {walk.to}" }
   }
 
-  link = Link { from: @stop_number(walk.from), to: @stop_number(walk.to), seconds: walk.seconds }
-  @links.push(link)
+  ends = (@stop_number(walk.from), @stop_number(walk.to))
+  edit seconds = @links.get_or_insert(ends, walk.seconds)
+  seconds = min(seconds, walk.seconds)
 }
 
 pub fn Network.stop_number(self, id: Str) -> Size fails Problem {
@@ -61,6 +63,10 @@ pub fn Network.trip_number(self, id: Str) -> Size fails Problem {
 }
 
 pub fn Network.trip(self, id: Str) -> read LiveTrip? { @trips[try @trip_numbers.get(id)] }
+
+pub fn Network.walking_time(self, from: Str, to: Str) -> Int? {
+  @links.get((try @stop_numbers.get(from), try @stop_numbers.get(to)))
+}
 
 pub fn Network.apply(edit self, update: Update) fails Problem {
   @trips[@trip_number(update.trip)].apply(update.issued, update.change)

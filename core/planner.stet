@@ -1,6 +1,7 @@
 // Keeps the network and its index in step, and answers a traveler's query.
 
 import ./aboard { Exits }
+import ./audit { passes_audit }
 import ./index { Index }
 import ./itinerary { Itinerary }
 import ./journey { Journey, assess }
@@ -31,6 +32,10 @@ export fn Planner.apply(edit self, update: Update) fails Problem {
 
 // Returns each journey that no other beats on both time and transfers, fewest transfers first.
 export fn Planner.plan(self, query: Query) -> List<Journey> fails Problem {
+  claim if succeeds {
+    every offer in result { passes_audit(@network, query, offer) }
+  }
+
   request = Request.new(@network, query)
   journeys = match request.position {
     :aboard(exits) => @carrying_on(request, exits)
@@ -39,7 +44,12 @@ export fn Planner.plan(self, query: Query) -> List<Journey> fails Problem {
   }
 
   // The search counts rides, but a walk and a single ride both have no transfers.
-  unbeaten(journeys, query.goal())
+  offers = unbeaten(journeys, query.goal())
+  if not offers.all(offer => passes_audit(@network, query, offer)) {
+    panic("the search found a journey that can't be relied on")
+  }
+
+  offers
 }
 
 fn Planner.carrying_on(self, request: Request, exits: Exits) -> List<Journey> {

@@ -1,0 +1,119 @@
+// The last look at a journey before it's offered. It follows the journey by the ids and times that
+// the traveler will read, against the trips themselves, and uses neither the index nor the search.
+
+import ./aboard { Aboard }
+import ./itinerary { Itinerary, Leg, Ride }
+import ./journey { Connection, Journey }
+import ./network { Network }
+import ./query { Query }
+
+pub fn passes_audit(network: Network, query: Query, journey: Journey) -> Bool {
+  answers_query(network, query, journey.itinerary) and has_true_connections(network, query, journey)
+}
+
+fn answers_query(network: Network, query: Query, itinerary: Itinerary) -> Bool {
+  if query.arrive_by is some(deadline) and itinerary.arrives > deadline { return false }
+
+  match query.from {
+    :stop(stop) => is_possible(network, itinerary, stop, query.leave_after, query.to)
+    :aboard(aboard) => {
+      current = itinerary.legs.first() else return false
+      can_stay_aboard(network, aboard, query.leave_after, current)
+        and arrival(network, itinerary.legs[1..], current.to, current.arrives, query.to)
+          == itinerary.arrives
+    }
+  }
+}
+
+fn is_possible(network: Network, itinerary: Itinerary, from: Str, ready: Int, to: Str) -> Bool {
+  itinerary.leaves >= ready
+    and arrival(network, itinerary.legs, from, itinerary.leaves, to) == itinerary.arrives
+}
+
+// Returns when the legs get a traveler to their destination, or none if they don't.
+fn arrival(network: Network, legs: [Leg], from: Str, ready: Int, to: Str) -> Int? {
+  var place = from, time = ready
+  for leg in legs {
+    if leg.from != place or leg.leaves < time { return none }
+
+    is_real = if leg.ride is some(ride) {
+      can_ride(network, leg, ride, time)
+    } else {
+      can_walk(network, leg)
+    }
+
+    if not is_real { return none }
+    place = leg.to
+    time = leg.arrives
+  }
+
+  if place == to { time } else { none }
+}
+
+fn can_walk(network: Network, leg: Leg) -> Bool {
+  network.walking_time(leg.from, leg.to) == leg.arrives - leg.leaves
+}
+
+fn can_ride(network: Network, leg: Leg, ride: Ride, ready: Int) -> Bool {
+  trip = network.trip(ride.trip) else return false
+  calls = trip.schedule.calls
+  Ride { from_call: on, to_call: off, .. } = ride
+  if not 0 <= on < off < calls.size { return false }
+
+  closes = trip.leaves(on) - calls[on].cutoff
+  trip.can_board(on)
+    and calls[on].stop == leg.from
+    and trip.leaves(on) == leg.leaves
+    and trip.can_alight(off)
+    and calls[off].stop == leg.to
+    and trip.arrives(off) == leg.arrives
+    and ride.boarding_closes == closes
+    and ready <= closes
+}
+
+fn can_stay_aboard(network: Network, aboard: Aboard, now: Int, leg: Leg) -> Bool {
+  ride = leg.ride else return false
+  trip = network.trip(aboard.trip) else return false
+  off = ride.to_call
+  if ride.trip != aboard.trip or not 0 <= aboard.next_call <= off < trip.schedule.calls.size {
+    return false
+  }
+
+  trip.can_alight(off)
+    and trip.schedule.calls[off].stop == leg.to
+    and leg.leaves == now
+    and leg.arrives >= max(now, trip.arrives(off))
+}
+
+// Each boarding has to have a connection, and that has to be marked or have a real fallback.
+fn has_true_connections(network: Network, query: Query, journey: Journey) -> Bool {
+  var ready = query.leave_after, boardings = 0
+  for position, leg in journey.itinerary.legs {
+    if leg.ride is some(ride) and ride.boarding_closes is some(closes) {
+      connection = journey.connections.get(boardings) else return false
+      if connection.leg != position or ready + connection.spare_minutes * 60 > closes {
+        return false
+      }
+
+      if not connection.is_last_tonight
+          and not has_fallback(network, connection, leg, closes, query.to) {
+        return false
+      }
+
+      boardings += 1
+    }
+
+    ready = if leg.ride is none { ready + (leg.arrives - leg.leaves) } else { leg.arrives }
+  }
+
+  boardings == journey.connections.size
+}
+
+fn has_fallback(network: Network, connection: Connection, leg: Leg, closes: Int, to: Str) -> Bool {
+  fallback = connection.fallback else return false
+  night_end = network.night_end(closes) else return false
+  is_possible(network, fallback, leg.from, closes + 1, to)
+    and fallback.legs.all(
+      next => not (next.ride?.boarding_closes is some(time) and time > night_end)
+    )
+}

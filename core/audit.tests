@@ -1,0 +1,83 @@
+import ./islands { at, evening, minutes }
+import ./live { Change, Delay, Update }
+import ./planner { Planner }
+
+// This is bus1, the walk to the pier and the fast ferry. Each boarding has a fallback.
+fn to_skerry() -> Query {
+  Query { from: :stop("Kirkton"), to: "Skerry", leave_after: at(19, 50) }
+}
+
+fn offered(query: Query) -> Journey { Planner.new(evening()).plan(query)[0] }
+
+fn late(call: Int, seconds: Int) -> Change { :leaves_late(Delay { call, seconds }) }
+
+test "a journey doesn't pass once the news has changed it, or its fallback" {
+  var network = Network.new(evening())
+  journey = offered(to_skerry())
+  expect passes_audit(network, to_skerry(), journey)
+
+  change = each(Change.cancel, Change.skip_call(0), late(0, 1))
+  network.apply(Update { trip: each("bus1", "fast", "bus2", "slow"), issued: 1, change })
+  expect not passes_audit(network, to_skerry(), journey)
+}
+
+test "a journey doesn't pass if the walk or the cutoff is longer than it allows" {
+  var timetable = evening()
+  if each(true, false) {
+    timetable.walks[0].seconds += 1
+  } else {
+    timetable.trips[3].calls[0].cutoff = minutes(16)
+  }
+
+  expect not passes_audit(Network.new(timetable), to_skerry(), offered(to_skerry()))
+}
+
+test "a journey doesn't pass for another query" {
+  query = each(
+    Query { ..to_skerry(), from: :stop("Mill") },
+    Query { ..to_skerry(), from: :aboard(Aboard { trip: "bus2", next_call: 0 }) },
+    Query { ..to_skerry(), to: "Holm" },
+    Query { ..to_skerry(), leave_after: at(20, 1) },
+    Query { ..to_skerry(), arrive_by: at(21, 9) },
+  )
+
+  expect not passes_audit(Network.new(evening()), query, offered(to_skerry()))
+}
+
+test "a journey doesn't pass if a part is missing, or it promises too much" {
+  var journey = offered(to_skerry())
+  match each(0..7) {
+    0 => _ = journey.itinerary.legs.remove(1)
+    1 => journey.itinerary.arrives -= 1
+    2 => journey.itinerary.leaves += 1
+    3 => _ = journey.connections.pop()
+    4 => journey.connections[1].spare_minutes += 1
+    5 => journey.connections[1].fallback = none
+    // The ferry that was missed can't be its own fallback.
+    else => journey.connections[1].fallback =
+      offered(Query { ..to_skerry(), from: :stop("Pier") }).itinerary
+  }
+
+  expect not passes_audit(Network.new(evening()), to_skerry(), journey)
+}
+
+test "tomorrow's ferry doesn't pass as a fallback" {
+  query = Query { from: :stop("Pier"), to: "Holm", leave_after: at(24, 0) }
+  var journey = offered(query)
+  journey.connections[0].is_last_tonight = false
+  journey.connections[0].fallback = offered(Query { ..query, leave_after: at(25, 0) }).itinerary
+  expect not passes_audit(Network.new(evening()), query, journey)
+}
+
+test "a ride that's under way doesn't pass if it gets off at a call that's past or skipped" {
+  var network = Network.new(evening())
+  query = Query { ..to_skerry(), from: :aboard(Aboard { trip: "slow", next_call: 1 }) }
+  journey = offered(query)
+  expect passes_audit(network, query, journey)
+
+  further = Query { ..query, from: :aboard(Aboard { trip: "slow", next_call: 2 }) }
+  expect not passes_audit(network, further, journey)
+
+  network.apply(Update { trip: "slow", issued: 1, change: :skip_call(1) })
+  expect not passes_audit(network, query, journey)
+}
