@@ -25,6 +25,18 @@ pub data Connection {
   is_overnight: Bool,
 }
 
+// Just the connections with no fallback are marked, and just those of them that are tight are at
+// risk.
+pub spec fn is_marked(journey: Journey, margin_minutes: Int) -> Bool {
+  every boarding in journey.connections {
+    if boarding.fallback is none {
+      boarding.is_last_tonight and boarding.is_at_risk == (boarding.spare_minutes < margin_minutes)
+    } else {
+      not boarding.is_last_tonight and not boarding.is_at_risk
+    }
+  }
+}
+
 // Ranks how likely a journey is to strand its traveler, with the worst kind of trouble first. The
 // wait for the first ride doesn't count as a night out, as it's spent where they already are.
 internal fn Journey.exposure(self) -> (Int, Int, Int) {
@@ -41,6 +53,8 @@ pub fn assess(
   request: Request,
   take itinerary: Itinerary,
 ) -> Journey {
+  claim is_marked(result, request.query.margin_minutes)
+
   query = request.query
   var connections = List<Connection>(), ready = query.leave_after
   for position, leg in itinerary.legs {

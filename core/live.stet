@@ -89,6 +89,25 @@ pub fn LiveTrip.checked_call(self, call: Int) -> Size fails Problem {
 }
 
 pub fn LiveTrip.apply(edit self, issued: Int, change: Change) fails Problem {
+  claim if fails { identical(self, old self) }
+
+  // A cancellation takes effect unless it's old news, and only a newer reinstatement undoes it.
+  claim if change is :cancel and issued >= old @cancellation.issued { @is_canceled() }
+  claim if (old self).is_canceled() and not @is_canceled() {
+    change is :reinstate and issued > old @cancellation.issued
+  }
+
+  // What's known of a cancellation, a skip or a delay is never replaced by older news.
+  claim @cancellation == old @cancellation
+    or @cancellation.issued == issued >= old @cancellation.issued
+  claim @skips.size == (old @skips).size and every call, before in old @skips {
+    @skips[call] == before or @skips[call].issued == issued >= before.issued
+  }
+
+  claim @reports.size == (old @reports).size and every event, before in old @reports {
+    if before is some(known) and known.issued > issued { @reports[event] == before }
+  }
+
   match change {
     :arrives_late(delay) => @report(2 * @checked_call(delay.call), issued, delay.seconds)
     :leaves_late(delay) => @report(2 * @checked_call(delay.call) + 1, issued, delay.seconds)
@@ -134,8 +153,16 @@ fn carried_delays(reports: [Report?]) -> List<Int> {
 // A trip that has made up time can seem to reach a stop before it left the last one. The delay
 // further along is never the older news, so it's the earlier event that gives way.
 fn expected_times(scheduled: [Int], delays: [Int]) -> List<Int> {
+  // No mix of delays makes a trip go back in time.
+  claim if scheduled.is_sorted() { result.is_sorted() }
+
   var times = List.filled_by(scheduled.size, event => scheduled[event] + delays[event])
   for next in reverse 1..times.size {
+    invariant times.size == scheduled.size
+    invariant if scheduled.is_sorted() {
+      every i in next..times.size { times[i - 1] <= times[i] }
+    }
+
     event = next - 1
     if times[event] < times[next] { continue }
 

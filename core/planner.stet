@@ -4,13 +4,13 @@ import ./aboard { Exits }
 import ./audit { passes_audit }
 import ./index { Index }
 import ./itinerary { Itinerary }
-import ./journey { Journey, assess }
+import ./journey { Journey, assess, is_marked }
 import ./live { Update }
 import ./network { Network }
 import ./query { Query, Request }
 import ./scan { Limits, Path, Start, scan }
 import ./timetable { Problem, Timetable }
-import ./tradeoff { unbeaten }
+import ./tradeoff { none_beats_another, unbeaten }
 
 // A timetable and the latest news of its trips, ready to be searched.
 pub type Planner { network: Network, forward: Index, backward: Index }
@@ -32,6 +32,11 @@ export fn Planner.apply(edit self, update: Update) fails Problem {
 
 // Returns each journey that no other beats on both time and transfers, fewest transfers first.
 export fn Planner.plan(self, query: Query) -> List<Journey> fails Problem {
+  claim if succeeds { none_beats_another(result, query.goal()) }
+  claim if succeeds {
+    every offer in result { is_marked(offer, query.margin_minutes) }
+  }
+
   claim if succeeds {
     every offer in result { passes_audit(@network, query, offer) }
   }

@@ -4,10 +4,39 @@ import ./itinerary { Itinerary }
 import ./journey { Journey }
 import ./query { Goal }
 
+pub spec fn none_beats_another(offers: [Journey], goal: Goal) -> Bool {
+  every a in offers {
+    every b in offers {
+      if matches_or_beats(a.itinerary, b.itinerary, goal) {
+        matches_or_beats(b.itinerary, a.itinerary, goal)
+      }
+    }
+  }
+}
+
+spec fn matches_or_beats(a: Itinerary, b: Itinerary, goal: Goal) -> Bool {
+  is_worse_on_time = if goal == :leave_late { a.leaves < b.leaves } else { a.arrives > b.arrives }
+  not is_worse_on_time and not a.transfers > b.transfers
+}
+
 // Drops each journey that another matches or beats on both counts. Of equals, the first is kept.
 pub fn unbeaten(journeys: [Journey], goal: Goal) -> List<Journey> {
+  claim none_beats_another(result, goal)
+  claim every offer in result { journeys.has(offer) }
+
+  // A journey is only dropped in favor of one that's kept.
+  claim every journey in journeys {
+    any offer in result { matches_or_beats(offer.itinerary, journey.itinerary, goal) }
+  }
+
   var kept = List<Journey>()
-  for journey in journeys {
+  for at, journey in journeys {
+    invariant every offer in kept { journeys.has(offer) }
+    invariant none_beats_another(kept, goal)
+    invariant every seen in journeys[..at] {
+      any offer in kept { matches_or_beats(offer.itinerary, seen.itinerary, goal) }
+    }
+
     if kept.any(other => is_as_good(other.itinerary, journey.itinerary, goal)) { continue }
     kept.retain(other => not is_as_good(journey.itinerary, other.itinerary, goal))
     kept.push(journey)
