@@ -25,9 +25,15 @@ pub fn Run.mirrored(self) -> Run {
 
 // Each trip has a row, earliest first, and each call has a column.
 pub type Lane { pub readonly trips: List<Size>, pub readonly columns: List<Column> }
+  // No trip overtakes another in its lane.
+  claim every column in @columns { column.is_in_order(@trips.size) }
 
 // For each row, when boarding closes at this call, and when the trip arrives there.
 pub data Column { halt: Halt, closes: List<Int>, arrives: List<Int> }
+
+spec fn Column.is_in_order(self, rows: Int) -> Bool {
+  @closes.size == rows and @arrives.size == rows and @closes.is_sorted() and @arrives.is_sorted()
+}
 
 pub fn Lane.new(run: Run) -> Lane {
   columns = run.calls.map(call => {
@@ -42,6 +48,10 @@ pub fn Lane.admit(edit self, run: Run) -> Bool {
   row = @row_for(run) else return false
   @trips.insert(row, run.trip)
   for at, call in run.calls {
+    invariant @columns.size == run.calls.size
+    invariant every done in 0..at { @columns[done].is_in_order(@trips.size) }
+    invariant every rest in at..@columns.size { identical(@columns[rest], (old @columns)[rest]) }
+
     @columns[at].closes.insert(row, call.closes)
     @columns[at].arrives.insert(row, call.arrives)
   }
@@ -51,10 +61,22 @@ pub fn Lane.admit(edit self, run: Run) -> Bool {
 
 // Returns a row at which the run would keep every column in order.
 fn Lane.row_for(self, run: Run) -> Size? {
+  claim if result is some(row) {
+    row <= @trips.size and run.calls.size == @columns.size and every at, call in run.calls {
+      fits(@columns[at].closes, row, call.closes) and fits(@columns[at].arrives, row, call.arrives)
+    }
+  }
+
   if run.calls.size != @columns.size { return none }
 
   var first = 0, last = @trips.size
   for at, call in run.calls {
+    invariant 0 <= first <= last <= @trips.size
+    invariant every done in 0..at {
+      fits_from(@columns[done].closes, first, last, run.calls[done].closes)
+        and fits_from(@columns[done].arrives, first, last, run.calls[done].arrives)
+    }
+
     column = @columns[at]
     if column.halt != call.halt { return none }
 
@@ -66,6 +88,15 @@ fn Lane.row_for(self, run: Run) -> Size? {
   }
 
   last
+}
+
+spec fn fits(times: [Int], row: Int, time: Int) -> Bool { fits_from(times, row, row, time) }
+
+// The time could be inserted at any row from first to last, and the times would stay in order.
+spec fn fits_from(times: [Int], first: Int, last: Int, time: Int) -> Bool {
+  every row, other in times {
+    (row >= last or other <= time) and (row < first or time <= other)
+  }
 }
 
 pub fn Lane.remove(edit self, trip: Size) {
