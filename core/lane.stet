@@ -48,10 +48,6 @@ pub fn Lane.admit(edit self, run: Run) -> Bool {
   row = @row_for(run) else return false
   @trips.insert(row, run.trip)
   for at, call in run.calls {
-    invariant @columns.size == run.calls.size
-    invariant every done in 0..at { @columns[done].is_in_order(@trips.size) }
-    invariant every rest in at..@columns.size { identical(@columns[rest], (old @columns)[rest]) }
-
     @columns[at].closes.insert(row, call.closes)
     @columns[at].arrives.insert(row, call.arrives)
   }

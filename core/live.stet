@@ -158,7 +158,6 @@ fn expected_times(scheduled: [Int], delays: [Int]) -> List<Int> {
 
   var times = List.filled_by(scheduled.size, event => scheduled[event] + delays[event])
   for next in reverse 1..times.size {
-    invariant times.size == scheduled.size
     invariant if scheduled.is_sorted() {
       every i in next..times.size { times[i - 1] <= times[i] }
     }

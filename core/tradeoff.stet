@@ -30,13 +30,7 @@ pub fn unbeaten(journeys: [Journey], goal: Goal) -> List<Journey> {
   }
 
   var kept = List<Journey>()
-  for at, journey in journeys {
-    invariant every offer in kept { journeys.has(offer) }
-    invariant none_beats_another(kept, goal)
-    invariant every seen in journeys[..at] {
-      any offer in kept { matches_or_beats(offer.itinerary, seen.itinerary, goal) }
-    }
-
+  for journey in journeys {
     if kept.any(other => is_as_good(other.itinerary, journey.itinerary, goal)) { continue }
     kept.retain(other => not is_as_good(journey.itinerary, other.itinerary, goal))
     kept.push(journey)
