@@ -274,3 +274,31 @@ test "a traveler has to be aboard a trip that's running" {
   expect islands.plan(riding("fast", 2, "Holm", 0)) fails Problem { kind: :unknown_call, .. }
   expect islands.plan(riding("ark", 0, "Holm", 0)) fails Problem { kind: :unknown_trip, .. }
 }
+
+test "the largest times, delays, cutoffs and walks that are accepted can be planned with" {
+  most = 253_402_300_799
+  var schedule = with_trips([
+    bus("long", [("Kirkton", 0), ("Harbor", each(0, most))]),
+    bus("far", [("Pier", most), ("Holm", most)]),
+  ])
+
+  schedule.night_ends = [most]
+  schedule.trips[1].calls[0].cutoff = each(0, most)
+  schedule.walks[0].seconds = each(0, most)
+  var islands = Planner.new(schedule)
+  islands.apply(late("far", 0, each(-most, 0, most)))
+
+  var query = each(leaving("Kirkton", "Holm", 0), riding("long", 1, "Holm", most))
+  query.arrive_by = if each(true, false) { most } else { none }
+  query.margin_minutes = Int.max_value()
+  for journey in islands.plan(query) { expect journey.connections.all(last => last.is_at_risk) }
+}
+
+test "there's no limit on the number of transfers" {
+  stops = List.filled_by(101, n => "s{n}")
+  trips = List.filled_by(100, n => bus("b{n}", [(stops[n], n), (stops[n + 1], n + 1)]))
+  islands = Planner.new(Timetable { stops, trips, night_ends: [at(4, 0)] })
+  expect islands.plan(leaving("s0", "s100", 0)).map(journey => journey.itinerary.transfers) == [99]
+}
+
+expect describe(Problem { kind: :unknown_stop, subject: "Oz" }) == "unknown stop: Oz"
