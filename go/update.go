@@ -11,7 +11,7 @@ import (
 // An Update is one piece of news about a trip.
 type Update struct {
 	Trip   string
-	Issued time.Time // Newer news wins, in whatever order updates are applied.
+	Issued time.Time // Newer news wins, to the microsecond, in whatever order updates are applied.
 	Change Change
 	Call   int           // The index of the call, for any change but Cancel and Reinstate.
 	Delay  time.Duration // Counted from the timetable, in whole seconds. It's negative if early.
