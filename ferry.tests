@@ -1,4 +1,4 @@
-import ./core/islands { at, bus, evening, minutes, with_trips }
+import ./core/islands { at, bus, evening, minutes, sailing, with_trips }
 
 fn clock(time: Int) -> Text { "{time / 3600}:{(time / 60 % 60).zero_pad(2)}" }
 
@@ -229,6 +229,16 @@ test "nobody is sent to sleep on the pier when the morning's bus would do, even 
 
   islands.apply(canceled("early"))
   expect connections(islands, query) == ["Kirkton +20 last", "Pier +415 last overnight"]
+}
+
+test "a ferry that can be caught at two piers is boarded where there's more time to spare" {
+  (skerry_at, expected) = each((at(9, 10), "Skerry +30 last"), (at(9, 35), "Pier +10 last"))
+  islands = Planner.new(with_trips([
+    bus("causeway", [("Kirkton", at(8, 0)), ("Pier", at(9, 0)), ("Skerry", skerry_at)]),
+    sailing("ferry", [("Pier", at(9, 20)), ("Skerry", at(9, 50)), ("Holm", at(10, 30))]),
+  ]))
+
+  expect connections(islands, leaving("Kirkton", "Holm", at(7, 0)))[1] == expected
 }
 
 test "someone aboard stays on without a cutoff, or changes to arrive sooner" {

@@ -69,14 +69,22 @@ fn is_withdrawn(updates: [Update], withdrawal: ferry.Change, undoing: ferry.Chan
   })
 }
 
-fn closes(call: Call) -> Int { call.leaves - call.cutoff }
+pub fn closes(call: Call) -> Int { call.leaves - call.cutoff }
 
 fn improve(edit reach: Reach, stop: Str, time: Int) {
   if reach.get(stop) is some(known) and known <= time { return }
   reach[stop] = time
 }
 
-fn Model.after_walking(self, take start: Reach) -> Reach {
+pub fn Model.trip(self, id: Str) -> Trip {
+  @trips.first_where(trip => trip.id == id) else panic("no such trip")
+}
+
+pub fn Model.on_foot(self, from: Str, time: Int) -> Reach {
+  @after_walking(Map.of_pairs([("{from}", time)]))
+}
+
+pub fn Model.after_walking(self, take start: Reach) -> Reach {
   var reach = start
   for _ in @timetable.stops {
     for walk in @timetable.walks {
@@ -87,7 +95,7 @@ fn Model.after_walking(self, take start: Reach) -> Reach {
   reach
 }
 
-fn Model.after_a_ride(self, before: Reach) -> Reach {
+pub fn Model.after_a_ride(self, before: Reach) -> Reach {
   var reach = copy before
   for trip in @trips {
     for position, call in trip.calls {
@@ -104,7 +112,7 @@ fn Model.after_a_ride(self, before: Reach) -> Reach {
 
 // Returns the arrivals that nothing beats, fewest transfers first.
 pub fn Model.best_arrivals(self, from: Str, time: Int, to: Str) -> List<Score> {
-  @best_onward(@after_a_ride(@after_walking(Map.of_pairs([("{from}", time)]))), to)
+  @best_onward(@after_a_ride(@on_foot(from, time)), to)
 }
 
 // The same, given where the traveler can get to with no transfers.
@@ -125,7 +133,7 @@ pub fn Model.best_onward(self, direct: Reach, to: Str) -> List<Score> {
 // For someone aboard, returns when they'd reach each call from the next on, and the model that's
 // left for them to use, which lacks their own trip if it's overdue.
 pub fn Model.for_passenger(self, id: Str, next_call: Int, now: Int) -> (List<Call>, Model) {
-  trip = @trips.first_where(trip => trip.id == id) else panic("no such trip")
+  trip = @trip(id)
   overdue = max(now - trip.calls[next_call].leaves, 0)
   ahead =
     trip.calls[next_call..].map(call => Call { ..call, arrives: max(call.arrives + overdue, now) })
@@ -182,7 +190,7 @@ pub fn Model.follow(self, legs: [Leg], from: Str, ready: Int, to: Str) -> Int {
   for leg in legs {
     expect leg.from == place and leg.leaves >= time
     if leg.ride is some(ride) {
-      trip = @trips.first_where(trip => trip.id == ride.trip) else panic("no such trip")
+      trip = @trip(ride.trip)
       on = trip.calls[ride.from_call]
       off = trip.calls[ride.to_call]
       expect ride.from_call < ride.to_call and not on.no_boarding and not off.no_alighting
@@ -233,8 +241,7 @@ pub fn Model.check_connections(self, journey: Journey, query: Query) {
     is_waiting = checked > 0 or query.arrive_by is none or query.from is :aboard(_)
     spare = closing - ready
     expect connection.leg == position and connection.spare_minutes == spare / 60
-    expect connection.is_overnight
-      == (is_waiting and @timetable.night_ends.any(end => ready <= end < closing))
+    expect connection.is_overnight == (is_waiting and @ends_a_night(ready, closing))
 
     has_fallback = @check_fallback(connection.fallback, leg.from, ride, query.to)
     expect connection.is_last_tonight == not has_fallback
@@ -246,17 +253,31 @@ pub fn Model.check_connections(self, journey: Journey, query: Query) {
   expect journey.connections.size == checked
 }
 
+pub fn Model.ends_a_night(self, from: Int, until: Int) -> Bool {
+  @timetable.night_ends.any(end => from <= end < until)
+}
+
 // Returns whether there's a way on that night, and expects the fallback to be the quickest.
 fn Model.check_fallback(self, fallback: Itinerary?, stop: Str, ride: ferry.Ride, to: Str) -> Bool {
-  trip = @timetable.trips.first_where(trip => trip.id == ride.trip) else panic("no such trip")
   closing = ride.boarding_closes else panic("only a boarding can be missed")
-  due = min(closes(trip.calls[ride.from_call]), closing)
-  night_end = @timetable.night_ends.filter(end => end >= due).min() else panic("no night")
-  tonight = @until(night_end)
-  missed = closing + 1
-  scores = if missed > night_end { List<Score>() } else { tonight.best_arrivals(stop, missed, to) }
+  score = @fallback_score(ride.trip, ride.from_call, closing, to)
+  expect fallback.map(way => (way.arrives, way.transfers)) == score
+  if fallback is some(way) {
+    @until(@night_end(ride.trip, ride.from_call, closing)).travel(way, stop, closing + 1, to)
+  }
 
-  expect fallback.map(way => (way.arrives, way.transfers)) == scores.last()
-  if fallback is some(way) { tonight.travel(way, stop, missed, to) }
-  not scores.is_empty()
+  score is not none
+}
+
+// Returns the score of the quickest way on that night, for someone who has just missed a boarding.
+pub fn Model.fallback_score(self, id: Str, call: Int, closing: Int, to: Str) -> Score? {
+  night_end = @night_end(id, call, closing)
+  if closing >= night_end { return none }
+  @until(night_end).best_arrivals(@trip(id).calls[call].stop, closing + 1, to).last()
+}
+
+fn Model.night_end(self, id: Str, call: Int, closing: Int) -> Int {
+  trip = @timetable.trips.first_where(trip => trip.id == id) else panic("no such trip")
+  due = min(closes(trip.calls[call]), closing)
+  @timetable.night_ends.filter(end => end >= due).min() else panic("no night")
 }

@@ -6,6 +6,7 @@ import ferry {
 }
 import random { Rng }
 import ./model { Model, exits }
+import ./ties { boards_with_most_to_spare, check_setting_off }
 
 const stop_count = 6
 
@@ -96,6 +97,21 @@ test "leaving after a time, the journeys are possible, and are the best there ar
   })
 }
 
+test "of journeys with the same arrival and transfers, the right one is offered" (seed: u64) {
+  through_a_storm(seed, (planner, model, edit rng) => {
+    from = any_stop(edit rng)
+    query = any_query(edit rng, :stop(from))
+    for offer in planner.plan(query) {
+      check_setting_off(model, offer, from, query)
+
+      // The time to spare is that of someone who takes the first rides, or who sets off last.
+      expect [query.leave_after, offer.itinerary.leaves].any(time => {
+        boards_with_most_to_spare(model, offer.itinerary.legs, model.on_foot(from, time))
+      })
+    }
+  })
+}
+
 test "arriving by a time, the journeys are possible, and are the best there are" (seed: u64) {
   through_a_storm(seed, (planner, model, edit rng) => {
     from = any_stop(edit rng)
@@ -109,6 +125,7 @@ test "arriving by a time, the journeys are possible, and are the best there are"
       way = offer.itinerary
       expect way.arrives <= deadline
       expect model.best_arrivals(from, way.leaves, query.to).has((way.arrives, way.transfers))
+      expect boards_with_most_to_spare(model, way.legs, model.on_foot(from, way.leaves))
       model.travel(way, from, query.leave_after, query.to)
       model.check_connections(offer, query)
     }
@@ -144,6 +161,7 @@ test "for someone aboard, the journeys are possible, and are the best there are"
       expect (legs[0].leaves, legs[0].to, legs[0].arrives) == (now, exit.stop, exit.arrives)
       expect rest.follow(legs[1..], exit.stop, exit.arrives, query.to) == offer.itinerary.arrives
       expect offer.itinerary.transfers == offer.connections.size
+      expect boards_with_most_to_spare(rest, legs[1..], exits(ahead))
       rest.check_connections(offer, query)
     }
   })
