@@ -7,37 +7,64 @@ import ./journey { Connection, Journey }
 import ./network { Network }
 import ./query { Query }
 
+// The rides that a traveler may board.
+data Terms { last_boarding: Int = Int.max_value(), overdue_trip: Text? }
+
 pub fn passes_audit(network: Network, query: Query, journey: Journey) -> Bool {
-  answers_query(network, query, journey.itinerary) and has_true_connections(network, query, journey)
+  terms = Terms { overdue_trip: overdue_trip(network, query) }
+  answers_query(network, query, terms, journey.itinerary)
+    and has_true_connections(network, query, terms, journey)
 }
 
-fn answers_query(network: Network, query: Query, itinerary: Itinerary) -> Bool {
+// Returns the trip that the traveler is on, if it should have left its next call by now.
+fn overdue_trip(network: Network, query: Query) -> Text? {
+  :aboard(aboard) = query.from else return none
+  trip = try network.trip(aboard.trip)
+  if not 0 <= aboard.next_call < trip.schedule.calls.size { return none }
+  if query.leave_after > trip.leaves(aboard.next_call) { aboard.trip } else { none }
+}
+
+fn answers_query(network: Network, query: Query, terms: Terms, itinerary: Itinerary) -> Bool {
   if query.arrive_by is some(deadline) and itinerary.arrives > deadline { return false }
 
   match query.from {
-    :stop(stop) => is_possible(network, itinerary, stop, query.leave_after, query.to)
+    :stop(stop) => is_possible(network, terms, itinerary, stop, query.leave_after, query.to)
     :aboard(aboard) => {
       current = itinerary.legs.first() else return false
-      can_stay_aboard(network, aboard, query.leave_after, current)
-        and arrival(network, itinerary.legs[1..], current.to, current.arrives, query.to)
+      itinerary.leaves == query.leave_after
+        and counts_its_transfers(itinerary)
+        and can_stay_aboard(network, aboard, query.leave_after, current)
+        and arrival(network, terms, itinerary.legs[1..], current.to, current.arrives, query.to)
           == itinerary.arrives
     }
   }
 }
 
-fn is_possible(network: Network, itinerary: Itinerary, from: Str, ready: Int, to: Str) -> Bool {
+fn is_possible(
+  network: Network,
+  terms: Terms,
+  itinerary: Itinerary,
+  from: Str,
+  ready: Int,
+  to: Str,
+) -> Bool {
   itinerary.leaves >= ready
-    and arrival(network, itinerary.legs, from, itinerary.leaves, to) == itinerary.arrives
+    and counts_its_transfers(itinerary)
+    and arrival(network, terms, itinerary.legs, from, itinerary.leaves, to) == itinerary.arrives
+}
+
+fn counts_its_transfers(itinerary: Itinerary) -> Bool {
+  itinerary.transfers == max(itinerary.legs.count(leg => leg.ride is not none) - 1, 0)
 }
 
 // Returns when the legs get a traveler to their destination, or none if they don't.
-fn arrival(network: Network, legs: [Leg], from: Str, ready: Int, to: Str) -> Int? {
+fn arrival(network: Network, terms: Terms, legs: [Leg], from: Str, ready: Int, to: Str) -> Int? {
   var place = from, time = ready
   for leg in legs {
     if leg.from != place or leg.leaves < time { return none }
 
     is_real = if leg.ride is some(ride) {
-      can_ride(network, leg, ride, time)
+      can_ride(network, terms, leg, ride, time)
     } else {
       can_walk(network, leg)
     }
@@ -54,7 +81,7 @@ fn can_walk(network: Network, leg: Leg) -> Bool {
   network.walking_time(leg.from, leg.to) == leg.arrives - leg.leaves
 }
 
-fn can_ride(network: Network, leg: Leg, ride: Ride, ready: Int) -> Bool {
+fn can_ride(network: Network, terms: Terms, leg: Leg, ride: Ride, ready: Int) -> Bool {
   trip = network.trip(ride.trip) else return false
   calls = trip.schedule.calls
   Ride { from_call: on, to_call: off, .. } = ride
@@ -68,7 +95,8 @@ fn can_ride(network: Network, leg: Leg, ride: Ride, ready: Int) -> Bool {
     and calls[off].stop == leg.to
     and trip.arrives(off) == leg.arrives
     and ride.boarding_closes == closes
-    and ready <= closes
+    and ready <= closes <= terms.last_boarding
+    and terms.overdue_trip != ride.trip
 }
 
 fn can_stay_aboard(network: Network, aboard: Aboard, now: Int, leg: Leg) -> Bool {
@@ -79,14 +107,18 @@ fn can_stay_aboard(network: Network, aboard: Aboard, now: Int, leg: Leg) -> Bool
     return false
   }
 
-  trip.can_alight(off)
-    and trip.schedule.calls[off].stop == leg.to
+  overdue = max(now - trip.leaves(aboard.next_call), 0)
+  ride.from_call == aboard.next_call
+    and ride.boarding_closes is none
+    and trip.schedule.calls[aboard.next_call].stop == leg.from
     and leg.leaves == now
-    and leg.arrives >= max(now, trip.arrives(off))
+    and trip.can_alight(off)
+    and trip.schedule.calls[off].stop == leg.to
+    and leg.arrives == max(now, trip.arrives(off) + overdue)
 }
 
 // Each boarding has to have a connection, and that has to be marked or have a real fallback.
-fn has_true_connections(network: Network, query: Query, journey: Journey) -> Bool {
+fn has_true_connections(network: Network, query: Query, terms: Terms, journey: Journey) -> Bool {
   var ready = query.leave_after, boardings = 0
   for position, leg in journey.itinerary.legs {
     if leg.ride is some(ride) and ride.boarding_closes is some(closes) {
@@ -96,7 +128,7 @@ fn has_true_connections(network: Network, query: Query, journey: Journey) -> Boo
       }
 
       if not connection.is_last_tonight
-          and not has_fallback(network, connection, leg, closes, query.to) {
+          and not has_fallback(network, terms, connection, leg, query.to) {
         return false
       }
 
@@ -109,11 +141,15 @@ fn has_true_connections(network: Network, query: Query, journey: Journey) -> Boo
   boardings == journey.connections.size
 }
 
-fn has_fallback(network: Network, connection: Connection, leg: Leg, closes: Int, to: Str) -> Bool {
+fn has_fallback(network: Network, terms: Terms, connection: Connection, leg: Leg, to: Str) -> Bool {
   fallback = connection.fallback else return false
-  night_end = network.night_end(closes) else return false
-  is_possible(network, fallback, leg.from, closes + 1, to)
-    and fallback.legs.all(
-      next => not (next.ride?.boarding_closes is some(time) and time > night_end)
-    )
+  ride = leg.ride else return false
+  closes = ride.boarding_closes else return false
+  trip = network.trip(ride.trip) else return false
+  call = trip.schedule.calls.get(ride.from_call) else return false
+
+  // A delay doesn't move a ride into the next night, whose boats are no fallback for it.
+  night_end = network.night_end(min(call.leaves - call.cutoff, closes)) else return false
+  tonight = Terms { ..terms, last_boarding: night_end }
+  closes < night_end and is_possible(network, tonight, fallback, leg.from, closes + 1, to)
 }

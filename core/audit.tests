@@ -1,6 +1,7 @@
-import ./islands { at, evening, minutes }
+import ./islands { at, bus, evening, minutes, with_trips }
 import ./live { Change, Delay, Update }
 import ./planner { Planner }
+import ./timetable { Timetable }
 
 // This is bus1, the walk to the pier and the fast ferry. Each boarding has a fallback.
 fn to_skerry() -> Query {
@@ -46,13 +47,15 @@ test "a journey doesn't pass for another query" {
 
 test "a journey doesn't pass if a part is missing, or it promises too much" {
   var journey = offered(to_skerry())
-  match each(0..7) {
+  match each(0..9) {
     0 => _ = journey.itinerary.legs.remove(1)
     1 => journey.itinerary.arrives -= 1
     2 => journey.itinerary.leaves += 1
     3 => _ = journey.connections.pop()
     4 => journey.connections[1].spare_minutes += 1
     5 => journey.connections[1].fallback = none
+    6 => journey.itinerary.transfers -= 1
+    7 => if edit journey.connections[0].fallback is some(fallback) { fallback.transfers -= 1 }
     // The ferry that was missed can't be its own fallback.
     else => journey.connections[1].fallback =
       offered(Query { ..to_skerry(), from: :stop("Pier") }).itinerary
@@ -67,6 +70,57 @@ test "tomorrow's ferry doesn't pass as a fallback" {
   journey.connections[0].is_last_tonight = false
   journey.connections[0].fallback = offered(Query { ..query, leave_after: at(25, 0) }).itinerary
   expect not passes_audit(Network.new(evening()), query, journey)
+}
+
+test "nor does it when the last ferry is delayed until the night is over" {
+  delay = Update { trip: "last", issued: 1, change: late(0, minutes(each(230, 240))) }
+  var network = Network.new(evening()), islands = Planner.new(evening())
+  network.apply(delay)
+  islands.apply(delay)
+  query = Query { from: :stop("Pier"), to: "Holm", leave_after: at(24, 0) }
+  var journey = copy islands.plan(query)[0]
+  expect passes_audit(network, query, journey)
+
+  journey.connections[0].is_last_tonight = false
+  journey.connections[0].fallback = offered(Query { ..query, leave_after: at(29, 0) }).itinerary
+  expect not passes_audit(network, query, journey)
+}
+
+// The loop bus is due to leave Kirkton at 9:00, and waits half an hour at the Mill.
+fn loop_line() -> Timetable {
+  var trip = bus("loop", [("Kirkton", at(9, 0)), ("Mill", at(9, 10)), ("Harbor", at(9, 50))])
+  trip.calls[1].leaves = at(9, 40)
+  with_trips([trip, bus("express", [("Mill", at(9, 20)), ("Harbor", at(9, 30))])])
+}
+
+test "an overdue bus doesn't pass at its stale times, to stay on, board again or fall back on" {
+  network = Network.new(loop_line())
+  islands = Planner.new(loop_line())
+  aboard = Aboard { trip: "loop", next_call: 0 }
+  query = Query { from: :aboard(aboard), to: "Harbor", leave_after: at(9, 5) }
+  [staying, changing] = islands.plan(query) else panic("there are two ways")
+  expect passes_audit(network, query, staying) and passes_audit(network, query, changing)
+
+  stale = islands.plan(Query { ..query, from: :stop("Mill"), leave_after: at(9, 21) })[0].itinerary
+  var journey = copy changing
+  match each(0..3) {
+    0 => {
+      journey = copy staying
+      journey.itinerary.legs[0].arrives = stale.arrives
+      journey.itinerary.arrives = stale.arrives
+    }
+    1 => {
+      journey.itinerary.legs[1] = stale.legs[0]
+      journey.itinerary.arrives = stale.arrives
+      journey.connections[0].spare_minutes = 25
+    }
+    else => {
+      journey.connections[0].is_last_tonight = false
+      journey.connections[0].fallback = stale
+    }
+  }
+
+  expect not passes_audit(network, query, journey)
 }
 
 test "a ride that's under way doesn't pass if it gets off at a call that's past or skipped" {
