@@ -38,21 +38,94 @@ pub type LiveTrip {
   // When each event is now expected.
   times: List<Int>,
 }
+  claim @schedule.is_runnable()
+  claim @stops.size == @schedule.calls.size and @skips.size == @stops.size
+  claim @reports.size == 2 * @stops.size and @times.size == 2 * @stops.size
+  // No mix of delays makes a trip go back in time.
+  claim @times.is_sorted()
+  // The times are never out of date.
+  claim every event in 0..@times.size {
+    is_settled(@times, due_times(@schedule), news_for(@reports, event).seconds, event)
+  }
 
 data Report { issued: Int, seconds: Int }
 
 // The latest word on whether a trip or a call has been taken out of service.
 data Withdrawal { issued: Int = Int.min_value(), is_withdrawn: Bool = false }
 
+// An event is as late as the delay that has carried to it, unless the trip then couldn't get to
+// the next event by its time. If so it's as late as that allows, with no time made up under way.
+spec fn is_settled(times: [Int], scheduled: [Int], delay: Int, event: Int) -> Bool {
+  require 0 <= event < times.size and scheduled.size == times.size
+
+  if event + 1 == times.size or scheduled[event] + delay < times[event + 1] {
+    times[event] == scheduled[event] + delay
+  } else if event % 2 == 0 {
+    times[event] == times[event + 1]
+  } else {
+    times[event] - scheduled[event] == times[event + 1] - scheduled[event + 1]
+  }
+}
+
+// When each event is due.
+spec fn due_times(schedule: Trip) -> [Int] {
+  opaque
+
+  claim result.size == 2 * schedule.calls.size
+  claim every at, call in schedule.calls {
+    result[2 * at] == call.arrives and result[2 * at + 1] == call.leaves
+  }
+
+  claim if schedule.is_runnable() {
+    every event in 1..result.size { result[event - 1] <= result[event] }
+  }
+
+  range_list(0, 2 * schedule.calls.size).map(event => {
+    if event % 2 == 0 {
+      schedule.calls[event / 2].arrives
+    } else {
+      schedule.calls[event / 2].leaves
+    }
+  })
+}
+
+// The newest report at an event or before it, or the nearest on a tie.
+spec fn news_for(reports: [Report?], event: Int) -> Report {
+  require event < reports.size
+  decreases event + 1
+  claim (result.issued == Int.min_value() and result.seconds == 0)
+    or any earlier in 0..=event { reports[earlier] == result }
+
+  if event < 0 { return Report { issued: Int.min_value(), seconds: 0 } }
+
+  carried = news_for(reports, event - 1)
+  if reports[event] is some(here) and here.issued >= carried.issued { here } else { carried }
+}
+
 pub fn LiveTrip.new(schedule: Trip, take stops: List<Size>) -> LiveTrip {
+  proved require schedule.is_runnable() and stops.size == schedule.calls.size
+  claim result.schedule == schedule and result.stops == stops
+  claim result.runs_as_scheduled()
+
   times = scheduled_times(schedule)
+  reports = List<Report?>.filled(times.size, none)
+  prove every event in 0..times.size { news_for(reports, event).seconds == 0 }
   LiveTrip {
     schedule,
     stops,
     cancellation: Withdrawal {},
     skips: List.filled(schedule.calls.size, Withdrawal {}),
-    reports: List<Report?>.filled(times.size, none),
+    reports,
     times,
+  }
+}
+
+pub spec fn LiveTrip.runs_as_scheduled(self) -> Bool {
+  every at, call in @schedule.calls {
+    @arrives(at) == call.arrives
+      and @leaves(at) == call.leaves
+      and @can_board(at) == not call.no_boarding
+      and @can_alight(at) == not call.no_alighting
   }
 }
 
@@ -88,8 +161,104 @@ pub fn LiveTrip.checked_call(self, call: Int) -> Size fails Problem {
   call
 }
 
+pub spec fn LiveTrip.accepts(self, change: Change) -> Bool {
+  match change {
+    :arrives_late(delay) | :leaves_late(delay) =>
+      0 <= delay.call < @stops.size and -max_seconds <= delay.seconds <= max_seconds
+    :skip_call(call) | :restore_call(call) => 0 <= call < @stops.size
+    :cancel | :reinstate => true
+  }
+}
+
+// The news has been recorded, unless what was known of the same thing is newer, and nothing else
+// has changed.
+pub spec fn LiveTrip.has_taken(self, before: LiveTrip, issued: Int, change: Change) -> Bool {
+  @schedule == before.schedule
+    and @stops == before.stops
+    and @cancellation.is_revision_of(
+      before.cancellation,
+      issued,
+      change is :cancel,
+      change is :reinstate,
+    )
+    and (every call, known in before.skips {
+      is_skipped = change is :skip_call(named) and named == call
+      is_restored = change is :restore_call(named) and named == call
+      @skips[call].is_revision_of(known, issued, is_skipped, is_restored)
+    })
+    and every event, known in before.reports {
+      if delay_at(change, event) is some(seconds) and (known?.issued else issued) <= issued {
+        @reports[event] is some(report) and report.issued == issued and report.seconds == seconds
+      } else {
+        @reports[event] == known
+      }
+    }
+}
+
+spec fn Withdrawal.is_revision_of(
+  self,
+  known: Withdrawal,
+  issued: Int,
+  withdraws: Bool,
+  undoes: Bool,
+) -> Bool {
+  if (withdraws and issued >= known.issued) or (undoes and issued > known.issued) {
+    @issued == issued and @is_withdrawn == withdraws
+  } else {
+    self == known
+  }
+}
+
+// The delay that a change reports for an event, if it's about that one.
+spec fn delay_at(change: Change, event: Int) -> Int? {
+  match change {
+    :arrives_late(delay) if event == 2 * delay.call => delay.seconds
+    :leaves_late(delay) if event == 2 * delay.call + 1 => delay.seconds
+    else => none
+  }
+}
+
+// No delay that's known is newer than this, and none that's further along is as new.
+spec fn is_latest(reports: [Report?], event: Int, issued: Int) -> Bool {
+  every other, report in reports {
+    if report is some(known) {
+      known.issued < issued or (known.issued == issued and other <= event)
+    }
+  }
+}
+
 pub fn LiveTrip.apply(edit self, issued: Int, change: Change) fails Problem {
+  claim succeeds == (old self).accepts(change)
+  claim if succeeds { @has_taken(old self, issued, change) }
   claim if fails { identical(self, old self) }
+
+  // The latest delay takes effect, and carries to the end of the trip.
+  claim if succeeds
+      and change is :arrives_late(delay)
+      and is_latest(old @reports, 2 * delay.call, issued) {
+    every at in delay.call..@stops.size {
+      @arrives(at) == @schedule.calls[at].arrives + delay.seconds
+        and @leaves(at) == @schedule.calls[at].leaves + delay.seconds
+    }
+  }
+
+  claim if succeeds
+      and change is :leaves_late(delay)
+      and is_latest(old @reports, 2 * delay.call + 1, issued) {
+    every at in delay.call..@stops.size {
+      (at == delay.call or @arrives(at) == @schedule.calls[at].arrives + delay.seconds)
+        and @leaves(at) == @schedule.calls[at].leaves + delay.seconds
+    }
+  }
+
+  // Nobody gets on or off a canceled trip, or at a call that's skipped, unless that's old news.
+  claim if change is :cancel and issued >= old @cancellation.issued {
+    every at in 0..@stops.size { not @can_board(at) and not @can_alight(at) }
+  }
+
+  claim if succeeds and change is :skip_call(at) and issued >= (old @skips)[at].issued {
+    not @can_board(at) and not @can_alight(at)
+  }
 
   // A cancellation takes effect unless it's old news, and only a newer reinstatement undoes it.
   claim if change is :cancel and issued >= old @cancellation.issued { @is_canceled() }
@@ -133,16 +302,59 @@ fn LiveTrip.report(edit self, event: Size, issued: Int, seconds: Int) fails Prob
   if @reports[event] is some(known) and known.issued > issued { return }
   @reports[event] = Report { issued, seconds }
   @times = expected_times(scheduled_times(@schedule), carried_delays(@reports))
+  proof if is_latest(@reports, event, issued) {
+    latest_carries(self, event, Report { issued, seconds })
+  }
+}
+
+proof fn latest_carries(trip: LiveTrip, event: Size, report: Report) {
+  require trip.reports.get(event) is some(known) and known == report
+  require is_latest(trip.reports, event, report.issued)
+  claim every later in event..trip.times.size {
+    trip.times[later] == due_times(trip.schedule)[later] + report.seconds
+  }
+
+  prove every later in event..trip.times.size { news_for(trip.reports, later) == report }
+
+  carries_from(trip, event, report.seconds)
+}
+
+proof fn carries_from(trip: LiveTrip, event: Int, seconds: Int) {
+  require 0 <= event
+  require every later in event..trip.times.size { news_for(trip.reports, later).seconds == seconds }
+  decreases trip.times.size - event
+  claim every later in event..trip.times.size {
+    trip.times[later] == due_times(trip.schedule)[later] + seconds
+  }
+
+  if event < trip.times.size { carries_from(trip, event + 1, seconds) }
 }
 
 fn scheduled_times(schedule: Trip) -> List<Int> {
-  schedule.calls.flat_map(call => [call.arrives, call.leaves])
+  claim result == due_times(schedule)
+  claim if schedule.is_runnable() { result.is_sorted() }
+
+  var times = List<Int>()
+  for at, call in schedule.calls {
+    invariant times == due_times(schedule)[..2 * at]
+
+    times.push(call.arrives)
+    times.push(call.leaves)
+  }
+
+  times
 }
 
 // Gives each event the newest delay that was reported at it or before it, or the nearest on a tie.
 fn carried_delays(reports: [Report?]) -> List<Int> {
+  claim result.size == reports.size
+  claim every event, seconds in result { seconds == news_for(reports, event).seconds }
+
   var delays = List<Int>(), newest = Report { issued: Int.min_value(), seconds: 0 }
-  for report in reports {
+  for event, report in reports {
+    invariant delays.size == event and newest == news_for(reports, event - 1)
+    invariant every done, seconds in delays { seconds == news_for(reports, done).seconds }
+
     if report is some(here) and here.issued >= newest.issued { newest = here }
     delays.push(newest.seconds)
   }
@@ -153,11 +365,21 @@ fn carried_delays(reports: [Report?]) -> List<Int> {
 // A trip that has made up time can seem to reach a stop before it left the last one. The delay
 // further along is never the older news, so it's the earlier event that gives way.
 fn expected_times(scheduled: [Int], delays: [Int]) -> List<Int> {
+  proved require delays.size == scheduled.size
+  claim result.size == scheduled.size
+  claim every event in 0..result.size { is_settled(result, scheduled, delays[event], event) }
+
   // No mix of delays makes a trip go back in time.
   claim if scheduled.is_sorted() { result.is_sorted() }
 
   var times = List.filled_by(scheduled.size, event => scheduled[event] + delays[event])
   for next in reverse 1..times.size {
+    invariant times.size == scheduled.size
+    invariant every i in 0..next - 1 { times[i] == scheduled[i] + delays[i] }
+    invariant every i in next - 1..times.size {
+      i < 0 or is_settled(times, scheduled, delays[i], i)
+    }
+
     invariant if scheduled.is_sorted() {
       every i in next..times.size { times[i - 1] <= times[i] }
     }

@@ -57,8 +57,20 @@ pub Problem is Shown {
 
 pub fn is_in_range(seconds: Int) -> Bool { 0 <= seconds <= max_seconds }
 
+// The trip goes somewhere, its times never go backward, and boarding never closes after it has
+// left.
+internal spec fn Trip.is_runnable(self) -> Bool {
+  @calls.size >= 2 and every at, call in @calls {
+    call.cutoff >= 0
+      and call.arrives <= call.leaves
+      and (at == 0 or @calls[at - 1].leaves <= call.arrives)
+  }
+}
+
 // Refuses a trip that no vehicle could run, or one whose night isn't known.
 internal fn Trip.check(self, last_night_end: Int?) fails Problem {
+  claim if succeeds { @is_runnable() }
+
   if @calls.size < 2 { fail Problem { kind: :too_few_calls, subject: @id } }
 
   for at, call in @calls {
