@@ -8,23 +8,80 @@ pub type Network {
   pub readonly trips: List<LiveTrip> = [],
   // The quickest link from one stop to another.
   pub readonly links: Map<(Size, Size), Int> = Map(),
-  stop_numbers: Map<Text, Size> = Map(),
-  trip_numbers: Map<Text, Size> = Map(),
-  night_ends: List<Int>,
+  pub readonly stop_numbers: Map<Text, Size> = Map(),
+  pub readonly trip_numbers: Map<Text, Size> = Map(),
+  pub readonly night_ends: List<Int>,
 }
+  // Ids and numbers name the same stops and trips.
+  claim every number, id in @stops { @stop_numbers.get(id) == number }
+  claim every id, number in @stop_numbers { number < @stops.size and @stops[number] == id }
+  claim every number, trip in @trips { @trip_numbers.get(trip.schedule.id) == number }
+  claim every id, number in @trip_numbers {
+    number < @trips.size and @trips[number].schedule.id == id
+  }
+  claim every trip in @trips {
+    every at, stop in trip.stops {
+      stop < @stops.size and @stops[stop] == trip.schedule.calls[at].stop
+    }
+  }
+  claim every ends, seconds in @links {
+    ends.0 < @stops.size and ends.1 < @stops.size and seconds >= 0
+  }
+  claim @night_ends.is_sorted()
 
 // A walking link between numbered stops.
 pub data Link { from: Size, to: Size, seconds: Int }
 
+// The network has just the timetable's stops, trips and nights, and the quickest of its walks.
+pub spec fn Network.is_fresh_from(self, timetable: Timetable) -> Bool {
+  @stops == timetable.stops
+    and @night_ends == timetable.night_ends.sorted()
+    and @has_trips(timetable.trips)
+    and @has_walks(timetable.walks)
+}
+
+spec fn Network.has_trips(self, schedules: [Trip]) -> Bool {
+  @trips.size == schedules.size and every number, trip in @trips {
+    trip.schedule == schedules[number] and trip.runs_as_scheduled()
+  }
+}
+
+spec fn Network.has_walks(self, walks: [WalkingLink]) -> Bool {
+  (every walk in walks {
+    @walking_time(walk.from, walk.to) is some(seconds) and seconds <= walk.seconds
+  })
+    and every ends, seconds in @links {
+      any walk in walks {
+        walk.from == @stops[ends.0] and walk.to == @stops[ends.1] and walk.seconds == seconds
+      }
+    }
+}
+
 pub fn Network.new(timetable: Timetable) -> Network fails Problem {
+  claim if succeeds { result.is_fresh_from(timetable) }
+
   if timetable.night_ends.first_where(end => not is_in_range(end)) is some(end) {
     fail Problem { kind: :out_of_range, subject: "night's end {end}" }
   }
 
   var network = Network { night_ends: timetable.night_ends.sorted() }
-  for stop in timetable.stops { network.add_stop(stop) }
-  for trip in timetable.trips { network.add_trip(trip) }
-  for walk in timetable.walks { network.add_walk(walk) }
+  for done, stop in timetable.stops {
+    invariant network.stops == timetable.stops[..done]
+
+    network.add_stop(stop)
+  }
+
+  for done, trip in timetable.trips {
+    invariant network.has_trips(timetable.trips[..done])
+
+    network.add_trip(trip)
+  }
+
+  for done, walk in timetable.walks {
+    invariant network.has_walks(timetable.walks[..done])
+
+    network.add_walk(walk)
+  }
 
   network
 }
@@ -36,6 +93,13 @@ fn Network.add_stop(edit self, id: Str) fails Problem {
 }
 
 fn Network.add_trip(edit self, trip: Trip) fails Problem {
+  claim if succeeds {
+    @trips.last() is some(added)
+      and added.schedule == trip
+      and added.runs_as_scheduled()
+      and @trips == old @trips + [added]
+  }
+
   if @trip_numbers.has(trip.id) { fail Problem { kind: :duplicate_trip, subject: trip.id } }
   trip.check(@night_ends.last())
   stops = trip.calls.map(call => @stop_number(call.stop))
@@ -68,11 +132,36 @@ pub fn Network.walking_time(self, from: Str, to: Str) -> Int? {
   @links.get((try @stop_numbers.get(from), try @stop_numbers.get(to)))
 }
 
+pub spec fn Network.accepts(self, update: Update) -> Bool {
+  @trip_numbers.get(update.trip) is some(number) and @trips[number].accepts(update.change)
+}
+
+// The trip that the update names has taken it, and nothing else has changed.
+pub spec fn Network.has_taken(self, before: Network, update: Update) -> Bool {
+  @stops == before.stops
+    and identical(@links, before.links)
+    and @night_ends == before.night_ends
+    and @trips.size == before.trips.size
+    and every number, was in before.trips {
+      if was.schedule.id == update.trip {
+        @trips[number].has_taken(was, update.issued, update.change)
+      } else {
+        @trips[number] == was
+      }
+    }
+}
+
 pub fn Network.apply(edit self, update: Update) fails Problem {
+  claim succeeds == (old self).accepts(update)
+  claim if succeeds { @has_taken(old self, update) } else { identical(self, old self) }
+
   @trips[@trip_number(update.trip)].apply(update.issued, update.change)
 }
 
 // Returns the end of the night that a time belongs to, or none if it's after the last night.
 pub fn Network.night_end(self, time: Int) -> Int? {
+  claim if result is some(end) { end >= time and @night_ends.has(end) }
+  claim every other in @night_ends { other < time or (result is some(end) and end <= other) }
+
   @night_ends.get(@night_ends.partition_point(end => end < time))
 }

@@ -16,6 +16,8 @@ import ./tradeoff { none_beats_another, unbeaten }
 pub type Planner { network: Network, forward: Index, backward: Index }
 
 export fn Planner.new(timetable: Timetable) -> Planner fails Problem {
+  claim if succeeds { result.network.is_fresh_from(timetable) }
+
   network = Network.new(timetable)
   forward = Index.new(network, :forward)
   backward = Index.new(network, :backward)
@@ -24,6 +26,9 @@ export fn Planner.new(timetable: Timetable) -> Planner fails Problem {
 
 // Takes in a delay or a cancellation. An update that's refused changes nothing.
 export fn Planner.apply(edit self, update: Update) fails Problem {
+  claim succeeds == (old @network).accepts(update)
+  claim if succeeds { @network.has_taken(old @network, update) } else { identical(self, old self) }
+
   number = @network.trip_number(update.trip)
   @network.apply(update)
   @forward.refile(number, @network.trips[number])
