@@ -1,6 +1,6 @@
 // The network arranged for searching: its trips in lanes, and what leaves from each stop.
 
-import ./lane { Halt, Lane, Run, TimedCall }
+import ./lane { Column, Halt, Lane, Run, TimedCall }
 import ./live { LiveTrip }
 import ./network { Link, Network }
 
@@ -9,83 +9,272 @@ import ./network { Link, Network }
 pub type Direction = forward | backward
 
 pub type Index {
-  direction: Direction,
+  pub readonly direction: Direction,
   pub readonly lanes: List<Lane> = [],
   // For each stop, the calls that lanes make there.
   pub readonly visits: List<List<Visit>>,
   // For each stop, the walks that start there.
   pub readonly walks: List<List<Link>>,
   // For each trip, its lane, or none if it's canceled.
-  lane_of: List<Size?>,
+  pub readonly lane_of: List<Size?>,
   // Lanes that have emptied are used again, so that a long stream of updates doesn't pile them up.
   unused_lanes: List<Size> = [],
+  // For each trip, the run that was last filed, or none if it's canceled.
+  pub readonly runs: ProofOnly<List<Run?>>,
 }
+  claim @walks.size == @visits.size and @runs.size == @lane_of.size
+  claim every stop, links in @walks {
+    every link in links {
+      link.from == stop and link.to < @walks.size and link.seconds >= 0
+    }
+  }
+  // Each run is in its lane, and the lanes hold nothing else.
+  claim every trip, filed in @runs {
+    if filed is some(run) {
+      run.trip == trip
+        and @lane_of[trip] is some(lane)
+        and lane < @lanes.size
+        and @lanes[lane].runs.has(run)
+    } else {
+      @lane_of[trip] is none
+    }
+  }
+  claim every number, lane in @lanes {
+    every run in lane.runs {
+      run.trip < @runs.size
+        and @runs[run.trip] == run
+        and @lane_of[run.trip] == number
+        and run.goes_forward()
+    }
+  }
+  // A lane that has trips can be found from each of its stops.
+  claim every number, lane in @lanes {
+    every call, column in lane.columns {
+      column.halt.stop < @visits.size
+        and (lane.trips.is_empty() or @visits[column.halt.stop].has(Visit { lane: number, call }))
+    }
+  }
+  // A lane that may be used again has no trips, and can't be found.
+  claim every stop, visits in @visits {
+    every visit in visits {
+      visit.lane < @lanes.size
+        and not @lanes[visit.lane].trips.is_empty()
+        and visit.call < @lanes[visit.lane].columns.size
+        and @lanes[visit.lane].columns[visit.call].halt.stop == stop
+    }
+  }
+  claim every lane in @unused_lanes { lane < @lanes.size and @lanes[lane].trips.is_empty() }
+  claim every at in 0..@unused_lanes.size {
+    every before in 0..at { @unused_lanes[before] != @unused_lanes[at] }
+  }
 
 pub data Visit { lane: Size, call: Size }
 
+// The index has just the network's walks, and each trip that's running, as it's running now.
+pub spec fn Index.matches(self, network: Network) -> Bool {
+  @visits.size == network.stops.size
+    and @runs.size == network.trips.size
+    and @has_walks_of(network)
+    and every number, trip in network.trips { @shows(number, trip) }
+}
+
+pub spec fn Index.has_walks_of(self, network: Network) -> Bool {
+  (every links in @walks {
+    every link in links {
+      network.links.get(@direction.ends(link.from, link.to)) == link.seconds
+    }
+  })
+    and every ends, seconds in network.links {
+      (from, to) = @direction.ends(ends.0, ends.1)
+      from < @walks.size and @walks[from].has(Link { from, to, seconds })
+    }
+}
+
+pub spec fn Direction.ends(self, from: Size, to: Size) -> (Size, Size) {
+  if self == :forward { (from, to) } else { (to, from) }
+}
+
+pub spec fn Index.shows(self, number: Int, trip: LiveTrip) -> Bool {
+  require 0 <= number < @runs.size
+
+  run = @runs[number] else return trip.is_canceled()
+  run.calls.size == trip.stops.size and every at, call in run.calls {
+    match @direction {
+      :forward => is_call_of(trip, at, call)
+      :backward => is_mirrored_call_of(trip, trip.stops.size - 1 - at, call)
+    }
+  }
+}
+
+spec fn is_call_of(trip: LiveTrip, at: Size, call: TimedCall) -> Bool {
+  require at < trip.stops.size
+
+  call.halt.stop == trip.stops[at]
+    and call.halt.can_board == trip.can_board(at)
+    and call.halt.can_alight == trip.can_alight(at)
+    and call.closes == trip.leaves(at) - trip.schedule.calls[at].cutoff
+    and call.arrives == trip.arrives(at)
+}
+
+spec fn is_mirrored_call_of(trip: LiveTrip, at: Size, call: TimedCall) -> Bool {
+  require at < trip.stops.size
+
+  call.halt.stop == trip.stops[at]
+    and call.halt.can_board == trip.can_alight(at)
+    and call.halt.can_alight == trip.can_board(at)
+    and -call.arrives == trip.leaves(at) - trip.schedule.calls[at].cutoff
+    and -call.closes == trip.arrives(at)
+}
+
 pub fn Index.new(network: Network, direction: Direction) -> Index {
+  claim result.direction == direction and result.matches(network)
+
   var index = Index {
     direction,
     visits: List.filled(network.stops.size, List<Visit>()),
-    walks: List.filled(network.stops.size, List<Link>()),
+    walks: walks_by_stop(network, direction),
     lane_of: List<Size?>.filled(network.trips.size, none),
+    runs: proof_only(network.trips.map(_ => none)),
   }
 
+  for number, trip in network.trips {
+    invariant index.runs.size == network.trips.size and index.visits.size == network.stops.size
+    invariant every done in 0..number { index.shows(done, network.trips[done]) }
+
+    index.refile(number, trip)
+  }
+
+  index
+}
+
+fn walks_by_stop(network: Network, direction: Direction) -> List<List<Link>> {
+  var walks = List.filled(network.stops.size, List<Link>())
   for (from, to), seconds in network.links {
+    invariant walks.size == network.stops.size
+    invariant every stop, links in walks {
+      every link in links {
+        link.from == stop and network.links.get(direction.ends(link.from, link.to)) == link.seconds
+      }
+    }
+
+    invariant every ends, time in network.links {
+      (start, end) = direction.ends(ends.0, ends.1)
+      _rest.has(ends) or walks[start].has(Link { from: start, to: end, seconds: time })
+    }
+
     walk = match direction {
       :forward => Link { from, to, seconds }
       :backward => Link { from: to, to: from, seconds }
     }
 
-    index.walks[walk.from].push(walk)
+    walks[walk.from].push(walk)
   }
 
-  for number, trip in network.trips { index.refile(number, trip) }
-
-  index
+  walks
 }
 
 // Moves a trip to a lane that suits its latest times and calls.
 pub fn Index.refile(edit self, number: Size, trip: LiveTrip) {
-  if @lane_of[number].take() is some(lane) {
-    @lanes[lane].remove(number)
-    if @lanes[lane].trips.is_empty() { @close_lane(lane) }
-  }
+  proved require number < @runs.size and every stop in trip.stops { stop < @visits.size }
+  claim @runs == (old @runs).with_item_at(number, @runs[number]) and @shows(number, trip)
+  claim @direction == old @direction and @walks == old @walks
 
+  @unfile(number)
   if trip.is_canceled() { return }
 
   run = run_of(number, trip)
-  @lane_of[number] = match @direction {
+  match @direction {
     :forward => @file(run)
     :backward => @file(run.mirrored())
   }
 }
 
-fn Index.file(edit self, run: Run) -> Size {
+fn Index.unfile(edit self, number: Size) {
+  proved require number < @runs.size
+  claim @runs == (old @runs).with_item_at(number, none)
+
+  lane = @lane_of[number].take() else return
+  @runs = proof_only(@runs.with_item_at(number, none))
+  @lanes[lane].remove(number)
+  if @lanes[lane].trips.is_empty() {
+    forget_visits(edit @visits, lane, @lanes[lane].columns)
+    @unused_lanes.push(lane)
+  }
+}
+
+fn forget_visits(edit visits: [List<Visit>], lane: Size, columns: [Column]) {
+  claim every stop, calls in visits {
+    every visit in calls {
+      (old visits)[stop].has(visit)
+        and (visit.lane != lane or every column in columns { column.halt.stop != stop })
+    }
+  }
+
+  claim every stop, calls in old visits {
+    every visit in calls { visit.lane == lane or visits[stop].has(visit) }
+  }
+
+  for column in columns { visits[column.halt.stop].retain(visit => visit.lane != lane) }
+}
+
+// The run's trip has no lane yet, and the run is one that the search can follow.
+spec fn Index.can_file(self, run: Run) -> Bool {
+  run.trip < @runs.size
+    and @runs[run.trip] is none
+    and run.goes_forward()
+    and every call in run.calls { call.halt.stop < @visits.size }
+}
+
+fn Index.file(edit self, run: Run) {
+  proved require @can_file(run)
+  claim @runs == (old @runs).with_item_at(run.trip, run)
+
   for visit in @visits[run.calls[0].halt.stop] {
-    if visit.call == 0 and @lanes[visit.lane].admit(run) { return visit.lane }
+    invariant identical(self, old self)
+
+    if visit.call == 0 and @lanes[visit.lane].admit(run) {
+      @lane_of[run.trip] = visit.lane
+      @runs = proof_only(@runs.with_item_at(run.trip, run))
+      return
+    }
   }
 
   @open_lane(run)
 }
 
-fn Index.open_lane(edit self, run: Run) -> Size {
+fn Index.open_lane(edit self, run: Run) {
+  proved require @can_file(run)
+  claim @runs == (old @runs).with_item_at(run.trip, run)
+
   lane = @unused_lanes.pop() else @lanes.size
   if lane < @lanes.size { @lanes[lane] = Lane.new(run) } else { @lanes.push(Lane.new(run)) }
-  for at, call in run.calls { @visits[call.halt.stop].push(Visit { lane, call: at }) }
-
-  lane
+  note_visits(edit @visits, lane, run)
+  @lane_of[run.trip] = lane
+  @runs = proof_only(@runs.with_item_at(run.trip, run))
 }
 
-fn Index.close_lane(edit self, lane: Size) {
-  for column in @lanes[lane].columns {
-    @visits[column.halt.stop].retain(visit => visit.lane != lane)
+fn note_visits(edit visits: [List<Visit>], lane: Size, run: Run) {
+  proved require every call in run.calls { call.halt.stop < visits.size }
+  claim every at, call in run.calls { visits[call.halt.stop].has(Visit { lane, call: at }) }
+  claim every stop, calls in old visits {
+    every visit in calls { visits[stop].has(visit) }
   }
 
-  @unused_lanes.push(lane)
+  claim every stop, calls in visits {
+    every visit in calls {
+      (old visits)[stop].has(visit)
+        or (visit.lane == lane and run.calls.get(visit.call)?.halt.stop == stop)
+    }
+  }
+
+  for at, call in run.calls { visits[call.halt.stop].push(Visit { lane, call: at }) }
 }
 
 fn run_of(number: Size, trip: LiveTrip) -> Run {
+  claim result.trip == number and result.calls.size == trip.stops.size
+  claim every at, call in result.calls { is_call_of(trip, at, call) }
+  claim result.goes_forward()
+
   calls = List.filled_by(trip.stops.size, call => TimedCall {
     halt: Halt {
       stop: trip.stops[call],

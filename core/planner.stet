@@ -14,6 +14,9 @@ import ./tradeoff { none_beats_another, unbeaten }
 
 // A timetable and the latest news of its trips, ready to be searched.
 pub type Planner { network: Network, forward: Index, backward: Index }
+  // After any update, both indexes still match the live trips.
+  claim @forward.direction == :forward and @forward.matches(@network)
+  claim @backward.direction == :backward and @backward.matches(@network)
 
 export fn Planner.new(timetable: Timetable) -> Planner fails Problem {
   claim if succeeds { result.network.is_fresh_from(timetable) }
