@@ -5,12 +5,12 @@ import ./aboard { Aboard }
 import ./itinerary { Itinerary, Leg, Ride }
 import ./journey { Connection, Journey }
 import ./network { Network }
+import ./promises { Terms }
 import ./query { Query }
 
-// The rides that a traveler may board.
-data Terms { last_boarding: Int = Int.max_value(), overdue_trip: Text? }
-
 pub fn passes_audit(network: Network, query: Query, journey: Journey) -> Bool {
+  claim result == promises.is_reliable(network, query, journey)
+
   terms = Terms { overdue_trip: overdue_trip(network, query) }
   answers_query(network, query, terms, journey.itinerary)
     and has_true_connections(network, query, terms, journey)
@@ -25,6 +25,9 @@ fn overdue_trip(network: Network, query: Query) -> Text? {
 }
 
 fn answers_query(network: Network, query: Query, terms: Terms, itinerary: Itinerary) -> Bool {
+  proved require terms == promises.terms_for(network, query)
+  claim result == promises.answers(network, query, itinerary)
+
   if query.arrive_by is some(deadline) and itinerary.arrives > deadline { return false }
 
   match query.from {
@@ -48,6 +51,8 @@ fn is_possible(
   ready: Int,
   to: Str,
 ) -> Bool {
+  claim result == promises.can_make(network, terms, itinerary, from, ready, to)
+
   itinerary.leaves >= ready
     and counts_its_transfers(itinerary)
     and arrival(network, terms, itinerary.legs, from, itinerary.leaves, to) == itinerary.arrives
@@ -59,8 +64,17 @@ fn counts_its_transfers(itinerary: Itinerary) -> Bool {
 
 // Returns when the legs get a traveler to their destination, or none if they don't.
 fn arrival(network: Network, terms: Terms, legs: [Leg], from: Str, ready: Int, to: Str) -> Int? {
+  claim (result is not none)
+    == (promises.can_follow(network, terms, legs, from, ready)
+      and promises.place_after(legs, legs.size, from) == to)
+  claim if result is some(time) { time == promises.time_after(legs, legs.size, ready) }
+
   var place = from, time = ready
-  for leg in legs {
+  for at, leg in legs {
+    invariant place == promises.place_after(legs, at, from)
+      and time == promises.time_after(legs, at, ready)
+    invariant promises.can_follow(network, terms, legs[..at], from, ready)
+
     if leg.from != place or leg.leaves < time { return none }
 
     is_real = if leg.ride is some(ride) {
@@ -119,8 +133,18 @@ fn can_stay_aboard(network: Network, aboard: Aboard, now: Int, leg: Leg) -> Bool
 
 // Each boarding has to have a connection, and that has to be marked or have a real fallback.
 fn has_true_connections(network: Network, query: Query, terms: Terms, journey: Journey) -> Bool {
+  proved require terms == promises.terms_for(network, query)
+  claim result == promises.has_true_connections(network, query, journey)
+
+  spec legs = journey.itinerary.legs
   var ready = query.leave_after, boardings = 0
   for position, leg in journey.itinerary.legs {
+    invariant ready == promises.ready_for(legs, position, query.leave_after)
+    invariant boardings == promises.boardings(legs, position)
+    invariant every done in 0..position {
+      promises.is_connected(network, query, legs, journey.connections, done)
+    }
+
     if leg.ride is some(ride) and ride.boarding_closes is some(closes) {
       connection = journey.connections.get(boardings) else return false
       if connection.leg != position or ready + connection.spare_minutes * 60 > closes {

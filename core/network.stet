@@ -158,10 +158,18 @@ pub fn Network.apply(edit self, update: Update) fails Problem {
   @trips[@trip_number(update.trip)].apply(update.issued, update.change)
 }
 
-// Returns the end of the night that a time belongs to, or none if it's after the last night.
-pub fn Network.night_end(self, time: Int) -> Int? {
+pub spec fn Network.end_of_night(self, time: Int) -> Int? {
+  opaque
+
   claim if result is some(end) { end >= time and @night_ends.has(end) }
   claim every other in @night_ends { other < time or (result is some(end) and end <= other) }
+
+  @night_ends[try @night_ends.find_where(end => end >= time)]
+}
+
+// Returns the end of the night that a time belongs to, or none if it's after the last night.
+pub fn Network.night_end(self, time: Int) -> Int? {
+  claim result == @end_of_night(time)
 
   @night_ends.get(@night_ends.partition_point(end => end < time))
 }

@@ -7,6 +7,7 @@ import ./itinerary { Itinerary }
 import ./journey { Journey, assess, is_marked }
 import ./live { Update }
 import ./network { Network }
+import ./promises { is_reliable }
 import ./query { Query, Request }
 import ./scan { Limits, Path, Start, scan }
 import ./timetable { Problem, Timetable }
@@ -46,7 +47,7 @@ export fn Planner.plan(self, query: Query) -> List<Journey> fails Problem {
   }
 
   claim if succeeds {
-    every offer in result { passes_audit(@network, query, offer) }
+    every offer in result { is_reliable(@network, query, offer) }
   }
 
   request = Request.new(@network, query)

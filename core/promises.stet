@@ -1,0 +1,187 @@
+// What a traveler is promised, in terms of the ids and times that they read, and the live trips.
+// These are only words for claims, and use neither the index, the search nor the audit.
+
+import ./aboard { Aboard }
+import ./itinerary { Itinerary, Leg, Ride }
+import ./journey { Connection, Journey }
+import ./network { Network }
+import ./query { Query }
+
+// The rides that a traveler may board.
+pub data Terms { last_boarding: Int = Int.max_value(), overdue_trip: Text? }
+
+pub spec fn is_reliable(network: Network, query: Query, journey: Journey) -> Bool {
+  answers(network, query, journey.itinerary) and has_true_connections(network, query, journey)
+}
+
+// The traveler can make this itinerary, and it's what they asked for.
+pub spec fn answers(network: Network, query: Query, itinerary: Itinerary) -> Bool {
+  terms = terms_for(network, query)
+  itinerary.arrives <= (query.arrive_by else itinerary.arrives) and match query.from {
+    :stop(stop) => can_make(network, terms, itinerary, stop, query.leave_after, query.to)
+    :aboard(aboard) => itinerary.legs.first() is some(current)
+      and itinerary.leaves == query.leave_after
+      and counts_transfers(itinerary)
+      and is_staying_aboard(network, aboard, query.leave_after, current)
+      and can_follow(network, terms, itinerary.legs[1..], current.to, current.arrives)
+      and ends_at(itinerary.legs[1..], current.to, current.arrives, query.to, itinerary.arrives)
+  }
+}
+
+// Someone on a trip that should have left its next call can't board it again at its stale times.
+pub spec fn terms_for(network: Network, query: Query) -> Terms {
+  if query.from is :aboard(aboard)
+      and network.trip(aboard.trip) is some(trip)
+      and 0 <= aboard.next_call < trip.stops.size
+      and trip.leaves(aboard.next_call) < query.leave_after {
+    Terms { overdue_trip: aboard.trip }
+  } else {
+    Terms { overdue_trip: none }
+  }
+}
+
+pub spec fn can_make(
+  network: Network,
+  terms: Terms,
+  itinerary: Itinerary,
+  from: Str,
+  ready: Int,
+  to: Str,
+) -> Bool {
+  itinerary.leaves >= ready
+    and counts_transfers(itinerary)
+    and can_follow(network, terms, itinerary.legs, from, itinerary.leaves)
+    and ends_at(itinerary.legs, from, itinerary.leaves, to, itinerary.arrives)
+}
+
+pub spec fn rides_in(legs: [Leg]) -> Int { legs.count(leg => leg.ride is not none) }
+
+pub spec fn counts_transfers(itinerary: Itinerary) -> Bool {
+  itinerary.transfers == max(rides_in(itinerary.legs) - 1, 0)
+}
+
+// Each leg starts where the last one ended, and there's time to get to it.
+pub spec fn can_follow(network: Network, terms: Terms, legs: [Leg], from: Str, ready: Int) -> Bool {
+  every at, leg in legs {
+    leg.from == place_after(legs, at, from)
+      and can_take(network, terms, leg, time_after(legs, at, ready))
+  }
+}
+
+pub spec fn ends_at(legs: [Leg], from: Str, ready: Int, to: Str, arrives: Int) -> Bool {
+  place_after(legs, legs.size, from) == to and time_after(legs, legs.size, ready) == arrives
+}
+
+pub spec fn place_after(legs: [Leg], count: Int, from: Str) -> Str {
+  if 0 < count <= legs.size { legs[count - 1].to } else { from }
+}
+
+pub spec fn time_after(legs: [Leg], count: Int, ready: Int) -> Int {
+  if 0 < count <= legs.size { legs[count - 1].arrives } else { ready }
+}
+
+pub spec fn can_take(network: Network, terms: Terms, leg: Leg, ready: Int) -> Bool {
+  ready <= leg.leaves
+    and if leg.ride is some(ride) {
+      is_running(network, leg, ride)
+        and ride.boarding_closes is some(closes)
+        and ready <= closes <= terms.last_boarding
+        and terms.overdue_trip != ride.trip
+    } else {
+      network.walking_time(leg.from, leg.to) == leg.arrives - leg.leaves
+    }
+}
+
+// The trip serves both of the leg's stops, at the leg's times.
+pub spec fn is_running(network: Network, leg: Leg, ride: Ride) -> Bool {
+  trip = network.trip(ride.trip) else return false
+  calls = trip.schedule.calls
+  0 <= ride.from_call < ride.to_call < calls.size
+    and trip.can_board(ride.from_call)
+    and trip.can_alight(ride.to_call)
+    and leg.from == calls[ride.from_call].stop
+    and leg.to == calls[ride.to_call].stop
+    and leg.leaves == trip.leaves(ride.from_call)
+    and leg.arrives == trip.arrives(ride.to_call)
+    and ride.boarding_closes == leg.leaves - calls[ride.from_call].cutoff
+}
+
+// The leg gets off at a call that's still ahead, as much later as the trip is overdue.
+pub spec fn is_staying_aboard(network: Network, aboard: Aboard, now: Int, leg: Leg) -> Bool {
+  trip = network.trip(aboard.trip) else return false
+  ride = leg.ride else return false
+  calls = trip.schedule.calls
+  ride.trip == aboard.trip
+    and ride.boarding_closes is none
+    and ride.from_call == aboard.next_call
+    and 0 <= ride.from_call <= ride.to_call < calls.size
+    and trip.can_alight(ride.to_call)
+    and leg.from == calls[ride.from_call].stop
+    and leg.to == calls[ride.to_call].stop
+    and leg.leaves == now
+    and leg.arrives
+      == max(trip.arrives(ride.to_call) + max(now - trip.leaves(ride.from_call), 0), now)
+}
+
+// Each boarding has a connection, in order.
+pub spec fn has_true_connections(network: Network, query: Query, journey: Journey) -> Bool {
+  legs = journey.itinerary.legs
+  journey.connections.size == boardings(legs, legs.size)
+    and every at in 0..legs.size { is_connected(network, query, legs, journey.connections, at) }
+}
+
+// If this leg is boarded, its connection doesn't overstate the time to spare, and is either marked
+// or has a fallback.
+pub spec fn is_connected(
+  network: Network,
+  query: Query,
+  legs: [Leg],
+  connections: [Connection],
+  at: Int,
+) -> Bool {
+  require 0 <= at < legs.size
+
+  closes = legs[at].ride?.boarding_closes else return true
+  connection = connections.get(boardings(legs, at)) else return false
+  connection.leg == at
+    and ready_for(legs, at, query.leave_after) + connection.spare_minutes * 60 <= closes
+    and (connection.is_last_tonight
+      or (connection.fallback is some(way) and is_fallback(network, query, legs[at], way)))
+}
+
+// How many of the first few legs are boarded.
+pub spec fn boardings(legs: [Leg], count: Int) -> Int {
+  require count <= legs.size
+  claim 0 <= result <= max(count, 0)
+
+  if count <= 0 { return 0 }
+  boardings(legs, count - 1) + if legs[count - 1].ride?.boarding_closes is none { 0 } else { 1 }
+}
+
+// When a traveler who never lingers is at the start of a leg.
+pub spec fn ready_for(legs: [Leg], at: Int, sets_off: Int) -> Int {
+  require at <= legs.size
+
+  if at <= 0 { return sets_off }
+  last = legs[at - 1]
+  if last.ride is none {
+    ready_for(legs, at - 1, sets_off) + last.arrives - last.leaves
+  } else {
+    last.arrives
+  }
+}
+
+// Someone who has just missed a ride can still make this, and boards all of it that night.
+pub spec fn is_fallback(network: Network, query: Query, missed: Leg, way: Itinerary) -> Bool {
+  ride = missed.ride else return false
+  closes = ride.boarding_closes else return false
+  night_end = end_of_its_night(network, ride) else return false
+  tonight = Terms { ..terms_for(network, query), last_boarding: night_end }
+  closes < night_end and can_make(network, tonight, way, missed.from, closes + 1, query.to)
+}
+
+// A ride belongs to the night in which its boarding was due to close, or closes if that's earlier.
+pub spec fn end_of_its_night(network: Network, ride: Ride) -> Int? {
+  call = try (try network.trip(ride.trip)).schedule.calls.get(ride.from_call)
+  network.end_of_night(min(call.leaves - call.cutoff, try ride.boarding_closes))
+}
