@@ -4,11 +4,18 @@
 import ./index { Index }
 import ./lane { Lane }
 import ./network { Link }
+import ./way { Point, is_sound, leads, rides_of }
 
 pub data Start { stop: Size, time: Int }
 
 // A way to the target from one of the starts, which is given by its position.
-pub data Path { start: Size, hops: List<Hop>, arrives: Int }
+pub data Path {
+  start: Size,
+  hops: List<Hop>,
+  arrives: Int,
+  // Where the traveler is before each hop, and after the last.
+  points: ProofOnly<List<Point>>,
+}
 
 pub type Hop = walk(Link) | ride(Stretch)
 
@@ -29,7 +36,11 @@ pub data Limits {
 
 // Returns a path for each number of rides that gets there sooner than fewer would, fewest first.
 pub fn scan(index: Index, starts: [Start], target: Size, limits: Limits) -> List<Path> {
+  claim every path in result { is_sound(index, starts, target, limits, path) }
+
   var search = Search {
+    index: proof_only(index),
+    starts: proof_only(starts),
     target,
     limits,
     horizon: limits.last_arrival,
@@ -41,24 +52,30 @@ pub fn scan(index: Index, starts: [Start], target: Size, limits: Limits) -> List
 
   for position, start in starts { _ = search.reach(start.stop, start.time, :start(position)) }
 
-  var paths = List<Path>(), round_start = 0, rides = 0
+  var paths = List<Path>(), round_start = 0
   loop {
+    invariant 0 <= search.rides <= max(limits.max_rides, 0)
+    invariant every path in paths { is_sound(index, starts, target, limits, path) }
+
     search.walk(index, round_start)
     if search.best_labels[target] is some(label) and label >= round_start {
       paths.push(search.path_to(label))
     }
 
     round_end = search.labels.size
-    if round_end == round_start or rides >= limits.max_rides { return paths }
+    if round_end == round_start or search.rides >= limits.max_rides { return paths }
     search.ride(index, round_start)
     round_start = round_end
-    rides += 1
   }
 }
 
 type Search {
+  index: ProofOnly<Index>,
+  starts: ProofOnly<List<Start>>,
   target: Size,
   limits: Limits,
+  // The round that it's in.
+  rides: Int = 0,
   // An arrival after this is no use, wherever it is.
   horizon: Int,
   // Every arrival that was an improvement, in the order that they were found.
@@ -71,8 +88,59 @@ type Search {
   boarding_labels: List<Size?>,
   first_calls: List<Size?>,
 }
+  claim @best_labels.size == @earliest.size and @boarding_labels.size == @earliest.size
+  claim @earliest.size == @index.visits.size and @first_calls.size == @index.lanes.size
+  claim @horizon <= @limits.last_arrival and @rides >= 0
+  // Every arrival that's recorded can really be made.
+  claim every number, label in @labels {
+    label.stop < @earliest.size
+      and label.time <= @limits.last_arrival
+      and label.time < Int.max_value()
+      and 0 <= label.rides <= @rides
+      and explains(@index, @starts, @limits, @labels, number, label.cause, label.point())
+  }
+  claim every stop, best in @best_labels {
+    if best is some(label) {
+      label < @labels.size
+        and @labels[label].stop == stop
+        and @labels[label].time == @earliest[stop]
+    } else {
+      @earliest[stop] == Int.max_value()
+    }
+  }
+  claim every stop, boarding in @boarding_labels {
+    if boarding is some(label) {
+      label < @labels.size and @labels[label].stop == stop and @labels[label].rides < @rides
+    }
+  }
 
-data Label { stop: Size, time: Int, cause: Cause }
+data Label { stop: Size, time: Int, cause: Cause, rides: ProofOnly<Int> }
+
+spec fn Label.point(self) -> Point { Point { stop: @stop, time: @time, rides: @rides } }
+
+// The point is one of the starts, or a hop leads to it from one of the first few labels.
+spec fn explains(
+  index: Index,
+  starts: [Start],
+  limits: Limits,
+  labels: [Label],
+  count: Int,
+  cause: Cause,
+  point: Point,
+) -> Bool {
+  match cause {
+    :start(position) => starts.get(position) is some(start)
+      and point == Point { stop: start.stop, time: start.time, rides: 0 }
+    :hop(previous, hop) => previous < min(count, labels.size)
+      and leads(index, limits, labels[previous].point(), hop, point)
+  }
+}
+
+spec fn Search.rides_after(self, cause: Cause) -> Int {
+  :hop(previous, hop) = cause else return 0
+  before = @labels.get(previous) else return 0
+  before.rides + if hop is :ride(_) { 1 } else { 0 }
+}
 
 type Cause = start(Size) | hop(Size, Hop)
 
@@ -81,11 +149,20 @@ data Seat { row: Size, call: Size, label: Size, spare: Int }
 
 // Records an arrival if it's an improvement, and returns its label.
 inline fn Search.reach(edit self, stop: Size, time: Int, cause: Cause) -> Size? {
+  proved require explains(@index, @starts, @limits, @labels, @labels.size, cause, Point {
+    stop,
+    time,
+    rides: @rides_after(cause),
+  })
+
+  proved require 0 <= @rides_after(cause) <= @rides
+  claim (old @labels).is_prefix_of(@labels)
+
   if time > @horizon or time >= @earliest[stop] { return none }
   if stop == @target { @horizon = time - 1 }
 
   label = @labels.size
-  @labels.push(Label { stop, time, cause })
+  @labels.push(Label { stop, time, cause, rides: proof_only(@rides_after(cause)) })
   @earliest[stop] = time
   @best_labels[stop] = label
   label
@@ -93,6 +170,8 @@ inline fn Search.reach(edit self, stop: Size, time: Int, cause: Cause) -> Size? 
 
 // Walks on from this round's arrivals, along any number of links, nearest first.
 fn Search.walk(edit self, index: Index, round_start: Size) {
+  proved require identical(index, @index)
+
   var pending = Heap<(Int, Size)>()
   for label in @current_labels(round_start) {
     arrival = @labels[label]
@@ -100,10 +179,20 @@ fn Search.walk(edit self, index: Index, round_start: Size) {
   }
 
   while pending.pop(is_sooner) is some((time, label)) {
+    invariant every item in pending.items() {
+      item.1 < @labels.size and @labels[item.1].time == item.0
+    }
+
     stop = @labels[label].stop
     if time > @earliest[stop] { continue }
 
     for link in index.walks[stop] {
+      invariant every item in pending.items() {
+        item.1 < @labels.size and @labels[item.1].time == item.0
+      }
+
+      invariant label < @labels.size and @labels[label].stop == stop and @labels[label].time == time
+
       arrives = time + link.seconds
       next = @reach(link.to, arrives, :hop(label, :walk(link))) else continue
       pending.push((arrives, next), is_sooner)
@@ -126,6 +215,10 @@ fn Search.current_labels(self, round_start: Size) -> List<Size> {
 
 // Takes one more ride from each of the last round's arrivals.
 fn Search.ride(edit self, index: Index, round_start: Size) {
+  proved require identical(index, @index)
+  claim @rides == old @rides + 1
+
+  @rides += 1
   waiting = @current_labels(round_start)
   var lanes = List<Size>()
   for label in waiting {
@@ -156,8 +249,17 @@ fn Search.ride(edit self, index: Index, round_start: Size) {
 fn Search.last_useful_boarding(self) -> Int { min(@horizon, @limits.last_boarding) }
 
 fn Search.ride_lane(edit self, lane: Lane, first_call: Size) {
+  proved require @index.lanes.has(lane)
+
   var held: Seat? = none
   for call in first_call..lane.columns.size {
+    invariant if held is some(seat) {
+      seat.call < call
+        and @boarding_labels.get(lane.columns[seat.call].halt.stop) is some(some(label))
+        and label == seat.label
+        and @can_catch(lane, seat.row, seat.call)
+    }
+
     column = lane.columns[call]
     if column.halt.can_alight and held is some(seat) {
       stretch = Stretch { trip: lane.trips[seat.row], from_call: seat.call, to_call: call }
@@ -180,6 +282,16 @@ fn Search.ride_lane(edit self, lane: Lane, first_call: Size) {
   }
 }
 
+// A traveler from the last round can board the trip in this row, at this call.
+spec fn Search.can_catch(self, lane: Lane, row: Int, call: Int) -> Bool {
+  0 <= row < lane.trips.size
+    and lane.columns.get(call) is some(column)
+    and column.halt.can_board
+    and @boarding_labels.get(column.halt.stop) is some(some(label))
+    and @labels[label].time <= column.closes[row] <= @limits.last_boarding
+    and @limits.avoided_trip != lane.trips[row]
+}
+
 // An earlier trip is better. On the same one, it's better to board where there's more time to
 // spare.
 fn Seat.is_better_than(self, other: Seat) -> Bool {
@@ -187,13 +299,34 @@ fn Seat.is_better_than(self, other: Seat) -> Bool {
 }
 
 fn Search.path_to(self, last: Size) -> Path {
+  proved require last < @labels.size
+  claim if @rides <= max(@limits.max_rides, 0) {
+    is_sound(@index, @starts, @labels[last].stop, @limits, result)
+  }
+
+  claim result.arrives == @labels[last].time and rides_of(result) == @labels[last].rides
+
   var hops = List<Hop>(), label = last
+  spec var points: [Point] = [@labels[last].point()]
   loop {
+    invariant label < @labels.size and points.size == hops.size + 1
+    invariant points[0] == @labels[label].point() and points[hops.size] == @labels[last].point()
+    invariant @labels[last].rides == @labels[label].rides + hops.count(hop => hop is :ride(_))
+    invariant every at in 0..hops.size {
+      leads(@index, @limits, points[at], hops[hops.size - 1 - at], points[at + 1])
+    }
+
     match @labels[label].cause {
-      :start(start) => return Path { start, hops: hops.reversed(), arrives: @labels[last].time }
+      :start(start) => return Path {
+        start,
+        hops: hops.reversed(),
+        arrives: @labels[last].time,
+        points: proof_only(points),
+      }
       :hop(previous, hop) => {
         hops.push(hop)
         label = previous
+        spec points = [@labels[label].point()] + points
       }
     }
   }

@@ -1,0 +1,78 @@
+// Words for claims about the search: the ways that an index lets a traveler go.
+
+import ./index { Index }
+import ./scan { Hop, Limits, Path, Start, Stretch }
+
+// A traveler is at a stop by a time, and has taken no more than some number of rides.
+pub spec data Point { stop: Size, time: Int, rides: Int }
+
+// The hop gets a traveler from one point to the other, perhaps with time or rides to spare.
+pub spec fn allows(index: Index, limits: Limits, from: Point, hop: Hop, to: Point) -> Bool {
+  match hop {
+    :walk(link) => from.stop < index.walks.size
+      and index.walks[from.stop].has(link)
+      and to.stop == link.to
+      and to.time >= from.time + link.seconds
+      and to.rides >= from.rides
+    :ride(stretch) => {
+      run = index.runs.get(stretch.trip) else return false
+      calls = run?.calls else return false
+      on = calls.get(stretch.from_call) else return false
+      off = calls.get(stretch.to_call) else return false
+      stretch.from_call < stretch.to_call
+        and limits.avoided_trip != stretch.trip
+        and on.halt.can_board
+        and on.halt.stop == from.stop
+        and from.time <= on.closes <= limits.last_boarding
+        and off.halt.can_alight
+        and to.stop == off.halt.stop
+        and to.time >= off.arrives
+        and to.rides > from.rides
+    }
+  }
+}
+
+// The same, with nothing to spare.
+pub spec fn leads(index: Index, limits: Limits, from: Point, hop: Hop, to: Point) -> Bool {
+  opaque
+
+  claim if result { allows(index, limits, from, hop, to) }
+
+  allows(index, limits, from, hop, to) and match hop {
+    :walk(link) => to.time == from.time + link.seconds and to.rides == from.rides
+    :ride(stretch) => index.runs[stretch.trip] is some(run)
+      and to.time == run.calls[stretch.to_call].arrives
+      and to.rides == from.rides + 1
+  }
+}
+
+// Each of the path's hops leads from one of its points to the next.
+pub spec fn is_traveled(index: Index, limits: Limits, path: Path) -> Bool {
+  path.points.size == path.hops.size + 1
+    and path.points[0].rides == 0
+    and path.points[path.hops.size].time == path.arrives
+    and path.points[path.hops.size].rides == path.hops.count(hop => hop is :ride(_))
+    and every at, hop in path.hops {
+      leads(index, limits, path.points[at], hop, path.points[at + 1])
+    }
+}
+
+// The path goes from its start to the target, within the limits.
+pub spec fn is_sound(
+  index: Index,
+  starts: [Start],
+  target: Size,
+  limits: Limits,
+  path: Path,
+) -> Bool {
+  is_traveled(index, limits, path)
+    and path.start < starts.size
+    and path.points[0].stop == starts[path.start].stop
+    and path.points[0].time == starts[path.start].time
+    and path.points[path.hops.size].stop == target
+    and path.arrives <= limits.last_arrival
+    and path.arrives < Int.max_value()
+    and rides_of(path) <= max(limits.max_rides, 0)
+}
+
+pub spec fn rides_of(path: Path) -> Int { path.hops.count(hop => hop is :ride(_)) }
