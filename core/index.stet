@@ -78,6 +78,10 @@ pub spec fn Index.matches(self, network: Network) -> Bool {
     and every number, trip in network.trips { @shows(number, trip) }
 }
 
+pub spec fn Index.is_forward_of(self, network: Network) -> Bool {
+  @direction == :forward and @matches(network)
+}
+
 pub spec fn Index.has_walks_of(self, network: Network) -> Bool {
   (every links in @walks {
     every link in links {

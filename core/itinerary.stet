@@ -1,7 +1,12 @@
 // A way to get somewhere, leg by leg, with the latest times.
 
+part proofs/itinerary
+
+import ./index { Index }
 import ./network { Network }
-import ./scan { Path, Stretch }
+import ./promises { Terms, can_follow, can_make, can_take, ends_at, rides_in, time_after }
+import ./scan { Hop, Limits, Path, Start, Stretch }
+import ./way { Point, allows, is_sound, is_traveled, leads, rides_of }
 
 pub data Itinerary {
   // The last moment at which the traveler can set off.
@@ -24,13 +29,74 @@ pub data Ride {
   boarding_closes: Int?,
 }
 
+internal spec fn Itinerary.spells(self, network: Network, path: Path, ready: Int) -> Bool {
+  spells_hops(network, @legs, path.hops, @leaves)
+    and @arrives == path.arrives
+    and @transfers == max(rides_of(path) - 1, 0)
+    and rides_in(@legs) == rides_of(path)
+    and if rides_of(path) == 0 {
+      @leaves == ready
+    } else {
+      is_timed_for_its_first_ride(@legs, path.hops, @leaves)
+    }
+}
+
+// There's a leg for each hop, and each walk starts as soon as it can.
+internal spec fn spells_hops(network: Network, legs: [Leg], hops: [Hop], ready: Int) -> Bool {
+  legs.size == hops.size and every at, leg in legs {
+    spells_hop(network, leg, hops[at])
+      and (leg.ride is not none or leg.leaves == time_after(legs, at, ready))
+  }
+}
+
+spec fn spells_hop(network: Network, leg: Leg, hop: Hop) -> Bool {
+  match hop {
+    :walk(link) => leg.ride is none
+      and network.stops.get(link.from) == leg.from
+      and network.stops.get(link.to) == leg.to
+      and leg.arrives == leg.leaves + link.seconds
+    :ride(stretch) => leg.ride is some(ride)
+      and network.trips.get(stretch.trip) is some(trip)
+      and trip.schedule.calls.get(stretch.from_call) is some(on)
+      and trip.schedule.calls.get(stretch.to_call) is some(off)
+      and ride.trip == trip.schedule.id
+      and ride.from_call == stretch.from_call
+      and ride.to_call == stretch.to_call
+      and ride.boarding_closes == leg.leaves - on.cutoff
+      and leg.from == on.stop
+      and leg.to == off.stop
+      and leg.leaves == trip.leaves(stretch.from_call)
+      and leg.arrives == trip.arrives(stretch.to_call)
+  }
+}
+
+internal spec fn is_timed_for_its_first_ride(legs: [Leg], hops: [Hop], leaves: Int) -> Bool {
+  hops.find_where(hop => hop is :ride(_)) is some(first)
+    and legs.get(first)?.ride?.boarding_closes == time_after(legs, first, leaves)
+}
+
 // Spells out a path for a traveler who's at its start by `ready`.
 internal fn Itinerary.new(network: Network, path: Path, ready: Int) -> Itinerary {
+  claim result.spells(network, path, ready)
+
   var legs = legs_of(network, path, ready)
 
   // The wait for the first ride is spent before the walk to it, and not after.
   wait = first_wait(legs, ready)
-  for edit leg in legs {
+  spec unhurried = legs
+  for at, edit leg in legs {
+    invariant legs.size == unhurried.size
+      and legs[at..] == unhurried[at..]
+      and rides_in(legs) == rides_of(path)
+    invariant every done in 0..at {
+      legs[done].ride is none
+        and unhurried[done].ride is none
+        and legs[done].from == unhurried[done].from
+        and legs[done].to == unhurried[done].to
+        and legs[done].leaves == unhurried[done].leaves + wait
+        and legs[done].arrives == unhurried[done].arrives + wait
+    }
+
     if leg.ride is not none { break }
     leg.leaves += wait
     leg.arrives += wait
@@ -41,14 +107,25 @@ internal fn Itinerary.new(network: Network, path: Path, ready: Int) -> Itinerary
 
 // Spells out a path that starts where the traveler gets off the ride that they're on.
 internal fn Itinerary.after(network: Network, current: Leg, path: Path) -> Itinerary {
+  claim result.legs.first() == current and result.leaves == current.leaves
+  claim spells_hops(network, result.legs[1..], path.hops, current.arrives)
+  claim result.arrives == path.arrives and result.transfers == rides_of(path)
+  claim rides_in(result.legs[1..]) == rides_of(path)
+
   var legs = legs_of(network, path, current.arrives)
   legs.insert(0, current)
   Itinerary { leaves: current.leaves, arrives: path.arrives, transfers: path.rides(), legs }
 }
 
 fn legs_of(network: Network, path: Path, ready: Int) -> List<Leg> {
+  claim spells_hops(network, result, path.hops, ready) and rides_in(result) == rides_of(path)
+
   var legs = List<Leg>(), time = ready
-  for hop in path.hops {
+  for at, hop in path.hops {
+    invariant spells_hops(network, legs, path.hops[..at], ready)
+      and time == time_after(legs, at, ready)
+    invariant rides_in(legs) == path.hops[..at].count(done => done is :ride(_))
+
     leg = match hop {
       :walk(link) => Leg {
         from: network.stops[link.from],
@@ -81,8 +158,16 @@ fn ride_leg(network: Network, stretch: Stretch) -> Leg {
 }
 
 fn first_wait(legs: [Leg], ready: Int) -> Int {
+  claim if legs.find_where(leg => leg.ride?.boarding_closes is not none) is some(first) {
+    legs[first].ride?.boarding_closes == time_after(legs, first, ready) + result
+  } else {
+    result == 0
+  }
+
   var time = ready
-  for leg in legs {
+  for at, leg in legs {
+    invariant time == time_after(legs, at, ready)
+
     if leg.ride is some(ride) and ride.boarding_closes is some(closes) { return closes - time }
     time = leg.arrives
   }

@@ -3,7 +3,8 @@
 
 import ./index { Index }
 import ./lane { Lane }
-import ./network { Link }
+import ./network { Link, Network }
+import ./promises { Terms }
 import ./way { Point, is_sound, leads, rides_of }
 
 pub data Start { stop: Size, time: Int }
@@ -32,6 +33,13 @@ pub data Limits {
   // A ride is only taken if its boarding closes by then.
   last_boarding: Int = Int.max_value(),
   avoided_trip: Size? = none,
+}
+
+// The limits allow just the rides that the terms do.
+pub spec fn Limits.enforce(self, terms: Terms, network: Network) -> Bool {
+  @last_boarding == terms.last_boarding and every number, trip in network.trips {
+    (@avoided_trip == number) == (terms.overdue_trip == trip.schedule.id)
+  }
 }
 
 // Returns a path for each number of rides that gets there sooner than fewer would, fewest first.
