@@ -2,6 +2,7 @@
 
 import ./itinerary { Leg, Ride }
 import ./network { Network }
+import ./promises { is_staying_aboard }
 import ./scan { Start }
 import ./timetable { Problem }
 
@@ -18,7 +19,24 @@ pub data Exits {
   overdue_trip: Size?,
 }
 
+// Each exit is one that the traveler can really take.
+pub spec fn Exits.are_real(self, network: Network, aboard: Aboard, now: Int) -> Bool {
+  @starts.size == @legs.size and every at, leg in @legs {
+    is_staying_aboard(network, aboard, now, leg)
+      and network.stops.get(@starts[at].stop) == leg.to
+      and @starts[at].time == leg.arrives
+  }
+}
+
 pub fn Exits.new(network: Network, aboard: Aboard, now: Int) -> Exits fails Problem {
+  claim if succeeds { result.are_real(network, aboard, now) }
+  claim if succeeds {
+    network.trip_numbers.get(aboard.trip) is some(number)
+      and 0 <= aboard.next_call < network.trips[number].stops.size
+      and result.overdue_trip
+        == if network.trips[number].leaves(aboard.next_call) < now { number } else { none }
+  }
+
   number = network.trip_number(aboard.trip)
   trip = network.trips[number]
   next_call = trip.checked_call(aboard.next_call)
@@ -30,6 +48,8 @@ pub fn Exits.new(network: Network, aboard: Aboard, now: Int) -> Exits fails Prob
   overdue = max(now - trip.leaves(next_call), 0)
   var exits = Exits { legs: [], starts: [], overdue_trip: if overdue > 0 { number } else { none } }
   for call in next_call..trip.stops.size {
+    invariant exits.are_real(network, aboard, now)
+
     if not trip.can_alight(call) { continue }
 
     arrives = max(trip.arrives(call) + overdue, now)

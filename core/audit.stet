@@ -152,7 +152,7 @@ fn has_true_connections(network: Network, query: Query, terms: Terms, journey: J
       }
 
       if not connection.is_last_tonight
-          and not has_fallback(network, terms, connection, leg, query.to) {
+          and not has_fallback(network, terms, connection, ride, query.to) {
         return false
       }
 
@@ -165,9 +165,14 @@ fn has_true_connections(network: Network, query: Query, terms: Terms, journey: J
   boardings == journey.connections.size
 }
 
-fn has_fallback(network: Network, terms: Terms, connection: Connection, leg: Leg, to: Str) -> Bool {
+fn has_fallback(
+  network: Network,
+  terms: Terms,
+  connection: Connection,
+  ride: Ride,
+  to: Str,
+) -> Bool {
   fallback = connection.fallback else return false
-  ride = leg.ride else return false
   closes = ride.boarding_closes else return false
   trip = network.trip(ride.trip) else return false
   call = trip.schedule.calls.get(ride.from_call) else return false
@@ -175,5 +180,5 @@ fn has_fallback(network: Network, terms: Terms, connection: Connection, leg: Leg
   // A delay doesn't move a ride into the next night, whose boats are no fallback for it.
   night_end = network.night_end(min(call.leaves - call.cutoff, closes)) else return false
   tonight = Terms { ..terms, last_boarding: night_end }
-  closes < night_end and is_possible(network, tonight, fallback, leg.from, closes + 1, to)
+  closes < night_end and is_possible(network, tonight, fallback, call.stop, closes + 1, to)
 }

@@ -1,8 +1,11 @@
 // An itinerary with its connections: how much time each has to spare, and what if it's missed.
 
 import ./index { Index }
-import ./itinerary { Itinerary, Ride }
+import ./itinerary { Itinerary, Ride, found_path_can_be_made }
 import ./network { Network }
+import ./promises {
+  Terms, answers, boardings, has_true_connections, is_connected, is_fallback, ready_for, terms_for,
+}
 import ./query { Request }
 import ./scan { Limits, Start, scan }
 
@@ -53,11 +56,20 @@ pub fn assess(
   request: Request,
   take itinerary: Itinerary,
 ) -> Journey {
+  proved require index.is_forward_of(network) and request.is_for(network)
+  proved require answers(network, request.query, itinerary)
+  claim result.itinerary == itinerary and has_true_connections(network, request.query, result)
   claim is_marked(result, request.query.margin_minutes)
 
   query = request.query
   var connections = List<Connection>(), ready = query.leave_after
   for position, leg in itinerary.legs {
+    invariant ready == ready_for(itinerary.legs, position, query.leave_after)
+    invariant connections.size == boardings(itinerary.legs, position)
+    invariant every done in 0..position {
+      is_connected(network, query, itinerary.legs, connections, done)
+    }
+
     if leg.ride is some(ride) and ride.boarding_closes is some(closes) {
       fallback = fallback_for(network, index, request, ride, closes)
 
@@ -96,6 +108,10 @@ fn fallback_for(
   ride: Ride,
   closes: Int,
 ) -> Itinerary? {
+  proved require index.is_forward_of(network) and request.is_for(network)
+  proved require ride.boarding_closes == closes
+  claim if result is some(way) { is_fallback(network, request.query, ride, way) }
+
   trip = network.trip(ride.trip) else panic("a ride names a trip of its network")
   call = trip.schedule.calls[ride.from_call]
 
@@ -109,5 +125,8 @@ fn fallback_for(
   limits = Limits { last_boarding: night_end, avoided_trip: request.avoided_trip() }
   paths = scan(index, [missed], request.target, limits)
   quickest = try paths.last()
-  Itinerary.new(network, quickest, missed.time)
+  way = Itinerary.new(network, quickest, missed.time)
+  spec terms = Terms { ..terms_for(network, request.query), last_boarding: night_end }
+  proof found_path_can_be_made(network, index, limits, terms, missed, request.target, quickest, way)
+  way
 }

@@ -3,15 +3,16 @@
 import ./aboard { Exits }
 import ./audit { passes_audit }
 import ./index { Index }
-import ./itinerary { Itinerary }
+import ./itinerary { Itinerary, found_path_can_be_made, path_can_be_followed }
 import ./journey { Journey, assess, is_marked }
 import ./live { Update }
 import ./network { Network }
-import ./promises { is_reliable }
+import ./promises { Terms, answers, can_make, is_reliable, terms_for }
 import ./query { Query, Request }
 import ./scan { Limits, Path, Start, scan }
 import ./timetable { Problem, Timetable }
 import ./tradeoff { none_beats_another, unbeaten }
+import ./way { is_sound, rides_of }
 
 // A timetable and the latest news of its trips, ready to be searched.
 pub type Planner { network: Network, forward: Index, backward: Index }
@@ -50,15 +51,11 @@ export fn Planner.plan(self, query: Query) -> List<Journey> fails Problem {
     every offer in result { is_reliable(@network, query, offer) }
   }
 
-  request = Request.new(@network, query)
-  journeys = match request.position {
-    :aboard(exits) => @carrying_on(request, exits)
-    :ashore(start) if query.arrive_by is some(deadline) => @leaving_late(request, start, deadline)
-    :ashore(start) => @arriving_early(request, start)
-  }
+  // The audit is a second line of defense, which never has to stop a query.
+  claim passes_audit never returned false
 
   // The search counts rides, but a walk and a single ride both have no transfers.
-  offers = unbeaten(journeys, query.goal())
+  offers = unbeaten(@candidates(Request.new(@network, query)), query.goal())
   if not offers.all(offer => passes_audit(@network, query, offer)) {
     panic("the search found a journey that can't be relied on")
   }
@@ -66,14 +63,45 @@ export fn Planner.plan(self, query: Query) -> List<Journey> fails Problem {
   offers
 }
 
+spec fn Planner.can_offer(self, request: Request, journey: Journey) -> Bool {
+  opaque
+
+  is_reliable(@network, request.query, journey) and is_marked(journey, request.query.margin_minutes)
+}
+
+fn Planner.candidates(self, request: Request) -> List<Journey> {
+  proved require request.is_for(@network)
+  claim every journey in result { @can_offer(request, journey) }
+
+  match request.position {
+    :aboard(exits) => @carrying_on(request, exits)
+    :ashore(start) if request.query.arrive_by is some(deadline) =>
+      @leaving_late(request, start, deadline)
+    :ashore(start) => @arriving_early(request, start)
+  }
+}
+
 fn Planner.carrying_on(self, request: Request, exits: Exits) -> List<Journey> {
+  proved require request.is_for(@network) and request.position == :aboard(exits)
+  claim every journey in result { @can_offer(request, journey) }
+
   last_arrival = request.query.arrive_by else Int.max_value()
   limits = Limits { last_arrival, avoided_trip: request.avoided_trip() }
   paths = scan(@forward, exits.starts, request.target, limits)
-  paths.map(path => @journey(request, Itinerary.after(@network, exits.legs[path.start], path)))
+  paths.map(path => {
+    itinerary = Itinerary.after(@network, exits.legs[path.start], path)
+    spec terms = terms_for(@network, request.query)
+    proof path_can_be_followed(@network, @forward, limits, terms, path, itinerary.legs[1..], 0)
+    prove itinerary.legs == [exits.legs[path.start]] + itinerary.legs[1..]
+    @journey(request, itinerary)
+  })
 }
 
 fn Planner.arriving_early(self, request: Request, start: Start) -> List<Journey> {
+  proved require request.is_for(@network) and request.position == :ashore(start)
+  proved require request.query.arrive_by is none
+  claim every journey in result { @can_offer(request, journey) }
+
   paths = scan(@forward, [start], request.target, Limits {})
   paths.map(path => @without_needless_waits(request, start, path))
 }
@@ -81,16 +109,37 @@ fn Planner.arriving_early(self, request: Request, start: Start) -> List<Journey>
 // The search boards the first bus, even if that means hours on a pier. A later one that makes the
 // same arrival is better, unless it's likelier to leave the traveler stranded.
 fn Planner.without_needless_waits(self, request: Request, start: Start, path: Path) -> Journey {
+  proved require request.is_for(@network) and request.position == :ashore(start)
+  proved require request.query.arrive_by is none
+  proved require is_sound(@forward, [start], request.target, Limits {}, path)
+  claim @can_offer(request, result)
+
   backward = @scan_back(start, request.target, path.arrives, path.transfers() + 1)
   latest = backward.last() else panic("a way that was found forward can be found backward")
   late = @journey(request, @retrace(start.stop, request.target, latest, path.arrives))
   if late.exposure() == (0, 0, 0) { return late }
 
-  early = @journey(request, Itinerary.new(@network, path, start.time))
+  first_rides = Itinerary.new(@network, path, start.time)
+  spec terms = terms_for(@network, request.query)
+  proof found_path_can_be_made(
+    @network,
+    @forward,
+    Limits {},
+    terms,
+    start,
+    request.target,
+    path,
+    first_rides,
+  )
+  early = @journey(request, first_rides)
   if early.exposure() < late.exposure() { early } else { late }
 }
 
 fn Planner.leaving_late(self, request: Request, start: Start, deadline: Int) -> List<Journey> {
+  proved require request.is_for(@network) and request.position == :ashore(start)
+  proved require request.query.arrive_by == deadline
+  claim every journey in result { @can_offer(request, journey) }
+
   paths = @scan_back(start, request.target, deadline, Int.max_value())
   paths.map(path => @journey(request, @retrace(start.stop, request.target, path, deadline)))
 }
@@ -102,6 +151,8 @@ fn Planner.scan_back(
   deadline: Int,
   max_rides: Int,
 ) -> List<Path> {
+  claim every path in result { -path.arrives >= start.time }
+
   limits = Limits { last_arrival: -start.time, max_rides }
   scan(@backward, [Start { stop: target, time: -deadline }], start.stop, limits)
 }
@@ -109,13 +160,32 @@ fn Planner.scan_back(
 // A backward path takes the last ride that it can at every stage. This sets off at the same time,
 // but takes the first, which arrives as early as it can and leaves the later rides as fallbacks.
 fn Planner.retrace(self, origin: Size, target: Size, backward: Path, deadline: Int) -> Itinerary {
+  proved require origin < @network.stops.size and target < @network.stops.size
+  claim can_make(
+    @network,
+    Terms { overdue_trip: none },
+    result,
+    @network.stops[origin],
+    -backward.arrives,
+    @network.stops[target],
+  )
+  claim result.arrives <= deadline and result.transfers <= max(rides_of(backward) - 1, 0)
+
   start = Start { stop: origin, time: -backward.arrives }
   limits = Limits { last_arrival: deadline, max_rides: backward.transfers() + 1 }
   paths = scan(@forward, [start], target, limits)
   quickest = paths.last() else panic("a way that was found backward can be traveled forward")
-  Itinerary.new(@network, quickest, start.time)
+  itinerary = Itinerary.new(@network, quickest, start.time)
+  spec terms = Terms { overdue_trip: none }
+  proof found_path_can_be_made(
+    @network, @forward, limits, terms, start, target, quickest, itinerary,
+  )
+  itinerary
 }
 
 fn Planner.journey(self, request: Request, take itinerary: Itinerary) -> Journey {
+  proved require request.is_for(@network) and answers(@network, request.query, itinerary)
+  claim result.itinerary == itinerary and @can_offer(request, result)
+
   assess(@network, @forward, request, itinerary)
 }

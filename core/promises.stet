@@ -6,6 +6,7 @@ import ./itinerary { Itinerary, Leg, Ride }
 import ./journey { Connection, Journey }
 import ./network { Network }
 import ./query { Query }
+import ./timetable { Call }
 
 // The rides that a traveler may board.
 pub data Terms { last_boarding: Int = Int.max_value(), overdue_trip: Text? }
@@ -141,12 +142,13 @@ pub spec fn is_connected(
 ) -> Bool {
   require 0 <= at < legs.size
 
-  closes = legs[at].ride?.boarding_closes else return true
+  ride = legs[at].ride else return true
+  closes = ride.boarding_closes else return true
   connection = connections.get(boardings(legs, at)) else return false
   connection.leg == at
     and ready_for(legs, at, query.leave_after) + connection.spare_minutes * 60 <= closes
     and (connection.is_last_tonight
-      or (connection.fallback is some(way) and is_fallback(network, query, legs[at], way)))
+      or (connection.fallback is some(way) and is_fallback(network, query, ride, way)))
 }
 
 // How many of the first few legs are boarded.
@@ -172,16 +174,21 @@ pub spec fn ready_for(legs: [Leg], at: Int, sets_off: Int) -> Int {
 }
 
 // Someone who has just missed a ride can still make this, and boards all of it that night.
-pub spec fn is_fallback(network: Network, query: Query, missed: Leg, way: Itinerary) -> Bool {
-  ride = missed.ride else return false
+pub spec fn is_fallback(network: Network, query: Query, ride: Ride, way: Itinerary) -> Bool {
+  call = call_of(network, ride) else return false
   closes = ride.boarding_closes else return false
   night_end = end_of_its_night(network, ride) else return false
   tonight = Terms { ..terms_for(network, query), last_boarding: night_end }
-  closes < night_end and can_make(network, tonight, way, missed.from, closes + 1, query.to)
+  closes < night_end and can_make(network, tonight, way, call.stop, closes + 1, query.to)
 }
 
 // A ride belongs to the night in which its boarding was due to close, or closes if that's earlier.
 pub spec fn end_of_its_night(network: Network, ride: Ride) -> Int? {
-  call = try (try network.trip(ride.trip)).schedule.calls.get(ride.from_call)
+  call = try call_of(network, ride)
   network.end_of_night(min(call.leaves - call.cutoff, try ride.boarding_closes))
+}
+
+// The call at which a ride is boarded, as it was scheduled.
+spec fn call_of(network: Network, ride: Ride) -> Call? {
+  (try network.trip(ride.trip)).schedule.calls.get(ride.from_call)
 }

@@ -2,7 +2,8 @@
 
 import ./aboard { Aboard, Exits }
 import ./network { Network }
-import ./scan { Start }
+import ./promises { terms_for }
+import ./scan { Limits, Start }
 import ./timetable { Problem, is_in_range }
 
 export const default_margin_minutes = 10
@@ -33,7 +34,24 @@ pub data Request { query: Query, position: Position, target: Size }
 
 pub type Position = ashore(Start) | aboard(Exits)
 
+// The request says what its query does.
+pub spec fn Request.is_for(self, network: Network) -> Bool {
+  network.stops.get(@target) == @query.to
+    and is_in_range(@query.leave_after)
+    and is_in_range(@query.arrive_by else 0)
+    and Limits { avoided_trip: @avoided_trip() }.enforce(terms_for(network, @query), network)
+    and match @position {
+      :ashore(start) => @query.from is :stop(id)
+        and network.stops.get(start.stop) == id
+        and start.time == @query.leave_after
+      :aboard(exits) =>
+        @query.from is :aboard(aboard) and exits.are_real(network, aboard, @query.leave_after)
+    }
+}
+
 pub fn Request.new(network: Network, query: Query) -> Request fails Problem {
+  claim if succeeds { result.query == query and result.is_for(network) }
+
   has_bad_deadline = query.arrive_by is some(deadline) and not is_in_range(deadline)
   if not is_in_range(query.leave_after) or has_bad_deadline or query.margin_minutes < 0 {
     fail Problem { kind: :out_of_range, subject: "query" }
