@@ -151,6 +151,7 @@ fn Planner.scan_back(
   deadline: Int,
   max_rides: Int,
 ) -> List<Path> {
+  proved require start.stop < @network.stops.size
   claim every path in result { -path.arrives >= start.time }
 
   limits = Limits { last_arrival: -start.time, max_rides }

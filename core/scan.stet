@@ -1,11 +1,16 @@
 // The search, which works in rounds as RAPTOR does. Round n finds the earliest arrival at each stop
 // with n rides, by scanning the lanes that call at the stops that round n - 1 reached sooner.
 
+part proofs/scan
+
 import ./index { Index }
 import ./lane { Lane }
 import ./network { Link, Network }
 import ./promises { Terms }
-import ./way { Point, is_sound, leads, rides_of }
+import ./way {
+  Point, Way, allows, can_step, is_matched, is_open, is_rival, is_sound, leads, miss_nothing,
+  rides_of, sets_off_from,
+}
 
 pub data Start { stop: Size, time: Int }
 
@@ -45,6 +50,9 @@ pub spec fn Limits.enforce(self, terms: Terms, network: Network) -> Bool {
 // Returns a path for each number of rides that gets there sooner than fewer would, fewest first.
 pub fn scan(index: Index, starts: [Start], target: Size, limits: Limits) -> List<Path> {
   claim every path in result { is_sound(index, starts, target, limits, path) }
+  claim miss_nothing(index, starts, target, limits, result)
+  claim every path in result { result[result.size - 1].arrives <= path.arrives }
+  proved require target < index.visits.size
 
   var search = Search {
     index: proof_only(index),
@@ -58,20 +66,46 @@ pub fn scan(index: Index, starts: [Start], target: Size, limits: Limits) -> List
     first_calls: List<Size?>.filled(index.lanes.size, none),
   }
 
-  for position, start in starts { _ = search.reach(start.stop, start.time, :start(position)) }
+  spec var before = search
+  for position, start in starts {
+    invariant search.builds_on(before)
+    invariant every done in starts[..position] { search.bounds().covers(done.stop, done.time) }
+
+    _ = search.reach(start.stop, start.time, :start(position))
+  }
 
   var paths = List<Path>(), round_start = 0
   loop {
     invariant 0 <= search.rides <= max(limits.max_rides, 0)
     invariant every path in paths { is_sound(index, starts, target, limits, path) }
+    invariant identical(before.index, index)
+      and before.starts == starts
+      and before.limits == limits
+      and before.target == target
+    invariant search.builds_on(before)
+      and round_start == before.labels.size
+      and search.is_between_rides()
+    invariant every start in starts { search.bounds().covers(start.stop, start.time) }
+    invariant search.has_walked(round_start) and search.has_ridden(round_start)
+    invariant before.has_reported(paths, round_start) and before.rides <= search.rides
+    invariant search.rides == 0
+      or (before.covers_ways(search.rides - 1) and before.matches_ways(paths, search.rides - 1))
 
+    spec earlier = paths
     search.walk(index, round_start)
     if search.best_labels[target] is some(label) and label >= round_start {
       paths.push(search.path_to(label))
     }
 
+    prove search.has_reported(paths, search.labels.size)
+    proof round_matches_ways(before, search, earlier, paths)
     round_end = search.labels.size
-    if round_end == round_start or search.rides >= limits.max_rides { return paths }
+    if round_end == round_start or search.rides >= limits.max_rides {
+      proof last_round_misses_nothing(search, paths)
+      return paths
+    }
+
+    spec before = search
     search.ride(index, round_start)
     round_start = round_end
   }
@@ -98,11 +132,14 @@ type Search {
 }
   claim @best_labels.size == @earliest.size and @boarding_labels.size == @earliest.size
   claim @earliest.size == @index.visits.size and @first_calls.size == @index.lanes.size
-  claim @horizon <= @limits.last_arrival and @rides >= 0
+  claim @target < @earliest.size and @rides >= 0
+  claim @horizon <= @limits.last_arrival
+  claim @horizon
+    == if @best_labels[@target] is none { @limits.last_arrival } else { @earliest[@target] - 1 }
   // Every arrival that's recorded can really be made.
   claim every number, label in @labels {
     label.stop < @earliest.size
-      and label.time <= @limits.last_arrival
+      and @earliest[label.stop] <= label.time <= @limits.last_arrival
       and label.time < Int.max_value()
       and 0 <= label.rides <= @rides
       and explains(@index, @starts, @limits, @labels, number, label.cause, label.point())
@@ -164,54 +201,85 @@ inline fn Search.reach(edit self, stop: Size, time: Int, cause: Cause) -> Size? 
   })
 
   proved require 0 <= @rides_after(cause) <= @rides
-  claim (old @labels).is_prefix_of(@labels)
+  claim @builds_on(old self) and @bounds().covers(stop, time)
+  claim if result is some(label) {
+    label == old @labels.size and @labels.size == label + 1 and @labels[label].time == time
+  } else {
+    identical(self, old self)
+  }
 
   if time > @horizon or time >= @earliest[stop] { return none }
-  if stop == @target { @horizon = time - 1 }
 
   label = @labels.size
   @labels.push(Label { stop, time, cause, rides: proof_only(@rides_after(cause)) })
   @earliest[stop] = time
   @best_labels[stop] = label
+  if stop == @target { @horizon = time - 1 }
   label
 }
 
 // Walks on from this round's arrivals, along any number of links, nearest first.
 fn Search.walk(edit self, index: Index, round_start: Size) {
-  proved require identical(index, @index)
+  proved require identical(index, @index) and round_start <= @labels.size
+  proved require @has_walked(round_start) and @has_ridden(round_start)
+  claim @builds_on(old self) and @has_walked(@labels.size) and @has_ridden(round_start)
 
   var pending = Heap<(Int, Size)>()
-  for label in @current_labels(round_start) {
+  current = @current_labels(round_start)
+  for at, label in current {
+    invariant @can_walk_from(pending.items())
+    invariant every done in current[..at] {
+      @is_walked(done) or pending.items().has((@labels[done].time, done))
+    }
+
     arrival = @labels[label]
     if not index.walks[arrival.stop].is_empty() { pending.push((arrival.time, label), is_sooner) }
   }
 
   while pending.pop(is_sooner) is some((time, label)) {
-    invariant every item in pending.items() {
-      item.1 < @labels.size and @labels[item.1].time == item.0
+    invariant @builds_on(old self) and @can_walk_from(pending.items())
+    invariant every number, other in @labels {
+      @is_walked(number) or pending.items().has((other.time, number))
     }
 
     stop = @labels[label].stop
     if time > @earliest[stop] { continue }
 
-    for link in index.walks[stop] {
-      invariant every item in pending.items() {
-        item.1 < @labels.size and @labels[item.1].time == item.0
+    for at, link in index.walks[stop] {
+      invariant @builds_on(old self) and @can_walk_from(pending.items())
+      invariant label < @labels.size and @labels[label].stop == stop and @labels[label].time == time
+      invariant every done in index.walks[stop][..at] {
+        @bounds().covers(done.to, time + done.seconds)
       }
 
-      invariant label < @labels.size and @labels[label].stop == stop and @labels[label].time == time
+      invariant every number, other in @labels {
+        number == label or @is_walked(number) or pending.items().has((other.time, number))
+      }
 
       arrives = time + link.seconds
       next = @reach(link.to, arrives, :hop(label, :walk(link))) else continue
       pending.push((arrives, next), is_sooner)
     }
   }
+
+  prove every label in @labels { @best_labels[label.stop] is some(best) and @is_walked(best) }
+  proof still_ridden(old self, self, round_start)
 }
 
 fn is_sooner(a: (Int, Size), b: (Int, Size)) -> Bool { a < b }
 
 // Returns the labels from a round that haven't been bettered, and could still lead somewhere.
 fn Search.current_labels(self, round_start: Size) -> List<Size> {
+  claim every label in result {
+    label < @labels.size and @labels[label].time == @earliest[@labels[label].stop]
+  }
+
+  claim every number, label in @labels {
+    if number >= round_start and label.time == @earliest[label.stop] <= @horizon {
+      result.has(number)
+    }
+  }
+
   var current = List<Size>()
   for label in round_start..@labels.size {
     arrival = @labels[label]
@@ -223,50 +291,86 @@ fn Search.current_labels(self, round_start: Size) -> List<Size> {
 
 // Takes one more ride from each of the last round's arrivals.
 fn Search.ride(edit self, index: Index, round_start: Size) {
-  proved require identical(index, @index)
-  claim @rides == old @rides + 1
+  proved require identical(index, @index) and @is_between_rides()
+  proved require @has_ridden(round_start) and @has_walked(@labels.size)
+  claim @rides == old @rides + 1 and @builds_on(old self) and @is_between_rides()
+  claim @has_ridden(old @labels.size) and @has_walked(old @labels.size)
 
   @rides += 1
   waiting = @current_labels(round_start)
   var lanes = List<Size>()
-  for label in waiting {
-    stop = @labels[label].stop
-    @boarding_labels[stop] = label
-    for visit in index.visits[stop] {
-      // A storm leaves many lanes with only a few trips, and most of those run at another time.
-      column = index.lanes[visit.lane].columns[visit.call]
-      if not column.spans(@labels[label].time, @last_useful_boarding()) { continue }
-
-      known = @first_calls[visit.lane]
-      if known is none { lanes.push(visit.lane) }
-      @first_calls[visit.lane] = if known is some(call) {
-        min(call, visit.call)
-      } else {
-        visit.call
-      }
+  for at, label in waiting {
+    invariant @will_ride(lanes)
+    invariant every boarding in @boarding_labels {
+      if boarding is some(other) { waiting.has(other) }
     }
+
+    invariant every done in waiting[..at] { @boarding_labels[@labels[done].stop] is not none }
+
+    @wait_for_rides(index, label, edit lanes)
   }
 
-  for lane in lanes {
+  for at, lane in lanes {
+    invariant @builds_on(old self) and @will_ride(lanes[at..])
+
     if @first_calls[lane].take() is some(call) { @ride_lane(index.lanes[lane], call) }
   }
 
-  for label in waiting { @boarding_labels[@labels[label].stop] = none }
+  proof all_ridden(old self, self, round_start)
+  for at, label in waiting {
+    invariant every boarding in @boarding_labels {
+      if boarding is some(other) { waiting[at..].has(other) }
+    }
+
+    @boarding_labels[@labels[label].stop] = none
+  }
+}
+
+// Notes that a traveler is at a stop, and adds the lanes that they might board there.
+inline fn Search.wait_for_rides(edit self, index: Index, label: Size, edit lanes: List<Size>) {
+  proved require identical(index, @index) and @will_ride(lanes)
+  proved require label < @labels.size and @labels[label].rides < @rides
+  claim @boarding_labels == (old @boarding_labels).with_item_at(@labels[label].stop, label)
+  claim @will_ride(lanes)
+
+  stop = @labels[label].stop
+  @boarding_labels[stop] = label
+  for at, visit in index.visits[stop] {
+    invariant every number, first in @first_calls { first is none or lanes.has(number) }
+    invariant every number, first in old @first_calls {
+      if first is some(call) { @first_calls[number] is some(now) and now <= call }
+    }
+
+    invariant every done in index.visits[stop][..at] {
+      (@first_calls[done.lane] is some(first) and first <= done.call)
+        or @has_ridden_from(index.lanes[done.lane], done.call, index.lanes[done.lane].columns.size)
+    }
+
+    // A storm leaves many lanes with only a few trips, and most of those run at another time.
+    column = index.lanes[visit.lane].columns[visit.call]
+    proof lanes_go_forward(index, index.lanes[visit.lane])
+    if not column.spans(@labels[label].time, @last_useful_boarding()) { continue }
+
+    known = @first_calls[visit.lane]
+    if known is none { lanes.push(visit.lane) }
+    @first_calls[visit.lane] = if known is some(call) { min(call, visit.call) } else { visit.call }
+  }
 }
 
 fn Search.last_useful_boarding(self) -> Int { min(@horizon, @limits.last_boarding) }
 
 fn Search.ride_lane(edit self, lane: Lane, first_call: Size) {
   proved require @index.lanes.has(lane)
+  claim @builds_on(old self)
+  claim every on in first_call..lane.columns.size { @has_ridden_from(lane, on, lane.columns.size) }
 
+  proof lanes_go_forward(@index, lane)
   var held: Seat? = none
   for call in first_call..lane.columns.size {
-    invariant if held is some(seat) {
-      seat.call < call
-        and @boarding_labels.get(lane.columns[seat.call].halt.stop) is some(some(label))
-        and label == seat.label
-        and @can_catch(lane, seat.row, seat.call)
-    }
+    invariant @builds_on(old self)
+    invariant if held is some(seat) { seat.call < call and @can_take(lane, seat) }
+    invariant @holds_the_best(lane, held, first_call, call)
+    invariant every on in first_call..lane.columns.size { @has_ridden_from(lane, on, call) }
 
     column = lane.columns[call]
     if column.halt.can_alight and held is some(seat) {
@@ -274,6 +378,8 @@ fn Search.ride_lane(edit self, lane: Lane, first_call: Size) {
       _ = @reach(column.halt.stop, column.arrives[seat.row], :hop(seat.label, :ride(stretch)))
     }
 
+    prove every on in first_call..lane.columns.size { @has_ridden_from(lane, on, call + 1) }
+    prove @holds_the_best(lane, held, first_call, call)
     if not column.halt.can_board { continue }
     label = @boarding_labels[column.halt.stop] else continue
     ready = @labels[label].time
@@ -288,16 +394,6 @@ fn Search.ride_lane(edit self, lane: Lane, first_call: Size) {
     if held is some(seat) and not offered.is_better_than(seat) { continue }
     held = offered
   }
-}
-
-// A traveler from the last round can board the trip in this row, at this call.
-spec fn Search.can_catch(self, lane: Lane, row: Int, call: Int) -> Bool {
-  0 <= row < lane.trips.size
-    and lane.columns.get(call) is some(column)
-    and column.halt.can_board
-    and @boarding_labels.get(column.halt.stop) is some(some(label))
-    and @labels[label].time <= column.closes[row] <= @limits.last_boarding
-    and @limits.avoided_trip != lane.trips[row]
 }
 
 // An earlier trip is better. On the same one, it's better to board where there's more time to

@@ -76,3 +76,59 @@ pub spec fn is_sound(
 }
 
 pub spec fn rides_of(path: Path) -> Int { path.hops.count(hop => hop is :ride(_)) }
+
+// Any way that a traveler might go, whether or not the search finds it.
+pub spec data Way { points: [Point] }
+
+pub spec fn can_step(index: Index, limits: Limits, from: Point, to: Point) -> Bool {
+  opaque
+
+  any hop: Hop { allows(index, limits, from, hop, to) }
+}
+
+pub spec fn is_open(index: Index, limits: Limits, way: Way) -> Bool {
+  every at in 1..way.points.size { can_step(index, limits, way.points[at - 1], way.points[at]) }
+}
+
+pub spec fn sets_off_from(starts: [Start], way: Way) -> Bool {
+  way.points.first() is some(first)
+    and first.rides >= 0
+    and any start in starts { start.stop == first.stop and start.time <= first.time }
+}
+
+// The way goes from one of the starts to the target, within the limits.
+pub spec fn is_rival(
+  index: Index,
+  starts: [Start],
+  target: Size,
+  limits: Limits,
+  way: Way,
+) -> Bool {
+  sets_off_from(starts, way)
+    and is_open(index, limits, way)
+    and way.points.last() is some(end)
+    and end.stop == target
+    and end.time <= limits.last_arrival
+    and end.time < Int.max_value()
+    and end.rides <= limits.max_rides
+}
+
+// One of the paths arrives as soon as the way does, with no more rides.
+pub spec fn is_matched(way: Way, paths: [Path]) -> Bool {
+  way.points.last() is some(end)
+    and any path in paths { path.arrives <= end.time and rides_of(path) <= end.rides }
+}
+
+pub spec fn miss_nothing(
+  index: Index,
+  starts: [Start],
+  target: Size,
+  limits: Limits,
+  paths: [Path],
+) -> Bool {
+  opaque
+
+  every way: Way {
+    if is_rival(index, starts, target, limits, way) { is_matched(way, paths) }
+  }
+}
