@@ -40,6 +40,10 @@ pub data Limits {
   avoided_trip: Size? = none,
 }
 
+pub spec fn Limits.allow_any_boarding(self) -> Bool {
+  @last_boarding == Int.max_value() and @avoided_trip is none
+}
+
 // The limits allow just the rides that the terms do.
 pub spec fn Limits.enforce(self, terms: Terms, network: Network) -> Bool {
   @last_boarding == terms.last_boarding and every number, trip in network.trips {

@@ -1,6 +1,11 @@
 // Words for claims about the search: the ways that an index lets a traveler go.
 
+part proofs/way
+
 import ./index { Index }
+import ./itinerary { Leg }
+import ./network { Link, Network }
+import ./promises { Terms, can_follow, can_take, rides_in, time_after }
 import ./scan { Hop, Limits, Path, Start, Stretch }
 
 // A traveler is at a stop by a time, and has taken no more than some number of rides.
@@ -131,4 +136,50 @@ pub spec fn miss_nothing(
   every way: Way {
     if is_rival(index, starts, target, limits, way) { is_matched(way, paths) }
   }
+}
+
+pub spec fn way_along(path: Path) -> Way { Way { points: path.points } }
+
+// The way that some legs go, for a traveler who's at a stop by `ready`.
+pub spec fn way_of(network: Network, legs: [Leg], from: Size, ready: Int) -> Way {
+  opaque
+
+  claim result.points.size == legs.size + 1
+  claim result.points[0] == Point { stop: from, time: ready, rides: 0 }
+  claim every at, leg in legs {
+    result.points[at + 1] == Point {
+      stop: network.stop_numbers.get(leg.to) else 0,
+      time: leg.arrives,
+      rides: rides_in(legs[..at + 1]),
+    }
+  }
+
+  Way {
+    points: range_list(0, legs.size + 1).map(count => Point {
+      stop: if 0 < count <= legs.size {
+        network.stop_numbers.get(legs[count - 1].to) else 0
+      } else {
+        from
+      },
+      time: time_after(legs, count, ready),
+      rides: if 0 < count <= legs.size { rides_in(legs[..count]) } else { 0 },
+    }),
+  }
+}
+
+// The same way with time flowing backward, and its rides counted from the other end.
+pub spec fn Way.mirrored(self) -> Way {
+  opaque
+
+  claim result.points.size == @points.size
+  claim every at, point in result.points {
+    point == @points[@points.size - 1 - at].mirrored(@points[@points.size - 1].rides)
+  }
+
+  total = @points.last()?.rides else 0
+  Way { points: @points.reversed().map(point => point.mirrored(total)) }
+}
+
+pub spec fn Point.mirrored(self, total: Int) -> Point {
+  Point { stop: @stop, time: -@time, rides: total - @rides }
 }

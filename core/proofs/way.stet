@@ -1,0 +1,160 @@
+// Where ways come from: a path that was found, an itinerary that can be made, or another way that's
+// run backward.
+
+part of way
+
+pub proof fn path_is_a_way(index: Index, limits: Limits, path: Path) {
+  require is_traveled(index, limits, path)
+  claim is_open(index, limits, way_along(path))
+
+  prove every at in 1..path.points.size {
+    can_step(index, limits, path.points[at - 1], path.points[at])
+  } by {
+    prove allows(index, limits, path.points[at - 1], path.hops[at - 1], path.points[at])
+    unfold can_step(index, limits, path.points[at - 1], path.points[at])
+  }
+}
+
+// Whether a way is open doesn't depend on a search's deadline, or on how many rides it may take.
+pub proof fn stays_open(index: Index, limits: Limits, others: Limits, way: Way) {
+  require is_open(index, limits, way) and others.allow_any_boarding()
+  claim is_open(index, others, way)
+
+  prove every at in 1..way.points.size {
+    can_step(index, others, way.points[at - 1], way.points[at])
+  } by {
+    from = way.points[at - 1]
+    to = way.points[at]
+    prove every hop: Hop {
+      if allows(index, limits, from, hop, to) { allows(index, others, from, hop, to) }
+    }
+
+    unfold can_step(index, limits, from, to)
+    unfold can_step(index, others, from, to)
+  }
+}
+
+// A way through one of a network's indexes can be run backward through the other.
+pub proof fn mirror_is_open(
+  network: Network,
+  index: Index,
+  limits: Limits,
+  other: Index,
+  others: Limits,
+  way: Way,
+) {
+  require index.matches(network) and other.matches(network) and index.direction != other.direction
+  require is_open(index, limits, way) and others.allow_any_boarding()
+  claim is_open(other, others, way.mirrored())
+
+  mirror = way.mirrored()
+  prove every at in 1..mirror.points.size {
+    can_step(other, others, mirror.points[at - 1], mirror.points[at])
+  } by {
+    from = way.points[way.points.size - 1 - at]
+    to = way.points[way.points.size - at]
+    total = way.points[way.points.size - 1].rides
+    prove can_step(index, limits, from, to)
+    prove every hop: Hop {
+      if allows(index, limits, from, hop, to) {
+        can_step(other, others, to.mirrored(total), from.mirrored(total))
+      }
+    } by {
+      hop_has_a_mirror(network, index, limits, other, others, from, hop, to, total)
+    }
+
+    unfold can_step(index, limits, from, to)
+  }
+}
+
+proof fn hop_has_a_mirror(
+  network: Network,
+  index: Index,
+  limits: Limits,
+  other: Index,
+  others: Limits,
+  from: Point,
+  hop: Hop,
+  to: Point,
+  total: Int,
+) {
+  require index.matches(network) and other.matches(network) and index.direction != other.direction
+  require allows(index, limits, from, hop, to) and others.allow_any_boarding()
+  claim can_step(other, others, to.mirrored(total), from.mirrored(total))
+
+  if hop is :walk(link) {
+    back = Link { from: link.to, to: link.from, seconds: link.seconds }
+    prove network.links.get(index.direction.ends(link.from, link.to)) == link.seconds
+    hop_is_a_step(other, others, to.mirrored(total), :walk(back), from.mirrored(total))
+  }
+
+  if hop is :ride(stretch) {
+    trip = network.trips[stretch.trip]
+    last = trip.stops.size - 1
+    prove index.shows(stretch.trip, trip) and other.shows(stretch.trip, trip)
+    back = Stretch {
+      trip: stretch.trip,
+      from_call: last - stretch.to_call,
+      to_call: last - stretch.from_call,
+    }
+
+    hop_is_a_step(other, others, to.mirrored(total), :ride(back), from.mirrored(total))
+  }
+}
+
+proof fn hop_is_a_step(index: Index, limits: Limits, from: Point, hop: Hop, to: Point) {
+  require allows(index, limits, from, hop, to)
+  claim can_step(index, limits, from, to)
+
+  unfold can_step(index, limits, from, to)
+}
+
+// The forward index has every walk and ride that a traveler could take.
+pub proof fn legs_are_a_way(
+  network: Network,
+  index: Index,
+  limits: Limits,
+  terms: Terms,
+  legs: [Leg],
+  from: Size,
+  ready: Int,
+) {
+  require index.is_forward_of(network) and limits.enforce(terms, network)
+  require from < network.stops.size and can_follow(network, terms, legs, network.stops[from], ready)
+  claim is_open(index, limits, way_of(network, legs, from, ready))
+
+  way = way_of(network, legs, from, ready)
+  prove every at in 1..way.points.size {
+    can_step(index, limits, way.points[at - 1], way.points[at])
+  } by {
+    prove legs[..at] == legs[..at - 1] + [legs[at - 1]]
+    leg_is_a_step(network, index, limits, terms, way.points[at - 1], legs[at - 1], way.points[at])
+  }
+}
+
+proof fn leg_is_a_step(
+  network: Network,
+  index: Index,
+  limits: Limits,
+  terms: Terms,
+  from: Point,
+  leg: Leg,
+  to: Point,
+) {
+  require index.is_forward_of(network) and limits.enforce(terms, network)
+  require can_take(network, terms, leg, from.time) and to.time == leg.arrives
+  require from.stop == (network.stop_numbers.get(leg.from) else 0)
+  require to.stop == (network.stop_numbers.get(leg.to) else 0)
+  require to.rides == from.rides + if leg.ride is none { 0 } else { 1 }
+  claim can_step(index, limits, from, to)
+
+  if leg.ride is some(ride) and network.trip_numbers.get(ride.trip) is some(trip) {
+    prove index.shows(trip, network.trips[trip])
+    stretch = Stretch { trip, from_call: ride.from_call, to_call: ride.to_call }
+    hop_is_a_step(index, limits, from, :ride(stretch), to)
+  }
+
+  if leg.ride is none and network.links.get((from.stop, to.stop)) is some(seconds) {
+    hop_is_a_step(index, limits, from, :walk(Link { from: from.stop, to: to.stop, seconds }), to)
+  }
+}
