@@ -19,6 +19,12 @@ pub data Exits {
   overdue_trip: Size?,
 }
 
+pub spec fn is_under_way(network: Network, aboard: Aboard) -> Bool {
+  network.trip(aboard.trip) is some(trip)
+    and not trip.is_canceled()
+    and 0 <= aboard.next_call < trip.stops.size
+}
+
 // Each exit is one that the traveler can really take.
 pub spec fn Exits.are_real(self, network: Network, aboard: Aboard, now: Int) -> Bool {
   @starts.size == @legs.size and every at, leg in @legs {
@@ -28,8 +34,19 @@ pub spec fn Exits.are_real(self, network: Network, aboard: Aboard, now: Int) -> 
   }
 }
 
+// They include every way to get off before some call.
+pub spec fn Exits.include_all(self, network: Network, aboard: Aboard, now: Int, end: Int) -> Bool {
+  every leg: Leg {
+    if is_staying_aboard(network, aboard, now, leg) and (leg.ride?.to_call else end) < end {
+      @legs.has(leg)
+    }
+  }
+}
+
 pub fn Exits.new(network: Network, aboard: Aboard, now: Int) -> Exits fails Problem {
+  claim succeeds == is_under_way(network, aboard)
   claim if succeeds { result.are_real(network, aboard, now) }
+  claim if succeeds { result.include_all(network, aboard, now, Int.max_value()) }
   claim if succeeds {
     network.trip_numbers.get(aboard.trip) is some(number)
       and 0 <= aboard.next_call < network.trips[number].stops.size
@@ -48,7 +65,7 @@ pub fn Exits.new(network: Network, aboard: Aboard, now: Int) -> Exits fails Prob
   overdue = max(now - trip.leaves(next_call), 0)
   var exits = Exits { legs: [], starts: [], overdue_trip: if overdue > 0 { number } else { none } }
   for call in next_call..trip.stops.size {
-    invariant exits.are_real(network, aboard, now)
+    invariant exits.are_real(network, aboard, now) and exits.include_all(network, aboard, now, call)
 
     if not trip.can_alight(call) { continue }
 

@@ -1,5 +1,7 @@
 // Keeps the network and its index in step, and answers a traveler's query.
 
+part proofs/planner
+
 import ./aboard { Exits }
 import ./audit { passes_audit }
 import ./index { Index }
@@ -7,12 +9,17 @@ import ./itinerary { Itinerary, found_path_can_be_made, path_can_be_followed }
 import ./journey { Journey, assess, is_marked }
 import ./live { Update }
 import ./network { Network }
-import ./promises { Terms, answers, can_make, is_reliable, terms_for }
+import ./promises { Terms, answers, can_make, is_reliable, rides_in, terms_for }
 import ./query { Query, Request }
 import ./scan { Limits, Path, Start, scan }
 import ./timetable { Problem, Timetable }
-import ./tradeoff { none_beats_another, unbeaten }
-import ./way { is_sound, rides_of }
+import ./tradeoff {
+  goal_of, is_an_answer, is_matched_by, none_beats_another, none_is_missed, unbeaten,
+}
+import ./way {
+  Point, Way, is_open, is_rival, is_sound, legs_are_a_rival, mirror_is_open, miss_nothing,
+  path_is_a_way, rides_of, rival_is_matched, stays_open, way_along, way_of,
+}
 
 // A timetable and the latest news of its trips, ready to be searched.
 pub type Planner { network: Network, forward: Index, backward: Index }
@@ -42,7 +49,9 @@ export fn Planner.apply(edit self, update: Update) fails Problem {
 
 // Returns each journey that no other beats on both time and transfers, fewest transfers first.
 export fn Planner.plan(self, query: Query) -> List<Journey> fails Problem {
-  claim if succeeds { none_beats_another(result, query.goal()) }
+  claim succeeds == query.is_valid(@network)
+  claim if succeeds { none_beats_another(result, goal_of(query)) }
+  claim if succeeds { none_is_missed(@network, query, result) }
   claim if succeeds {
     every offer in result { is_marked(offer, query.margin_minutes) }
   }
@@ -72,6 +81,7 @@ spec fn Planner.can_offer(self, request: Request, journey: Journey) -> Bool {
 fn Planner.candidates(self, request: Request) -> List<Journey> {
   proved require request.is_for(@network)
   claim every journey in result { @can_offer(request, journey) }
+  claim none_is_missed(@network, request.query, result)
 
   match request.position {
     :aboard(exits) => @carrying_on(request, exits)
@@ -84,26 +94,33 @@ fn Planner.candidates(self, request: Request) -> List<Journey> {
 fn Planner.carrying_on(self, request: Request, exits: Exits) -> List<Journey> {
   proved require request.is_for(@network) and request.position == :aboard(exits)
   claim every journey in result { @can_offer(request, journey) }
+  claim none_is_missed(@network, request.query, result)
 
   last_arrival = request.query.arrive_by else Int.max_value()
   limits = Limits { last_arrival, avoided_trip: request.avoided_trip() }
   paths = scan(@forward, exits.starts, request.target, limits)
-  paths.map(path => {
+  journeys = paths.map(path => {
     itinerary = Itinerary.after(@network, exits.legs[path.start], path)
     spec terms = terms_for(@network, request.query)
     proof path_can_be_followed(@network, @forward, limits, terms, path, itinerary.legs[1..], 0)
     prove itinerary.legs == [exits.legs[path.start]] + itinerary.legs[1..]
     @journey(request, itinerary)
   })
+
+  proof carrying_on_misses_nothing(self, request, exits, limits, paths, journeys)
+  journeys
 }
 
 fn Planner.arriving_early(self, request: Request, start: Start) -> List<Journey> {
   proved require request.is_for(@network) and request.position == :ashore(start)
   proved require request.query.arrive_by is none
   claim every journey in result { @can_offer(request, journey) }
+  claim none_is_missed(@network, request.query, result)
 
   paths = scan(@forward, [start], request.target, Limits {})
-  paths.map(path => @without_needless_waits(request, start, path))
+  journeys = paths.map(path => @without_needless_waits(request, start, path))
+  proof arriving_early_misses_nothing(self, request, start, paths, journeys)
+  journeys
 }
 
 // The search boards the first bus, even if that means hours on a pier. A later one that makes the
@@ -112,9 +129,17 @@ fn Planner.without_needless_waits(self, request: Request, start: Start, path: Pa
   proved require request.is_for(@network) and request.position == :ashore(start)
   proved require request.query.arrive_by is none
   proved require is_sound(@forward, [start], request.target, Limits {}, path)
-  claim @can_offer(request, result)
+  claim @can_offer(request, result) and is_no_later(result, path, rides_of(path) - 1)
 
-  backward = @scan_back(start, request.target, path.arrives, path.transfers() + 1)
+  max_rides = path.transfers() + 1
+  backward = @scan_back(start, request.target, path.arrives, max_rides)
+  spec limits = Limits { last_arrival: path.arrives, max_rides }
+
+  // The panic below can't happen.
+  prove backward.size > 0 by {
+    found_forward_is_found_backward(self, start, request.target, path, limits, backward)
+  }
+
   latest = backward.last() else panic("a way that was found forward can be found backward")
   late = @journey(request, @retrace(start.stop, request.target, latest, path.arrives))
   if late.exposure() == (0, 0, 0) { return late }
@@ -139,9 +164,13 @@ fn Planner.leaving_late(self, request: Request, start: Start, deadline: Int) -> 
   proved require request.is_for(@network) and request.position == :ashore(start)
   proved require request.query.arrive_by == deadline
   claim every journey in result { @can_offer(request, journey) }
+  claim none_is_missed(@network, request.query, result)
 
   paths = @scan_back(start, request.target, deadline, Int.max_value())
-  paths.map(path => @journey(request, @retrace(start.stop, request.target, path, deadline)))
+  journeys =
+    paths.map(path => @journey(request, @retrace(start.stop, request.target, path, deadline)))
+  proof leaving_late_misses_nothing(self, request, start, deadline, paths, journeys)
+  journeys
 }
 
 fn Planner.scan_back(
@@ -151,17 +180,27 @@ fn Planner.scan_back(
   deadline: Int,
   max_rides: Int,
 ) -> List<Path> {
-  proved require start.stop < @network.stops.size
-  claim every path in result { -path.arrives >= start.time }
+  proved require start.stop < @network.stops.size and start.time >= 0
+  spec forward = Limits { last_arrival: deadline, max_rides }
+  claim every path in result {
+    -path.arrives >= start.time and rides_of(path) <= max(max_rides, 0)
+  }
+
+  claim every path in result { @can_retrace(start.stop, target, path, deadline) }
+  claim @miss_nothing_backward(start, target, forward, result)
 
   limits = Limits { last_arrival: -start.time, max_rides }
-  scan(@backward, [Start { stop: target, time: -deadline }], start.stop, limits)
+  end = Start { stop: target, time: -deadline }
+  paths = scan(@backward, [end], start.stop, limits)
+  proof backward_search_mirrors_forward(self, start, end, forward, limits, paths)
+  paths
 }
 
 // A backward path takes the last ride that it can at every stage. This sets off at the same time,
 // but takes the first, which arrives as early as it can and leaves the later rides as fallbacks.
 fn Planner.retrace(self, origin: Size, target: Size, backward: Path, deadline: Int) -> Itinerary {
   proved require origin < @network.stops.size and target < @network.stops.size
+  proved require @can_retrace(origin, target, backward, deadline) and deadline < Int.max_value()
   claim can_make(
     @network,
     Terms { overdue_trip: none },
@@ -175,6 +214,12 @@ fn Planner.retrace(self, origin: Size, target: Size, backward: Path, deadline: I
   start = Start { stop: origin, time: -backward.arrives }
   limits = Limits { last_arrival: deadline, max_rides: backward.transfers() + 1 }
   paths = scan(@forward, [start], target, limits)
+
+  // The panic below can't happen.
+  prove paths.size > 0 by {
+    found_backward_is_found_forward(self, start, target, backward, limits, paths)
+  }
+
   quickest = paths.last() else panic("a way that was found backward can be traveled forward")
   itinerary = Itinerary.new(@network, quickest, start.time)
   spec terms = Terms { overdue_trip: none }

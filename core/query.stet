@@ -1,6 +1,6 @@
 // What a traveler asks for.
 
-import ./aboard { Aboard, Exits }
+import ./aboard { Aboard, Exits, is_under_way }
 import ./network { Network }
 import ./promises { terms_for }
 import ./scan { Limits, Start }
@@ -29,6 +29,17 @@ internal fn Query.goal(self) -> Goal {
   if @arrive_by is not none and @from is :stop(_) { :leave_late } else { :arrive_early }
 }
 
+internal spec fn Query.is_valid(self, network: Network) -> Bool {
+  is_in_range(@leave_after)
+    and is_in_range(@arrive_by else 0)
+    and @margin_minutes >= 0
+    and network.stops.has(@to)
+    and match @from {
+      :stop(id) => network.stops.has(id)
+      :aboard(aboard) => is_under_way(network, aboard)
+    }
+}
+
 // A query that has been checked, in the search's terms.
 pub data Request { query: Query, position: Position, target: Size }
 
@@ -44,12 +55,14 @@ pub spec fn Request.is_for(self, network: Network) -> Bool {
       :ashore(start) => @query.from is :stop(id)
         and network.stops.get(start.stop) == id
         and start.time == @query.leave_after
-      :aboard(exits) =>
-        @query.from is :aboard(aboard) and exits.are_real(network, aboard, @query.leave_after)
+      :aboard(exits) => @query.from is :aboard(aboard)
+        and exits.are_real(network, aboard, @query.leave_after)
+        and exits.include_all(network, aboard, @query.leave_after, Int.max_value())
     }
 }
 
 pub fn Request.new(network: Network, query: Query) -> Request fails Problem {
+  claim succeeds == query.is_valid(network)
   claim if succeeds { result.query == query and result.is_for(network) }
 
   has_bad_deadline = query.arrive_by is some(deadline) and not is_in_range(deadline)

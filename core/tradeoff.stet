@@ -2,7 +2,9 @@
 
 import ./itinerary { Itinerary }
 import ./journey { Journey }
-import ./query { Goal }
+import ./network { Network }
+import ./promises { answers }
+import ./query { Goal, Query }
 
 pub spec fn none_beats_another(offers: [Journey], goal: Goal) -> Bool {
   every a in offers {
@@ -12,6 +14,29 @@ pub spec fn none_beats_another(offers: [Journey], goal: Goal) -> Bool {
       }
     }
   }
+}
+
+// However the traveler could get there, one of the offers is as good on both counts.
+pub spec fn none_is_missed(network: Network, query: Query, offers: [Journey]) -> Bool {
+  opaque
+
+  every rival: Itinerary {
+    if is_an_answer(network, query, rival) { is_matched_by(offers, query, rival) }
+  }
+}
+
+// The search takes the largest Int to mean never.
+pub spec fn is_an_answer(network: Network, query: Query, rival: Itinerary) -> Bool {
+  answers(network, query, rival) and rival.arrives < Int.max_value()
+}
+
+pub spec fn is_matched_by(offers: [Journey], query: Query, rival: Itinerary) -> Bool {
+  any offer in offers { matches_or_beats(offer.itinerary, rival, goal_of(query)) }
+}
+
+// Only someone who has a deadline and hasn't yet set off wants to leave late.
+pub spec fn goal_of(query: Query) -> Goal {
+  if query.arrive_by is none or query.from is :aboard(_) { :arrive_early } else { :leave_late }
 }
 
 spec fn matches_or_beats(a: Itinerary, b: Itinerary, goal: Goal) -> Bool {

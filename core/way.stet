@@ -5,7 +5,7 @@ part proofs/way
 import ./index { Index }
 import ./itinerary { Leg }
 import ./network { Link, Network }
-import ./promises { Terms, can_follow, can_take, rides_in, time_after }
+import ./promises { Terms, can_follow, can_take, place_after, rides_in, time_after }
 import ./scan { Hop, Limits, Path, Start, Stretch }
 
 // A traveler is at a stop by a time, and has taken no more than some number of rides.

@@ -158,3 +158,46 @@ proof fn leg_is_a_step(
     hop_is_a_step(index, limits, from, :walk(Link { from: from.stop, to: to.stop, seconds }), to)
   }
 }
+
+pub proof fn legs_are_a_rival(
+  network: Network,
+  index: Index,
+  limits: Limits,
+  terms: Terms,
+  starts: [Start],
+  target: Size,
+  legs: [Leg],
+  from: Size,
+  ready: Int,
+) {
+  spec way = way_of(network, legs, from, ready)
+  spec arrives = time_after(legs, legs.size, ready)
+
+  require index.is_forward_of(network) and limits.enforce(terms, network)
+  require from < network.stops.size and can_follow(network, terms, legs, network.stops[from], ready)
+  require any start in starts { start.stop == from and start.time <= ready }
+  require network.stops.get(target) == place_after(legs, legs.size, network.stops[from])
+  require arrives <= limits.last_arrival
+    and arrives < Int.max_value()
+    and legs.size <= limits.max_rides
+
+  claim is_rival(index, starts, target, limits, way)
+  claim way.points.last() == Point { stop: target, time: arrives, rides: rides_in(legs) }
+
+  legs_are_a_way(network, index, limits, terms, legs, from, ready)
+}
+
+pub proof fn rival_is_matched(
+  index: Index,
+  starts: [Start],
+  target: Size,
+  limits: Limits,
+  paths: [Path],
+  way: Way,
+) {
+  require miss_nothing(index, starts, target, limits, paths)
+    and is_rival(index, starts, target, limits, way)
+  claim is_matched(way, paths)
+
+  unfold miss_nothing(index, starts, target, limits, paths)
+}
