@@ -4,10 +4,12 @@ import ./index { Index }
 import ./itinerary { Itinerary, Ride, found_path_can_be_made }
 import ./network { Network }
 import ./promises {
-  Terms, answers, boardings, has_true_connections, is_connected, is_fallback, ready_for, terms_for,
+  Terms, answers, has_fair_connections, is_fair, is_the_best_fallback, boardings,
+  has_true_connections, is_connected, is_fallback, ready_for, terms_for,
 }
 import ./query { Request }
 import ./scan { Limits, Start, scan }
+import ./way { legs_are_a_rival, rival_is_matched, way_of }
 
 pub data Journey { itinerary: Itinerary, connections: List<Connection> }
 
@@ -59,6 +61,7 @@ pub fn assess(
   proved require index.is_forward_of(network) and request.is_for(network)
   proved require answers(network, request.query, itinerary)
   claim result.itinerary == itinerary and has_true_connections(network, request.query, result)
+  claim has_fair_connections(network, request.query, result)
   claim is_marked(result, request.query.margin_minutes)
 
   query = request.query
@@ -69,6 +72,8 @@ pub fn assess(
     invariant every done in 0..position {
       is_connected(network, query, itinerary.legs, connections, done)
     }
+
+    invariant every done in connections { is_fair(network, query, itinerary.legs, done) }
 
     if leg.ride is some(ride) and ride.boarding_closes is some(closes) {
       fallback = fallback_for(network, index, request, ride, closes)
@@ -110,10 +115,15 @@ fn fallback_for(
 ) -> Itinerary? {
   proved require index.is_forward_of(network) and request.is_for(network)
   proved require ride.boarding_closes == closes
+  proved require network.trip(ride.trip) is some(trip) and 0 <= ride.from_call < trip.stops.size - 1
+  claim is_the_best_fallback(network, request.query, ride, result)
   claim if result is some(way) { is_fallback(network, request.query, ride, way) }
 
   trip = network.trip(ride.trip) else panic("a ride names a trip of its network")
   call = trip.schedule.calls[ride.from_call]
+
+  // The panic below can't happen.
+  prove network.end_of_night(min(call.leaves - call.cutoff, closes)) is not none
 
   // A ferry that's delayed until morning is still last night's, so the morning's isn't its
   // fallback.
@@ -124,9 +134,35 @@ fn fallback_for(
 
   limits = Limits { last_boarding: night_end, avoided_trip: request.avoided_trip() }
   paths = scan(index, [missed], request.target, limits)
+  spec terms = Terms { ..terms_for(network, request.query), last_boarding: night_end }
+  prove every rival: Itinerary {
+    if is_fallback(network, request.query, ride, rival) and rival.arrives < Int.max_value() {
+      paths.last() is some(path) and path.arrives <= rival.arrives
+    }
+  } by {
+    legs_are_a_rival(
+      network,
+      index,
+      limits,
+      terms,
+      [missed],
+      request.target,
+      rival.legs,
+      missed.stop,
+      rival.leaves,
+    )
+    rival_is_matched(
+      index,
+      [missed],
+      request.target,
+      limits,
+      paths,
+      way_of(network, rival.legs, missed.stop, rival.leaves),
+    )
+  }
+
   quickest = try paths.last()
   way = Itinerary.new(network, quickest, missed.time)
-  spec terms = Terms { ..terms_for(network, request.query), last_boarding: night_end }
   proof found_path_can_be_made(network, index, limits, terms, missed, request.target, quickest, way)
   way
 }

@@ -28,6 +28,8 @@ pub type Network {
     ends.0 < @stops.size and ends.1 < @stops.size and seconds >= 0
   }
   claim @night_ends.is_sorted()
+  // Every scheduled departure has a night.
+  claim every trip in @trips { trip.schedule.leaves_by(@night_ends.last()) }
 
 // A walking link between numbered stops.
 pub data Link { from: Size, to: Size, seconds: Int }

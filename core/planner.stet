@@ -9,7 +9,9 @@ import ./itinerary { Itinerary, found_path_can_be_made, path_can_be_followed }
 import ./journey { Journey, assess, is_marked }
 import ./live { Update }
 import ./network { Network }
-import ./promises { Terms, answers, can_make, is_reliable, rides_in, terms_for }
+import ./promises {
+  Terms, answers, can_make, has_fair_connections, is_reliable, rides_in, terms_for,
+}
 import ./query { Query, Request }
 import ./scan { Limits, Path, Start, scan }
 import ./timetable { Problem, Timetable }
@@ -60,6 +62,10 @@ export fn Planner.plan(self, query: Query) -> List<Journey> fails Problem {
     every offer in result { is_reliable(@network, query, offer) }
   }
 
+  claim if succeeds {
+    every offer in result { has_fair_connections(@network, query, offer) }
+  }
+
   // The audit is a second line of defense, which never has to stop a query.
   claim passes_audit never returned false
 
@@ -75,7 +81,9 @@ export fn Planner.plan(self, query: Query) -> List<Journey> fails Problem {
 spec fn Planner.can_offer(self, request: Request, journey: Journey) -> Bool {
   opaque
 
-  is_reliable(@network, request.query, journey) and is_marked(journey, request.query.margin_minutes)
+  is_reliable(@network, request.query, journey)
+    and has_fair_connections(@network, request.query, journey)
+    and is_marked(journey, request.query.margin_minutes)
 }
 
 fn Planner.candidates(self, request: Request) -> List<Journey> {

@@ -151,6 +151,44 @@ pub spec fn is_connected(
       or (connection.fallback is some(way) and is_fallback(network, query, ride, way)))
 }
 
+// No connection is made out to be worse than it is, and just the waits that outlast a night are
+// marked.
+pub spec fn has_fair_connections(network: Network, query: Query, journey: Journey) -> Bool {
+  every connection in journey.connections {
+    is_fair(network, query, journey.itinerary.legs, connection)
+  }
+}
+
+pub spec fn is_fair(network: Network, query: Query, legs: [Leg], connection: Connection) -> Bool {
+  opaque
+
+  ride = legs.get(connection.leg)?.ride else return false
+  closes = ride.boarding_closes else return false
+  ready = ready_for(legs, connection.leg, query.leave_after)
+  is_waiting =
+    query.arrive_by is none or query.from is :aboard(_) or boardings(legs, connection.leg) > 0
+  closes < ready + (connection.spare_minutes + 1) * 60
+    and connection.is_overnight
+      == (is_waiting and any end in network.night_ends { ready <= end < closes })
+    and is_the_best_fallback(network, query, ride, connection.fallback)
+}
+
+// If there's any fallback for a ride, this is one that arrives as soon.
+pub spec fn is_the_best_fallback(
+  network: Network,
+  query: Query,
+  ride: Ride,
+  fallback: Itinerary?,
+) -> Bool {
+  opaque
+
+  every rival: Itinerary {
+    if is_fallback(network, query, ride, rival) and rival.arrives < Int.max_value() {
+      fallback is some(way) and way.arrives <= rival.arrives
+    }
+  }
+}
+
 // How many of the first few legs are boarded.
 pub spec fn boardings(legs: [Leg], count: Int) -> Int {
   require count <= legs.size

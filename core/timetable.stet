@@ -67,9 +67,13 @@ internal spec fn Trip.is_runnable(self) -> Bool {
   }
 }
 
+internal spec fn Trip.leaves_by(self, time: Int?) -> Bool {
+  every at in 0..@calls.size - 1 { time is some(end) and @calls[at].leaves <= end }
+}
+
 // Refuses a trip that no vehicle could run, or one whose night isn't known.
 internal fn Trip.check(self, last_night_end: Int?) fails Problem {
-  claim if succeeds { @is_runnable() }
+  claim if succeeds { @is_runnable() and @leaves_by(last_night_end) }
 
   if @calls.size < 2 { fail Problem { kind: :too_few_calls, subject: @id } }
 
