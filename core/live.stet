@@ -131,9 +131,19 @@ pub spec fn LiveTrip.runs_as_scheduled(self) -> Bool {
 
 pub fn LiveTrip.is_canceled(self) -> Bool { @cancellation.is_withdrawn }
 
-pub fn LiveTrip.arrives(self, call: Size) -> Int { @times[2 * call] }
+pub fn LiveTrip.arrives(self, call: Size) -> Int {
+  require call < @stops.size
+  claim never panics
 
-pub fn LiveTrip.leaves(self, call: Size) -> Int { @times[2 * call + 1] }
+  @times[2 * call]
+}
+
+pub fn LiveTrip.leaves(self, call: Size) -> Int {
+  require call < @stops.size
+  claim never panics
+
+  @times[2 * call + 1]
+}
 
 // Returns the last moment at which a traveler can reach the stop and still board.
 pub fn LiveTrip.boarding_closes(self, call: Size) -> Int {
@@ -141,11 +151,25 @@ pub fn LiveTrip.boarding_closes(self, call: Size) -> Int {
 }
 
 pub fn LiveTrip.can_board(self, call: Size) -> Bool {
+  require call < @stops.size
+  claim never panics
+  claim result == not (@is_out_of_service(call) or @schedule.calls[call].no_boarding)
+
   @serves(call) and not @schedule.calls[call].no_boarding
 }
 
 pub fn LiveTrip.can_alight(self, call: Size) -> Bool {
+  require call < @stops.size
+  claim never panics
+  claim result == not (@is_out_of_service(call) or @schedule.calls[call].no_alighting)
+
   @serves(call) and not @schedule.calls[call].no_alighting
+}
+
+spec fn LiveTrip.is_out_of_service(self, call: Size) -> Bool {
+  require call < @stops.size
+
+  @cancellation.is_withdrawn or @skips[call].is_withdrawn
 }
 
 fn LiveTrip.serves(self, call: Size) -> Bool {
