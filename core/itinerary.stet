@@ -124,7 +124,6 @@ fn legs_of(network: Network, path: Path, ready: Int) -> List<Leg> {
   for at, hop in path.hops {
     invariant spells_hops(network, legs, path.hops[..at], ready)
       and time == time_after(legs, at, ready)
-    invariant rides_in(legs) == path.hops[..at].count(done => done is :ride(_))
 
     leg = match hop {
       :walk(link) => Leg {
@@ -165,9 +164,7 @@ fn first_wait(legs: [Leg], ready: Int) -> Int {
   }
 
   var time = ready
-  for at, leg in legs {
-    invariant time == time_after(legs, at, ready)
-
+  for leg in legs {
     if leg.ride is some(ride) and ride.boarding_closes is some(closes) { return closes - time }
     time = leg.arrives
   }

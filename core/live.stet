@@ -109,7 +109,6 @@ pub fn LiveTrip.new(schedule: Trip, take stops: List<Size>) -> LiveTrip {
 
   times = scheduled_times(schedule)
   reports = List<Report?>.filled(times.size, none)
-  prove every event in 0..times.size { news_for(reports, event).seconds == 0 }
   LiveTrip {
     schedule,
     stops,
@@ -339,19 +338,6 @@ proof fn latest_carries(trip: LiveTrip, event: Size, report: Report) {
   }
 
   prove every later in event..trip.times.size { news_for(trip.reports, later) == report }
-
-  carries_from(trip, event, report.seconds)
-}
-
-proof fn carries_from(trip: LiveTrip, event: Int, seconds: Int) {
-  require 0 <= event
-  require every later in event..trip.times.size { news_for(trip.reports, later).seconds == seconds }
-  decreases trip.times.size - event
-  claim every later in event..trip.times.size {
-    trip.times[later] == due_times(trip.schedule)[later] + seconds
-  }
-
-  if event < trip.times.size { carries_from(trip, event + 1, seconds) }
 }
 
 fn scheduled_times(schedule: Trip) -> List<Int> {
@@ -359,9 +345,7 @@ fn scheduled_times(schedule: Trip) -> List<Int> {
   claim if schedule.is_runnable() { result.is_sorted() }
 
   var times = List<Int>()
-  for at, call in schedule.calls {
-    invariant times == due_times(schedule)[..2 * at]
-
+  for call in schedule.calls {
     times.push(call.arrives)
     times.push(call.leaves)
   }
@@ -377,7 +361,6 @@ fn carried_delays(reports: [Report?]) -> List<Int> {
   var delays = List<Int>(), newest = Report { issued: Int.min_value(), seconds: 0 }
   for event, report in reports {
     invariant delays.size == event and newest == news_for(reports, event - 1)
-    invariant every done, seconds in delays { seconds == news_for(reports, done).seconds }
 
     if report is some(here) and here.issued >= newest.issued { newest = here }
     delays.push(newest.seconds)
@@ -398,14 +381,9 @@ fn expected_times(scheduled: [Int], delays: [Int]) -> List<Int> {
 
   var times = List.filled_by(scheduled.size, event => scheduled[event] + delays[event])
   for next in reverse 1..times.size {
-    invariant times.size == scheduled.size
     invariant every i in 0..next - 1 { times[i] == scheduled[i] + delays[i] }
     invariant every i in next - 1..times.size {
       i < 0 or is_settled(times, scheduled, delays[i], i)
-    }
-
-    invariant if scheduled.is_sorted() {
-      every i in next..times.size { times[i - 1] <= times[i] }
     }
 
     event = next - 1

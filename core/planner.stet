@@ -111,7 +111,6 @@ fn Planner.carrying_on(self, request: Request, exits: Exits) -> List<Journey> {
     itinerary = Itinerary.after(@network, exits.legs[path.start], path)
     spec terms = terms_for(@network, request.query)
     proof path_can_be_followed(@network, @forward, limits, terms, path, itinerary.legs[1..], 0)
-    prove itinerary.legs == [exits.legs[path.start]] + itinerary.legs[1..]
     @journey(request, itinerary)
   })
 

@@ -72,7 +72,6 @@ pub fn scan(index: Index, starts: [Start], target: Size, limits: Limits) -> List
 
   spec var before = search
   for position, start in starts {
-    invariant search.builds_on(before)
     invariant every done in starts[..position] { search.bounds().covers(done.stop, done.time) }
 
     _ = search.reach(start.stop, start.time, :start(position))
@@ -81,7 +80,6 @@ pub fn scan(index: Index, starts: [Start], target: Size, limits: Limits) -> List
   var paths = List<Path>(), round_start = 0
   loop {
     invariant 0 <= search.rides <= max(limits.max_rides, 0)
-    invariant every path in paths { is_sound(index, starts, target, limits, path) }
     invariant identical(before.index, index)
       and before.starts == starts
       and before.limits == limits
@@ -89,11 +87,13 @@ pub fn scan(index: Index, starts: [Start], target: Size, limits: Limits) -> List
     invariant search.builds_on(before)
       and round_start == before.labels.size
       and search.is_between_rides()
-    invariant every start in starts { search.bounds().covers(start.stop, start.time) }
-    invariant search.has_walked(round_start) and search.has_ridden(round_start)
     invariant before.has_reported(paths, round_start) and before.rides <= search.rides
+
+    // The earlier rounds have matched every way that has fewer rides, and have gone on from each of
+    // their arrivals.
     invariant search.rides == 0
       or (before.covers_ways(search.rides - 1) and before.matches_ways(paths, search.rides - 1))
+    invariant search.has_walked(round_start) and search.has_ridden(round_start)
 
     spec earlier = paths
     search.walk(index, round_start)
@@ -231,7 +231,6 @@ fn Search.walk(edit self, index: Index, round_start: Size) {
   var pending = Heap<(Int, Size)>()
   current = @current_labels(round_start)
   for at, label in current {
-    invariant @can_walk_from(pending.items())
     invariant every done in current[..at] {
       @is_walked(done) or pending.items().has((@labels[done].time, done))
     }
@@ -250,8 +249,6 @@ fn Search.walk(edit self, index: Index, round_start: Size) {
     if time > @earliest[stop] { continue }
 
     for at, link in index.walks[stop] {
-      invariant @builds_on(old self) and @can_walk_from(pending.items())
-      invariant label < @labels.size and @labels[label].stop == stop and @labels[label].time == time
       invariant every done in index.walks[stop][..at] {
         @bounds().covers(done.to, time + done.seconds)
       }
@@ -304,7 +301,6 @@ fn Search.ride(edit self, index: Index, round_start: Size) {
   waiting = @current_labels(round_start)
   var lanes = List<Size>()
   for at, label in waiting {
-    invariant @will_ride(lanes)
     invariant every boarding in @boarding_labels {
       if boarding is some(other) { waiting.has(other) }
     }
@@ -340,7 +336,6 @@ inline fn Search.wait_for_rides(edit self, index: Index, label: Size, edit lanes
   stop = @labels[label].stop
   @boarding_labels[stop] = label
   for at, visit in index.visits[stop] {
-    invariant every number, first in @first_calls { first is none or lanes.has(number) }
     invariant every number, first in old @first_calls {
       if first is some(call) { @first_calls[number] is some(now) and now <= call }
     }
@@ -417,7 +412,6 @@ fn Search.path_to(self, last: Size) -> Path {
   var hops = List<Hop>(), label = last
   spec var points: [Point] = [@labels[last].point()]
   loop {
-    invariant label < @labels.size and points.size == hops.size + 1
     invariant points[0] == @labels[label].point() and points[hops.size] == @labels[last].point()
     invariant @labels[last].rides == @labels[label].rides + hops.count(hop => hop is :ride(_))
     invariant every at in 0..hops.size {

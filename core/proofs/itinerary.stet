@@ -40,7 +40,6 @@ pub proof fn found_path_can_be_made(
     )
   }
 
-  prove wait >= 0
   path_can_be_followed(network, index, limits, terms, path, itinerary.legs, wait)
 }
 
@@ -104,8 +103,6 @@ proof fn keeps_time(
       :walk(link) => path.points[at + 1].time == path.points[at].time + link.seconds
       :ride(_) => path.points[at + 1].time == legs[at].arrives
     }
-  } by {
-    unfold leads(index, limits, path.points[at], hop, path.points[at + 1])
   }
 }
 

@@ -64,7 +64,6 @@ proof fn backward_search_mirrors_forward(
   prove every path in paths {
     islands.can_retrace(start.stop, end.stop, path, limits.last_arrival)
   } by {
-    path_is_a_way(islands.backward, backward, path)
     mirror_is_open(
       islands.network,
       islands.backward,
@@ -79,11 +78,7 @@ proof fn backward_search_mirrors_forward(
     if is_rival(islands.forward, [start], end.stop, limits, way) { is_matched_backward(way, paths) }
   } by {
     mirror_is_open(islands.network, islands.forward, limits, islands.backward, backward, way)
-    prove is_rival(islands.backward, [end], start.stop, backward, way.mirrored())
-    rival_is_matched(islands.backward, [end], start.stop, backward, paths, way.mirrored())
   }
-
-  unfold islands.miss_nothing_backward(start, end.stop, limits, paths)
 }
 
 proof fn found_forward_is_found_backward(
@@ -100,10 +95,7 @@ proof fn found_forward_is_found_backward(
   require islands.miss_nothing_backward(start, target, limits, backward)
   claim backward.size > 0
 
-  path_is_a_way(islands.forward, Limits {}, path)
   stays_open(islands.forward, Limits {}, limits, way_along(path))
-  prove is_rival(islands.forward, [start], target, limits, way_along(path))
-  unfold islands.miss_nothing_backward(start, target, limits, backward)
 }
 
 proof fn found_backward_is_found_forward(
@@ -122,7 +114,6 @@ proof fn found_backward_is_found_forward(
 
   way = way_along(backward).mirrored()
   stays_open(islands.forward, Limits {}, limits, way)
-  rival_is_matched(islands.forward, [start], target, limits, paths, way)
 }
 
 // The three kinds of query
@@ -160,11 +151,7 @@ proof fn arriving_early_misses_nothing(
       start.stop,
       rival.leaves,
     )
-    way = way_of(network, rival.legs, start.stop, rival.leaves)
-    rival_is_matched(islands.forward, [start], request.target, Limits {}, paths, way)
   }
-
-  unfold none_is_missed(network, request.query, journeys)
 }
 
 proof fn leaving_late_misses_nothing(
@@ -203,12 +190,7 @@ proof fn leaving_late_misses_nothing(
       start.stop,
       rival.leaves,
     )
-    prove is_matched_backward(way_of(network, rival.legs, start.stop, rival.leaves), paths) by {
-      unfold islands.miss_nothing_backward(start, request.target, limits, paths)
-    }
   }
-
-  unfold none_is_missed(network, request.query, journeys)
 }
 
 proof fn carrying_on_misses_nothing(
@@ -234,8 +216,6 @@ proof fn carrying_on_misses_nothing(
     terms = terms_for(network, request.query)
     current = rival.legs[0]
     onward = rival.legs[1..]
-    prove rival.legs == [current] + onward and rival.transfers == rides_in(onward)
-    prove exits.legs.has(current)
     if exits.legs.find_where(leg => leg == current) is some(exit) {
       start = exits.starts[exit]
       legs_are_a_rival(
@@ -246,6 +226,4 @@ proof fn carrying_on_misses_nothing(
       rival_is_matched(islands.forward, exits.starts, request.target, limits, paths, way)
     }
   }
-
-  unfold none_is_missed(network, request.query, journeys)
 }

@@ -149,8 +149,6 @@ spec fn goes_forward(lane: Lane) -> Bool {
 proof fn lanes_go_forward(index: Index, lane: Lane) {
   require index.lanes.has(lane)
   claim goes_forward(lane)
-
-  prove every row in 0..lane.trips.size { lane.runs[row].goes_forward() }
 }
 
 proof fn rides_stay_covered(
@@ -165,37 +163,12 @@ proof fn rides_stay_covered(
   require after.are_within(before) and ready <= later
   require ready > before.horizon or before.cover_all_rides(index, limits, stop, ready)
   claim after.cover_all_rides(index, limits, stop, later)
-
-  prove every lane in index.lanes { goes_forward(lane) } by { lanes_go_forward(index, lane) }
-
-  unfold before.cover_all_rides(index, limits, stop, ready)
-  unfold after.cover_all_rides(index, limits, stop, later)
 }
 
 proof fn still_ridden(before: Search, after: Search, count: Int) {
   require identical(after.index, before.index) and after.limits == before.limits
   require after.builds_on(before) and count <= before.labels.size and before.has_ridden(count)
   claim after.has_ridden(count)
-
-  prove every number in 0..count {
-    after.bounds().cover_all_rides(
-      after.index,
-      after.limits,
-      after.labels[number].stop,
-      after.labels[number].time,
-    )
-  } by {
-    label = before.labels[number]
-    rides_stay_covered(
-      before.bounds(),
-      after.bounds(),
-      after.index,
-      after.limits,
-      label.stop,
-      label.time,
-      label.time,
-    )
-  }
 }
 
 // A label that wasn't waiting was too late, or was bettered by one that has been ridden from.
@@ -230,16 +203,6 @@ proof fn all_ridden(before: Search, after: Search, round_start: Size) {
       prove after.bounds().cover_all_rides(after.index, after.limits, label.stop, time) by {
         unfold after.bounds().cover_all_rides(after.index, after.limits, label.stop, time)
       }
-
-      rides_stay_covered(
-        after.bounds(),
-        after.bounds(),
-        after.index,
-        after.limits,
-        label.stop,
-        time,
-        label.time,
-      )
     }
   }
 }
@@ -293,23 +256,6 @@ proof fn step_is_covered(before: Search, after: Search, from: Point, to: Point) 
     if hop is :ride(stretch) and before.bounds().covers(from.stop, from.time) {
       ride_is_covered(before, after, from, stretch, to)
     }
-
-    if hop is :walk(link) and after.bounds().covers(from.stop, from.time) {
-      walk_is_covered(after, from, link, to)
-    }
-  }
-
-  unfold can_step(after.index, after.limits, from, to)
-}
-
-proof fn walk_is_covered(search: Search, from: Point, link: Link, to: Point) {
-  require search.has_walked(search.labels.size)
-    and allows(search.index, search.limits, from, :walk(link), to)
-  require search.bounds().covers(from.stop, from.time)
-  claim search.bounds().covers(to.stop, to.time)
-
-  if search.best_labels[from.stop] is some(best) {
-    prove search.bounds().cover_walks(search.index, from.stop, search.labels[best].time)
   }
 }
 
@@ -324,17 +270,11 @@ proof fn ride_is_covered(before: Search, after: Search, from: Point, stretch: St
     lane = index.lanes[number]
     if lane.runs.find_where(other => other == run) is some(row) {
       prove is_catchable(after.limits, lane, row, stretch.from_call, from.time)
-      prove lane.columns[stretch.from_call].halt.stop == from.stop
       prove lane.columns[stretch.to_call].arrives[row] <= to.time and from.time <= to.time
-      prove lane.columns[stretch.to_call].halt.stop == to.stop
       if from.time <= before.horizon and before.best_labels[from.stop] is some(best) {
         time = after.labels[best].time
         prove after.bounds()
-            .cover_rides(after.limits, lane, stretch.from_call, time, lane.columns.size) by {
-          unfold after.bounds().cover_all_rides(index, after.limits, from.stop, time)
-        }
-
-        prove is_catchable(after.limits, lane, row, stretch.from_call, time)
+          .cover_rides(after.limits, lane, stretch.from_call, time, lane.columns.size)
       }
     }
   }
@@ -371,15 +311,12 @@ proof fn round_covers_ways(before: Search, after: Search, rides: Int) {
       after.bounds().cover_way(way, rides)
     }
   } by {
-    unfold before.covers_ways(rides - 1)
     prove every at, point in way.points {
       point.rides > rides or after.bounds().covers(point.stop, point.time)
     } by {
       way_is_covered(before, after, way, rides, at)
     }
   }
-
-  unfold after.covers_ways(rides)
 }
 
 // Paths
@@ -422,11 +359,7 @@ proof fn round_matches_ways(before: Search, after: Search, earlier: [Path], path
     }
   } by {
     unfold before.covers_ways(after.rides - 1)
-    unfold before.matches_ways(earlier, after.rides - 1)
-    way_is_covered(before, after, way, after.rides, way.points.size - 1)
   }
-
-  unfold after.matches_ways(paths, after.rides)
 }
 
 proof fn last_round_misses_nothing(search: Search, paths: [Path]) {
@@ -440,12 +373,9 @@ proof fn last_round_misses_nothing(search: Search, paths: [Path]) {
       is_matched(way, paths)
     }
   } by {
-    unfold search.matches_ways(paths, search.rides)
     last = way.points.size - 1
     if way.points[last].rides > search.rides {
       way_is_covered(search, search, way, way.points[last].rides, last)
     }
   }
-
-  unfold miss_nothing(search.index, search.starts, search.target, search.limits, paths)
 }

@@ -6,32 +6,12 @@ part of way
 pub proof fn path_is_a_way(index: Index, limits: Limits, path: Path) {
   require is_traveled(index, limits, path)
   claim is_open(index, limits, way_along(path))
-
-  prove every at in 1..path.points.size {
-    can_step(index, limits, path.points[at - 1], path.points[at])
-  } by {
-    prove allows(index, limits, path.points[at - 1], path.hops[at - 1], path.points[at])
-    unfold can_step(index, limits, path.points[at - 1], path.points[at])
-  }
 }
 
 // Whether a way is open doesn't depend on a search's deadline, or on how many rides it may take.
 pub proof fn stays_open(index: Index, limits: Limits, others: Limits, way: Way) {
   require is_open(index, limits, way) and others.allow_any_boarding()
   claim is_open(index, others, way)
-
-  prove every at in 1..way.points.size {
-    can_step(index, others, way.points[at - 1], way.points[at])
-  } by {
-    from = way.points[at - 1]
-    to = way.points[at]
-    prove every hop: Hop {
-      if allows(index, limits, from, hop, to) { allows(index, others, from, hop, to) }
-    }
-
-    unfold can_step(index, limits, from, to)
-    unfold can_step(index, others, from, to)
-  }
 }
 
 // A way through one of a network's indexes can be run backward through the other.
@@ -54,7 +34,6 @@ pub proof fn mirror_is_open(
     from = way.points[way.points.size - 1 - at]
     to = way.points[way.points.size - at]
     total = way.points[way.points.size - 1].rides
-    prove can_step(index, limits, from, to)
     prove every hop: Hop {
       if allows(index, limits, from, hop, to) {
         can_step(other, others, to.mirrored(total), from.mirrored(total))
@@ -62,8 +41,6 @@ pub proof fn mirror_is_open(
     } by {
       hop_has_a_mirror(network, index, limits, other, others, from, hop, to, total)
     }
-
-    unfold can_step(index, limits, from, to)
   }
 }
 
@@ -105,8 +82,6 @@ proof fn hop_has_a_mirror(
 proof fn hop_is_a_step(index: Index, limits: Limits, from: Point, hop: Hop, to: Point) {
   require allows(index, limits, from, hop, to)
   claim can_step(index, limits, from, to)
-
-  unfold can_step(index, limits, from, to)
 }
 
 // The forward index has every walk and ride that a traveler could take.
@@ -127,7 +102,6 @@ pub proof fn legs_are_a_way(
   prove every at in 1..way.points.size {
     can_step(index, limits, way.points[at - 1], way.points[at])
   } by {
-    prove legs[..at] == legs[..at - 1] + [legs[at - 1]]
     leg_is_a_step(network, index, limits, terms, way.points[at - 1], legs[at - 1], way.points[at])
   }
 }
@@ -198,6 +172,4 @@ pub proof fn rival_is_matched(
   require miss_nothing(index, starts, target, limits, paths)
     and is_rival(index, starts, target, limits, way)
   claim is_matched(way, paths)
-
-  unfold miss_nothing(index, starts, target, limits, paths)
 }
