@@ -16,7 +16,8 @@ import ./query { Query, Request }
 import ./scan { Limits, Path, Start, scan }
 import ./timetable { Problem, Timetable }
 import ./tradeoff {
-  goal_of, is_an_answer, is_matched_by, none_beats_another, none_is_missed, unbeaten,
+  goal_of, is_an_answer, is_matched_by, none_beats_another, none_is_beaten, none_is_missed,
+  unbeaten,
 }
 import ./way {
   Point, Way, is_open, is_rival, is_sound, legs_are_a_rival, mirror_is_open, miss_nothing,
@@ -53,6 +54,7 @@ export fn Planner.apply(edit self, update: Update) fails Problem {
 export fn Planner.plan(self, query: Query) -> List<Journey> fails Problem {
   claim succeeds == query.is_valid(@network)
   claim if succeeds { none_beats_another(result, goal_of(query)) }
+  claim if succeeds { none_is_beaten(@network, query, result) }
   claim if succeeds { none_is_missed(@network, query, result) }
   claim if succeeds {
     every offer in result { is_marked(offer, query.margin_minutes) }

@@ -25,6 +25,18 @@ pub spec fn none_is_missed(network: Network, query: Query, offers: [Journey]) ->
   }
 }
 
+// Nothing that the traveler could do beats an offer, whether or not the search found it.
+pub spec fn none_is_beaten(network: Network, query: Query, offers: [Journey]) -> Bool {
+  every rival: Itinerary {
+    every offer in offers {
+      if is_an_answer(network, query, rival)
+          and matches_or_beats(rival, offer.itinerary, goal_of(query)) {
+        matches_or_beats(offer.itinerary, rival, goal_of(query))
+      }
+    }
+  }
+}
+
 // The search takes the largest Int to mean never.
 pub spec fn is_an_answer(network: Network, query: Query, rival: Itinerary) -> Bool {
   answers(network, query, rival) and rival.arrives < Int.max_value()
