@@ -39,6 +39,8 @@
 - Leaving a stop after a time, of the journeys with the same arrival and transfers, the one that
   sets off last is offered. But taking the first rides is offered instead if that has fewer nights
   on the way, or failing that fewer connections at risk, or failing that fewer with no fallback.
+- Arriving by a time, of the journeys that set off together with the same transfers, the one that
+  arrives first is offered.
 - A trip that the traveler could catch at several calls is boarded where there's most time to spare.
 - Someone aboard may get off at their trip's next call or any later one, and each further ride is a
   transfer. If the trip should already have left that call, it's taken to be that much later, for them alone.

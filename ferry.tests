@@ -195,6 +195,11 @@ test "arriving by a time, a bus that's overtaken is passed over" {
   expect offers(islands, arriving("Mill", "Harbor", at(21, 10))) == ["20:55 bus1 21:10"]
 }
 
+test "arriving by a time, of two ways that set off together, the quicker is offered" {
+  islands = Planner.new(with_trips([bus("shuttle", [("Harbor", at(13, 0)), ("Pier", at(13, 2))])]))
+  expect offers(islands, arriving("Harbor", "Pier", at(13, 5))) == ["13:00 shuttle 13:02"]
+}
+
 test "planning tonight for tomorrow's deadline isn't a wait overnight" {
   expect connections(Planner.new(evening()), arriving("Pier", "Holm", at(33, 0)))
     == ["Pier +1130 last"]
@@ -216,6 +221,18 @@ test "a later bus that puts the last ferry at risk isn't preferred" {
   islands.apply(late("bus2", 1, minutes(6)))
   expect connections(islands, leaving("Kirkton", "Skerry", at(19, 0)))
     == ["Kirkton +60 or 20:20 bus2 walk slow 22:00", "Pier +35 last"]
+}
+
+test "nor is it when neither bus has a fallback" {
+  islands = Planner.new(with_trips([
+    bus("express", [("Pier", at(9, 0)), ("Mill", at(9, 20))]),
+    bus("stopper", [("Harbor", at(9, 2)), ("Mill", at(9, 45))]),
+    sailing("ferry", [("Mill", at(10, 0)), ("Holm", at(11, 0))]),
+  ]))
+
+  query = leaving("Harbor", "Holm", at(8, 0))
+  expect offers(islands, query) == ["8:55 walk express ferry 11:00"]
+  expect offers(islands, Query { ..query, margin_minutes: 5 }) == ["9:02 stopper ferry 11:00"]
 }
 
 test "nobody is sent to sleep on the pier when the morning's bus would do, even if it's tight" {
