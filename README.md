@@ -85,6 +85,8 @@ Arriving by a time is the same search, on a second index in which time runs back
 | core/lane, index, scan | The index and the search |
 | core/query, aboard, itinerary, journey, tradeoff | From a query to journeys with fallbacks |
 | core/audit | The check of each journey before it's offered |
+| core/promises | What a traveler is promised, in the words that the claims use |
+| core/way, core/proofs/ | Why the search finds only real journeys, and misses none |
 | tests/ | A plain model, and the random storms that compare the planner with it |
 | go/ | The Go package, its tests and the demo |
 
@@ -93,20 +95,49 @@ about 30 µs, and a query about 2 ms. After 100,000 random delays and cancellati
 about 13 ms. `go test -v -run Large` in go/ measures those.
 
 ## What's proved
-- Of the journeys returned for a query, none beats another on time and transfers.
-- A connection that's returned without a fallback is marked as the last tonight, and also as at risk
-  if its spare minutes are under the margin. No other has those marks.
-- On a trip, only a newer reinstatement undoes a cancellation. A stored delay, skip or cancellation
-  is never replaced by an older one, and a refused update leaves the trip as it was.
-- No trip overtakes another in its lane.
+These hold for every timetable, stream of updates and query. The claims are on `Planner` and its
+three calls in core/planner.stet, and on `LiveTrip` in core/live.stet.
 
-**Checked on every call,** against the trips' live times and without the search's help: each journey
-can be made, with its walks and cutoffs; each boarding has a connection, whose spare minutes aren't
-overstated; and each connection that isn't marked has a fallback that can be boarded before the
-night ends. It's proved that no journey is returned without that check. One that failed it would
-stop the query, with `ErrStopped`.
+**Journeys**
+- Each journey that's offered can be made on the live times, with its walks and cutoffs, and keeps to
+  the query's times. Its transfers are one fewer than its rides, or none on foot. Someone aboard
+  only gets off at a call that's ahead, and never relies on an overdue trip's stale times.
+- No journey that the traveler could make beats one that's offered on time and transfers. And
+  however they could get there, they're offered a journey that's as good on both.
+- A query is refused only if it has a bad number, names an unknown stop, trip or call, or is from
+  aboard a canceled trip.
 
-**Only tested,** by examples and against the plain model: that no better journey or fallback is
-missed; how delays carry along a route into those live times; which night a connection belongs to;
-overnight waits; the count of transfers; and whether it's arriving or leaving that a query weighs.
-The Go package is tested by examples, and with many goroutines under the race detector.
+**Connections**
+- Each boarding has a connection, with its exact spare minutes, and a mark just if the wait for it
+  outlasts a night.
+- A fallback can be made after the ride is missed, and is boarded before that ride's night ends. If
+  there's any such way, a connection has the quickest.
+- Just the connections with no fallback are marked as the last tonight, and just those of them whose
+  spare minutes are under the margin are marked as at risk.
+
+**News**
+- A new planner has the timetable's trips at their scheduled times, its nights and its quickest walks.
+- A valid update is accepted, and recorded for its own trip and no other, unless newer news of the
+  same thing is known. A refused one changes nothing.
+- The latest delay takes effect and carries to the end of the trip. With several, the times follow
+  the rules in NOTES.md, and never go backward.
+- Nobody gets on or off a canceled trip, or at a skipped call. Only a newer reinstatement undoes a
+  cancellation.
+- After every update, both indexes match the live trips, and no trip overtakes another in its lane.
+
+**Where the proofs stop.** They cover the calls that return. It isn't proved that a call ends, or that
+no index or sum in it is out of range. Those are checked as it runs, and would stop it with
+`ErrStopped`, as running out of memory does. A journey that arrives at the largest 64-bit time counts
+as never arriving. The proofs end at the Stet library's calls, and say nothing of the Go package.
+
+**Also checked on every call:** an audit follows each journey and fallback against the live trips,
+without the search's help. It's proved never to reject one, and stays as a second line of defense.
+
+**Only tested,** by examples and against the plain model in random storms:
+- which of two journeys with the same time and transfers is offered, and where a trip is boarded
+- that journeys come with the fewest transfers first, and each fallback has as few as it can
+- that a journey's time to set off is the last moment for its first ride
+- which timetables are refused, and the reason that's given for any refusal.
+
+The Go package is only tested: by examples that follow each value to the library and back, on the
+large network, and with many goroutines under the race detector.
