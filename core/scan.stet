@@ -87,12 +87,15 @@ pub fn scan(index: Index, starts: [Start], target: Size, limits: Limits) -> List
     invariant search.builds_on(before)
       and round_start == before.labels.size
       and search.is_between_rides()
+
+    // The last path is the quickest that the earlier rounds found.
     invariant before.has_reported(paths, round_start) and before.rides <= search.rides
 
-    // The earlier rounds have matched every way that has fewer rides, and have gone on from each of
-    // their arrivals.
+    // The earlier rounds have matched every way that has fewer rides.
     invariant search.rides == 0
       or (before.covers_ways(search.rides - 1) and before.matches_ways(paths, search.rides - 1))
+
+    // Every walk and ride has been taken from each of their arrivals.
     invariant search.has_walked(round_start) and search.has_ridden(round_start)
 
     spec earlier = paths
