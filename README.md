@@ -101,7 +101,7 @@ three calls in core/planner.stet, and on `LiveTrip` in core/live.stet.
 **Journeys**
 - Each journey that's offered can be made on the live times, with its walks and cutoffs, and keeps to
   the query's times. Its transfers are one fewer than its rides, or none on foot. Someone aboard
-  only gets off at a call that's ahead, and never relies on an overdue trip's stale times.
+  only gets off at a call that's ahead, and if their trip is overdue, its stale times aren't used.
 - No journey that the traveler could make beats one that's offered on time and transfers. And
   however they could get there, they're offered a journey that's as good on both.
 - A query is refused only if it has a bad number, names an unknown stop, trip or call, or is from
@@ -109,14 +109,15 @@ three calls in core/planner.stet, and on `LiveTrip` in core/live.stet.
 
 **Connections**
 - Each boarding has a connection, with its exact spare minutes, and a mark just if the wait for it
-  outlasts a night.
+  outlasts a night. When arriving by a time, the first ride isn't waited for.
 - A fallback can be made after the ride is missed, and is boarded before that ride's night ends. If
   there's any such way, a connection has the quickest.
 - Just the connections with no fallback are marked as the last tonight, and just those of them whose
   spare minutes are under the margin are marked as at risk.
 
 **News**
-- A new planner has the timetable's trips at their scheduled times, its nights and its quickest walks.
+- A new planner has the timetable's nights, its quickest walks, and its trips as scheduled, with no
+  news.
 - A valid update is accepted, and recorded for its own trip and no other, unless newer news of the
   same thing is known. A refused one changes nothing.
 - The latest delay takes effect and carries to the end of the trip. With several, the times follow

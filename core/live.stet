@@ -105,7 +105,7 @@ spec fn news_for(reports: [Report?], event: Int) -> Report {
 pub fn LiveTrip.new(schedule: Trip, take stops: List<Size>) -> LiveTrip {
   proved require schedule.is_runnable() and stops.size == schedule.calls.size
   claim result.schedule == schedule and result.stops == stops
-  claim result.runs_as_scheduled()
+  claim result.runs_as_scheduled() and result.has_no_news()
 
   times = scheduled_times(schedule)
   reports = List<Report?>.filled(times.size, none)
@@ -126,6 +126,13 @@ pub spec fn LiveTrip.runs_as_scheduled(self) -> Bool {
       and @can_board(at) == not call.no_boarding
       and @can_alight(at) == not call.no_alighting
   }
+}
+
+// Nothing that's known could outrank an update.
+pub spec fn LiveTrip.has_no_news(self) -> Bool {
+  @cancellation.issued == Int.min_value()
+    and (every skip in @skips { skip.issued == Int.min_value() })
+    and every report in @reports { report is none }
 }
 
 pub fn LiveTrip.is_canceled(self) -> Bool { @cancellation.is_withdrawn }

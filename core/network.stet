@@ -44,7 +44,7 @@ pub spec fn Network.is_fresh_from(self, timetable: Timetable) -> Bool {
 
 spec fn Network.has_trips(self, schedules: [Trip]) -> Bool {
   @trips.size == schedules.size and every number, trip in @trips {
-    trip.schedule == schedules[number] and trip.runs_as_scheduled()
+    trip.schedule == schedules[number] and trip.runs_as_scheduled() and trip.has_no_news()
   }
 }
 
@@ -99,6 +99,7 @@ fn Network.add_trip(edit self, trip: Trip) fails Problem {
     @trips.last() is some(added)
       and added.schedule == trip
       and added.runs_as_scheduled()
+      and added.has_no_news()
       and @trips == old @trips + [added]
   }
 
