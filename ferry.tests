@@ -279,6 +279,17 @@ test "a bus that's overdue is known to be late, though no feed has said so" {
   expect offers(islands, riding("bus3", 1, "Holm", at(23, 51))) == ["23:51 bus3 walk dawn 32:00"]
 }
 
+test "a delay that's reported further along isn't counted again when the bus is overdue" {
+  var islands = Planner.new(evening())
+  at_harbor = Delay { call: 2, seconds: minutes(12) }
+  islands.apply(Update { trip: "bus3", issued: 1, change: :arrives_late(at_harbor) })
+
+  // The bus was due to leave the Mill at 23:35, so by 23:47 it's just as late as the feed says.
+  now = each(at(23, 35), at(23, 40), at(23, 47))
+  expect connections(islands, riding("bus3", 1, "Holm", now)) == ["Pier +3 last at risk"]
+  expect connections(islands, riding("bus3", 1, "Holm", at(23, 49))) == ["Pier +1 last at risk"]
+}
+
 test "an overdue bus can't be boarded again at its stale times" {
   var loop_line = bus("loop", [("Kirkton", at(9, 0)), ("Mill", at(9, 10)), ("Harbor", at(9, 50))])
   loop_line.calls[1].leaves = at(9, 40)
