@@ -43,10 +43,24 @@ pub spec fn Exits.include_all(self, network: Network, aboard: Aboard, now: Int, 
   }
 }
 
+// The leg is as late as the feed says, and no later than the feed or the traveler's own delay says.
+spec fn is_as_late_as_known(network: Network, aboard: Aboard, now: Int, leg: Leg) -> Bool {
+  trip = network.trip(aboard.trip) else return false
+  ride = leg.ride else return false
+  next = trip.schedule.calls.get(aboard.next_call) else return false
+  exit = trip.schedule.calls.get(ride.to_call) else return false
+  reported = trip.arrives(ride.to_call)
+  reported <= leg.arrives <= max(now, max(reported, exit.arrives + (now - next.leaves)))
+}
+
 pub fn Exits.new(network: Network, aboard: Aboard, now: Int) -> Exits fails Problem {
   claim succeeds == is_under_way(network, aboard)
   claim if succeeds { result.are_real(network, aboard, now) }
   claim if succeeds { result.include_all(network, aboard, now, Int.max_value()) }
+  claim if succeeds {
+    every leg in result.legs { is_as_late_as_known(network, aboard, now, leg) }
+  }
+
   claim if succeeds {
     network.trip_numbers.get(aboard.trip) is some(number)
       and 0 <= aboard.next_call < network.trips[number].stops.size
