@@ -44,5 +44,6 @@
   arrives first is offered.
 - A trip that the traveler could catch at several calls is boarded where there's most time to spare.
 - Someone aboard may get off at their trip's next call or any later one, and each further ride is a
-  transfer. If the trip should already have left that call, it's taken to be that much later, for them alone.
+  transfer. If the trip should already have left that call, it's taken to be that much later, for them alone,
+  less any further delay that the feed already expects by the call where they get off.
 - A query from aboard a canceled trip is refused. Ask again from the stop where they're put ashore.

@@ -102,6 +102,7 @@ three calls in core/planner.stet, and on `LiveTrip` in core/live.stet.
 - Each journey that's offered can be made on the live times, with its walks and cutoffs, and keeps to
   the query's times. Its transfers are one fewer than its rides, or none on foot. Someone aboard
   only gets off at a call that's ahead, and if their trip is overdue, its stale times aren't used.
+  They're never taken to be later than both the feed and their own delay say.
 - No journey that the traveler could make beats one that's offered on time and transfers. And
   however they could get there, they're offered a journey that's as good on both.
 - A query is refused only if it has a bad number, names an unknown stop, trip or call, or is from

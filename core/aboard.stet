@@ -77,13 +77,17 @@ pub fn Exits.new(network: Network, aboard: Aboard, now: Int) -> Exits fails Prob
 
   // If the trip should have left that call by now, the traveler knows of a delay that we don't.
   overdue = max(now - trip.leaves(next_call), 0)
+  their_delay = now - trip.schedule.calls[next_call].leaves
   var exits = Exits { legs: [], starts: [], overdue_trip: if overdue > 0 { number } else { none } }
   for call in next_call..trip.stops.size {
     invariant exits.are_real(network, aboard, now) and exits.include_all(network, aboard, now, call)
 
     if not trip.can_alight(call) { continue }
 
-    arrives = max(trip.arrives(call) + overdue, now)
+    // The feed may already have that delay at this call, and then it mustn't be counted twice.
+    reported = trip.arrives(call)
+    at_their_delay = trip.schedule.calls[call].arrives + their_delay
+    arrives = max(at_their_delay.clamp(reported, reported + overdue), now)
     exits.starts.push(Start { stop: trip.stops[call], time: arrives })
     exits.legs.push(Leg {
       from: trip.schedule.calls[next_call].stop,

@@ -121,14 +121,16 @@ fn can_stay_aboard(network: Network, aboard: Aboard, now: Int, leg: Leg) -> Bool
     return false
   }
 
-  overdue = max(now - trip.leaves(aboard.next_call), 0)
+  calls = trip.schedule.calls
+  as_overdue = trip.arrives(off) + (now - trip.leaves(aboard.next_call))
+  as_scheduled = now + (calls[off].arrives - calls[aboard.next_call].leaves)
   ride.from_call == aboard.next_call
     and ride.boarding_closes is none
-    and trip.schedule.calls[aboard.next_call].stop == leg.from
+    and calls[aboard.next_call].stop == leg.from
     and leg.leaves == now
     and trip.can_alight(off)
-    and trip.schedule.calls[off].stop == leg.to
-    and leg.arrives == max(now, trip.arrives(off) + overdue)
+    and calls[off].stop == leg.to
+    and leg.arrives == max(now, max(trip.arrives(off), min(as_overdue, as_scheduled)))
 }
 
 // Each boarding has to have a connection, and that has to be marked or have a real fallback.

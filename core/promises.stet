@@ -4,6 +4,7 @@
 import ./aboard { Aboard }
 import ./itinerary { Itinerary, Leg, Ride }
 import ./journey { Connection, Journey }
+import ./live { LiveTrip }
 import ./network { Network }
 import ./query { Query }
 import ./timetable { Call }
@@ -107,7 +108,7 @@ pub spec fn is_running(network: Network, leg: Leg, ride: Ride) -> Bool {
     and ride.boarding_closes == leg.leaves - calls[ride.from_call].cutoff
 }
 
-// The leg gets off at a call that's still ahead, as much later as the trip is overdue.
+// The leg gets off at a call that's still ahead, when someone aboard can expect to be there.
 pub spec fn is_staying_aboard(network: Network, aboard: Aboard, now: Int, leg: Leg) -> Bool {
   trip = network.trip(aboard.trip) else return false
   ride = leg.ride else return false
@@ -120,8 +121,18 @@ pub spec fn is_staying_aboard(network: Network, aboard: Aboard, now: Int, leg: L
     and leg.from == calls[ride.from_call].stop
     and leg.to == calls[ride.to_call].stop
     and leg.leaves == now
-    and leg.arrives
-      == max(trip.arrives(ride.to_call) + max(now - trip.leaves(ride.from_call), 0), now)
+    and leg.arrives == max(trip.arrives(ride.to_call) + unreported_delay(trip, ride, now), now)
+}
+
+// How long the trip is overdue at its next call, less any further delay that the feed expects by
+// the ride's end.
+spec fn unreported_delay(trip: LiveTrip, ride: Ride, now: Int) -> Int {
+  require 0 <= ride.from_call <= ride.to_call < trip.stops.size
+
+  overdue = now - trip.leaves(ride.from_call)
+  delay_here = trip.leaves(ride.from_call) - trip.schedule.calls[ride.from_call].leaves
+  delay_there = trip.arrives(ride.to_call) - trip.schedule.calls[ride.to_call].arrives
+  max(overdue - max(delay_there - delay_here, 0), 0)
 }
 
 // Each boarding has a connection, in order.

@@ -80,6 +80,10 @@ pub fn Model.trip(self, id: Str) -> Trip {
   @trips.first_where(trip => trip.id == id) else panic("no such trip")
 }
 
+fn Model.schedule(self, id: Str) -> Trip {
+  @timetable.trips.first_where(trip => trip.id == id) else panic("no such trip")
+}
+
 pub fn Model.on_foot(self, from: Str, time: Int) -> Reach {
   @after_walking(Map.of_pairs([("{from}", time)]))
 }
@@ -135,8 +139,15 @@ pub fn Model.best_onward(self, direct: Reach, to: Str) -> List<Score> {
 pub fn Model.for_passenger(self, id: Str, next_call: Int, now: Int) -> (List<Call>, Model) {
   trip = @trip(id)
   overdue = max(now - trip.calls[next_call].leaves, 0)
-  ahead =
-    trip.calls[next_call..].map(call => Call { ..call, arrives: max(call.arrives + overdue, now) })
+  due = @schedule(id).calls
+  delay_here = trip.calls[next_call].leaves - due[next_call].leaves
+  var ahead = List<Call>()
+  for at in next_call..due.size {
+    call = trip.calls[at]
+    further_delay = max(call.arrives - due[at].arrives - delay_here, 0)
+    ahead.push(Call { ..call, arrives: max(call.arrives + max(overdue - further_delay, 0), now) })
+  }
+
   (
     ahead,
     Model { timetable: @timetable, trips: @trips.filter(other => other.id != id or overdue == 0) },
@@ -277,7 +288,6 @@ pub fn Model.fallback_score(self, id: Str, call: Int, closing: Int, to: Str) -> 
 }
 
 fn Model.night_end(self, id: Str, call: Int, closing: Int) -> Int {
-  trip = @timetable.trips.first_where(trip => trip.id == id) else panic("no such trip")
-  due = min(closes(trip.calls[call]), closing)
+  due = min(closes(@schedule(id).calls[call]), closing)
   @timetable.night_ends.filter(end => end >= due).min() else panic("no night")
 }
