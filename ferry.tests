@@ -305,6 +305,22 @@ test "someone aboard can't get off at a call that's past or skipped" {
   expect offers(islands, riding("slow", 1, "Skerry", at(21, 30))).is_empty()
 }
 
+test "a bus that makes several calls in one minute can't be boarded at one that it has left" {
+  nine = at(9, 0)
+  islands = Planner.new(with_trips([
+    bus("loop", [("Kirkton", nine), ("Mill", nine), ("Harbor", nine), ("Kirkton", nine)]),
+  ]))
+
+  query = each(
+    leaving("Harbor", "Mill", at(8, 0)),
+    Query { ..leaving("Harbor", "Mill", at(8, 0)), arrive_by: at(10, 0) },
+    riding("loop", 2, "Mill", nine),
+  )
+
+  expect offers(islands, query) == []
+  expect islands.plan(leaving("Kirkton", "Mill", at(8, 0))).size == 1
+}
+
 test "a traveler has to be aboard a trip that's running" {
   var islands = Planner.new(evening())
   islands.apply(canceled("slow"))
