@@ -218,8 +218,19 @@ pub fn Model.follow(self, legs: [Leg], from: Str, ready: Int, to: Str) -> Int {
     time = leg.arrives
   }
 
-  expect place == to
+  expect place == to and never_goes_back(legs)
   time
+}
+
+// A vehicle makes its calls in order, whatever their times say.
+pub fn never_goes_back(legs: [Leg]) -> Bool {
+  var reached = Map<Text, Int>()
+  for ride in legs.filter_map(leg => leg.ride) {
+    if reached.get(ride.trip) is some(call) and ride.from_call < call { return false }
+    reached[ride.trip] = ride.to_call
+  }
+
+  true
 }
 
 // Returns the model with no boarding after a night's end.

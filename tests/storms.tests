@@ -5,7 +5,7 @@ import ferry {
   Aboard, Call, Change, Delay, Origin, Planner, Query, Timetable, Trip, Update, WalkingLink,
 }
 import random { Rng }
-import ./model { Model, exits }
+import ./model { Model, exits, never_goes_back }
 import ./ties { boards_with_most_to_spare, check_setting_off }
 
 const stop_count = 6
@@ -47,6 +47,20 @@ fn trip_along(edit rng: Rng, id: Str, route: [Text]) -> Trip {
   Trip { id, calls }
 }
 
+// Rounds every time down, as a printed timetable does, so that many rides and walks take no time.
+fn rounded(take timetable: Timetable, step: Int) -> Timetable {
+  for edit walk in timetable.walks { walk.seconds -= walk.seconds % step }
+  for edit trip in timetable.trips {
+    for edit call in trip.calls {
+      call.arrives -= call.arrives % step
+      call.leaves -= call.leaves % step
+      call.cutoff -= call.cutoff % step
+    }
+  }
+
+  timetable
+}
+
 fn any_update(edit rng: Rng, trips: [Trip]) -> Update {
   trip = trips[rng.below(trips.size)]
   call = rng.below(trip.calls.size)
@@ -66,7 +80,7 @@ fn any_update(edit rng: Rng, trips: [Trip]) -> Update {
 // Asks questions before the storm, and after each burst of news.
 fn through_a_storm(seed: u64, check: fn(Planner, Model, edit Rng)) {
   var rng = random.new(seed)
-  timetable = archipelago(edit rng)
+  timetable = rounded(archipelago(edit rng), each(1, 15))
   var planner = Planner.new(timetable), updates = List<Update>()
   for _ in 0..4 {
     model = Model.new(timetable, updates)
@@ -160,7 +174,7 @@ test "for someone aboard, the journeys are possible, and are the best there are"
       expect ride.trip == trip.id and ride.boarding_closes is none and not exit.no_alighting
       expect (legs[0].leaves, legs[0].to, legs[0].arrives) == (now, exit.stop, exit.arrives)
       expect rest.follow(legs[1..], exit.stop, exit.arrives, query.to) == offer.itinerary.arrives
-      expect offer.itinerary.transfers == offer.connections.size
+      expect offer.itinerary.transfers == offer.connections.size and never_goes_back(legs)
       expect boards_with_most_to_spare(rest, legs[1..], exits(ahead))
       rest.check_connections(offer, query)
     }
