@@ -13,7 +13,8 @@
 
 ## Rules that must always hold
 1. I can really make every journey that I'm offered, on the latest information: nothing in it is
-   canceled, and there's time for each walk and each boarding cutoff, before or after midnight.
+   canceled, and there's time for each walk and each boarding cutoff, before or after midnight. I'm
+   never told to board a trip at a call that it has already left with me aboard.
 2. I'm never offered a journey when another beats it on both time and transfers, even when a
    delayed bus gets overtaken. And if there's a way to get there, I'm offered one.
 3. If missing a connection would leave me with no way to get there that night, it's marked.
@@ -31,6 +32,8 @@
 - A trip that's cut short is reported by skipping each call that it won't reach.
 - A traveler who reaches a stop at the very second that boarding closes gets on. There's no other
   minimum time to change, so a bus stop that needs one gives its calls a cutoff.
+- Where a trip's next two hops take no time, and rides or walks that take none lead back from there,
+  a call with no cutoff gets one of a second, so that nobody boards a bus at a call that it has left.
 - A walk may join any number of links. Walking isn't a transfer, so a journey on foot competes with
   a direct ride.
 - A fallback starts at the connection's stop, one second after boarding closes, and may be on foot.

@@ -81,7 +81,7 @@ Arriving by a time is the same search, on a second index in which time runs back
 | Where | What |
 |-|-|
 | ferry.stet, core/planner.stet | The library's types and calls |
-| core/timetable, network, live | The timetable, and what updates do to it |
+| core/timetable, loops, network, live | The timetable, and what updates do to it |
 | core/lane, index, scan | The index and the search |
 | core/query, aboard, itinerary, journey, tradeoff | From a query to journeys with fallbacks |
 | core/audit | The check of each journey before it's offered |
@@ -118,7 +118,8 @@ three calls in core/planner.stet, and on `LiveTrip` in core/live.stet.
 
 **News**
 - A new planner has the timetable's nights, its quickest walks, and its trips as scheduled, with no
-  news.
+  news. The one exception is a one-second cutoff, which a call may gain if its next two hops take no
+  time.
 - A valid update is accepted, and recorded for its own trip and no other, unless newer news of the
   same thing is known. A refused one changes nothing.
 - The latest delay takes effect and carries to the end of the trip. With several, the times follow
@@ -136,6 +137,8 @@ as never arriving. The proofs end at the Stet library's calls, and say nothing o
 without the search's help. It's proved never to reject one, and stays as a second line of defense.
 
 **Only tested,** by examples and against the plain model in random storms:
+- that nobody is told to board a trip at a call that it has left, where several of its calls share
+  a second, and which calls gain a cutoff to prevent that
 - which of two journeys with the same time and transfers is offered, and where a trip is boarded
 - that journeys come with the fewest transfers first, and each fallback has as few as it can
 - that a journey's time to set off is the last moment for its first ride

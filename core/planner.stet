@@ -8,6 +8,7 @@ import ./index { Index }
 import ./itinerary { Itinerary, found_path_can_be_made, path_can_be_followed }
 import ./journey { Journey, assess, is_marked }
 import ./live { Update }
+import ./loops { are_as_given, without_instant_loops }
 import ./network { Network }
 import ./promises {
   Terms, answers, can_make, has_fair_connections, is_reliable, rides_in, terms_for,
@@ -31,9 +32,13 @@ pub type Planner { network: Network, forward: Index, backward: Index }
   claim @backward.direction == :backward and @backward.matches(@network)
 
 export fn Planner.new(timetable: Timetable) -> Planner fails Problem {
-  claim if succeeds { result.network.is_fresh_from(timetable) }
+  claim if succeeds {
+    trips = result.network.trips.map(trip => trip.schedule)
+    result.network.is_fresh_from(Timetable { ..timetable, trips })
+      and are_as_given(trips, timetable.trips)
+  }
 
-  network = Network.new(timetable)
+  network = Network.new(without_instant_loops(timetable))
   forward = Index.new(network, :forward)
   backward = Index.new(network, :backward)
   Planner { network, forward, backward }

@@ -1,7 +1,7 @@
 // A slow, plain planner, written from the rules in SPEC.md and NOTES.md. It shares the library's
 // types and none of its code, and tries every ride and walk again until nothing improves.
 
-import ferry { Call, Itinerary, Journey, Leg, Query, Timetable, Trip, Update }
+import ferry { Call, Itinerary, Journey, Leg, Query, Timetable, Trip, Update, WalkingLink }
 
 pub data Model { timetable: Timetable, trips: List<Trip> }
 
@@ -12,10 +12,37 @@ pub type Reach = Map<Text, Int>
 pub type Score = (Int, Int)
 
 // The updates are in the order that they were delivered.
-pub fn Model.new(timetable: Timetable, updates: [Update]) -> Model {
+pub fn Model.new(given: Timetable, updates: [Update]) -> Model {
+  timetable = with_loop_cutoffs(given)
   trips =
     timetable.trips.map(trip => as_running(trip, updates.filter(news => news.trip == trip.id)))
   Model { timetable, trips }
+}
+
+// Boarding closes a second early where two hops take no time, and nor does some way back.
+fn with_loop_cutoffs(given: Timetable) -> Timetable {
+  var instant = given.walks.filter(walk => walk.seconds == 0)
+  for trip in given.trips {
+    for at, call in trip.calls[1..] {
+      if trip.calls[at].leaves == call.arrives {
+        instant.push(WalkingLink { from: trip.calls[at].stop, to: call.stop, seconds: 0 })
+      }
+    }
+  }
+
+  in_no_time = Model { timetable: Timetable { ..given, walks: instant }, trips: [] }
+  var timetable = copy given
+  for edit trip in timetable.trips {
+    for at in 2..trip.calls.size {
+      if trip.calls[at - 2].leaves == trip.calls[at - 1].arrives
+          and trip.calls[at - 1].leaves == trip.calls[at].arrives
+          and in_no_time.on_foot(trip.calls[at].stop, 0).has(trip.calls[at - 2].stop) {
+        trip.calls[at - 2].cutoff = max(trip.calls[at - 2].cutoff, 1)
+      }
+    }
+  }
+
+  timetable
 }
 
 fn as_running(trip: Trip, updates: [Update]) -> Trip {
