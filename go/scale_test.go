@@ -4,6 +4,7 @@ import (
 	"fmt"
 	"math/rand"
 	"slices"
+	"syscall"
 	"testing"
 	"time"
 )
@@ -114,4 +115,36 @@ func TestALargeArchipelagoInAStorm(t *testing.T) {
 	timed("two queries in fair weather", 300, thereAndBack)
 	timed("updates", 100_000, func(n int) { expect(t, planner.Apply(stormUpdate(rng, timetable, n)), nil) })
 	timed("two queries in the storm", 300, thereAndBack)
+}
+
+// shuttle has one route, with a trip every twenty minutes.
+func shuttle(trips int) Timetable {
+	timetable := Timetable{Stops: []string{"Pier", "Holm"}, NightEnds: []time.Time{at(0, 20*trips)}}
+	for n := range trips {
+		timetable.Trips = append(timetable.Trips, run(fmt.Sprint(n), "Pier", at(0, 20*n), "Holm", at(0, 20*n+15), 0))
+	}
+	return timetable
+}
+
+// loadTime is the processor time for each trip, at its best, so that a busy machine doesn't sway it.
+func loadTime(t *testing.T, timetable Timetable) time.Duration {
+	used := func() time.Duration {
+		var usage syscall.Rusage
+		expect(t, syscall.Getrusage(syscall.RUSAGE_SELF, &usage), nil)
+		return time.Duration(usage.Utime.Nano() + usage.Stime.Nano())
+	}
+
+	var times []time.Duration
+	for range 3 {
+		start := used()
+		open(t, timetable).Close()
+		times = append(times, used()-start)
+	}
+	return slices.Min(times) / time.Duration(len(timetable.Trips))
+}
+
+func TestALongTimetableLoadsInProportionToItsLength(t *testing.T) {
+	short, long := loadTime(t, shuttle(5_000)), loadTime(t, shuttle(200_000))
+	t.Logf("each trip takes %v in a short timetable, and %v in a long one", short, long)
+	expect(t, long < 4*short, true)
 }
