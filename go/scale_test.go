@@ -144,7 +144,19 @@ func loadTime(t *testing.T, timetable Timetable) time.Duration {
 }
 
 func TestALongTimetableLoadsInProportionToItsLength(t *testing.T) {
-	short, long := loadTime(t, shuttle(5_000)), loadTime(t, shuttle(200_000))
-	t.Logf("each trip takes %v in a short timetable, and %v in a long one", short, long)
-	expect(t, long < 4*short, true)
+	for order, arrange := range map[string]func([]Trip){
+		"earliest first": func([]Trip) {},
+		"latest first":   slices.Reverse[[]Trip],
+		"shuffled": func(trips []Trip) {
+			rand.New(rand.NewSource(1)).Shuffle(len(trips), func(i, j int) { trips[i], trips[j] = trips[j], trips[i] })
+		},
+	} {
+		short, long := shuttle(5_000), shuttle(200_000)
+		arrange(short.Trips)
+		arrange(long.Trips)
+
+		usual, got := loadTime(t, short), loadTime(t, long)
+		t.Logf("%s: each trip takes %v in a short timetable, and %v in a long one", order, usual, got)
+		expect(t, got < 4*usual, true)
+	}
 }
