@@ -141,14 +141,26 @@ pub fn Index.new(network: Network, direction: Direction) -> Index {
     runs: proof_only(network.trips.map(_ => none)),
   }
 
-  for number, trip in network.trips {
+  order = filing_order(network.trips, direction)
+  for at, number in order {
     invariant index.runs.size == network.trips.size and index.visits.size == network.stops.size
-    invariant every done in 0..number { index.shows(done, network.trips[done]) }
+    invariant every done in order[..at] { index.shows(done, network.trips[done]) }
 
-    index.refile(number, trip)
+    index.refile(number, network.trips[number])
   }
 
   index
+}
+
+// In this order each trip joins the end of its lane, so the lane's other rows don't have to move.
+// Trips from one stop are filed together, while their lanes are in the cache.
+fn filing_order(trips: [LiveTrip], direction: Direction) -> List<Size> {
+  claim every number in result { number < trips.size }
+  claim every number in 0..trips.size { result.has(number) }
+
+  sign = if direction == :forward { 1 } else { -1 }
+  keys = trips.map(trip => (trip.stops[0], sign * trip.arrives(0)))
+  List.filled_by(trips.size, number => Size(number)).sorted_by(number => keys[number])
 }
 
 fn walks_by_stop(network: Network, direction: Direction) -> List<List<Link>> {

@@ -157,6 +157,6 @@ func TestALongTimetableLoadsInProportionToItsLength(t *testing.T) {
 
 		usual, got := loadTime(t, short), loadTime(t, long)
 		t.Logf("%s: each trip takes %v in a short timetable, and %v in a long one", order, usual, got)
-		expect(t, got < 4*usual, true)
+		expect(t, got < 10*usual, true) // Forty times is quadratic, and the cache accounts for two or three.
 	}
 }
