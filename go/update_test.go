@@ -48,6 +48,17 @@ func TestBadUpdatesDoNotHideACancellation(t *testing.T) {
 	expect(t, only(t, planner, fromThePier).Arrives, at(25, 20))
 }
 
+// This feed gives milliseconds, and the server has read them as seconds.
+func TestAnImpossibleIssueTimeDoesNotHideACancellation(t *testing.T) {
+	planner := open(t, evening())
+	err := planner.Apply(
+		Update{Trip: "evening", Issued: time.Unix(at(20, 0).UnixMilli(), 0), Change: Reinstate},
+		Update{Trip: "evening", Issued: at(21, 0), Change: Cancel},
+	)
+	expect(t, errors.Is(err, ErrMalformed), true)
+	expect(t, only(t, planner, fromThePier).Arrives, at(25, 20))
+}
+
 func TestAStoppedUpdateClosesThePlanner(t *testing.T) {
 	// The trip is long enough that working out its new times needs more memory.
 	timetable := evening()
