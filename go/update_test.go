@@ -2,6 +2,8 @@ package ferry
 
 import (
 	"errors"
+	"math"
+	"math/rand"
 	"slices"
 	"sync"
 	"testing"
@@ -57,6 +59,28 @@ func TestAnImpossibleIssueTimeDoesNotHideACancellation(t *testing.T) {
 	)
 	expect(t, errors.Is(err, ErrMalformed), true)
 	expect(t, only(t, planner, fromThePier).Arrives, at(25, 20))
+}
+
+// The issue times are of every size and sign.
+func TestAnIssueTimeIsRefusedOrKeepsItsOrder(t *testing.T) {
+	first, end := time.Time{}.Unix()+1, time.Date(10_000, 1, 1, 0, 0, 0, 0, time.UTC).Unix()
+	seconds := []int64{first - 2, first, end - 1, end, math.MinInt64, math.MaxInt64}
+	rng := rand.New(rand.NewSource(1))
+	for range 1000 {
+		seconds = append(seconds, int64(rng.Uint64())>>rng.Intn(64))
+	}
+
+	for _, issued := range seconds {
+		planner := open(t, evening())
+		expect(t, planner.Apply(Update{Trip: "evening", Issued: at(21, 0), Change: Cancel}), nil)
+		err := planner.Apply(Update{Trip: "evening", Issued: time.Unix(issued, 0), Change: Reinstate})
+
+		isReal := first <= issued && issued < end
+		sails := only(t, planner, fromThePier).Arrives.Equal(at(23, 50))
+		if (err == nil) != isReal || sails != (isReal && issued > at(21, 0).Unix()) {
+			t.Fatalf("reinstated at %d: got %v, and the ferry sails: %v", issued, err, sails)
+		}
+	}
 }
 
 func TestAStoppedUpdateClosesThePlanner(t *testing.T) {
