@@ -28,7 +28,7 @@
 - If newer news puts a trip at a stop before it could have left the last one, the older delay gives way.
 - Of two updates with the same issue time, a cancellation or a skip beats its undoing, and for the
   same arrival or departure, the delay that's delivered last wins.
-- From Go, issue times are compared to the microsecond.
+- From Go, issue times are compared to the microsecond, and one outside the years 1 to 9999 is refused.
 - A trip that's cut short is reported by skipping each call that it won't reach.
 - A traveler who reaches a stop at the very second that boarding closes gets on. There's no other
   minimum time to change, so a bus stop that needs one gives its calls a cutoff.

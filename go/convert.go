@@ -98,9 +98,13 @@ func (a *arena) query(q Query) *C.ferry_Query {
 	return out
 }
 
+// These are in seconds since 1970. The first is the zero Time.
+const yearOne, yearTenThousand = -62_135_596_800, 253_402_300_800
+
 func (a *arena) update(u Update) *C.ferry_Update {
-	if u.Issued.IsZero() {
-		a.err = fmt.Errorf("%w: an update of %q has no Issued time", ErrMalformed, u.Trip)
+	// A time in the wrong unit would outrank all real news, or overflow as microseconds.
+	if issued := u.Issued.Unix(); issued <= yearOne || issued >= yearTenThousand {
+		a.err = fmt.Errorf("%w: an update of %q has no Issued time in the years 1 to 9999", ErrMalformed, u.Trip)
 	}
 
 	out := allocate[C.ferry_Update](a, 1)

@@ -48,7 +48,8 @@ const (
 )
 
 var (
-	// ErrMalformed means that an ID isn't UTF-8, or that a field that's needed was left out.
+	// ErrMalformed means that an ID isn't UTF-8, that a field that's needed was left out, or that
+	// an update's Issued time isn't in the years 1 to 9999.
 	ErrMalformed = errors.New("ferry: malformed argument")
 
 	// ErrClosed means that the planner has been closed.
