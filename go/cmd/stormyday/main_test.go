@@ -27,7 +27,7 @@ func Example() {
 	//   Arrive 08:00, transfers: 1
 	//     23:47-00:15 late bus to Harbor
 	//     00:15-00:20 walk to Pier
-	//     07:00-08:00 morning boat to Holm (390 min spare; OVERNIGHT WAIT)
+	//     07:00-08:00 morning boat to Holm (390 min spare; OVERNIGHT WAIT, then the last tonight)
 	// 23:55, the night boat is held for the bus
 	//   Arrive 01:50, transfers: 1
 	//     23:55-00:15 late bus to Harbor
