@@ -1,5 +1,33 @@
 package main
 
+import (
+	"strings"
+	"testing"
+
+	"islands/ferry"
+)
+
+func TestNoMarkHidesAnother(t *testing.T) {
+	for _, connection := range []ferry.Connection{
+		{Fallback: &ferry.Itinerary{Arrives: at(9, 30)}},
+		{LastTonight: true},
+		{LastTonight: true, AtRisk: true},
+	} {
+		for _, connection.Overnight = range []bool{false, true} {
+			for words, isDue := range map[string]bool{
+				"09:30":        connection.Fallback != nil,
+				"last tonight": connection.LastTonight,
+				"AT RISK":      connection.AtRisk,
+				"OVERNIGHT":    connection.Overnight,
+			} {
+				if got := advice(connection); strings.Contains(got, words) != isDue {
+					t.Errorf("%+v: got %q, which is wrong about %q", connection, got, words)
+				}
+			}
+		}
+	}
+}
+
 func Example() {
 	main()
 	// Output:
