@@ -79,9 +79,14 @@ func show(heading string, journeys []ferry.Journey) {
 }
 
 func advice(connection ferry.Connection) string {
+	if connection.Overnight {
+		return "OVERNIGHT WAIT, then " + ifMissed(connection)
+	}
+	return ifMissed(connection)
+}
+
+func ifMissed(connection ferry.Connection) string {
 	switch {
-	case connection.Overnight:
-		return "OVERNIGHT WAIT"
 	case connection.AtRisk:
 		return "AT RISK, and the last tonight"
 	case connection.LastTonight:
