@@ -92,7 +92,8 @@ Arriving by a time is the same search, on a second index in which time runs back
 
 On an invented network of 1,984 stops and 116,000 trips, loading takes under a second, an update
 about 30 µs, and a query about 2 ms. After 100,000 random delays and cancellations a query takes
-about 13 ms. `go test -v -run Large` in go/ measures those.
+about 13 ms. `go test -v -run Large` in go/ measures those. An update takes longer on a route with
+more trips: about 1 ms if it has 20,000, of 30 calls each.
 
 ## What's proved
 These hold for every timetable, stream of updates and query. The claims are on `Planner` and its
@@ -110,7 +111,8 @@ three calls in core/planner.stet, and on `LiveTrip` in core/live.stet.
 
 **Connections**
 - Each boarding has a connection, with its exact spare minutes, and a mark just if the wait for it
-  outlasts a night. When arriving by a time, the first ride isn't waited for.
+  outlasts a night. The first ride's minutes count from the query's time, and not from the time to
+  set off. When arriving by a time, the first ride isn't waited for.
 - A fallback can be made after the ride is missed, and is boarded before that ride's night ends. If
   there's any such way, a connection has the quickest.
 - Just the connections with no fallback are marked as the last tonight, and just those of them whose
