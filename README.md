@@ -97,7 +97,8 @@ more trips: about 1 ms if it has 20,000, of 30 calls each.
 
 ## What's proved
 These hold for every timetable, stream of updates and query. The claims are on `Planner` and its
-three calls in core/planner.stet, and on `LiveTrip` in core/live.stet.
+three calls in core/planner.stet, on `LiveTrip` in core/live.stet, and on `Exits.new` in
+core/aboard.stet.
 
 **Journeys**
 - Each journey that's offered can be made on the live times, with its walks and cutoffs, and keeps to

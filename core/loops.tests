@@ -38,3 +38,8 @@ test "a loop doesn't hide a bad timetable" {
   timetable.stops.push("Oz")
   expect Planner.new(timetable) fails Problem { kind: :duplicate_stop, .. }
 }
+
+test "a trip that's too short for a loop is still refused" {
+  trip = if each(true, false) { at_nine("none", []) } else { at_nine("one", ["Mill"]) }
+  expect Planner.new(with_trips([trip])) fails Problem { kind: :too_few_calls, .. }
+}
