@@ -1,35 +1,7 @@
 # Notes
 
 ## Open questions about the spec
-- **When does "that night" end?** The library has no clock or time zone, so the timetable lists the
-  moments at which its nights end, such as 04:00 local time each day. A fallback counts if all of
-  its rides are boarded by then, even if the last one arrives later.
-- **Does a boarding cutoff move with a delay?** Here it does. If an operator closes check-in on
-  time for a late ferry, a traveler could be offered a sailing that they can't check in for.
-- **What is "time" when arriving by a deadline?** Here it's when the traveler has to set off, so
-  those journeys trade leaving later against fewer transfers.
-- **What is "at risk"?** Here it's a connection that has no fallback that night, and less spare time
-  than the query's margin, which is ten minutes by default.
-- **How much time can a trip make up under way?** Here, any amount. A ferry that was to leave 59
-  minutes late, and is then said to arrive on time, is offered as making its hour's crossing in one
-  minute. If it really leaves on time, it's missed. Moving the departure up would be safer, but would
-  hide a ferry that really does leave late and catch up a little.
-- **Does a layover absorb a delay?** Here it doesn't. A ferry that comes in 20 minutes late for an
-  80-minute layover is shown leaving 20 minutes late, until the feed says otherwise. If it leaves on
-  time, it's missed. The alternative is to assume the shortest stop, and arrive earlier down the route.
-- **Should the first ride's spare minutes count from the time to set off that's shown?** Here they
-  count from the query's time, while the legs show the last moment. So someone who asks at 20:00 and
-  sets off as shown has no time to spare, and is told of 245 minutes and no risk. The alternative
-  is to show a time to set off that leaves the margin.
-- **Should a query say whether a trip has reached its next call?** Here someone aboard is taken to be
-  there once it's due, and overdue only once it should have left. So during a long layover, someone
-  who's still at sea can be offered a connection that they can't make.
-- **Who refuses news that's dated in the future?** Here the server has to, since it has the clock. A
-  reinstatement that's dated tomorrow silently outranks tonight's cancellation. The alternative is to
-  pass the time now with each update.
-- **Do parts of a second matter?** Here Go drops them from timetable times and delays, so a connection
-  with 0 spare minutes can be up to two seconds short. A delay moves arrivals and departures alike, so
-  no rounding is safe, and the alternative is a finer unit throughout.
+None.
 
 ## Rules that must always hold
 1. I can really make every journey that I'm offered, on the latest information: nothing in it is
@@ -43,6 +15,17 @@
 5. Old news never replaces newer news, and a delay never brings back a canceled ferry.
 
 ## Other rules
+- The timetable says when each night ends. A fallback counts if all of its rides are boarded by then,
+  even if the last one arrives later.
+- A boarding cutoff moves with its delay.
+- Arriving by a time trades setting off later against transfers.
+- A connection is at risk if it has no fallback that night, and less spare time than the query's
+  margin, which is ten minutes by default.
+- The first ride's spare minutes count from the query's time. The time to set off is the last possible
+  moment.
+- Someone aboard is taken to be at their next call once it's expected there.
+- The server refuses news that's dated in the future.
+- Parts of a second are dropped.
 - A delay carries unchanged to the end of its trip, or as far as a report that's at least as new. No
   time is assumed to be made up at a stop, and a delay doesn't pass to the vessel's next trip.
 - If news that's at least as new puts a trip at a stop no later than it leaves the last one, the

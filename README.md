@@ -69,9 +69,26 @@ func main() {
 
 - Goroutines may share a planner. Queries run side by side, and see a batch of updates whole.
 - A trip is one run on one date. For a new timetable, make a new planner and apply the updates again.
-- The library has no clock, so it believes each update's `Issued` time. One that's dated in the
-  future outranks the news that follows it.
 - `go doc -all` in go/ describes every field, and NOTES.md has the finer rules.
+
+## Limits that the server has to allow for
+- **Refuse news that's dated in the future.** The library has no clock, so it believes each `Issued`
+  time. A reinstatement that's dated tomorrow would outrank tonight's cancellation.
+- **List the end of every night,** in local time. The library knows no time zone, so if one is left
+  out, the next day's boats count as that night's fallbacks.
+- **A cutoff moves with its delay.** If an operator closes check-in on time for a late ferry, a traveler
+  can be offered a sailing that they can't check in for.
+- **The time to set off leaves nothing to spare.** The first ride's spare minutes count from
+  `LeaveAfter`, so someone who sets off as shown has none of them, though the ride isn't marked at risk.
+- **`ArriveBy` trades setting off later against transfers.** A journey that gets in sooner isn't offered
+  for that alone, and a fallback may arrive after the deadline.
+- **`AtRisk` means no fallback and less spare time than the margin.** A tight connection that has a
+  fallback isn't marked, however slow that is, so show `SpareMinutes` and `LastTonight` too.
+- **Someone aboard is taken to be at their next call once it's expected there,** and to be overdue only
+  once it should have left. Someone who's still at sea during a layover can be offered a connection
+  that they can't make, so report late arrivals.
+- **Parts of a second are dropped** from times and delays, so a connection with 0 spare minutes can be
+  up to two seconds short.
 
 ## How it works
 The search works in rounds, as RAPTOR does. That needs trips that don't overtake, so the trips of a
