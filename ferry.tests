@@ -76,6 +76,63 @@ test "a late ferry can be caught by someone who would have missed it" {
   expect offers(islands, leaving("Pier", "Skerry", at(21, 0))) == ["21:00 fast 21:30"]
 }
 
+fn arrives_late(call: Int, count: Int) -> Change {
+  :arrives_late(Delay { call, seconds: minutes(count) })
+}
+
+fn leaves_late(call: Int, count: Int) -> Change {
+  :leaves_late(Delay { call, seconds: minutes(count) })
+}
+
+// Returns a planner for one trip. Each piece of news is newer than the one before it.
+fn after_news(trip: Trip, news: [Change]) -> Planner {
+  stops = trip.calls.map(call => call.stop)
+  var islands = Planner.new(Timetable { stops, trips: [trip], night_ends: [at(28, 0)] })
+  for issued, change in news { islands.apply(Update { trip: trip.id, issued, change }) }
+  islands
+}
+
+// Sums up the first ride of each journey, with its spare minutes, as in "22:00-22:40 +50".
+fn rides(islands: Planner, query: Query) -> List<Text> {
+  islands.plan(query).map(journey => {
+    boarding = journey.connections[0]
+    leg = journey.itinerary.legs[boarding.leg]
+    "{clock(leg.leaves)}-{clock(leg.arrives)} +{boarding.spare_minutes}"
+  })
+}
+
+// It's due to leave Skerry at 22:00.
+fn skerry_boat(due_in: Int) -> Trip {
+  var boat = sailing("boat", [("Main", at(20, 0)), ("Skerry", at(22, 0)), ("Holm", at(22, 40))])
+  boat.calls[1].arrives = due_in
+  boat
+}
+
+fn from_skerry(due_in: Int, news: [Change], now: Int = at(21, 0)) -> List<Text> {
+  rides(after_news(skerry_boat(due_in), news), leaving("Skerry", "Holm", now))
+}
+
+test "a boat that's in ten minutes before its layover ends leaves on time" {
+  news = each(arrives_late(1, 20), arrives_late(1, 70), arrives_late(1, -15), leaves_late(0, 20))
+  expect from_skerry(at(20, 40), [news]) == ["22:00-22:40 +50"]
+  expect from_skerry(at(20, 40), [news], now: at(22, 5)).is_empty()
+}
+
+test "a boat that's in later than that leaves ten minutes after it arrives" {
+  expect from_skerry(at(20, 40), [arrives_late(1, 85)]) == ["22:15-22:55 +65"]
+}
+
+test "a report of leaving a layover is believed, unless news from earlier in the trip is newer" {
+  expect from_skerry(at(20, 40), [arrives_late(1, 20), leaves_late(1, 30)]) == ["22:30-23:10 +80"]
+  expect from_skerry(at(20, 40), [leaves_late(1, 30), arrives_late(1, 20)]) == ["22:00-22:40 +50"]
+}
+
+test "a stop of ten minutes is no layover, and one that's a second longer is" {
+  expect from_skerry(at(21, 50), [arrives_late(1, 4)]) == ["22:04-22:44 +54"]
+  expect from_skerry(at(21, 50), [arrives_late(1, -4)]) == ["21:56-22:36 +46"]
+  expect from_skerry(at(21, 50) - 1, [arrives_late(1, -4)]) == ["22:00-22:40 +50"]
+}
+
 test "a canceled trip or a skipped pier isn't offered, but a ferry can be ridden past it" {
   var islands = Planner.new(evening())
   islands.apply(canceled("fast"))
