@@ -47,6 +47,15 @@ pub type LiveTrip {
   claim every event in 0..@times.size {
     is_settled(@times, due_times(@schedule), news_for(@reports, event).seconds, event)
   }
+  // A trip that's in ten minutes before a layover ends leaves on time, unless there's news of that
+  // departure or of a later call.
+  claim every at, call in @schedule.calls {
+    if call.leaves - call.arrives > 600
+        and @times[2 * at] <= call.leaves - 600
+        and every later in 2 * at + 1..@reports.size { @reports[later] is none } {
+      @times[2 * at + 1] == call.leaves
+    }
+  }
 
 data Report { issued: Int, seconds: Int }
 

@@ -49,8 +49,8 @@ fn as_running(trip: Trip, updates: [Update]) -> Trip {
   var calls = copy trip.calls
   for position, _ in trip.calls {
     edit call = calls[position]
-    call.arrives += delay_at(updates, (position, false))
-    call.leaves += delay_at(updates, (position, true))
+    call.arrives += delay_at(trip, updates, (position, false))
+    call.leaves += delay_at(trip, updates, (position, true))
     if is_withdrawn(updates, :cancel, :reinstate)
         or is_withdrawn(updates, :skip_call(position), :restore_call(position)) {
       call.no_boarding = true
@@ -71,7 +71,7 @@ fn as_running(trip: Trip, updates: [Update]) -> Trip {
 }
 
 // A place is a call's position, and whether it's the departure there.
-fn delay_at(updates: [Update], place: (Int, Bool)) -> Int {
+fn delay_at(trip: Trip, updates: [Update], place: (Int, Bool)) -> Int {
   var reports = List<(Int, (Int, Bool), Int, Int)>()
   for delivered, update in updates {
     (delay, is_departure) = match update.change {
@@ -86,7 +86,18 @@ fn delay_at(updates: [Update], place: (Int, Bool)) -> Int {
     }
   }
 
-  if reports.max() is some(newest) { newest.3 } else { 0 }
+  (_, reported_at, _, seconds) = reports.max() else return 0
+
+  // Each layover since the report ends on time, or ten minutes after the trip gets in.
+  var delay = seconds
+  for position, call in trip.calls {
+    departure: (Int, Bool) = (position, true)
+    if reported_at < departure <= place and call.leaves - call.arrives > 600 {
+      delay = max(call.leaves, call.arrives + delay + 600) - call.leaves
+    }
+  }
+
+  delay
 }
 
 fn is_withdrawn(updates: [Update], withdrawal: ferry.Change, undoing: ferry.Change) -> Bool {
