@@ -13,6 +13,8 @@ None.
 4. The spare minutes that I'm shown are never more than I have, and the fallback that I'm shown is
    one that I can still make after I've missed the connection.
 5. Old news never replaces newer news, and a delay never brings back a canceled ferry.
+6. A trip that's in ten minutes or more before its layover ends is shown leaving on time, unless
+   there's news of that departure or of a later call.
 
 ## Other rules
 - The timetable says when each night ends. A fallback counts if all of its rides are boarded by then,
@@ -26,8 +28,8 @@ None.
 - Someone aboard is taken to be at their next call once it's expected there.
 - The server refuses news that's dated in the future.
 - Parts of a second are dropped.
-- A delay carries unchanged to the end of its trip, or as far as a report that's at least as new. No
-  time is assumed to be made up at a stop, and a delay doesn't pass to the vessel's next trip.
+- A delay carries to the end of its trip, or as far as a report that's at least as new. Only a layover
+  changes it on the way, as README.md says, and it doesn't pass to the vessel's next trip.
 - If news that's at least as new puts a trip at a stop no later than it leaves the last one, the
   earlier delay gives way, and the hop takes its scheduled time.
 - Of two updates with the same issue time, a cancellation or a skip beats its undoing, and for the

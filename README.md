@@ -71,6 +71,15 @@ func main() {
 - A trip is one run on one date. For a new timetable, make a new planner and apply the updates again.
 - `go doc -all` in go/ describes every field, and NOTES.md has the finer rules.
 
+## What it guesses that a crew will do
+**A layover absorbs a delay.** A layover is a call whose scheduled stop is longer than ten minutes. A
+trip leaves one at its scheduled time, or ten minutes after it arrives, whichever is later, and only the
+delay that's left carries on. A report of that departure is believed instead, unless news from earlier
+in the trip is newer. Other calls carry a delay unchanged.
+- A crew that turns around in less than ten minutes, or cuts a shorter stop, leaves before the time
+  that's shown. One that takes longer arrives after it. Report the departure to correct either.
+- A layover doesn't absorb a delay that's only known because someone is aboard an overdue trip.
+
 ## Limits that the server has to allow for
 - **Refuse news that's dated in the future.** The library has no clock, so it believes each `Issued`
   time. A reinstatement that's dated tomorrow would outrank tonight's cancellation.
@@ -142,8 +151,10 @@ core/aboard.stet.
   time.
 - A valid update is accepted, and recorded for its own trip and no other, unless newer news of the
   same thing is known. A refused one changes nothing.
-- The latest delay takes effect and carries to the end of the trip. With several, the times follow
-  the rules in NOTES.md, and never go backward.
+- The latest delay takes effect, and what no layover absorbs carries to the end of the trip. With
+  several, the times follow the rules above and in NOTES.md, and never go backward.
+- A trip that's in ten minutes or more before its layover ends leaves on time, unless a delay has been
+  reported for that departure or a later call.
 - Nobody gets on or off a canceled trip, or at a skipped call. Only a newer reinstatement undoes a
   cancellation.
 - After every update, both indexes match the live trips, and no trip overtakes another in its lane.

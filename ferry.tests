@@ -133,6 +133,12 @@ test "a stop of ten minutes is no layover, and one that's a second longer is" {
   expect from_skerry(at(21, 50) - 1, [arrives_late(1, -4)]) == ["22:00-22:40 +50"]
 }
 
+test "a layover doesn't absorb the delay of someone aboard an overdue boat" {
+  islands = after_news(skerry_boat(at(20, 40)), [leaves_late(0, 20)])
+  expect offers(islands, riding("boat", 0, "Holm", at(20, 20))) == ["20:20 boat 22:40"]
+  expect offers(islands, riding("boat", 0, "Holm", at(20, 25))) == ["20:25 boat 22:45"]
+}
+
 test "a canceled trip or a skipped pier isn't offered, but a ferry can be ridden past it" {
   var islands = Planner.new(evening())
   islands.apply(canceled("fast"))

@@ -3,7 +3,10 @@
 // Reports are kept and the times are worked out from them, so it doesn't matter in which order a
 // feed delivers its news.
 
-import ./timetable { Problem, Trip, max_seconds }
+import ./timetable { Call, Problem, Trip, max_seconds }
+
+// A scheduled stop that's longer than this is a layover, which a late trip can cut to this long.
+const turnaround_seconds = 10 * 60
 
 pub data Update {
   trip: Text,
@@ -14,7 +17,8 @@ pub data Update {
 
 // A call is named by its position in the trip, from 0, since a trip may visit a stop twice.
 pub type Change =
-  // These delays carry on down the route, as far as a report that's at least as new.
+  // These delays carry on down the route, as far as a report that's at least as new, less what
+  // each layover absorbs.
   | arrives_late(Delay)
   | leaves_late(Delay)
   | cancel
@@ -44,15 +48,13 @@ pub type LiveTrip {
   // No mix of delays makes a trip go back in time.
   claim @times.is_sorted()
   // The times are never out of date.
-  claim every event in 0..@times.size {
-    is_settled(@times, due_times(@schedule), news_for(@reports, event).seconds, event)
-  }
+  claim are_settled(@times, @schedule, @reports)
   // A trip that's in ten minutes before a layover ends leaves on time, unless there's news of that
   // departure or of a later call.
   claim every at, call in @schedule.calls {
     if call.leaves - call.arrives > 600
         and @times[2 * at] <= call.leaves - 600
-        and every later in 2 * at + 1..@reports.size { @reports[later] is none } {
+        and has_none_after(@reports, 2 * at) {
       @times[2 * at + 1] == call.leaves
     }
   }
@@ -61,6 +63,16 @@ data Report { issued: Int, seconds: Int }
 
 // The latest word on whether a trip or a call has been taken out of service.
 data Withdrawal { issued: Int = Int.min_value(), is_withdrawn: Bool = false }
+
+spec fn has_none_after(reports: [Report?], event: Int) -> Bool {
+  every other, report in reports { other <= event or report is none }
+}
+
+spec fn are_settled(times: [Int], schedule: Trip, reports: [Report?]) -> Bool {
+  times.size == reports.size == 2 * schedule.calls.size and every event in 0..times.size {
+    is_settled(times, due_times(schedule), news_for(schedule, reports, event).seconds, event)
+  }
+}
 
 // An event is as late as the delay that has carried to it, unless the trip then couldn't get to
 // the next event by its time. If so it's as late as that allows, with no time made up under way.
@@ -98,17 +110,27 @@ spec fn due_times(schedule: Trip) -> [Int] {
   })
 }
 
-// The newest report at an event or before it, or the nearest on a tie.
-spec fn news_for(reports: [Report?], event: Int) -> Report {
-  require event < reports.size
+// What's left of the newest report at an event or before it, or of the nearest on a tie.
+spec fn news_for(schedule: Trip, reports: [Report?], event: Int) -> Report {
+  require event < reports.size == 2 * schedule.calls.size
   decreases event + 1
   claim (result.issued == Int.min_value() and result.seconds == 0)
-    or any earlier in 0..=event { reports[earlier] == result }
+    or any earlier in 0..=event { reports[earlier]?.issued == result.issued }
 
   if event < 0 { return Report { issued: Int.min_value(), seconds: 0 } }
 
-  carried = news_for(reports, event - 1)
-  if reports[event] is some(here) and here.issued >= carried.issued { here } else { carried }
+  carried = news_for(schedule, reports, event - 1)
+  if reports[event] is some(here) and here.issued >= carried.issued { return here }
+
+  call = schedule.calls[event / 2]
+  if event % 2 == 0 { return carried }
+  Report { ..carried, seconds: departure_after(call, call.arrives + carried.seconds) - call.leaves }
+}
+
+// When a trip leaves a call, if all that's known is when it arrives.
+spec fn departure_after(call: Call, arrives: Int) -> Int {
+  stop = call.leaves - call.arrives
+  if stop > 600 { max(call.leaves, arrives + 600) } else { arrives + stop }
 }
 
 pub fn LiveTrip.new(schedule: Trip, take stops: List<Size>) -> LiveTrip {
@@ -266,28 +288,37 @@ spec fn is_latest(reports: [Report?], event: Int, issued: Int) -> Bool {
   }
 }
 
+// The event is this late. From there on, each hop takes its scheduled time, and so does each stop
+// but a layover.
+spec fn LiveTrip.is_late_from(self, event: Int, seconds: Int) -> Bool {
+  require 0 <= event < @times.size
+
+  due = due_times(@schedule)
+  @times[event] == due[event] + seconds and every later in event + 1..@times.size {
+    if later % 2 == 0 {
+      @times[later] == @times[later - 1] + due[later] - due[later - 1]
+    } else {
+      @times[later] == departure_after(@schedule.calls[later / 2], @times[later - 1])
+    }
+  }
+}
+
 pub fn LiveTrip.apply(edit self, issued: Int, change: Change) fails Problem {
   claim succeeds == (old self).accepts(change)
   claim if succeeds { @has_taken(old self, issued, change) }
   claim if fails { identical(self, old self) }
 
-  // The latest delay takes effect, and carries to the end of the trip.
+  // The latest delay takes effect, and what no layover absorbs carries to the end of the trip.
   claim if succeeds
       and change is :arrives_late(delay)
       and is_latest(old @reports, 2 * delay.call, issued) {
-    every at in delay.call..@stops.size {
-      @arrives(at) == @schedule.calls[at].arrives + delay.seconds
-        and @leaves(at) == @schedule.calls[at].leaves + delay.seconds
-    }
+    @is_late_from(2 * delay.call, delay.seconds)
   }
 
   claim if succeeds
       and change is :leaves_late(delay)
       and is_latest(old @reports, 2 * delay.call + 1, issued) {
-    every at in delay.call..@stops.size {
-      (at == delay.call or @arrives(at) == @schedule.calls[at].arrives + delay.seconds)
-        and @leaves(at) == @schedule.calls[at].leaves + delay.seconds
-    }
+    @is_late_from(2 * delay.call + 1, delay.seconds)
   }
 
   // Nobody gets on or off a canceled trip, or at a call that's skipped, unless that's old news.
@@ -340,7 +371,15 @@ fn LiveTrip.report(edit self, event: Size, issued: Int, seconds: Int) fails Prob
 
   if @reports[event] is some(known) and known.issued > issued { return }
   @reports[event] = Report { issued, seconds }
-  @times = expected_times(scheduled_times(@schedule), carried_delays(@reports))
+  @times = expected_times(scheduled_times(@schedule), carried_delays(@schedule, @reports))
+  prove every at, call in @schedule.calls {
+    if has_none_after(@reports, 2 * at) {
+      @times[2 * at + 1] == departure_after(call, @times[2 * at])
+    }
+  } by {
+    nothing_gives_way(@times, @schedule, @reports, 2 * at)
+  }
+
   proof if is_latest(@reports, event, issued) {
     latest_carries(self, event, Report { issued, seconds })
   }
@@ -349,11 +388,29 @@ fn LiveTrip.report(edit self, event: Size, issued: Int, seconds: Int) fails Prob
 proof fn latest_carries(trip: LiveTrip, event: Size, report: Report) {
   require trip.reports.get(event) is some(known) and known == report
   require is_latest(trip.reports, event, report.issued)
-  claim every later in event..trip.times.size {
-    trip.times[later] == due_times(trip.schedule)[later] + report.seconds
+  claim trip.is_late_from(event, report.seconds)
+
+  prove every later in event..trip.times.size {
+    news_for(trip.schedule, trip.reports, later).issued == report.issued
   }
 
-  prove every later in event..trip.times.size { news_for(trip.reports, later) == report }
+  nothing_gives_way(trip.times, trip.schedule, trip.reports, event)
+}
+
+// If no report further along is believed, each event from here on is as late as its news says.
+proof fn nothing_gives_way(times: [Int], schedule: Trip, reports: [Report?], event: Int) {
+  require schedule.is_runnable() and are_settled(times, schedule, reports)
+  require 0 <= event < times.size
+  require every later in event + 1..times.size {
+    if reports[later] is some(known) { known.issued < news_for(schedule, reports, event).issued }
+  }
+
+  decreases times.size - event
+  claim every later in event..times.size {
+    times[later] == due_times(schedule)[later] + news_for(schedule, reports, later).seconds
+  }
+
+  if event + 1 < times.size { nothing_gives_way(times, schedule, reports, event + 1) }
 }
 
 fn scheduled_times(schedule: Trip) -> List<Int> {
@@ -370,14 +427,20 @@ fn scheduled_times(schedule: Trip) -> List<Int> {
 }
 
 // Gives each event the newest delay that was reported at it or before it, or the nearest on a tie.
-fn carried_delays(reports: [Report?]) -> List<Int> {
+// A layover absorbs what it can of a delay, and holds a trip that's early.
+fn carried_delays(schedule: Trip, reports: [Report?]) -> List<Int> {
+  proved require reports.size == 2 * schedule.calls.size
   claim result.size == reports.size
-  claim every event, seconds in result { seconds == news_for(reports, event).seconds }
+  claim every event, seconds in result { seconds == news_for(schedule, reports, event).seconds }
 
   var delays = List<Int>(), newest = Report { issued: Int.min_value(), seconds: 0 }
   for event, report in reports {
-    invariant delays.size == event and newest == news_for(reports, event - 1)
+    invariant delays.size == event and newest == news_for(schedule, reports, event - 1)
 
+    call = schedule.calls[event / 2]
+    slack = call.leaves - call.arrives - turnaround_seconds
+    ends_a_layover = event % 2 == 1 and slack > 0
+    if ends_a_layover { newest.seconds = max(newest.seconds - slack, 0) }
     if report is some(here) and here.issued >= newest.issued { newest = here }
     delays.push(newest.seconds)
   }

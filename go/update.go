@@ -22,7 +22,7 @@ type Change uint8
 
 const (
 	ArrivesLate Change = iota + 1 // The delay carries on down the route from the arrival at Call,
-	LeavesLate                    // or from the departure there.
+	LeavesLate                    // or from the departure there, less what each layover absorbs.
 	Cancel
 	Reinstate
 	SkipCall // The trip runs, but nobody can get on or off at Call.
