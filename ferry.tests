@@ -139,6 +139,29 @@ test "a layover doesn't absorb the delay of someone aboard an overdue boat" {
   expect offers(islands, riding("boat", 0, "Holm", at(20, 25))) == ["20:25 boat 22:45"]
 }
 
+fn hours_crossing(news: [Change], now: Int = at(20, 30)) -> List<Text> {
+  boat = sailing("boat", [("Main", at(21, 0)), ("Holm", at(22, 0))])
+  rides(after_news(boat, news), leaving("Main", "Holm", now))
+}
+
+test "an hour's crossing isn't offered as one minute" {
+  news = [leaves_late(0, 59), arrives_late(1, 0)]
+  expect hours_crossing(news) == ["21:00-22:00 +20"]
+  expect hours_crossing(news, now: at(21, 30)).is_empty()
+}
+
+test "a long hop can make up a quarter of its time, and no more" {
+  expect hours_crossing([leaves_late(0, 20), arrives_late(1, 5)]) == ["21:20-22:05 +40"]
+  expect hours_crossing([leaves_late(0, 20), arrives_late(1, 4)]) == ["21:04-22:04 +24"]
+}
+
+test "a short hop can make up five minutes, and no more" {
+  town_bus = bus("bus", [("Town", at(21, 0)), ("Pier", at(21, 8))])
+  (still_late, expected) = each((5, "21:10-21:13 +40"), (4, "21:04-21:12 +34"))
+  islands = after_news(town_bus, [leaves_late(0, 10), arrives_late(1, still_late)])
+  expect rides(islands, leaving("Town", "Pier", at(20, 30))) == [expected]
+}
+
 test "a canceled trip or a skipped pier isn't offered, but a ferry can be ridden past it" {
   var islands = Planner.new(evening())
   islands.apply(canceled("fast"))
