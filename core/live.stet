@@ -49,6 +49,12 @@ pub type LiveTrip {
   claim @times.is_sorted()
   // The times are never out of date.
   claim are_settled(@times, @schedule, @reports)
+  // No hop makes up more than five minutes, or a quarter of its scheduled time if that's more.
+  claim every at in 1..@stops.size {
+    due = @schedule.calls[at].arrives - @schedule.calls[at - 1].leaves
+    made_up = due - (@times[2 * at] - @times[2 * at - 1])
+    made_up <= 300 or 4 * made_up <= due
+  }
   // A trip that's in ten minutes before a layover ends leaves on time, unless there's news of that
   // departure or of a later call.
   claim every at, call in @schedule.calls {

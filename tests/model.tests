@@ -59,9 +59,10 @@ fn as_running(trip: Trip, updates: [Update]) -> Trip {
   }
 
   for position in reverse 0..calls.size {
-    if position + 1 < calls.size and calls[position].leaves >= calls[position + 1].arrives {
-      delay = calls[position + 1].arrives - trip.calls[position + 1].arrives
-      calls[position].leaves = trip.calls[position].leaves + delay
+    if calls.get(position + 1)?.arrives is some(arrives) {
+      due = trip.calls[position + 1].arrives - trip.calls[position].leaves
+      takes = arrives - calls[position].leaves
+      if takes <= 0 or due - takes > max(300, due / 4) { calls[position].leaves = arrives - due }
     }
 
     calls[position].arrives = min(calls[position].arrives, calls[position].leaves)
