@@ -15,6 +15,7 @@ None.
 5. Old news never replaces newer news, and a delay never brings back a canceled ferry.
 6. A trip that's in ten minutes or more before its layover ends is shown leaving on time, unless
    there's news of that departure or of a later call.
+7. I'm never shown a hop that makes up more time than a trip can.
 
 ## Other rules
 - The timetable says when each night ends. A fallback counts if all of its rides are boarded by then,
@@ -30,8 +31,8 @@ None.
 - Parts of a second are dropped.
 - A delay carries to the end of its trip, or as far as a report that's at least as new. Only a layover
   changes it on the way, as README.md says, and it doesn't pass to the vessel's next trip.
-- If news that's at least as new puts a trip at a stop no later than it leaves the last one, the
-  earlier delay gives way, and the hop takes its scheduled time.
+- If news that's at least as new has a trip leave a call before it would get there, it arrives as it
+  leaves.
 - Of two updates with the same issue time, a cancellation or a skip beats its undoing, and for the
   same arrival or departure, the delay that's delivered last wins.
 - From Go, issue times are compared to the microsecond, and one outside the years 1 to 9999 is refused.

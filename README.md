@@ -80,6 +80,17 @@ in the trip is newer. Other calls carry a delay unchanged.
   that's shown. One that takes longer arrives after it. Report the departure to correct either.
 - A layover doesn't absorb a delay that's only known because someone is aboard an overdue trip.
 
+**A trip can only make up so much.** On one hop, that's five minutes, or a quarter of the hop's scheduled
+time in whole seconds rounded down, whichever is more. If the news would have it make up more, or take no
+time or less, the earlier delay gives way and the hop takes its scheduled time. That passes back along the
+trip, with the same limit on each hop.
+- A crew that does make up more leaves after the time that's shown, so a ride that could still be caught
+  may not be offered. An hour's crossing that's to leave 20 minutes late is shown so if it's to arrive
+  5 late, but as leaving 4 late if it's to arrive 4 late.
+- Within the limit, an old delay is still believed. If it's stale, the trip leaves before the time that's
+  shown, so report the departure again.
+- News of an early arrival can move a departure before its scheduled time, even from a layover.
+
 ## Limits that the server has to allow for
 - **Refuse news that's dated in the future.** The library has no clock, so it believes each `Issued`
   time. A reinstatement that's dated tomorrow would outrank tonight's cancellation.
@@ -153,6 +164,7 @@ core/aboard.stet.
   same thing is known. A refused one changes nothing.
 - The latest delay takes effect, and what no layover absorbs carries to the end of the trip. With
   several, the times follow the rules above and in NOTES.md, and never go backward.
+- No hop makes up more than five minutes, or a quarter of its scheduled time if that's more.
 - A trip that's in ten minutes or more before its layover ends leaves on time, unless a delay has been
   reported for that departure or a later call.
 - Nobody gets on or off a canceled trip, or at a skipped call. Only a newer reinstatement undoes a

@@ -8,6 +8,9 @@ import ./timetable { Call, Problem, Trip, max_seconds }
 // A scheduled stop that's longer than this is a layover, which a late trip can cut to this long.
 const turnaround_seconds = 10 * 60
 
+// A trip can make up this much on one hop, or a quarter of the hop's scheduled time if that's more.
+const catch_up_seconds = 5 * 60
+
 pub data Update {
   trip: Text,
   // When the news was issued, in any unit. It's only compared with the trip's other updates.
@@ -85,12 +88,16 @@ spec fn are_settled(times: [Int], schedule: Trip, reports: [Report?]) -> Bool {
 spec fn is_settled(times: [Int], scheduled: [Int], delay: Int, event: Int) -> Bool {
   require 0 <= event < times.size and scheduled.size == times.size
 
-  if event + 1 == times.size or scheduled[event] + delay < times[event + 1] {
-    times[event] == scheduled[event] + delay
-  } else if event % 2 == 0 {
-    times[event] == times[event + 1]
+  as_reported = scheduled[event] + delay
+  if event + 1 == times.size { return times[event] == as_reported }
+  if event % 2 == 0 { return times[event] == min(as_reported, times[event + 1]) }
+
+  due = scheduled[event + 1] - scheduled[event]
+  made_up = due - (times[event + 1] - as_reported)
+  if made_up < due and (made_up <= 300 or 4 * made_up <= due) {
+    times[event] == as_reported
   } else {
-    times[event] - scheduled[event] == times[event + 1] - scheduled[event + 1]
+    times[event] == times[event + 1] - due
   }
 }
 
@@ -454,8 +461,8 @@ fn carried_delays(schedule: Trip, reports: [Report?]) -> List<Int> {
   delays
 }
 
-// A trip that has made up time can seem to reach a stop before it left the last one. The delay
-// further along is never the older news, so it's the earlier event that gives way.
+// The news can have a trip leave a stop before it's there, or make a hop faster than it can. The
+// delay further along is never the older news, so it's the earlier event that gives way.
 fn expected_times(scheduled: [Int], delays: [Int]) -> List<Int> {
   proved require delays.size == scheduled.size
   claim result.size == scheduled.size
@@ -472,12 +479,18 @@ fn expected_times(scheduled: [Int], delays: [Int]) -> List<Int> {
     }
 
     event = next - 1
-    if times[event] < times[next] { continue }
-
-    is_departure = event % 2 == 1
-    running_time = if is_departure { scheduled[next] - scheduled[event] } else { 0 }
-    times[event] = times[next] - running_time
+    is_arrival = event % 2 == 0
+    running_time = scheduled[next] - scheduled[event]
+    if is_arrival {
+      times[event] = min(times[event], times[next])
+    } else if not can_make_hop(running_time, times[next] - times[event]) {
+      times[event] = times[next] - running_time
+    }
   }
 
   times
+}
+
+fn can_make_hop(running_time: Int, seconds: Int) -> Bool {
+  seconds > 0 and running_time - seconds <= max(catch_up_seconds, running_time / 4)
 }

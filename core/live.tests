@@ -41,7 +41,14 @@ test "an old delay gives way where newer news makes it impossible" {
   var trip = coast_bus()
   trip.apply(1, :leaves_late(late(0, 15)))
   trip.apply(2, :arrives_late(late(2, 0)))
-  expect trip.timeline() == [0, 15, 25, 25, 40, 40, 60, 60]
+  expect trip.timeline() == [0, 5, 25, 25, 40, 40, 60, 60]
+}
+
+test "giving way only passes back as far as a hop that can make up the rest" {
+  var trip = coast_bus()
+  trip.apply(1, :leaves_late(late(0, 10)))
+  trip.apply(2, :arrives_late(late(2, 0)))
+  expect trip.timeline() == [0, 10, 25, 25, 40, 40, 60, 60]
 }
 
 test "a trip can run early" {

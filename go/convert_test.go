@@ -58,14 +58,20 @@ func TestEveryJourneyComesBackWithFewestTransfersFirst(t *testing.T) {
 
 func TestADelayKeepsItsSignItsSizeAndItsCall(t *testing.T) {
 	for _, delay := range []time.Duration{-7*time.Minute - time.Second, -time.Second, 61 * time.Second, 30 * time.Hour} {
+		// Stack is a layover of 12 minutes, and the hop from there can only make up five.
+		afterLayover, givenWay := max(delay-2*time.Minute, 0), time.Duration(0)
+		if delay < -5*time.Minute {
+			givenWay = delay
+		}
+
 		for _, test := range []struct {
 			change          Change
 			call            int
 			leaves, arrives time.Duration
 		}{
-			{ArrivesLate, 2, delay, delay},
+			{ArrivesLate, 2, afterLayover, afterLayover},
 			{LeavesLate, 2, delay, delay},
-			{ArrivesLate, 3, 0, delay},
+			{ArrivesLate, 3, givenWay, delay},
 			{LeavesLate, 3, 0, 0},
 		} {
 			planner := open(t, mailBoat())
