@@ -407,6 +407,48 @@ test "a bus that makes several calls in one minute can't be boarded at one that 
   expect islands.plan(leaving("Kirkton", "Mill", at(8, 0))).size == 1
 }
 
+// The boat meets the last bus, which makes three calls at 22:00. The morning's makes them at 08:00.
+fn last_bus_home() -> Planner {
+  (morning, night) = (at(8, 0), at(22, 0))
+  Planner.new(Timetable {
+    stops: ["Main", "Pier", "Shop", "Kirk", "Croft"],
+    trips: [
+      bus("boat", [("Main", at(21, 0)), ("Pier", night)]),
+      bus("last", [("Pier", night), ("Shop", night), ("Kirk", night), ("Croft", at(22, 20))]),
+      bus("first", [("Croft", at(7, 40)), ("Kirk", morning), ("Shop", morning), ("Pier", morning)]),
+    ],
+    night_ends: [at(28, 0)],
+  })
+}
+
+test "a morning bus doesn't hide the last bus home" {
+  islands = last_bus_home()
+  query = leaving("Main", "Croft", at(20, 30))
+  expect offers(islands, query) == ["21:00 boat last 22:20"]
+  expect islands.plan(query)[0].itinerary.transfers == 1
+  expect connections(islands, query)[1] == "Pier +0 last at risk"
+}
+
+test "a bus that's delayed into being a way back only costs a boarding while it is one" {
+  var islands = last_bus_home()
+  query = each(leaving("Main", "Croft", at(20, 30)), arriving("Main", "Croft", at(23, 0)))
+  islands.apply(late("first", 0, at(14, 0)))
+  expect offers(islands, query).is_empty()
+  expect offers(islands, leaving("Pier", "Croft", at(22, 0) - 1)) == ["21:59 last 22:20"]
+
+  (trip, change) = each(
+    ("first", Change.cancel),
+    ("first", Change.skip_call(1)),
+    ("first", Change.skip_call(3)),
+    ("first", leaves_late(0, 0)),
+    ("last", Change.skip_call(2)),
+    ("last", leaves_late(1, 1)),
+  )
+
+  islands.apply(Update { trip, issued: 2, change })
+  expect offers(islands, query).size == 1
+}
+
 test "a traveler has to be aboard a trip that's running" {
   var islands = Planner.new(evening())
   islands.apply(canceled("slow"))
