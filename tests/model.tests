@@ -12,37 +12,30 @@ pub type Reach = Map<Text, Int>
 pub type Score = (Int, Int)
 
 // The updates are in the order that they were delivered.
-pub fn Model.new(given: Timetable, updates: [Update]) -> Model {
-  timetable = with_loop_cutoffs(given)
-  trips =
+pub fn Model.new(timetable: Timetable, updates: [Update]) -> Model {
+  running =
     timetable.trips.map(trip => as_running(trip, updates.filter(news => news.trip == trip.id)))
+  trips = running.map(trip => {
+    with_loop_cutoffs(trip, Model { timetable, trips: running.filter(other => other.id != trip.id) })
+  })
+
   Model { timetable, trips }
 }
 
-// Boarding closes a second early where two hops take no time, and nor does some way back.
-fn with_loop_cutoffs(given: Timetable) -> Timetable {
-  var instant = given.walks.filter(walk => walk.seconds == 0)
-  for trip in given.trips {
-    for at, call in trip.calls[1..] {
-      if trip.calls[at].leaves == call.arrives {
-        instant.push(WalkingLink { from: trip.calls[at].stop, to: call.stop, seconds: 0 })
-      }
-    }
+// Boarding closes a second early at a call if someone could ride two hops or more from it, get off,
+// and be back by the second that it leaves.
+fn with_loop_cutoffs(trip: Trip, others: Model) -> Trip {
+  var calls = copy trip.calls
+  for at in 0..calls.size - 2 {
+    on = trip.calls[at]
+    var reach = exits(trip.calls[at + 2..].filter(off => off.arrives <= on.leaves))
+    if reach.is_empty() { continue }
+
+    for _ in others.timetable.stops { reach = others.after_a_ride(reach) }
+    if reach.get(on.stop) == on.leaves { calls[at].cutoff = max(on.cutoff, 1) }
   }
 
-  in_no_time = Model { timetable: Timetable { ..given, walks: instant }, trips: [] }
-  var timetable = copy given
-  for edit trip in timetable.trips {
-    for at in 2..trip.calls.size {
-      if trip.calls[at - 2].leaves == trip.calls[at - 1].arrives
-          and trip.calls[at - 1].leaves == trip.calls[at].arrives
-          and in_no_time.on_foot(trip.calls[at].stop, 0).has(trip.calls[at - 2].stop) {
-        trip.calls[at - 2].cutoff = max(trip.calls[at - 2].cutoff, 1)
-      }
-    }
-  }
-
-  timetable
+  Trip { id: trip.id, calls }
 }
 
 fn as_running(trip: Trip, updates: [Update]) -> Trip {

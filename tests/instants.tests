@@ -1,0 +1,126 @@
+// Checks who gets on with no time to spare, in a small town where most hops take no time. Its
+// delays are whole minutes, so the news is always making and breaking ways back.
+
+import ferry { Aboard, Call, Change, Delay, Planner, Query, Timetable, Trip, Update, WalkingLink }
+import random { Rng }
+import ./model { Model, exits, never_goes_back }
+
+const stops: List<Text> = ["a", "b", "c", "d", "e", "f", "g", "h"]
+const night_end = 3600
+
+fn any_stop(edit rng: Rng) -> Text { stops[rng.below(stops.size)] }
+
+fn maybe_a_minute(edit rng: Rng, chance: F64) -> Int {
+  if rng.chance(chance) { 60 } else { 0 }
+}
+
+fn any_trip(edit rng: Rng, id: Str, start: Int) -> Trip {
+  var calls = List<Call>(), arrives = start
+  for _ in 0..rng.between(2, 6) {
+    arrives += maybe_a_minute(edit rng, 0.15)
+    leaves = arrives + maybe_a_minute(edit rng, 0.1)
+    calls.push(Call {
+      stop: any_stop(edit rng),
+      arrives,
+      leaves,
+      cutoff: Int(rng.chance(0.1)),
+      no_boarding: rng.chance(0.1),
+      no_alighting: rng.chance(0.1),
+    })
+
+    arrives = leaves
+  }
+
+  Trip { id, calls }
+}
+
+fn town(edit rng: Rng) -> Timetable {
+  trips = List.filled_by(Size(rng.between(1, 6)), n => any_trip(edit rng, "t{n}", 600))
+  walks = List.filled_by(Size(rng.below(4)), _ => {
+    WalkingLink { from: any_stop(edit rng), to: any_stop(edit rng), seconds: rng.below(2) }
+  })
+
+  Timetable { stops, trips, walks, night_ends: [night_end, 2 * night_end] }
+}
+
+fn any_update(edit rng: Rng, trips: [Trip], issued: Int) -> Update {
+  trip = trips[rng.below(trips.size)]
+  call = rng.below(trip.calls.size)
+  delay = Delay { call, seconds: 60 * rng.between(-1, 1) }
+  change: Change = match rng.below(8) {
+    0 => :cancel
+    1 => :reinstate
+    2 => :skip_call(call)
+    3 => :restore_call(call)
+    4 | 5 => :arrives_late(delay)
+    else => :leaves_late(delay)
+  }
+
+  Update { trip: trip.id, issued, change }
+}
+
+fn arrivals(planner: Planner, query: Query) -> List<(Int, Int)> {
+  planner.plan(query).map(offer => (offer.itinerary.arrives, offer.itinerary.transfers))
+}
+
+fn after_each_update(seed: u64, check: fn(Planner, Model, edit Rng)) {
+  var rng = random.new(seed)
+  timetable = town(edit rng)
+  var planner = Planner.new(timetable), updates = List<Update>()
+  for issued in 0..12 {
+    check(planner, Model.new(timetable, updates), edit rng)
+    update = any_update(edit rng, timetable.trips, issued)
+    planner.apply(update)
+    updates.push(update)
+  }
+}
+
+test "a boarding is only lost to a way back that's running at that second" (seed: u64) {
+  after_each_update(seed, (planner, model, edit rng) => {
+    from = any_stop(edit rng)
+    for to in stops {
+      query = Query { from: :stop(from), to, leave_after: 60 * rng.between(9, 11) }
+      expect arrivals(planner, query) == model.best_arrivals(from, query.leave_after, to)
+      for offer in planner.plan(query) {
+        model.travel(offer.itinerary, from, query.leave_after, to)
+        model.check_connections(offer, query)
+      }
+    }
+  })
+}
+
+test "nobody aboard is sent back to a call that their trip has left" (seed: u64) {
+  after_each_update(seed, (planner, model, edit rng) => {
+    trip = model.trips[rng.below(model.trips.size)]
+    if trip.calls.all(call => call.no_alighting) { return }
+
+    next_call = rng.between(1, trip.calls.size - 1)
+    now = trip.calls[next_call].arrives
+    (ahead, rest) = model.for_passenger(trip.id, next_call, now)
+    for to in stops {
+      query = Query { from: :aboard(Aboard { trip: trip.id, next_call }), to, leave_after: now }
+      expect planner.plan(query).all(offer => never_goes_back(offer.itinerary.legs))
+      expect arrivals(planner, query) == rest.best_onward(exits(ahead), to)
+    }
+  })
+}
+
+// This doesn't use the model, so it can't share a mistake in the rule.
+test "trips that run at another time of day never stop anyone boarding" (seed: u64) {
+  var rng = random.new(seed)
+  quiet = town(edit rng)
+  later = List.filled_by(6, n => any_trip(edit rng, "later{n}", night_end + 600))
+  var alone = Planner.new(quiet)
+  var busy = Planner.new(Timetable { ..quiet, trips: quiet.trips + later })
+  for issued in 0..12 {
+    from = any_stop(edit rng)
+    for to in stops {
+      query = Query { from: :stop(from), to, leave_after: 600 }
+      expect arrivals(busy, query).filter(score => score.0 < night_end) == arrivals(alone, query)
+    }
+
+    update = any_update(edit rng, quiet.trips, issued)
+    alone.apply(update)
+    busy.apply(update)
+  }
+}
