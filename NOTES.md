@@ -16,6 +16,7 @@ None.
 6. A trip that's in ten minutes or more before its layover ends is shown leaving on time, unless
    there's news of that departure or of a later call.
 7. I'm never shown a hop that makes up more time than a trip can.
+8. A trip that runs at another time of day never stops me boarding mine.
 
 ## Other rules
 - The timetable says when each night ends. A fallback counts if all of its rides are boarded by then,
@@ -39,8 +40,12 @@ None.
 - A trip that's cut short is reported by skipping each call that it won't reach.
 - A traveler who reaches a stop at the very second that boarding closes gets on. There's no other
   minimum time to change, so a bus stop that needs one gives its calls a cutoff.
-- Where a trip's next two hops take no time, and rides or walks that take none lead back from there,
-  a call with no cutoff gets one of a second, so that nobody boards a bus at a call that it has left.
+- The one exception is a call with no cutoff whose next two hops take no time. It closes a second early
+  while a way back to it runs at the second that it leaves, on the latest information, so that nobody
+  boards a bus at a call that it has left.
+- A way back starts at a call two or more hops on, where I can get off in that same second. It's made of
+  walks and other trips' rides that take no time. A ride counts even if its own call closes a second
+  early, but not if it's canceled, skips either stop or has a cutoff in the timetable.
 - A walk may join any number of links. Walking isn't a transfer, so a journey on foot competes with
   a direct ride.
 - A fallback starts at the connection's stop, one second after boarding closes, and may be on foot.

@@ -118,7 +118,8 @@ Arriving by a time is the same search, on a second index in which time runs back
 | Where | What |
 |-|-|
 | ferry.stet, core/planner.stet | The library's types and calls |
-| core/timetable, loops, network, live | The timetable, and what updates do to it |
+| core/timetable, network, live | The timetable, and what updates do to it |
+| core/loops, instants | Which calls close a second early, because a way back to them takes no time |
 | core/lane, index, scan | The index and the search |
 | core/query, aboard, itinerary, journey, tradeoff | From a query to journeys with fallbacks |
 | core/audit | The check of each journey before it's offered |
@@ -130,7 +131,8 @@ Arriving by a time is the same search, on a second index in which time runs back
 On an invented network of 1,984 stops and 116,000 trips, loading takes under a second, an update
 about 30 µs, and a query about 2 ms. After 100,000 random delays and cancellations a query takes
 about 13 ms. `go test -v -run Large` in go/ measures those. An update takes longer on a route with
-more trips: about 1 ms if it has 20,000, of 30 calls each.
+more trips: about 1 ms if it has 20,000, of 30 calls each. It also grows with the square of the number
+of trips that lead to one another within a single second: 7 ms if 100 make the same ten calls at once.
 
 ## What's proved
 These hold for every timetable, stream of updates and query. The claims are on `Planner` and its
@@ -158,8 +160,7 @@ core/aboard.stet.
 
 **News**
 - A new planner has the timetable's nights, its quickest walks, and its trips as scheduled, with no
-  news. The one exception is a one-second cutoff, which a call may gain if its next two hops take no
-  time.
+  news.
 - A valid update is accepted, and recorded for its own trip and no other, unless newer news of the
   same thing is known. A refused one changes nothing.
 - The latest delay takes effect, and what no layover absorbs carries to the end of the trip. With

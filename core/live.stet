@@ -44,9 +44,12 @@ pub type LiveTrip {
   reports: List<Report?>,
   // When each event is now expected.
   times: List<Int>,
+  // Whether boarding at each call closes a second early. loops.stet says why.
+  pub readonly closes_early: List<Bool>,
 }
   claim @schedule.is_runnable()
   claim @stops.size == @schedule.calls.size and @skips.size == @stops.size
+  claim @closes_early.size == @stops.size
   claim @reports.size == 2 * @stops.size and @times.size == 2 * @stops.size
   // No mix of delays makes a trip go back in time.
   claim @times.is_sorted()
@@ -160,6 +163,7 @@ pub fn LiveTrip.new(schedule: Trip, take stops: List<Size>) -> LiveTrip {
     skips: List.filled(schedule.calls.size, Withdrawal {}),
     reports,
     times,
+    closes_early: List.filled(schedule.calls.size, false),
   }
 }
 
@@ -196,8 +200,30 @@ pub fn LiveTrip.leaves(self, call: Size) -> Int {
 }
 
 // Returns the last moment at which a traveler can reach the stop and still board.
-pub fn LiveTrip.boarding_closes(self, call: Size) -> Int {
-  @leaves(call) - @schedule.calls[call].cutoff
+pub fn LiveTrip.boarding_closes(self, call: Size) -> Int { @leaves(call) - @cutoff(call) }
+
+pub fn LiveTrip.cutoff(self, call: Size) -> Int {
+  require call < @stops.size
+  claim never panics
+
+  if @closes_early[call] { 1 } else { @schedule.calls[call].cutoff }
+}
+
+pub fn LiveTrip.close_early(edit self, take calls: List<Bool>) {
+  proved require calls.size == @stops.size
+  claim @closes_early == calls and @runs_like(old self)
+
+  @closes_early = calls
+}
+
+// The two are the same, but for which calls close early.
+pub spec fn LiveTrip.runs_like(self, other: LiveTrip) -> Bool {
+  @schedule == other.schedule
+    and @stops == other.stops
+    and @cancellation == other.cancellation
+    and @skips == other.skips
+    and @reports == other.reports
+    and @times == other.times
 }
 
 pub fn LiveTrip.can_board(self, call: Size) -> Bool {

@@ -1,78 +1,80 @@
 // A timetable that's given to the minute can put a bus at several calls at once. If there's also a
-// way back to the first of them that takes no time, then by the times alone a traveler could get
-// off at the last, and board the same bus at a call that it has left. A cutoff of one second at
-// that call rules this out. It costs a connection with no time to spare, so no other call gets one.
+// way back to the first of them at that second, then by the times alone a traveler could get off at
+// the last, and board the same bus at a call that it has left. Closing that call a second early
+// rules this out. It costs a connection with no time to spare, so no other call closes early.
 
-import graph
-import ./timetable { Call, Timetable, Trip }
+import ./instants { Instants, Place, boarding_place, landing_place }
+import ./live { Update }
+import ./network { Network }
 
-pub fn without_instant_loops(timetable: Timetable) -> Timetable {
-  claim identical(result, Timetable { ..timetable, trips: result.trips })
-  claim are_as_given(result.trips, timetable.trips)
-
-  groups = instant_groups(timetable)
-  trips = timetable.trips.map(trip => Trip {
-    id: trip.id,
-    calls: List.filled_by(trip.calls.size, at => {
-      call = trip.calls[at]
-      if call.cutoff == 0 and starts_a_loop(trip.calls[at..], groups) {
-        Call { ..call, cutoff: 1 }
-      } else {
-        call
-      }
-    }),
-  })
-
-  Timetable { ..timetable, trips }
+pub fn close_loops(edit network: Network, instants: Instants) {
+  for number in 0..network.trips.size { _ = review(edit network, instants, number) }
 }
 
-pub spec fn are_as_given(trips: [Trip], given: [Trip]) -> Bool {
-  trips.size == given.size and every number, trip in trips { is_as_given(trip, given[number]) }
-}
+// Takes in an update, and returns the trips that it changed. It may make or break a way back for
+// any trip that its own leads to, as that ran before or as it runs now.
+pub fn follow_update(edit network: Network, edit instants: Instants, update: Update) -> List<Size> {
+  number = network.trip_number(update.trip)
+  was = network.trips[number]
+  led_to = places_after(network, instants, number)
+  network.apply(update)
+  instants.unfile(number, was)
+  instants.file(number, network.trips[number])
+  leads_to = places_after(network, instants, number)
 
-// At most, a call that had no cutoff has one of a second, if its next two hops take no time.
-spec fn is_as_given(trip: Trip, given: Trip) -> Bool {
-  trip.id == given.id and trip.calls.size == given.calls.size and every at, call in given.calls {
-    trip.calls[at] == call
-      or (call.cutoff == 0
-        and trip.calls[at] == Call { ..call, cutoff: 1 }
-        and at + 2 < given.calls.size
-        and call.leaves == given.calls[at + 1].arrives
-        and given.calls[at + 1].leaves == given.calls[at + 2].arrives)
-  }
-}
-
-// Going back just one call gains nothing, so it's never offered. A wait between the two hops
-// doesn't help, since a delay can use it up.
-fn starts_a_loop(calls: [Call], groups: Map<Text, Size>) -> Bool {
-  [first, second, third, ..] = calls else return false
-  is_instant(first, second)
-    and is_instant(second, third)
-    and groups.get(first.stop) == groups.get(third.stop)
-}
-
-// A delay never makes a hop instant, so the schedule settles this.
-fn is_instant(from: Call, to: Call) -> Bool { from.leaves == to.arrives }
-
-// Gives two stops the same number if each can be reached from the other in no time.
-fn instant_groups(timetable: Timetable) -> Map<Text, Size> {
-  var hops = Set<(Text, Text)>()
-  for walk in timetable.walks {
-    if walk.seconds == 0 { hops.add((walk.from, walk.to)) }
+  _ = review(edit network, instants, number)
+  var changed: List<Size> = [number]
+  for other in trips_among(led_to.union(leads_to)) {
+    if review(edit network, instants, other) { changed.push(other) }
   }
 
-  for trip in timetable.trips {
-    for at in 1..trip.calls.size {
-      from = trip.calls[at - 1]
-      to = trip.calls[at]
-      if is_instant(from, to) { hops.add((from.stop, to.stop)) }
+  changed
+}
+
+// Returns where someone who makes one of a trip's hops in no time could be in the same second.
+fn places_after(network: Network, instants: Instants, number: Size) -> Set<Place> {
+  trip = network.trips[number]
+  var reached = Set<Place>()
+  for call in 0..trip.stops.size {
+    start = landing_place(trip, call) else continue
+    instants.explore(network, number, start, edit reached)
+  }
+
+  reached
+}
+
+fn trips_among(places: Set<Place>) -> Set<Size> {
+  var trips = Set<Size>()
+  for place in places {
+    if place.spot is :aboard(hop) { trips.add(hop.trip) }
+  }
+
+  trips
+}
+
+// Brings a trip's early closings up to date, and returns whether they changed.
+fn review(edit network: Network, instants: Instants, number: Size) -> Bool {
+  closes_early = ways_back(network, instants, number)
+  if closes_early == network.trips[number].closes_early { return false }
+
+  network.close_early(number, closes_early)
+  true
+}
+
+// Returns whether each of a trip's calls has a way back from two or more calls further on. Going
+// back just one call gains nothing, so it's never offered.
+fn ways_back(network: Network, instants: Instants, number: Size) -> List<Bool> {
+  trip = network.trips[number]
+  var found = List.filled(trip.stops.size, false), reached = Set<Place>()
+  for call in reverse 0..trip.stops.size - 2 {
+    if trip.arrives(call + 2) != trip.leaves(call) { continue }
+
+    if landing_place(trip, call + 1) is some(start) {
+      instants.explore(network, number, start, edit reached)
     }
+
+    found[call] = boarding_place(trip, call) is some(place) and reached.has(place)
   }
 
-  var groups = Map<Text, Size>()
-  for number, stops in graph.strongly_connected_components(timetable.stops, hops.keys()) {
-    for stop in stops { groups[stop] = number }
-  }
-
-  groups
+  found
 }

@@ -1,11 +1,21 @@
 import ./islands { at, bus, with_trips }
+import ./live { Change, Delay }
 import ./planner { Planner }
-import ./timetable { Problem, WalkingLink }
+import ./timetable { Problem, Timetable, Trip, WalkingLink }
 
 fn at_nine(id: Str, stops: [Str]) -> Trip { bus(id, stops.map(stop => (stop, at(9, 0)))) }
 
-fn first_cutoffs(timetable: Timetable) -> List<Int> {
-  without_instant_loops(timetable).trips[0].calls.map(call => call.cutoff)
+// Returns the first trip's cutoffs, after some news of it.
+fn first_cutoffs(timetable: Timetable, news: [Change] = []) -> List<Int> {
+  var network = Network.new(timetable), instants = Instants.new(network)
+  close_loops(edit network, instants)
+  for issued, change in news {
+    update = Update { trip: timetable.trips[0].id, issued, change }
+    _ = follow_update(edit network, edit instants, update)
+  }
+
+  trip = network.trips[0]
+  List.filled_by(trip.stops.size, call => trip.cutoff(call))
 }
 
 test "a call only gets a cutoff if a ride or a walk leads back to it in no time" {
@@ -21,10 +31,28 @@ test "a call only gets a cutoff if a ride or a walk leads back to it in no time"
   expect first_cutoffs(timetable) == [0, 1, 0, 0]
 }
 
-test "a wait that a delay could use up doesn't break a loop" {
+test "a wait breaks a loop, until the news uses it up" {
   var spur = bus("spur", [("Mill", at(9, 0)), ("Harbor", at(9, 0)), ("Mill", at(9, 5))])
   spur.calls[1].leaves = at(9, 5)
-  expect first_cutoffs(with_trips([spur])) == [1, 0, 0]
+  expect first_cutoffs(with_trips([spur])) == [0, 0, 0]
+
+  no_wait = Change.leaves_late(Delay { call: 1, seconds: -300 })
+  expect first_cutoffs(with_trips([spur]), [no_wait]) == [1, 0, 0]
+}
+
+test "a hop that a trip has already made is no way back to it" {
+  ring = at_nine("ring", ["Kirkton", "Mill", "Harbor", "Kirkton"])
+  expect first_cutoffs(with_trips([ring])) == [1, 0, 0, 0]
+}
+
+test "a way back still counts if it starts beyond a call that's skipped" {
+  timetable = with_trips([
+    at_nine("out", ["Kirkton", "Mill", "Harbor", "Pier"]),
+    at_nine("back", ["Pier", "Kirkton"]),
+  ])
+
+  expect first_cutoffs(timetable, [:skip_call(2)]) == [1, 0, 0, 0]
+  expect first_cutoffs(timetable, [:skip_call(3)]) == [0, 0, 0, 0]
 }
 
 test "a loop doesn't hide a bad timetable" {

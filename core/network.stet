@@ -139,7 +139,8 @@ pub spec fn Network.accepts(self, update: Update) -> Bool {
   @trip_numbers.get(update.trip) is some(number) and @trips[number].accepts(update.change)
 }
 
-// The trip that the update names has taken it, and nothing else has changed.
+// The trip that the update names has taken it, and nothing else has changed, but for which calls
+// close early.
 pub spec fn Network.has_taken(self, before: Network, update: Update) -> Bool {
   @stops == before.stops
     and identical(@links, before.links)
@@ -149,7 +150,7 @@ pub spec fn Network.has_taken(self, before: Network, update: Update) -> Bool {
       if was.schedule.id == update.trip {
         @trips[number].has_taken(was, update.issued, update.change)
       } else {
-        @trips[number] == was
+        @trips[number].runs_like(was)
       }
     }
 }
@@ -159,6 +160,12 @@ pub fn Network.apply(edit self, update: Update) fails Problem {
   claim if succeeds { @has_taken(old self, update) } else { identical(self, old self) }
 
   @trips[@trip_number(update.trip)].apply(update.issued, update.change)
+}
+
+pub fn Network.close_early(edit self, number: Size, take calls: List<Bool>) {
+  proved require number < @trips.size and calls.size == @trips[number].stops.size
+
+  @trips[number].close_early(calls)
 }
 
 pub spec fn Network.end_of_night(self, time: Int) -> Int? {

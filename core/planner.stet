@@ -5,10 +5,11 @@ part proofs/planner
 import ./aboard { Exits }
 import ./audit { passes_audit }
 import ./index { Index }
+import ./instants { Instants }
 import ./itinerary { Itinerary, found_path_can_be_made, path_can_be_followed }
 import ./journey { Journey, assess, is_marked }
 import ./live { Update }
-import ./loops { are_as_given, without_instant_loops }
+import ./loops { close_loops, follow_update }
 import ./network { Network }
 import ./promises {
   Terms, answers, can_make, has_fair_connections, is_reliable, rides_in, terms_for,
@@ -26,22 +27,20 @@ import ./way {
 }
 
 // A timetable and the latest news of its trips, ready to be searched.
-pub type Planner { network: Network, forward: Index, backward: Index }
+pub type Planner { network: Network, instants: Instants, forward: Index, backward: Index }
   // After any update, both indexes still match the live trips.
   claim @forward.direction == :forward and @forward.matches(@network)
   claim @backward.direction == :backward and @backward.matches(@network)
 
 export fn Planner.new(timetable: Timetable) -> Planner fails Problem {
-  claim if succeeds {
-    trips = result.network.trips.map(trip => trip.schedule)
-    result.network.is_fresh_from(Timetable { ..timetable, trips })
-      and are_as_given(trips, timetable.trips)
-  }
+  claim if succeeds { result.network.is_fresh_from(timetable) }
 
-  network = Network.new(without_instant_loops(timetable))
+  var network = Network.new(timetable)
+  instants = Instants.new(network)
+  close_loops(edit network, instants)
   forward = Index.new(network, :forward)
   backward = Index.new(network, :backward)
-  Planner { network, forward, backward }
+  Planner { network, instants, forward, backward }
 }
 
 // Takes in a delay or a cancellation. An update that's refused changes nothing.
@@ -49,10 +48,10 @@ export fn Planner.apply(edit self, update: Update) fails Problem {
   claim succeeds == (old @network).accepts(update)
   claim if succeeds { @network.has_taken(old @network, update) } else { identical(self, old self) }
 
-  number = @network.trip_number(update.trip)
-  @network.apply(update)
-  @forward.refile(number, @network.trips[number])
-  @backward.refile(number, @network.trips[number])
+  for number in follow_update(edit @network, edit @instants, update) {
+    @forward.refile(number, @network.trips[number])
+    @backward.refile(number, @network.trips[number])
+  }
 }
 
 // Returns each journey that no other beats on both time and transfers, fewest transfers first.

@@ -105,7 +105,7 @@ pub spec fn is_running(network: Network, leg: Leg, ride: Ride) -> Bool {
     and leg.to == calls[ride.to_call].stop
     and leg.leaves == trip.leaves(ride.from_call)
     and leg.arrives == trip.arrives(ride.to_call)
-    and ride.boarding_closes == leg.leaves - calls[ride.from_call].cutoff
+    and ride.boarding_closes == leg.leaves - trip.cutoff(ride.from_call)
 }
 
 // The leg gets off at a call that's still ahead, when someone aboard can expect to be there.

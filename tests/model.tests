@@ -16,7 +16,10 @@ pub fn Model.new(timetable: Timetable, updates: [Update]) -> Model {
   running =
     timetable.trips.map(trip => as_running(trip, updates.filter(news => news.trip == trip.id)))
   trips = running.map(trip => {
-    with_loop_cutoffs(trip, Model { timetable, trips: running.filter(other => other.id != trip.id) })
+    with_loop_cutoffs(trip, Model {
+      timetable,
+      trips: running.filter(other => other.id != trip.id),
+    })
   })
 
   Model { timetable, trips }
