@@ -78,6 +78,14 @@ pub spec fn Index.matches(self, network: Network) -> Bool {
     and every number, trip in network.trips { @shows(number, trip) }
 }
 
+// The same, except that these trips have yet to be refiled.
+pub spec fn Index.lags_only_on(self, network: Network, stale: [Size]) -> Bool {
+  @visits.size == network.stops.size
+    and @runs.size == network.trips.size
+    and @has_walks_of(network)
+    and every number, trip in network.trips { stale.has(number) or @shows(number, trip) }
+}
+
 pub spec fn Index.is_forward_of(self, network: Network) -> Bool {
   @direction == :forward and @matches(network)
 }

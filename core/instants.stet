@@ -1,14 +1,9 @@
 // Where a traveler can get to in no time, by the hops and walks that take none.
 
+part proofs/instants
+
 import ./live { LiveTrip }
 import ./network { Network }
-
-pub type Instants {
-  // The hops that take no time, by the place from which each can be boarded as it leaves.
-  boardings: Map<Place, List<Hop>> = Map(),
-  // For each stop, the stops that it takes no time to walk to.
-  walks: List<List<Size>>,
-}
 
 // A trip's hop from this call to the next.
 pub data Hop { trip: Size, call: Size }
@@ -17,30 +12,197 @@ pub data Place { second: Int, spot: Spot }
 
 pub type Spot = ashore(Size) | aboard(Hop)
 
+// On the latest information, the trip's hop from this call starts and ends at this second.
+pub spec fn is_instant(trip: LiveTrip, call: Int, second: Int) -> Bool {
+  0 <= call < trip.stops.size - 1 and trip.leaves(call) == second == trip.arrives(call + 1)
+}
+
+// The hop takes no time, and the timetable and the news let someone at this place get on.
+pub spec fn boards_at(trip: LiveTrip, call: Int, place: Place) -> Bool {
+  is_instant(trip, call, place.second)
+    and place.spot == :ashore(trip.stops[call])
+    and trip.can_board(call)
+    and trip.schedule.calls[call].cutoff == 0
+}
+
+// The hop takes no time, and someone who makes it can get off at this place.
+pub spec fn lands_at(trip: LiveTrip, call: Int, place: Place) -> Bool {
+  is_instant(trip, call, place.second)
+    and place.spot == :ashore(trip.stops[call + 1])
+    and trip.can_alight(call + 1)
+}
+
+// In no time, a traveler can walk, get on, stay on or get off.
+spec fn can_move(network: Network, from: Place, to: Place) -> Bool {
+  if from.second != to.second { return false }
+  match from.spot {
+    :ashore(stop) => match to.spot {
+      :ashore(other) => network.links.get((stop, other)) == 0
+      :aboard(hop) => can_get_on(network, from, hop)
+    }
+    :aboard(hop) => {
+      trip = network.trips.get(hop.trip) else return false
+      next = hop.call + 1
+      match to.spot {
+        :aboard(on) => on.trip == hop.trip and on.call == next and is_instant(trip, next, to.second)
+        :ashore(stop) => trip.stops.get(next) == stop and trip.can_alight(next)
+      }
+    }
+  }
+}
+
+spec fn can_get_on(network: Network, place: Place, hop: Hop) -> Bool {
+  network.trips.get(hop.trip) is some(trip) and boards_at(trip, hop.call, place)
+}
+
+spec data Trail { places: List<Place> }
+
+spec fn Trail.leads(self, network: Network, avoided: Size, from: Place, to: Place) -> Bool {
+  @places.first() == from
+    and @places.last() == to
+    and (every place in @places { place.second == from.second and not place.is_on(avoided) })
+    and every at in 1..@places.size { can_move(network, @places[at - 1], @places[at]) }
+}
+
+// A traveler can get from one place to the other in no time, without riding the avoided trip.
+pub spec fn can_reach(network: Network, avoided: Size, from: Place, to: Place) -> Bool {
+  opaque
+
+  any trail: Trail { trail.leads(network, avoided, from, to) }
+}
+
+// No move leads out of these places, except onto the avoided trip.
+pub spec fn is_closed(network: Network, avoided: Size, places: Set<Place>) -> Bool {
+  every from in places {
+    every to: Place {
+      if can_move(network, from, to) { places.has(to) or to.is_on(avoided) }
+    }
+  }
+}
+
 fn Place.is_on(self, trip: Size) -> Bool { @spot is :aboard(hop) and hop.trip == trip }
 
+pub type Instants {
+  // The hops that take no time, by the place from which each can be boarded as it leaves.
+  boardings: Map<Place, List<Hop>> = Map(),
+  // For each stop, the stops that it takes no time to walk to.
+  walks: List<List<Size>>,
+}
+
+// It has just the network's walks and boardings that take no time.
+pub spec fn Instants.matches(self, network: Network) -> Bool {
+  opaque
+
+  @has_walks_of(network) and every place: Place {
+    every hop: Hop { @has(place, hop) == can_get_on(network, place, hop) }
+  }
+}
+
+spec fn Instants.has_walks_of(self, network: Network) -> Bool {
+  @walks.size == network.stops.size and every from, stops in @walks {
+    every to: Size { stops.has(to) == (network.links.get((from, to)) == 0) }
+  }
+}
+
+spec fn Instants.has(self, place: Place, hop: Hop) -> Bool {
+  @boardings.get(place) is some(hops) and hops.has(hop)
+}
+
 pub fn Instants.new(network: Network) -> Instants {
+  claim result.matches(network)
+
   var walks = List.filled(network.stops.size, List<Size>())
   for (from, to), seconds in network.links {
+    invariant walks.size == network.stops.size and every start, stops in walks {
+      every end: Size {
+        stops.has(end) == (network.links.get((start, end)) == 0 and not _rest.has((start, end)))
+      }
+    }
+
     if seconds == 0 { walks[from].push(to) }
   }
 
   var instants = Instants { walks }
-  for number, trip in network.trips { instants.file(number, trip) }
+  for number, trip in network.trips {
+    invariant instants.has_walks_of(network)
+    invariant every place: Place {
+      every hop: Hop {
+        instants.has(place, hop) == (hop.trip < number and can_get_on(network, place, hop))
+      }
+    }
+
+    instants.file(number, trip)
+  }
 
   instants
 }
 
-pub fn Instants.file(edit self, number: Size, trip: LiveTrip) {
+// Follows a change to one trip.
+pub fn Instants.refile(edit self, number: Size, was: LiveTrip, trip: LiveTrip) {
+  proved require @has_filed(number, was)
+  claim @has_filed(number, trip) and @differs_only_in(old self, number)
+
+  @unfile(number, was)
+  @file(number, trip)
+}
+
+spec fn Instants.has_filed(self, number: Size, trip: LiveTrip) -> Bool {
+  every place: Place {
+    every hop: Hop {
+      if hop.trip == number { @has(place, hop) == boards_at(trip, hop.call, place) }
+    }
+  }
+}
+
+spec fn Instants.differs_only_in(self, other: Instants, number: Size) -> Bool {
+  @walks == other.walks and every place: Place {
+    every hop: Hop {
+      hop.trip == number or @has(place, hop) == other.has(place, hop)
+    }
+  }
+}
+
+fn Instants.file(edit self, number: Size, trip: LiveTrip) {
+  claim @walks == old @walks
+  claim every place: Place {
+    every hop: Hop {
+      @has(place, hop)
+        == ((old self).has(place, hop) or (hop.trip == number and boards_at(trip, hop.call, place)))
+    }
+  }
+
   for call in 0..trip.stops.size {
+    invariant every place: Place {
+      every hop: Hop {
+        is_filed = hop.trip == number and hop.call < call and boards_at(trip, hop.call, place)
+        @has(place, hop) == ((old self).has(place, hop) or is_filed)
+      }
+    }
+
     place = boarding_place(trip, call) else continue
     @boardings.get_or_insert(place, []).push(Hop { trip: number, call })
   }
 }
 
-// Takes the trip as it was when it was filed.
-pub fn Instants.unfile(edit self, number: Size, trip: LiveTrip) {
+fn Instants.unfile(edit self, number: Size, trip: LiveTrip) {
+  proved require @has_filed(number, trip)
+  claim @walks == old @walks
+  claim every place: Place {
+    every hop: Hop {
+      @has(place, hop) == ((old self).has(place, hop) and hop.trip != number)
+    }
+  }
+
   for call in 0..trip.stops.size {
+    invariant @differs_only_in(old self, number)
+    invariant every place: Place {
+      every hop: Hop {
+        if hop.trip == number and @has(place, hop) {
+          hop.call >= call and boards_at(trip, hop.call, place)
+        }
+      }
+    }
+
     place = boarding_place(trip, call) else continue
     edit hops = @boardings.get(place) else continue
     hops.retain(hop => hop.trip != number)
@@ -48,16 +210,17 @@ pub fn Instants.unfile(edit self, number: Size, trip: LiveTrip) {
   }
 }
 
-// Returns where and when a hop starts, if it takes no time and the timetable lets a traveler board
-// it at that second.
 pub fn boarding_place(trip: LiveTrip, call: Size) -> Place? {
+  claim every place: Place { (result == place) == boards_at(trip, call, place) }
+
   second = try instant_of(trip, call)
   if not trip.can_board(call) or trip.schedule.calls[call].cutoff != 0 { return none }
   Place { second, spot: :ashore(trip.stops[call]) }
 }
 
-// Returns where and when a hop ends, if it takes no time and a traveler can get off there.
 pub fn landing_place(trip: LiveTrip, call: Size) -> Place? {
+  claim every place: Place { (result == place) == lands_at(trip, call, place) }
+
   second = try instant_of(trip, call)
   if not trip.can_alight(call + 1) { return none }
   Place { second, spot: :ashore(trip.stops[call + 1]) }
@@ -77,16 +240,58 @@ pub fn Instants.explore(
   start: Place,
   edit reached: Set<Place>,
 ) {
+  proved require @matches(network) and is_closed(network, avoided, reached)
+  claim is_closed(network, avoided, reached)
+  claim every place: Place {
+    reached.has(place) == ((old reached).has(place) or can_reach(network, avoided, start, place))
+  }
+
   var pending: List<Place> = [start]
+  proof reaches_itself(network, avoided, start)
   while pending.pop() is some(place) {
+    invariant every known in old reached { reached.has(known) }
+    invariant every known in reached {
+      (old reached).has(known) or can_reach(network, avoided, start, known)
+    }
+
+    invariant every next in pending {
+      next.is_on(avoided) or can_reach(network, avoided, start, next)
+    }
+
+    invariant reached.has(start) or pending.has(start) or start.is_on(avoided)
+    invariant every from in reached {
+      every to: Place {
+        if can_move(network, from, to) { reached.has(to) or pending.has(to) or to.is_on(avoided) }
+      }
+    }
+
     if reached.has(place) or place.is_on(avoided) { continue }
 
     reached.add(place)
-    pending.append(@moves(network, place))
+    onward = @moves(network, place)
+    prove every next in onward {
+      next.is_on(avoided) or can_reach(network, avoided, start, next)
+    } by {
+      reaches_further(network, avoided, start, place, next)
+    }
+
+    pending.append(onward)
+  }
+
+  prove every place: Place {
+    if can_reach(network, avoided, start, place) { reached.has(place) }
+  } by {
+    stays_inside(network, avoided, start, place, reached)
   }
 }
 
 fn Instants.moves(self, network: Network, from: Place) -> List<Place> {
+  proved require @matches(network)
+  claim every to in result { can_move(network, from, to) }
+  claim every to: Place {
+    if can_move(network, from, to) { result.has(to) }
+  }
+
   match from.spot {
     :ashore(stop) => {
       on_foot = @walks[stop].map(to => Place { ..from, spot: :ashore(to) })
@@ -95,11 +300,14 @@ fn Instants.moves(self, network: Network, from: Place) -> List<Place> {
     }
     :aboard(hop) => {
       trip = network.trips[hop.trip]
-      next = Hop { ..hop, call: hop.call + 1 }
+      next = hop.call + 1
       var places = List<Place>()
-      if landing_place(trip, hop.call) is some(place) { places.push(place) }
-      if instant_of(trip, next.call) == from.second {
-        places.push(Place { ..from, spot: :aboard(next) })
+      if trip.can_alight(next) {
+        places.push(Place { ..from, spot: :ashore(trip.stops[next]) })
+      }
+
+      if instant_of(trip, next) == from.second {
+        places.push(Place { ..from, spot: :aboard(Hop { ..hop, call: next }) })
       }
 
       places

@@ -158,12 +158,24 @@ pub spec fn Network.has_taken(self, before: Network, update: Update) -> Bool {
 pub fn Network.apply(edit self, update: Update) fails Problem {
   claim succeeds == (old self).accepts(update)
   claim if succeeds { @has_taken(old self, update) } else { identical(self, old self) }
+  claim every number, was in old @trips { was.schedule.id == update.trip or @trips[number] == was }
 
   @trips[@trip_number(update.trip)].apply(update.issued, update.change)
 }
 
+// The two are the same, but for which calls close early.
+pub spec fn Network.runs_like(self, other: Network) -> Bool {
+  @stops == other.stops
+    and identical(@links, other.links)
+    and @night_ends == other.night_ends
+    and @trips.size == other.trips.size
+    and every number, trip in @trips { trip.runs_like(other.trips[number]) }
+}
+
 pub fn Network.close_early(edit self, number: Size, take calls: List<Bool>) {
   proved require number < @trips.size and calls.size == @trips[number].stops.size
+  claim @runs_like(old self) and @trips[number].closes_early == calls
+  claim every other, trip in @trips { other == number or trip == (old @trips)[other] }
 
   @trips[number].close_early(calls)
 }

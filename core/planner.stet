@@ -31,6 +31,7 @@ pub type Planner { network: Network, instants: Instants, forward: Index, backwar
   // After any update, both indexes still match the live trips.
   claim @forward.direction == :forward and @forward.matches(@network)
   claim @backward.direction == :backward and @backward.matches(@network)
+  claim @instants.matches(@network)
 
 export fn Planner.new(timetable: Timetable) -> Planner fails Problem {
   claim if succeeds { result.network.is_fresh_from(timetable) }
@@ -48,7 +49,11 @@ export fn Planner.apply(edit self, update: Update) fails Problem {
   claim succeeds == (old @network).accepts(update)
   claim if succeeds { @network.has_taken(old @network, update) } else { identical(self, old self) }
 
-  for number in follow_update(edit @network, edit @instants, update) {
+  changed = follow_update(edit @network, edit @instants, update)
+  for done, number in changed {
+    invariant @forward.lags_only_on(@network, changed[done..])
+    invariant @backward.lags_only_on(@network, changed[done..])
+
     @forward.refile(number, @network.trips[number])
     @backward.refile(number, @network.trips[number])
   }
