@@ -68,6 +68,8 @@ spec fn Trail.leads(self, network: Network, avoided: Size, from: Place, to: Plac
 pub spec fn can_reach(network: Network, avoided: Size, from: Place, to: Place) -> Bool {
   opaque
 
+  claim if result { from.second == to.second }
+
   any trail: Trail { trail.leads(network, avoided, from, to) }
 }
 
@@ -76,6 +78,16 @@ pub spec fn is_closed(network: Network, avoided: Size, places: Set<Place>) -> Bo
   every from in places {
     every to: Place {
       if can_move(network, from, to) { places.has(to) or to.is_on(avoided) }
+    }
+  }
+}
+
+// These include each place that one of a trip's hops leads to, by walks and other trips.
+pub spec fn has_all_after(network: Network, number: Size, places: Set<Place>) -> Bool {
+  trip = network.trips.get(number) else return false
+  is_closed(network, number, places) and every call in 0..trip.stops.size {
+    every place: Place {
+      if lands_at(trip, call, place) { places.has(place) }
     }
   }
 }
@@ -241,7 +253,7 @@ pub fn Instants.explore(
   edit reached: Set<Place>,
 ) {
   proved require @matches(network) and is_closed(network, avoided, reached)
-  claim is_closed(network, avoided, reached)
+  claim is_closed(network, avoided, reached) and (reached.has(start) or start.is_on(avoided))
   claim every place: Place {
     reached.has(place) == ((old reached).has(place) or can_reach(network, avoided, start, place))
   }

@@ -3,16 +3,64 @@
 // the last, and board the same bus at a call that it has left. Closing that call a second early
 // rules this out. It costs a connection with no time to spare, so no other call closes early.
 
-import ./instants { Instants, Place, boarding_place, is_closed, landing_place, still_matches }
-import ./live { Update }
+part proofs/loops
+
+import ./instants {
+  Hop, Instants, Place, boarding_place, boards_at, can_reach, has_all_after, is_closed, is_instant,
+  landing_place, lands_at, reach_survives, reaches_alike, still_matches,
+}
+import ./live { LiveTrip, Update }
 import ./network { Network }
+
+// Each call has the timetable's cutoff, unless it has a way back, and then it has one of a second.
+pub spec fn closes_just_loops(network: Network) -> Bool {
+  opaque
+
+  every number in 0..network.trips.size { is_reviewed(network, number) }
+}
+
+spec fn is_reviewed(network: Network, number: Size) -> Bool {
+  require number < network.trips.size
+
+  trip = network.trips[number]
+  every at, call in trip.schedule.calls {
+    trip.cutoff(at) == if has_way_back(network, number, at) { 1 } else { call.cutoff }
+  }
+}
+
+// The call has no cutoff, and its next two hops take no time. Someone could get off after those, or
+// further on, and be back at it in that same second by walks and other trips.
+spec fn has_way_back(network: Network, number: Size, call: Size) -> Bool {
+  opaque
+
+  require number < network.trips.size and call < network.trips[number].stops.size
+
+  trip = network.trips[number]
+  on = leaving(trip, call)
+  boards_at(trip, call, on) and is_instant(trip, call + 1, on.second) and any off: Place {
+    lands_after(trip, call, off) and can_reach(network, number, off, on)
+  }
+}
+
+spec fn leaving(trip: LiveTrip, call: Size) -> Place {
+  require call < trip.stops.size
+
+  Place { second: trip.leaves(call), spot: :ashore(trip.stops[call]) }
+}
+
+// One of the hops after the one from this call ends at this place.
+spec fn lands_after(trip: LiveTrip, call: Int, place: Place) -> Bool {
+  any later in call + 1..trip.stops.size { lands_at(trip, later, place) }
+}
 
 pub fn close_loops(edit network: Network, instants: Instants) {
   proved require instants.matches(network)
   claim instants.matches(network) and network.runs_like(old network)
+  claim closes_just_loops(network)
 
   for number in 0..network.trips.size {
     invariant instants.matches(network) and network.runs_like(old network)
+    invariant every done in 0..number { is_reviewed(network, done) }
 
     _ = review(edit network, instants, number)
   }
@@ -21,7 +69,8 @@ pub fn close_loops(edit network: Network, instants: Instants) {
 // Takes in an update, and returns the trips that it changed. It may make or break a way back for
 // any trip that its own leads to, as that ran before or as it runs now.
 pub fn follow_update(edit network: Network, edit instants: Instants, update: Update) -> List<Size> {
-  proved require instants.matches(network)
+  proved require instants.matches(network) and closes_just_loops(network)
+  claim closes_just_loops(network)
   claim succeeds == (old network).accepts(update)
   claim if fails {
     identical(network, old network) and identical(instants, old instants)
@@ -42,10 +91,17 @@ pub fn follow_update(edit network: Network, edit instants: Instants, update: Upd
   instants.refile(number, was, network.trips[number])
   spec updated = network
   leads_to = places_after(network, instants, number)
+  affected = trips_among(led_to).union(trips_among(leads_to))
+  prove every other in 0..network.trips.size {
+    if other != number and not affected.has(other) { is_reviewed(network, other) }
+  } by {
+    stays_reviewed(old network, network, number, led_to, leads_to, other)
+  }
 
   _ = review(edit network, instants, number)
   var changed: List<Size> = [number]
-  for other in trips_among(led_to.union(leads_to)) {
+  for other in affected {
+    invariant every at in 0..network.trips.size { _rest.has(at) or is_reviewed(network, at) }
     invariant instants.matches(network) and network.runs_like(updated)
     invariant every at, trip in old network.trips { changed.has(at) or network.trips[at] == trip }
 
@@ -58,11 +114,17 @@ pub fn follow_update(edit network: Network, edit instants: Instants, update: Upd
 // Returns where someone who makes one of a trip's hops in no time could be in the same second.
 fn places_after(network: Network, instants: Instants, number: Size) -> Set<Place> {
   proved require instants.matches(network)
+  claim has_all_after(network, number, result)
 
   trip = network.trips[number]
   var reached = Set<Place>()
   for call in 0..trip.stops.size {
     invariant is_closed(network, number, reached)
+    invariant every done in 0..call {
+      every place: Place {
+        if lands_at(trip, done, place) { reached.has(place) }
+      }
+    }
 
     start = landing_place(trip, call) else continue
     instants.explore(network, number, start, edit reached)
@@ -72,6 +134,10 @@ fn places_after(network: Network, instants: Instants, number: Size) -> Set<Place
 }
 
 fn trips_among(places: Set<Place>) -> Set<Size> {
+  claim every place in places {
+    if place.spot is :aboard(hop) { result.has(hop.trip) }
+  }
+
   var trips = Set<Size>()
   for place in places {
     if place.spot is :aboard(hop) { trips.add(hop.trip) }
@@ -88,11 +154,17 @@ fn review(edit network: Network, instants: Instants, number: Size) -> Bool {
     (result and other == number) or network.trips[other] == was
   }
 
+  claim is_reviewed(network, number)
+  claim every other in 0..network.trips.size {
+    if is_reviewed(old network, other) { is_reviewed(network, other) }
+  }
+
   closes_early = ways_back(network, instants, number)
   if closes_early == network.trips[number].closes_early { return false }
 
   network.close_early(number, closes_early)
   proof still_matches(instants, old network, network)
+  proof same_ways_back(old network, network)
   true
 }
 
@@ -100,11 +172,33 @@ fn review(edit network: Network, instants: Instants, number: Size) -> Bool {
 // back just one call gains nothing, so it's never offered.
 fn ways_back(network: Network, instants: Instants, number: Size) -> List<Bool> {
   proved require instants.matches(network)
+  claim result.size == network.trips[number].stops.size
+  claim every call, is_found in result { is_found == has_way_back(network, number, call) }
 
   trip = network.trips[number]
   var found = List.filled(trip.stops.size, false), reached = Set<Place>()
   for call in reverse 0..trip.stops.size - 2 {
     invariant is_closed(network, number, reached)
+    invariant every place in reached {
+      any off: Place {
+        lands_after(trip, call, off) and can_reach(network, number, off, place)
+      }
+    }
+
+    invariant every place: Place {
+      every off: Place {
+        if lands_after(trip, call, off)
+            and can_reach(network, number, off, place)
+            and call > 0
+            and place.second <= trip.leaves(call - 1) {
+          reached.has(place)
+        }
+      }
+    }
+
+    invariant found.size == trip.stops.size and every at, is_found in found {
+      is_found == (at >= call and has_way_back(network, number, at))
+    }
 
     if trip.arrives(call + 2) != trip.leaves(call) { continue }
 

@@ -172,6 +172,13 @@ pub spec fn Network.runs_like(self, other: Network) -> Bool {
     and every number, trip in @trips { trip.runs_like(other.trips[number]) }
 }
 
+// The two have the same walks, and the same trips but for one.
+pub spec fn Network.differs_only_in(self, other: Network, changed: Size) -> Bool {
+  identical(@links, other.links)
+    and @trips.size == other.trips.size
+    and every number, trip in @trips { number == changed or trip == other.trips[number] }
+}
+
 pub fn Network.close_early(edit self, number: Size, take calls: List<Bool>) {
   proved require number < @trips.size and calls.size == @trips[number].stops.size
   claim @runs_like(old self) and @trips[number].closes_early == calls

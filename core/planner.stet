@@ -9,7 +9,7 @@ import ./instants { Instants }
 import ./itinerary { Itinerary, found_path_can_be_made, path_can_be_followed }
 import ./journey { Journey, assess, is_marked }
 import ./live { Update }
-import ./loops { close_loops, follow_update }
+import ./loops { close_loops, closes_just_loops, follow_update }
 import ./network { Network }
 import ./promises {
   Terms, answers, can_make, has_fair_connections, is_reliable, rides_in, terms_for,
@@ -32,6 +32,8 @@ pub type Planner { network: Network, instants: Instants, forward: Index, backwar
   claim @forward.direction == :forward and @forward.matches(@network)
   claim @backward.direction == :backward and @backward.matches(@network)
   claim @instants.matches(@network)
+  // Only a way back that's running at that very second costs anyone a boarding.
+  claim closes_just_loops(@network)
 
 export fn Planner.new(timetable: Timetable) -> Planner fails Problem {
   claim if succeeds { result.network.is_fresh_from(timetable) }

@@ -1,0 +1,86 @@
+// Why an update only has to review the trips that its own leads to.
+
+part of loops
+
+proof fn same_ways_back(before: Network, network: Network) {
+  require network.runs_like(before)
+  claim every number, trip in network.trips {
+    every call in 0..trip.stops.size {
+      has_way_back(network, number, call) == has_way_back(before, number, call)
+    }
+  }
+
+  prove every number, trip in network.trips {
+    every call in 0..trip.stops.size {
+      has_way_back(network, number, call) == has_way_back(before, number, call)
+    }
+  } by {
+    has_it_too(before, network, number, call)
+    has_it_too(network, before, number, call)
+  }
+}
+
+proof fn has_it_too(network: Network, other: Network, number: Size, call: Size) {
+  require other.runs_like(network)
+  require number < network.trips.size and call < network.trips[number].stops.size
+  claim if has_way_back(network, number, call) { has_way_back(other, number, call) }
+
+  on = leaving(network.trips[number], call)
+  prove every off: Place {
+    if can_reach(network, number, off, on) { can_reach(other, number, off, on) }
+  } by {
+    reaches_alike(network, other, number, off, on)
+  }
+}
+
+proof fn stays_reviewed(
+  before: Network,
+  network: Network,
+  changed: Size,
+  led_to: Set<Place>,
+  leads_to: Set<Place>,
+  number: Size,
+) {
+  require network.differs_only_in(before, changed) and closes_just_loops(before)
+  require has_all_after(before, changed, led_to) and has_all_after(network, changed, leads_to)
+  require number < network.trips.size and number != changed
+  require has_none_on(led_to, number) and has_none_on(leads_to, number)
+  claim is_reviewed(network, number)
+
+  prove every call in 0..network.trips[number].stops.size {
+    has_way_back(network, number, call) == has_way_back(before, number, call)
+  } by {
+    way_back_survives(before, network, changed, led_to, number, call)
+    way_back_survives(network, before, changed, leads_to, number, call)
+  }
+}
+
+spec fn has_none_on(places: Set<Place>, number: Size) -> Bool {
+  every place in places { not (place.spot is :aboard(hop) and hop.trip == number) }
+}
+
+proof fn way_back_survives(
+  network: Network,
+  other: Network,
+  changed: Size,
+  after: Set<Place>,
+  number: Size,
+  call: Size,
+) {
+  require other.differs_only_in(network, changed) and has_all_after(network, changed, after)
+  require number < network.trips.size and number != changed and has_none_on(after, number)
+  require call < network.trips[number].stops.size
+  claim if has_way_back(network, number, call) { has_way_back(other, number, call) }
+
+  trip = network.trips[number]
+  on = leaving(trip, call)
+  aboard = Place { ..on, spot: :aboard(Hop { trip: number, call }) }
+  prove if boards_at(trip, call, on) and after.has(on) { after.has(aboard) }
+  prove every off: Place {
+    if lands_after(trip, call, off) and can_reach(network, number, off, on) {
+      after.has(on) or can_reach(other, number, off, on)
+    }
+  } by {
+    reach_survives(network, other, changed, after, number, off, on)
+  }
+}
