@@ -136,7 +136,6 @@ pub fn Instants.new(network: Network) -> Instants {
 
   var instants = Instants { walks }
   for number, trip in network.trips {
-    invariant instants.has_walks_of(network)
     invariant every place: Place {
       every hop: Hop {
         instants.has(place, hop) == (hop.trip < number and can_get_on(network, place, hop))

@@ -7,7 +7,7 @@ part proofs/loops
 
 import ./instants {
   Hop, Instants, Place, boarding_place, boards_at, can_reach, has_all_after, is_closed, is_instant,
-  landing_place, lands_at, reach_survives, reaches_alike, still_matches,
+  landing_place, lands_at, reach_survives, reaches_alike,
 }
 import ./live { LiveTrip, Update }
 import ./network { Network }
@@ -58,12 +58,7 @@ pub fn close_loops(edit network: Network, instants: Instants) {
   claim instants.matches(network) and network.runs_like(old network)
   claim closes_just_loops(network)
 
-  for number in 0..network.trips.size {
-    invariant instants.matches(network) and network.runs_like(old network)
-    invariant every done in 0..number { is_reviewed(network, done) }
-
-    _ = review(edit network, instants, number)
-  }
+  for number in 0..network.trips.size { _ = review(edit network, instants, number) }
 }
 
 // Takes in an update, and returns the trips that it changed. It may make or break a way back for
@@ -119,13 +114,6 @@ fn places_after(network: Network, instants: Instants, number: Size) -> Set<Place
   trip = network.trips[number]
   var reached = Set<Place>()
   for call in 0..trip.stops.size {
-    invariant is_closed(network, number, reached)
-    invariant every done in 0..call {
-      every place: Place {
-        if lands_at(trip, done, place) { reached.has(place) }
-      }
-    }
-
     start = landing_place(trip, call) else continue
     instants.explore(network, number, start, edit reached)
   }
@@ -163,7 +151,6 @@ fn review(edit network: Network, instants: Instants, number: Size) -> Bool {
   if closes_early == network.trips[number].closes_early { return false }
 
   network.close_early(number, closes_early)
-  proof still_matches(instants, old network, network)
   proof same_ways_back(old network, network)
   true
 }

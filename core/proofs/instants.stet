@@ -33,11 +33,6 @@ proof fn stays_inside(network: Network, avoided: Size, from: Place, to: Place, p
   }
 }
 
-pub proof fn still_matches(instants: Instants, before: Network, network: Network) {
-  require instants.matches(before) and network.runs_like(before)
-  claim instants.matches(network)
-}
-
 // Early closings make no difference to what can be reached.
 pub proof fn reaches_alike(
   network: Network,

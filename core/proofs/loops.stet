@@ -15,6 +15,7 @@ proof fn same_ways_back(before: Network, network: Network) {
       has_way_back(network, number, call) == has_way_back(before, number, call)
     }
   } by {
+    // Each network has the other's ways back.
     has_it_too(before, network, number, call)
     has_it_too(network, before, number, call)
   }
