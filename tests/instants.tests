@@ -89,6 +89,19 @@ test "a boarding is only lost to a way back that's running at that second" (seed
   })
 }
 
+test "nobody who's arriving by a time is sent back to a call that a trip has left" (seed: u64) {
+  after_each_update(seed, (planner, model, edit rng) => {
+    from = any_stop(edit rng)
+    for to in stops {
+      deadline = 60 * rng.between(10, 13)
+      offers = planner.plan(Query { from: :stop(from), to, leave_after: 540, arrive_by: deadline })
+      is_possible = model.best_arrivals(from, 540, to).any(score => score.0 <= deadline)
+      expect offers.is_empty() == not is_possible
+      for offer in offers { model.travel(offer.itinerary, from, 540, to) }
+    }
+  })
+}
+
 test "nobody aboard is sent back to a call that their trip has left" (seed: u64) {
   after_each_update(seed, (planner, model, edit rng) => {
     trip = model.trips[rng.below(model.trips.size)]
