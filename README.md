@@ -149,10 +149,10 @@ core/aboard.stet.
   They're never taken to be later than both the feed and their own delay say.
 - No journey that the traveler could make beats one that's offered on time and transfers. And
   however they could get there, they're offered a journey that's as good on both.
-- Whoever reaches a stop at the very second that the timetable's cutoff allows can board, with one
-  exception. A call with no cutoff closes a second early just when its next two hops take no time, and
-  walks or other trips lead back to it from two or more hops on, in that same second on the live times.
-  So a trip at another time of day never costs anyone a boarding.
+- Boarding closes by the timetable's cutoff, and whoever reaches the stop at that very second gets on.
+  The one exception is a call with no cutoff whose next two hops take no time. It closes a second early
+  just when walks or other trips lead back to it from two or more hops on, in that same second on the live
+  times. So a trip at another time of day never costs anyone a boarding.
 - A query is refused only if it has a bad number, names an unknown stop, trip or call, or is from
   aboard a canceled trip.
 
@@ -189,7 +189,7 @@ without the search's help. It's proved never to reject one, and stays as a secon
 
 **Only tested,** by examples and against the plain model in random storms:
 - that nobody is told to board a trip at a call that it has left, where several of its calls share
-  a second. Which calls close early is proved, but not that this is enough.
+  a second (it's proved which calls close early, but not that this is enough)
 - which of two journeys with the same time and transfers is offered, and where a trip is boarded
 - that journeys come with the fewest transfers first, and each fallback has as few as it can
 - that a journey's time to set off is the last moment for its first ride
