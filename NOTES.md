@@ -14,9 +14,15 @@ None.
    one that I can still make after I've missed the connection.
 5. Old news never replaces newer news, and a delay never brings back a canceled ferry.
 6. A trip that's in ten minutes or more before its layover ends is shown leaving on time, unless
-   there's news of that departure or of a later call.
+   there's news of that departure or of a later call. A wait for its vessel is news of the departure
+   that waits.
 7. I'm never shown a hop that makes up more time than a trip can.
-8. A trip that runs at another time of day never stops me boarding mine.
+8. A trip that runs at another time of day never stops me boarding mine, except by the rules for
+   following a vessel, which README.md gives.
+9. I'm never shown a trip leaving before its vessel is ready, unless it has a relief, or news of its
+   own that's at least as new.
+10. I'm never offered a boarding at a call that the vessel won't make, unless the trip has a relief.
+11. Waiting for a vessel never makes any time earlier.
 
 ## Other rules
 - The timetable says when each night ends. A fallback counts if all of its rides are boarded by then,
@@ -31,7 +37,16 @@ None.
 - The server refuses news that's dated in the future.
 - Parts of a second are dropped.
 - A delay carries to the end of its trip, or as far as a report that's at least as new. Only a layover
-  changes it on the way, as README.md says, and it doesn't pass to the vessel's next trip.
+  changes it on the way, as README.md says. It only reaches the vessel's next trip as a wait.
+- A trip's own news wins a tie with a wait even if it's about an earlier call, or the arrival at the
+  joining one.
+- If the trip that brought the vessel has no delay, a wait for it is older than any news.
+- A wait moves the departure from the joining call, and not the arrival there.
+- A vessel joins a trip, and is waited for, even at a call that's skipped or closed to boarding.
+- The timetable leaves a turnaround the time from the followed trip's last arrival to its follower's
+  first departure. A trip that follows none may give any turnaround that isn't negative, to no effect.
+- From Go, a part of a second in a turnaround counts as a whole one, and an empty `Follows` means that
+  the trip follows none.
 - If news that's at least as new has a trip leave a call before it would get there, it arrives as it
   leaves.
 - Of two updates with the same issue time, a cancellation or a skip beats its undoing, and for the
@@ -61,4 +76,5 @@ None.
 - Someone aboard may get off at their trip's next call or any later one, and each further ride is a
   transfer. If the trip should already have left that call, it's taken to be that much later, for them alone,
   less any further delay that the feed already expects by the call where they get off.
-- A query from aboard a canceled trip is refused. Ask again from the stop where they're put ashore.
+- A query from aboard a canceled trip is refused, as is one from a trip that its vessel can't join. Ask
+  again from the stop where they're put ashore.
