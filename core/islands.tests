@@ -49,3 +49,22 @@ pub fn evening() -> Timetable {
     sailing("dawn", [("Pier", at(31, 0)), ("Holm", at(32, 0))]),
   ])
 }
+
+// One boat works A, B, C and D, with turnarounds of ten minutes, and the last bus meets D.
+pub fn one_boat() -> Timetable {
+  var trips: List<Trip> = [
+    bus("A", [("Main", at(19, 0)), ("Skerry", at(19, 20)), ("Holm", at(19, 50))]),
+    bus("B", [("Holm", at(20, 10)), ("Skerry", at(20, 40)), ("Main", at(21, 0))]),
+    bus("C", [("Main", at(21, 15)), ("Skerry", at(21, 35)), ("Holm", at(22, 5))]),
+    bus("D", [("Holm", at(22, 30)), ("Skerry", at(23, 0)), ("Main", at(23, 20))]),
+  ]
+
+  for number in 0..trips.size {
+    if number > 0 { trips[number].follows = trips[number - 1].id }
+    trips[number].turnaround = minutes(10)
+    for edit call in trips[number].calls { call.cutoff = minutes(5) }
+  }
+
+  trips.push(bus("bus", [("Main", at(23, 30)), ("Town", at(23, 55))]))
+  Timetable { stops: ["Main", "Skerry", "Holm", "Town"], trips, night_ends: [at(28, 0)] }
+}

@@ -11,6 +11,8 @@ pub type Network {
   pub readonly stop_numbers: Map<Text, Size> = Map(),
   pub readonly trip_numbers: Map<Text, Size> = Map(),
   pub readonly night_ends: List<Int>,
+  // For each trip that's followed, the one that its vessel works next.
+  pub readonly followers: Map<Size, Size> = Map(),
 }
   // Ids and numbers name the same stops and trips.
   claim every number, id in @stops { @stop_numbers.get(id) == number }
@@ -26,6 +28,11 @@ pub type Network {
   }
   claim every ends, seconds in @links {
     ends.0 < @stops.size and ends.1 < @stops.size and seconds >= 0
+  }
+  claim every followed, follower in @followers {
+    followed < @trips.size
+      and follower < @trips.size
+      and @trips[follower].schedule.follows == @trips[followed].schedule.id
   }
   claim @night_ends.is_sorted()
   // Every scheduled departure has a night.
@@ -79,6 +86,9 @@ pub fn Network.new(timetable: Timetable) -> Network fails Problem {
     network.add_trip(trip)
   }
 
+  for number in 0..timetable.trips.size { network.add_follower(number) }
+  network.check_for_rings()
+
   for done, walk in timetable.walks {
     invariant network.has_walks(timetable.walks[..done])
 
@@ -109,6 +119,38 @@ fn Network.add_trip(edit self, trip: Trip) fails Problem {
 
   @trip_numbers[trip.id] = @trips.size
   @trips.push(LiveTrip.new(trip, stops))
+}
+
+fn Network.add_follower(edit self, number: Size) fails Problem {
+  trip = @trips[number].schedule
+  id = trip.follows else return
+  followed = @trip_numbers.get(id)
+    else fail Problem { kind: :unknown_trip, subject: "{id}, which {trip.id} follows" }
+  if @followers.get(followed) is some(other) {
+    subject = "{id}, by {@trips[other].schedule.id} and {trip.id}"
+    fail Problem { kind: :followed_twice, subject }
+  }
+
+  trip.check_after(@trips[followed].schedule)
+  @followers[followed] = number
+}
+
+// No trip is followed twice, so any that no vessel comes to from its first trip is in a ring.
+fn Network.check_for_rings(self) fails Problem {
+  var is_worked = @trips.map(trip => trip.schedule.follows is none)
+  for first, _ in @followers {
+    if @trips[first].schedule.follows is not none { continue }
+
+    var number = first
+    while @followers.get(number) is some(next) {
+      is_worked[next] = true
+      number = next
+    }
+  }
+
+  if is_worked.find(false) is some(number) {
+    fail Problem { kind: :follows_in_a_ring, subject: @trips[number].schedule.id }
+  }
 }
 
 fn Network.add_walk(edit self, walk: WalkingLink) fails Problem {

@@ -1,4 +1,4 @@
-import ./islands { at, bus, sailing, with_trips }
+import ./islands { at, bus, minutes, one_boat, sailing, with_trips }
 import ./timetable { max_seconds }
 
 fn one_bus() -> Timetable {
@@ -63,4 +63,59 @@ test "the small hours belong to the night before" {
   expect network.night_end(at(28, 0)) == at(28, 0)
   expect network.night_end(at(28, 0) + 1) == at(52, 0)
   expect network.night_end(at(52, 1)) is none
+}
+
+test "a vessel's trips may be listed in any order" {
+  var timetable = one_boat()
+  expect refusal(timetable) == "accepted"
+
+  timetable.trips.reverse()
+  expect refusal(timetable) == "accepted"
+}
+
+fn with_turnaround(trip: Size, seconds: Int) -> Timetable {
+  var timetable = one_boat()
+  timetable.trips[trip].turnaround = seconds
+  timetable
+}
+
+test "a turnaround can't be negative, or longer than the timetable leaves" {
+  expect refusal(with_turnaround(1, each(0, minutes(20)))) == "accepted"
+  expect refusal(with_turnaround(1, each(minutes(20) + 1, minutes(21), Int.max_value())))
+    == "turnaround longer than the timetable leaves: B, after A"
+
+  negative = each(-1, minutes(-1), Int.min_value())
+  expect refusal(with_turnaround(0, negative)) == "time or duration out of range: turnaround of A"
+  expect refusal(with_turnaround(1, negative)) == "time or duration out of range: turnaround of B"
+}
+
+test "the time for a turnaround runs from the last arrival to the first departure" {
+  var timetable = with_turnaround(1, minutes(20))
+  timetable.trips[0].calls[2].leaves = at(20, 30)
+  timetable.trips[1].calls[0].arrives = at(19, 30)
+  expect refusal(timetable) == "accepted"
+}
+
+test "a followed trip has to be known, followed once, and end where its follower starts" {
+  var unknown = one_boat(), twice = one_boat(), elsewhere = one_boat()
+  unknown.trips[1].follows = "ark"
+  expect refusal(unknown) == "unknown trip: ark, which B follows"
+
+  twice.trips[4].follows = "B"
+  expect refusal(twice) == "trip followed twice: B, by C and bus"
+
+  elsewhere.trips[2].follows = "A"
+  _ = elsewhere.trips.remove(1)
+  expect refusal(elsewhere) == "trip doesn't start where the one that it follows ends: C, after A"
+}
+
+test "trips can't follow one another in a ring, even one that takes no time" {
+  var timetable = one_boat()
+  size = each(1, 2, 1000)
+  for n in 0..size {
+    noon = bus("ring{n}", [("Main", at(12, 0)), ("Main", at(12, 0))])
+    timetable.trips.push(Trip { ..noon, follows: "ring{(n + 1) % size}" })
+  }
+
+  expect refusal(timetable) == "trips follow one another in a ring: ring0"
 }

@@ -19,7 +19,14 @@ pub data Timetable {
 }
 
 // One run of a bus or a ferry, on one date.
-pub data Trip { id: Text, calls: List<Call> }
+pub data Trip {
+  id: Text,
+  calls: List<Call>,
+  // The trip that its vessel works just before this one.
+  follows: Text? = none,
+  // The fewest seconds from the vessel's arrival to its departure on this trip.
+  turnaround: Int = 0,
+}
 
 // A trip's visit to a stop.
 pub data Call {
@@ -49,6 +56,10 @@ pub table ProblemKind | description: Str {
   out_of_range        | "time or duration out of range"
   after_last_night    | "departure after the last night's end"
   trip_canceled       | "aboard a canceled trip"
+  followed_twice      | "trip followed twice"
+  starts_elsewhere    | "trip doesn't start where the one that it follows ends"
+  no_time_to_turn     | "turnaround longer than the timetable leaves"
+  follows_in_a_ring   | "trips follow one another in a ring"
 }
 
 pub Problem is Shown {
@@ -76,6 +87,9 @@ internal fn Trip.check(self, last_night_end: Int?) fails Problem {
   claim if succeeds { @is_runnable() and @leaves_by(last_night_end) }
 
   if @calls.size < 2 { fail Problem { kind: :too_few_calls, subject: @id } }
+  if @turnaround < 0 {
+    fail Problem { kind: :out_of_range, subject: "turnaround of {@id}" }
+  }
 
   for at, call in @calls {
     if @call_problem(at, last_night_end) is some(kind) {
@@ -93,4 +107,23 @@ fn Trip.call_problem(self, at: Size, last_night_end: Int?) -> ProblemKind? {
   is_last = at == @calls.size - 1
   has_a_night = last_night_end is some(end) and call.leaves <= end
   if is_last or has_a_night { none } else { :after_last_night }
+}
+
+// One vessel can work the other trip and then this one, both as scheduled.
+internal spec fn Trip.can_follow(self, other: Trip) -> Bool {
+  @calls.first() is some(start)
+    and other.calls.last() is some(end)
+    and start.stop == end.stop
+    and end.arrives + @turnaround <= start.leaves
+}
+
+internal fn Trip.check_after(self, followed: Trip) fails Problem {
+  proved require @is_runnable() and followed.is_runnable()
+  claim succeeds == @can_follow(followed)
+
+  start = @calls[0]
+  end = followed.calls[followed.calls.size - 1]
+  subject = "{@id}, after {followed.id}"
+  if start.stop != end.stop { fail Problem { kind: :starts_elsewhere, subject } }
+  if @turnaround > start.leaves - end.arrives { fail Problem { kind: :no_time_to_turn, subject } }
 }
