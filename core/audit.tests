@@ -1,4 +1,4 @@
-import ./islands { at, bus, evening, minutes, with_trips }
+import ./islands { at, bus, evening, minutes, take_in, with_trips }
 import ./live { Change, Delay, Update }
 import ./planner { Planner }
 import ./timetable { Timetable }
@@ -18,7 +18,7 @@ test "a journey doesn't pass once the news has changed it, or its fallback" {
   expect passes_audit(network, to_skerry(), journey)
 
   change = each(Change.cancel, Change.skip_call(0), late(0, 1))
-  network.apply(Update { trip: each("bus1", "fast", "bus2", "slow"), issued: 1, change })
+  take_in(edit network, Update { trip: each("bus1", "fast", "bus2", "slow"), issued: 1, change })
   expect not passes_audit(network, to_skerry(), journey)
 }
 
@@ -75,7 +75,7 @@ test "tomorrow's ferry doesn't pass as a fallback" {
 test "nor does it when the last ferry is delayed until the night is over" {
   delay = Update { trip: "last", issued: 1, change: late(0, minutes(each(230, 240))) }
   var network = Network.new(evening()), islands = Planner.new(evening())
-  network.apply(delay)
+  take_in(edit network, delay)
   islands.apply(delay)
   query = Query { from: :stop("Pier"), to: "Holm", leave_after: at(24, 0) }
   var journey = copy islands.plan(query)[0]
@@ -132,6 +132,6 @@ test "a ride that's under way doesn't pass if it gets off at a call that's past 
   further = Query { ..query, from: :aboard(Aboard { trip: "slow", next_call: 2 }) }
   expect not passes_audit(network, further, journey)
 
-  network.apply(Update { trip: "slow", issued: 1, change: :skip_call(1) })
+  take_in(edit network, Update { trip: "slow", issued: 1, change: :skip_call(1) })
   expect not passes_audit(network, query, journey)
 }

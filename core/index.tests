@@ -1,4 +1,4 @@
-import ./islands { at, bus, minutes, with_trips }
+import ./islands { at, bus, minutes, take_in, with_trips }
 import ./live { Change, Delay, Update }
 
 // Buses 0, 1 and 2 leave Kirkton at 9:00, 9:20 and 9:40.
@@ -10,7 +10,7 @@ fn three_buses() -> Network {
 }
 
 fn Index.follow(edit self, edit network: Network, trip: Size, issued: Int, change: Change) {
-  network.apply(Update { trip: "{trip}", issued, change })
+  take_in(edit network, Update { trip: "{trip}", issued, change })
   @refile(trip, network.trips[trip])
 }
 

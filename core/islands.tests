@@ -4,6 +4,8 @@
 //                                                                                 | bus
 //                                                                               Lighthouse
 
+import ./live { Update }
+import ./network { Network }
 import ./timetable { Call, Timetable, Trip, WalkingLink }
 
 // Returns a time on the first day of 1970. Hours from 24 on are after midnight.
@@ -20,6 +22,14 @@ pub fn sailing(id: Str, calls: [(Str, Int)]) -> Trip {
   var trip = bus(id, calls)
   for edit call in trip.calls { call.cutoff = minutes(10) }
   trip
+}
+
+// Gives an update to its own trip, in a test that has no planner.
+pub fn take_in(edit network: Network, update: Update) {
+  number = network.trip_number(update.trip)
+  var trip = copy network.trips[number]
+  trip.apply(update.issued, update.change)
+  network.replace_trip(number, trip)
 }
 
 // Returns the archipelago with these trips. The walk to the pier takes five minutes each way.

@@ -216,10 +216,13 @@ pub fn LiveTrip.close_early(edit self, take calls: List<Bool>) {
   @closes_early = calls
 }
 
+pub spec fn LiveTrip.is_same_trip(self, other: LiveTrip) -> Bool {
+  @schedule == other.schedule and @stops == other.stops
+}
+
 // The two are the same, but for which calls close early.
 pub spec fn LiveTrip.runs_like(self, other: LiveTrip) -> Bool {
-  @schedule == other.schedule
-    and @stops == other.stops
+  @is_same_trip(other)
     and @cancellation == other.cancellation
     and @skips == other.skips
     and @reports == other.reports

@@ -61,8 +61,7 @@ pub fn close_loops(edit network: Network, instants: Instants) {
   for number in 0..network.trips.size { _ = review(edit network, instants, number) }
 }
 
-// Takes in an update, and returns the trips that it changed. It may make or break a way back for
-// any trip that its own leads to, as that ran before or as it runs now.
+// Takes in an update, and returns the trips that it changed.
 pub fn follow_update(edit network: Network, edit instants: Instants, update: Update) -> List<Size> {
   proved require instants.matches(network) and closes_just_loops(network)
   claim closes_just_loops(network)
@@ -80,30 +79,85 @@ pub fn follow_update(edit network: Network, edit instants: Instants, update: Upd
   }
 
   number = network.trip_number(update.trip)
-  was = network.trips[number]
+  var trip = copy network.trips[number]
+  trip.apply(update.issued, update.change)
+
+  var changed: List<Size> = [number], affected = Set<Size>()
+  replace_trip(edit network, edit instants, number, trip, edit affected)
+  review_all(edit network, instants, affected, edit changed)
+  changed
+}
+
+spec fn is_reviewed_except(network: Network, changed: [Size], affected: Set<Size>) -> Bool {
+  every number in 0..network.trips.size {
+    changed.has(number) or affected.has(number) or is_reviewed(network, number)
+  }
+}
+
+// Puts in a trip as it now runs. That may make or break a way back for any trip that it leads to,
+// as it ran before or as it runs now, so those are added to the affected ones.
+fn replace_trip(
+  edit network: Network,
+  edit instants: Instants,
+  number: Size,
+  take trip: LiveTrip,
+  edit affected: Set<Size>,
+) {
+  proved require instants.matches(network)
+  proved require number < network.trips.size and trip.is_same_trip(network.trips[number])
+  claim instants.matches(network) and network.trips[number] == trip
+  claim network.differs_only_in(old network, number)
+  claim every other in old affected { affected.has(other) }
+  claim every other in 0..network.trips.size {
+    if other != number and not affected.has(other) and is_reviewed(old network, other) {
+      is_reviewed(network, other)
+    }
+  }
+
   led_to = places_after(network, instants, number)
-  network.apply(update)
-  instants.refile(number, was, network.trips[number])
-  spec updated = network
+  instants.refile(number, network.trips[number], trip)
+  network.replace_trip(number, trip)
   leads_to = places_after(network, instants, number)
-  affected = trips_among(led_to).union(trips_among(leads_to))
+  affected.add_all(trips_among(led_to))
+  affected.add_all(trips_among(leads_to))
   prove every other in 0..network.trips.size {
-    if other != number and not affected.has(other) { is_reviewed(network, other) }
+    if other != number and not affected.has(other) and is_reviewed(old network, other) {
+      is_reviewed(network, other)
+    }
   } by {
     stays_reviewed(old network, network, number, led_to, leads_to, other)
   }
+}
 
-  _ = review(edit network, instants, number)
-  var changed: List<Size> = [number]
+// Reviews the changed trips and the affected ones, and adds those that this changes.
+fn review_all(
+  edit network: Network,
+  instants: Instants,
+  affected: Set<Size>,
+  edit changed: List<Size>,
+) {
+  proved require instants.matches(network) and is_reviewed_except(network, changed, affected)
+  claim instants.matches(network) and network.runs_like(old network) and closes_just_loops(network)
+  claim every number in old changed { changed.has(number) }
+  claim every number, was in old network.trips {
+    changed.has(number) or network.trips[number] == was
+  }
+
+  for done, number in changed {
+    invariant is_reviewed_except(network, changed[done..], affected)
+    invariant instants.matches(network) and network.runs_like(old network)
+    invariant every at, was in old network.trips { changed.has(at) or network.trips[at] == was }
+
+    _ = review(edit network, instants, number)
+  }
+
   for other in affected {
     invariant every at in 0..network.trips.size { _rest.has(at) or is_reviewed(network, at) }
-    invariant instants.matches(network) and network.runs_like(updated)
-    invariant every at, trip in old network.trips { changed.has(at) or network.trips[at] == trip }
+    invariant instants.matches(network) and network.runs_like(old network)
+    invariant every at, was in old network.trips { changed.has(at) or network.trips[at] == was }
 
     if review(edit network, instants, other) { changed.push(other) }
   }
-
-  changed
 }
 
 // Returns where someone who makes one of a trip's hops in no time could be in the same second.

@@ -197,12 +197,12 @@ pub spec fn Network.has_taken(self, before: Network, update: Update) -> Bool {
     }
 }
 
-pub fn Network.apply(edit self, update: Update) fails Problem {
-  claim succeeds == (old self).accepts(update)
-  claim if succeeds { @has_taken(old self, update) } else { identical(self, old self) }
-  claim every number, was in old @trips { was.schedule.id == update.trip or @trips[number] == was }
+pub fn Network.replace_trip(edit self, number: Size, take trip: LiveTrip) {
+  proved require number < @trips.size and trip.is_same_trip(@trips[number])
+  claim identical(self, Network { ..old self, trips: @trips })
+  claim @trips[number] == trip and @differs_only_in(old self, number)
 
-  @trips[@trip_number(update.trip)].apply(update.issued, update.change)
+  @trips[number] = trip
 }
 
 // The two are the same, but for which calls close early.

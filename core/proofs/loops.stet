@@ -42,9 +42,9 @@ proof fn stays_reviewed(
   leads_to: Set<Place>,
   number: Size,
 ) {
-  require network.differs_only_in(before, changed) and closes_just_loops(before)
+  require network.differs_only_in(before, changed)
   require has_all_after(before, changed, led_to) and has_all_after(network, changed, leads_to)
-  require number < network.trips.size and number != changed
+  require number < network.trips.size and number != changed and is_reviewed(before, number)
   require has_none_on(led_to, number) and has_none_on(leads_to, number)
   claim is_reviewed(network, number)
 
