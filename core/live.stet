@@ -3,6 +3,8 @@
 // Reports are kept and the times are worked out from them, so it doesn't matter in which order a
 // feed delivers its news.
 
+part vessel
+
 import ./timetable { Call, Problem, Trip, max_seconds }
 
 // A scheduled stop that's longer than this is a layover, which a late trip can cut to this long.
@@ -42,6 +44,10 @@ pub type LiveTrip {
   skips: List<Withdrawal>,
   // The newest delay that was reported for each event.
   reports: List<Report?>,
+  // Where the trips before this one have left its vessel.
+  pub readonly vessel: Vessel,
+  // The call at which the vessel joins the trip, or none if it can't.
+  joins_at: Size?,
   // When each event is now expected.
   times: List<Int>,
   // Whether boarding at each call closes a second early. loops.stet says why.
@@ -51,6 +57,7 @@ pub type LiveTrip {
   claim @stops.size == @schedule.calls.size and @skips.size == @stops.size
   claim @closes_early.size == @stops.size
   claim @reports.size == 2 * @stops.size and @times.size == 2 * @stops.size
+  claim @joins_its_vessel()
   // No mix of delays makes a trip go back in time.
   claim @times.is_sorted()
   // The times are never out of date.
@@ -153,7 +160,9 @@ pub fn LiveTrip.new(schedule: Trip, take stops: List<Size>) -> LiveTrip {
   proved require schedule.is_runnable() and stops.size == schedule.calls.size
   claim result.schedule == schedule and result.stops == stops
   claim result.runs_as_scheduled() and result.has_no_news()
+  claim result.vessel == Vessel { stop: stops[0] }
 
+  vessel = Vessel { stop: stops[0] }
   times = scheduled_times(schedule)
   reports = List<Report?>.filled(times.size, none)
   LiveTrip {
@@ -162,6 +171,8 @@ pub fn LiveTrip.new(schedule: Trip, take stops: List<Size>) -> LiveTrip {
     cancellation: Withdrawal {},
     skips: List.filled(schedule.calls.size, Withdrawal {}),
     reports,
+    vessel,
+    joins_at: 0,
     times,
     closes_early: List.filled(schedule.calls.size, false),
   }
@@ -183,7 +194,8 @@ pub spec fn LiveTrip.has_no_news(self) -> Bool {
     and every report in @reports { report is none }
 }
 
-pub fn LiveTrip.is_canceled(self) -> Bool { @cancellation.is_withdrawn }
+// A trip that its vessel can't join counts as canceled too.
+pub fn LiveTrip.is_canceled(self) -> Bool { @cancellation.is_withdrawn or @joins_at is none }
 
 pub fn LiveTrip.arrives(self, call: Size) -> Int {
   require call < @stops.size
@@ -220,12 +232,18 @@ pub spec fn LiveTrip.is_same_trip(self, other: LiveTrip) -> Bool {
   @schedule == other.schedule and @stops == other.stops
 }
 
-// The two are the same, but for which calls close early.
-pub spec fn LiveTrip.runs_like(self, other: LiveTrip) -> Bool {
+pub spec fn LiveTrip.has_same_news(self, other: LiveTrip) -> Bool {
   @is_same_trip(other)
     and @cancellation == other.cancellation
     and @skips == other.skips
     and @reports == other.reports
+}
+
+// The two are the same, but for which calls close early.
+pub spec fn LiveTrip.runs_like(self, other: LiveTrip) -> Bool {
+  @has_same_news(other)
+    and @vessel == other.vessel
+    and @joins_at == other.joins_at
     and @times == other.times
 }
 
@@ -248,11 +266,13 @@ pub fn LiveTrip.can_alight(self, call: Size) -> Bool {
 spec fn LiveTrip.is_out_of_service(self, call: Size) -> Bool {
   require call < @stops.size
 
-  @cancellation.is_withdrawn or @skips[call].is_withdrawn
+  first = @joins_at else return true
+  @cancellation.is_withdrawn or @skips[call].is_withdrawn or call < first
 }
 
 fn LiveTrip.serves(self, call: Size) -> Bool {
-  not @is_canceled() and not @skips[call].is_withdrawn
+  first = @joins_at else return false
+  first <= call and not @is_canceled() and not @skips[call].is_withdrawn
 }
 
 // Returns a call's position that came from outside, once it's known to be in this trip.
@@ -349,6 +369,7 @@ pub fn LiveTrip.apply(edit self, issued: Int, change: Change) fails Problem {
   claim succeeds == (old self).accepts(change)
   claim if succeeds { @has_taken(old self, issued, change) }
   claim if fails { identical(self, old self) }
+  claim @vessel == old @vessel
 
   // The latest delay takes effect, and what no layover absorbs carries to the end of the trip.
   claim if succeeds

@@ -61,7 +61,7 @@ pub fn close_loops(edit network: Network, instants: Instants) {
   for number in 0..network.trips.size { _ = review(edit network, instants, number) }
 }
 
-// Takes in an update, and returns the trips that it changed.
+// Takes in an update, passes it down the vessel's later trips, and returns those that it changed.
 pub fn follow_update(edit network: Network, edit instants: Instants, update: Update) -> List<Size> {
   proved require instants.matches(network) and closes_just_loops(network)
   claim closes_just_loops(network)
@@ -78,12 +78,18 @@ pub fn follow_update(edit network: Network, edit instants: Instants, update: Upd
     every number, was in old network.trips { result.has(number) or network.trips[number] == was }
   }
 
-  number = network.trip_number(update.trip)
+  var number = network.trip_number(update.trip)
   var trip = copy network.trips[number]
   trip.apply(update.issued, update.change)
 
   var changed: List<Size> = [number], affected = Set<Size>()
   replace_trip(edit network, edit instants, number, trip, edit affected)
+  while network.knock_on(number) is some((next, follower)) {
+    replace_trip(edit network, edit instants, next, follower, edit affected)
+    changed.push(next)
+    number = next
+  }
+
   review_all(edit network, instants, affected, edit changed)
   changed
 }

@@ -1,6 +1,6 @@
 // A timetable that has been checked and is kept up to date, with its stops and trips numbered.
 
-import ./live { LiveTrip, Update }
+import ./live { LiveTrip, Update, Vessel }
 import ./timetable { Problem, Timetable, Trip, WalkingLink, is_in_range }
 
 pub type Network {
@@ -66,8 +66,23 @@ spec fn Network.has_walks(self, walks: [WalkingLink]) -> Bool {
     }
 }
 
+// Each trip has its vessel as the trip that it follows leaves it.
+pub spec fn Network.follows_vessels(self) -> Bool {
+  every number in 0..@trips.size { @has_its_vessel(number) }
+}
+
+// A vessel begins at its first trip's first stop.
+pub spec fn Network.has_its_vessel(self, number: Size) -> Bool {
+  require number < @trips.size
+
+  trip = @trips[number]
+  id = trip.schedule.follows else return trip.vessel == Vessel { stop: trip.stops[0] }
+  followed = @trip_numbers.get(id) else return false
+  @followers.get(followed) == number and @trips[followed].hands_on(trip.vessel)
+}
+
 pub fn Network.new(timetable: Timetable) -> Network fails Problem {
-  claim if succeeds { result.is_fresh_from(timetable) }
+  claim if succeeds { result.is_fresh_from(timetable) and result.follows_vessels() }
 
   if timetable.night_ends.first_where(end => not is_in_range(end)) is some(end) {
     fail Problem { kind: :out_of_range, subject: "night's end {end}" }
@@ -133,6 +148,7 @@ fn Network.add_follower(edit self, number: Size) fails Problem {
 
   trip.check_after(@trips[followed].schedule)
   @followers[followed] = number
+  @trips[number].take_vessel(@trips[followed].vessel_after())
 }
 
 // No trip is followed twice, so any that no vessel comes to from its first trip is in a ring.
@@ -182,7 +198,7 @@ pub spec fn Network.accepts(self, update: Update) -> Bool {
 }
 
 // The trip that the update names has taken it, and nothing else has changed, but for which calls
-// close early.
+// close early, and what the trips that follow another make of their vessels.
 pub spec fn Network.has_taken(self, before: Network, update: Update) -> Bool {
   @stops == before.stops
     and identical(@links, before.links)
@@ -191,10 +207,24 @@ pub spec fn Network.has_taken(self, before: Network, update: Update) -> Bool {
     and every number, was in before.trips {
       if was.schedule.id == update.trip {
         @trips[number].has_taken(was, update.issued, update.change)
-      } else {
+      } else if was.schedule.follows is none {
         @trips[number].runs_like(was)
+      } else {
+        @trips[number].has_same_news(was)
       }
     }
+}
+
+// If a trip's follower has yet to learn where the vessel now is, returns the follower's number, and
+// the follower as it will then run.
+pub fn Network.knock_on(self, number: Size) -> (Size, LiveTrip)? {
+  next = try @followers.get(number)
+  vessel = @trips[number].vessel_after()
+  if vessel == @trips[next].vessel { return none }
+
+  var follower = copy @trips[next]
+  follower.take_vessel(vessel)
+  (next, follower)
 }
 
 pub fn Network.replace_trip(edit self, number: Size, take trip: LiveTrip) {

@@ -32,6 +32,8 @@ pub type Planner { network: Network, instants: Instants, forward: Index, backwar
   claim @forward.direction == :forward and @forward.matches(@network)
   claim @backward.direction == :backward and @backward.matches(@network)
   claim @instants.matches(@network)
+  // Each trip has its vessel where the latest news of the trips before it leaves that.
+  claim @network.follows_vessels()
   // Only a way back that's running at that very second costs anyone a boarding.
   claim closes_just_loops(@network)
 
