@@ -48,6 +48,8 @@ pub type LiveTrip {
   pub readonly vessel: Vessel,
   // The call at which the vessel joins the trip, or none if it can't.
   joins_at: Size?,
+  // The trip's wait for its vessel, if it has one.
+  wait: Wait?,
   // When each event is now expected.
   times: List<Int>,
   // Whether boarding at each call closes a second early. loops.stet says why.
@@ -61,7 +63,8 @@ pub type LiveTrip {
   // No mix of delays makes a trip go back in time.
   claim @times.is_sorted()
   // The times are never out of date.
-  claim are_settled(@times, @schedule, @reports)
+  claim is_wait_for(@wait, @schedule, @reports, @vessel, @joins_at)
+  claim are_settled(@times, @schedule, @reports, @wait)
   // No hop makes up more than five minutes, or a quarter of its scheduled time if that's more.
   claim every at in 1..@stops.size {
     due = @schedule.calls[at].arrives - @schedule.calls[at - 1].leaves
@@ -69,14 +72,16 @@ pub type LiveTrip {
     made_up <= 300 or 4 * made_up <= due
   }
   // A trip that's in ten minutes before a layover ends leaves on time, unless there's news of that
-  // departure or of a later call.
+  // departure or of a later call. A wait counts as such news.
   claim every at, call in @schedule.calls {
     if call.leaves - call.arrives > 600
         and @times[2 * at] <= call.leaves - 600
-        and has_none_after(@reports, 2 * at) {
+        and has_none_after(with_wait(@reports, @wait), 2 * at) {
       @times[2 * at + 1] == call.leaves
     }
   }
+  // Waiting for a vessel never makes any time earlier.
+  claim every event, time in @times { time >= time_by(@schedule, @reports, event) }
 
 data Report { issued: Int, seconds: Int }
 
@@ -87,28 +92,30 @@ spec fn has_none_after(reports: [Report?], event: Int) -> Bool {
   every other, report in reports { other <= event or report is none }
 }
 
-spec fn are_settled(times: [Int], schedule: Trip, reports: [Report?]) -> Bool {
-  times.size == reports.size == 2 * schedule.calls.size and every event in 0..times.size {
-    is_settled(times, due_times(schedule), news_for(schedule, reports, event).seconds, event)
+// Each event is as late as the trip's own news says, or as that says along with its wait.
+spec fn are_settled(times: [Int], schedule: Trip, reports: [Report?], wait: Wait?) -> Bool {
+  times.size == reports.size == 2 * schedule.calls.size and every event, time in times {
+    time
+      == max(time_by(schedule, reports, event), time_by(schedule, with_wait(reports, wait), event))
   }
 }
 
 // An event is as late as the delay that has carried to it, unless the trip then couldn't get to
 // the next event by its time. If so it's as late as that allows, with no time made up under way.
-spec fn is_settled(times: [Int], scheduled: [Int], delay: Int, event: Int) -> Bool {
-  require 0 <= event < times.size and scheduled.size == times.size
+spec fn time_by(schedule: Trip, reports: [Report?], event: Int) -> Int {
+  require 0 <= event < reports.size == 2 * schedule.calls.size
+  decreases reports.size - event
 
-  as_reported = scheduled[event] + delay
-  if event + 1 == times.size { return times[event] == as_reported }
-  if event % 2 == 0 { return times[event] == min(as_reported, times[event + 1]) }
+  scheduled = due_times(schedule)
+  as_reported = scheduled[event] + news_for(schedule, reports, event).seconds
+  if event + 1 == reports.size { return as_reported }
+
+  next = time_by(schedule, reports, event + 1)
+  if event % 2 == 0 { return min(as_reported, next) }
 
   due = scheduled[event + 1] - scheduled[event]
-  made_up = due - (times[event + 1] - as_reported)
-  if made_up < due and (made_up <= 300 or 4 * made_up <= due) {
-    times[event] == as_reported
-  } else {
-    times[event] == times[event + 1] - due
-  }
+  made_up = due - (next - as_reported)
+  if made_up < due and (made_up <= 300 or 4 * made_up <= due) { as_reported } else { next - due }
 }
 
 // When each event is due.
@@ -173,6 +180,7 @@ pub fn LiveTrip.new(schedule: Trip, take stops: List<Size>) -> LiveTrip {
     reports,
     vessel,
     joins_at: 0,
+    wait: none,
     times,
     closes_early: List.filled(schedule.calls.size, false),
   }
@@ -244,6 +252,7 @@ pub spec fn LiveTrip.runs_like(self, other: LiveTrip) -> Bool {
   @has_same_news(other)
     and @vessel == other.vessel
     and @joins_at == other.joins_at
+    and @wait == other.wait
     and @times == other.times
 }
 
@@ -371,16 +380,19 @@ pub fn LiveTrip.apply(edit self, issued: Int, change: Change) fails Problem {
   claim if fails { identical(self, old self) }
   claim @vessel == old @vessel
 
-  // The latest delay takes effect, and what no layover absorbs carries to the end of the trip.
+  // The latest delay takes effect, and what no layover absorbs carries to the end of the trip,
+  // unless the trip has a wait that's newer still.
   claim if succeeds
       and change is :arrives_late(delay)
-      and is_latest(old @reports, 2 * delay.call, issued) {
+      and is_latest(old @reports, 2 * delay.call, issued)
+      and not @has_wait_newer_than(issued) {
     @is_late_from(2 * delay.call, delay.seconds)
   }
 
   claim if succeeds
       and change is :leaves_late(delay)
-      and is_latest(old @reports, 2 * delay.call + 1, issued) {
+      and is_latest(old @reports, 2 * delay.call + 1, issued)
+      and not @has_wait_newer_than(issued) {
     @is_late_from(2 * delay.call + 1, delay.seconds)
   }
 
@@ -434,16 +446,8 @@ fn LiveTrip.report(edit self, event: Size, issued: Int, seconds: Int) fails Prob
 
   if @reports[event] is some(known) and known.issued > issued { return }
   @reports[event] = Report { issued, seconds }
-  @times = expected_times(scheduled_times(@schedule), carried_delays(@schedule, @reports))
-  prove every at, call in @schedule.calls {
-    if has_none_after(@reports, 2 * at) {
-      @times[2 * at + 1] == departure_after(call, @times[2 * at])
-    }
-  } by {
-    nothing_gives_way(@times, @schedule, @reports, 2 * at)
-  }
-
-  proof if is_latest(@reports, event, issued) {
+  (@wait, @times) = forecast(@schedule, @reports, @vessel, @joins_at)
+  proof if is_latest(@reports, event, issued) and not @has_wait_newer_than(issued) {
     latest_carries(self, event, Report { issued, seconds })
   }
 }
@@ -451,29 +455,33 @@ fn LiveTrip.report(edit self, event: Size, issued: Int, seconds: Int) fails Prob
 proof fn latest_carries(trip: LiveTrip, event: Size, report: Report) {
   require trip.reports.get(event) is some(known) and known == report
   require is_latest(trip.reports, event, report.issued)
+  require not trip.has_wait_newer_than(report.issued)
   claim trip.is_late_from(event, report.seconds)
 
+  waiting = with_wait(trip.reports, trip.wait)
   prove every later in event..trip.times.size {
     news_for(trip.schedule, trip.reports, later).issued == report.issued
+      and news_for(trip.schedule, waiting, later) == news_for(trip.schedule, trip.reports, later)
   }
 
-  nothing_gives_way(trip.times, trip.schedule, trip.reports, event)
+  nothing_gives_way(trip.schedule, trip.reports, event)
+  nothing_gives_way(trip.schedule, waiting, event)
 }
 
 // If no report further along is believed, each event from here on is as late as its news says.
-proof fn nothing_gives_way(times: [Int], schedule: Trip, reports: [Report?], event: Int) {
-  require schedule.is_runnable() and are_settled(times, schedule, reports)
-  require 0 <= event < times.size
-  require every later in event + 1..times.size {
+proof fn nothing_gives_way(schedule: Trip, reports: [Report?], event: Int) {
+  require schedule.is_runnable() and 0 <= event < reports.size == 2 * schedule.calls.size
+  require every later in event + 1..reports.size {
     if reports[later] is some(known) { known.issued < news_for(schedule, reports, event).issued }
   }
 
-  decreases times.size - event
-  claim every later in event..times.size {
-    times[later] == due_times(schedule)[later] + news_for(schedule, reports, later).seconds
+  decreases reports.size - event
+  claim every later in event..reports.size {
+    time_by(schedule, reports, later)
+      == due_times(schedule)[later] + news_for(schedule, reports, later).seconds
   }
 
-  if event + 1 < times.size { nothing_gives_way(times, schedule, reports, event + 1) }
+  if event + 1 < reports.size { nothing_gives_way(schedule, reports, event + 1) }
 }
 
 fn scheduled_times(schedule: Trip) -> List<Int> {
@@ -513,20 +521,20 @@ fn carried_delays(schedule: Trip, reports: [Report?]) -> List<Int> {
 
 // The news can have a trip leave a stop before it's there, or make a hop faster than it can. The
 // delay further along is never the older news, so it's the earlier event that gives way.
-fn expected_times(scheduled: [Int], delays: [Int]) -> List<Int> {
-  proved require delays.size == scheduled.size
-  claim result.size == scheduled.size
-  claim every event in 0..result.size { is_settled(result, scheduled, delays[event], event) }
+fn expected_times(schedule: Trip, reports: [Report?]) -> List<Int> {
+  proved require reports.size == 2 * schedule.calls.size
+  claim result.size == reports.size
+  claim every event, time in result { time == time_by(schedule, reports, event) }
 
   // No mix of delays makes a trip go back in time.
-  claim if scheduled.is_sorted() { result.is_sorted() }
+  claim if schedule.is_runnable() { result.is_sorted() }
 
+  scheduled = scheduled_times(schedule)
+  delays = carried_delays(schedule, reports)
   var times = List.filled_by(scheduled.size, event => scheduled[event] + delays[event])
   for next in reverse 1..times.size {
     invariant every i in 0..next - 1 { times[i] == scheduled[i] + delays[i] }
-    invariant every i in next - 1..times.size {
-      i < 0 or is_settled(times, scheduled, delays[i], i)
-    }
+    invariant every i in next - 1..times.size { i < 0 or times[i] == time_by(schedule, reports, i) }
 
     event = next - 1
     is_arrival = event % 2 == 0

@@ -3,7 +3,16 @@
 part of live
 
 // Where a vessel is between two of its trips.
-pub data Vessel { stop: Size }
+pub data Vessel {
+  stop: Size,
+  // When it's expected there, or none if it has yet to work a trip, and is ready at any time.
+  arrives: Int? = none,
+  // When the newest delay of the trip that brought it was issued, counting any wait of that trip.
+  issued: Int = Int.min_value(),
+}
+
+// A wait counts as a report of the departure from the joining call.
+data Wait { event: Size, report: Report }
 
 // The trip is joined at its first call at the vessel's stop, unless that's its last.
 spec fn LiveTrip.joins_its_vessel(self) -> Bool {
@@ -22,7 +31,80 @@ pub fn LiveTrip.take_vessel(edit self, vessel: Vessel) {
 
   @vessel = vessel
   @joins_at = joining_call(@stops, vessel)
+  (@wait, @times) = forecast(@schedule, @reports, vessel, @joins_at)
 }
+
+// The trip waits just if its vessel is ready later than it would leave on its own news.
+spec fn is_wait_for(
+  wait: Wait?,
+  schedule: Trip,
+  reports: [Report?],
+  vessel: Vessel,
+  joins_at: Size?,
+) -> Bool {
+  call = joins_at else return wait is none
+  arrives = vessel.arrives else return wait is none
+  if not 2 * call < reports.size == 2 * schedule.calls.size { return false }
+
+  ready = arrives + schedule.turnaround
+  if ready <= time_by(schedule, reports, 2 * call + 1) { return wait is none }
+  wait is some(Wait { event, report })
+    and event == 2 * call + 1
+    and report.issued == vessel.issued
+    and schedule.calls[call].leaves + report.seconds == ready
+}
+
+// The wait is among the reports, unless one that would carry to its event is at least as new.
+spec fn with_wait(reports: [Report?], wait: Wait?) -> [Report?] {
+  Wait { event, report } = wait else return reports
+  is_outranked = any earlier, known in reports {
+    earlier <= event and known is some(own) and own.issued >= report.issued
+  }
+
+  if is_outranked or event >= reports.size { reports } else { reports.with_item_at(event, report) }
+}
+
+spec fn LiveTrip.has_wait_newer_than(self, issued: Int) -> Bool {
+  @wait is some(wait) and wait.report.issued > issued
+}
+
+// Returns a trip's wait for its vessel, if it has one, and when each event is then expected.
+fn forecast(
+  schedule: Trip,
+  reports: [Report?],
+  vessel: Vessel,
+  joins_at: Size?,
+) -> (Wait?, List<Int>) {
+  proved require schedule.is_runnable() and reports.size == 2 * schedule.calls.size
+  proved require (joins_at else 0) < schedule.calls.size
+  claim is_wait_for(result.0, schedule, reports, vessel, joins_at)
+  claim are_settled(result.1, schedule, reports, result.0) and result.1.is_sorted()
+
+  own_times = expected_times(schedule, reports)
+  wait = wait_for(schedule, own_times, vessel, joins_at) else return (none, own_times)
+
+  // The trip's own news wins a tie, though a report would otherwise win by being the nearer.
+  if newest_issue(reports[..wait.event + 1]) is some(own) and own >= wait.report.issued {
+    return (wait, own_times)
+  }
+
+  var all_reports = copy reports
+  all_reports[wait.event] = wait.report
+  times = expected_times(schedule, all_reports)
+  (wait, List.filled_by(times.size, event => max(times[event], own_times[event])))
+}
+
+fn wait_for(schedule: Trip, own_times: [Int], vessel: Vessel, joins_at: Size?) -> Wait? {
+  call = try joins_at
+  event = 2 * call + 1
+  ready = (try vessel.arrives) + schedule.turnaround
+  if ready <= own_times[event] { return none }
+
+  seconds = ready - schedule.calls[call].leaves
+  Wait { event, report: Report { issued: vessel.issued, seconds } }
+}
+
+fn newest_issue(reports: [Report?]) -> Int? { reports.filter_map(report => report?.issued).max() }
 
 // The trip runs, and this is its last unskipped call, which comes after the joining one.
 spec fn LiveTrip.ends_at(self, call: Int) -> Bool {
@@ -37,8 +119,22 @@ spec fn LiveTrip.ends_at(self, call: Int) -> Bool {
 pub spec fn LiveTrip.hands_on(self, vessel: Vessel) -> Bool {
   (vessel == @vessel or any call in 0..@stops.size { @ends_at(call) })
     and every call in 0..@stops.size {
-      if @ends_at(call) { vessel.stop == @stops[call] }
+      if @ends_at(call) {
+        vessel.stop == @stops[call]
+          and vessel.arrives == @arrives(call)
+          and @has_newest_delay_of(vessel.issued)
+      }
     }
+}
+
+// The trip's newest delay was issued at this time, counting its wait. If it has none, a wait for it
+// is older than any news.
+spec fn LiveTrip.has_newest_delay_of(self, issued: Int) -> Bool {
+  not @has_wait_newer_than(issued)
+    and (every report in @reports { (report?.issued else issued) <= issued })
+    and (issued == Int.min_value()
+      or @wait?.report.issued == issued
+      or any report in @reports { report?.issued == issued })
 }
 
 pub fn LiveTrip.vessel_after(self) -> Vessel {
@@ -48,5 +144,7 @@ pub fn LiveTrip.vessel_after(self) -> Vessel {
   last = @skips.find_last_where(skip => not skip.is_withdrawn) else return @vessel
   if @is_canceled() or last <= first { return @vessel }
 
-  Vessel { stop: @stops[last] }
+  reported = newest_issue(@reports) else Int.min_value()
+  issued = max(reported, @wait?.report.issued else reported)
+  Vessel { stop: @stops[last], arrives: @arrives(last), issued }
 }

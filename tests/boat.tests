@@ -4,6 +4,7 @@ import ferry { Aboard, Change, Delay, Journey, Planner, Problem, Query, Timetabl
 import ../core/islands { at, bus, minutes, one_boat }
 
 const on_time: List<Text> = ["B 20:10-21:00", "C 21:15-22:05", "D 22:30-23:20"]
+const held_up: List<Text> = ["B 20:40-21:30", "C 21:40-22:30", "D 22:40-23:30"]
 
 fn clock(time: Int) -> Text { "{time / 3600}:{(time / 60 % 60).zero_pad(2)}" }
 
@@ -48,6 +49,10 @@ fn later_trips(planner: Planner) -> List<Text> {
 
 fn leaves_late(call: Int, count: Int) -> Change {
   :leaves_late(Delay { call, seconds: minutes(count) })
+}
+
+fn arrives_late(call: Int, count: Int) -> Change {
+  :arrives_late(Delay { call, seconds: minutes(count) })
 }
 
 fn aboard(trip: Str, next_call: Int, to: Str, now: Int) -> Query {
@@ -116,4 +121,82 @@ test "a trip that calls twice where the boat is can be boarded at both" {
   planner = after([("A", :skip_call(2))], timetable)
   expect sailings(planner, "Skerry", "Town") == ["B 20:20-20:30"]
   expect sailings(planner, "Skerry", "Main").has("B 20:40-21:00")
+}
+
+test "a late boat holds up its later trips, until their slack absorbs the wait" {
+  planner = after([("A", leaves_late(0, 40))])
+  expect later_trips(planner) == held_up
+
+  [journey] = journeys(planner, "Holm", "Town", at(22, 0)) else panic("one journey is offered")
+  expect journey.itinerary.legs.filter_map(leg => leg.ride?.trip) == ["D", "bus"]
+  expect journey.connections.map(connection => connection.spare_minutes) == [35, 0]
+  expect journey.connections[1].is_last_tonight and journey.connections[1].is_at_risk
+
+  expect journeys(after([("A", leaves_late(0, 41))]), "Holm", "Town", at(22, 0)).is_empty()
+  expect later_trips(after([("A", leaves_late(0, 10))])) == on_time
+}
+
+test "a wait goes when the news improves" {
+  expect later_trips(after([("A", leaves_late(0, 40)), ("A", arrives_late(2, 0))])) == on_time
+}
+
+test "a trip's own news beats a wait, if it's at least as new" {
+  out = Update { trip: "A", issued: 1, change: leaves_late(0, 40) }
+  back = Update {
+    trip: "B",
+    issued: each(1, 2),
+    change: each(leaves_late(0, 10), arrives_late(0, 10)),
+  }
+
+  expect later_trips(delivered([out, back])) == ["B 20:20-21:10", "C 21:20-22:10", "D 22:30-23:20"]
+}
+
+test "a wait beats older news, and newer news that agrees with it" {
+  expect later_trips(after([("B", leaves_late(0, 10)), ("A", leaves_late(0, 40))])) == held_up
+  expect later_trips(after([("A", leaves_late(0, 40)), ("B", arrives_late(2, 30))])) == held_up
+}
+
+test "a wait passes on how new it is" {
+  expect later_trips(after([("C", leaves_late(0, 0)), ("A", leaves_late(0, 40))])) == held_up
+}
+
+test "a trip that doesn't wait doesn't make its own old delay any newer" {
+  planner = after([("B", leaves_late(0, 30)), ("C", leaves_late(0, 0)), ("A", leaves_late(0, 40))])
+  expect later_trips(planner) == [held_up[0], on_time[1], on_time[2]]
+}
+
+test "a trip's own news stands where it's later than a wait, however old it is" {
+  planner = after([("B", leaves_late(1, 45)), ("A", leaves_late(0, 20))])
+  expect later_trips(planner) == ["B 20:20-21:45", "C 21:55-22:45", "D 22:55-23:45"]
+  expect sailings(planner, "Holm", "Skerry")[0] == "B 20:20-20:50"
+  expect sailings(planner, "Skerry", "Main")[0] == "B 21:25-21:45"
+}
+
+test "a boat that turns back early is waited for where it joins" {
+  planner = after([("A", :skip_call(2)), ("A", leaves_late(0, 80))])
+  expect sailings(planner, "Skerry", "Main")[0] == "B 20:50-21:10"
+  expect later_trips(planner) == ["C 21:20-22:10", "D 22:30-23:20"]
+}
+
+test "a wait passes over the trips that the boat doesn't work" {
+  expect later_trips(after([("A", leaves_late(0, 160)), ("B", :cancel)])) == ["D 22:40-23:30"]
+}
+
+test "a layover absorbs a wait" {
+  var timetable = one_boat()
+  timetable.trips[1].calls[1].arrives = at(20, 20)
+  planner = after([("A", leaves_late(0, 40))], timetable)
+  expect later_trips(planner) == ["B 20:40-21:20", "C 21:30-22:20", "D 22:30-23:20"]
+}
+
+test "news of an early arrival needn't have a trip leave before a boat that's on time is ready" {
+  expect later_trips(after([("B", arrives_late(2, -14))]))[0] == "B 20:00-20:46"
+}
+
+test "going on by the boat's next trip is a transfer, which an overdue boat isn't known to hold" {
+  planner = after([])
+  for (now, onward) in [(at(19, 20), "B"), (at(20, 0), "D")] {
+    [journey] = planner.plan(aboard("A", 2, "Main", now + minutes(30))) else panic("one is offered")
+    expect journey.itinerary.legs[1].ride?.trip == onward and journey.itinerary.transfers == 1
+  }
 }
