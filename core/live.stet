@@ -31,6 +31,9 @@ pub type Change =
   // The trip runs, but nobody can get on or off at this call.
   | skip_call(Int)
   | restore_call(Int)
+  // Another vessel takes the trip, from its first call, and goes on to work the later ones.
+  | relieve
+  | withdraw_relief
 
 // The seconds are counted from the timetable, and are negative for a trip that's early.
 pub data Delay { call: Int, seconds: Int }
@@ -44,6 +47,8 @@ pub type LiveTrip {
   skips: List<Withdrawal>,
   // The newest delay that was reported for each event.
   reports: List<Report?>,
+  // The latest word on a relief, if there has been any.
+  relief: Withdrawal?,
   // Where the trips before this one have left its vessel.
   pub readonly vessel: Vessel,
   // The call at which the vessel joins the trip, or none if it can't.
@@ -63,7 +68,7 @@ pub type LiveTrip {
   // No mix of delays makes a trip go back in time.
   claim @times.is_sorted()
   // The times are never out of date.
-  claim is_wait_for(@wait, @schedule, @reports, @vessel, @joins_at)
+  claim is_wait_for(@wait, @schedule, @reports, @worked_by(), @joins_at)
   claim are_settled(@times, @schedule, @reports, @wait)
   // No hop makes up more than five minutes, or a quarter of its scheduled time if that's more.
   claim every at in 1..@stops.size {
@@ -85,7 +90,7 @@ pub type LiveTrip {
 
 data Report { issued: Int, seconds: Int }
 
-// The latest word on whether a trip or a call has been taken out of service.
+// The latest word on whether a trip, a call or a relief has been taken out of service.
 data Withdrawal { issued: Int = Int.min_value(), is_withdrawn: Bool = false }
 
 spec fn has_none_after(reports: [Report?], event: Int) -> Bool {
@@ -178,6 +183,7 @@ pub fn LiveTrip.new(schedule: Trip, take stops: List<Size>) -> LiveTrip {
     cancellation: Withdrawal {},
     skips: List.filled(schedule.calls.size, Withdrawal {}),
     reports,
+    relief: none,
     vessel,
     joins_at: 0,
     wait: none,
@@ -198,6 +204,7 @@ pub spec fn LiveTrip.runs_as_scheduled(self) -> Bool {
 // Nothing that's known could outrank an update.
 pub spec fn LiveTrip.has_no_news(self) -> Bool {
   @cancellation.issued == Int.min_value()
+    and @relief is none
     and (every skip in @skips { skip.issued == Int.min_value() })
     and every report in @reports { report is none }
 }
@@ -245,6 +252,7 @@ pub spec fn LiveTrip.has_same_news(self, other: LiveTrip) -> Bool {
     and @cancellation == other.cancellation
     and @skips == other.skips
     and @reports == other.reports
+    and @relief == other.relief
 }
 
 // The two are the same, but for which calls close early.
@@ -298,7 +306,7 @@ pub spec fn LiveTrip.accepts(self, change: Change) -> Bool {
     :arrives_late(delay) | :leaves_late(delay) =>
       0 <= delay.call < @stops.size and -max_seconds <= delay.seconds <= max_seconds
     :skip_call(call) | :restore_call(call) => 0 <= call < @stops.size
-    :cancel | :reinstate => true
+    :cancel | :reinstate | :relieve | :withdraw_relief => true
   }
 }
 
@@ -313,6 +321,7 @@ pub spec fn LiveTrip.has_taken(self, before: LiveTrip, issued: Int, change: Chan
       change is :cancel,
       change is :reinstate,
     )
+    and is_relief_after(@relief, before.relief, issued, change)
     and (every call, known in before.skips {
       is_skipped = change is :skip_call(named) and named == call
       is_restored = change is :restore_call(named) and named == call
@@ -339,6 +348,19 @@ spec fn Withdrawal.is_revision_of(
   } else {
     self == known
   }
+}
+
+spec fn is_relief_after(
+  relief: Withdrawal?,
+  known: Withdrawal?,
+  issued: Int,
+  change: Change,
+) -> Bool {
+  if change is not (:relieve | :withdraw_relief) { return relief == known }
+
+  word = relief else return false
+  before = known else return word == Withdrawal { issued, is_withdrawn: change is :withdraw_relief }
+  word.is_revision_of(before, issued, change is :withdraw_relief, change is :relieve)
 }
 
 // The delay that a change reports for an event, if it's about that one.
@@ -407,9 +429,12 @@ pub fn LiveTrip.apply(edit self, issued: Int, change: Change) fails Problem {
 
   // A cancellation takes effect unless it's old news, and only a newer reinstatement undoes it.
   claim if change is :cancel and issued >= old @cancellation.issued { @is_canceled() }
-  claim if (old self).is_canceled() and not @is_canceled() {
+  claim if old @cancellation.is_withdrawn and not @is_canceled() {
     change is :reinstate and issued > old @cancellation.issued
   }
+
+  // Of a trip's own news, only a relief brings it back while its vessel can't join it.
+  claim if old @joins_at is none and not @is_canceled() { change is :relieve }
 
   // What's known of a cancellation, a skip or a delay is never replaced by older news.
   claim @cancellation == old @cancellation
@@ -429,6 +454,8 @@ pub fn LiveTrip.apply(edit self, issued: Int, change: Change) fails Problem {
     :reinstate => @cancellation.revise(issued, false)
     :skip_call(call) => @skips[@checked_call(call)].revise(issued, true)
     :restore_call(call) => @skips[@checked_call(call)].revise(issued, false)
+    :relieve => @revise_relief(issued, false)
+    :withdraw_relief => @revise_relief(issued, true)
   }
 }
 
@@ -445,8 +472,9 @@ fn LiveTrip.report(edit self, event: Size, issued: Int, seconds: Int) fails Prob
   }
 
   if @reports[event] is some(known) and known.issued > issued { return }
+  vessel = @worked_by()
   @reports[event] = Report { issued, seconds }
-  (@wait, @times) = forecast(@schedule, @reports, @vessel, @joins_at)
+  (@wait, @times) = forecast(@schedule, @reports, vessel, @joins_at)
   proof if is_latest(@reports, event, issued) and not @has_wait_newer_than(issued) {
     latest_carries(self, event, Report { issued, seconds })
   }

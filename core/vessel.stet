@@ -14,12 +14,20 @@ pub data Vessel {
 // A wait counts as a report of the departure from the joining call.
 data Wait { event: Size, report: Report }
 
+// Returns the vessel that works the trip. A relief is at its first stop, ready at any time.
+fn LiveTrip.worked_by(self) -> Vessel { relief_or(@vessel, @relief, @stops) }
+
+fn relief_or(vessel: Vessel, relief: Withdrawal?, stops: [Size]) -> Vessel {
+  if relief is some(word) and not word.is_withdrawn { Vessel { stop: stops[0] } } else { vessel }
+}
+
 // The trip is joined at its first call at the vessel's stop, unless that's its last.
 spec fn LiveTrip.joins_its_vessel(self) -> Bool {
+  stop = @worked_by().stop
   end = @joins_at else @stops.size - 1
   end < @stops.size
-    and (every call in 0..end { @stops[call] != @vessel.stop })
-    and if @joins_at is some(call) { call < @stops.size - 1 and @stops[call] == @vessel.stop }
+    and (every call in 0..end { @stops[call] != stop })
+    and if @joins_at is some(call) { call < @stops.size - 1 and @stops[call] == stop }
 }
 
 fn joining_call(stops: [Size], vessel: Vessel) -> Size? {
@@ -29,9 +37,21 @@ fn joining_call(stops: [Size], vessel: Vessel) -> Size? {
 pub fn LiveTrip.take_vessel(edit self, vessel: Vessel) {
   claim @vessel == vessel and @has_same_news(old self)
 
+  @set_vessels(vessel, @relief)
+}
+
+fn LiveTrip.revise_relief(edit self, issued: Int, is_withdrawn: Bool) {
+  var relief = @relief else Withdrawal { issued, is_withdrawn }
+  relief.revise(issued, is_withdrawn)
+  @set_vessels(@vessel, relief)
+}
+
+fn LiveTrip.set_vessels(edit self, vessel: Vessel, relief: Withdrawal?) {
+  working = relief_or(vessel, relief, @stops)
   @vessel = vessel
-  @joins_at = joining_call(@stops, vessel)
-  (@wait, @times) = forecast(@schedule, @reports, vessel, @joins_at)
+  @relief = relief
+  @joins_at = joining_call(@stops, working)
+  (@wait, @times) = forecast(@schedule, @reports, working, @joins_at)
 }
 
 // The trip waits just if its vessel is ready later than it would leave on its own news.
@@ -115,7 +135,8 @@ spec fn LiveTrip.ends_at(self, call: Int) -> Bool {
     and every later in call + 1..@skips.size { @skips[later].is_withdrawn }
 }
 
-// The trip leaves its vessel where it ends. If it goes nowhere, the vessel stays as it was.
+// The trip leaves its vessel where it ends. If it goes nowhere, the later trips follow the vessel
+// as it was, and not a relief.
 pub spec fn LiveTrip.hands_on(self, vessel: Vessel) -> Bool {
   (vessel == @vessel or any call in 0..@stops.size { @ends_at(call) })
     and every call in 0..@stops.size {

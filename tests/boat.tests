@@ -200,3 +200,49 @@ test "going on by the boat's next trip is a transfer, which an overdue boat isn'
     expect journey.itinerary.legs[1].ride?.trip == onward and journey.itinerary.transfers == 1
   }
 }
+
+test "a relief waits for nothing, and works the later trips" {
+  news = each(Change.cancel, Change.skip_call(2), leaves_late(0, 40))
+  expect later_trips(after([("A", news), ("B", :relieve)])) == on_time
+}
+
+test "the later trips follow the old boat if the relief goes nowhere" {
+  expect later_trips(after([("B", :cancel), ("B", :relieve)])) == on_time[2..]
+  expect later_trips(after([("A", :cancel), ("B", :relieve), ("B", :cancel)])) == on_time[1..]
+
+  // A leaves the old boat at Skerry, where C picks it up.
+  planner =
+    after([("A", :skip_call(2)), ("B", :relieve), ("B", :skip_call(1)), ("B", :skip_call(2))])
+  expect later_trips(planner) == on_time[2..]
+  expect sailings(planner, "Skerry", "Holm") == ["C 21:35-22:05"]
+}
+
+test "a relief undoes no delay or skip" {
+  expect later_trips(after([("B", leaves_late(0, 30)), ("B", :relieve)])) == held_up
+  expect later_trips(after([("B", :skip_call(0)), ("B", :relieve)])) == on_time[1..]
+}
+
+test "a relief is withdrawn by news that's at least as new" {
+  late = Update { trip: "A", issued: 1, change: leaves_late(0, 40) }
+  issued = each(2, Int.min_value())
+  relief = Update { trip: "B", issued, change: :relieve }
+  withdrawal = Update { trip: "B", issued: issued + each(0, 1), change: :withdraw_relief }
+  expect later_trips(delivered([late, relief])) == on_time
+  expect later_trips(delivered([late, relief, withdrawal])) == held_up
+}
+
+test "an older withdrawal doesn't undo a relief" {
+  expect later_trips(after([("A", :cancel), ("B", :withdraw_relief), ("B", :relieve)])) == on_time
+}
+
+test "a relief and its withdrawal are accepted for any known trip" {
+  var planner = Planner.new(one_boat())
+  change = each(Change.relieve, Change.withdraw_relief)
+  planner.apply(Update { trip: each("A", "D", "bus"), issued: 1, change })
+  expect later_trips(planner) == on_time
+  expect sailings(planner, "Main", "Town") == ["bus 23:30-23:55"]
+  expect planner.apply(Update { trip: "ark", issued: 1, change }) fails Problem {
+    kind: :unknown_trip,
+    ..,
+  }
+}
