@@ -6,7 +6,7 @@ import random { Rng }
 import ./model { Model }
 
 // Returns a multiple of five minutes, or a second or two more, so that limits are often just met.
-fn any_duration(edit rng: Rng, max_minutes: Int) -> Int {
+pub fn any_duration(edit rng: Rng, max_minutes: Int) -> Int {
   300 * rng.between(0, max_minutes / 5) + if rng.chance(0.3) { rng.between(1, 2) } else { 0 }
 }
 

@@ -4,6 +4,7 @@
 import ferry { Aboard, Call, Change, Delay, Planner, Query, Timetable, Trip, Update, WalkingLink }
 import random { Rng }
 import ./model { Model, exits, never_goes_back }
+import ./returns { with_returns }
 
 const stops: List<Text> = ["a", "b", "c", "d", "e", "f", "g", "h"]
 const night_end = 3600
@@ -47,12 +48,14 @@ fn any_update(edit rng: Rng, trips: [Trip], issued: Int) -> Update {
   trip = trips[rng.below(trips.size)]
   call = rng.below(trip.calls.size)
   delay = Delay { call, seconds: 60 * rng.between(-1, 1) }
-  change: Change = match rng.below(8) {
+  change: Change = match rng.below(10) {
     0 => :cancel
     1 => :reinstate
     2 => :skip_call(call)
     3 => :restore_call(call)
-    4 | 5 => :arrives_late(delay)
+    4 => :relieve
+    5 => :withdraw_relief
+    6 | 7 => :arrives_late(delay)
     else => :leaves_late(delay)
   }
 
@@ -65,7 +68,7 @@ fn arrivals(planner: Planner, query: Query) -> List<(Int, Int)> {
 
 fn after_each_update(seed: u64, check: fn(Planner, Model, edit Rng)) {
   var rng = random.new(seed)
-  timetable = town(edit rng)
+  timetable = with_returns(edit rng, town(edit rng))
   var planner = Planner.new(timetable), updates = List<Update>()
   for issued in 0..12 {
     check(planner, Model.new(timetable, updates), edit rng)

@@ -1,7 +1,7 @@
-// A slow, plain planner, written from the rules in SPEC.md and NOTES.md. It shares the library's
-// types and none of its code, and tries every ride and walk again until nothing improves.
+// A slow, plain planner, written from the rules in SPEC.md, NOTES.md and README.md. It shares the
+// library's types and none of its code, and tries every ride and walk again until nothing improves.
 
-import ferry { Call, Itinerary, Journey, Leg, Query, Timetable, Trip, Update, WalkingLink }
+import ferry { Call, Delay, Itinerary, Journey, Leg, Query, Timetable, Trip, Update, WalkingLink }
 
 pub data Model { timetable: Timetable, trips: List<Trip> }
 
@@ -13,8 +13,7 @@ pub type Score = (Int, Int)
 
 // The updates are in the order that they were delivered.
 pub fn Model.new(timetable: Timetable, updates: [Update]) -> Model {
-  running =
-    timetable.trips.map(trip => as_running(trip, updates.filter(news => news.trip == trip.id)))
+  running = timetable.trips.map(trip => with_its_vessel(timetable, updates, trip).0)
   trips = running.map(trip => {
     with_loop_cutoffs(trip, Model {
       timetable,
@@ -39,6 +38,63 @@ fn with_loop_cutoffs(trip: Trip, others: Model) -> Trip {
   }
 
   Trip { id: trip.id, calls }
+}
+
+// `issued` is that of the newest delay of the trip that brought it.
+data Boat { stop: Text, arrives: Int? = none, issued: Int = before_any_news }
+
+const before_any_news = -1_000_000
+
+// Returns a trip as it runs, and the vessel that the next trip follows.
+fn with_its_vessel(timetable: Timetable, updates: [Update], trip: Trip) -> (Trip, Boat) {
+  at_the_start = Boat { stop: trip.calls[0].stop }
+  old_boat = match timetable.trips.first_where(other => trip.follows == other.id) {
+    some(followed) => with_its_vessel(timetable, updates, followed).1
+    none => at_the_start
+  }
+
+  // Issue times are spread out, so that a wait can be just older than the news that it ties with.
+  var news = updates
+    .filter(update => update.trip == trip.id)
+    .map(update => { Update { ..update, issued: 2 * update.issued + 1 } })
+
+  has_relief = news.any(update => update.change == :relieve)
+    and not is_withdrawn(news, :withdraw_relief, :relieve)
+  boat = if has_relief { at_the_start } else { old_boat }
+  last = trip.calls.size - 1
+  joins = trip.calls.find_where(call => call.stop == boat.stop) else last
+  latest = news.map(update => update.issued + 1).max() else 0
+  if joins == last {
+    news.push(Update { trip: trip.id, issued: latest, change: :cancel })
+  }
+
+  for call in 0..joins {
+    news.push(Update { trip: trip.id, issued: latest, change: :skip_call(call) })
+  }
+
+  alone = as_running(trip, news)
+  if boat.arrives is some(arrives) and arrives + trip.turnaround > alone.calls[joins].leaves {
+    wait = Delay { call: joins, seconds: arrives + trip.turnaround - trip.calls[joins].leaves }
+    news.push(Update { trip: trip.id, issued: 2 * boat.issued, change: :leaves_late(wait) })
+  }
+
+  var running = as_running(trip, news)
+  for at, call in alone.calls {
+    running.calls[at].arrives = max(running.calls[at].arrives, call.arrives)
+    running.calls[at].leaves = max(running.calls[at].leaves, call.leaves)
+  }
+
+  delays = news.filter(update => update.change is :arrives_late(_) | :leaves_late(_))
+  issued = delays.map(update => update.issued.floor_div(2)).max() else before_any_news
+  for at in reverse joins + 1..=last {
+    if is_withdrawn(news, :cancel, :reinstate) { break }
+    if is_withdrawn(news, :skip_call(at), :restore_call(at)) { continue }
+
+    call = running.calls[at]
+    return (running, Boat { stop: call.stop, arrives: call.arrives, issued })
+  }
+
+  (running, old_boat)
 }
 
 fn as_running(trip: Trip, updates: [Update]) -> Trip {

@@ -6,6 +6,7 @@ import ferry {
 }
 import random { Rng }
 import ./model { Model, exits, never_goes_back }
+import ./returns { with_returns }
 import ./ties { boards_with_most_to_spare, check_setting_off }
 
 const stop_count = 6
@@ -65,12 +66,14 @@ fn any_update(edit rng: Rng, trips: [Trip]) -> Update {
   trip = trips[rng.below(trips.size)]
   call = rng.below(trip.calls.size)
   delay = Delay { call, seconds: rng.between(-5, 25) }
-  change: Change = match rng.below(10) {
+  change: Change = match rng.below(12) {
     0 => :cancel
     1 => :reinstate
     2 => :skip_call(call)
     3 => :restore_call(call)
-    4..=6 => :arrives_late(delay)
+    4 => :relieve
+    5 => :withdraw_relief
+    6..=8 => :arrives_late(delay)
     else => :leaves_late(delay)
   }
 
@@ -80,7 +83,7 @@ fn any_update(edit rng: Rng, trips: [Trip]) -> Update {
 // Asks questions before the storm, and after each burst of news.
 fn through_a_storm(seed: u64, check: fn(Planner, Model, edit Rng)) {
   var rng = random.new(seed)
-  timetable = rounded(archipelago(edit rng), each(1, 15))
+  timetable = with_returns(edit rng, rounded(archipelago(edit rng), each(1, 15)))
   var planner = Planner.new(timetable), updates = List<Update>()
   for _ in 0..4 {
     model = Model.new(timetable, updates)
