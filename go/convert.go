@@ -31,7 +31,7 @@ func (a *arena) text(s string) C.ferry_Text {
 
 func toTime(t time.Time) C.int64_t { return C.int64_t(t.Unix()) }
 
-// A part of a second counts as a whole one, so that a walk or a cutoff is never made shorter.
+// A part of a second counts as a whole one, so that a walk, a cutoff or a turnaround is never made shorter.
 func toSeconds(d time.Duration) C.int64_t {
 	seconds := C.int64_t(d / time.Second)
 	if d%time.Second > 0 {
@@ -52,8 +52,11 @@ func (a *arena) timetable(t Timetable) *C.ferry_Timetable {
 }
 
 func (a *arena) trip(t Trip) C.ferry_Trip {
-	out := C.ferry_Trip{id: a.text(t.ID)}
+	out := C.ferry_Trip{id: a.text(t.ID), turnaround: toSeconds(t.Turnaround)}
 	out.calls.data, out.calls.size = toList(a, t.Calls, a.call)
+	if t.Follows != "" {
+		out.follows = C.ferry_TextOrNone{is_some: true, value: a.text(t.Follows)}
+	}
 	return out
 }
 
@@ -126,6 +129,10 @@ func (a *arena) update(u Update) *C.ferry_Update {
 		change.kind, *member[C.int64_t](&change.anon0) = C.ferry_Change_skip_call, delay.call
 	case RestoreCall:
 		change.kind, *member[C.int64_t](&change.anon0) = C.ferry_Change_restore_call, delay.call
+	case Relieve:
+		change.kind = C.ferry_Change_relieve
+	case WithdrawRelief:
+		change.kind = C.ferry_Change_withdraw_relief
 	default:
 		a.err = fmt.Errorf("%w: an update of %q has an unknown Change", ErrMalformed, u.Trip)
 	}

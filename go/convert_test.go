@@ -15,7 +15,7 @@ func mailBoat() Timetable {
 	return Timetable{
 		Stops: []string{"Pier", "Skerry", "Stack", "Calf", "Holm"},
 		Trips: []Trip{
-			{"mail", []Call{
+			{ID: "mail", Calls: []Call{
 				{Stop: "Pier", Arrives: at(9, 50), Leaves: at(10, 0), Cutoff: 1 * time.Minute},
 				{Stop: "Skerry", Arrives: at(10, 20), Leaves: at(10, 31), Cutoff: 2 * time.Minute},
 				{Stop: "Stack", Arrives: at(10, 50), Leaves: at(11, 2), Cutoff: 3 * time.Minute},

@@ -45,6 +45,10 @@ const (
 	OutOfRange      ProblemKind = C.ferry_ProblemKind_out_of_range
 	AfterLastNight  ProblemKind = C.ferry_ProblemKind_after_last_night
 	TripCanceled    ProblemKind = C.ferry_ProblemKind_trip_canceled
+	FollowedTwice   ProblemKind = C.ferry_ProblemKind_followed_twice
+	StartsElsewhere ProblemKind = C.ferry_ProblemKind_starts_elsewhere
+	NoTimeToTurn    ProblemKind = C.ferry_ProblemKind_no_time_to_turn
+	FollowsInARing  ProblemKind = C.ferry_ProblemKind_follows_in_a_ring
 )
 
 var (

@@ -13,7 +13,7 @@ var islandTime = time.FixedZone("islands", -3*60*60)
 func at(hour, minute int) time.Time { return time.Date(2027, 1, 6, hour, minute, 0, 0, islandTime) }
 
 func run(id, from string, leaves time.Time, to string, arrives time.Time, cutoff time.Duration) Trip {
-	return Trip{id, []Call{
+	return Trip{ID: id, Calls: []Call{
 		{Stop: from, Arrives: leaves, Leaves: leaves, Cutoff: cutoff},
 		{Stop: to, Arrives: arrives, Leaves: arrives},
 	}}

@@ -17,6 +17,13 @@ type Timetable struct {
 type Trip struct {
 	ID    string
 	Calls []Call
+
+	// Follows is the ID of the trip that the same vessel works just before this one, or is empty.
+	// This trip then waits for the vessel, and doesn't make the calls that the vessel can't.
+	Follows string
+
+	// Turnaround is the least time from the vessel's arrival to its departure on this trip.
+	Turnaround time.Duration
 }
 
 // A Call is a trip's visit to a stop. Elsewhere it's named by its index in Trip.Calls.

@@ -13,7 +13,7 @@ type Update struct {
 	Trip   string
 	Issued time.Time // Newer news wins, to the microsecond, in whatever order updates are applied.
 	Change Change
-	Call   int           // The index of the call, for any change but Cancel and Reinstate.
+	Call   int           // The index of the call, for a delay, SkipCall or RestoreCall.
 	Delay  time.Duration // Counted from the timetable, in whole seconds. It's negative if early.
 }
 
@@ -27,6 +27,8 @@ const (
 	Reinstate
 	SkipCall // The trip runs, but nobody can get on or off at Call.
 	RestoreCall
+	Relieve        // Another vessel takes the trip from its first call, and works the later trips.
+	WithdrawRelief // This wins a tie with Relieve.
 )
 
 // Apply takes in a batch of updates, which a query sees all together or not at all.
