@@ -54,6 +54,10 @@ func main() {
 	report(ferry.Update{Trip: "night boat", Issued: at(23, 55), Change: ferry.LeavesLate, Delay: 30 * time.Minute})
 	onTheBus.LeaveAfter = at(23, 55)
 	ask("23:55, the night boat is held for the bus", onTheBus)
+
+	// There's no news of the boat back, but it's the same boat.
+	fromHolm := ferry.Query{From: ferry.Stop("Holm"), To: "Pier", LeaveAfter: at(25, 0)}
+	ask("01:00, on Holm, the 01:40 boat back waits for the night boat to get in", fromHolm)
 }
 
 func show(heading string, journeys []ferry.Journey) {
@@ -113,6 +117,9 @@ func timetable() ferry.Timetable {
 	}
 
 	const minute = time.Minute
+	boatBack := trip("boat back", at(25, 40), 60*minute, 10*minute, "Holm", "Pier")
+	boatBack.Follows, boatBack.Turnaround = "night boat", 15*minute
+
 	return ferry.Timetable{
 		Stops: []string{"Kirkton", "Mill", "Harbor", "Pier", "Skerry", "Holm"},
 		Trips: []ferry.Trip{
@@ -122,6 +129,7 @@ func timetable() ferry.Timetable {
 			trip("launch", at(21, 25), 20*minute, 5*minute, "Skerry", "Holm"),
 			trip("car ferry", at(21, 20), 40*minute, 15*minute, "Pier", "Skerry", "Holm"),
 			trip("night boat", at(24, 20), 60*minute, 10*minute, "Pier", "Holm"),
+			boatBack,
 			trip("morning boat", at(31, 0), 60*minute, 10*minute, "Pier", "Holm"),
 		},
 		Walks: []ferry.WalkingLink{

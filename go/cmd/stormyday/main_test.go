@@ -61,4 +61,7 @@ func Example() {
 	//     23:55-00:15 late bus to Harbor
 	//     00:15-00:20 walk to Pier
 	//     00:50-01:50 night boat to Holm (20 min spare; the last tonight)
+	// 01:00, on Holm, the 01:40 boat back waits for the night boat to get in
+	//   Arrive 03:05, transfers: 0
+	//     02:05-03:05 boat back to Pier (55 min spare; the last tonight)
 }
