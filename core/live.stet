@@ -3,7 +3,7 @@
 // Reports are kept and the times are worked out from them, so it doesn't matter in which order a
 // feed delivers its news.
 
-part vessel
+part vessel, proofs/vessel
 
 import ./timetable { Call, Problem, Trip, max_seconds }
 
@@ -34,6 +34,8 @@ pub type Change =
   // Another vessel takes the trip, from its first call, and goes on to work the later ones.
   | relieve
   | withdraw_relief
+
+pub spec fn Change.is_delay(self) -> Bool { self is :arrives_late(_) | :leaves_late(_) }
 
 // The seconds are counted from the timetable, and are negative for a trip that's early.
 pub data Delay { call: Int, seconds: Int }
@@ -78,20 +80,33 @@ pub type LiveTrip {
   }
   // A trip that's in ten minutes before a layover ends leaves on time, unless there's news of that
   // departure or of a later call. A wait counts as such news.
-  claim every at, call in @schedule.calls {
-    if call.leaves - call.arrives > 600
-        and @times[2 * at] <= call.leaves - 600
-        and has_none_after(with_wait(@reports, @wait), 2 * at) {
-      @times[2 * at + 1] == call.leaves
-    }
-  }
+  claim ends_layovers_on_time(@times, @schedule, with_wait(@reports, @wait))
   // Waiting for a vessel never makes any time earlier.
   claim every event, time in @times { time >= time_by(@schedule, @reports, event) }
+  // It never leaves before its vessel is ready, unless it has a relief or news that's at least as
+  // new.
+  claim @has_relief() or waits_until_ready(@times, @schedule, @reports, @vessel, @joins_at)
+  // Nobody can board until it has called where its vessel is, unless it has a relief.
+  claim @has_relief() or every call in 0..@stops.size {
+    if not @is_out_of_service(call) {
+      any earlier in 0..=call { @stops[earlier] == @vessel.stop }
+    }
+  }
 
 data Report { issued: Int, seconds: Int }
 
 // The latest word on whether a trip, a call or a relief has been taken out of service.
 data Withdrawal { issued: Int = Int.min_value(), is_withdrawn: Bool = false }
+
+spec fn ends_layovers_on_time(times: [Int], schedule: Trip, reports: [Report?]) -> Bool {
+  times.size == 2 * schedule.calls.size and every at, call in schedule.calls {
+    if call.leaves - call.arrives > 600
+        and times[2 * at] <= call.leaves - 600
+        and has_none_after(reports, 2 * at) {
+      times[2 * at + 1] == call.leaves
+    }
+  }
+}
 
 spec fn has_none_after(reports: [Report?], event: Int) -> Bool {
   every other, report in reports { other <= event or report is none }
@@ -171,8 +186,7 @@ spec fn departure_after(call: Call, arrives: Int) -> Int {
 pub fn LiveTrip.new(schedule: Trip, take stops: List<Size>) -> LiveTrip {
   proved require schedule.is_runnable() and stops.size == schedule.calls.size
   claim result.schedule == schedule and result.stops == stops
-  claim result.runs_as_scheduled() and result.has_no_news()
-  claim result.vessel == Vessel { stop: stops[0] }
+  claim result.is_fresh() and result.is_at_its_start()
 
   vessel = Vessel { stop: stops[0] }
   times = scheduled_times(schedule)
@@ -203,9 +217,10 @@ pub spec fn LiveTrip.runs_as_scheduled(self) -> Bool {
 
 // Nothing that's known could outrank an update.
 pub spec fn LiveTrip.has_no_news(self) -> Bool {
-  @cancellation.issued == Int.min_value()
+  @cancellation == Withdrawal {}
     and @relief is none
-    and (every skip in @skips { skip.issued == Int.min_value() })
+    and @wait is none
+    and (every skip in @skips { skip == Withdrawal {} })
     and every report in @reports { report is none }
 }
 
@@ -401,6 +416,7 @@ pub fn LiveTrip.apply(edit self, issued: Int, change: Change) fails Problem {
   claim if succeeds { @has_taken(old self, issued, change) }
   claim if fails { identical(self, old self) }
   claim @vessel == old @vessel
+  claim if change.is_delay() { @goes_like(old self) }
 
   // The latest delay takes effect, and what no layover absorbs carries to the end of the trip,
   // unless the trip has a wait that's newer still.

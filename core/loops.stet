@@ -10,7 +10,7 @@ import ./instants {
   landing_place, lands_at, reach_survives, reaches_alike,
 }
 import ./live { LiveTrip, Update }
-import ./network { Network }
+import ./network { Network, follows_vessels_alike, only_its_follower_lags, vessel_keeps_its_stop }
 
 // Each call has the timetable's cutoff, unless it has a way back, and then it has one of a second.
 pub spec fn closes_just_loops(network: Network) -> Bool {
@@ -57,6 +57,9 @@ pub fn close_loops(edit network: Network, instants: Instants) {
   proved require instants.matches(network)
   claim instants.matches(network) and network.runs_like(old network)
   claim closes_just_loops(network)
+  claim if (old network).follows_vessels() { network.follows_vessels() } by {
+    follows_vessels_alike(old network, network)
+  }
 
   for number in 0..network.trips.size { _ = review(edit network, instants, number) }
 }
@@ -64,8 +67,10 @@ pub fn close_loops(edit network: Network, instants: Instants) {
 // Takes in an update, passes it down the vessel's later trips, and returns those that it changed.
 pub fn follow_update(edit network: Network, edit instants: Instants, update: Update) -> List<Size> {
   proved require instants.matches(network) and closes_just_loops(network)
-  claim closes_just_loops(network)
+  proved require network.follows_vessels()
+  claim closes_just_loops(network) and network.follows_vessels()
   claim succeeds == (old network).accepts(update)
+  claim if update.change.is_delay() { network.goes_like(old network) }
   claim if fails {
     identical(network, old network) and identical(instants, old instants)
   }
@@ -84,13 +89,28 @@ pub fn follow_update(edit network: Network, edit instants: Instants, update: Upd
 
   var changed: List<Size> = [number], affected = Set<Size>()
   replace_trip(edit network, edit instants, number, trip, edit affected)
+  proof only_its_follower_lags(old network, network, number)
   while network.knock_on(number) is some((next, follower)) {
+    invariant instants.matches(network) and network.lags_only_after(number)
+    invariant network.has_taken(old network, update)
+    invariant if update.change.is_delay() { network.goes_like(old network) }
+    invariant is_reviewed_except(network, changed, affected)
+    invariant every at, was in old network.trips { changed.has(at) or network.trips[at] == was }
+
+    proof if update.change.is_delay() {
+      vessel_keeps_its_stop(old network, network, number, follower.vessel)
+    }
+
+    spec before = network
     replace_trip(edit network, edit instants, next, follower, edit affected)
+    proof only_its_follower_lags(before, network, next)
     changed.push(next)
     number = next
   }
 
+  spec passed_down = network
   review_all(edit network, instants, affected, edit changed)
+  proof follows_vessels_alike(passed_down, network)
   changed
 }
 

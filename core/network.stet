@@ -1,6 +1,8 @@
 // A timetable that has been checked and is kept up to date, with its stops and trips numbered.
 
-import ./live { LiveTrip, Update, Vessel }
+part proofs/network
+
+import ./live { LiveTrip, Update, Vessel, ends_alike, fresh_trip_hands_on, hands_on_alike }
 import ./timetable { Problem, Timetable, Trip, WalkingLink, is_in_range }
 
 pub type Network {
@@ -50,9 +52,8 @@ pub spec fn Network.is_fresh_from(self, timetable: Timetable) -> Bool {
 }
 
 spec fn Network.has_trips(self, schedules: [Trip]) -> Bool {
-  @trips.size == schedules.size and every number, trip in @trips {
-    trip.schedule == schedules[number] and trip.runs_as_scheduled() and trip.has_no_news()
-  }
+  @trips.size == schedules.size
+    and every number, trip in @trips { trip.schedule == schedules[number] and trip.is_fresh() }
 }
 
 spec fn Network.has_walks(self, walks: [WalkingLink]) -> Bool {
@@ -68,7 +69,20 @@ spec fn Network.has_walks(self, walks: [WalkingLink]) -> Bool {
 
 // Each trip has its vessel as the trip that it follows leaves it.
 pub spec fn Network.follows_vessels(self) -> Bool {
+  opaque
+
   every number in 0..@trips.size { @has_its_vessel(number) }
+}
+
+// The same, except that the trip that follows this one may have yet to learn where its vessel is.
+pub spec fn Network.lags_only_after(self, changed: Size) -> Bool {
+  opaque
+
+  claim if result { changed < @trips.size }
+
+  changed < @trips.size and every number in 0..@trips.size {
+    @has_its_vessel(number) or @followers.get(changed) == number
+  }
 }
 
 // A vessel begins at its first trip's first stop.
@@ -76,7 +90,7 @@ pub spec fn Network.has_its_vessel(self, number: Size) -> Bool {
   require number < @trips.size
 
   trip = @trips[number]
-  id = trip.schedule.follows else return trip.vessel == Vessel { stop: trip.stops[0] }
+  id = trip.schedule.follows else return trip.is_at_its_start()
   followed = @trip_numbers.get(id) else return false
   @followers.get(followed) == number and @trips[followed].hands_on(trip.vessel)
 }
@@ -97,11 +111,12 @@ pub fn Network.new(timetable: Timetable) -> Network fails Problem {
 
   for done, trip in timetable.trips {
     invariant network.has_trips(timetable.trips[..done])
+    invariant every added in network.trips { added.is_at_its_start() }
 
     network.add_trip(trip)
   }
 
-  for number in 0..timetable.trips.size { network.add_follower(number) }
+  network.add_followers()
   network.check_for_rings()
 
   for done, walk in timetable.walks {
@@ -123,8 +138,8 @@ fn Network.add_trip(edit self, trip: Trip) fails Problem {
   claim if succeeds {
     @trips.last() is some(added)
       and added.schedule == trip
-      and added.runs_as_scheduled()
-      and added.has_no_news()
+      and added.is_fresh()
+      and added.is_at_its_start()
       and @trips == old @trips + [added]
   }
 
@@ -136,7 +151,37 @@ fn Network.add_trip(edit self, trip: Trip) fails Problem {
   @trips.push(LiveTrip.new(trip, stops))
 }
 
+fn Network.add_followers(edit self) fails Problem {
+  proved require every trip in @trips { trip.is_fresh() and trip.is_at_its_start() }
+  claim if succeeds { @is_still_fresh(old self) and @follows_vessels() }
+
+  for number in 0..@trips.size {
+    invariant @is_still_fresh(old self)
+    invariant every other, trip in @trips {
+      if other < number { @has_its_vessel(other) } else { trip.is_at_its_start() }
+    }
+
+    @add_follower(number)
+  }
+}
+
+spec fn Network.is_still_fresh(self, before: Network) -> Bool {
+  @trips.size == before.trips.size
+    and every number, trip in @trips { trip.is_fresh() and trip.is_same_trip(before.trips[number]) }
+}
+
 fn Network.add_follower(edit self, number: Size) fails Problem {
+  proved require number < @trips.size and @trips[number].is_at_its_start()
+  proved require every trip in @trips { trip.is_fresh() }
+  claim if succeeds { @is_still_fresh(old self) and @has_its_vessel(number) }
+  claim if succeeds {
+    every other, was in old @trips {
+      other == number
+        or (@trips[other] == was
+          and (@has_its_vessel(other) or not (old self).has_its_vessel(other)))
+    }
+  }
+
   trip = @trips[number].schedule
   id = trip.follows else return
   followed = @trip_numbers.get(id)
@@ -148,7 +193,15 @@ fn Network.add_follower(edit self, number: Size) fails Problem {
 
   trip.check_after(@trips[followed].schedule)
   @followers[followed] = number
-  @trips[number].take_vessel(@trips[followed].vessel_after())
+  vessel = @trips[followed].vessel_after()
+  proof fresh_trip_hands_on(@trips[followed], vessel)
+  @trips[number].take_vessel(vessel)
+  prove every handed: Vessel {
+    @trips[number].hands_on(handed) == (old @trips)[number].hands_on(handed)
+  } by {
+    fresh_trip_hands_on(@trips[number], handed)
+    fresh_trip_hands_on((old @trips)[number], handed)
+  }
 }
 
 // No trip is followed twice, so any that no vessel comes to from its first trip is in a ring.
@@ -218,6 +271,15 @@ pub spec fn Network.has_taken(self, before: Network, update: Update) -> Bool {
 // If a trip's follower has yet to learn where the vessel now is, returns the follower's number, and
 // the follower as it will then run.
 pub fn Network.knock_on(self, number: Size) -> (Size, LiveTrip)? {
+  proved require @lags_only_after(number)
+  claim if result is none { @follows_vessels() }
+  claim if result is some((next, follower)) {
+    @followers.get(number) == next
+      and follower.has_same_news(@trips[next])
+      and (follower.vessel.stop != @trips[next].vessel.stop or follower.goes_like(@trips[next]))
+      and @trips[number].hands_on(follower.vessel)
+  }
+
   next = try @followers.get(number)
   vessel = @trips[number].vessel_after()
   if vessel == @trips[next].vessel { return none }
@@ -240,8 +302,15 @@ pub spec fn Network.runs_like(self, other: Network) -> Bool {
   @stops == other.stops
     and identical(@links, other.links)
     and @night_ends == other.night_ends
+    and identical(@followers, other.followers)
     and @trips.size == other.trips.size
     and every number, trip in @trips { trip.runs_like(other.trips[number]) }
+}
+
+// Each trip makes the same calls in both, or is canceled in both, though its times may differ.
+pub spec fn Network.goes_like(self, other: Network) -> Bool {
+  @trips.size == other.trips.size
+    and every number, trip in @trips { trip.goes_like(other.trips[number]) }
 }
 
 // The two have the same walks, and the same trips but for one.

@@ -48,10 +48,13 @@ export fn Planner.new(timetable: Timetable) -> Planner fails Problem {
   Planner { network, instants, forward, backward }
 }
 
-// Takes in a delay or a cancellation. An update that's refused changes nothing.
+// Takes in a delay, a cancellation or a relief. An update that's refused changes nothing.
 export fn Planner.apply(edit self, update: Update) fails Problem {
   claim succeeds == (old @network).accepts(update)
   claim if succeeds { @network.has_taken(old @network, update) } else { identical(self, old self) }
+
+  // A delay never brings back a canceled trip or a skipped call, and never takes one away.
+  claim if update.change.is_delay() { @network.goes_like(old @network) }
 
   changed = follow_update(edit @network, edit @instants, update)
   for done, number in changed {

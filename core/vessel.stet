@@ -21,6 +21,8 @@ fn relief_or(vessel: Vessel, relief: Withdrawal?, stops: [Size]) -> Vessel {
   if relief is some(word) and not word.is_withdrawn { Vessel { stop: stops[0] } } else { vessel }
 }
 
+spec fn LiveTrip.has_relief(self) -> Bool { @relief is some(word) and not word.is_withdrawn }
+
 // The trip is joined at its first call at the vessel's stop, unless that's its last.
 spec fn LiveTrip.joins_its_vessel(self) -> Bool {
   stop = @worked_by().stop
@@ -34,10 +36,35 @@ fn joining_call(stops: [Size], vessel: Vessel) -> Size? {
   stops[..stops.size - 1].find(vessel.stop)
 }
 
+pub spec fn LiveTrip.is_at_its_start(self) -> Bool { @vessel == Vessel { stop: @stops[0] } }
+
+// The two are joined at the same call and make the same ones after it, though maybe at other times.
+pub spec fn LiveTrip.goes_like(self, other: LiveTrip) -> Bool {
+  @is_same_trip(other)
+    and @cancellation == other.cancellation
+    and @skips == other.skips
+    and @vessel.stop == other.vessel.stop
+    and @joins_at == other.joins_at
+}
+
+// The trip is as the timetable has it.
+pub spec fn LiveTrip.is_fresh(self) -> Bool {
+  @runs_as_scheduled() and @has_no_news() and @joins_at == 0
+}
+
+spec fn LiveTrip.is_in_time_for(self, vessel: Vessel) -> Bool {
+  vessel.stop == @stops[0]
+    and vessel.arrives is some(arrives)
+    and arrives + @schedule.turnaround <= @schedule.calls[0].leaves
+}
+
 pub fn LiveTrip.take_vessel(edit self, vessel: Vessel) {
   claim @vessel == vessel and @has_same_news(old self)
+  claim if vessel.stop == old @vessel.stop { @goes_like(old self) }
+  claim if (old self).is_fresh() and @is_in_time_for(vessel) { @is_fresh() }
 
   @set_vessels(vessel, @relief)
+  proof if (old self).is_fresh() { no_news_is_on_time(@schedule, @reports) }
 }
 
 fn LiveTrip.revise_relief(edit self, issued: Int, is_withdrawn: Bool) {
@@ -88,6 +115,21 @@ spec fn LiveTrip.has_wait_newer_than(self, issued: Int) -> Bool {
   @wait is some(wait) and wait.report.issued > issued
 }
 
+// From the joining call on, the trip leaves once its vessel is ready, unless it has a delay of its
+// own that's as new as the vessel's.
+spec fn waits_until_ready(
+  times: [Int],
+  schedule: Trip,
+  reports: [Report?],
+  vessel: Vessel,
+  joins_at: Size?,
+) -> Bool {
+  first = joins_at else return true
+  arrives = vessel.arrives else return true
+  (any report in reports { report is some(own) and own.issued >= vessel.issued })
+    or every event, time in times { event <= 2 * first or time >= arrives + schedule.turnaround }
+}
+
 // Returns a trip's wait for its vessel, if it has one, and when each event is then expected.
 fn forecast(
   schedule: Trip,
@@ -99,6 +141,10 @@ fn forecast(
   proved require (joins_at else 0) < schedule.calls.size
   claim is_wait_for(result.0, schedule, reports, vessel, joins_at)
   claim are_settled(result.1, schedule, reports, result.0) and result.1.is_sorted()
+  claim ends_layovers_on_time(result.1, schedule, with_wait(reports, result.0))
+      and waits_until_ready(result.1, schedule, reports, vessel, joins_at) by {
+    settled_times_keep_the_rules(result.1, schedule, reports, vessel, joins_at, result.0)
+  }
 
   own_times = expected_times(schedule, reports)
   wait = wait_for(schedule, own_times, vessel, joins_at) else return (none, own_times)
@@ -138,6 +184,8 @@ spec fn LiveTrip.ends_at(self, call: Int) -> Bool {
 // The trip leaves its vessel where it ends. If it goes nowhere, the later trips follow the vessel
 // as it was, and not a relief.
 pub spec fn LiveTrip.hands_on(self, vessel: Vessel) -> Bool {
+  opaque
+
   (vessel == @vessel or any call in 0..@stops.size { @ends_at(call) })
     and every call in 0..@stops.size {
       if @ends_at(call) {
