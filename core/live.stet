@@ -508,7 +508,6 @@ proof fn latest_carries(trip: LiveTrip, event: Size, report: Report) {
       and news_for(trip.schedule, waiting, later) == news_for(trip.schedule, trip.reports, later)
   }
 
-  nothing_gives_way(trip.schedule, trip.reports, event)
   nothing_gives_way(trip.schedule, waiting, event)
 }
 

@@ -111,7 +111,6 @@ pub fn Network.new(timetable: Timetable) -> Network fails Problem {
 
   for done, trip in timetable.trips {
     invariant network.has_trips(timetable.trips[..done])
-    invariant every added in network.trips { added.is_at_its_start() }
 
     network.add_trip(trip)
   }
@@ -156,7 +155,6 @@ fn Network.add_followers(edit self) fails Problem {
   claim if succeeds { @is_still_fresh(old self) and @follows_vessels() }
 
   for number in 0..@trips.size {
-    invariant @is_still_fresh(old self)
     invariant every other, trip in @trips {
       if other < number { @has_its_vessel(other) } else { trip.is_at_its_start() }
     }

@@ -64,7 +64,6 @@ pub fn LiveTrip.take_vessel(edit self, vessel: Vessel) {
   claim if (old self).is_fresh() and @is_in_time_for(vessel) { @is_fresh() }
 
   @set_vessels(vessel, @relief)
-  proof if (old self).is_fresh() { no_news_is_on_time(@schedule, @reports) }
 }
 
 fn LiveTrip.revise_relief(edit self, issued: Int, is_withdrawn: Bool) {

@@ -45,7 +45,6 @@ pub proof fn vessel_keeps_its_stop(
     and vessel.stop == before.trips[next].vessel.stop
 
   if network.followers.get(number) is some(next) {
-    prove before.has_its_vessel(next)
     ends_alike(before.trips[number], before.trips[next].vessel, network.trips[number], vessel)
   }
 }

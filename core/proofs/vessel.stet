@@ -2,16 +2,6 @@
 
 part of live
 
-proof fn no_news_is_on_time(schedule: Trip, reports: [Report?]) {
-  require schedule.is_runnable() and reports.size == 2 * schedule.calls.size
-  require every report in reports { report is none }
-  claim every event in 0..reports.size {
-    time_by(schedule, reports, event) == due_times(schedule)[event]
-  }
-
-  nothing_gives_way(schedule, reports, 0)
-}
-
 proof fn settled_times_keep_the_rules(
   times: [Int],
   schedule: Trip,
@@ -37,7 +27,6 @@ proof fn settled_times_keep_the_rules(
   if wait is some(Wait { event, report }) and every known in reports {
     known is none or (known is some(own) and own.issued < report.issued)
   } {
-    prove news_for(schedule, waiting, event) == report
     nothing_gives_way(schedule, waiting, event)
   }
 }
@@ -46,8 +35,6 @@ proof fn settled_times_keep_the_rules(
 pub proof fn hands_on_alike(trip: LiveTrip, other: LiveTrip, vessel: Vessel) {
   require other.runs_like(trip) and trip.hands_on(vessel)
   claim other.hands_on(vessel)
-
-  prove every call in 0..trip.stops.size { other.ends_at(call) == trip.ends_at(call) }
 }
 
 // A trip with no news leaves its vessel at its last call, on time.
@@ -57,15 +44,10 @@ pub proof fn fresh_trip_hands_on(trip: LiveTrip, vessel: Vessel) {
   spec last = trip.stops.size - 1
   claim trip.hands_on(vessel)
     == (vessel == Vessel { stop: trip.stops[last], arrives: trip.schedule.calls[last].arrives })
-
-  prove every call in 0..trip.stops.size { trip.ends_at(call) == (call == last) }
-  prove trip.ends_at(last)
 }
 
 // Delays make no difference to where a trip leaves its vessel.
 pub proof fn ends_alike(trip: LiveTrip, vessel: Vessel, other: LiveTrip, others: Vessel) {
   require other.goes_like(trip) and trip.hands_on(vessel) and other.hands_on(others)
   claim vessel.stop == others.stop
-
-  prove every call in 0..trip.stops.size { other.ends_at(call) == trip.ends_at(call) }
 }
