@@ -488,7 +488,7 @@ fn LiveTrip.report(edit self, event: Size, issued: Int, seconds: Int) fails Prob
   }
 
   if @reports[event] is some(known) and known.issued > issued { return }
-  vessel = @worked_by()
+  vessel = relief_or(@vessel, @relief, @stops)
   @reports[event] = Report { issued, seconds }
   (@wait, @times) = forecast(@schedule, @reports, vessel, @joins_at)
   proof if is_latest(@reports, event, issued) and not @has_wait_newer_than(issued) {

@@ -14,14 +14,16 @@ pub data Vessel {
 // A wait counts as a report of the departure from the joining call.
 data Wait { event: Size, report: Report }
 
-// Returns the vessel that works the trip. A relief is at its first stop, ready at any time.
-fn LiveTrip.worked_by(self) -> Vessel { relief_or(@vessel, @relief, @stops) }
+spec fn LiveTrip.has_relief(self) -> Bool { @relief is some(word) and not word.is_withdrawn }
+
+// The vessel that works the trip. A relief is at its first stop, ready at any time.
+spec fn LiveTrip.worked_by(self) -> Vessel {
+  if @has_relief() { Vessel { stop: @stops[0] } } else { @vessel }
+}
 
 fn relief_or(vessel: Vessel, relief: Withdrawal?, stops: [Size]) -> Vessel {
   if relief is some(word) and not word.is_withdrawn { Vessel { stop: stops[0] } } else { vessel }
 }
-
-spec fn LiveTrip.has_relief(self) -> Bool { @relief is some(word) and not word.is_withdrawn }
 
 // The trip is joined at its first call at the vessel's stop, unless that's its last.
 spec fn LiveTrip.joins_its_vessel(self) -> Bool {
