@@ -20,6 +20,12 @@ That follows a traveler through a stormy evening:
         00:02-00:07 walk to Pier
         00:20-01:20 night boat to Holm (3 min spare; AT RISK, and the last tonight)
 
+The night boat is then held for the bus, and its return waits for it:
+
+    01:00, on Holm, the 01:40 boat back waits for the night boat to get in
+      Arrive 03:05, transfers: 0
+        02:05-03:05 boat back to Pier (55 min spare; the last tonight)
+
 ## Call it from Go
 Add `require islands/ferry v0.0.0` and `replace islands/ferry => PATH/TO/go` to your go.mod.
 
@@ -91,6 +97,48 @@ trip, with the same limit on each hop.
   shown, so report the departure again.
 - News of an early arrival can move a departure before its scheduled time, even from a layover.
 
+## What it guesses that a vessel will do
+A trip may name the trip that it `Follows`, which its boat or bus works just before, and a `Turnaround`:
+the least time from the vessel's arrival to its departure, zero by default. Trips may be listed in any
+order. A timetable is refused, naming a trip at fault, if a followed trip is unknown, is followed twice
+or doesn't end where its follower starts, if trips follow one another in a ring, or if a turnaround is
+negative or longer than the timetable leaves for it.
+
+**A vessel stays where it's left.** It begins at its first trip's first stop, ready at any time. It joins
+each trip at that trip's first call at the stop where it is, and earlier calls count as skipped. If
+there's no such call, or only the last, the trip counts as canceled until news puts the vessel back.
+A trip leaves the vessel at its last unskipped call, at the expected arrival. If it's canceled, or has no
+such call after the joining one, the vessel stays as it was.
+- A vessel never moves empty, so a sailing that it goes to fetch isn't offered. Delaying or reinstating
+  that trip doesn't help. Report a relief.
+- Canceling a trip leaves its vessel where it started, even if it had sailed. For one that's cut short,
+  skip the calls that it won't reach. A skipped last call is taken to mean that it never got there.
+- Someone who's really aboard a trip that counts as canceled has their query refused.
+
+**A trip waits for its vessel.** The vessel is ready at its arrival plus the turnaround of the trip that
+it joins. If that's later than the trip would leave the joining call on its own news, the wait counts as
+a report that it leaves then, with the usual rules for layovers, cutoffs and making up time. That report
+is as new as the newest delay of the trip that brought the vessel, counting any wait of that trip, and
+the waiting trip's own news wins a tie. Where its own news alone, however old, gives a later time, that
+time stands. A wait passes down the vessel's trips until slack absorbs it, and shrinks or goes when the
+news improves.
+- A crew that turns around faster, or a spare boat that nobody reports, leaves before the time that's
+  shown. Report the departure, or a relief.
+- A trip's own news is believed if it's at least as new, even if it has the trip leave before its vessel
+  is in. So a feed that keeps repeating "on time" for the return hides the wait. A cancellation, a skip
+  or a relief doesn't make a wait any newer.
+- An old delay of the waiting trip isn't cleared by better news of its vessel. Report it again.
+- A delay that's only known because someone is aboard an overdue trip doesn't pass on, so they may not
+  be offered their own boat's next trip. Going on by that is a transfer like any other.
+
+**A relief takes over.** `Relieve` says that another vessel takes a trip, which then starts from its first
+call and waits for nothing. Later trips follow the relief, or the old vessel if that trip is canceled or
+skips every call after its first. `WithdrawRelief` undoes it. The newer wins, and on a tie the withdrawal
+does. Both are accepted for any known trip.
+- A relief undoes no reported cancellation, skip or delay, so undo those too.
+- Nothing says where a relief comes from. If it's taken off other trips, report those.
+- If the old vessel takes over again, report that as a relief too.
+
 ## Limits that the server has to allow for
 - **Refuse news that's dated in the future.** The library has no clock, so it believes each `Issued`
   time. A reinstatement that's dated tomorrow would outrank tonight's cancellation.
@@ -122,6 +170,7 @@ Arriving by a time is the same search, on a second index in which time runs back
 |-|-|
 | ferry.stet, core/planner.stet | The library's types and calls |
 | core/timetable, network, live | The timetable, and what updates do to it |
+| core/vessel | Where a trip's vessel joins it, how long it waits, and where it leaves the vessel |
 | core/loops, instants | Which calls close a second early, because a way back to them takes no time |
 | core/lane, index, scan | The index and the search |
 | core/query, aboard, itinerary, journey, tradeoff | From a query to journeys with fallbacks |
@@ -136,6 +185,7 @@ about 30 µs, and a query about 2 ms. After 100,000 random delays and cancellati
 about 13 ms. `go test -v -run Large` in go/ measures those. An update takes longer on a route with
 more trips: about 1 ms if it has 20,000, of 30 calls each. It also grows with the square of the number
 of trips that lead to one another within a single second: 7 ms if 100 make the same ten calls at once.
+An update takes about 2 ms if its wait passes down all of a vessel's thousand trips.
 
 ## What's proved
 These hold for every timetable, stream of updates and query. The claims are on `Planner` and its
@@ -152,7 +202,7 @@ core/aboard.stet.
 - Boarding closes by the timetable's cutoff, and whoever reaches the stop at that very second gets on.
   The one exception is a call with no cutoff whose next two hops take no time. It closes a second early
   just when walks or other trips lead back to it from two or more hops on, in that same second on the live
-  times. So a trip at another time of day never costs anyone a boarding.
+  times. So a trip at another time of day never makes a call close early.
 - A query is refused only if it has a bad number, names an unknown stop, trip or call, or is from
   aboard a canceled trip.
 
@@ -170,14 +220,24 @@ core/aboard.stet.
   news.
 - A valid update is accepted, and recorded for its own trip and no other, unless newer news of the
   same thing is known. A refused one changes nothing.
-- The latest delay takes effect, and what no layover absorbs carries to the end of the trip. With
-  several, the times follow the rules above and in NOTES.md, and never go backward.
+- The latest delay takes effect, unless the trip has a wait that's newer still, and what no layover
+  absorbs carries to the end of the trip. With several, the times follow the rules above and in NOTES.md,
+  and never go backward.
 - No hop makes up more than five minutes, or a quarter of its scheduled time if that's more.
 - A trip that's in ten minutes or more before its layover ends leaves on time, unless a delay has been
-  reported for that departure or a later call.
+  reported for that departure or a later call, or it waits for its vessel at one of those.
 - Nobody gets on or off a canceled trip, or at a skipped call. Only a newer reinstatement undoes a
-  cancellation.
+  reported cancellation. No delay changes which trips run, or which calls they make.
 - After every update, both indexes match the live trips, and no trip overtakes another in its lane.
+
+**Vessels**
+- After every update, each trip has its vessel where and when the trips before it leave that, and is
+  joined, waits and is relieved by the rules above.
+- No trip is shown leaving a call that it makes before its vessel is ready, unless it has a relief, or a
+  delay of its own that's at least as new as the wait would be.
+- Nobody is offered a boarding until the trip has called where its vessel is, unless it has a relief.
+- No time is earlier than the trip's own news alone would make it.
+- An update changes no other trip that follows none, but for which calls close early.
 
 **Where the proofs stop.** They cover the calls that return. It isn't proved that a call ends, or that
 no index or sum in it is out of range. Those are checked as it runs, and would stop it with
@@ -193,6 +253,7 @@ without the search's help. It's proved never to reject one, and stays as a secon
 - which of two journeys with the same time and transfers is offered, and where a trip is boarded
 - that journeys come with the fewest transfers first, and each fallback has as few as it can
 - that a journey's time to set off is the last moment for its first ride
+- that a vessel's trips come out the same in whatever order the news is delivered
 - which timetables are refused, and the reason that's given for any refusal.
 
 The Go package is only tested: by examples that follow each value to the library and back, on the
