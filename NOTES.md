@@ -1,7 +1,10 @@
 # Notes
 
 ## Open questions about the spec
-None.
+- Should a fixed cutoff really hold whatever the news? A boat can be expected to leave before its printed
+  closing time, and rule 1 forbids offering it once it has gone. So boarding then closes as it leaves.
+- Is a boat that's delayed until morning a fallback, if its fixed check-in closes that night? It's taken
+  not to be, since rule 3 would otherwise go unkept for someone who spends the night on the pier.
 
 ## Rules that must always hold
 1. I can really make every journey that I'm offered, on the latest information: nothing in it is
@@ -23,11 +26,16 @@ None.
    own that's at least as new.
 10. I'm never offered a boarding at a call that the vessel won't make, unless the trip has a relief.
 11. Waiting for a vessel never makes any time earlier.
+12. Where check-in is fixed, I'm never told that I can get there after the printed closing time, however
+    late the boat is.
 
 ## Other rules
 - The timetable says when each night ends. A fallback counts if all of its rides are boarded by then,
   even if the last one arrives later.
-- A boarding cutoff moves with its delay.
+- A boarding cutoff moves with its delay, unless the timetable fixes it for that call. Boarding then closes
+  at the scheduled departure less the cutoff, or as the trip leaves if that's sooner.
+- A wait is overnight if a night ends before the expected departure less the cutoff, fixed or not. A
+  fallback's ride counts as boarded at that time, or when its boarding closes if that's later.
 - Arriving by a time trades setting off later against transfers.
 - A connection is at risk if it has no fallback that night, and less spare time than the query's
   margin, which is ten minutes by default.
@@ -55,12 +63,12 @@ None.
 - A trip that's cut short is reported by skipping each call that it won't reach.
 - A traveler who reaches a stop at the very second that boarding closes gets on. There's no other
   minimum time to change, so a bus stop that needs one gives its calls a cutoff.
-- The one exception is a call with no cutoff whose next two hops take no time. It closes a second early
-  while a way back to it runs at the second that it leaves, on the latest information, so that nobody
-  boards a bus at a call that it has left.
+- The one exception is a call that would close just as its trip leaves, and whose next two hops take no
+  time. Fixed or not, it closes a second early while a way back to it runs at the second that it leaves, on
+  the latest information, so that nobody boards a bus at a call that it has left.
 - A way back starts at a call two or more hops on, where I can get off in that same second. It's made of
   walks and other trips' rides that take no time. A ride counts even if its own call closes a second
-  early, but not if it's canceled, skips either stop or has a cutoff in the timetable.
+  early, but not if it's canceled, skips either stop or has a cutoff that closes it before it leaves.
 - A walk may join any number of links. Walking isn't a transfer, so a journey on foot competes with
   a direct ride.
 - A fallback starts at the connection's stop, one second after boarding closes, and may be on foot.
