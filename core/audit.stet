@@ -101,7 +101,7 @@ fn can_ride(network: Network, terms: Terms, leg: Leg, ride: Ride, ready: Int) ->
   Ride { from_call: on, to_call: off, .. } = ride
   if not 0 <= on < off < calls.size { return false }
 
-  closes = trip.leaves(on) - trip.cutoff(on)
+  closes = trip.boarding_closes(on)
   trip.can_board(on)
     and calls[on].stop == leg.from
     and trip.leaves(on) == leg.leaves

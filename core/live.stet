@@ -242,7 +242,15 @@ pub fn LiveTrip.leaves(self, call: Size) -> Int {
 }
 
 // Returns the last moment at which a traveler can reach the stop and still board.
-pub fn LiveTrip.boarding_closes(self, call: Size) -> Int { @leaves(call) - @cutoff(call) }
+pub fn LiveTrip.boarding_closes(self, call: Size) -> Int {
+  require call < @stops.size
+
+  due = @schedule.calls[call]
+  departure = if due.fixed_cutoff { due.leaves } else { @leaves(call) }
+
+  // A trip that's early may be gone before a fixed cutoff.
+  min(departure - due.cutoff, @leaves(call) - Int(@closes_early[call]))
+}
 
 pub fn LiveTrip.cutoff(self, call: Size) -> Int {
   require call < @stops.size

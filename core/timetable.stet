@@ -37,6 +37,8 @@ pub data Call {
   cutoff: Int = 0,
   no_boarding: Bool = false,
   no_alighting: Bool = false,
+  // The cutoff counts from the scheduled departure, and doesn't move with a delay.
+  fixed_cutoff: Bool = false,
 }
 
 // A walk in one direction.

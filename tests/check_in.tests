@@ -1,0 +1,162 @@
+// A car ferry whose check-in closes at the printed time, by what a traveler is offered.
+
+import ferry { Aboard, Delay, Itinerary, Planner, Query, Timetable, Update }
+import ../core/islands { at, bus, minutes }
+
+fn car_ferry(cutoff: Int = minutes(20), is_fixed: Bool = true) -> Timetable {
+  var out = bus("ferry", [("Pier", at(21, 0)), ("Skerry", at(21, 30)), ("Holm", at(22, 0))])
+  out.calls[0].cutoff = cutoff
+  out.calls[0].fixed_cutoff = is_fixed
+  out.calls[1].cutoff = minutes(5)
+
+  var launch = bus("launch", [("Pier", at(22, 0)), ("Holm", at(22, 50))])
+  launch.calls[0].cutoff = minutes(5)
+
+  var back = bus("return", [("Holm", at(22, 20)), ("Pier", at(23, 20))])
+  back.calls[0].cutoff = minutes(20)
+  back.calls[0].fixed_cutoff = true
+  back.follows = "ferry"
+  back.turnaround = minutes(10)
+
+  Timetable {
+    stops: ["Town", "Pier", "Skerry", "Holm"],
+    trips: [
+      bus("bus1", [("Town", at(20, 0)), ("Pier", at(20, 30))]),
+      bus("bus2", [("Town", at(20, 40)), ("Pier", at(21, 10))]),
+      out,
+      launch,
+      back,
+    ],
+    night_ends: [at(28, 0), at(52, 0)],
+  }
+}
+
+fn late(trip: Str, seconds: Int) -> Update {
+  Update { trip, issued: 1, change: :leaves_late(Delay { call: 0, seconds }) }
+}
+
+fn delayed(timetable: Timetable = car_ferry(), seconds: Int = minutes(40)) -> Planner {
+  var planner = Planner.new(timetable)
+  planner.apply(late("ferry", seconds))
+  planner
+}
+
+fn leaving(from: Str, to: Str, leave_after: Int) -> Query {
+  Query { from: :stop(from), to, leave_after }
+}
+
+fn aboard(trip: Str, next_call: Int, to: Str, now: Int) -> Query {
+  Query { from: :aboard(Aboard { trip, next_call }), to, leave_after: now }
+}
+
+fn clock(time: Int) -> Text { "{time / 3600}:{(time / 60 % 60).zero_pad(2)}" }
+
+// Gives the time to set off, the rides and the arrival, as in "20:00 bus1 ferry 22:00".
+fn outline(way: Itinerary) -> Text {
+  trips = way.legs.filter_map(leg => leg.ride?.trip).join(" ")
+  "{clock(way.leaves)} {trips} {clock(way.arrives)}"
+}
+
+fn offers(planner: Planner, query: Query) -> List<Text> {
+  planner.plan(query).map(journey => outline(journey.itinerary))
+}
+
+// Sums up each connection of the journey with the fewest transfers.
+fn connections(planner: Planner, query: Query) -> List<Text> {
+  journey = planner.plan(query)[0]
+  journey.connections.map(connection => {
+    leg = journey.itinerary.legs[connection.leg]
+    closes = leg.ride?.boarding_closes else panic("a connection is a boarding")
+    var line = "by {clock(closes)} for {clock(leg.leaves)} +{connection.spare_minutes}"
+    if connection.fallback is some(fallback) { line.add(" or {outline(fallback)}") }
+    if connection.is_last_tonight { line.add(" last") }
+    if connection.is_at_risk { line.add(" at risk") }
+    if connection.is_overnight { line.add(" overnight") }
+    line
+  })
+}
+
+test "with no news, a fixed cutoff is like any other" {
+  planner = Planner.new(car_ferry(is_fixed: each(true, false)))
+  query = leaving("Town", "Holm", at(19, 50))
+  expect offers(planner, query) == ["20:00 bus1 ferry 22:00"]
+  expect connections(planner, query)[1] == "by 20:40 for 21:00 +10 or 21:55 launch 22:50"
+}
+
+test "check-in for a late boat closes at the printed second, if it's fixed" {
+  query = leaving("Pier", "Holm", at(20, 40))
+  expect offers(delayed(), query) == ["20:40 ferry 22:40"]
+  expect connections(delayed(), query) == ["by 20:40 for 21:40 +0 or 21:55 launch 22:50"]
+  expect offers(delayed(), leaving("Pier", "Holm", at(20, 40) + 1)) == ["21:55 launch 22:50"]
+
+  moving = delayed(car_ferry(is_fixed: false))
+  expect connections(moving, query) == ["by 21:20 for 21:40 +40 or 21:55 launch 22:50"]
+}
+
+test "arriving by a time, a late boat is no reason to take a later bus" {
+  query = Query { ..leaving("Town", "Holm", at(19, 50)), arrive_by: at(22, 45) }
+  expect offers(delayed(), query) == ["20:00 bus1 ferry 22:40"]
+  expect offers(delayed(car_ferry(is_fixed: false)), query) == ["20:40 bus2 ferry 22:40"]
+}
+
+test "a bus that gets in after check-in closes is no fallback" {
+  var planner = delayed()
+  planner.apply(Update { trip: "launch", issued: 1, change: :cancel })
+  query = leaving("Town", "Holm", at(19, 50))
+  expect offers(planner, query) == ["20:00 bus1 ferry 22:40"]
+  expect connections(planner, query)
+    == ["by 20:00 for 20:00 +10 last", "by 20:40 for 21:40 +10 last"]
+}
+
+test "someone aboard a bus can't change to a boat whose check-in has closed" {
+  query = aboard("bus2", 1, "Holm", at(21, 0))
+  expect offers(delayed(), query) == ["21:00 bus2 launch 22:50"]
+  expect connections(delayed(), query) == ["by 21:55 for 22:00 +45 last"]
+}
+
+test "someone aboard the boat stays on after check-in has closed" {
+  expect offers(delayed(), aboard("ferry", 0, "Holm", at(21, 15))) == ["21:15 ferry 22:40"]
+}
+
+test "the same trip's other cutoffs still move" {
+  expect connections(delayed(), leaving("Skerry", "Holm", at(22, 0)))
+    == ["by 22:05 for 22:10 +5 last at risk"]
+}
+
+test "a wait for the boat doesn't move its return's check-in" {
+  query = leaving("Holm", "Pier", at(21, 55))
+  expect offers(delayed(), query) == ["22:00 return 23:50"]
+  expect connections(delayed(), query) == ["by 22:00 for 22:50 +5 last at risk"]
+  expect offers(delayed(), leaving("Holm", "Pier", at(22, 1))) == []
+}
+
+test "a fixed cutoff of zero closes at the scheduled departure" {
+  planner = delayed(car_ferry(cutoff: 0))
+  expect connections(planner, leaving("Pier", "Holm", at(21, 0)))
+    == ["by 21:00 for 21:40 +0 or 21:55 launch 22:50"]
+  expect offers(planner, leaving("Pier", "Holm", at(21, 0) + 1)) == ["21:55 launch 22:50"]
+}
+
+test "two trips of one route may have different kinds of cutoff" {
+  var extra = bus("extra", [("Pier", at(20, 50)), ("Skerry", at(21, 20)), ("Holm", at(21, 50))])
+  extra.calls[0].cutoff = minutes(20)
+  var timetable = car_ferry()
+  timetable.trips.push(extra)
+  var planner = delayed(timetable)
+  planner.apply(late("extra", minutes(40)))
+
+  // The extra boat closes after the ferry, though it sails first.
+  query = leaving("Pier", "Holm", each(at(20, 30), at(21, 10)))
+  expect connections(planner, query)[0].ends_with("or 21:55 launch 22:50")
+  expect offers(planner, query) == ["21:10 extra 22:30"]
+}
+
+test "an early boat keeps its printed closing time, unless it's gone by then" {
+  query = leaving("Pier", "Holm", at(20, 30))
+  expect connections(delayed(seconds: minutes(-10)), query)
+    == ["by 20:40 for 20:50 +10 or 21:55 launch 22:50"]
+
+  gone = delayed(seconds: minutes(-25))
+  expect connections(gone, query) == ["by 20:35 for 20:35 +5 or 21:55 launch 22:50"]
+  expect offers(gone, leaving("Pier", "Holm", at(20, 35) + 1)) == ["21:55 launch 22:50"]
+}
