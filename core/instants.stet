@@ -22,7 +22,7 @@ pub spec fn boards_at(trip: LiveTrip, call: Int, place: Place) -> Bool {
   is_instant(trip, call, place.second)
     and place.spot == :ashore(trip.stops[call])
     and trip.can_board(call)
-    and trip.schedule.calls[call].cutoff == 0
+    and trip.is_open_as_it_leaves(call)
 }
 
 // The hop takes no time, and someone who makes it can get off at this place.
@@ -225,7 +225,7 @@ pub fn boarding_place(trip: LiveTrip, call: Size) -> Place? {
   claim every place: Place { (result == place) == boards_at(trip, call, place) }
 
   second = try instant_of(trip, call)
-  if not trip.can_board(call) or trip.schedule.calls[call].cutoff != 0 { return none }
+  if not trip.can_board(call) or not trip.is_open_as_it_leaves(call) { return none }
   Place { second, spot: :ashore(trip.stops[call]) }
 }
 

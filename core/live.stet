@@ -245,11 +245,23 @@ pub fn LiveTrip.leaves(self, call: Size) -> Int {
 pub fn LiveTrip.boarding_closes(self, call: Size) -> Int {
   require call < @stops.size
 
+  // A trip that's early may be gone before a fixed cutoff.
+  min(@cut_off_at(call), @leaves(call) - Int(@closes_early[call]))
+}
+
+// Returns whether the call's cutoff lets someone board at the second that the trip leaves.
+pub fn LiveTrip.is_open_as_it_leaves(self, call: Size) -> Bool {
+  require call < @stops.size
+
+  @cut_off_at(call) >= @leaves(call)
+}
+
+fn LiveTrip.cut_off_at(self, call: Size) -> Int {
+  require call < @stops.size
+
   due = @schedule.calls[call]
   departure = if due.fixed_cutoff { due.leaves } else { @leaves(call) }
-
-  // A trip that's early may be gone before a fixed cutoff.
-  min(departure - due.cutoff, @leaves(call) - Int(@closes_early[call]))
+  departure - due.cutoff
 }
 
 pub fn LiveTrip.cutoff(self, call: Size) -> Int {

@@ -1,11 +1,12 @@
 import ./islands { at, bus, with_trips }
 import ./live { Change, Delay }
 import ./planner { Planner }
+import ./query { Query }
 import ./timetable { Problem, Timetable, Trip, WalkingLink }
 
 fn at_nine(id: Str, stops: [Str]) -> Trip { bus(id, stops.map(stop => (stop, at(9, 0)))) }
 
-// Returns the first trip's cutoffs, after some news of it.
+// Returns how long before it leaves each of the first trip's calls closes, after some news of it.
 fn first_cutoffs(timetable: Timetable, news: [Change] = []) -> List<Int> {
   var network = Network.new(timetable), instants = Instants.new(network)
   close_loops(edit network, instants)
@@ -15,7 +16,7 @@ fn first_cutoffs(timetable: Timetable, news: [Change] = []) -> List<Int> {
   }
 
   trip = network.trips[0]
-  List.filled_by(trip.stops.size, call => trip.cutoff(call))
+  List.filled_by(trip.stops.size, call => trip.leaves(call) - trip.boarding_closes(call))
 }
 
 test "a call only gets a cutoff if a ride or a walk leads back to it in no time" {
@@ -53,6 +54,32 @@ test "a way back still counts if it starts beyond a call that's skipped" {
 
   expect first_cutoffs(timetable, [:skip_call(2)]) == [1, 0, 0, 0]
   expect first_cutoffs(timetable, [:skip_call(3)]) == [0, 0, 0, 0]
+}
+
+test "a fixed cutoff closes early too, if the trip leaves by then and there's a way back" {
+  var ring = at_nine("ring", ["Kirkton", "Mill", "Kirkton"])
+  cutoff = each(0, 60)
+  ring.calls[0].cutoff = cutoff
+  ring.calls[0].fixed_cutoff = true
+
+  // The ring leaves this long after its printed closing time.
+  lag = each(-30, 0, 30)
+  news = Change.leaves_late(Delay { call: 0, seconds: lag - cutoff })
+  expect first_cutoffs(with_trips([ring]), [news]) == [max(lag, 1), 0, 0]
+}
+
+test "a ride with a fixed cutoff is only a way back if it's still open as it leaves" {
+  (due, cutoff, is_open) =
+    each((at(9, 0), 0, true), (at(8, 59), 0, false), (at(9, 1), 60, true), (at(9, 1), 61, false))
+
+  var back = bus("back", [("Harbor", due), ("Kirkton", due)])
+  back.calls[0].cutoff = cutoff
+  back.calls[0].fixed_cutoff = true
+  var town = Planner.new(with_trips([at_nine("out", ["Kirkton", "Mill", "Harbor"]), back]))
+  change = Change.leaves_late(Delay { call: 0, seconds: at(9, 0) - due })
+  town.apply(Update { trip: "back", issued: 1, change })
+  query = Query { from: :stop("Kirkton"), to: "Mill", leave_after: at(9, 0) }
+  expect town.plan(query).is_empty() == is_open
 }
 
 test "a loop doesn't hide a bad timetable" {
