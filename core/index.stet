@@ -124,7 +124,7 @@ spec fn is_call_of(trip: LiveTrip, at: Size, call: TimedCall) -> Bool {
   call.halt.stop == trip.stops[at]
     and call.halt.can_board == trip.can_board(at)
     and call.halt.can_alight == trip.can_alight(at)
-    and call.closes == trip.leaves(at) - trip.cutoff(at)
+    and call.closes == trip.closing_time(at)
     and call.arrives == trip.arrives(at)
 }
 
@@ -134,7 +134,7 @@ spec fn is_mirrored_call_of(trip: LiveTrip, at: Size, call: TimedCall) -> Bool {
   call.halt.stop == trip.stops[at]
     and call.halt.can_board == trip.can_alight(at)
     and call.halt.can_alight == trip.can_board(at)
-    and -call.arrives == trip.leaves(at) - trip.cutoff(at)
+    and -call.arrives == trip.closing_time(at)
     and -call.closes == trip.arrives(at)
 }
 

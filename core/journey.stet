@@ -80,7 +80,7 @@ pub fn assess(
 
       // Someone who plans ahead for a deadline isn't waiting until they set off.
       is_waiting = query.goal() == :arrive_early or not connections.is_empty()
-      is_overnight = is_waiting and network.night_end(ready) is some(end) and end < closes
+      is_overnight = is_waiting and outlasts_the_night(network, ride, ready)
       connections.push(
         connection(position, closes - ready, query.margin_minutes, fallback, is_overnight)
       )
@@ -91,6 +91,11 @@ pub fn assess(
   }
 
   Journey { itinerary, connections }
+}
+
+fn outlasts_the_night(network: Network, ride: Ride, ready: Int) -> Bool {
+  trip = network.trip(ride.trip) else panic("a ride names a trip of its network")
+  network.night_end(ready) is some(end) and end < trip.embarks(ride.from_call)
 }
 
 fn connection(

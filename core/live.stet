@@ -244,6 +244,7 @@ pub fn LiveTrip.leaves(self, call: Size) -> Int {
 // Returns the last moment at which a traveler can reach the stop and still board.
 pub fn LiveTrip.boarding_closes(self, call: Size) -> Int {
   require call < @stops.size
+  claim result == @closing_time(call)
 
   // A trip that's early may be gone before a fixed cutoff.
   min(@cut_off_at(call), @leaves(call) - Int(@closes_early[call]))
@@ -264,11 +265,33 @@ fn LiveTrip.cut_off_at(self, call: Size) -> Int {
   departure - due.cutoff
 }
 
-pub fn LiveTrip.cutoff(self, call: Size) -> Int {
+// Returns when the wait at the stop is taken to end. That moves with a delay even where the cutoff
+// is fixed, since someone who has checked in is still on the pier.
+pub fn LiveTrip.embarks(self, call: Size) -> Int {
   require call < @stops.size
-  claim never panics
+  claim result == @embarking_time(call)
 
-  if @closes_early[call] { 1 } else { @schedule.calls[call].cutoff }
+  @leaves(call) - max(@schedule.calls[call].cutoff, Int(@closes_early[call]))
+}
+
+// When boarding would close if the cutoff moved with the delay.
+pub spec fn LiveTrip.embarking_time(self, call: Size) -> Int {
+  require call < @stops.size
+
+  cutoff = @schedule.calls[call].cutoff
+  @leaves(call) - if cutoff == 0 and @closes_early[call] { 1 } else { cutoff }
+}
+
+// A fixed cutoff closes at the printed time, unless the trip leaves by then.
+pub spec fn LiveTrip.closing_time(self, call: Size) -> Int {
+  require call < @stops.size
+
+  due = @schedule.calls[call]
+  if not due.fixed_cutoff { return @embarking_time(call) }
+
+  printed = due.leaves - due.cutoff
+  if printed < @leaves(call) { return printed }
+  @leaves(call) - if @closes_early[call] { 1 } else { 0 }
 }
 
 pub fn LiveTrip.close_early(edit self, take calls: List<Bool>) {

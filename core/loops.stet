@@ -12,7 +12,7 @@ import ./instants {
 import ./live { LiveTrip, Update }
 import ./network { Network, follows_vessels_alike, only_its_follower_lags, vessel_keeps_its_stop }
 
-// Each call has the timetable's cutoff, unless it has a way back, and then it has one of a second.
+// Just the calls that have a way back close a second early.
 pub spec fn closes_just_loops(network: Network) -> Bool {
   opaque
 
@@ -23,13 +23,11 @@ spec fn is_reviewed(network: Network, number: Size) -> Bool {
   require number < network.trips.size
 
   trip = network.trips[number]
-  every at, call in trip.schedule.calls {
-    trip.cutoff(at) == if has_way_back(network, number, at) { 1 } else { call.cutoff }
-  }
+  every at, is_early in trip.closes_early { is_early == has_way_back(network, number, at) }
 }
 
-// The call has no cutoff, and its next two hops take no time. Someone could get off after those, or
-// further on, and be back at it in that same second by walks and other trips.
+// The call is open as the trip leaves, and its next two hops take no time. Someone could get off
+// after those, or further on, and be back at it in that same second by walks and other trips.
 spec fn has_way_back(network: Network, number: Size, call: Size) -> Bool {
   opaque
 

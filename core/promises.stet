@@ -105,7 +105,7 @@ pub spec fn is_running(network: Network, leg: Leg, ride: Ride) -> Bool {
     and leg.to == calls[ride.to_call].stop
     and leg.leaves == trip.leaves(ride.from_call)
     and leg.arrives == trip.arrives(ride.to_call)
-    and ride.boarding_closes == leg.leaves - trip.cutoff(ride.from_call)
+    and ride.boarding_closes == trip.closing_time(ride.from_call)
 }
 
 // The leg gets off at a call that's still ahead, when someone aboard can expect to be there.
@@ -175,12 +175,13 @@ pub spec fn is_fair(network: Network, query: Query, legs: [Leg], connection: Con
 
   ride = legs.get(connection.leg)?.ride else return false
   closes = ride.boarding_closes else return false
+  embarks = embarking_of(network, ride) else return false
   ready = ready_for(legs, connection.leg, query.leave_after)
   is_waiting =
     query.arrive_by is none or query.from is :aboard(_) or boardings(legs, connection.leg) > 0
   closes < ready + (connection.spare_minutes + 1) * 60
     and connection.is_overnight
-      == (is_waiting and any end in network.night_ends { ready <= end < closes })
+      == (is_waiting and any end in network.night_ends { ready <= end < embarks })
     and is_the_best_fallback(network, query, ride, connection.fallback)
 }
 
@@ -235,6 +236,12 @@ pub spec fn is_fallback(network: Network, query: Query, ride: Ride, way: Itinera
 pub spec fn end_of_its_night(network: Network, ride: Ride) -> Int? {
   call = try call_of(network, ride)
   network.end_of_night(min(call.leaves - call.cutoff, try ride.boarding_closes))
+}
+
+// When the wait for a ride ends, which a fixed cutoff doesn't change.
+spec fn embarking_of(network: Network, ride: Ride) -> Int? {
+  trip = try network.trip(ride.trip)
+  if 0 <= ride.from_call < trip.stops.size { trip.embarking_time(ride.from_call) } else { none }
 }
 
 // The call at which a ride is boarded, as it was scheduled.

@@ -160,3 +160,14 @@ test "an early boat keeps its printed closing time, unless it's gone by then" {
   expect connections(gone, query) == ["by 20:35 for 20:35 +5 or 21:55 launch 22:50"]
   expect offers(gone, leaving("Pier", "Holm", at(20, 35) + 1)) == ["21:55 launch 22:50"]
 }
+
+// Boarding would close at 04:00 if the ferry were this late and its cutoff moved.
+const until_dawn = (7 * 60 + 20) * 60
+
+test "a fixed cutoff doesn't change the mark for an overnight wait" {
+  over = each(0, 1)
+  var planner = delayed(car_ferry(is_fixed: each(true, false)), until_dawn + over)
+  planner.apply(Update { trip: "launch", issued: 1, change: :cancel })
+  journey = planner.plan(leaving("Pier", "Holm", at(20, 30)))[0]
+  expect journey.connections[0].is_overnight == (over == 1)
+}
