@@ -110,6 +110,7 @@ fn can_ride(network: Network, terms: Terms, leg: Leg, ride: Ride, ready: Int) ->
     and trip.arrives(off) == leg.arrives
     and ride.boarding_closes == closes
     and ready <= closes <= terms.last_boarding
+    and trip.embarks(on) <= terms.last_boarding
     and terms.overdue_trip != ride.trip
 }
 

@@ -86,6 +86,23 @@ test "nor does it when the last ferry is delayed until the night is over" {
   expect not passes_audit(network, query, journey)
 }
 
+test "nor does a ferry that's delayed until then, though its check-in closes on time" {
+  var timetable = evening()
+  timetable.trips[6].calls[0].fixed_cutoff = true
+  delay = Update { trip: "last", issued: 1, change: late(0, minutes(240)) }
+  var network = Network.new(timetable), islands = Planner.new(timetable)
+  take_in(edit network, delay)
+  islands.apply(delay)
+  query = Query { from: :stop("Pier"), to: "Holm", leave_after: at(21, 0) }
+  var journey = copy islands.plan(query)[0]
+  expect passes_audit(network, query, journey)
+
+  journey.connections[0].is_last_tonight = false
+  journey.connections[0].fallback =
+    islands.plan(Query { ..query, leave_after: at(24, 0) })[0].itinerary
+  expect not passes_audit(network, query, journey)
+}
+
 // The loop bus is due to leave Kirkton at 9:00, and waits half an hour at the Mill.
 fn loop_line() -> Timetable {
   var trip = bus("loop", [("Kirkton", at(9, 0)), ("Mill", at(9, 10)), ("Harbor", at(9, 50))])

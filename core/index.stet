@@ -17,6 +17,9 @@ pub type Index {
   pub readonly walks: List<List<Link>>,
   // For each trip, its lane, or none if it's canceled.
   pub readonly lane_of: List<Size?>,
+  // For each trip that keeps people waiting after a fixed cutoff, when they embark at each call.
+  // Only fallbacks need this, so a backward index has none.
+  pub readonly embarkings: Map<Size, List<Int>> = Map(),
   // Lanes that have emptied are used again, so that a long stream of updates doesn't pile them up.
   unused_lanes: List<Size> = [],
   // For each trip, the run that was last filed, or none if it's canceled.
@@ -113,6 +116,7 @@ pub spec fn Index.shows(self, number: Int, trip: LiveTrip) -> Bool {
   run.calls.size == trip.stops.size and every at, call in run.calls {
     match @direction {
       :forward => is_call_of(trip, at, call)
+        and @boarded_at(number, at, call.closes) == max(call.closes, trip.embarking_time(at))
       :backward => is_mirrored_call_of(trip, trip.stops.size - 1 - at, call)
     }
   }
@@ -136,6 +140,12 @@ spec fn is_mirrored_call_of(trip: LiveTrip, at: Size, call: TimedCall) -> Bool {
     and call.halt.can_alight == trip.can_board(at)
     and -call.arrives == trip.closing_time(at)
     and -call.closes == trip.arrives(at)
+}
+
+// Returns when a ride counts as boarded, given when its boarding closes.
+pub fn Index.boarded_at(self, trip: Size, call: Size, closes: Int) -> Int {
+  times = @embarkings.get(trip) else return closes
+  if times.get(call) is some(embarks) { max(closes, embarks) } else { closes }
 }
 
 pub fn Index.new(network: Network, direction: Direction) -> Index {
@@ -202,15 +212,32 @@ pub fn Index.refile(edit self, number: Size, trip: LiveTrip) {
   proved require number < @runs.size and every stop in trip.stops { stop < @visits.size }
   claim @runs == (old @runs).with_item_at(number, @runs[number]) and @shows(number, trip)
   claim @direction == old @direction and @walks == old @walks
+  claim every other: Size {
+    other == number or @embarkings.get(other) == (old @embarkings).get(other)
+  }
 
   @unfile(number)
   if trip.is_canceled() { return }
 
   run = run_of(number, trip)
   match @direction {
-    :forward => @file(run)
+    :forward => {
+      @file(run)
+      @note_embarkings(number, trip)
+    }
     :backward => @file(run.mirrored())
   }
+}
+
+fn Index.note_embarkings(edit self, number: Size, trip: LiveTrip) {
+  for call in 0..trip.stops.size {
+    if trip.embarks(call) > trip.boarding_closes(call) {
+      @embarkings[number] = List.filled_by(trip.stops.size, at => trip.embarks(at))
+      return
+    }
+  }
+
+  _ = @embarkings.swap_remove(number)
 }
 
 fn Index.unfile(edit self, number: Size) {

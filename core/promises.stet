@@ -88,6 +88,8 @@ pub spec fn can_take(network: Network, terms: Terms, leg: Leg, ready: Int) -> Bo
       is_running(network, leg, ride)
         and ride.boarding_closes is some(closes)
         and ready <= closes <= terms.last_boarding
+        and embarking_of(network, ride) is some(embarks)
+        and embarks <= terms.last_boarding
         and terms.overdue_trip != ride.trip
     } else {
       network.walking_time(leg.from, leg.to) == leg.arrives - leg.leaves

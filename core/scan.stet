@@ -35,9 +35,13 @@ pub data Stretch { trip: Size, from_call: Size, to_call: Size }
 pub data Limits {
   last_arrival: Int = Int.max_value(),
   max_rides: Int = Int.max_value(),
-  // A ride is only taken if its boarding closes by then.
+  // A ride is only taken if its boarding closes by then, and its wait at the stop is over.
   last_boarding: Int = Int.max_value(),
   avoided_trip: Size? = none,
+}
+
+pub fn Limits.allow(self, index: Index, trip: Size, call: Size, closes: Int) -> Bool {
+  @avoided_trip != trip and index.boarded_at(trip, call, closes) <= @last_boarding
 }
 
 pub spec fn Limits.allow_any_boarding(self) -> Bool {
@@ -316,7 +320,7 @@ fn Search.ride(edit self, index: Index, round_start: Size) {
   for at, lane in lanes {
     invariant @builds_on(old self) and @will_ride(lanes[at..])
 
-    if @first_calls[lane].take() is some(call) { @ride_lane(index.lanes[lane], call) }
+    if @first_calls[lane].take() is some(call) { @ride_lane(index, index.lanes[lane], call) }
   }
 
   proof all_ridden(old self, self, round_start)
@@ -361,12 +365,13 @@ inline fn Search.wait_for_rides(edit self, index: Index, label: Size, edit lanes
 
 fn Search.last_useful_boarding(self) -> Int { min(@horizon, @limits.last_boarding) }
 
-fn Search.ride_lane(edit self, lane: Lane, first_call: Size) {
-  proved require @index.lanes.has(lane)
+fn Search.ride_lane(edit self, index: Index, lane: Lane, first_call: Size) {
+  proved require identical(index, @index) and @index.lanes.has(lane)
   claim @builds_on(old self)
   claim every on in first_call..lane.columns.size { @has_ridden_from(lane, on, lane.columns.size) }
 
   proof lanes_go_forward(@index, lane)
+  may_pass_over = @limits.avoided_trip is not none or not index.embarkings.is_empty()
   var held: Seat? = none
   for call in first_call..lane.columns.size {
     invariant @builds_on(old self)
@@ -388,7 +393,7 @@ fn Search.ride_lane(edit self, lane: Lane, first_call: Size) {
     if held is some(seat) and column.closes[seat.row] < ready { continue }
 
     var row = column.first_catchable(ready, held?.row)
-    if @limits.avoided_trip is some(trip) and lane.trips.get(row) == trip { row += 1 }
+    if may_pass_over { row = @first_allowed(index, lane, call, row) }
     closes = column.closes.get(row) else continue
     if closes > @last_useful_boarding() { continue }
 
@@ -396,6 +401,17 @@ fn Search.ride_lane(edit self, lane: Lane, first_call: Size) {
     if held is some(seat) and not offered.is_better_than(seat) { continue }
     held = offered
   }
+}
+
+// Passes over the rows that the limits rule out at a call, but stops at one that's too late anyway.
+fn Search.first_allowed(self, index: Index, lane: Lane, call: Size, from: Size) -> Size {
+  for row in from..lane.trips.size {
+    closes = lane.columns[call].closes[row]
+    if closes > @last_useful_boarding() { return row }
+    if @limits.allow(index, lane.trips[row], call, closes) { return row }
+  }
+
+  lane.trips.size
 }
 
 // An earlier trip is better. On the same one, it's better to board where there's more time to

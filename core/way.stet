@@ -25,10 +25,10 @@ pub spec fn allows(index: Index, limits: Limits, from: Point, hop: Hop, to: Poin
       on = calls.get(stretch.from_call) else return false
       off = calls.get(stretch.to_call) else return false
       stretch.from_call < stretch.to_call
-        and limits.avoided_trip != stretch.trip
+        and limits.allow(index, stretch.trip, stretch.from_call, on.closes)
         and on.halt.can_board
         and on.halt.stop == from.stop
-        and from.time <= on.closes <= limits.last_boarding
+        and from.time <= on.closes
         and off.halt.can_alight
         and to.stop == off.halt.stop
         and to.time >= off.arrives

@@ -171,3 +171,26 @@ test "a fixed cutoff doesn't change the mark for an overnight wait" {
   journey = planner.plan(leaving("Pier", "Holm", at(20, 30)))[0]
   expect journey.connections[0].is_overnight == (over == 1)
 }
+
+test "a boat that's delayed until morning is no fallback, though its check-in closes tonight" {
+  var timetable = car_ferry()
+  timetable.trips[3].calls[0].fixed_cutoff = each(true, false)
+  var planner = Planner.new(timetable)
+  query = leaving("Pier", "Holm", at(20, 35))
+  planner.apply(late("launch", minutes(365)))
+  expect connections(planner, query)[0].ends_with("launch 28:55")
+
+  planner.apply(late("launch", minutes(365) + 1))
+  expect connections(planner, query) == ["by 20:40 for 21:00 +5 last at risk"]
+}
+
+test "such a boat doesn't hide a slower one that sails tonight" {
+  var timetable = car_ferry()
+  timetable.trips[3].calls[0].fixed_cutoff = true
+  timetable.trips.push(bus("barge", [("Pier", at(23, 0)), ("Holm", at(31, 0))]))
+  var planner = Planner.new(timetable)
+  planner.apply(late("launch", minutes(420)))
+  expect connections(planner, leaving("Pier", "Holm", at(20, 35)))
+    == ["by 20:40 for 21:00 +5 or 23:00 barge 31:00"]
+  expect offers(planner, leaving("Pier", "Holm", at(21, 0))) == ["21:55 launch 29:50"]
+}
