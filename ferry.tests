@@ -466,6 +466,7 @@ test "the largest times, delays, cutoffs and walks that are accepted can be plan
 
   schedule.night_ends = [most]
   schedule.trips[1].calls[0].cutoff = each(0, most)
+  schedule.trips[1].calls[0].fixed_cutoff = each(false, true)
   schedule.walks[0].seconds = each(0, most)
   var islands = Planner.new(schedule)
   islands.apply(late("far", 0, each(-most, 0, most)))

@@ -3,6 +3,7 @@
 
 import ferry { Aboard, Call, Change, Delay, Planner, Query, Timetable, Trip, Update, WalkingLink }
 import random { Rng }
+import ./cutoffs { fix_some_cutoffs }
 import ./model { Model, exits, never_goes_back }
 import ./returns { with_returns }
 
@@ -68,7 +69,8 @@ fn arrivals(planner: Planner, query: Query) -> List<(Int, Int)> {
 
 fn after_each_update(seed: u64, check: fn(Planner, Model, edit Rng)) {
   var rng = random.new(seed)
-  timetable = with_returns(edit rng, town(edit rng))
+  var timetable = with_returns(edit rng, town(edit rng))
+  fix_some_cutoffs(edit rng, edit timetable)
   var planner = Planner.new(timetable), updates = List<Update>()
   for issued in 0..12 {
     check(planner, Model.new(timetable, updates), edit rng)

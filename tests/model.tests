@@ -13,7 +13,10 @@ pub type Score = (Int, Int)
 
 // The updates are in the order that they were delivered.
 pub fn Model.new(timetable: Timetable, updates: [Update]) -> Model {
-  running = timetable.trips.map(trip => with_its_vessel(timetable, updates, trip).0)
+  running = timetable.trips.map(trip => {
+    with_fixed_cutoffs(trip, with_its_vessel(timetable, updates, trip).0)
+  })
+
   trips = running.map(trip => {
     with_loop_cutoffs(trip, Model {
       timetable,
@@ -22,6 +25,17 @@ pub fn Model.new(timetable: Timetable, updates: [Update]) -> Model {
   })
 
   Model { timetable, trips }
+}
+
+// A fixed cutoff grows by the delay, or shrinks to nothing for a trip that's early.
+fn with_fixed_cutoffs(schedule: Trip, take running: Trip) -> Trip {
+  for at, due in schedule.calls {
+    if due.fixed_cutoff {
+      running.calls[at].cutoff = max(running.calls[at].leaves - closes(due), 0)
+    }
+  }
+
+  running
 }
 
 // Boarding closes a second early at a call if someone could ride two hops or more from it, get off,
@@ -161,6 +175,14 @@ fn is_withdrawn(updates: [Update], withdrawal: ferry.Change, undoing: ferry.Chan
 }
 
 pub fn closes(call: Call) -> Int { call.leaves - call.cutoff }
+
+// Returns when boarding would close at a running trip's call, if its cutoff moved with the delay.
+pub fn Model.wait_ends(self, id: Str, position: Int) -> Int {
+  call = @trip(id).calls[position]
+  due = @schedule(id).calls[position]
+  if call.leaves > due.leaves and due.fixed_cutoff { return call.leaves - due.cutoff }
+  min(closes(call), call.leaves - due.cutoff)
+}
 
 fn improve(edit reach: Reach, stop: Str, time: Int) {
   if reach.get(stop) is some(known) and known <= time { return }
@@ -328,8 +350,8 @@ pub fn never_goes_back(legs: [Leg]) -> Bool {
 fn Model.until(self, night_end: Int) -> Model {
   var trips = copy @trips
   for edit trip in trips {
-    for edit call in trip.calls {
-      if closes(call) > night_end { call.no_boarding = true }
+    for position, edit call in trip.calls {
+      if max(closes(call), @wait_ends(trip.id, position)) > night_end { call.no_boarding = true }
     }
   }
 
@@ -354,7 +376,8 @@ pub fn Model.check_connections(self, journey: Journey, query: Query) {
     is_waiting = checked > 0 or query.arrive_by is none or query.from is :aboard(_)
     spare = closing - ready
     expect connection.leg == position and connection.spare_minutes == spare / 60
-    expect connection.is_overnight == (is_waiting and @ends_a_night(ready, closing))
+    expect connection.is_overnight
+      == (is_waiting and @ends_a_night(ready, @wait_ends(ride.trip, ride.from_call)))
 
     has_fallback = @check_fallback(connection.fallback, leg.from, ride, query.to)
     expect connection.is_last_tonight == not has_fallback

@@ -5,6 +5,7 @@ import ferry {
   Aboard, Call, Change, Delay, Origin, Planner, Query, Timetable, Trip, Update, WalkingLink,
 }
 import random { Rng }
+import ./cutoffs { fix_some_cutoffs }
 import ./model { Model, exits, never_goes_back }
 import ./returns { with_returns }
 import ./ties { boards_with_most_to_spare, check_setting_off }
@@ -83,7 +84,8 @@ fn any_update(edit rng: Rng, trips: [Trip]) -> Update {
 // Asks questions before the storm, and after each burst of news.
 fn through_a_storm(seed: u64, check: fn(Planner, Model, edit Rng)) {
   var rng = random.new(seed)
-  timetable = with_returns(edit rng, rounded(archipelago(edit rng), each(1, 15)))
+  var timetable = with_returns(edit rng, rounded(archipelago(edit rng), each(1, 15)))
+  fix_some_cutoffs(edit rng, edit timetable)
   var planner = Planner.new(timetable), updates = List<Update>()
   for _ in 0..4 {
     model = Model.new(timetable, updates)

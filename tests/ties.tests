@@ -64,7 +64,7 @@ fn onward(
 
         ashore = model.on_foot(off.stop, off.arrives)
         for rest in onward(model, offer, query, next, ashore, rides + 1) {
-          is_overnight = rides > 0 and model.ends_a_night(ready, closes(on))
+          is_overnight = rides > 0 and model.ends_a_night(ready, model.wait_ends(trip.id, position))
           is_last = model.fallback_score(trip.id, position, closes(on), query.to) is none
           is_at_risk = is_last and closes(on) - ready + held_back < query.margin_minutes * 60
           found.push((rest.0 + Int(is_overnight), rest.1 + Int(is_at_risk), rest.2 + Int(is_last)))
