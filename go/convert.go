@@ -68,6 +68,7 @@ func (a *arena) call(c Call) C.ferry_Call {
 		cutoff:       toSeconds(c.Cutoff),
 		no_boarding:  C.bool(c.NoBoarding),
 		no_alighting: C.bool(c.NoAlighting),
+		fixed_cutoff: C.bool(c.FixedCutoff),
 	}
 }
 

@@ -149,6 +149,19 @@ func TestSomeoneAboardOnlyGetsOffAtACallThatIsAhead(t *testing.T) {
 	}
 }
 
+func TestOnlyAFixedCutoffStaysPutWhenItsTripIsLate(t *testing.T) {
+	for fixed, closes := range []time.Time{at(11, 39), at(11, 39), at(10, 59), at(11, 39)} {
+		timetable := mailBoat()
+		timetable.Trips[0].Calls[fixed].FixedCutoff = true
+		planner := open(t, timetable)
+		delay := Update{Trip: "mail", Issued: at(9, 0), Change: LeavesLate, Call: 2, Delay: 40 * time.Minute}
+		expect(t, planner.Apply(delay), nil)
+		expect(t, only(t, planner, stackToCalf).Legs, []Leg{
+			{"Stack", "Calf", at(11, 42), at(12, 0), &Ride{"mail", 2, 3, closes}},
+		})
+	}
+}
+
 func TestAPartOfASecondNeverShortensACutoffOrExtendsADeadline(t *testing.T) {
 	timetable := mailBoat()
 	timetable.Trips[0].Calls[2].Cutoff++

@@ -32,6 +32,10 @@ type Call struct {
 	Arrives, Leaves         time.Time     // Both are needed, even at the ends of a trip.
 	Cutoff                  time.Duration // How long before it leaves a traveler has to be there.
 	NoBoarding, NoAlighting bool
+
+	// With FixedCutoff, boarding closes at Leaves less Cutoff, however late the trip is, or as the
+	// trip leaves if that's sooner. By default the cutoff moves with a delay.
+	FixedCutoff bool
 }
 
 // A WalkingLink is a walk in one direction.
@@ -118,5 +122,5 @@ type Connection struct {
 
 	LastTonight bool // There's no fallback.
 	AtRisk      bool // There's no fallback, and less time to spare than the query's margin.
-	Overnight   bool // The night ends while the traveler is waiting for this ride.
+	Overnight   bool // The night ends while the traveler is waiting for this ride, even if checked in.
 }
