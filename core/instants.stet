@@ -4,6 +4,7 @@ part proofs/instants
 
 import ./live { LiveTrip }
 import ./network { Network }
+import ./timetable { Call }
 
 // A trip's hop from this call to the next.
 pub data Hop { trip: Size, call: Size }
@@ -22,7 +23,12 @@ pub spec fn boards_at(trip: LiveTrip, call: Int, place: Place) -> Bool {
   is_instant(trip, call, place.second)
     and place.spot == :ashore(trip.stops[call])
     and trip.can_board(call)
-    and trip.is_open_as_it_leaves(call)
+    and stays_open(trip.schedule.calls[call], place.second)
+}
+
+// The call's cutoff doesn't close it before a trip that leaves at this second.
+spec fn stays_open(due: Call, leaves: Int) -> Bool {
+  if due.fixed_cutoff { leaves <= due.leaves - due.cutoff } else { due.cutoff == 0 }
 }
 
 // The hop takes no time, and someone who makes it can get off at this place.

@@ -4,8 +4,9 @@ import ./index { Index }
 import ./itinerary { Itinerary, Ride, found_path_can_be_made }
 import ./network { Network }
 import ./promises {
-  Terms, answers, has_fair_connections, is_fair, is_the_best_fallback, boardings,
-  has_true_connections, is_connected, is_fallback, ready_for, terms_for,
+  Terms, answers, checks_in_on_time, keeps_printed_times, has_fair_connections, is_fair,
+  is_the_best_fallback, boardings, has_true_connections, is_connected, is_fallback, ready_for,
+  terms_for,
 }
 import ./query { Request }
 import ./scan { Limits, Start, scan }
@@ -26,7 +27,7 @@ pub data Connection {
   is_last_tonight: Bool,
   // There's no fallback, and less time to spare than the query's margin.
   is_at_risk: Bool,
-  // The night ends while the traveler is waiting for this ride.
+  // The night ends while the traveler is waiting for this ride, even if they've checked in.
   is_overnight: Bool,
 }
 
@@ -63,6 +64,7 @@ pub fn assess(
   claim result.itinerary == itinerary and has_true_connections(network, request.query, result)
   claim has_fair_connections(network, request.query, result)
   claim is_marked(result, request.query.margin_minutes)
+  claim checks_in_on_time(network, result)
 
   query = request.query
   var connections = List<Connection>(), ready = query.leave_after
@@ -74,6 +76,9 @@ pub fn assess(
     }
 
     invariant every done in connections { is_fair(network, query, itinerary.legs, done) }
+    invariant every done in connections {
+      if done.fallback is some(way) { keeps_printed_times(network, way) }
+    }
 
     if leg.ride is some(ride) and ride.boarding_closes is some(closes) {
       fallback = fallback_for(network, index, request, ride, closes)
@@ -123,6 +128,7 @@ fn fallback_for(
   proved require network.trip(ride.trip) is some(trip) and 0 <= ride.from_call < trip.stops.size - 1
   claim is_the_best_fallback(network, request.query, ride, result)
   claim if result is some(way) { is_fallback(network, request.query, ride, way) }
+  claim if result is some(way) { keeps_printed_times(network, way) }
 
   trip = network.trip(ride.trip) else panic("a ride names a trip of its network")
   call = trip.schedule.calls[ride.from_call]

@@ -12,7 +12,8 @@ import ./live { Update }
 import ./loops { close_loops, closes_just_loops, follow_update }
 import ./network { Network }
 import ./promises {
-  Terms, answers, can_make, has_fair_connections, is_reliable, rides_in, terms_for,
+  Terms, answers, can_make, checks_in_on_time, has_fair_connections, is_reliable, rides_in,
+  terms_for,
 }
 import ./query { Query, Request }
 import ./scan { Limits, Path, Start, scan }
@@ -84,6 +85,10 @@ export fn Planner.plan(self, query: Query) -> List<Journey> fails Problem {
     every offer in result { has_fair_connections(@network, query, offer) }
   }
 
+  claim if succeeds {
+    every offer in result { checks_in_on_time(@network, offer) }
+  }
+
   // The audit is a second line of defense, which never has to stop a query.
   claim passes_audit never returned false
 
@@ -101,6 +106,7 @@ spec fn Planner.can_offer(self, request: Request, journey: Journey) -> Bool {
 
   is_reliable(@network, request.query, journey)
     and has_fair_connections(@network, request.query, journey)
+    and checks_in_on_time(@network, journey)
     and is_marked(journey, request.query.margin_minutes)
 }
 

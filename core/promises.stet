@@ -137,6 +137,27 @@ spec fn unreported_delay(trip: LiveTrip, ride: Ride, now: Int) -> Int {
   max(overdue - max(delay_there - delay_here, 0), 0)
 }
 
+// Where check-in is fixed, the traveler is there by the printed closing time, and is shown no later
+// one. This only looks at the timetable, so no news can excuse it.
+pub spec fn checks_in_on_time(network: Network, journey: Journey) -> Bool {
+  keeps_printed_times(network, journey.itinerary) and every connection in journey.connections {
+    if connection.fallback is some(way) { keeps_printed_times(network, way) }
+  }
+}
+
+pub spec fn keeps_printed_times(network: Network, way: Itinerary) -> Bool {
+  opaque
+
+  every at, leg in way.legs {
+    if leg.ride is some(ride)
+        and ride.boarding_closes is some(closes)
+        and call_of(network, ride) is some(call)
+        and call.fixed_cutoff {
+      time_after(way.legs, at, way.leaves) <= closes <= call.leaves - call.cutoff
+    }
+  }
+}
+
 // Each boarding has a connection, in order.
 pub spec fn has_true_connections(network: Network, query: Query, journey: Journey) -> Bool {
   legs = journey.itinerary.legs

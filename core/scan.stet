@@ -405,6 +405,14 @@ fn Search.ride_lane(edit self, index: Index, lane: Lane, first_call: Size) {
 
 // Passes over the rows that the limits rule out at a call, but stops at one that's too late anyway.
 fn Search.first_allowed(self, index: Index, lane: Lane, call: Size, from: Size) -> Size {
+  proved require call < lane.columns.size and from <= lane.trips.size
+  spec times = lane.columns[call].closes
+  claim from <= result <= lane.trips.size
+  claim every row in from..result { not @limits.allow(index, lane.trips[row], call, times[row]) }
+  claim if times.get(result) is some(time) and time <= @last_useful_boarding() {
+    @limits.allow(index, lane.trips[result], call, time)
+  }
+
   for row in from..lane.trips.size {
     closes = lane.columns[call].closes[row]
     if closes > @last_useful_boarding() { return row }

@@ -52,6 +52,7 @@ spec fn Search.can_walk_from(self, pending: [(Int, Size)]) -> Bool {
 // Whatever can be boarded at this call by someone who's ready then is covered, up to another call.
 spec fn Bounds.cover_rides(
   self,
+  index: Index,
   limits: Limits,
   lane: Lane,
   on: Int,
@@ -60,19 +61,28 @@ spec fn Bounds.cover_rides(
 ) -> Bool {
   every off, column in lane.columns {
     every row in 0..lane.trips.size {
-      if on < off < end and column.halt.can_alight and is_catchable(limits, lane, row, on, ready) {
+      if on < off < end
+          and column.halt.can_alight
+          and is_catchable(index, limits, lane, row, on, ready) {
         @covers(column.halt.stop, column.arrives[row])
       }
     }
   }
 }
 
-spec fn is_catchable(limits: Limits, lane: Lane, row: Int, call: Int, ready: Int) -> Bool {
+spec fn is_catchable(
+  index: Index,
+  limits: Limits,
+  lane: Lane,
+  row: Int,
+  call: Int,
+  ready: Int,
+) -> Bool {
   0 <= row < lane.trips.size
     and 0 <= call < lane.columns.size
     and lane.columns[call].halt.can_board
     and ready <= lane.columns[call].closes[row] <= limits.last_boarding
-    and limits.avoided_trip != lane.trips[row]
+    and limits.allow(index, lane.trips[row], call, lane.columns[call].closes[row])
 }
 
 spec fn Bounds.cover_all_rides(self, index: Index, limits: Limits, stop: Size, ready: Int) -> Bool {
@@ -80,7 +90,9 @@ spec fn Bounds.cover_all_rides(self, index: Index, limits: Limits, stop: Size, r
 
   every lane in index.lanes {
     every on, column in lane.columns {
-      if column.halt.stop == stop { @cover_rides(limits, lane, on, ready, lane.columns.size) }
+      if column.halt.stop == stop {
+        @cover_rides(index, limits, lane, on, ready, lane.columns.size)
+      }
     }
   }
 }
@@ -99,7 +111,7 @@ spec fn Search.ready_at(self, lane: Lane, call: Int) -> Int? {
 
 spec fn Search.has_ridden_from(self, lane: Lane, on: Int, end: Int) -> Bool {
   if @ready_at(lane, on) is some(ready) {
-    @bounds().cover_rides(@limits, lane, on, ready, end)
+    @bounds().cover_rides(@index, @limits, lane, on, ready, end)
   } else {
     true
   }
@@ -123,7 +135,7 @@ spec fn Search.is_between_rides(self) -> Bool {
 
 spec fn Search.can_take(self, lane: Lane, seat: Seat) -> Bool {
   @ready_at(lane, seat.call) is some(ready)
-    and is_catchable(@limits, lane, seat.row, seat.call, ready)
+    and is_catchable(@index, @limits, lane, seat.row, seat.call, ready)
     and @boarding_labels[lane.columns[seat.call].halt.stop] == seat.label
 }
 
@@ -131,7 +143,8 @@ spec fn Search.can_take(self, lane: Lane, seat: Seat) -> Bool {
 spec fn Search.holds_the_best(self, lane: Lane, held: Seat?, first_call: Int, end: Int) -> Bool {
   every on in first_call..end {
     every row in 0..lane.trips.size {
-      if @ready_at(lane, on) is some(ready) and is_catchable(@limits, lane, row, on, ready) {
+      if @ready_at(lane, on) is some(ready)
+          and is_catchable(@index, @limits, lane, row, on, ready) {
         lane.columns[on].closes[row] > @horizon or (held is some(seat) and seat.row <= row)
       }
     }
@@ -269,12 +282,12 @@ proof fn ride_is_covered(before: Search, after: Search, from: Point, stretch: St
   if index.runs[stretch.trip] is some(run) and index.lane_of[stretch.trip] is some(number) {
     lane = index.lanes[number]
     if lane.runs.find_where(other => other == run) is some(row) {
-      prove is_catchable(after.limits, lane, row, stretch.from_call, from.time)
+      prove is_catchable(after.index, after.limits, lane, row, stretch.from_call, from.time)
       prove lane.columns[stretch.to_call].arrives[row] <= to.time and from.time <= to.time
       if from.time <= before.horizon and before.best_labels[from.stop] is some(best) {
         time = after.labels[best].time
         prove after.bounds()
-          .cover_rides(after.limits, lane, stretch.from_call, time, lane.columns.size)
+          .cover_rides(after.index, after.limits, lane, stretch.from_call, time, lane.columns.size)
       }
     }
   }
