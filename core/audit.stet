@@ -73,6 +73,8 @@ fn arrival(network: Network, terms: Terms, legs: [Leg], from: Str, ready: Int, t
   for at, leg in legs {
     invariant place == promises.place_after(legs, at, from)
       and time == promises.time_after(legs, at, ready)
+
+    // The traveler can make each leg so far.
     invariant promises.can_follow(network, terms, legs[..at], from, ready)
 
     if leg.from != place or leg.leaves < time { return none }

@@ -142,6 +142,7 @@ pub fn Instants.new(network: Network) -> Instants {
 
   var instants = Instants { walks }
   for number, trip in network.trips {
+    // It has just the boardings of the trips so far.
     invariant every place: Place {
       every hop: Hop {
         instants.has(place, hop) == (hop.trip < number and can_get_on(network, place, hop))

@@ -374,7 +374,6 @@ fn Search.ride_lane(edit self, index: Index, lane: Lane, first_call: Size) {
   may_pass_over = @limits.avoided_trip is not none or not index.embarkings.is_empty()
   var held: Seat? = none
   for call in first_call..lane.columns.size {
-    invariant @builds_on(old self)
     invariant if held is some(seat) { seat.call < call and @can_take(lane, seat) }
     invariant @holds_the_best(lane, held, first_call, call)
     invariant every on in first_call..lane.columns.size { @has_ridden_from(lane, on, call) }
