@@ -75,6 +75,8 @@ func main() {
 
 - Goroutines may share a planner. Queries run side by side, and see a batch of updates whole.
 - A trip is one run on one date. For a new timetable, make a new planner and apply the updates again.
+- Set a call's `FixedCutoff` where check-in closes at the printed time: the scheduled departure less the
+  `Cutoff`, which may be zero. Spare minutes, the time to set off and the fallback then go by that time.
 - `go doc -all` in go/ describes every field, and NOTES.md has the finer rules.
 
 ## What it guesses that a crew will do
@@ -144,8 +146,13 @@ does. Both are accepted for any known trip.
   time. A reinstatement that's dated tomorrow would outrank tonight's cancellation.
 - **List the end of every night,** in local time. The library knows no time zone, so if one is left
   out, the next day's boats count as that night's fallbacks.
-- **A cutoff moves with its delay.** If an operator closes check-in on time for a late ferry, a traveler
-  can be offered a sailing that they can't check in for.
+- **A cutoff moves with its delay, unless it's fixed.** Set `FixedCutoff` on each call where the operator
+  closes check-in on time, or a traveler can be offered a late sailing that they can't check in for. No
+  update reopens a fixed one, so a boat whose desk is held open isn't offered after the printed time.
+- **A boat that leaves before its fixed cutoff closes as it leaves,** with no time allowed for checking in.
+- **Checking in doesn't end the wait.** `Overnight` goes by the expected departure less the cutoff, fixed
+  or not, and a ride is no fallback if that's after the night's end. So a ride with no spare minutes can
+  still mean hours on the pier. Show `Leaves` beside `BoardingCloses`.
 - **The time to set off leaves nothing to spare.** The first ride's spare minutes count from
   `LeaveAfter`, so someone who sets off as shown has none of them, though the ride isn't marked at risk.
 - **`ArriveBy` trades setting off later against transfers.** A journey that gets in sooner isn't offered
@@ -199,19 +206,24 @@ core/aboard.stet.
   They're never taken to be later than both the feed and their own delay say.
 - No journey that the traveler could make beats one that's offered on time and transfers. And
   however they could get there, they're offered a journey that's as good on both.
-- Boarding closes by the timetable's cutoff, and whoever reaches the stop at that very second gets on.
-  The one exception is a call with no cutoff whose next two hops take no time. It closes a second early
-  just when walks or other trips lead back to it from two or more hops on, in that same second on the live
-  times. So a trip at another time of day never makes a call close early.
+- Boarding closes at the expected departure less the cutoff. Where that's fixed, it closes at the
+  scheduled departure less the cutoff, or as the trip leaves if that's sooner. Whoever reaches the stop
+  at that very second gets on. The one exception is a call that would close just as its trip leaves, and
+  whose next two hops take no time. It closes a second early just when walks or other trips lead back to
+  it from two or more hops on, in that same second on the live times. So a trip at another time of day
+  never makes a call close early.
+- Where a cutoff is fixed, no journey or fallback has the traveler get there after the printed closing
+  time, or shows a later one, whatever the news.
 - A query is refused only if it has a bad number, names an unknown stop, trip or call, or is from
   aboard a canceled trip.
 
 **Connections**
 - Each boarding has a connection, with its exact spare minutes, and a mark just if the wait for it
-  outlasts a night. The first ride's minutes count from the query's time, and not from the time to
-  set off. When arriving by a time, the first ride isn't waited for.
-- A fallback can be made after the ride is missed, and is boarded before that ride's night ends. If
-  there's any such way, a connection has the quickest.
+  outlasts a night. That wait ends when a cutoff that moves would close, even if this one is fixed. The
+  first ride's minutes count from the query's time, and not from the time to set off. When arriving by a
+  time, the first ride isn't waited for.
+- A fallback can be made after the ride is missed. Each of its boardings closes, and each wait for one
+  ends, by the end of that ride's night. If there's any such way, a connection has the quickest.
 - Just the connections with no fallback are marked as the last tonight, and just those of them whose
   spare minutes are under the margin are marked as at risk.
 
