@@ -200,38 +200,43 @@ three calls in core/planner.stet, on `LiveTrip` in core/live.stet, and on `Exits
 core/aboard.stet.
 
 **Journeys**
-- Each journey that's offered can be made on the live times, with its walks and cutoffs, and keeps to
-  the query's times. Its transfers are one fewer than its rides, or none on foot. Someone aboard
-  only gets off at a call that's ahead, and if their trip is overdue, its stale times aren't used.
-  They're never taken to be later than both the feed and their own delay say.
+- Each journey that's offered can be made on each trip's live times, with its walks and cutoffs, and keeps
+  to the query's times. Its transfers are one fewer than its rides, or none on foot. For two rides on one
+  vessel, see "Where the proofs stop".
+- Someone aboard only gets off at a call that's ahead. If their trip is overdue, that delay is allowed
+  for, and they aren't told to board that trip again. They're never taken to be later than both the feed
+  and their own delay say.
 - No journey that the traveler could make beats one that's offered on time and transfers. And
   however they could get there, they're offered a journey that's as good on both.
 - Boarding closes at the expected departure less the cutoff. Where that's fixed, it closes at the
   scheduled departure less the cutoff, or as the trip leaves if that's sooner. Whoever reaches the stop
-  at that very second gets on. The one exception is a call that would close just as its trip leaves, and
-  whose next two hops take no time. It closes a second early just when walks or other trips lead back to
-  it from two or more hops on, in that same second on the live times. So a trip at another time of day
-  never makes a call close early.
+  at that very second gets on.
+- The one exception is a call that would close just as its trip leaves. It closes a second early just if,
+  within that second on the live times, someone could ride two or more hops on and get back to it by
+  walks or other trips.
 - Where a cutoff is fixed, no journey or fallback has the traveler get there after the printed closing
   time, or shows a later one, whatever the news.
-- A query is refused only if it has a bad number, names an unknown stop, trip or call, or is from
-  aboard a canceled trip.
+- A query is refused only if it has a time that's out of range or a negative margin, names an unknown
+  stop, trip or call, or is from aboard a trip that's canceled or that its vessel can't join.
 
 **Connections**
-- Each boarding has a connection, with its exact spare minutes, and a mark just if the wait for it
-  outlasts a night. That wait ends when a cutoff that moves would close, even if this one is fixed. The
-  first ride's minutes count from the query's time, and not from the time to set off. When arriving by a
-  time, the first ride isn't waited for.
+- Each boarding has a connection, with its spare time in whole minutes, rounded down. The first ride's
+  minutes count from the query's time, and not from the time to set off.
+- A connection is marked as overnight just if a night ends during the wait for it, which lasts until the
+  expected departure less the cutoff, fixed or not. But when arriving by a time from a stop, the first
+  ride is never marked, even if it means checking in tonight for a boat that sails in the morning.
 - A fallback can be made after the ride is missed. Each of its boardings closes, and each wait for one
-  ends, by the end of that ride's night. If there's any such way, a connection has the quickest.
+  ends, by the end of that ride's night, though it may arrive the next day. If there's any such way, a
+  connection has the quickest. But one that closes at or after its night's end has none, even on foot.
 - Just the connections with no fallback are marked as the last tonight, and just those of them whose
   spare minutes are under the margin are marked as at risk.
 
 **News**
 - A new planner has the timetable's nights, its quickest walks, and its trips as scheduled, with no
   news.
-- A valid update is accepted, and recorded for its own trip and no other, unless newer news of the
-  same thing is known. A refused one changes nothing.
+- An update is refused only if it names an unknown trip or call, or its delay is out of range, and then it
+  changes nothing. Otherwise it's recorded for its own trip alone, unless newer news of the same thing
+  is known.
 - The latest delay takes effect, unless the trip has a wait that's newer still, and what no layover
   absorbs carries to the end of the trip. With several, the times follow the rules above and in NOTES.md,
   and never go backward.
@@ -249,12 +254,19 @@ core/aboard.stet.
   delay of its own that's at least as new as the wait would be.
 - Nobody is offered a boarding until the trip has called where its vessel is, unless it has a relief.
 - No time is earlier than the trip's own news alone would make it.
-- An update changes no other trip that follows none, but for which calls close early.
+- If a trip follows no other, news of other trips never changes its times or the calls that it makes.
 
-**Where the proofs stop.** They cover the calls that return. It isn't proved that a call ends, or that
-no index or sum in it is out of range. Those are checked as it runs, and would stop it with
-`ErrStopped`, as running out of memory does. A journey that arrives at the largest 64-bit time counts
-as never arriving. The proofs end at the Stet library's calls, and say nothing of the Go package.
+**Where the proofs stop**
+- "Can be made" goes by each trip's times alone. It doesn't say that a journey or a fallback takes one
+  vessel's trips in order, and the planner can offer a trip that the vessel has already finished. That
+  happens where the trips' calls share a second, or the later trip's own news has it leave before its
+  vessel is in. Someone aboard an overdue trip can also be offered their own boat's next trip at times
+  that it can't keep. REVIEWS.md has examples.
+- They cover the library calls that return, and it isn't proved that each one does. An index or a sum
+  that's out of range would stop the call with `ErrStopped`, as running out of memory does.
+- Which times and delays are in range is taken from the code. A journey that arrives at the largest 64-bit
+  time counts as never arriving.
+- They say nothing of the Go package.
 
 **Also checked on every call:** an audit follows each journey and fallback against the live trips,
 without the search's help. It's proved never to reject one, and stays as a second line of defense.
@@ -262,11 +274,12 @@ without the search's help. It's proved never to reject one, and stays as a secon
 **Only tested,** by examples and against the plain model in random storms:
 - that nobody is told to board a trip at a call that it has left, where several of its calls share
   a second (it's proved which calls close early, but not that this is enough)
-- which of two journeys with the same time and transfers is offered, and where a trip is boarded
+- which of two journeys with the same time and transfers is offered (REVIEWS.md has a case where it's
+  the wrong one), and where a trip is boarded
 - that journeys come with the fewest transfers first, and each fallback has as few as it can
 - that a journey's time to set off is the last moment for its first ride
 - that a vessel's trips come out the same in whatever order the news is delivered
-- which timetables are refused, and the reason that's given for any refusal.
+- that a good timetable is accepted and a bad one refused, and the reason that's given for any refusal.
 
 The Go package is only tested: by examples that follow each value to the library and back, on the
 large network, and with many goroutines under the race detector.
