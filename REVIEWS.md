@@ -70,3 +70,58 @@ ferry calls at Pier 21:00 (cutoff 20 minutes, fixed), Skerry 21:30 and Holm 22:0
 
 Three limits that the owner has already settled still stand as README.md gives them: news that's dated in
 the future, being at sea during a layover, and no mark on a tight connection that has any fallback.
+
+## 2027-01-06, a second review, of commit 3e9396d
+**No new bug was found.** The code hasn't changed, so the two above stand. These were tried from Go, on a
+release build:
+- 320,000 queries on 40,000 small networks around a night's end, against a separately written search. It
+  checked what's only tested: the order of journeys, the time to set off, where a trip is boarded, a
+  fallback's transfers, and that a tie only goes to an earlier start if that's safer. All agreed.
+- 200,000 good and bad timetables. Each was accepted or refused rightly, and for a true reason.
+- 180,000 planners made or refused, on 300 short-lived threads at once, with long ids, refused updates and
+  freed memory overwritten. The answers held, and memory stayed level.
+- a million walking links (45 ms a query), a journey of 200 rides, and a year of one route with 60,000 skips
+  (about 1 ms each). Reinstating all of a vessel's trips, earliest first, grows with the square of their
+  number: under a second for 1,000, and 3 seconds for 4,000.
+- by hand: a clock change, parts of a second, reports that disagree, and limits in README.md that the first
+  review didn't list.
+
+### For the owner to decide
+Each of these was seen, and could hurt a traveler. All but the last follow the rules as they're written. The
+ferry calls at Pier 21:00 and Holm 22:00, and the other defaults are as above.
+
+8. **Should "it's at the pier" clear "it's held"?** The ferry is to leave two hours late. Newer news has it
+   arriving at Pier on time. It's now shown leaving at 21:00, and I'm offered the 22:15 last bus from Holm
+   with 15 spare minutes, and not at risk. If it's still held, I'm stranded on Holm.
+9. **Should an early arrival make a boat leave early?** In both of these, I'm offered nothing from Pier
+   after 20:45, so the last ferry is hidden.
+   - The ferry gets to Pier 20 minutes early. It's shown leaving at 20:40, and making a 21:55 bus at Holm.
+   - Two reports, issued together, have it leaving on time and reaching Holm 16 minutes early. It's shown
+     leaving at 20:44.
+10. **Can a trip make up a little on each of several hops?** A 21:00 boat has four hops of 20 minutes. It's
+    to leave 8 minutes late and end on time, in reports issued together. That needs only 2 minutes a hop, but
+    all 8 are put on the last, so the late departure gives way. At Pier at 21:02, I'm offered nothing.
+11. **Should the safest of the journeys that tie be offered?**
+    - A bus calls at Town 20:00, Pier 20:30 and Quay 20:40. Boats from Pier at 20:30 and Quay at 21:15 both
+      reach Holm at 22:00. From Town or from aboard, I'm offered only the one from Pier, with 0 spare minutes
+      and at risk. The other has 35.
+    - A boat leaves Pier at 07:00, and half-hour buses leave Town at 22:00, 06:00 and 06:30. Asking at 21:45,
+      I'm offered only the 06:30, with the boat at risk. Asking at 22:05, I get the safe 06:00, but the 06:30
+      again if I add a deadline of 09:00.
+12. **Is a fallback worth any wait?** Half-hour buses leave Town for the ferry at 06:00, 19:00 and 20:00.
+    Asking at 05:45, I'm offered only the 06:00, and 14½ hours on the pier. The 19:00 has a fallback too.
+13. **Should withdrawing a relief bring back the wait?** The ferry is two hours late, its 22:20 return is
+    relieved, and the next sailing, Pier 23:40, is reported on time. Then the relief is withdrawn. I'm still
+    offered 23:40, though the boat won't be back until 01:00.
+14. **How does a vessel carry over to a new timetable?** That return is canceled, so the boat stays at Holm
+    and the 23:40 isn't offered. A new timetable that starts with the 23:40 has to drop its `Follows`, and
+    refuses the cancellation as of an unknown trip. I'm then offered a sailing that has no boat.
+15. **Does question 3 go for cutoffs that move too?** The ferry's next trip leaves Holm at 22:30 for Voe, with
+    a cutoff of 20 minutes and a turnaround of 10. Aboard the ferry, I'm offered it when we're 10 minutes
+    late, but no way to Voe when we're 11 or 60.
+16. **Should every night away be marked overnight?** Neither of these is.
+    - My boat lies at Skerry from 22:30 to 07:00, with me aboard.
+    - I land at 03:55, walk ten minutes, and wait for a 09:00 boat.
+17. **Are parts of a second dropped from a query too?** NOTES.md says that they're dropped, but `LeaveAfter`
+    and walks are rounded up, which is the safe way. Half a second after 20:50, the ferry has 9 spare minutes
+    and is at risk. Half a second after 21:00, it isn't offered.
