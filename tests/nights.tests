@@ -1,0 +1,93 @@
+// A night on a pier or aboard at another island, by what a traveler is offered.
+
+import ferry { Change, Delay, Planner, Trip }
+import ../core/islands { at, bus, minutes }
+import ./outlines { connections, leaves_late, leaving, offers, planner_for }
+
+fn evening_ferry(is_fixed: Bool = true) -> Trip {
+  var trip = bus("ferry", [("Pier", at(21, 0)), ("Skerry", at(21, 30)), ("Holm", at(22, 0))])
+  trip.calls[0].cutoff = minutes(20)
+  trip.calls[0].fixed_cutoff = is_fixed
+  trip
+}
+
+fn launch() -> Trip {
+  bus("launch", [("Pier", at(22, 0)), ("Skerry", at(22, 25)), ("Holm", at(22, 50))])
+}
+
+// The launch lies at Skerry until 08:25, once by a delay and once by the timetable.
+fn with_launch_held(others: [Trip] = []) -> Planner {
+  var trips: List<Trip> = [evening_ferry(), launch()]
+  trips.extend(others)
+  if each(true, false) { return planner_for(trips, [("launch", leaves_late(1, 600))]) }
+
+  trips[1] = bus("launch", [("Pier", at(22, 0)), ("Skerry", at(32, 25)), ("Holm", at(32, 50))])
+  trips[1].calls[1].arrives = at(22, 25)
+  planner_for(trips)
+}
+
+fn to_holm(planner: Planner) -> List<Text> {
+  connections(planner, leaving("Pier", "Holm", at(20, 38)))
+}
+
+const last_ferry: List<Text> = ["by 20:40 for 21:00 +2 last at risk"]
+
+test "a boat that lies over on the way is only a fallback as far as that call" {
+  planner = with_launch_held()
+  expect offers(planner, leaving("Pier", "Holm", at(20, 38))) == ["20:40 ferry 22:00"]
+  expect to_holm(planner) == last_ferry
+  expect connections(planner, leaving("Pier", "Skerry", at(20, 38)))
+    == ["by 20:40 for 21:00 +2 or 22:00 launch 22:25"]
+}
+
+test "it doesn't hide a later boat on its route that's under way as the night ends" {
+  cargo = bus("cargo", [("Pier", at(27, 30)), ("Skerry", at(32, 30)), ("Holm", at(33, 0))])
+  expect to_holm(with_launch_held([cargo])) == ["by 20:40 for 21:00 +2 or 27:30 cargo 33:00"]
+}
+
+test "a fallback may get off where its trip lies over, and go on by another" {
+  barge = bus("barge", [("Skerry", at(23, 0)), ("Holm", at(34, 0))])
+  expect to_holm(with_launch_held([barge])) == ["by 20:40 for 21:00 +2 or 22:00 launch barge 34:00"]
+}
+
+test "a boat lies over if it's in by the night's end, and its cutoff is after that" {
+  var boat = launch()
+  cutoff = each(0, 5)
+  boat.calls[1].cutoff = minutes(cutoff)
+  boat.calls[1].fixed_cutoff = each(false, true)
+  trips: List<Trip> = [evening_ferry(), boat]
+  expect to_holm(planner_for(trips, [("launch", leaves_late(1, 335 + cutoff))]))
+    == ["by 20:40 for 21:00 +2 or 22:00 launch 28:{25 + cutoff}"]
+  expect to_holm(planner_for(trips, [("launch", leaves_late(1, 336 + cutoff))])) == last_ferry
+
+  at_sea = Change.arrives_late(Delay { call: 1, seconds: minutes(336) })
+  expect to_holm(planner_for(trips, [("launch", at_sea)]))
+    == ["by 20:40 for 21:00 +2 or 22:00 launch 28:26"]
+
+  just_in = Change.arrives_late(Delay { call: 1, seconds: minutes(335) })
+  expect to_holm(planner_for(trips, [("launch", just_in), ("launch", leaves_late(1, 600))]))
+    == last_ferry
+}
+
+test "a boat lies over even at a call that's skipped or closed to boarding" {
+  var boat = launch()
+  boat.calls[1].no_boarding = each(false, true)
+  change = each(Change.skip_call(1), Change.restore_call(1))
+  planner =
+    planner_for([evening_ferry(), boat], [("launch", leaves_late(1, 600)), ("launch", change)])
+  expect to_holm(planner) == last_ferry
+}
+
+test "a boat that lies over the next night is no fallback either" {
+  var slow = bus("slow", [("Pier", at(22, 0)), ("Skerry", at(55, 0)), ("Holm", at(56, 0))])
+  slow.calls[1].arrives = at(46, 0)
+  expect to_holm(planner_for([evening_ferry(), slow])) == last_ferry
+}
+
+test "a boat that's no longer held is a fallback again" {
+  planner = planner_for(
+    [evening_ferry(), launch()],
+    [("launch", leaves_late(1, 600)), ("launch", leaves_late(1, 0))],
+  )
+  expect to_holm(planner) == ["by 20:40 for 21:00 +2 or 22:00 launch 22:50"]
+}
