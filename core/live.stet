@@ -282,6 +282,13 @@ pub spec fn LiveTrip.embarking_time(self, call: Size) -> Int {
   @leaves(call) - if cutoff == 0 and @closes_early[call] { 1 } else { cutoff }
 }
 
+// A wait for the trip at this call, from its arrival there, would be overnight.
+pub spec fn LiveTrip.is_lying_over(self, call: Size, night_ends: [Int]) -> Bool {
+  require call < @stops.size
+
+  any end in night_ends { @arrives(call) <= end < @embarking_time(call) }
+}
+
 // A fixed cutoff closes at the printed time, unless the trip leaves by then.
 pub spec fn LiveTrip.closing_time(self, call: Size) -> Int {
   require call < @stops.size

@@ -9,8 +9,8 @@ import ./network { Network }
 import ./query { Query }
 import ./timetable { Call }
 
-// The rides that a traveler may board.
-pub data Terms { last_boarding: Int = Int.max_value(), overdue_trip: Text? }
+// The rides that a traveler may take.
+pub data Terms { last_boarding: Int = Int.max_value(), may_lie_over: Bool = true, overdue_trip: Text? }
 
 pub spec fn is_reliable(network: Network, query: Query, journey: Journey) -> Bool {
   answers(network, query, journey.itinerary) and has_true_connections(network, query, journey)
@@ -90,6 +90,7 @@ pub spec fn can_take(network: Network, terms: Terms, leg: Leg, ready: Int) -> Bo
         and ready <= closes <= terms.last_boarding
         and embarking_of(network, ride) is some(embarks)
         and embarks <= terms.last_boarding
+        and (terms.may_lie_over or not has_a_night_aboard(network, ride))
         and terms.overdue_trip != ride.trip
     } else {
       network.walking_time(leg.from, leg.to) == leg.arrives - leg.leaves
@@ -108,6 +109,14 @@ pub spec fn is_running(network: Network, leg: Leg, ride: Ride) -> Bool {
     and leg.leaves == trip.leaves(ride.from_call)
     and leg.arrives == trip.arrives(ride.to_call)
     and ride.boarding_closes == trip.closing_time(ride.from_call)
+}
+
+// The ride stays aboard through a call where its trip lies over.
+pub spec fn has_a_night_aboard(network: Network, ride: Ride) -> Bool {
+  trip = network.trip(ride.trip) else return false
+  any call in 0..trip.stops.size {
+    ride.from_call < call < ride.to_call and trip.is_lying_over(call, network.night_ends)
+  }
 }
 
 // The leg gets off at a call that's still ahead, when someone aboard can expect to be there.
@@ -246,12 +255,13 @@ pub spec fn ready_for(legs: [Leg], at: Int, sets_off: Int) -> Int {
   }
 }
 
-// Someone who has just missed a ride can still make this, and boards all of it that night.
+// Someone who has just missed a ride can still make this, boards all of it that night, and is never
+// aboard a trip while it lies over.
 pub spec fn is_fallback(network: Network, query: Query, ride: Ride, way: Itinerary) -> Bool {
   call = call_of(network, ride) else return false
   closes = ride.boarding_closes else return false
   night_end = end_of_its_night(network, ride) else return false
-  tonight = Terms { ..terms_for(network, query), last_boarding: night_end }
+  tonight = Terms { ..terms_for(network, query), last_boarding: night_end, may_lie_over: false }
   closes < night_end and can_make(network, tonight, way, call.stop, closes + 1, query.to)
 }
 

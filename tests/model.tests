@@ -358,6 +358,34 @@ fn Model.until(self, night_end: Int) -> Model {
   Model { timetable: @timetable, trips }
 }
 
+// Returns the model with each trip cut in two wherever it lies over.
+fn Model.cut_at_nights(self) -> Model {
+  var trips = List<Trip>()
+  for trip in @trips {
+    var first = 0
+    for at in 1..trip.calls.size {
+      if at == trip.calls.size - 1 or @lies_over(trip, at) {
+        trips.push(Trip { id: trip.id, calls: trip.calls[first..at + 1] })
+        first = at
+      }
+    }
+  }
+
+  Model { timetable: @timetable, trips }
+}
+
+fn Model.lies_over(self, trip: Trip, at: Int) -> Bool {
+  @ends_a_night(trip.calls[at].arrives, @wait_ends(trip.id, at))
+}
+
+pub fn Model.lies_over_between(self, id: Str, on: Int, off: Int) -> Bool {
+  for at in on + 1..off {
+    if @lies_over(@trip(id), at) { return true }
+  }
+
+  false
+}
+
 // Expects a journey to have a connection for each boarding, with the right fallback and marks.
 pub fn Model.check_connections(self, journey: Journey, query: Query) {
   var ready = query.leave_after, checked = 0
@@ -400,6 +428,9 @@ fn Model.check_fallback(self, fallback: Itinerary?, stop: Str, ride: ferry.Ride,
   expect fallback.map(way => (way.arrives, way.transfers)) == score
   if fallback is some(way) {
     @until(@night_end(ride.trip, ride.from_call, closing)).travel(way, stop, closing + 1, to)
+    for taken in way.legs.filter_map(leg => leg.ride) {
+      expect not @lies_over_between(taken.trip, taken.from_call, taken.to_call)
+    }
   }
 
   score is not none
@@ -409,7 +440,8 @@ fn Model.check_fallback(self, fallback: Itinerary?, stop: Str, ride: ferry.Ride,
 pub fn Model.fallback_score(self, id: Str, call: Int, closing: Int, to: Str) -> Score? {
   night_end = @night_end(id, call, closing)
   if closing >= night_end { return none }
-  @until(night_end).best_arrivals(@trip(id).calls[call].stop, closing + 1, to).last()
+  tonight = @until(night_end).cut_at_nights()
+  tonight.best_arrivals(@trip(id).calls[call].stop, closing + 1, to).last()
 }
 
 fn Model.night_end(self, id: Str, call: Int, closing: Int) -> Int {

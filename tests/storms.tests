@@ -63,6 +63,15 @@ fn rounded(take timetable: Timetable, step: Int) -> Timetable {
   timetable
 }
 
+// Half of the time, a few more nights end while a trip is on its way, just as it gets to a call.
+fn end_some_nights_at_calls(edit rng: Rng, edit timetable: Timetable) {
+  if rng.chance(0.5) { return }
+
+  for _ in 0..3 {
+    timetable.night_ends.push(timetable.trips[rng.below(timetable.trips.size)].calls[1].arrives)
+  }
+}
+
 fn any_update(edit rng: Rng, trips: [Trip]) -> Update {
   trip = trips[rng.below(trips.size)]
   call = rng.below(trip.calls.size)
@@ -86,6 +95,7 @@ fn through_a_storm(seed: u64, check: fn(Planner, Model, edit Rng)) {
   var rng = random.new(seed)
   var timetable = with_returns(edit rng, rounded(archipelago(edit rng), each(1, 15)))
   fix_some_cutoffs(edit rng, edit timetable)
+  end_some_nights_at_calls(edit rng, edit timetable)
   var planner = Planner.new(timetable), updates = List<Update>()
   for _ in 0..4 {
     model = Model.new(timetable, updates)
