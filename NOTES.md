@@ -28,10 +28,13 @@
 11. Waiting for a vessel never makes any time earlier.
 12. Where check-in is fixed, I'm never told that I can get there after the printed closing time, however
     late the boat is.
+13. My fallback never keeps me aboard a trip while it lies over.
 
 ## Other rules
 - The timetable says when each night ends. A fallback counts if all of its rides are boarded by then,
-  even if the last one arrives later.
+  even if the last one arrives later. It may get off where a trip lies over, but not stay aboard.
+- A trip lies over at a call if a wait for it there, from its expected arrival, would be overnight. That goes
+  for any night, whether it's timetabled or delayed, and even if the call is skipped or closed to boarding.
 - A boarding cutoff moves with its delay, unless the timetable fixes it for that call. Boarding then closes
   at the scheduled departure less the cutoff, or as the trip leaves if that's sooner.
 - A wait is overnight if a night ends before the expected departure less the cutoff, fixed or not. A

@@ -113,6 +113,7 @@ fn can_ride(network: Network, terms: Terms, leg: Leg, ride: Ride, ready: Int) ->
     and ride.boarding_closes == closes
     and ready <= closes <= terms.last_boarding
     and trip.embarks(on) <= terms.last_boarding
+    and (terms.may_lie_over or not network.lies_over_between(trip, on, off))
     and terms.overdue_trip != ride.trip
 }
 
@@ -184,6 +185,6 @@ fn has_fallback(
 
   // A delay doesn't move a ride into the next night, whose boats are no fallback for it.
   night_end = network.night_end(min(call.leaves - call.cutoff, closes)) else return false
-  tonight = Terms { ..terms, last_boarding: night_end }
+  tonight = Terms { ..terms, last_boarding: night_end, may_lie_over: false }
   closes < night_end and is_possible(network, tonight, fallback, call.stop, closes + 1, to)
 }

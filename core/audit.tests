@@ -103,6 +103,23 @@ test "nor does a ferry that's delayed until then, though its check-in closes on 
   expect not passes_audit(network, query, journey)
 }
 
+test "nor does a ferry that lies over on the way" {
+  delay = Update { trip: "slow", issued: 1, change: late(1, minutes(600)) }
+  timetable = with_trips(evening().trips.filter(trip => trip.id == "slow"))
+  var network = Network.new(evening())
+  var islands = Planner.new(evening())
+  var alone = Planner.new(timetable)
+  take_in(edit network, delay)
+  islands.apply(delay)
+  alone.apply(delay)
+  query = Query { from: :stop("Pier"), to: "Holm", leave_after: at(20, 30) }
+  var journey = copy islands.plan(query)[1]
+  expect passes_audit(network, query, journey)
+
+  journey.connections[0].fallback = alone.plan(query)[0].itinerary
+  expect not passes_audit(network, query, journey)
+}
+
 // The loop bus is due to leave Kirkton at 9:00, and waits half an hour at the Mill.
 fn loop_line() -> Timetable {
   var trip = bus("loop", [("Kirkton", at(9, 0)), ("Mill", at(9, 10)), ("Harbor", at(9, 50))])

@@ -78,7 +78,7 @@ pub spec fn Index.matches(self, network: Network) -> Bool {
   @visits.size == network.stops.size
     and @runs.size == network.trips.size
     and @has_walks_of(network)
-    and every number, trip in network.trips { @shows(number, trip) }
+    and every number, trip in network.trips { @shows(number, trip, network.night_ends) }
 }
 
 // The same, except that these trips have yet to be refiled.
@@ -86,7 +86,9 @@ pub spec fn Index.lags_only_on(self, network: Network, stale: [Size]) -> Bool {
   @visits.size == network.stops.size
     and @runs.size == network.trips.size
     and @has_walks_of(network)
-    and every number, trip in network.trips { stale.has(number) or @shows(number, trip) }
+    and every number, trip in network.trips {
+      stale.has(number) or @shows(number, trip, network.night_ends)
+    }
 }
 
 pub spec fn Index.is_forward_of(self, network: Network) -> Bool {
@@ -109,13 +111,14 @@ pub spec fn Direction.ends(self, from: Size, to: Size) -> (Size, Size) {
   if self == :forward { (from, to) } else { (to, from) }
 }
 
-pub spec fn Index.shows(self, number: Int, trip: LiveTrip) -> Bool {
+pub spec fn Index.shows(self, number: Int, trip: LiveTrip, night_ends: [Int]) -> Bool {
   require 0 <= number < @runs.size
 
   run = @runs[number] else return trip.is_canceled()
   run.calls.size == trip.stops.size and every at, call in run.calls {
     match @direction {
       :forward => is_call_of(trip, at, call)
+        and call.halt.lies_over == trip.is_lying_over(at, night_ends)
         and @boarded_at(number, at, call.closes) == max(call.closes, trip.embarking_time(at))
       :backward => is_mirrored_call_of(trip, trip.stops.size - 1 - at, call)
     }
@@ -162,9 +165,11 @@ pub fn Index.new(network: Network, direction: Direction) -> Index {
   order = filing_order(network.trips, direction)
   for at, number in order {
     invariant index.runs.size == network.trips.size and index.visits.size == network.stops.size
-    invariant every done in order[..at] { index.shows(done, network.trips[done]) }
+    invariant every done in order[..at] {
+      index.shows(done, network.trips[done], network.night_ends)
+    }
 
-    index.refile(number, network.trips[number])
+    index.refile(network, number)
   }
 
   index
@@ -208,18 +213,21 @@ fn walks_by_stop(network: Network, direction: Direction) -> List<List<Link>> {
 }
 
 // Moves a trip to a lane that suits its latest times and calls.
-pub fn Index.refile(edit self, number: Size, trip: LiveTrip) {
-  proved require number < @runs.size and every stop in trip.stops { stop < @visits.size }
-  claim @runs == (old @runs).with_item_at(number, @runs[number]) and @shows(number, trip)
+pub fn Index.refile(edit self, network: Network, number: Size) {
+  require number < network.trips.size
+  proved require @runs.size == network.trips.size and @visits.size == network.stops.size
+  claim @runs == (old @runs).with_item_at(number, @runs[number])
+  claim @shows(number, network.trips[number], network.night_ends)
   claim @direction == old @direction and @walks == old @walks
   claim every other: Size {
     other == number or @embarkings.get(other) == (old @embarkings).get(other)
   }
 
   @unfile(number)
+  trip = network.trips[number]
   if trip.is_canceled() { return }
 
-  run = run_of(number, trip)
+  run = run_of(network, number, trip)
   match @direction {
     :forward => {
       @file(run)
@@ -321,9 +329,13 @@ fn note_visits(edit visits: [List<Visit>], lane: Size, run: Run) {
   for at, call in run.calls { visits[call.halt.stop].push(Visit { lane, call: at }) }
 }
 
-fn run_of(number: Size, trip: LiveTrip) -> Run {
+fn run_of(network: Network, number: Size, trip: LiveTrip) -> Run {
   claim result.trip == number and result.calls.size == trip.stops.size
   claim every at, call in result.calls { is_call_of(trip, at, call) }
+  claim every at, call in result.calls {
+    call.halt.lies_over == trip.is_lying_over(at, network.night_ends)
+  }
+
   claim result.goes_forward()
 
   calls = List.filled_by(trip.stops.size, call => TimedCall {
@@ -331,6 +343,7 @@ fn run_of(number: Size, trip: LiveTrip) -> Run {
       stop: trip.stops[call],
       can_board: trip.can_board(call),
       can_alight: trip.can_alight(call),
+      lies_over: network.lies_over(trip, call),
     },
     closes: trip.boarding_closes(call),
     arrives: trip.arrives(call),

@@ -11,7 +11,7 @@ fn three_buses() -> Network {
 
 fn Index.follow(edit self, edit network: Network, trip: Size, issued: Int, change: Change) {
   take_in(edit network, Update { trip: "{trip}", issued, change })
-  @refile(trip, network.trips[trip])
+  @refile(network, trip)
 }
 
 // Returns the trips of each lane that calls at Kirkton.

@@ -100,7 +100,7 @@ pub fn assess(
 
 fn outlasts_the_night(network: Network, ride: Ride, ready: Int) -> Bool {
   trip = network.trip(ride.trip) else panic("a ride names a trip of its network")
-  network.night_end(ready) is some(end) and end < trip.embarks(ride.from_call)
+  network.is_overnight_wait(trip, ride.from_call, ready)
 }
 
 fn connection(
@@ -143,9 +143,19 @@ fn fallback_for(
   missed = Start { stop: trip.stops[ride.from_call], time: closes + 1 }
   if missed.time > night_end { return none }
 
-  limits = Limits { last_boarding: night_end, avoided_trip: request.avoided_trip() }
+  limits = Limits {
+    last_boarding: night_end,
+    may_lie_over: false,
+    avoided_trip: request.avoided_trip(),
+  }
+
   paths = scan(index, [missed], request.target, limits)
-  spec terms = Terms { ..terms_for(network, request.query), last_boarding: night_end }
+  spec terms = Terms {
+    ..terms_for(network, request.query),
+    last_boarding: night_end,
+    may_lie_over: false,
+  }
+
   prove every rival: Itinerary {
     if is_fallback(network, request.query, ride, rival) and rival.arrives < Int.max_value() {
       paths.last() is some(path) and path.arrives <= rival.arrives

@@ -6,7 +6,14 @@ pub data Run { trip: Size, calls: List<TimedCall> }
 
 pub data TimedCall { halt: Halt, closes: Int, arrives: Int }
 
-pub data Halt { stop: Size, can_board: Bool, can_alight: Bool }
+pub data Halt {
+  stop: Size,
+  can_board: Bool,
+  can_alight: Bool,
+  // A trip that lies over can't share a lane with one that doesn't, or it would hide that one from
+  // a fallback. Fallbacks are only searched forward, so a mirrored run leaves this out.
+  lies_over: Bool = false,
+}
 
 // Nobody arrives before they've boarded.
 pub spec fn Run.goes_forward(self) -> Bool {

@@ -341,3 +341,30 @@ pub fn Network.night_end(self, time: Int) -> Int? {
 
   @night_ends.get(@night_ends.partition_point(end => end < time))
 }
+
+// Returns whether a night ends while someone who's at a call from some time waits for its trip.
+pub fn Network.is_overnight_wait(self, trip: LiveTrip, call: Size, from: Int) -> Bool {
+  require call < trip.stops.size
+  claim result == any end in @night_ends { from <= end < trip.embarking_time(call) }
+
+  @night_end(from) is some(end) and end < trip.embarks(call)
+}
+
+pub fn Network.lies_over(self, trip: LiveTrip, call: Size) -> Bool {
+  require call < trip.stops.size
+  claim result == trip.is_lying_over(call, @night_ends)
+
+  @is_overnight_wait(trip, call, trip.arrives(call))
+}
+
+// Returns whether a trip lies over after one of its calls and before another.
+pub fn Network.lies_over_between(self, trip: LiveTrip, on: Size, off: Size) -> Bool {
+  require off < trip.stops.size
+  claim result == any call in on + 1..off { trip.is_lying_over(call, @night_ends) }
+
+  for call in on + 1..off {
+    if @lies_over(trip, call) { return true }
+  }
+
+  false
+}

@@ -62,8 +62,8 @@ export fn Planner.apply(edit self, update: Update) fails Problem {
     invariant @forward.lags_only_on(@network, changed[done..])
     invariant @backward.lags_only_on(@network, changed[done..])
 
-    @forward.refile(number, @network.trips[number])
-    @backward.refile(number, @network.trips[number])
+    @forward.refile(@network, number)
+    @backward.refile(@network, number)
   }
 }
 

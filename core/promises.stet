@@ -10,7 +10,11 @@ import ./query { Query }
 import ./timetable { Call }
 
 // The rides that a traveler may take.
-pub data Terms { last_boarding: Int = Int.max_value(), may_lie_over: Bool = true, overdue_trip: Text? }
+pub data Terms {
+  last_boarding: Int = Int.max_value(),
+  may_lie_over: Bool = true,
+  overdue_trip: Text?,
+}
 
 pub spec fn is_reliable(network: Network, query: Query, journey: Journey) -> Bool {
   answers(network, query, journey.itinerary) and has_true_connections(network, query, journey)

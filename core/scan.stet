@@ -37,6 +37,8 @@ pub data Limits {
   max_rides: Int = Int.max_value(),
   // A ride is only taken if its boarding closes by then, and its wait at the stop is over.
   last_boarding: Int = Int.max_value(),
+  // A ride may stay aboard through a call where its trip lies over.
+  may_lie_over: Bool = true,
   avoided_trip: Size? = none,
 }
 
@@ -44,15 +46,17 @@ pub fn Limits.allow(self, index: Index, trip: Size, call: Size, closes: Int) -> 
   @avoided_trip != trip and index.boarded_at(trip, call, closes) <= @last_boarding
 }
 
-pub spec fn Limits.allow_any_boarding(self) -> Bool {
-  @last_boarding == Int.max_value() and @avoided_trip is none
+pub spec fn Limits.allow_any_ride(self) -> Bool {
+  @last_boarding == Int.max_value() and @may_lie_over and @avoided_trip is none
 }
 
 // The limits allow just the rides that the terms do.
 pub spec fn Limits.enforce(self, terms: Terms, network: Network) -> Bool {
-  @last_boarding == terms.last_boarding and every number, trip in network.trips {
-    (@avoided_trip == number) == (terms.overdue_trip == trip.schedule.id)
-  }
+  @last_boarding == terms.last_boarding
+    and @may_lie_over == terms.may_lie_over
+    and every number, trip in network.trips {
+      (@avoided_trip == number) == (terms.overdue_trip == trip.schedule.id)
+    }
 }
 
 // Returns a path for each number of rides that gets there sooner than fewer would, fewest first.
@@ -375,6 +379,7 @@ fn Search.ride_lane(edit self, index: Index, lane: Lane, first_call: Size) {
   var held: Seat? = none
   for call in first_call..lane.columns.size {
     invariant if held is some(seat) { seat.call < call and @can_take(lane, seat) }
+    invariant if held is some(seat) { can_stay_on(@limits, lane, seat.call, call) }
     invariant @holds_the_best(lane, held, first_call, call)
     invariant every on in first_call..lane.columns.size { @has_ridden_from(lane, on, call) }
 
@@ -386,6 +391,7 @@ fn Search.ride_lane(edit self, index: Index, lane: Lane, first_call: Size) {
 
     prove every on in first_call..lane.columns.size { @has_ridden_from(lane, on, call + 1) }
     prove @holds_the_best(lane, held, first_call, call)
+    if column.halt.lies_over and not @limits.may_lie_over { held = none }
     if not column.halt.can_board { continue }
     label = @boarding_labels[column.halt.stop] else continue
     ready = @labels[label].time

@@ -29,6 +29,8 @@ pub spec fn allows(index: Index, limits: Limits, from: Point, hop: Hop, to: Poin
         and on.halt.can_board
         and on.halt.stop == from.stop
         and from.time <= on.closes
+        and (limits.may_lie_over
+          or every at in stretch.from_call + 1..stretch.to_call { not calls[at].halt.lies_over })
         and off.halt.can_alight
         and to.stop == off.halt.stop
         and to.time >= off.arrives

@@ -48,7 +48,7 @@ proof fn backward_search_mirrors_forward(
   backward: Limits,
   paths: [Path],
 ) {
-  require start.time >= 0 and end.time == -limits.last_arrival and backward.allow_any_boarding()
+  require start.time >= 0 and end.time == -limits.last_arrival and backward.allow_any_ride()
   require backward.last_arrival == -start.time and backward.max_rides == limits.max_rides
   require every path in paths {
     is_sound(islands.backward, [end], start.stop, backward, path)
@@ -89,8 +89,7 @@ proof fn found_forward_is_found_backward(
   limits: Limits,
   backward: [Path],
 ) {
-  require is_sound(islands.forward, [start], target, Limits {}, path)
-    and limits.allow_any_boarding()
+  require is_sound(islands.forward, [start], target, Limits {}, path) and limits.allow_any_ride()
   require limits.last_arrival == path.arrives and limits.max_rides >= rides_of(path)
   require islands.miss_nothing_backward(start, target, limits, backward)
   claim backward.size > 0
@@ -108,7 +107,7 @@ proof fn found_backward_is_found_forward(
 ) {
   require islands.can_retrace(start.stop, target, backward, limits.last_arrival)
   require start.time == -backward.arrives and limits.last_arrival < Int.max_value()
-  require limits.allow_any_boarding() and limits.max_rides >= rides_of(backward)
+  require limits.allow_any_ride() and limits.max_rides >= rides_of(backward)
   require miss_nothing(islands.forward, [start], target, limits, paths)
   claim paths.size > 0
 

@@ -62,12 +62,18 @@ spec fn Bounds.cover_rides(
   every off, column in lane.columns {
     every row in 0..lane.trips.size {
       if on < off < end
+          and can_stay_on(limits, lane, on, off)
           and column.halt.can_alight
           and is_catchable(index, limits, lane, row, on, ready) {
         @covers(column.halt.stop, column.arrives[row])
       }
     }
   }
+}
+
+spec fn can_stay_on(limits: Limits, lane: Lane, on: Int, off: Int) -> Bool {
+  limits.may_lie_over
+    or every at, column in lane.columns { not (on < at < off and column.halt.lies_over) }
 }
 
 spec fn is_catchable(
@@ -144,7 +150,8 @@ spec fn Search.holds_the_best(self, lane: Lane, held: Seat?, first_call: Int, en
   every on in first_call..end {
     every row in 0..lane.trips.size {
       if @ready_at(lane, on) is some(ready)
-          and is_catchable(@index, @limits, lane, row, on, ready) {
+          and is_catchable(@index, @limits, lane, row, on, ready)
+          and can_stay_on(@limits, lane, on, end) {
         lane.columns[on].closes[row] > @horizon or (held is some(seat) and seat.row <= row)
       }
     }
@@ -283,6 +290,7 @@ proof fn ride_is_covered(before: Search, after: Search, from: Point, stretch: St
     lane = index.lanes[number]
     if lane.runs.find_where(other => other == run) is some(row) {
       prove is_catchable(after.index, after.limits, lane, row, stretch.from_call, from.time)
+      prove can_stay_on(after.limits, lane, stretch.from_call, stretch.to_call)
       prove lane.columns[stretch.to_call].arrives[row] <= to.time and from.time <= to.time
       if from.time <= before.horizon and before.best_labels[from.stop] is some(best) {
         time = after.labels[best].time

@@ -10,7 +10,7 @@ pub proof fn path_is_a_way(index: Index, limits: Limits, path: Path) {
 
 // Whether a way is open doesn't depend on a search's deadline, or on how many rides it may take.
 pub proof fn stays_open(index: Index, limits: Limits, others: Limits, way: Way) {
-  require is_open(index, limits, way) and others.allow_any_boarding()
+  require is_open(index, limits, way) and others.allow_any_ride()
   claim is_open(index, others, way)
 }
 
@@ -24,7 +24,7 @@ pub proof fn mirror_is_open(
   way: Way,
 ) {
   require index.matches(network) and other.matches(network) and index.direction != other.direction
-  require is_open(index, limits, way) and others.allow_any_boarding()
+  require is_open(index, limits, way) and others.allow_any_ride()
   claim is_open(other, others, way.mirrored())
 
   mirror = way.mirrored()
@@ -56,7 +56,7 @@ proof fn hop_has_a_mirror(
   total: Int,
 ) {
   require index.matches(network) and other.matches(network) and index.direction != other.direction
-  require allows(index, limits, from, hop, to) and others.allow_any_boarding()
+  require allows(index, limits, from, hop, to) and others.allow_any_ride()
   claim can_step(other, others, to.mirrored(total), from.mirrored(total))
 
   if hop is :walk(link) {
@@ -68,7 +68,8 @@ proof fn hop_has_a_mirror(
   if hop is :ride(stretch) {
     trip = network.trips[stretch.trip]
     last = trip.stops.size - 1
-    prove index.shows(stretch.trip, trip) and other.shows(stretch.trip, trip)
+    prove index.shows(stretch.trip, trip, network.night_ends)
+      and other.shows(stretch.trip, trip, network.night_ends)
     back = Stretch {
       trip: stretch.trip,
       from_call: last - stretch.to_call,
@@ -123,7 +124,7 @@ proof fn leg_is_a_step(
   claim can_step(index, limits, from, to)
 
   if leg.ride is some(ride) and network.trip_numbers.get(ride.trip) is some(trip) {
-    prove index.shows(trip, network.trips[trip])
+    prove index.shows(trip, network.trips[trip], network.night_ends)
     stretch = Stretch { trip, from_call: ride.from_call, to_call: ride.to_call }
     hop_is_a_step(index, limits, from, :ride(stretch), to)
   }
