@@ -45,6 +45,27 @@ fn town(edit rng: Rng) -> Timetable {
   Timetable { stops, trips, walks, night_ends: [night_end, 2 * night_end] }
 }
 
+// A few buses each work several short runs, often with no time between one and the next.
+fn rosters(edit rng: Rng) -> Timetable {
+  var trips = List<Trip>()
+  for number in 0..rng.between(3, 7) {
+    followed = if rng.chance(0.75) { trips.last() } else { none }
+    end = followed?.calls.last()
+    var trip = any_trip(edit rng, "t{number}", end?.arrives else 600)
+    trip.calls.truncate(Size(rng.between(2, 4)))
+    trip.follows = followed?.id
+    if end is some(call) { trip.calls[0].stop = call.stop }
+
+    // If a run comes back to a stop, its bus can go on though it's canceled or cut short.
+    last = trip.calls.size - 1
+    if rng.chance(0.3) { trip.calls[last].stop = trip.calls[rng.below(last)].stop }
+    trips.push(trip)
+  }
+
+  rng.shuffle(edit trips)
+  Timetable { ..town(edit rng), trips }
+}
+
 fn any_update(edit rng: Rng, trips: [Trip], issued: Int) -> Update {
   trip = trips[rng.below(trips.size)]
   call = rng.below(trip.calls.size)
@@ -69,7 +90,12 @@ fn arrivals(planner: Planner, query: Query) -> List<(Int, Int)> {
 
 fn after_each_update(seed: u64, check: fn(Planner, Model, edit Rng)) {
   var rng = random.new(seed)
-  var timetable = with_returns(edit rng, town(edit rng))
+  var timetable = if each(true, false) {
+    with_returns(edit rng, town(edit rng))
+  } else {
+    rosters(edit rng)
+  }
+
   fix_some_cutoffs(edit rng, edit timetable)
   var planner = Planner.new(timetable), updates = List<Update>()
   for issued in 0..12 {
@@ -119,6 +145,29 @@ test "nobody aboard is sent back to a call that their trip has left" (seed: u64)
       query = Query { from: :aboard(Aboard { trip: trip.id, next_call }), to, leave_after: now }
       expect planner.plan(query).all(offer => never_goes_back(offer.itinerary.legs))
       expect arrivals(planner, query) == rest.best_onward(exits(ahead), to)
+    }
+  })
+}
+
+// This only asks the model which trips a vessel has finished, and not which calls close early.
+test "nobody rides a vessel and then boards a trip that it has finished" (seed: u64) {
+  after_each_update(seed, (planner, model, edit rng) => {
+    trip = model.trips[rng.below(model.trips.size)]
+    if trip.calls.all(call => call.no_alighting) { return }
+
+    // Nobody is aboard before the vessel is in, or their query would put it in two places at once.
+    next_call = rng.below(trip.calls.size)
+    call = trip.calls[next_call]
+    now = max(call.arrives, model.duty(trip.id).boat.arrives else 0)
+    for to in stops {
+      ashore = Query { from: :stop(call.stop), to, leave_after: 480 }
+      aboard = Query { from: :aboard(Aboard { trip: trip.id, next_call }), to, leave_after: now }
+      for query in [ashore, Query { ..ashore, arrive_by: night_end }, aboard] {
+        for offer in planner.plan(query) {
+          ways = offer.connections.filter_map(connection => connection.fallback) + [offer.itinerary]
+          expect ways.all(way => model.boards_no_finished_trip(way.legs))
+        }
+      }
     }
   })
 }

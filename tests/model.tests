@@ -3,7 +3,12 @@
 
 import ferry { Call, Delay, Itinerary, Journey, Leg, Query, Timetable, Trip, Update, WalkingLink }
 
-pub data Model { timetable: Timetable, trips: List<Trip> }
+pub data Model {
+  timetable: Timetable,
+  trips: List<Trip>,
+  // For each trip, how its vessel comes to it.
+  duties: Map<Text, Duty> = Map(),
+}
 
 // The earliest time at which the traveler can be at each stop.
 pub type Reach = Map<Text, Int>
@@ -13,9 +18,12 @@ pub type Score = (Int, Int)
 
 // The updates are in the order that they were delivered.
 pub fn Model.new(timetable: Timetable, updates: [Update]) -> Model {
-  running = timetable.trips.map(trip => {
-    with_fixed_cutoffs(trip, with_its_vessel(timetable, updates, trip).0)
-  })
+  var running = List<Trip>(), duties = Map<Text, Duty>()
+  for trip in timetable.trips {
+    (worked, _, duty) = with_its_vessel(timetable, updates, trip)
+    running.push(with_fixed_cutoffs(trip, worked))
+    duties[trip.id] = duty
+  }
 
   trips = running.map(trip => {
     with_loop_cutoffs(trip, Model {
@@ -24,7 +32,7 @@ pub fn Model.new(timetable: Timetable, updates: [Update]) -> Model {
     })
   })
 
-  Model { timetable, trips }
+  Model { timetable, trips, duties }
 }
 
 // A fixed cutoff grows by the delay, or shrinks to nothing for a trip that's early.
@@ -54,13 +62,22 @@ fn with_loop_cutoffs(trip: Trip, others: Model) -> Trip {
   Trip { id: trip.id, calls }
 }
 
-// `issued` is that of the newest delay of the trip that brought it.
-data Boat { stop: Text, arrives: Int? = none, issued: Int = before_any_news }
+pub data Boat {
+  stop: Text,
+  arrives: Int? = none,
+  // This is that of the newest delay of the trip that brought it.
+  issued: Int = before_any_news,
+  // The trips that it has worked since the news last put it in two places at once.
+  finished: List<Text> = [],
+}
+
+// The boat that works a trip, and the call at which it joins.
+pub data Duty { boat: Boat, joins: Int }
 
 const before_any_news = -1_000_000
 
-// Returns a trip as it runs, and the vessel that the next trip follows.
-fn with_its_vessel(timetable: Timetable, updates: [Update], trip: Trip) -> (Trip, Boat) {
+// Returns a trip as it runs, the vessel that the next trip follows, and the trip's duty.
+fn with_its_vessel(timetable: Timetable, updates: [Update], trip: Trip) -> (Trip, Boat, Duty) {
   at_the_start = Boat { stop: trip.calls[0].stop }
   old_boat = match timetable.trips.first_where(other => trip.follows == other.id) {
     some(followed) => with_its_vessel(timetable, updates, followed).1
@@ -98,6 +115,11 @@ fn with_its_vessel(timetable: Timetable, updates: [Update], trip: Trip) -> (Trip
     running.calls[at].leaves = max(running.calls[at].leaves, call.leaves)
   }
 
+  var duty = Duty { boat, joins }
+  if boat.arrives is some(arrives) and running.calls[joins].leaves < arrives {
+    duty.boat.finished = []
+  }
+
   delays = news.filter(update => update.change is :arrives_late(_) | :leaves_late(_))
   issued = delays.map(update => update.issued.floor_div(2)).max() else before_any_news
   for at in reverse joins + 1..=last {
@@ -105,10 +127,11 @@ fn with_its_vessel(timetable: Timetable, updates: [Update], trip: Trip) -> (Trip
     if is_withdrawn(news, :skip_call(at), :restore_call(at)) { continue }
 
     call = running.calls[at]
-    return (running, Boat { stop: call.stop, arrives: call.arrives, issued })
+    finished = duty.boat.finished + [trip.id]
+    return (running, Boat { stop: call.stop, arrives: call.arrives, issued, finished }, duty)
   }
 
-  (running, old_boat)
+  (running, old_boat, duty)
 }
 
 fn as_running(trip: Trip, updates: [Update]) -> Trip {
@@ -261,10 +284,7 @@ pub fn Model.for_passenger(self, id: Str, next_call: Int, now: Int) -> (List<Cal
     ahead.push(Call { ..call, arrives: max(call.arrives + max(overdue - further_delay, 0), now) })
   }
 
-  (
-    ahead,
-    Model { timetable: @timetable, trips: @trips.filter(other => other.id != id or overdue == 0) },
-  )
+  (ahead, Model { ..self, trips: @trips.filter(other => other.id != id or overdue == 0) })
 }
 
 pub fn exits(calls: [Call]) -> Reach {
@@ -331,9 +351,22 @@ pub fn Model.follow(self, legs: [Leg], from: Str, ready: Int, to: Str) -> Int {
     time = leg.arrives
   }
 
-  expect place == to and never_goes_back(legs)
+  expect place == to and never_goes_back(legs) and @boards_no_finished_trip(legs)
   time
 }
+
+// A vessel works its trips in order, whatever their times say.
+pub fn Model.boards_no_finished_trip(self, legs: [Leg]) -> Bool {
+  var finished = Set<Text>()
+  for ride in legs.filter_map(leg => leg.ride) {
+    if finished.has(ride.trip) { return false }
+    finished.extend(@duty(ride.trip).boat.finished)
+  }
+
+  true
+}
+
+pub fn Model.duty(self, id: Str) -> read Duty { @duties.get(id) else panic("no such trip") }
 
 // A vehicle makes its calls in order, whatever their times say.
 pub fn never_goes_back(legs: [Leg]) -> Bool {
@@ -355,7 +388,7 @@ fn Model.until(self, night_end: Int) -> Model {
     }
   }
 
-  Model { timetable: @timetable, trips }
+  Model { ..self, trips }
 }
 
 // Returns the model with each trip cut in two wherever it lies over.
