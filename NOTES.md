@@ -29,6 +29,8 @@
 12. Where check-in is fixed, I'm never told that I can get there after the printed closing time, however
     late the boat is.
 13. My fallback never keeps me aboard a trip while it lies over.
+14. I'm never told to ride a vessel and then board a trip that it has already finished, unless the news or
+    my query puts it in two places at once.
 
 ## Other rules
 - The timetable says when each night ends. A fallback counts if all of its rides are boarded by then,
@@ -72,6 +74,9 @@
 - A way back starts at a call two or more hops on, where I can get off in that same second. It's made of
   walks and other trips' rides that take no time. A ride counts even if its own call closes a second
   early, but not if it's canceled, skips either stop or has a cutoff that closes it before it leaves.
+- The hops on from a call run into the later trips that the same vessel works, on the latest information. They
+  pass over a trip that goes nowhere, and stop at one that a relief works or that leaves before its vessel is
+  in. Going from one trip to the next isn't a hop, though someone aboard can get off at the joining call.
 - A walk may join any number of links. Walking isn't a transfer, so a journey on foot competes with
   a direct ride.
 - A fallback starts at the connection's stop, one second after boarding closes, and may be on foot.

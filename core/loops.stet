@@ -1,7 +1,8 @@
 // A timetable that's given to the minute can put a bus at several calls at once. If there's also a
 // way back to the first of them at that second, then by the times alone a traveler could get off at
 // the last, and board the same bus at a call that it has left. Closing that call a second early
-// rules this out. It costs a connection with no time to spare, so no other call closes early.
+// rules this out, even where the bus has gone on to a later trip. It costs a connection with no
+// time to spare, so no other call closes early.
 
 part proofs/loops
 
@@ -11,6 +12,9 @@ import ./instants {
 }
 import ./live { LiveTrip, Update }
 import ./network { Network, follows_vessels_alike, only_its_follower_lags, vessel_keeps_its_stop }
+import ./onward {
+  earlier_trips, lands_later, lands_later_alike, later_landings, runs_into, runs_through,
+}
 
 // Just the calls that have a way back close a second early.
 pub spec fn closes_just_loops(network: Network) -> Bool {
@@ -23,7 +27,9 @@ spec fn is_reviewed(network: Network, number: Size) -> Bool {
   require number < network.trips.size
 
   trip = network.trips[number]
-  every at, is_early in trip.closes_early { is_early == has_way_back(network, number, at) }
+  every at, is_early in trip.closes_early {
+    is_early == (has_way_back(network, number, at) or has_later_way_back(network, number, at))
+  }
 }
 
 // The call is open as the trip leaves, and its next two hops take no time. Someone could get off
@@ -37,6 +43,27 @@ spec fn has_way_back(network: Network, number: Size, call: Size) -> Bool {
   on = leaving(trip, call)
   boards_at(trip, call, on) and is_instant(trip, call + 1, on.second) and any off: Place {
     lands_after(trip, call, off) and can_reach(network, number, off, on)
+  }
+}
+
+// The same, where the hops from the call run on into the vessel's later trips.
+spec fn has_later_way_back(network: Network, number: Size, call: Size) -> Bool {
+  opaque
+
+  require number < network.trips.size and call < network.trips[number].stops.size
+
+  trip = network.trips[number]
+  last = trip.last_call() else return false
+  on = leaving(trip, call)
+
+  // Going from one trip to the next isn't a hop.
+  one_hop_on: Size? = if call + 1 == last { trip.stops[last] } else { none }
+  call < last and boards_at(trip, call, on) and is_reached_later(network, number, one_hop_on, on)
+}
+
+spec fn is_reached_later(network: Network, number: Size, passed: Size?, place: Place) -> Bool {
+  any off: Place {
+    lands_later(network, number, passed, off) and can_reach(network, number, off, place)
   }
 }
 
@@ -85,7 +112,7 @@ pub fn follow_update(edit network: Network, edit instants: Instants, update: Upd
   var trip = copy network.trips[number]
   trip.apply(update.issued, update.change)
 
-  var changed: List<Size> = [number], affected = Set<Size>()
+  var changed: List<Size> = [number], affected = earlier_trips(network, number)
   replace_trip(edit network, edit instants, number, trip, edit affected)
   proof only_its_follower_lags(old network, network, number)
   while network.knock_on(number) is some((next, follower)) {
@@ -93,6 +120,10 @@ pub fn follow_update(edit network: Network, edit instants: Instants, update: Upd
     invariant network.has_taken(old network, update)
     invariant if update.change.is_delay() { network.goes_like(old network) }
     invariant is_reviewed_except(network, changed, affected)
+    invariant changed.has(number) and every other in 0..network.trips.size {
+      if runs_into(network, other, number) { changed.has(other) or affected.has(other) }
+    }
+
     invariant every at, was in old network.trips { changed.has(at) or network.trips[at] == was }
 
     proof if update.change.is_delay() {
@@ -100,6 +131,7 @@ pub fn follow_update(edit network: Network, edit instants: Instants, update: Upd
     }
 
     spec before = network
+    proof runs_through(network, number, next)
     replace_trip(edit network, edit instants, next, follower, edit affected)
     proof only_its_follower_lags(before, network, next)
     changed.push(next)
@@ -118,8 +150,16 @@ spec fn is_reviewed_except(network: Network, changed: [Size], affected: Set<Size
   }
 }
 
+// The trip has been reviewed, and doesn't run into the changed one.
+spec fn is_clear_of(network: Network, number: Size, changed: Size) -> Bool {
+  require number < network.trips.size
+
+  is_reviewed(network, number) and not runs_into(network, number, changed)
+}
+
 // Puts in a trip as it now runs. That may make or break a way back for any trip that it leads to,
-// as it ran before or as it runs now, so those are added to the affected ones.
+// as it ran before or as it runs now, so those are added to the affected ones. The trips that run
+// into it are left to the caller, who only has to find them once for all of a vessel's later trips.
 fn replace_trip(
   edit network: Network,
   edit instants: Instants,
@@ -133,8 +173,8 @@ fn replace_trip(
   claim network.differs_only_in(old network, number)
   claim every other in old affected { affected.has(other) }
   claim every other in 0..network.trips.size {
-    if other != number and not affected.has(other) and is_reviewed(old network, other) {
-      is_reviewed(network, other)
+    if other != number and not affected.has(other) and is_clear_of(old network, other, number) {
+      is_clear_of(network, other, number)
     }
   }
 
@@ -145,8 +185,8 @@ fn replace_trip(
   affected.add_all(trips_among(led_to))
   affected.add_all(trips_among(leads_to))
   prove every other in 0..network.trips.size {
-    if other != number and not affected.has(other) and is_reviewed(old network, other) {
-      is_reviewed(network, other)
+    if other != number and not affected.has(other) and is_clear_of(old network, other, number) {
+      is_clear_of(network, other, number)
     }
   } by {
     stays_reviewed(old network, network, number, led_to, leads_to, other)
@@ -225,7 +265,8 @@ fn review(edit network: Network, instants: Instants, number: Size) -> Bool {
     if is_reviewed(old network, other) { is_reviewed(network, other) }
   }
 
-  closes_early = ways_back(network, instants, number)
+  var closes_early = ways_back(network, instants, number)
+  add_later_ways_back(network, instants, number, edit closes_early)
   if closes_early == network.trips[number].closes_early { return false }
 
   network.close_early(number, closes_early)
@@ -275,4 +316,47 @@ fn ways_back(network: Network, instants: Instants, number: Size) -> List<Bool> {
   }
 
   found
+}
+
+// Marks the calls that have a way back from one of the trips that this one runs into.
+fn add_later_ways_back(network: Network, instants: Instants, number: Size, edit found: [Bool]) {
+  proved require instants.matches(network)
+  proved require number < network.trips.size and found.size == network.trips[number].stops.size
+  claim every call, is_found in found {
+    is_found == ((old found)[call] or has_later_way_back(network, number, call))
+  }
+
+  trip = network.trips[number]
+  last = trip.last_call() else return
+  for_last_hop = reached_later(network, instants, number, trip.stops[last])
+  for_other_hops = reached_later(network, instants, number, none)
+  for call in 0..last {
+    invariant every at, is_found in found {
+      is_found == ((old found)[at] or (at < call and has_later_way_back(network, number, at)))
+    }
+
+    place = boarding_place(trip, call) else continue
+    is_reached = if call + 1 == last { for_last_hop.has(place) } else { for_other_hops.has(place) }
+    if is_reached { found[call] = true }
+  }
+}
+
+fn reached_later(network: Network, instants: Instants, number: Size, passed: Size?) -> Set<Place> {
+  proved require instants.matches(network)
+  claim every place: Place {
+    result.has(place) == is_reached_later(network, number, passed, place)
+  }
+
+  starts = later_landings(network, number, passed)
+  var reached = Set<Place>()
+  for at, start in starts {
+    invariant is_closed(network, number, reached)
+    invariant every place: Place {
+      reached.has(place) == any done in starts[..at] { can_reach(network, number, done, place) }
+    }
+
+    instants.explore(network, number, start, edit reached)
+  }
+
+  reached
 }

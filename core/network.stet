@@ -240,6 +240,15 @@ pub fn Network.trip_number(self, id: Str) -> Size fails Problem {
 
 pub fn Network.trip(self, id: Str) -> read LiveTrip? { @trips[try @trip_numbers.get(id)] }
 
+// Returns the trip that this one follows.
+pub fn Network.trip_before(self, number: Size) -> Size? {
+  claim every other: Size {
+    if @followers.get(other) == number { result == other }
+  }
+
+  @trip_numbers.get(try @trips[number].schedule.follows)
+}
+
 pub fn Network.walking_time(self, from: Str, to: Str) -> Int? {
   @links.get((try @stop_numbers.get(from), try @stop_numbers.get(to)))
 }

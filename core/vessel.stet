@@ -210,11 +210,44 @@ spec fn LiveTrip.has_newest_delay_of(self, issued: Int) -> Bool {
 pub fn LiveTrip.vessel_after(self) -> Vessel {
   claim @hands_on(result)
 
-  first = @joins_at else return @vessel
-  last = @skips.find_last_where(skip => not skip.is_withdrawn) else return @vessel
-  if @is_canceled() or last <= first { return @vessel }
-
+  last = @last_call() else return @vessel
   reported = newest_issue(@reports) else Int.min_value()
   issued = max(reported, @wait?.report.issued else reported)
   Vessel { stop: @stops[last], arrives: @arrives(last), issued }
+}
+
+// Returns the call at which the trip leaves its vessel, or none if it goes nowhere.
+pub fn LiveTrip.last_call(self) -> Size? {
+  claim never panics
+  claim if result is some(call) { 0 < call < @stops.size }
+  claim every call in 0..@stops.size { (result == call) == @ends_at(call) }
+
+  first = try @joins_at
+  last = try @skips.find_last_where(skip => not skip.is_withdrawn)
+  if @is_canceled() or last <= first { none } else { last }
+}
+
+pub fn LiveTrip.ends_in_no_time(self) -> Bool {
+  claim never panics
+
+  @last_call() is some(last) and @leaves(last - 1) == @arrives(last)
+}
+
+// Returns the call from which the vessel of the earlier trips works this one. That's none if it has
+// a relief, or if the news has it leave before the vessel is in.
+pub fn LiveTrip.carries_on_from(self) -> Size? {
+  claim never panics
+
+  if @relief is some(word) and not word.is_withdrawn { return none }
+  first = try @joins_at
+  if @leaves(first) < try @vessel.arrives { none } else { first }
+}
+
+// Returns whether the next trip is handed the same vessel as this one, and in the same second.
+pub fn LiveTrip.hands_on_at_once(self) -> Bool {
+  claim never panics
+
+  second = @vessel.arrives else return false
+  last = @last_call() else return true
+  @carries_on_from() is not none and @arrives(last) == second
 }

@@ -29,6 +29,7 @@ pub fn Model.new(timetable: Timetable, updates: [Update]) -> Model {
     with_loop_cutoffs(trip, Model {
       timetable,
       trips: running.filter(other => other.id != trip.id),
+      duties,
     })
   })
 
@@ -50,9 +51,9 @@ fn with_fixed_cutoffs(schedule: Trip, take running: Trip) -> Trip {
 // and be back by the second that it leaves.
 fn with_loop_cutoffs(trip: Trip, others: Model) -> Trip {
   var calls = copy trip.calls
-  for at in 0..calls.size - 2 {
+  for at in 0..calls.size - 1 {
     on = trip.calls[at]
-    var reach = exits(trip.calls[at + 2..].filter(off => off.arrives <= on.leaves))
+    var reach = exits(two_hops_on(trip, at, others).filter(off => off.arrives <= on.leaves))
     if reach.is_empty() { continue }
 
     for _ in others.timetable.stops { reach = others.after_a_ride(reach) }
@@ -60,6 +61,27 @@ fn with_loop_cutoffs(trip: Trip, others: Model) -> Trip {
   }
 
   Trip { id: trip.id, calls }
+}
+
+// Returns the calls that are two hops or more on from one, along its trip and its vessel's later
+// ones.
+fn two_hops_on(trip: Trip, at: Int, others: Model) -> List<Call> {
+  var calls = copy trip.calls[at + 2..]
+  hops_left = (others.duty(trip.id).ends else 0) - at
+  if hops_left <= 0 { return calls }
+
+  for later in others.trips {
+    Duty { boat, joins, .. } = others.duty(later.id)
+    if not boat.finished.has(trip.id) or boat.arrives != trip.calls[at].leaves { continue }
+
+    is_one_hop_on = hops_left == 1 and boat.stop == trip.calls[at + 1].stop
+    for call in later.calls[joins + Int(is_one_hop_on)..] {
+      // A trip may be due at its joining call before its boat is there.
+      calls.push(Call { ..call, arrives: max(call.arrives, trip.calls[at].leaves) })
+    }
+  }
+
+  calls
 }
 
 pub data Boat {
@@ -71,8 +93,8 @@ pub data Boat {
   finished: List<Text> = [],
 }
 
-// The boat that works a trip, and the call at which it joins.
-pub data Duty { boat: Boat, joins: Int }
+// The boat that works a trip, and the calls at which it joins that and is left.
+pub data Duty { boat: Boat, joins: Int, ends: Int? = none }
 
 const before_any_news = -1_000_000
 
@@ -128,7 +150,11 @@ fn with_its_vessel(timetable: Timetable, updates: [Update], trip: Trip) -> (Trip
 
     call = running.calls[at]
     finished = duty.boat.finished + [trip.id]
-    return (running, Boat { stop: call.stop, arrives: call.arrives, issued, finished }, duty)
+    return (
+      running,
+      Boat { stop: call.stop, arrives: call.arrives, issued, finished },
+      Duty { ..duty, ends: at },
+    )
   }
 
   (running, old_boat, duty)

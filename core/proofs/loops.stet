@@ -7,12 +7,14 @@ proof fn same_ways_back(before: Network, network: Network) {
   claim every number, trip in network.trips {
     every call in 0..trip.stops.size {
       has_way_back(network, number, call) == has_way_back(before, number, call)
+        and has_later_way_back(network, number, call) == has_later_way_back(before, number, call)
     }
   }
 
   prove every number, trip in network.trips {
     every call in 0..trip.stops.size {
       has_way_back(network, number, call) == has_way_back(before, number, call)
+        and has_later_way_back(network, number, call) == has_later_way_back(before, number, call)
     }
   } by {
     // Each network has the other's ways back.
@@ -25,7 +27,9 @@ proof fn has_it_too(network: Network, other: Network, number: Size, call: Size) 
   require other.runs_like(network)
   require number < network.trips.size and call < network.trips[number].stops.size
   claim if has_way_back(network, number, call) { has_way_back(other, number, call) }
+  claim if has_later_way_back(network, number, call) { has_later_way_back(other, number, call) }
 
+  lands_later_alike(network, other, number)
   on = leaving(network.trips[number], call)
   prove every off: Place {
     if can_reach(network, number, off, on) { can_reach(other, number, off, on) }
@@ -43,13 +47,16 @@ proof fn stays_reviewed(
   number: Size,
 ) {
   require network.differs_only_in(before, changed)
+    and identical(network.followers, before.followers)
   require has_all_after(before, changed, led_to) and has_all_after(network, changed, leads_to)
-  require number < network.trips.size and number != changed and is_reviewed(before, number)
+  require number < network.trips.size and number != changed and is_clear_of(before, number, changed)
   require has_none_on(led_to, number) and has_none_on(leads_to, number)
-  claim is_reviewed(network, number)
+  claim is_clear_of(network, number, changed)
 
+  lands_later_alike(before, network, number)
   prove every call in 0..network.trips[number].stops.size {
     has_way_back(network, number, call) == has_way_back(before, number, call)
+      and has_later_way_back(network, number, call) == has_later_way_back(before, number, call)
   } by {
     way_back_survives(before, network, changed, led_to, number, call)
     way_back_survives(network, before, changed, leads_to, number, call)
@@ -71,14 +78,17 @@ proof fn way_back_survives(
   require other.differs_only_in(network, changed) and has_all_after(network, changed, after)
   require number < network.trips.size and number != changed and has_none_on(after, number)
   require call < network.trips[number].stops.size
+  require identical(other.followers, network.followers) and not runs_into(network, number, changed)
   claim if has_way_back(network, number, call) { has_way_back(other, number, call) }
+  claim if has_later_way_back(network, number, call) { has_later_way_back(other, number, call) }
 
+  lands_later_alike(network, other, number)
   trip = network.trips[number]
   on = leaving(trip, call)
   aboard = Place { ..on, spot: :aboard(Hop { trip: number, call }) }
   prove if boards_at(trip, call, on) and after.has(on) { after.has(aboard) }
   prove every off: Place {
-    if lands_after(trip, call, off) and can_reach(network, number, off, on) {
+    if off.spot is :ashore(_) and can_reach(network, number, off, on) {
       after.has(on) or can_reach(other, number, off, on)
     }
   } by {
