@@ -1,6 +1,6 @@
 // A night on a pier or aboard at another island, by what a traveler is offered.
 
-import ferry { Change, Delay, Planner, Trip }
+import ferry { Change, Delay, Planner, Query, Trip }
 import ../core/islands { at, bus, minutes }
 import ./outlines { connections, leaves_late, leaving, offers, planner_for }
 
@@ -90,4 +90,16 @@ test "a boat that's no longer held is a fallback again" {
     [("launch", leaves_late(1, 600)), ("launch", leaves_late(1, 0))],
   )
   expect to_holm(planner) == ["by 20:40 for 21:00 +2 or 22:00 launch 22:50"]
+}
+
+test "arriving by a time, the wait for the first ride starts when its boarding closes" {
+  query = Query { ..leaving("Pier", "Holm", at(19, 50)), arrive_by: at(33, 0) }
+  news: List<(Str, Change)> = [("launch", :cancel), ("ferry", leaves_late(0, 600))]
+  fixed = planner_for([evening_ferry(), launch()], news)
+  expect offers(fixed, query) == ["20:40 ferry 32:00"]
+  expect connections(fixed, query) == ["by 20:40 for 31:00 +50 last overnight"]
+
+  moving = planner_for([evening_ferry(is_fixed: false), launch()], news)
+  expect offers(moving, query) == ["30:40 ferry 32:00"]
+  expect connections(moving, query) == ["by 30:40 for 31:00 +650 last"]
 }
