@@ -461,10 +461,11 @@ pub fn Model.check_connections(self, journey: Journey, query: Query) {
 
     connection = journey.connections[checked]
     is_waiting = checked > 0 or query.arrive_by is none or query.from is :aboard(_)
+    waits_from = if is_waiting { ready } else { closing }
     spare = closing - ready
     expect connection.leg == position and connection.spare_minutes == spare / 60
     expect connection.is_overnight
-      == (is_waiting and @ends_a_night(ready, @wait_ends(ride.trip, ride.from_call)))
+      == @ends_a_night(waits_from, @wait_ends(ride.trip, ride.from_call))
 
     has_fallback = @check_fallback(connection.fallback, leg.from, ride, query.to)
     expect connection.is_last_tonight == not has_fallback
