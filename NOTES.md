@@ -41,6 +41,7 @@
   at the scheduled departure less the cutoff, or as the trip leaves if that's sooner.
 - A wait is overnight if a night ends before the expected departure less the cutoff, fixed or not. A
   fallback's ride counts as boarded at that time, or when its boarding closes if that's later.
+- When arriving by a time from a stop, the wait for the first ride starts when its boarding closes.
 - Arriving by a time trades setting off later against transfers.
 - A connection is at risk if it has no fallback that night, and less spare time than the query's
   margin, which is ten minutes by default.

@@ -83,9 +83,9 @@ pub fn assess(
     if leg.ride is some(ride) and ride.boarding_closes is some(closes) {
       fallback = fallback_for(network, index, request, ride, closes)
 
-      // Someone who plans ahead for a deadline isn't waiting until they set off.
+      // Someone who plans ahead for a deadline isn't waiting until their first boarding closes.
       is_waiting = query.goal() == :arrive_early or not connections.is_empty()
-      is_overnight = is_waiting and outlasts_the_night(network, ride, ready)
+      is_overnight = outlasts_the_night(network, ride, if is_waiting { ready } else { closes })
       connections.push(
         connection(position, closes - ready, query.margin_minutes, fallback, is_overnight)
       )

@@ -217,8 +217,7 @@ pub spec fn is_fair(network: Network, query: Query, legs: [Leg], connection: Con
     query.arrive_by is none or query.from is :aboard(_) or boardings(legs, connection.leg) > 0
   waits_from = if is_waiting { ready } else { closes }
   closes < ready + (connection.spare_minutes + 1) * 60
-    and connection.is_overnight
-      == (any end in network.night_ends { waits_from <= end < embarks })
+    and connection.is_overnight == (any end in network.night_ends { waits_from <= end < embarks })
     and is_the_best_fallback(network, query, ride, connection.fallback)
 }
 
