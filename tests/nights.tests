@@ -2,7 +2,7 @@
 
 import ferry { Change, Delay, Planner, Query, Trip }
 import ../core/islands { at, bus, minutes }
-import ./outlines { connections, leaves_late, leaving, offers, planner_for }
+import ./outlines { aboard, connections, leaves_late, leaving, offers, planner_for }
 
 fn evening_ferry(is_fixed: Bool = true) -> Trip {
   var trip = bus("ferry", [("Pier", at(21, 0)), ("Skerry", at(21, 30)), ("Holm", at(22, 0))])
@@ -102,4 +102,36 @@ test "arriving by a time, the wait for the first ride starts when its boarding c
   moving = planner_for([evening_ferry(is_fixed: false), launch()], news)
   expect offers(moving, query) == ["30:40 ferry 32:00"]
   expect connections(moving, query) == ["by 30:40 for 31:00 +650 last"]
+}
+
+test "a ride that stays aboard while its trip lies over is offered, and is overnight" {
+  planner = with_launch_held()
+  var query = leaving("Pier", "Holm", at(21, 30))
+  if each(false, true) { query.arrive_by = at(33, 0) }
+  expect offers(planner, query) == ["22:00 launch 32:50"]
+  expect connections(planner, query) == ["by 22:00 for 22:00 +30 last overnight"]
+  expect connections(planner, Query { ..query, to: "Skerry" }) == ["by 22:00 for 22:00 +30 last"]
+}
+
+test "it isn't overnight for someone who boards in the morning, where the trip lay over" {
+  expect connections(with_launch_held(), leaving("Skerry", "Holm", at(32, 0)))
+    == ["by 32:25 for 32:25 +25 last"]
+}
+
+test "someone who's already aboard has no connection for that ride" {
+  planner = with_launch_held()
+  query = aboard("launch", 1, "Holm", at(22, 10))
+  expect offers(planner, query) == ["22:10 launch 32:50"] and connections(planner, query) == []
+}
+
+test "in a tie, lying over is a night on the way, even on the first ride" {
+  // The barge is at risk and the launch isn't, but a night on the way counts for more.
+  barge = bus("barge", [("Pier", at(21, 35)), ("Holm", at(32, 50))])
+  query = leaving("Pier", "Holm", at(21, 30))
+  expect offers(with_launch_held([barge]), query) == ["21:35 barge 32:50"]
+
+  // The launch has a fallback and the morning boat has none.
+  morning = bus("morning", [("Pier", at(32, 0)), ("Holm", at(32, 50))])
+  cargo = bus("cargo", [("Pier", at(23, 0)), ("Holm", at(34, 0))])
+  expect offers(with_launch_held([morning, cargo]), query) == ["32:00 morning 32:50"]
 }
