@@ -198,8 +198,8 @@ pub spec fn is_connected(
       or (connection.fallback is some(way) and is_fallback(network, query, ride, way)))
 }
 
-// No connection is made out to be worse than it is, and just the waits that outlast a night are
-// marked.
+// No connection is made out to be worse than it is, and just those with a night ashore or aboard
+// are marked.
 pub spec fn has_fair_connections(network: Network, query: Query, journey: Journey) -> Bool {
   every connection in journey.connections {
     is_fair(network, query, journey.itinerary.legs, connection)
@@ -216,8 +216,9 @@ pub spec fn is_fair(network: Network, query: Query, legs: [Leg], connection: Con
   is_waiting =
     query.arrive_by is none or query.from is :aboard(_) or boardings(legs, connection.leg) > 0
   waits_from = if is_waiting { ready } else { closes }
+  has_a_night_ashore = any end in network.night_ends { waits_from <= end < embarks }
   closes < ready + (connection.spare_minutes + 1) * 60
-    and connection.is_overnight == (any end in network.night_ends { waits_from <= end < embarks })
+    and connection.is_overnight == (has_a_night_ashore or has_a_night_aboard(network, ride))
     and is_the_best_fallback(network, query, ride, connection.fallback)
 }
 

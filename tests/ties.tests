@@ -6,10 +6,11 @@ import ./model { Model, Reach, closes }
 // A journey's nights on the way, its connections at risk, and its connections with no fallback.
 type Exposure = (Int, Int, Int)
 
-fn exposure_of(journey: Journey) -> Exposure {
-  first = journey.connections.first()?.leg
+fn exposure_of(model: Model, journey: Journey) -> Exposure {
+  first = journey.connections.first()?.leg else return (0, 0, 0)
+  ride = journey.itinerary.legs[first].ride else panic("a connection is a boarding")
   (
-    journey.connections.count(connection => connection.is_overnight and connection.leg != first),
+    Int(model.lies_over_between(ride.trip, ride.from_call, ride.to_call)) + journey.connections[1..].count(connection => connection.is_overnight),
     journey.connections.count(connection => connection.is_at_risk),
     journey.connections.count(connection => connection.is_last_tonight),
   )
@@ -24,7 +25,7 @@ pub fn check_setting_off(model: Model, offer: Journey, from: Str, query: Query) 
     latest += 1
   }
 
-  offered = exposure_of(offer)
+  offered = exposure_of(model, offer)
   early = first_rides(model, offer, from, query, query.leave_after)
   late = first_rides(model, offer, from, query, latest)
   is_rightly_late = way.leaves == latest and late.has(offered) and early.any(it => it >= offered)
@@ -59,12 +60,13 @@ fn onward(
       ready = mine.get(on.stop) else continue
       if on.no_boarding or ready > closes(on) or best.get(on.stop) != ready { continue }
 
-      for off in trip.calls[position + 1..] {
+      for exit in position + 1..trip.calls.size {
+        off = trip.calls[exit]
         if off.no_alighting or next.get(off.stop) != off.arrives { continue }
 
         ashore = model.on_foot(off.stop, off.arrives)
         for rest in onward(model, offer, query, next, ashore, rides + 1) {
-          is_overnight = rides > 0 and model.ends_a_night(ready, model.wait_ends(trip.id, position))
+          is_overnight = model.lies_over_between(trip.id, position, exit) or (rides > 0 and model.ends_a_night(ready, model.wait_ends(trip.id, position)))
           is_last = model.fallback_score(trip.id, position, closes(on), query.to) is none
           is_at_risk = is_last and closes(on) - ready + held_back < query.margin_minutes * 60
           found.push((rest.0 + Int(is_overnight), rest.1 + Int(is_at_risk), rest.2 + Int(is_last)))
