@@ -31,6 +31,8 @@
 13. My fallback never keeps me aboard a trip while it lies over.
 14. I'm never told to ride a vessel and then board a trip that it has already finished, unless the news or
     my query puts it in two places at once.
+15. A connection is marked overnight whenever a night ends while I wait for it, or its trip lies over with me
+    aboard.
 
 ## Other rules
 - The timetable says when each night ends. A fallback counts if all of its rides are boarded by then,
@@ -87,6 +89,8 @@
 - Leaving a stop after a time, of the journeys with the same arrival and transfers, the one that
   sets off last is offered. But taking the first rides is offered instead if that has fewer nights
   on the way, or failing that fewer connections at risk, or failing that fewer with no fallback.
+- Each overnight connection counts as one night on the way, however many nights end during it. The first
+  ride only counts if its trip lies over with me aboard.
 - Arriving by a time, of the journeys that set off together with the same transfers, the one that
   arrives first is offered.
 - A trip that the traveler could catch at several calls is boarded where there's most time to spare.

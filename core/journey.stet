@@ -6,7 +6,7 @@ import ./network { Network }
 import ./promises {
   Terms, answers, checks_in_on_time, keeps_printed_times, has_fair_connections, is_fair,
   is_the_best_fallback, boardings, has_true_connections, is_connected, is_fallback, ready_for,
-  terms_for,
+  has_a_night_aboard, terms_for,
 }
 import ./query { Request }
 import ./scan { Limits, Start, scan }
@@ -27,7 +27,8 @@ pub data Connection {
   is_last_tonight: Bool,
   // There's no fallback, and less time to spare than the query's margin.
   is_at_risk: Bool,
-  // The night ends while the traveler is waiting for this ride, even if they've checked in.
+  // The night ends while the traveler is waiting for this ride, even if they've checked in, or
+  // while its trip lies over with them aboard.
   is_overnight: Bool,
 }
 
@@ -45,9 +46,12 @@ pub spec fn is_marked(journey: Journey, margin_minutes: Int) -> Bool {
 
 // Ranks how likely a journey is to strand its traveler, with the worst kind of trouble first. The
 // wait for the first ride doesn't count as a night out, as it's spent where they already are.
-internal fn Journey.exposure(self) -> (Int, Int, Int) {
+internal fn Journey.exposure(self, network: Network) -> (Int, Int, Int) {
+  first = @connections.first() else return (0, 0, 0)
+  first_ride = @itinerary.legs[first.leg].ride else panic("a connection is a boarding")
   (
-    @connections[min(1, @connections.size)..].count(connection => connection.is_overnight),
+    Int(lies_over_during(network, first_ride))
+      + @connections[1..].count(connection => connection.is_overnight),
     @connections.count(connection => connection.is_at_risk),
     @connections.count(connection => connection.is_last_tonight),
   )
@@ -86,6 +90,7 @@ pub fn assess(
       // Someone who plans ahead for a deadline isn't waiting until their first boarding closes.
       is_waiting = query.goal() == :arrive_early or not connections.is_empty()
       is_overnight = outlasts_the_night(network, ride, if is_waiting { ready } else { closes })
+        or lies_over_during(network, ride)
       connections.push(
         connection(position, closes - ready, query.margin_minutes, fallback, is_overnight)
       )
@@ -101,6 +106,13 @@ pub fn assess(
 fn outlasts_the_night(network: Network, ride: Ride, ready: Int) -> Bool {
   trip = network.trip(ride.trip) else panic("a ride names a trip of its network")
   network.is_overnight_wait(trip, ride.from_call, ready)
+}
+
+fn lies_over_during(network: Network, ride: Ride) -> Bool {
+  claim result == has_a_night_aboard(network, ride)
+
+  trip = network.trip(ride.trip) else panic("a ride names a trip of its network")
+  network.lies_over_between(trip, ride.from_call, ride.to_call)
 }
 
 fn connection(

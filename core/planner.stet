@@ -173,7 +173,7 @@ fn Planner.without_needless_waits(self, request: Request, start: Start, path: Pa
 
   latest = backward.last() else panic("a way that was found forward can be found backward")
   late = @journey(request, @retrace(start.stop, request.target, latest, path.arrives))
-  if late.exposure() == (0, 0, 0) { return late }
+  if late.exposure(@network) == (0, 0, 0) { return late }
 
   first_rides = Itinerary.new(@network, path, start.time)
   spec terms = terms_for(@network, request.query)
@@ -188,7 +188,7 @@ fn Planner.without_needless_waits(self, request: Request, start: Start, path: Pa
     first_rides,
   )
   early = @journey(request, first_rides)
-  if early.exposure() < late.exposure() { early } else { late }
+  if early.exposure(@network) < late.exposure(@network) { early } else { late }
 }
 
 fn Planner.leaving_late(self, request: Request, start: Start, deadline: Int) -> List<Journey> {

@@ -117,10 +117,13 @@ type Connection struct {
 	SpareMinutes int
 
 	// Fallback is the quickest way to the destination that night, for someone who's at the stop
-	// just as the ride is missed.
+	// just as the ride is missed. It never stays aboard a trip that lies over at a call for the night.
 	Fallback *Itinerary
 
 	LastTonight bool // There's no fallback.
 	AtRisk      bool // There's no fallback, and less time to spare than the query's margin.
-	Overnight   bool // The night ends while the traveler is waiting for this ride, even if checked in.
+
+	// Overnight means that a night ends while the traveler is waiting for this ride, even if checked
+	// in, or while its trip lies over at a call with them aboard.
+	Overnight bool
 }

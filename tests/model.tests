@@ -465,7 +465,8 @@ pub fn Model.check_connections(self, journey: Journey, query: Query) {
     spare = closing - ready
     expect connection.leg == position and connection.spare_minutes == spare / 60
     expect connection.is_overnight
-      == (@ends_a_night(waits_from, @wait_ends(ride.trip, ride.from_call)) or @lies_over_between(ride.trip, ride.from_call, ride.to_call))
+      == (@ends_a_night(waits_from, @wait_ends(ride.trip, ride.from_call))
+        or @lies_over_between(ride.trip, ride.from_call, ride.to_call))
 
     has_fallback = @check_fallback(connection.fallback, leg.from, ride, query.to)
     expect connection.is_last_tonight == not has_fallback

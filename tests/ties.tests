@@ -10,7 +10,8 @@ fn exposure_of(model: Model, journey: Journey) -> Exposure {
   first = journey.connections.first()?.leg else return (0, 0, 0)
   ride = journey.itinerary.legs[first].ride else panic("a connection is a boarding")
   (
-    Int(model.lies_over_between(ride.trip, ride.from_call, ride.to_call)) + journey.connections[1..].count(connection => connection.is_overnight),
+    Int(model.lies_over_between(ride.trip, ride.from_call, ride.to_call))
+      + journey.connections[1..].count(connection => connection.is_overnight),
     journey.connections.count(connection => connection.is_at_risk),
     journey.connections.count(connection => connection.is_last_tonight),
   )
@@ -66,7 +67,8 @@ fn onward(
 
         ashore = model.on_foot(off.stop, off.arrives)
         for rest in onward(model, offer, query, next, ashore, rides + 1) {
-          is_overnight = model.lies_over_between(trip.id, position, exit) or (rides > 0 and model.ends_a_night(ready, model.wait_ends(trip.id, position)))
+          is_overnight = model.lies_over_between(trip.id, position, exit)
+            or (rides > 0 and model.ends_a_night(ready, model.wait_ends(trip.id, position)))
           is_last = model.fallback_score(trip.id, position, closes(on), query.to) is none
           is_at_risk = is_last and closes(on) - ready + held_back < query.margin_minutes * 60
           found.push((rest.0 + Int(is_overnight), rest.1 + Int(is_at_risk), rest.2 + Int(is_last)))
