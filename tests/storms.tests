@@ -8,7 +8,7 @@ import random { Rng }
 import ./cutoffs { fix_some_cutoffs }
 import ./model { Model, exits, never_goes_back }
 import ./returns { with_returns }
-import ./ties { boards_with_most_to_spare, check_setting_off }
+import ./ties { boards_with_most_to_spare, check_setting_off, closes_first }
 
 const stop_count = 6
 
@@ -136,6 +136,7 @@ test "of journeys with the same arrival and transfers, the right one is offered"
       // The time to spare is that of someone who takes the first rides, or who sets off last.
       expect [query.leave_after, offer.itinerary.leaves].any(time => {
         boards_with_most_to_spare(model, offer.itinerary.legs, model.on_foot(from, time))
+          and closes_first(model, offer.itinerary.legs, model.on_foot(from, time))
       })
     }
   })
@@ -155,6 +156,7 @@ test "arriving by a time, the journeys are possible, and are the best there are"
       expect way.arrives <= deadline
       expect model.best_arrivals(from, way.leaves, query.to).has((way.arrives, way.transfers))
       expect boards_with_most_to_spare(model, way.legs, model.on_foot(from, way.leaves))
+      expect closes_first(model, way.legs, model.on_foot(from, way.leaves))
       model.travel(way, from, query.leave_after, query.to)
       model.check_connections(offer, query)
     }
@@ -191,6 +193,7 @@ test "for someone aboard, the journeys are possible, and are the best there are"
       expect rest.follow(legs[1..], exit.stop, exit.arrives, query.to) == offer.itinerary.arrives
       expect offer.itinerary.transfers == offer.connections.size and never_goes_back(legs)
       expect boards_with_most_to_spare(rest, legs[1..], exits(ahead))
+      expect closes_first(rest, legs[1..], exits(ahead))
       rest.check_connections(offer, query)
     }
   })

@@ -18,7 +18,7 @@ fn exposure_of(model: Model, journey: Journey) -> Exposure {
 }
 
 // Expects a journey to set off last, unless taking the first rides is safer, and then to take them.
-// The rules don't choose between rides that arrive together, so any of those will do.
+// Any of the rides that arrive together will do here, as `closes_first` chooses between those.
 pub fn check_setting_off(model: Model, offer: Journey, from: Str, query: Query) {
   way = offer.itinerary
   var latest = way.leaves
@@ -90,6 +90,28 @@ pub fn boards_with_most_to_spare(model: Model, legs: [Leg], start: Reach) -> Boo
     spare = spare_at(calls[ride.from_call], reach) else return false
     if calls[..ride.to_call].any(call => spare_at(call, reach) is some(other) and other > spare) {
       return false
+    }
+
+    reach = model.after_a_ride(reach)
+  }
+
+  true
+}
+
+// Returns whether each ride closes first, of the trips that would be boarded at its stop and reach
+// its next one together.
+pub fn closes_first(model: Model, legs: [Leg], start: Reach) -> Bool {
+  var reach = model.after_walking(start)
+  for leg in legs {
+    closing = leg.ride?.boarding_closes else continue
+    for trip in model.trips {
+      for exit, off in trip.calls {
+        if off.no_alighting or off.stop != leg.to or off.arrives != leg.arrives { continue }
+
+        most = trip.calls[..exit].filter_map(on => spare_at(on, reach)).max() else continue
+        boardings = trip.calls[..exit].filter(on => most >= 0 and spare_at(on, reach) == most)
+        if boardings.any(on => on.stop == leg.from and closes(on) < closing) { return false }
+      }
     }
 
     reach = model.after_a_ride(reach)
