@@ -89,6 +89,9 @@
 - Leaving a stop after a time, of the journeys with the same arrival and transfers, the one that
   sets off last is offered. But taking the first rides is offered instead if that has fewer nights
   on the way, or failing that fewer connections at risk, or failing that fewer with no fallback.
+- Of two trips that I'd board at one stop, and that reach my next one together, the first ride is the one whose
+  boarding closes first. After a change, that's the one offered, in every kind of query, and a fallback takes
+  it too. If it has more time to spare at another stop, a ride that closes first at such a stop is offered.
 - Each overnight connection counts as one night on the way, however many nights end during it. The first
   ride only counts if its trip lies over with me aboard.
 - Arriving by a time, of the journeys that set off together with the same transfers, the one that

@@ -1,7 +1,7 @@
 // The search, which works in rounds as RAPTOR does. Round n finds the earliest arrival at each stop
 // with n rides, by scanning the lanes that call at the stops that round n - 1 reached sooner.
 
-part proofs/scan
+part first_ride, proofs/scan
 
 import ./index { Index }
 import ./lane { Lane }
@@ -109,7 +109,7 @@ pub fn scan(index: Index, starts: [Start], target: Size, limits: Limits) -> List
     spec earlier = paths
     search.walk(index, round_start)
     if search.best_labels[target] is some(label) and label >= round_start {
-      paths.push(search.path_to(label))
+      paths.push(search.path_to(index, label))
     }
 
     prove search.has_reported(paths, search.labels.size)
@@ -174,7 +174,7 @@ type Search {
     }
   }
 
-data Label { stop: Size, time: Int, cause: Cause, rides: ProofOnly<Int> }
+data Label { stop: Size, time: Int, cause: Cause, rides: Int }
 
 spec fn Label.point(self) -> Point { Point { stop: @stop, time: @time, rides: @rides } }
 
@@ -196,10 +196,9 @@ spec fn explains(
   }
 }
 
-spec fn Search.rides_after(self, cause: Cause) -> Int {
+fn Search.rides_after(self, cause: Cause) -> Int {
   :hop(previous, hop) = cause else return 0
-  before = @labels.get(previous) else return 0
-  before.rides + if hop is :ride(_) { 1 } else { 0 }
+  @labels[previous].rides + if hop is :ride(_) { 1 } else { 0 }
 }
 
 type Cause = start(Size) | hop(Size, Hop)
@@ -226,7 +225,7 @@ inline fn Search.reach(edit self, stop: Size, time: Int, cause: Cause) -> Size? 
   if time > @horizon or time >= @earliest[stop] { return none }
 
   label = @labels.size
-  @labels.push(Label { stop, time, cause, rides: proof_only(@rides_after(cause)) })
+  @labels.push(Label { stop, time, cause, rides: @rides_after(cause) })
   @earliest[stop] = time
   @best_labels[stop] = label
   if stop == @target { @horizon = time - 1 }
@@ -433,8 +432,8 @@ fn Seat.is_better_than(self, other: Seat) -> Bool {
   @row < other.row or (@row == other.row and @spare > other.spare)
 }
 
-fn Search.path_to(self, last: Size) -> Path {
-  proved require last < @labels.size
+fn Search.path_to(self, index: Index, last: Size) -> Path {
+  proved require identical(index, @index) and last < @labels.size
   claim if @rides <= max(@limits.max_rides, 0) {
     is_sound(@index, @starts, @labels[last].stop, @limits, result)
   }
@@ -457,11 +456,17 @@ fn Search.path_to(self, last: Size) -> Path {
         arrives: @labels[last].time,
         points: proof_only(points),
       }
-      :hop(previous, hop) => {
-        hops.push(hop)
+      :hop(previous, :walk(link)) => {
+        hops.push(:walk(link))
         label = previous
-        spec points = [@labels[label].point()] + points
+      }
+      :hop(previous, :ride(stretch)) => {
+        first = @first_ride(index, Boarding { label: previous, stretch }, @labels[label])
+        hops.push(:ride(first.stretch))
+        label = first.label
       }
     }
+
+    spec points = [@labels[label].point()] + points
   }
 }
