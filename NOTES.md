@@ -1,10 +1,7 @@
 # Notes
 
 ## Open questions about the spec
-- Should a fixed cutoff really hold whatever the news? A boat can be expected to leave before its printed
-  closing time, and rule 1 forbids offering it once it has gone. So boarding then closes as it leaves.
-- Is a boat that's delayed until morning a fallback, if its fixed check-in closes that night? It's taken
-  not to be, since rule 3 would otherwise go unkept for someone who spends the night on the pier.
+None.
 
 ## Rules that must always hold
 1. I can really make every journey that I'm offered, on the latest information: nothing in it is
@@ -51,7 +48,8 @@
   moment.
 - Someone aboard is taken to be at their next call once it's expected there.
 - The server refuses news that's dated in the future.
-- Parts of a second are dropped.
+- From Go, a part of a second is rounded up in `LeaveAfter`, a walk, a cutoff and a turnaround. It's dropped
+  from a call's times, a night's end, `ArriveBy` and a delay.
 - A delay carries to the end of its trip, or as far as a report that's at least as new. Only a layover
   changes it on the way, as README.md says. It only reaches the vessel's next trip as a wait.
 - A trip's own news wins a tie with a wait even if it's about an earlier call, or the arrival at the
@@ -61,8 +59,7 @@
 - A vessel joins a trip, and is waited for, even at a call that's skipped or closed to boarding.
 - The timetable leaves a turnaround the time from the followed trip's last arrival to its follower's
   first departure. A trip that follows none may give any turnaround that isn't negative, to no effect.
-- From Go, a part of a second in a turnaround counts as a whole one, and an empty `Follows` means that
-  the trip follows none.
+- From Go, an empty `Follows` means that the trip follows none.
 - If news that's at least as new has a trip leave a call before it would get there, it arrives as it
   leaves.
 - Of two updates with the same issue time, a cancellation or a skip beats its undoing, and for the
@@ -91,7 +88,8 @@
   on the way, or failing that fewer connections at risk, or failing that fewer with no fallback.
 - Of two trips that I'd board at one stop, and that reach my next one together, the first ride is the one whose
   boarding closes first. After a change, that's the one offered, in every kind of query, and a fallback takes
-  it too. If it has more time to spare at another stop, a ride that closes first at such a stop is offered.
+  it too. If that trip has more time to spare at another stop, the change moves to a stop where a tied trip
+  both closes first and has its most time to spare, if there is one.
 - Each overnight connection counts as one night on the way, however many nights end during it. The first
   ride only counts if its trip lies over with me aboard.
 - Arriving by a time, of the journeys that set off together with the same transfers, the one that

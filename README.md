@@ -3,7 +3,8 @@
 A journey planner for island buses and ferries, written in Stet for a Go service to call. Give it a
 timetable, and then a stream of delays and cancellations. It returns the journeys that trade time
 against transfers, leaving after a time or arriving by one, from a stop or from aboard a trip. Each
-connection has its spare minutes and its fallback, and is marked if it's the last one that night.
+connection has its spare minutes and its fallback, and is marked if it's the last one that night, or means
+a night on the pier or aboard at another island.
 
 ## Run it
 You need Stet, Go 1.25 or later, and a C compiler.
@@ -140,6 +141,8 @@ does. Both are accepted for any known trip.
 - A relief undoes no reported cancellation, skip or delay, so undo those too.
 - Nothing says where a relief comes from. If it's taken off other trips, report those.
 - If the old vessel takes over again, report that as a relief too.
+- Withdrawing a relief doesn't bring back a wait that newer news outranks, so report the old vessel's delay
+  again.
 
 ## Limits that the server has to allow for
 - **Refuse news that's dated in the future.** The library has no clock, so it believes each `Issued`
@@ -153,6 +156,21 @@ does. Both are accepted for any known trip.
 - **Checking in doesn't end the wait.** `Overnight` goes by the expected departure less the cutoff, fixed
   or not, and a ride is no fallback if that's after the night's end. So a ride with no spare minutes can
   still mean hours on the pier. Show `Leaves` beside `BoardingCloses`.
+- **A trip *lies over* at a call if a wait for it there, from its expected arrival, would be overnight.** A
+  ride through such a call is offered as `Overnight`, and is never a fallback. A night that ends at sea or on
+  a walk isn't marked, and someone who's already aboard has no connection to mark, so show each leg's times.
+- **A query from a stop doesn't know who has checked in,** and offers no ride that has closed. Ask from
+  aboard for them, with their boarding call as the next one.
+- **Staying on for a vessel's next trip is a change,** and its cutoff applies, fixed or not. List a through
+  sailing as one trip.
+- **News of an arrival moves the departure from that call too,** so it can clear a hold, or have a boat leave
+  early. Report the departure again with any arrival at that call.
+- **Time is only made up on the hop into a report,** and isn't spread over several. Report the calls between.
+- **A new timetable doesn't know where a vessel was left.** Keep the vessel's earlier trips in it, and apply
+  their updates again.
+- **Of journeys that tie, the safest isn't always offered.** Only setting off last and taking the first rides
+  are compared, and with a deadline it's always the last. A fallback is worth any wait that day. Ask again
+  with other times to show more.
 - **The time to set off leaves nothing to spare.** The first ride's spare minutes count from
   `LeaveAfter`, so someone who sets off as shown has none of them, though the ride isn't marked at risk.
 - **`ArriveBy` trades setting off later against transfers.** A journey that gets in sooner isn't offered
@@ -163,10 +181,11 @@ does. Both are accepted for any known trip.
   once it should have left. Someone who's still at sea during a layover can be offered a connection
   that they can't make, so report late arrivals.
 - **Someone with no time to spare can be refused where a bus could be circled in no time.** That takes
-  three calls at the same second, and a way back to the first at that second too. Give such hops a second
-  or more to avoid it.
-- **Parts of a second are dropped** from times and delays, so a connection with 0 spare minutes can be
-  up to two seconds short.
+  three calls at the same second, on one trip or one vessel's trips, and a way back to the first at that
+  second too. Give such hops a second or more to avoid it.
+- **Parts of a second are rounded up** in `LeaveAfter`, walks, cutoffs and turnarounds. They're dropped from
+  the timetable's times, `ArriveBy` and delays, so a connection with 0 spare minutes can be up to two seconds
+  short.
 
 ## How it works
 The search works in rounds, as RAPTOR does. That needs trips that don't overtake, so the trips of a
@@ -178,8 +197,8 @@ Arriving by a time is the same search, on a second index in which time runs back
 | ferry.stet, core/planner.stet | The library's types and calls |
 | core/timetable, network, live | The timetable, and what updates do to it |
 | core/vessel | Where a trip's vessel joins it, how long it waits, and where it leaves the vessel |
-| core/loops, instants | Which calls close a second early, because a way back to them takes no time |
-| core/lane, index, scan | The index and the search |
+| core/loops, instants, onward | Which calls close a second early, because a way back to them takes no time |
+| core/lane, index, scan, first_ride | The index, the search, and its choice between rides that tie |
 | core/query, aboard, itinerary, journey, tradeoff | From a query to journeys with fallbacks |
 | core/audit | The check of each journey before it's offered |
 | core/promises | What a traveler is promised, in the words that the claims use |
@@ -191,7 +210,8 @@ On an invented network of 1,984 stops and 116,000 trips, loading takes under a s
 about 30 µs, and a query about 2 ms. After 100,000 random delays and cancellations a query takes
 about 13 ms. `go test -v -run Large` in go/ measures those. An update takes longer on a route with
 more trips: about 1 ms if it has 20,000, of 30 calls each. It also grows with the square of the number
-of trips that lead to one another within a single second: 7 ms if 100 make the same ten calls at once.
+of trips that lead to one another within a single second: 7 ms if 100 make the same ten calls at once, and
+up to about half a second if one vessel works a thousand in that second.
 An update takes about 2 ms if its wait passes down all of a vessel's thousand trips.
 
 ## What's proved
@@ -213,7 +233,7 @@ core/aboard.stet.
   at that very second gets on.
 - The one exception is a call that would close just as its trip leaves. It closes a second early just if,
   within that second on the live times, someone could ride two or more hops on and get back to it by
-  walks or other trips.
+  walks or other trips. Those hops run into the later trips that the same vessel works.
 - Where a cutoff is fixed, no journey or fallback has the traveler get there after the printed closing
   time, or shows a later one, whatever the news.
 - A query is refused only if it has a time that's out of range or a negative margin, names an unknown
@@ -223,11 +243,12 @@ core/aboard.stet.
 - Each boarding has a connection, with its spare time in whole minutes, rounded down. The first ride's
   minutes count from the query's time, and not from the time to set off.
 - A connection is marked as overnight just if a night ends during the wait for it, which lasts until the
-  expected departure less the cutoff, fixed or not. But when arriving by a time from a stop, the first
-  ride is never marked, even if it means checking in tonight for a boat that sails in the morning.
+  expected departure less the cutoff, fixed or not, or if its ride stays aboard through a call where the trip
+  lies over. When arriving by a time from a stop, the wait for the first ride starts as its boarding closes.
 - A fallback can be made after the ride is missed. Each of its boardings closes, and each wait for one
-  ends, by the end of that ride's night, though it may arrive the next day. If there's any such way, a
-  connection has the quickest. But one that closes at or after its night's end has none, even on foot.
+  ends, by the end of that ride's night, though it may arrive the next day. It never stays aboard through a
+  call where its trip lies over. If there's any such way, a connection has the quickest. But one that closes
+  at or after its night's end has none, even on foot.
 - Just the connections with no fallback are marked as the last tonight, and just those of them whose
   spare minutes are under the margin are marked as at risk.
 
@@ -258,10 +279,10 @@ core/aboard.stet.
 
 **Where the proofs stop**
 - "Can be made" goes by each trip's times alone. It doesn't say that a journey or a fallback takes one
-  vessel's trips in order, and the planner can offer a trip that the vessel has already finished. That
-  happens where the trips' calls share a second, or the later trip's own news has it leave before its
-  vessel is in. Someone aboard an overdue trip can also be offered their own boat's next trip at times
-  that it can't keep. REVIEWS.md has examples.
+  vessel's trips in order, which is only tested. They may not if the news or the query puts the vessel in two
+  places at once, as when a trip's own news has it leave before its vessel is in. Someone aboard an overdue
+  trip can also be offered their own boat's next trip at times that it can't keep. Report the delay again,
+  or a relief.
 - They cover the library calls that return, and it isn't proved that each one does. An index or a sum
   that's out of range would stop the call with `ErrStopped`, as running out of memory does.
 - Which times and delays are in range is taken from the code. A journey that arrives at the largest 64-bit
@@ -272,10 +293,12 @@ core/aboard.stet.
 without the search's help. It's proved never to reject one, and stays as a second line of defense.
 
 **Only tested,** by examples and against the plain model in random storms:
-- that nobody is told to board a trip at a call that it has left, where several of its calls share
-  a second (it's proved which calls close early, but not that this is enough)
-- which of two journeys with the same time and transfers is offered (REVIEWS.md has a case where it's
-  the wrong one), and where a trip is boarded
+- that nobody is told to board a trip at a call that it has left, or one that their vessel has finished,
+  where several calls share a second (it's proved which calls close early, but not that this is enough)
+- whether a trip carries on with the same vessel in the same second, as the proof of those closings takes
+  that from the code
+- which of two journeys with the same time and transfers is offered, which of two rides that arrive
+  together, and where a trip is boarded
 - that journeys come with the fewest transfers first, and each fallback has as few as it can
 - that a journey's time to set off is the last moment for its first ride
 - that a vessel's trips come out the same in whatever order the news is delivered

@@ -1,4 +1,6 @@
 # Reviews
+The two bugs below have since been fixed, and the owner has settled all 17 questions. NOTES.md and README.md
+say what holds today.
 
 ## 2027-01-06, of commit 9188842
 Everything was tried from Go, on a release build:
