@@ -26,8 +26,6 @@ fn Search.first_ride(self, index: Index, found: Boarding, arrival: Label) -> Boa
     seats = @seats_for(index, landing, waiting)
     most = seats.map(seat => seat.spare).max()
     for seat in seats {
-      invariant every choice in choices { @gets_to(choice.0, arrival) }
-
       edit least = least_spare.get_or_insert(seat.label, seat.spare)
       least = min(least, seat.spare)
       if seat.spare != most { continue }

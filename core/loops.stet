@@ -350,7 +350,6 @@ fn reached_later(network: Network, instants: Instants, number: Size, passed: Siz
   starts = later_landings(network, number, passed)
   var reached = Set<Place>()
   for at, start in starts {
-    invariant is_closed(network, number, reached)
     invariant every place: Place {
       reached.has(place) == any done in starts[..at] { can_reach(network, number, done, place) }
     }

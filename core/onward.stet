@@ -110,6 +110,8 @@ fn later_trips(network: Network, number: Size) -> List<Size> {
 
   while next is some(later) {
     invariant next == trip_after(network, number, trips.size)
+
+    // The list has the trips so far, in the order that they're handed the vessel.
     invariant every others, known in trips { trip_after(network, number, others) == known }
 
     trips.push(later)
@@ -129,7 +131,6 @@ pub fn earlier_trips(network: Network, number: Size) -> Set<Size> {
   var trips = Set<Size>(), next = network.trip_before(number)
   spec var handed: [Size] = [number]
   while next is some(earlier) {
-    invariant handed.has(number)
     invariant every other: Size { next == other or is_traced(network, handed, trips, other) }
 
     trip = network.trips[earlier]

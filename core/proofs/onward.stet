@@ -22,10 +22,6 @@ proof fn runs_into_just(network: Network, number: Size, trips: [Size]) {
   require trip_after(network, number, trips.size) is none
   claim every later: Size { trips.has(later) == runs_into(network, number, later) }
 
-  prove every others, later in trips { runs_into(network, number, later) } by {
-    runs_into_after(network, number, Steps { count: others })
-  }
-
   prove every steps: Steps {
     if steps.count >= trips.size { trip_after(network, number, steps.count) is none }
   } by {
@@ -49,10 +45,7 @@ proof fn is_found(network: Network, handed: [Size], found: Set<Size>, number: Si
     found.has(number)
   }
 
-  prove is_traced(network, handed, found, number)
-
   if others > 0 and trip_after(network, number, others - 1) is some(before) {
-    prove is_traced(network, handed, found, before)
     is_found(network, handed, found, number, others - 1)
   }
 }
@@ -123,18 +116,6 @@ pub proof fn runs_through(network: Network, followed: Size, follower: Size) {
   claim every number: Size {
     if runs_into(network, number, follower) {
       number == followed or runs_into(network, number, followed)
-    }
-  }
-
-  prove every number: Size {
-    every steps: Steps {
-      if trip_after(network, number, steps.count) == follower {
-        number == followed or runs_into(network, number, followed)
-      }
-    }
-  } by {
-    if steps.count > 0 {
-      runs_into_after(network, number, Steps { count: steps.count - 1 })
     }
   }
 }

@@ -289,9 +289,7 @@ proof fn ride_is_covered(before: Search, after: Search, from: Point, stretch: St
   if index.runs[stretch.trip] is some(run) and index.lane_of[stretch.trip] is some(number) {
     lane = index.lanes[number]
     if lane.runs.find_where(other => other == run) is some(row) {
-      prove is_catchable(after.index, after.limits, lane, row, stretch.from_call, from.time)
       prove can_stay_on(after.limits, lane, stretch.from_call, stretch.to_call)
-      prove lane.columns[stretch.to_call].arrives[row] <= to.time and from.time <= to.time
       if from.time <= before.horizon and before.best_labels[from.stop] is some(best) {
         time = after.labels[best].time
         prove after.bounds()
