@@ -246,3 +246,20 @@ test "a relief and its withdrawal are accepted for any known trip" {
     ..,
   }
 }
+
+test "once a relief is withdrawn, reporting the old boat's delay again brings back the wait" {
+  late = leaves_late(0, 40)
+  var planner =
+    after([("A", late), ("B", :relieve), ("C", leaves_late(0, 0)), ("B", :withdraw_relief)])
+  expect later_trips(planner) == [held_up[0], on_time[1], on_time[2]]
+
+  planner.apply(Update { trip: "A", issued: 4, change: late })
+  expect later_trips(planner) == held_up
+}
+
+test "reporting a departure again with an arrival keeps it where it was" {
+  held = Update { trip: "B", issued: 1, change: leaves_late(0, 30) }
+  arrival = Update { trip: "B", issued: 2, change: arrives_late(0, 0) }
+  expect later_trips(delivered([held, arrival])) == on_time
+  expect later_trips(delivered([held, arrival, Update { ..held, issued: 2 }])) == held_up
+}
