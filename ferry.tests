@@ -1,4 +1,4 @@
-import ./core/islands { at, bus, evening, minutes, sailing, with_trips }
+import ./core/islands { at, bus, evening, ferry_to_voe, minutes, sailing, with_trips }
 
 fn clock(time: Int) -> Text { "{time / 3600}:{(time / 60 % 60).zero_pad(2)}" }
 
@@ -482,6 +482,82 @@ test "there's no limit on the number of transfers" {
   trips = List.filled_by(100, n => bus("b{n}", [(stops[n], n), (stops[n + 1], n + 1)]))
   islands = Planner.new(Timetable { stops, trips, night_ends: [at(4, 0)] })
   expect islands.plan(leaving("s0", "s100", 0)).map(journey => journey.itinerary.transfers) == [99]
+}
+
+test "a fallback may arrive after the deadline" {
+  islands = Planner.new(ferry_to_voe())
+  query = Query { ..leaving("Pier", "Holm", at(20, 30)), arrive_by: at(22, 15) }
+  expect offers(islands, query) == ["20:50 ferry 22:00"]
+  expect connections(islands, query) == ["Pier +20 or 22:00 launch 22:50"]
+}
+
+test "of two delays with the same issue time, the one that's delivered last wins" {
+  (first, last, expected) = each((5, 15, at(21, 15)), (15, 5, at(21, 5)))
+  var islands = Planner.new(ferry_to_voe())
+  for count in [first, last] {
+    islands.apply(Update { trip: "ferry", issued: 1, change: leaves_late(0, count) })
+  }
+
+  expect islands.plan(leaving("Pier", "Holm", at(20, 30)))[0].itinerary.legs[0].leaves == expected
+}
+
+test "staying on for the boat's next trip is a change, and its cutoff applies" {
+  var islands = Planner.new(ferry_to_voe())
+  query = riding("ferry", 1, "Voe", at(21, 30))
+  islands.apply(late("ferry", 0, minutes(10)))
+  expect offers(islands, query) == ["21:30 ferry onward 23:00"]
+  expect islands.plan(query)[0].itinerary.transfers == 1
+  expect connections(islands, query) == ["Holm +0 last at risk"]
+
+  islands.apply(late("ferry", 0, minutes(11)))
+  expect offers(islands, query).is_empty()
+}
+
+test "a night that ends on the walk to the pier isn't marked" {
+  (walk, expected) = each((5, "Pier +300 last overnight"), (6, "Pier +299 last"))
+  islands = Planner.new(Timetable {
+    stops: ["Town", "Harbor", "Pier", "Holm"],
+    trips: [
+      bus("bus", [("Town", at(3, 30)), ("Harbor", at(3, 55))]),
+      bus("boat", [("Pier", at(9, 0)), ("Holm", at(10, 0))]),
+    ],
+    walks: [WalkingLink { from: "Harbor", to: "Pier", seconds: minutes(walk) }],
+    night_ends: [at(4, 0), at(28, 0)],
+  })
+
+  expect connections(islands, leaving("Town", "Holm", at(3, 0)))[1] == expected
+}
+
+test "a walk is a fallback, unless the ride closes at or after the night's end" {
+  var islands = Planner.new(Timetable {
+    stops: ["Town", "Kirk"],
+    trips: [bus("bus", [("Town", at(3, 50)), ("Kirk", at(4, 10))])],
+    walks: [WalkingLink { from: "Town", to: "Kirk", seconds: minutes(60) }],
+    night_ends: [at(4, 0), at(28, 0)],
+  })
+
+  query = leaving("Town", "Kirk", at(3, 45))
+  islands.apply(late("bus", 0, minutes(9)))
+  expect connections(islands, query) == ["Town +14 or 3:59 walk 4:59"]
+  expect islands.plan(query)[0].connections[0].fallback?.arrives == at(4, 59) + 1
+
+  islands.apply(late("bus", 0, minutes(10)))
+  expect connections(islands, query) == ["Town +15 last"]
+}
+
+test "time is only made up on the hop into a report" {
+  stops: List<Text> = ["Pier", "Skerry", "Stack", "Calf", "Holm"]
+  boat = bus("boat", List.filled_by(5, call => (stops[call][..], at(21, 20 * call))))
+  var islands = Planner.new(Timetable { stops, trips: [boat], night_ends: [at(28, 0)] })
+  query = leaving("Pier", "Holm", at(20, 30))
+  for change in [leaves_late(0, 8), arrives_late(4, 0)] {
+    islands.apply(Update { trip: "boat", issued: 1, change })
+  }
+
+  expect rides(islands, query) == ["21:00-22:20 +30"]
+
+  islands.apply(Update { trip: "boat", issued: 1, change: arrives_late(2, 4) })
+  expect rides(islands, query) == ["21:08-22:20 +38"]
 }
 
 expect describe(Problem { kind: :unknown_stop, subject: "Oz" }) == "unknown stop: Oz"

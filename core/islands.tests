@@ -78,3 +78,19 @@ pub fn one_boat() -> Timetable {
   trips.push(bus("bus", [("Main", at(23, 30)), ("Town", at(23, 55))]))
   Timetable { stops: ["Main", "Skerry", "Holm", "Town"], trips, night_ends: [at(28, 0)] }
 }
+
+// The ferry goes on from Holm to Voe as its next trip, and a launch crosses an hour behind it.
+pub fn ferry_to_voe() -> Timetable {
+  var ferry = bus("ferry", [("Pier", at(21, 0)), ("Holm", at(22, 0))])
+  ferry.calls[0].cutoff = minutes(10)
+  launch = bus("launch", [("Pier", at(22, 0)), ("Holm", at(22, 50))])
+  var onward = bus("onward", [("Holm", at(22, 30)), ("Voe", at(23, 0))])
+  onward.calls[0].cutoff = minutes(20)
+  onward.follows = "ferry"
+  onward.turnaround = minutes(10)
+  Timetable {
+    stops: ["Pier", "Holm", "Voe"],
+    trips: [ferry, launch, onward],
+    night_ends: [at(28, 0)],
+  }
+}

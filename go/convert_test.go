@@ -175,6 +175,31 @@ func TestAPartOfASecondNeverShortensACutoffOrExtendsADeadline(t *testing.T) {
 	expect(t, len(plan(t, planner, query)), 0)
 }
 
+func TestAPartOfASecondIsDroppedFromADelayOrACall(t *testing.T) {
+	const part = 900 * time.Millisecond
+	leaves := func(due time.Time, delays ...time.Duration) time.Time {
+		onward := run("onward", "Holm", at(22, 30), "Voe", at(23, 0), 20*time.Minute)
+		onward.Follows, onward.Turnaround = "ferry", 10*time.Minute
+		planner := open(t, Timetable{
+			Stops: []string{"Pier", "Holm", "Voe"},
+			Trips: []Trip{
+				run("ferry", "Pier", due, "Holm", at(22, 0), 10*time.Minute),
+				run("launch", "Pier", at(22, 0), "Holm", at(22, 50), 0),
+				onward,
+			},
+			NightEnds: []time.Time{at(28, 0)},
+		})
+		for _, delay := range delays {
+			expect(t, planner.Apply(Update{Trip: "ferry", Issued: at(20, 0), Change: LeavesLate, Delay: delay}), nil)
+		}
+		return only(t, planner, Query{From: Stop("Pier"), To: "Holm", LeaveAfter: at(20, 30)}).Legs[0].Leaves
+	}
+
+	expect(t, leaves(at(21, 0), 59*time.Second+part), at(21, 0).Add(59*time.Second))
+	expect(t, leaves(at(21, 0), -part), at(21, 0))
+	expect(t, leaves(at(21, 0).Add(part)), at(21, 0))
+}
+
 func TestTheDefaultMarginIsTenMinutes(t *testing.T) {
 	planner, query := open(t, mailBoat()), stackToCalf
 	query.LeaveAfter = at(10, 49)
