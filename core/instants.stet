@@ -303,6 +303,33 @@ pub fn Instants.explore(
   }
 }
 
+// The same, from any of several starts.
+pub fn Instants.explore_from_each(
+  self,
+  network: Network,
+  avoided: Size,
+  starts: [Place],
+  edit reached: Set<Place>,
+) {
+  proved require @matches(network) and is_closed(network, avoided, reached)
+  claim is_closed(network, avoided, reached)
+  claim every place: Place {
+    reached.has(place)
+      == ((old reached).has(place)
+        or any start in starts { can_reach(network, avoided, start, place) })
+  }
+
+  for at, start in starts {
+    invariant every place: Place {
+      reached.has(place)
+        == ((old reached).has(place)
+          or any done in starts[..at] { can_reach(network, avoided, done, place) })
+    }
+
+    @explore(network, avoided, start, edit reached)
+  }
+}
+
 fn Instants.moves(self, network: Network, from: Place) -> List<Place> {
   proved require @matches(network)
   claim every to in result { can_move(network, from, to) }

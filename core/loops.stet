@@ -7,14 +7,12 @@
 part proofs/loops
 
 import ./instants {
-  Hop, Instants, Place, boarding_place, boards_at, can_reach, has_all_after, is_closed, is_instant,
-  landing_place, lands_at, reach_survives, reaches_alike,
+  Hop, Instants, Place, boarding_place, boards_at, can_reach, has_all_after, is_closed,
+  landing_place, reach_survives, reaches_alike,
 }
 import ./live { LiveTrip, Update }
 import ./network { Network, follows_vessels_alike, only_its_follower_lags, vessel_keeps_its_stop }
-import ./onward {
-  earlier_trips, lands_later, lands_later_alike, later_landings, runs_into, runs_through,
-}
+import ./onward { Landings, earlier_trips, lands_after, lands_alike, runs_into, runs_through }
 
 // Just the calls that have a way back close a second early.
 pub spec fn closes_just_loops(network: Network) -> Bool {
@@ -27,13 +25,11 @@ spec fn is_reviewed(network: Network, number: Size) -> Bool {
   require number < network.trips.size
 
   trip = network.trips[number]
-  every at, is_early in trip.closes_early {
-    is_early == (has_way_back(network, number, at) or has_later_way_back(network, number, at))
-  }
+  every at, is_early in trip.closes_early { is_early == has_way_back(network, number, at) }
 }
 
-// The call is open as the trip leaves, and its next two hops take no time. Someone could get off
-// after those, or further on, and be back at it in that same second by walks and other trips.
+// The call is open as the trip leaves. Someone could stay with the vessel for two hops or more, get
+// off, and be back at the call in that same second by walks and other trips.
 spec fn has_way_back(network: Network, number: Size, call: Size) -> Bool {
   opaque
 
@@ -41,29 +37,15 @@ spec fn has_way_back(network: Network, number: Size, call: Size) -> Bool {
 
   trip = network.trips[number]
   on = leaving(trip, call)
-  boards_at(trip, call, on) and is_instant(trip, call + 1, on.second) and any off: Place {
-    lands_after(trip, call, off) and can_reach(network, number, off, on)
-  }
+  boards_at(trip, call, on) and is_reached_after(network, number, call + 2, on)
 }
 
-// The same, where the hops from the call run on into the vessel's later trips.
-spec fn has_later_way_back(network: Network, number: Size, call: Size) -> Bool {
-  opaque
-
-  require number < network.trips.size and call < network.trips[number].stops.size
-
-  trip = network.trips[number]
-  last = trip.last_call() else return false
-  on = leaving(trip, call)
-
-  // Going from one trip to the next isn't a hop.
-  one_hop_on: Size? = if call + 1 == last { trip.stops[last] } else { none }
-  call < last and boards_at(trip, call, on) and is_reached_later(network, number, one_hop_on, on)
-}
-
-spec fn is_reached_later(network: Network, number: Size, passed: Size?, place: Place) -> Bool {
-  any off: Place {
-    lands_later(network, number, passed, off) and can_reach(network, number, off, place)
+// Someone who gets off this many hops from the trip's first call, or more, can reach the place.
+spec fn is_reached_after(network: Network, number: Size, least_hops: Int, place: Place) -> Bool {
+  any hops: Size {
+    hops >= least_hops and any off: Place {
+      lands_after(network, number, hops, off) and can_reach(network, number, off, place)
+    }
   }
 }
 
@@ -71,11 +53,6 @@ spec fn leaving(trip: LiveTrip, call: Size) -> Place {
   require call < trip.stops.size
 
   Place { second: trip.leaves(call), spot: :ashore(trip.stops[call]) }
-}
-
-// One of the hops after the one from this call ends at this place.
-spec fn lands_after(trip: LiveTrip, call: Int, place: Place) -> Bool {
-  any later in call + 1..trip.stops.size { lands_at(trip, later, place) }
 }
 
 pub fn close_loops(edit network: Network, instants: Instants) {
@@ -265,8 +242,7 @@ fn review(edit network: Network, instants: Instants, number: Size) -> Bool {
     if is_reviewed(old network, other) { is_reviewed(network, other) }
   }
 
-  var closes_early = ways_back(network, instants, number)
-  add_later_ways_back(network, instants, number, edit closes_early)
+  closes_early = ways_back(network, instants, number)
   if closes_early == network.trips[number].closes_early { return false }
 
   network.close_early(number, closes_early)
@@ -282,23 +258,18 @@ fn ways_back(network: Network, instants: Instants, number: Size) -> List<Bool> {
   claim every call, is_found in result { is_found == has_way_back(network, number, call) }
 
   trip = network.trips[number]
+  landings = Landings.new(network, number)
   var found = List.filled(trip.stops.size, false), reached = Set<Place>()
-  for call in reverse 0..trip.stops.size - 2 {
+  for call in reverse 0..trip.stops.size - 1 {
+    // What's reached from two hops after one call is reached from two or more after those before
+    // it.
     invariant is_closed(network, number, reached)
-    invariant every place in reached {
-      any off: Place {
-        lands_after(trip, call, off) and can_reach(network, number, off, place)
-      }
-    }
-
+    invariant every place in reached { is_reached_after(network, number, call + 2, place) }
     invariant every place: Place {
-      every off: Place {
-        if lands_after(trip, call, off)
-            and can_reach(network, number, off, place)
-            and call > 0
-            and place.second <= trip.leaves(call - 1) {
-          reached.has(place)
-        }
+      if call > 0
+          and place.second <= trip.leaves(call - 1)
+          and is_reached_after(network, number, call + 2, place) {
+        reached.has(place)
       }
     }
 
@@ -306,56 +277,12 @@ fn ways_back(network: Network, instants: Instants, number: Size) -> List<Bool> {
       is_found == (at >= call and has_way_back(network, number, at))
     }
 
-    if trip.arrives(call + 2) != trip.leaves(call) { continue }
-
-    if landing_place(trip, call + 1) is some(start) {
-      instants.explore(network, number, start, edit reached)
+    if landings.by_hops.get(call + 2) is some(starts) {
+      instants.explore_from_each(network, number, starts, edit reached)
     }
 
     found[call] = boarding_place(trip, call) is some(place) and reached.has(place)
   }
 
   found
-}
-
-// Marks the calls that have a way back from one of the trips that this one runs into.
-fn add_later_ways_back(network: Network, instants: Instants, number: Size, edit found: [Bool]) {
-  proved require instants.matches(network)
-  proved require number < network.trips.size and found.size == network.trips[number].stops.size
-  claim every call, is_found in found {
-    is_found == ((old found)[call] or has_later_way_back(network, number, call))
-  }
-
-  trip = network.trips[number]
-  last = trip.last_call() else return
-  for_last_hop = reached_later(network, instants, number, trip.stops[last])
-  for_other_hops = reached_later(network, instants, number, none)
-  for call in 0..last {
-    invariant every at, is_found in found {
-      is_found == ((old found)[at] or (at < call and has_later_way_back(network, number, at)))
-    }
-
-    place = boarding_place(trip, call) else continue
-    is_reached = if call + 1 == last { for_last_hop.has(place) } else { for_other_hops.has(place) }
-    if is_reached { found[call] = true }
-  }
-}
-
-fn reached_later(network: Network, instants: Instants, number: Size, passed: Size?) -> Set<Place> {
-  proved require instants.matches(network)
-  claim every place: Place {
-    result.has(place) == is_reached_later(network, number, passed, place)
-  }
-
-  starts = later_landings(network, number, passed)
-  var reached = Set<Place>()
-  for at, start in starts {
-    invariant every place: Place {
-      reached.has(place) == any done in starts[..at] { can_reach(network, number, done, place) }
-    }
-
-    instants.explore(network, number, start, edit reached)
-  }
-
-  reached
 }

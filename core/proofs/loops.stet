@@ -7,14 +7,12 @@ proof fn same_ways_back(before: Network, network: Network) {
   claim every number, trip in network.trips {
     every call in 0..trip.stops.size {
       has_way_back(network, number, call) == has_way_back(before, number, call)
-        and has_later_way_back(network, number, call) == has_later_way_back(before, number, call)
     }
   }
 
   prove every number, trip in network.trips {
     every call in 0..trip.stops.size {
       has_way_back(network, number, call) == has_way_back(before, number, call)
-        and has_later_way_back(network, number, call) == has_later_way_back(before, number, call)
     }
   } by {
     // Each network has the other's ways back.
@@ -27,9 +25,8 @@ proof fn has_it_too(network: Network, other: Network, number: Size, call: Size) 
   require other.runs_like(network)
   require number < network.trips.size and call < network.trips[number].stops.size
   claim if has_way_back(network, number, call) { has_way_back(other, number, call) }
-  claim if has_later_way_back(network, number, call) { has_later_way_back(other, number, call) }
 
-  lands_later_alike(network, other, number)
+  lands_alike(network, other, number)
   on = leaving(network.trips[number], call)
   prove every off: Place {
     if can_reach(network, number, off, on) { can_reach(other, number, off, on) }
@@ -53,10 +50,9 @@ proof fn stays_reviewed(
   require has_none_on(led_to, number) and has_none_on(leads_to, number)
   claim is_clear_of(network, number, changed)
 
-  lands_later_alike(before, network, number)
+  lands_alike(before, network, number)
   prove every call in 0..network.trips[number].stops.size {
     has_way_back(network, number, call) == has_way_back(before, number, call)
-      and has_later_way_back(network, number, call) == has_later_way_back(before, number, call)
   } by {
     way_back_survives(before, network, changed, led_to, number, call)
     way_back_survives(network, before, changed, leads_to, number, call)
@@ -80,9 +76,8 @@ proof fn way_back_survives(
   require call < network.trips[number].stops.size
   require identical(other.followers, network.followers) and not runs_into(network, number, changed)
   claim if has_way_back(network, number, call) { has_way_back(other, number, call) }
-  claim if has_later_way_back(network, number, call) { has_later_way_back(other, number, call) }
 
-  lands_later_alike(network, other, number)
+  lands_alike(network, other, number)
   trip = network.trips[number]
   on = leaving(trip, call)
   aboard = Place { ..on, spot: :aboard(Hop { trip: number, call }) }

@@ -85,15 +85,15 @@ proof fn same_trip_after(network: Network, other: Network, number: Size, others:
   }
 }
 
-pub proof fn lands_later_alike(network: Network, other: Network, number: Size) {
+pub proof fn lands_alike(network: Network, other: Network, number: Size) {
   require goes_on_alike(network, other, number)
   claim every later: Size {
     runs_into(other, number, later) == runs_into(network, number, later)
   }
 
-  claim every passed: Size? {
+  claim every hops: Size {
     every place: Place {
-      lands_later(other, number, passed, place) == lands_later(network, number, passed, place)
+      lands_after(other, number, hops, place) == lands_after(network, number, hops, place)
     }
   }
 
