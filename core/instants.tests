@@ -1,6 +1,6 @@
 import ./islands { at, bus, with_trips }
 import ./live { Delay, Update }
-import ./loops { follow_update }
+import ./updates { follow_update }
 
 test "a long stream of updates doesn't pile up boardings" {
   var network = Network.new(with_trips([bus("b", [("Mill", at(9, 0)), ("Harbor", at(9, 0))])]))

@@ -7,12 +7,11 @@
 part proofs/loops
 
 import ./instants {
-  Hop, Instants, Place, boarding_place, boards_at, can_reach, has_all_after, is_closed,
-  landing_place, reach_survives, reaches_alike,
+  Instants, Place, boarding_place, boards_at, can_reach, is_closed, reaches_alike,
 }
-import ./live { LiveTrip, Update }
-import ./network { Network, follows_vessels_alike, only_its_follower_lags, vessel_keeps_its_stop }
-import ./onward { Landings, earlier_trips, lands_after, lands_alike, runs_into, runs_through }
+import ./live { LiveTrip }
+import ./network { Network, follows_vessels_alike }
+import ./onward { Landings, lands_after, lands_alike }
 
 // Just the calls that have a way back close a second early.
 pub spec fn closes_just_loops(network: Network) -> Bool {
@@ -21,7 +20,7 @@ pub spec fn closes_just_loops(network: Network) -> Bool {
   every number in 0..network.trips.size { is_reviewed(network, number) }
 }
 
-spec fn is_reviewed(network: Network, number: Size) -> Bool {
+pub spec fn is_reviewed(network: Network, number: Size) -> Bool {
   require number < network.trips.size
 
   trip = network.trips[number]
@@ -30,7 +29,7 @@ spec fn is_reviewed(network: Network, number: Size) -> Bool {
 
 // The call is open as the trip leaves. Someone could stay with the vessel for two hops or more, get
 // off, and be back at the call in that same second by walks and other trips.
-spec fn has_way_back(network: Network, number: Size, call: Size) -> Bool {
+pub spec fn has_way_back(network: Network, number: Size, call: Size) -> Bool {
   opaque
 
   require number < network.trips.size and call < network.trips[number].stops.size
@@ -49,7 +48,7 @@ spec fn is_reached_after(network: Network, number: Size, least_hops: Int, place:
   }
 }
 
-spec fn leaving(trip: LiveTrip, call: Size) -> Place {
+pub spec fn leaving(trip: LiveTrip, call: Size) -> Place {
   require call < trip.stops.size
 
   Place { second: trip.leaves(call), spot: :ashore(trip.stops[call]) }
@@ -66,171 +65,8 @@ pub fn close_loops(edit network: Network, instants: Instants) {
   for number in 0..network.trips.size { _ = review(edit network, instants, number) }
 }
 
-// Takes in an update, passes it down the vessel's later trips, and returns those that it changed.
-pub fn follow_update(edit network: Network, edit instants: Instants, update: Update) -> List<Size> {
-  proved require instants.matches(network) and closes_just_loops(network)
-  proved require network.follows_vessels()
-  claim closes_just_loops(network) and network.follows_vessels()
-  claim succeeds == (old network).accepts(update)
-  claim if update.change.is_delay() { network.goes_like(old network) }
-  claim if fails {
-    identical(network, old network) and identical(instants, old instants)
-  }
-
-  claim if succeeds {
-    network.has_taken(old network, update) and instants.matches(network)
-  }
-
-  claim if succeeds {
-    every number, was in old network.trips { result.has(number) or network.trips[number] == was }
-  }
-
-  var number = network.trip_number(update.trip)
-  var trip = copy network.trips[number]
-  trip.apply(update.issued, update.change)
-
-  var changed: List<Size> = [number], affected = earlier_trips(network, number)
-  replace_trip(edit network, edit instants, number, trip, edit affected)
-  proof only_its_follower_lags(old network, network, number)
-  while network.knock_on(number) is some((next, follower)) {
-    invariant instants.matches(network) and network.lags_only_after(number)
-    invariant network.has_taken(old network, update)
-    invariant if update.change.is_delay() { network.goes_like(old network) }
-    invariant is_reviewed_except(network, changed, affected)
-    invariant changed.has(number) and every other in 0..network.trips.size {
-      if runs_into(network, other, number) { changed.has(other) or affected.has(other) }
-    }
-
-    invariant every at, was in old network.trips { changed.has(at) or network.trips[at] == was }
-
-    proof if update.change.is_delay() {
-      vessel_keeps_its_stop(old network, network, number, follower.vessel)
-    }
-
-    spec before = network
-    proof runs_through(network, number, next)
-    replace_trip(edit network, edit instants, next, follower, edit affected)
-    proof only_its_follower_lags(before, network, next)
-    changed.push(next)
-    number = next
-  }
-
-  spec passed_down = network
-  review_all(edit network, instants, affected, edit changed)
-  proof follows_vessels_alike(passed_down, network)
-  changed
-}
-
-spec fn is_reviewed_except(network: Network, changed: [Size], affected: Set<Size>) -> Bool {
-  every number in 0..network.trips.size {
-    changed.has(number) or affected.has(number) or is_reviewed(network, number)
-  }
-}
-
-// The trip has been reviewed, and doesn't run into the changed one.
-spec fn is_clear_of(network: Network, number: Size, changed: Size) -> Bool {
-  require number < network.trips.size
-
-  is_reviewed(network, number) and not runs_into(network, number, changed)
-}
-
-// Puts in a trip as it now runs. That may make or break a way back for any trip that it leads to,
-// as it ran before or as it runs now, so those are added to the affected ones. The trips that run
-// into it are left to the caller, who only has to find them once for all of a vessel's later trips.
-fn replace_trip(
-  edit network: Network,
-  edit instants: Instants,
-  number: Size,
-  take trip: LiveTrip,
-  edit affected: Set<Size>,
-) {
-  proved require instants.matches(network)
-  proved require number < network.trips.size and trip.is_same_trip(network.trips[number])
-  claim instants.matches(network) and network.trips[number] == trip
-  claim network.differs_only_in(old network, number)
-  claim every other in old affected { affected.has(other) }
-  claim every other in 0..network.trips.size {
-    if other != number and not affected.has(other) and is_clear_of(old network, other, number) {
-      is_clear_of(network, other, number)
-    }
-  }
-
-  led_to = places_after(network, instants, number)
-  instants.refile(number, network.trips[number], trip)
-  network.replace_trip(number, trip)
-  leads_to = places_after(network, instants, number)
-  affected.add_all(trips_among(led_to))
-  affected.add_all(trips_among(leads_to))
-  prove every other in 0..network.trips.size {
-    if other != number and not affected.has(other) and is_clear_of(old network, other, number) {
-      is_clear_of(network, other, number)
-    }
-  } by {
-    stays_reviewed(old network, network, number, led_to, leads_to, other)
-  }
-}
-
-// Reviews the changed trips and the affected ones, and adds those that this changes.
-fn review_all(
-  edit network: Network,
-  instants: Instants,
-  affected: Set<Size>,
-  edit changed: List<Size>,
-) {
-  proved require instants.matches(network) and is_reviewed_except(network, changed, affected)
-  claim instants.matches(network) and network.runs_like(old network) and closes_just_loops(network)
-  claim every number in old changed { changed.has(number) }
-  claim every number, was in old network.trips {
-    changed.has(number) or network.trips[number] == was
-  }
-
-  for done, number in changed {
-    invariant is_reviewed_except(network, changed[done..], affected)
-    invariant instants.matches(network) and network.runs_like(old network)
-    invariant every at, was in old network.trips { changed.has(at) or network.trips[at] == was }
-
-    _ = review(edit network, instants, number)
-  }
-
-  for other in affected {
-    invariant every at in 0..network.trips.size { _rest.has(at) or is_reviewed(network, at) }
-    invariant instants.matches(network) and network.runs_like(old network)
-    invariant every at, was in old network.trips { changed.has(at) or network.trips[at] == was }
-
-    if review(edit network, instants, other) { changed.push(other) }
-  }
-}
-
-// Returns where someone who makes one of a trip's hops in no time could be in the same second.
-fn places_after(network: Network, instants: Instants, number: Size) -> Set<Place> {
-  proved require instants.matches(network)
-  claim has_all_after(network, number, result)
-
-  trip = network.trips[number]
-  var reached = Set<Place>()
-  for call in 0..trip.stops.size {
-    start = landing_place(trip, call) else continue
-    instants.explore(network, number, start, edit reached)
-  }
-
-  reached
-}
-
-fn trips_among(places: Set<Place>) -> Set<Size> {
-  claim every place in places {
-    if place.spot is :aboard(hop) { result.has(hop.trip) }
-  }
-
-  var trips = Set<Size>()
-  for place in places {
-    if place.spot is :aboard(hop) { trips.add(hop.trip) }
-  }
-
-  trips
-}
-
 // Brings a trip's early closings up to date, and returns whether they changed.
-fn review(edit network: Network, instants: Instants, number: Size) -> Bool {
+pub fn review(edit network: Network, instants: Instants, number: Size) -> Bool {
   proved require instants.matches(network)
   claim instants.matches(network) and network.runs_like(old network)
   claim every other, was in old network.trips {
@@ -250,7 +86,7 @@ fn review(edit network: Network, instants: Instants, number: Size) -> Bool {
   true
 }
 
-// Returns whether each of a trip's calls has a way back from two or more calls further on. Going
+// Returns whether each of a trip's calls has a way back from two or more hops on. Going
 // back just one call gains nothing, so it's never offered.
 fn ways_back(network: Network, instants: Instants, number: Size) -> List<Bool> {
   proved require instants.matches(network)
@@ -259,10 +95,10 @@ fn ways_back(network: Network, instants: Instants, number: Size) -> List<Bool> {
 
   trip = network.trips[number]
   landings = Landings.new(network, number)
+
+  // What's two hops on from a call is further on from those before it, so one set serves them all.
   var found = List.filled(trip.stops.size, false), reached = Set<Place>()
   for call in reverse 0..trip.stops.size - 1 {
-    // What's reached from two hops after one call is reached from two or more after those before
-    // it.
     invariant is_closed(network, number, reached)
     invariant every place in reached { is_reached_after(network, number, call + 2, place) }
     invariant every place: Place {

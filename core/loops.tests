@@ -1,8 +1,9 @@
 import ./islands { at, bus, with_trips }
-import ./live { Change, Delay }
+import ./live { Change, Delay, Update }
 import ./planner { Planner }
 import ./query { Query }
 import ./timetable { Problem, Timetable, Trip, WalkingLink }
+import ./updates { follow_update }
 
 fn at_nine(id: Str, stops: [Str]) -> Trip { bus(id, stops.map(stop => (stop, at(9, 0)))) }
 

@@ -9,7 +9,7 @@ import ./instants { Instants }
 import ./itinerary { Itinerary, found_path_can_be_made, path_can_be_followed }
 import ./journey { Journey, assess, is_marked }
 import ./live { Update }
-import ./loops { close_loops, closes_just_loops, follow_update }
+import ./loops { close_loops, closes_just_loops }
 import ./network { Network }
 import ./promises {
   Terms, answers, can_make, checks_in_on_time, has_fair_connections, is_reliable, rides_in,
@@ -22,6 +22,7 @@ import ./tradeoff {
   goal_of, is_an_answer, is_matched_by, none_beats_another, none_is_beaten, none_is_missed,
   unbeaten,
 }
+import ./updates { follow_update }
 import ./way {
   Point, Way, is_open, is_rival, is_sound, legs_are_a_rival, mirror_is_open, miss_nothing,
   path_is_a_way, rides_of, rival_is_matched, stays_open, way_along, way_of,
