@@ -1,13 +1,15 @@
-// When boarding closes at a call, and when the wait for the trip there ends.
+// When boarding closes at a call, and when the wait for the trip there ends. A function whose name
+// ends in _spec states a rule for the claims, and the one without that ending is proved to equal
+// it.
 
 part of live
 
 // A fixed cutoff closes at the printed time, unless the trip leaves by then.
-pub spec fn LiveTrip.closing_time(self, call: Size) -> Int {
+pub spec fn LiveTrip.boarding_closes_spec(self, call: Size) -> Int {
   require call < @stops.size
 
   due = @schedule.calls[call]
-  if not due.fixed_cutoff { return @embarking_time(call) }
+  if not due.fixed_cutoff { return @embarks_spec(call) }
 
   printed = due.leaves - due.cutoff
   if printed < @leaves(call) { return printed }
@@ -17,13 +19,14 @@ pub spec fn LiveTrip.closing_time(self, call: Size) -> Int {
 // Returns the last moment at which a traveler can reach the stop and still board.
 pub fn LiveTrip.boarding_closes(self, call: Size) -> Int {
   require call < @stops.size
-  claim result == @closing_time(call)
+  claim result == @boarding_closes_spec(call)
 
   // A trip that's early may be gone before a fixed cutoff.
-  min(@cut_off_at(call), @leaves(call) - Int(@closes_early[call]))
+  min(@closes_by_cutoff(call), @leaves(call) - Int(@closes_early[call]))
 }
 
-fn LiveTrip.cut_off_at(self, call: Size) -> Int {
+// Returns when boarding would close if the cutoff were all that mattered.
+fn LiveTrip.closes_by_cutoff(self, call: Size) -> Int {
   require call < @stops.size
 
   due = @schedule.calls[call]
@@ -35,11 +38,11 @@ fn LiveTrip.cut_off_at(self, call: Size) -> Int {
 pub fn LiveTrip.is_open_as_it_leaves(self, call: Size) -> Bool {
   require call < @stops.size
 
-  @cut_off_at(call) >= @leaves(call)
+  @closes_by_cutoff(call) >= @leaves(call)
 }
 
 // When boarding would close if the cutoff moved with the delay.
-pub spec fn LiveTrip.embarking_time(self, call: Size) -> Int {
+pub spec fn LiveTrip.embarks_spec(self, call: Size) -> Int {
   require call < @stops.size
 
   cutoff = @schedule.calls[call].cutoff
@@ -50,7 +53,7 @@ pub spec fn LiveTrip.embarking_time(self, call: Size) -> Int {
 // is fixed, since someone who has checked in is still on the pier.
 pub fn LiveTrip.embarks(self, call: Size) -> Int {
   require call < @stops.size
-  claim result == @embarking_time(call)
+  claim result == @embarks_spec(call)
 
   @leaves(call) - max(@schedule.calls[call].cutoff, Int(@closes_early[call]))
 }
@@ -59,7 +62,7 @@ pub fn LiveTrip.embarks(self, call: Size) -> Int {
 pub spec fn LiveTrip.is_lying_over(self, call: Size, night_ends: [Int]) -> Bool {
   require call < @stops.size
 
-  any end in night_ends { @arrives(call) <= end < @embarking_time(call) }
+  any end in night_ends { @arrives(call) <= end < @embarks_spec(call) }
 }
 
 pub fn LiveTrip.close_early(edit self, take calls: List<Bool>) {

@@ -119,7 +119,7 @@ pub spec fn Index.shows(self, number: Int, trip: LiveTrip, night_ends: [Int]) ->
     match @direction {
       :forward => is_call_of(trip, at, call)
         and call.halt.lies_over == trip.is_lying_over(at, night_ends)
-        and @boarded_at(number, at, call.closes) == max(call.closes, trip.embarking_time(at))
+        and @boarded_at(number, at, call.closes) == max(call.closes, trip.embarks_spec(at))
       :backward => is_mirrored_call_of(trip, trip.stops.size - 1 - at, call)
     }
   }
@@ -131,7 +131,7 @@ spec fn is_call_of(trip: LiveTrip, at: Size, call: TimedCall) -> Bool {
   call.halt.stop == trip.stops[at]
     and call.halt.can_board == trip.can_board(at)
     and call.halt.can_alight == trip.can_alight(at)
-    and call.closes == trip.closing_time(at)
+    and call.closes == trip.boarding_closes_spec(at)
     and call.arrives == trip.arrives(at)
 }
 
@@ -141,7 +141,7 @@ spec fn is_mirrored_call_of(trip: LiveTrip, at: Size, call: TimedCall) -> Bool {
   call.halt.stop == trip.stops[at]
     and call.halt.can_board == trip.can_alight(at)
     and call.halt.can_alight == trip.can_board(at)
-    and -call.arrives == trip.closing_time(at)
+    and -call.arrives == trip.boarding_closes_spec(at)
     and -call.closes == trip.arrives(at)
 }
 

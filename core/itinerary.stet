@@ -62,7 +62,7 @@ spec fn spells_hop(network: Network, leg: Leg, hop: Hop) -> Bool {
       and ride.trip == trip.schedule.id
       and ride.from_call == stretch.from_call
       and ride.to_call == stretch.to_call
-      and ride.boarding_closes == trip.closing_time(stretch.from_call)
+      and ride.boarding_closes == trip.boarding_closes_spec(stretch.from_call)
       and leg.from == on.stop
       and leg.to == off.stop
       and leg.leaves == trip.leaves(stretch.from_call)

@@ -146,7 +146,7 @@ fn fallback_for(
   call = trip.schedule.calls[ride.from_call]
 
   // The panic below can't happen.
-  prove network.end_of_night(min(call.leaves - call.cutoff, closes)) is not none
+  prove network.night_end_spec(min(call.leaves - call.cutoff, closes)) is not none
 
   // A ferry that's delayed until morning is still last night's, so the morning's isn't its
   // fallback.

@@ -335,7 +335,8 @@ pub fn Network.close_early(edit self, number: Size, take calls: List<Bool>) {
   @trips[number].close_early(calls)
 }
 
-pub spec fn Network.end_of_night(self, time: Int) -> Int? {
+// The first night's end that isn't before this time.
+pub spec fn Network.night_end_spec(self, time: Int) -> Int? {
   opaque
 
   claim if result is some(end) { end >= time and @night_ends.has(end) }
@@ -346,7 +347,7 @@ pub spec fn Network.end_of_night(self, time: Int) -> Int? {
 
 // Returns the end of the night that a time belongs to, or none if it's after the last night.
 pub fn Network.night_end(self, time: Int) -> Int? {
-  claim result == @end_of_night(time)
+  claim result == @night_end_spec(time)
 
   @night_ends.get(@night_ends.partition_point(end => end < time))
 }
@@ -354,7 +355,7 @@ pub fn Network.night_end(self, time: Int) -> Int? {
 // Returns whether a night ends while someone who's at a call from some time waits for its trip.
 pub fn Network.is_overnight_wait(self, trip: LiveTrip, call: Size, from: Int) -> Bool {
   require call < trip.stops.size
-  claim result == any end in @night_ends { from <= end < trip.embarking_time(call) }
+  claim result == any end in @night_ends { from <= end < trip.embarks_spec(call) }
 
   @night_end(from) is some(end) and end < trip.embarks(call)
 }

@@ -112,7 +112,7 @@ pub spec fn is_running(network: Network, leg: Leg, ride: Ride) -> Bool {
     and leg.to == calls[ride.to_call].stop
     and leg.leaves == trip.leaves(ride.from_call)
     and leg.arrives == trip.arrives(ride.to_call)
-    and ride.boarding_closes == trip.closing_time(ride.from_call)
+    and ride.boarding_closes == trip.boarding_closes_spec(ride.from_call)
 }
 
 // The ride stays aboard through a call where its trip lies over.
@@ -273,13 +273,13 @@ pub spec fn is_fallback(network: Network, query: Query, ride: Ride, way: Itinera
 // A ride belongs to the night in which its boarding was due to close, or closes if that's earlier.
 pub spec fn end_of_its_night(network: Network, ride: Ride) -> Int? {
   call = try call_of(network, ride)
-  network.end_of_night(min(call.leaves - call.cutoff, try ride.boarding_closes))
+  network.night_end_spec(min(call.leaves - call.cutoff, try ride.boarding_closes))
 }
 
 // When the wait for a ride ends, which a fixed cutoff doesn't change.
 spec fn embarking_of(network: Network, ride: Ride) -> Int? {
   trip = try network.trip(ride.trip)
-  if 0 <= ride.from_call < trip.stops.size { trip.embarking_time(ride.from_call) } else { none }
+  if 0 <= ride.from_call < trip.stops.size { trip.embarks_spec(ride.from_call) } else { none }
 }
 
 // The call at which a ride is boarded, as it was scheduled.

@@ -4,7 +4,7 @@
 part of live
 
 // A scheduled stop that's longer than this is a layover, which a late trip can cut to this long.
-const turnaround_seconds = 10 * 60
+const shortest_layover_seconds = 10 * 60
 
 // A trip can make up this much on one hop, or a quarter of the hop's scheduled time if that's more.
 const catch_up_seconds = 5 * 60
@@ -134,7 +134,7 @@ fn carried_delays(schedule: Trip, reports: [Report?]) -> List<Int> {
     invariant delays.size == event and newest == news_for(schedule, reports, event - 1)
 
     call = schedule.calls[event / 2]
-    slack = call.leaves - call.arrives - turnaround_seconds
+    slack = call.leaves - call.arrives - shortest_layover_seconds
     ends_a_layover = event % 2 == 1 and slack > 0
     if ends_a_layover { newest.seconds = max(newest.seconds - slack, 0) }
     if report is some(here) and here.issued >= newest.issued { newest = here }
