@@ -16,8 +16,7 @@ pub type LiveTrip {
   skips: List<Withdrawal>,
   // The newest delay that was reported for each event.
   reports: List<Report?>,
-  // The latest word on a relief, if there has been any.
-  relief: Withdrawal?,
+  relief: Relief,
   // Where the trips before this one have left its vessel.
   pub readonly vessel: Vessel,
   // The call at which the vessel joins the trip, or none if it can't.
@@ -74,7 +73,7 @@ pub fn LiveTrip.new(schedule: Trip, take stops: List<Size>) -> LiveTrip {
     cancellation: Withdrawal {},
     skips: List.filled(schedule.calls.size, Withdrawal {}),
     reports,
-    relief: none,
+    relief: :unreported,
     vessel,
     joins_at: 0,
     wait: none,

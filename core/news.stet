@@ -31,13 +31,16 @@ pub data Delay { call: Int, seconds: Int }
 
 data Report { issued: Int, seconds: Int }
 
-// The latest word on whether a trip, a call or a relief has been taken out of service.
+// The latest word on whether a trip or a call has been taken out of service.
 data Withdrawal { issued: Int = Int.min_value(), is_withdrawn: Bool = false }
+
+// The latest word on whether another vessel takes a trip, and when that was issued.
+type Relief = unreported | sent(Int) | withdrawn(Int)
 
 // Nothing that's known could outrank an update.
 pub spec fn LiveTrip.has_no_news(self) -> Bool {
   @cancellation == Withdrawal {}
-    and @relief is none
+    and @relief == :unreported
     and @wait is none
     and (every skip in @skips { skip == Withdrawal {} })
     and every report in @reports { report is none }
@@ -100,17 +103,17 @@ spec fn Withdrawal.is_revision_of(
   }
 }
 
-spec fn is_relief_after(
-  relief: Withdrawal?,
-  known: Withdrawal?,
-  issued: Int,
-  change: Change,
-) -> Bool {
-  if change is not (:relieve | :withdraw_relief) { return relief == known }
+spec fn is_relief_after(relief: Relief, known: Relief, issued: Int, change: Change) -> Bool {
+  (is_newer, is_as_new) = match known {
+    :unreported => (true, true)
+    :sent(before) | :withdrawn(before) => (issued > before, issued >= before)
+  }
 
-  word = relief else return false
-  before = known else return word == Withdrawal { issued, is_withdrawn: change is :withdraw_relief }
-  word.is_revision_of(before, issued, change is :withdraw_relief, change is :relieve)
+  match change {
+    :relieve if is_newer => relief == :sent(issued)
+    :withdraw_relief if is_as_new => relief == :withdrawn(issued)
+    else => relief == known
+  }
 }
 
 // The delay that a change reports for an event, if it's about that one.
@@ -190,17 +193,28 @@ pub fn LiveTrip.apply(edit self, issued: Int, change: Change) fails Problem {
     :reinstate => @cancellation.revise(issued, false)
     :skip_call(call) => @skips[@checked_call(call)].revise(issued, true)
     :restore_call(call) => @skips[@checked_call(call)].revise(issued, false)
-    :relieve => @revise_relief(issued, false)
-    :withdraw_relief => @revise_relief(issued, true)
+    :relieve => @set_vessels(@vessel, @relief.revised(issued, false))
+    :withdraw_relief => @set_vessels(@vessel, @relief.revised(issued, true))
   }
 }
 
 // A withdrawal wins a tie, since it's safer not to offer a ferry that may not sail.
+fn outranks(issued: Int, is_withdrawn: Bool, known: Int) -> Bool {
+  issued > known or (issued == known and is_withdrawn)
+}
+
 fn Withdrawal.revise(edit self, issued: Int, is_withdrawn: Bool) {
-  if issued > @issued or (issued == @issued and is_withdrawn) {
-    self = Withdrawal { issued, is_withdrawn }
+  if outranks(issued, is_withdrawn, @issued) { self = Withdrawal { issued, is_withdrawn } }
+}
+
+fn Relief.revised(self, issued: Int, is_withdrawn: Bool) -> Relief {
+  match self {
+    :sent(known) | :withdrawn(known) if not outranks(issued, is_withdrawn, known) => self
+    else => if is_withdrawn { :withdrawn(issued) } else { :sent(issued) }
   }
 }
+
+fn Relief.takes_over(self) -> Bool { self is :sent(_) }
 
 fn LiveTrip.report(edit self, event: Size, issued: Int, seconds: Int) fails Problem {
   if not -max_seconds <= seconds <= max_seconds {
@@ -208,7 +222,7 @@ fn LiveTrip.report(edit self, event: Size, issued: Int, seconds: Int) fails Prob
   }
 
   if @reports[event] is some(known) and known.issued > issued { return }
-  vessel = relief_or(@vessel, @relief, @stops)
+  vessel = working_vessel(@vessel, @relief, @stops)
   @reports[event] = Report { issued, seconds }
   (@wait, @times) = forecast(@schedule, @reports, vessel, @joins_at)
   proof if is_latest(@reports, event, issued) and not @has_wait_newer_than(issued) {

@@ -14,15 +14,15 @@ pub data Vessel {
 // A wait counts as a report of the departure from the joining call.
 data Wait { event: Size, report: Report }
 
-spec fn LiveTrip.has_relief(self) -> Bool { @relief is some(word) and not word.is_withdrawn }
+spec fn LiveTrip.has_relief(self) -> Bool { @relief is :sent(_) }
 
 // The vessel that works the trip. A relief is at its first stop, ready at any time.
 spec fn LiveTrip.worked_by(self) -> Vessel {
   if @has_relief() { Vessel { stop: @stops[0] } } else { @vessel }
 }
 
-fn relief_or(vessel: Vessel, relief: Withdrawal?, stops: [Size]) -> Vessel {
-  if relief is some(word) and not word.is_withdrawn { Vessel { stop: stops[0] } } else { vessel }
+fn working_vessel(vessel: Vessel, relief: Relief, stops: [Size]) -> Vessel {
+  if relief.takes_over() { Vessel { stop: stops[0] } } else { vessel }
 }
 
 // The trip is joined at its first call at the vessel's stop, unless that's its last.
@@ -68,14 +68,8 @@ pub fn LiveTrip.take_vessel(edit self, vessel: Vessel) {
   @set_vessels(vessel, @relief)
 }
 
-fn LiveTrip.revise_relief(edit self, issued: Int, is_withdrawn: Bool) {
-  var relief = @relief else Withdrawal { issued, is_withdrawn }
-  relief.revise(issued, is_withdrawn)
-  @set_vessels(@vessel, relief)
-}
-
-fn LiveTrip.set_vessels(edit self, vessel: Vessel, relief: Withdrawal?) {
-  working = relief_or(vessel, relief, @stops)
+fn LiveTrip.set_vessels(edit self, vessel: Vessel, relief: Relief) {
+  working = working_vessel(vessel, relief, @stops)
   @vessel = vessel
   @relief = relief
   @joins_at = joining_call(@stops, working)
@@ -238,7 +232,7 @@ pub fn LiveTrip.ends_in_no_time(self) -> Bool {
 pub fn LiveTrip.carries_on_from(self) -> Size? {
   claim never panics
 
-  if @relief is some(word) and not word.is_withdrawn { return none }
+  if @relief.takes_over() { return none }
   first = try @joins_at
   if @leaves(first) < try @vessel.arrives { none } else { first }
 }
