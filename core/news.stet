@@ -136,10 +136,12 @@ spec fn is_latest(reports: [Report?], event: Int, issued: Int) -> Bool {
 
 pub fn LiveTrip.apply(edit self, issued: Int, change: Change) fails Problem {
   claim succeeds == (old self).accepts(change)
-  claim if succeeds { @has_taken(old self, issued, change) }
   claim if fails { identical(self, old self) }
   claim @vessel == old @vessel
   claim if change.is_delay() { @goes_like(old self) }
+
+  // Old news never replaces newer news.
+  claim if succeeds { @has_taken(old self, issued, change) }
 
   // The latest delay takes effect, and what no layover absorbs carries to the end of the trip,
   // unless the trip has a wait that's newer still.
@@ -174,17 +176,6 @@ pub fn LiveTrip.apply(edit self, issued: Int, change: Change) fails Problem {
 
   // Of a trip's own news, only a relief brings it back while its vessel can't join it.
   claim if old @joins_at is none and not @is_canceled() { change is :relieve }
-
-  // What's known of a cancellation, a skip or a delay is never replaced by older news.
-  claim @cancellation == old @cancellation
-    or @cancellation.issued == issued >= old @cancellation.issued
-  claim @skips.size == (old @skips).size and every call, before in old @skips {
-    @skips[call] == before or @skips[call].issued == issued >= before.issued
-  }
-
-  claim @reports.size == (old @reports).size and every event, before in old @reports {
-    if before is some(known) and known.issued > issued { @reports[event] == before }
-  }
 
   match change {
     :arrives_late(delay) => @report(2 * @checked_call(delay.call), issued, delay.seconds)
