@@ -286,14 +286,15 @@ pub fn Instants.explore(
     if reached.has(place) or place.is_on(avoided) { continue }
 
     reached.add(place)
-    onward = @moves(network, place)
-    prove every next in onward {
-      next.is_on(avoided) or can_reach(network, avoided, start, next)
+    prove every next: Place {
+      if can_move(network, place, next) {
+        next.is_on(avoided) or can_reach(network, avoided, start, next)
+      }
     } by {
       reaches_further(network, avoided, start, place, next)
     }
 
-    pending.append(onward)
+    @add_moves(network, place, edit pending)
   }
 
   prove every place: Place {
@@ -330,23 +331,24 @@ pub fn Instants.explore_from_each(
   }
 }
 
-fn Instants.moves(self, network: Network, from: Place) -> List<Place> {
+// Adds the places that are one move away. This runs for each place that's reached, so it makes no
+// list of its own.
+fn Instants.add_moves(self, network: Network, from: Place, edit places: List<Place>) {
   proved require @matches(network)
-  claim every to in result { can_move(network, from, to) }
+  claim every to in places { (old places).has(to) or can_move(network, from, to) }
   claim every to: Place {
-    if can_move(network, from, to) { result.has(to) }
+    if (old places).has(to) or can_move(network, from, to) { places.has(to) }
   }
 
   match from.spot {
     :ashore(stop) => {
-      on_foot = @walks[stop].map(to => Place { ..from, spot: :ashore(to) })
-      hops = @boardings.get(from) else return on_foot
-      on_foot + hops.map(hop => Place { ..from, spot: :aboard(hop) })
+      for to in @walks[stop] { places.push(Place { ..from, spot: :ashore(to) }) }
+      hops = @boardings.get(from) else return
+      for hop in hops { places.push(Place { ..from, spot: :aboard(hop) }) }
     }
     :aboard(hop) => {
       trip = network.trips[hop.trip]
       next = hop.call + 1
-      var places = List<Place>()
       if trip.can_alight(next) {
         places.push(Place { ..from, spot: :ashore(trip.stops[next]) })
       }
@@ -354,8 +356,6 @@ fn Instants.moves(self, network: Network, from: Place) -> List<Place> {
       if instant_of(trip, next) == from.second {
         places.push(Place { ..from, spot: :aboard(Hop { ..hop, call: next }) })
       }
-
-      places
     }
   }
 }
