@@ -1,4 +1,4 @@
-import ./core/islands { at, bus, evening, ferry_to_voe, minutes, sailing, with_trips }
+import ./tests/support/islands { at, bus, evening, ferry_to_voe, minutes, sailing, with_trips }
 
 fn clock(time: Int) -> Text { "{time / 3600}:{(time / 60 % 60).zero_pad(2)}" }
 

@@ -1,4 +1,4 @@
-import ./islands { at, bus, evening, minutes, take_in, with_trips }
+import /tests/support/islands { at, bus, evening, minutes, take_in, with_trips }
 import ./live { Change, Delay, Update }
 import ./planner { Planner }
 import ./timetable { Timetable }

@@ -1,4 +1,4 @@
-import ./islands { at, bus, minutes, take_in, with_trips }
+import /tests/support/islands { at, bus, minutes, take_in, with_trips }
 import ./live { Change, Delay, Update }
 
 // Buses 0, 1 and 2 leave Kirkton at 9:00, 9:20 and 9:40.

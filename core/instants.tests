@@ -1,4 +1,4 @@
-import ./islands { at, bus, with_trips }
+import /tests/support/islands { at, bus, with_trips }
 import ./live { Delay, Update }
 import ./updates { follow_update }
 

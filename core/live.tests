@@ -1,4 +1,4 @@
-import ./islands { at, bus, minutes }
+import /tests/support/islands { at, bus, minutes }
 
 // It calls at 9:00, at 9:20 with a five-minute wait, at 9:40 and at 10:00.
 fn coast_bus() -> LiveTrip {

@@ -1,4 +1,4 @@
-import ./islands { at, bus, minutes, one_boat, sailing, with_trips }
+import /tests/support/islands { at, bus, minutes, one_boat, sailing, with_trips }
 import ./timetable { max_seconds }
 
 fn one_bus() -> Timetable {

@@ -1,8 +1,8 @@
 // A car ferry whose check-in closes at the printed time, by what a traveler is offered.
 
 import ferry { Delay, Planner, Query, Timetable, Update }
-import ../core/islands { at, bus, minutes }
-import ./outlines { aboard, connections, leaving, offers }
+import ./support/islands { at, bus, minutes }
+import ./support/outlines { aboard, connections, leaving, offers }
 
 fn car_ferry(cutoff: Int = minutes(20), is_fixed: Bool = true) -> Timetable {
   var out = bus("ferry", [("Pier", at(21, 0)), ("Skerry", at(21, 30)), ("Holm", at(22, 0))])

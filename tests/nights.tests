@@ -1,8 +1,8 @@
 // A night on a pier or aboard at another island, by what a traveler is offered.
 
 import ferry { Change, Delay, Planner, Query, Trip }
-import ../core/islands { at, bus, minutes }
-import ./outlines { aboard, connections, leaves_late, leaving, offers, planner_for }
+import ./support/islands { at, bus, minutes }
+import ./support/outlines { aboard, connections, leaves_late, leaving, offers, planner_for }
 
 fn evening_ferry(is_fixed: Bool = true) -> Trip {
   var trip = bus("ferry", [("Pier", at(21, 0)), ("Skerry", at(21, 30)), ("Holm", at(22, 0))])

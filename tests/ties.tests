@@ -1,125 +1,80 @@
-// The model's rules for which of two journeys with the same time and transfers is offered.
+// Two boats reach Holm together, by which of them a traveler is offered.
 
-import ferry { Call, Journey, Leg, Query, Trip }
-import ./model { Model, Reach, closes }
+import ferry { Change, Planner, Query, Trip }
+import ./support/islands { at, bus, minutes }
+import ./support/outlines { aboard, connections, leaves_late, leaving, offers, planner_for }
 
-// A journey's nights on the way, its connections at risk, and its connections with no fallback.
-type Exposure = (Int, Int, Int)
-
-fn exposure_of(model: Model, journey: Journey) -> Exposure {
-  first = journey.connections.first()?.leg else return (0, 0, 0)
-  ride = journey.itinerary.legs[first].ride else panic("a connection is a boarding")
-  (
-    Int(model.lies_over_between(ride.trip, ride.from_call, ride.to_call))
-      + journey.connections[1..].count(connection => connection.is_overnight),
-    journey.connections.count(connection => connection.is_at_risk),
-    journey.connections.count(connection => connection.is_last_tonight),
-  )
+fn two_boats() -> List<Trip> {
+  [
+    bus("slow", [("Pier", at(21, 0)), ("Skerry", at(21, 30)), ("Holm", at(22, 0))]),
+    bus("fast", [("Pier", at(21, 5)), ("Holm", at(22, 0))]),
+    bus("bus", [("Town", at(20, 30)), ("Pier", at(20, 58))]),
+  ]
 }
 
-// Expects a journey to set off last, unless taking the first rides is safer, and then to take them.
-// Any of the rides that arrive together will do here, as `closes_first` chooses between those.
-pub fn check_setting_off(model: Model, offer: Journey, from: Str, query: Query) {
-  way = offer.itinerary
-  var latest = way.leaves
-  while model.best_arrivals(from, latest + 1, query.to).has((way.arrives, way.transfers)) {
-    latest += 1
+// Tries each thing that should make no difference: news that a boat is on time, a morning sailing,
+// and the order in which the trips are listed.
+fn come_what_may(take trips: List<Trip>) -> Planner {
+  if each(false, true) {
+    trips.push(bus("morning", [("Pier", at(8, 0)), ("Holm", at(8, 55))]))
   }
 
-  offered = exposure_of(model, offer)
-  early = first_rides(model, offer, from, query, query.leave_after)
-  late = first_rides(model, offer, from, query, latest)
-  is_rightly_late = way.leaves == latest and late.has(offered) and early.any(it => it >= offered)
-  is_rightly_early = early.has(offered) and late.any(it => it > offered)
-  expect is_rightly_late or is_rightly_early
+  if each(false, true) { trips.reverse() }
+  if each(true, false) { return planner_for(trips) }
+
+  planner_for(trips, [(each("slow", "fast"), leaves_late(0, 0))])
 }
 
-// Returns the exposure of each way to match an offer that sets off by a time, and is at each of its
-// stops as soon as can be.
-fn first_rides(model: Model, offer: Journey, from: Str, query: Query, time: Int) -> List<Exposure> {
-  start = model.on_foot(from, time)
-  onward(model, offer, query, start, start, rides: 0, held_back: time - query.leave_after)
+fn from_town() -> Query { leaving("Town", "Holm", at(20, 15)) }
+
+test "the boat whose boarding closes first is the first ride, with the other as its fallback" {
+  planner = come_what_may(two_boats())
+  query = leaving("Pier", "Holm", at(20, 58))
+  expect offers(planner, query) == ["21:00 slow 22:00"]
+  expect connections(planner, query) == ["by 21:00 for 21:00 +2 or 21:05 fast 22:00"]
 }
 
-// `best` is the best that anyone can do with this many rides, and `mine` is what this way does.
-fn onward(
-  model: Model,
-  offer: Journey,
-  query: Query,
-  best: Reach,
-  mine: Reach,
-  rides: Int,
-  held_back: Int = 0,
-) -> List<Exposure> {
-  var found = List<Exposure>()
-  if mine.get(query.to) == offer.itinerary.arrives { found.push((0, 0, 0)) }
-  if rides > offer.itinerary.transfers { return found }
-
-  next = model.after_a_ride(best)
-  for trip in model.trips {
-    for position, on in trip.calls {
-      ready = mine.get(on.stop) else continue
-      if on.no_boarding or ready > closes(on) or best.get(on.stop) != ready { continue }
-
-      for exit in position + 1..trip.calls.size {
-        off = trip.calls[exit]
-        if off.no_alighting or next.get(off.stop) != off.arrives { continue }
-
-        ashore = model.on_foot(off.stop, off.arrives)
-        for rest in onward(model, offer, query, next, ashore, rides + 1) {
-          is_overnight = model.lies_over_between(trip.id, position, exit)
-            or (rides > 0 and model.ends_a_night(ready, model.wait_ends(trip.id, position)))
-          is_last = model.fallback_score(trip.id, position, closes(on), query.to) is none
-          is_at_risk = is_last and closes(on) - ready + held_back < query.margin_minutes * 60
-          found.push((rest.0 + Int(is_overnight), rest.1 + Int(is_at_risk), rest.2 + Int(is_last)))
-        }
-      }
-    }
-  }
-
-  found
+test "arriving by a time, the boat that sets off later is still offered" {
+  query = Query { ..leaving("Pier", "Holm", at(20, 58)), arrive_by: at(22, 0) }
+  expect offers(come_what_may(two_boats()), query) == ["21:05 fast 22:00"]
 }
 
-// Returns whether each trip is boarded where there's most time to spare, given where the traveler
-// can be before the first of them.
-pub fn boards_with_most_to_spare(model: Model, legs: [Leg], start: Reach) -> Bool {
-  var reach = model.after_walking(start)
-  for leg in legs {
-    ride = leg.ride else continue
-    calls = model.trip(ride.trip).calls
-    spare = spare_at(calls[ride.from_call], reach) else return false
-    if calls[..ride.to_call].any(call => spare_at(call, reach) is some(other) and other > spare) {
-      return false
-    }
-
-    reach = model.after_a_ride(reach)
-  }
-
-  true
+test "after a change, the first ride is offered in every kind of query" {
+  planner = come_what_may(two_boats())
+  var query = each(from_town(), aboard("bus", 1, "Holm", at(20, 30)))
+  if each(false, true) { query.arrive_by = at(22, 0) }
+  expect offers(planner, query) == ["20:30 bus slow 22:00"]
+  expect connections(planner, query).last() == "by 21:00 for 21:00 +2 or 21:05 fast 22:00"
 }
 
-// Returns whether each ride closes first, of the trips that would be boarded at its stop and reach
-// its next one together.
-pub fn closes_first(model: Model, legs: [Leg], start: Reach) -> Bool {
-  var reach = model.after_walking(start)
-  for leg in legs {
-    closing = leg.ride?.boarding_closes else continue
-    for trip in model.trips {
-      for exit, off in trip.calls {
-        if off.no_alighting or off.stop != leg.to or off.arrives != leg.arrives { continue }
-
-        most = trip.calls[..exit].filter_map(on => spare_at(on, reach)).max() else continue
-        boardings = trip.calls[..exit].filter(on => most >= 0 and spare_at(on, reach) == most)
-        if boardings.any(on => on.stop == leg.from and closes(on) < closing) { return false }
-      }
-    }
-
-    reach = model.after_a_ride(reach)
-  }
-
-  true
+test "a fallback takes the first ride too" {
+  early = bus("early", [("Town", at(20, 20)), ("Holm", at(21, 0))])
+  expect connections(come_what_may(two_boats() + [early]), from_town())
+    == ["by 20:20 for 20:20 +5 or 20:30 bus slow 22:00"]
 }
 
-fn spare_at(call: Call, reach: Reach) -> Int? {
-  if call.no_boarding { none } else { closes(call) - try reach.get(call.stop) }
+test "the first ride is the one that closes first, and not the one that leaves first" {
+  (cutoff, expected) = each((7, "20:30 bus fast 22:00"), (8, "20:30 bus slow 22:00"))
+  var trips = two_boats()
+  trips[1].calls[0].cutoff = minutes(cutoff)
+  expect offers(come_what_may(trips), from_town()) == [expected]
+}
+
+test "the first ride is still boarded where there's most time to spare" {
+  var trips = two_boats()
+  trips[2] = bus("bus", [("Town", at(20, 30)), ("Pier", at(20, 58)), ("Skerry", at(21, 10))])
+  expect connections(come_what_may(trips), from_town())[1] == "by 21:30 for 21:30 +20 last"
+}
+
+test "a fallback's first ride isn't one that lies over" {
+  var held = bus("held", [("Pier", at(21, 0)), ("Skerry", at(31, 30)), ("Holm", at(32, 0))])
+  held.calls[1].arrives = at(21, 30)
+  planner = planner_for([
+    bus("ferry", [("Pier", at(20, 0)), ("Holm", at(21, 0))]),
+    held,
+    bus("barge", [("Pier", at(21, 5)), ("Holm", at(32, 0))]),
+  ])
+
+  expect connections(planner, leaving("Pier", "Holm", at(20, 0)))
+    == ["by 20:00 for 20:00 +0 or 21:05 barge 32:00"]
 }

@@ -1,7 +1,21 @@
-// Gives an invented timetable some trips that follow others.
+// Draws the parts of an invented timetable at random, for the tests in ../random.
 
 import ferry { Call, Timetable, Trip }
 import random { Rng }
+
+// Returns a multiple of five minutes, or a second or two more, so that limits are often just met.
+pub fn any_duration(edit rng: Rng, max_minutes: Int) -> Int {
+  300 * rng.between(0, max_minutes / 5) + if rng.chance(0.3) { rng.between(1, 2) } else { 0 }
+}
+
+// Half of the time, about half of the calls get a fixed cutoff.
+pub fn fix_some_cutoffs(edit rng: Rng, edit timetable: Timetable) {
+  if rng.chance(0.5) { return }
+
+  for edit trip in timetable.trips {
+    for edit call in trip.calls { call.fixed_cutoff = rng.chance(0.5) }
+  }
+}
 
 // Half of the time, a few vessels go back the way that they came, some with no time to spare.
 pub fn with_returns(edit rng: Rng, take timetable: Timetable) -> Timetable {

@@ -1,8 +1,8 @@
 // One bus works several runs whose calls share a second, by what a traveler is offered.
 
 import ferry { Change, Planner, Query, Trip }
-import ../core/islands { at, bus }
-import ./outlines { aboard, connections, leaves_late, leaving, offers, planner_for }
+import ./support/islands { at, bus }
+import ./support/outlines { aboard, connections, leaves_late, leaving, offers, planner_for }
 
 const ten = 22 * 3600
 

@@ -3,9 +3,8 @@
 
 import ferry { Aboard, Call, Change, Delay, Planner, Query, Timetable, Trip, Update, WalkingLink }
 import random { Rng }
-import ./cutoffs { fix_some_cutoffs }
-import ./model { Model, exits, never_goes_back }
-import ./returns { with_returns }
+import ../support/draws { fix_some_cutoffs, with_returns }
+import ../support/model { Model, exits, never_goes_back }
 
 const stops: List<Text> = ["a", "b", "c", "d", "e", "f", "g", "h"]
 const night_end = 3600

@@ -3,12 +3,8 @@
 
 import ferry { Call, Change, Delay, Leg, Planner, Query, Timetable, Trip, Update }
 import random { Rng }
-import ./model { Model }
-
-// Returns a multiple of five minutes, or a second or two more, so that limits are often just met.
-pub fn any_duration(edit rng: Rng, max_minutes: Int) -> Int {
-  300 * rng.between(0, max_minutes / 5) + if rng.chance(0.3) { rng.between(1, 2) } else { 0 }
-}
+import ../support/draws { any_duration }
+import ../support/model { Model }
 
 fn any_trip(edit rng: Rng) -> Trip {
   var calls = List<Call>(), time = 36_000

@@ -1,7 +1,7 @@
 // Helpers for asking a query, and reading its answer as a few short lines.
 
 import ferry { Aboard, Change, Delay, Itinerary, Planner, Query, Trip, Timetable, Update }
-import ../core/islands { at, minutes }
+import ./islands { at, minutes }
 
 // Each night ends at 04:00, and each piece of news is newer than the one before it.
 pub fn planner_for(take trips: List<Trip>, news: [(Str, Change)] = []) -> Planner {

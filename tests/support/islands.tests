@@ -4,9 +4,9 @@
 //                                                                                 | bus
 //                                                                               Lighthouse
 
-import ./live { Update }
-import ./network { Network }
-import ./timetable { Call, Timetable, Trip, WalkingLink }
+import /core/live { Update }
+import /core/network { Network }
+import /core/timetable { Call, Timetable, Trip, WalkingLink }
 
 // Returns a time on the first day of 1970. Hours from 24 on are after midnight.
 pub fn at(hour: Int, minute: Int) -> Int { (hour * 60 + minute) * 60 }

@@ -5,10 +5,9 @@ import ferry {
   Aboard, Call, Change, Delay, Origin, Planner, Query, Timetable, Trip, Update, WalkingLink,
 }
 import random { Rng }
-import ./cutoffs { fix_some_cutoffs }
-import ./model { Model, exits, never_goes_back }
-import ./returns { with_returns }
-import ./ties { boards_with_most_to_spare, check_setting_off, closes_first }
+import ../support/draws { fix_some_cutoffs, with_returns }
+import ../support/model { Model, exits, never_goes_back }
+import ../support/model_ties { boards_with_most_to_spare, check_setting_off, closes_first }
 
 const stop_count = 6
 
