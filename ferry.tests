@@ -1,4 +1,7 @@
-import ./tests/support/islands { at, bus, evening, ferry_to_voe, minutes, sailing, with_trips }
+import ./tests/support/islands {
+  at, bus, evening, ferry_to_voe, minutes, sailing, timetable_of, with_trips,
+}
+import ./tests/support/news { arrives_late, leaves_late, news_of, planner_for }
 
 fn clock(time: Int) -> Text { "{time / 3600}:{(time / 60 % 60).zero_pad(2)}" }
 
@@ -37,12 +40,6 @@ fn connections(islands: Planner, query: Query) -> List<Text> {
   })
 }
 
-fn late(trip: Str, call: Int, seconds: Int) -> Update {
-  Update { trip, issued: 1, change: :leaves_late(Delay { call, seconds }) }
-}
-
-fn canceled(trip: Str) -> Update { Update { trip, issued: 1, change: :cancel } }
-
 test "an earlier arrival is weighed against fewer transfers" {
   expect offers(Planner.new(evening()), leaving("Kirkton", "Holm", at(20, 0)))
     == ["20:20 bus2 walk slow 22:40", "20:00 bus1 walk fast hop 21:45"]
@@ -51,10 +48,10 @@ test "an earlier arrival is weighed against fewer transfers" {
 test "the walk and the cutoff count to the second" {
   var islands = Planner.new(evening())
   query = leaving("Kirkton", "Skerry", at(20, 0))
-  islands.apply(late("bus1", 0, minutes(5)))
+  islands.apply(news_of("bus1", leaves_late(0, minutes(5))))
   expect offers(islands, query) == ["20:05 bus1 walk fast 21:10"]
 
-  islands.apply(late("bus1", 0, minutes(5) + 1))
+  islands.apply(news_of("bus1", leaves_late(0, minutes(5) + 1)))
   expect offers(islands, query) == ["20:05 bus1 walk slow 22:00"]
 }
 
@@ -65,31 +62,15 @@ test "a journey carries on past midnight" {
 
 test "a delayed bus is overtaken by the one behind it" {
   var islands = Planner.new(evening())
-  islands.apply(late("bus1", 1, minutes(40)))
+  islands.apply(news_of("bus1", leaves_late(1, minutes(40))))
   expect offers(islands, leaving("Kirkton", "Harbor", at(20, 0))) == ["20:20 bus2 20:50"]
   expect offers(islands, leaving("Kirkton", "Mill", at(20, 0))) == ["20:00 bus1 20:15"]
 }
 
 test "a late ferry can be caught by someone who would have missed it" {
   var islands = Planner.new(evening())
-  islands.apply(late("fast", 0, minutes(20)))
+  islands.apply(news_of("fast", leaves_late(0, minutes(20))))
   expect offers(islands, leaving("Pier", "Skerry", at(21, 0))) == ["21:00 fast 21:30"]
-}
-
-fn arrives_late(call: Int, count: Int) -> Change {
-  :arrives_late(Delay { call, seconds: minutes(count) })
-}
-
-fn leaves_late(call: Int, count: Int) -> Change {
-  :leaves_late(Delay { call, seconds: minutes(count) })
-}
-
-// Returns a planner for one trip. Each piece of news is newer than the one before it.
-fn after_news(trip: Trip, news: [Change]) -> Planner {
-  stops = trip.calls.map(call => call.stop)
-  var islands = Planner.new(Timetable { stops, trips: [trip], night_ends: [at(28, 0)] })
-  for issued, change in news { islands.apply(Update { trip: trip.id, issued, change }) }
-  islands
 }
 
 // Sums up the first ride of each journey, with its spare minutes, as in "22:00-22:40 +50".
@@ -109,63 +90,79 @@ fn skerry_boat(due_in: Int) -> Trip {
 }
 
 fn from_skerry(due_in: Int, news: [Change], now: Int = at(21, 0)) -> List<Text> {
-  rides(after_news(skerry_boat(due_in), news), leaving("Skerry", "Holm", now))
+  planner = planner_for(timetable_of([skerry_boat(due_in)]), news.map(change => ("boat", change)))
+  rides(planner, leaving("Skerry", "Holm", now))
 }
 
 test "a boat that's in ten minutes before its layover ends leaves on time" {
-  news = each(arrives_late(1, 20), arrives_late(1, 70), arrives_late(1, -15), leaves_late(0, 20))
+  news = each(
+    arrives_late(1, minutes(20)),
+    arrives_late(1, minutes(70)),
+    arrives_late(1, minutes(-15)),
+    leaves_late(0, minutes(20)),
+  )
   expect from_skerry(at(20, 40), [news]) == ["22:00-22:40 +50"]
   expect from_skerry(at(20, 40), [news], now: at(22, 5)).is_empty()
 }
 
 test "a boat that's in later than that leaves ten minutes after it arrives" {
-  expect from_skerry(at(20, 40), [arrives_late(1, 85)]) == ["22:15-22:55 +65"]
+  expect from_skerry(at(20, 40), [arrives_late(1, minutes(85))]) == ["22:15-22:55 +65"]
 }
 
 test "a report of leaving a layover is believed, unless news from earlier in the trip is newer" {
-  expect from_skerry(at(20, 40), [arrives_late(1, 20), leaves_late(1, 30)]) == ["22:30-23:10 +80"]
-  expect from_skerry(at(20, 40), [leaves_late(1, 30), arrives_late(1, 20)]) == ["22:00-22:40 +50"]
+  expect from_skerry(at(20, 40), [arrives_late(1, minutes(20)), leaves_late(1, minutes(30))])
+    == ["22:30-23:10 +80"]
+  expect from_skerry(at(20, 40), [leaves_late(1, minutes(30)), arrives_late(1, minutes(20))])
+    == ["22:00-22:40 +50"]
 }
 
 test "a stop of ten minutes is no layover, and one that's a second longer is" {
-  expect from_skerry(at(21, 50), [arrives_late(1, 4)]) == ["22:04-22:44 +54"]
-  expect from_skerry(at(21, 50), [arrives_late(1, -4)]) == ["21:56-22:36 +46"]
-  expect from_skerry(at(21, 50) - 1, [arrives_late(1, -4)]) == ["22:00-22:40 +50"]
+  expect from_skerry(at(21, 50), [arrives_late(1, minutes(4))]) == ["22:04-22:44 +54"]
+  expect from_skerry(at(21, 50), [arrives_late(1, minutes(-4))]) == ["21:56-22:36 +46"]
+  expect from_skerry(at(21, 50) - 1, [arrives_late(1, minutes(-4))]) == ["22:00-22:40 +50"]
 }
 
 test "a layover doesn't absorb the delay of someone aboard an overdue boat" {
-  islands = after_news(skerry_boat(at(20, 40)), [leaves_late(0, 20)])
+  islands =
+    planner_for(timetable_of([skerry_boat(at(20, 40))]), [("boat", leaves_late(0, minutes(20)))])
   expect offers(islands, riding("boat", 0, "Holm", at(20, 20))) == ["20:20 boat 22:40"]
   expect offers(islands, riding("boat", 0, "Holm", at(20, 25))) == ["20:25 boat 22:45"]
 }
 
 fn hours_crossing(news: [Change], now: Int = at(20, 30)) -> List<Text> {
   boat = sailing("boat", [("Main", at(21, 0)), ("Holm", at(22, 0))])
-  rides(after_news(boat, news), leaving("Main", "Holm", now))
+  planner = planner_for(timetable_of([boat]), news.map(change => ("boat", change)))
+  rides(planner, leaving("Main", "Holm", now))
 }
 
 test "an hour's crossing isn't offered as one minute" {
-  news = [leaves_late(0, 59), arrives_late(1, 0)]
+  news = [leaves_late(0, minutes(59)), arrives_late(1, 0)]
   expect hours_crossing(news) == ["21:00-22:00 +20"]
   expect hours_crossing(news, now: at(21, 30)).is_empty()
 }
 
 test "a long hop can make up a quarter of its time, and no more" {
-  expect hours_crossing([leaves_late(0, 20), arrives_late(1, 5)]) == ["21:20-22:05 +40"]
-  expect hours_crossing([leaves_late(0, 20), arrives_late(1, 4)]) == ["21:04-22:04 +24"]
+  expect hours_crossing([leaves_late(0, minutes(20)), arrives_late(1, minutes(5))])
+    == ["21:20-22:05 +40"]
+  expect hours_crossing([leaves_late(0, minutes(20)), arrives_late(1, minutes(4))])
+    == ["21:04-22:04 +24"]
 }
 
 test "a short hop can make up five minutes, and no more" {
   town_bus = bus("bus", [("Town", at(21, 0)), ("Pier", at(21, 8))])
   (still_late, expected) = each((5, "21:10-21:13 +40"), (4, "21:04-21:12 +34"))
-  islands = after_news(town_bus, [leaves_late(0, 10), arrives_late(1, still_late)])
+  islands = planner_for(timetable_of([town_bus]), [
+    ("bus", leaves_late(0, minutes(10))),
+    ("bus", arrives_late(1, minutes(still_late))),
+  ])
+
   expect rides(islands, leaving("Town", "Pier", at(20, 30))) == [expected]
 }
 
 test "a canceled trip or a skipped pier isn't offered, but a ferry can be ridden past it" {
   var islands = Planner.new(evening())
-  islands.apply(canceled("fast"))
-  islands.apply(Update { trip: "slow", issued: 1, change: :skip_call(1) })
+  islands.apply(news_of("fast", :cancel))
+  islands.apply(news_of("slow", :skip_call(1)))
   expect offers(islands, leaving("Pier", "Skerry", at(20, 0))).is_empty()
   expect offers(islands, leaving("Pier", "Holm", at(20, 0))) == ["21:10 slow 22:40"]
 }
@@ -203,7 +200,7 @@ test "a bad query or update is refused" {
     ..,
   }
 
-  expect islands.apply(canceled("ark")) fails Problem { kind: :unknown_trip, .. }
+  expect islands.apply(news_of("ark", :cancel)) fails Problem { kind: :unknown_trip, .. }
 }
 
 test "each connection has its spare minutes and its fallback" {
@@ -219,10 +216,10 @@ test "the last ferry is marked, and so is the bus that feeds it, as tomorrow's i
 test "a delay puts the last ferry at risk" {
   var islands = Planner.new(evening())
   query = leaving("Kirkton", "Holm", at(23, 0))
-  islands.apply(late("bus3", 1, minutes(5)))
+  islands.apply(news_of("bus3", leaves_late(1, minutes(5))))
   expect connections(islands, query)[1] == "Pier +10 last"
 
-  islands.apply(late("bus3", 1, minutes(5) + 1))
+  islands.apply(news_of("bus3", leaves_late(1, minutes(5) + 1)))
   expect connections(islands, query)[1] == "Pier +9 last at risk"
   expect connections(islands, Query { ..query, margin_minutes: 9 })[1] == "Pier +9 last"
 }
@@ -232,7 +229,7 @@ test "a sailing after midnight is a fallback, until it's canceled" {
   query = leaving("Pier", "Holm", at(21, 5))
   expect connections(islands, query) == ["Pier +5 or 24:10 last 25:20"]
 
-  islands.apply(canceled("last"))
+  islands.apply(news_of("last", :cancel))
   expect connections(islands, query) == ["Pier +5 last at risk"]
 }
 
@@ -241,7 +238,7 @@ test "a later ferry is no fallback if it doesn't get the traveler all the way" {
   query = leaving("Pier", "Lighthouse", at(21, 0))
   expect connections(islands, query) == ["Pier +10 or 24:10 last owl 25:50", "Holm +170 last"]
 
-  islands.apply(late("last", 0, minutes(11)))
+  islands.apply(news_of("last", leaves_late(0, minutes(11))))
   expect connections(islands, query) == ["Pier +10 last", "Holm +170 last"]
 }
 
@@ -252,7 +249,7 @@ test "a wait for the morning's ferry is marked" {
 
 test "a last ferry that's delayed past the night's end doesn't gain a fallback" {
   var islands = Planner.new(evening())
-  islands.apply(late("last", 0, minutes(240)))
+  islands.apply(news_of("last", leaves_late(0, minutes(240))))
   expect connections(islands, leaving("Pier", "Holm", at(24, 0))) == ["Pier +250 last overnight"]
 }
 
@@ -276,7 +273,7 @@ test "arriving by a time, a journey that has already left isn't offered" {
 
 test "arriving by a time, a bus that's overtaken is passed over" {
   var islands = Planner.new(evening())
-  islands.apply(late("bus1", 1, minutes(40)))
+  islands.apply(news_of("bus1", leaves_late(1, minutes(40))))
   expect offers(islands, arriving("Kirkton", "Harbor", at(21, 0))) == ["20:20 bus2 20:50"]
   expect offers(islands, arriving("Mill", "Harbor", at(21, 10))) == ["20:55 bus1 21:10"]
 }
@@ -293,18 +290,18 @@ test "planning tonight for tomorrow's deadline isn't a wait overnight" {
 
 test "a later bus that makes the same ferry is preferred, unless it has no fallback" {
   var islands = Planner.new(evening())
-  islands.apply(canceled("fast"))
+  islands.apply(news_of("fast", :cancel))
   query = leaving("Kirkton", "Holm", at(19, 0))
   expect offers(islands, query) == ["20:20 bus2 walk slow 22:40"]
 
-  islands.apply(canceled("bus3"))
+  islands.apply(news_of("bus3", :cancel))
   expect offers(islands, query) == ["20:00 bus1 walk slow 22:40"]
 }
 
 test "a later bus that puts the last ferry at risk isn't preferred" {
   var islands = Planner.new(evening())
-  islands.apply(canceled("fast"))
-  islands.apply(late("bus2", 1, minutes(6)))
+  islands.apply(news_of("fast", :cancel))
+  islands.apply(news_of("bus2", leaves_late(1, minutes(6))))
   expect connections(islands, leaving("Kirkton", "Skerry", at(19, 0)))
     == ["Kirkton +60 or 20:20 bus2 walk slow 22:00", "Pier +35 last"]
 }
@@ -325,12 +322,12 @@ test "nobody is sent to sleep on the pier when the morning's bus would do, even 
   var schedule = evening()
   schedule.trips.push(bus("early", [("Kirkton", at(30, 10)), ("Harbor", at(30, 44))]))
   var islands = Planner.new(schedule)
-  islands.apply(canceled("last"))
+  islands.apply(news_of("last", :cancel))
   query = leaving("Kirkton", "Holm", at(23, 0))
   expect offers(islands, query) == ["30:10 early walk dawn 32:00"]
   expect connections(islands, query) == ["Kirkton +430 last overnight", "Pier +1 last at risk"]
 
-  islands.apply(canceled("early"))
+  islands.apply(news_of("early", :cancel))
   expect connections(islands, query) == ["Kirkton +20 last", "Pier +415 last overnight"]
 }
 
@@ -346,7 +343,7 @@ test "a ferry that can be caught at two piers is boarded where there's more time
 
 test "someone aboard stays on without a cutoff, or changes to arrive sooner" {
   var islands = Planner.new(evening())
-  islands.apply(late("hop", 0, minutes(45)))
+  islands.apply(news_of("hop", leaves_late(0, minutes(45))))
   query = riding("slow", 1, "Holm", at(21, 55))
   expect offers(islands, query) == ["21:55 slow 22:40", "21:55 slow hop 22:30"]
   expect connections(islands, query).is_empty()
@@ -355,7 +352,7 @@ test "someone aboard stays on without a cutoff, or changes to arrive sooner" {
 
 test "someone on a bus that's held up is told that the last ferry is at risk" {
   var islands = Planner.new(evening())
-  islands.apply(late("bus3", 1, minutes(12)))
+  islands.apply(news_of("bus3", leaves_late(1, minutes(12))))
   expect connections(islands, riding("bus3", 1, "Holm", at(23, 40))) == ["Pier +3 last at risk"]
 }
 
@@ -367,8 +364,7 @@ test "a bus that's overdue is known to be late, though no feed has said so" {
 
 test "a delay that's reported further along isn't counted again when the bus is overdue" {
   var islands = Planner.new(evening())
-  at_harbor = Delay { call: 2, seconds: minutes(12) }
-  islands.apply(Update { trip: "bus3", issued: 1, change: :arrives_late(at_harbor) })
+  islands.apply(news_of("bus3", arrives_late(2, minutes(12))))
 
   // The bus was due to leave the Mill at 23:35, so by 23:47 it's just as late as the feed says.
   now = each(at(23, 35), at(23, 40), at(23, 47))
@@ -387,7 +383,7 @@ test "someone aboard can't get off at a call that's past or skipped" {
   var islands = Planner.new(evening())
   expect offers(islands, riding("slow", 2, "Skerry", at(22, 10))).is_empty()
 
-  islands.apply(Update { trip: "slow", issued: 1, change: :skip_call(1) })
+  islands.apply(news_of("slow", :skip_call(1)))
   expect offers(islands, riding("slow", 1, "Skerry", at(21, 30))).is_empty()
 }
 
@@ -432,7 +428,7 @@ test "a morning bus doesn't hide the last bus home" {
 test "a bus that's delayed into being a way back only costs a boarding while it is one" {
   var islands = last_bus_home()
   query = each(leaving("Main", "Croft", at(20, 30)), arriving("Main", "Croft", at(23, 0)))
-  islands.apply(late("first", 0, at(14, 0)))
+  islands.apply(news_of("first", leaves_late(0, at(14, 0))))
   expect offers(islands, query).is_empty()
   expect offers(islands, leaving("Pier", "Croft", at(22, 0) - 1)) == ["21:59 last 22:20"]
 
@@ -442,7 +438,7 @@ test "a bus that's delayed into being a way back only costs a boarding while it 
     ("first", Change.skip_call(3)),
     ("first", leaves_late(0, 0)),
     ("last", Change.skip_call(2)),
-    ("last", leaves_late(1, 1)),
+    ("last", leaves_late(1, minutes(1))),
   )
 
   islands.apply(Update { trip, issued: 2, change })
@@ -451,7 +447,7 @@ test "a bus that's delayed into being a way back only costs a boarding while it 
 
 test "a traveler has to be aboard a trip that's running" {
   var islands = Planner.new(evening())
-  islands.apply(canceled("slow"))
+  islands.apply(news_of("slow", :cancel))
   expect islands.plan(riding("slow", 1, "Holm", 0)) fails Problem { kind: :trip_canceled, .. }
   expect islands.plan(riding("fast", 2, "Holm", 0)) fails Problem { kind: :unknown_call, .. }
   expect islands.plan(riding("ark", 0, "Holm", 0)) fails Problem { kind: :unknown_trip, .. }
@@ -469,7 +465,7 @@ test "the largest times, delays, cutoffs and walks that are accepted can be plan
   schedule.trips[1].calls[0].fixed_cutoff = each(false, true)
   schedule.walks[0].seconds = each(0, most)
   var islands = Planner.new(schedule)
-  islands.apply(late("far", 0, each(-most, 0, most)))
+  islands.apply(news_of("far", leaves_late(0, each(-most, 0, most))))
 
   var query = each(leaving("Kirkton", "Holm", 0), riding("long", 1, "Holm", most))
   query.arrive_by = if each(true, false) { most } else { none }
@@ -495,7 +491,7 @@ test "of two delays with the same issue time, the one that's delivered last wins
   (first, last, expected) = each((5, 15, at(21, 15)), (15, 5, at(21, 5)))
   var islands = Planner.new(ferry_to_voe())
   for count in [first, last] {
-    islands.apply(Update { trip: "ferry", issued: 1, change: leaves_late(0, count) })
+    islands.apply(news_of("ferry", leaves_late(0, minutes(count))))
   }
 
   expect islands.plan(leaving("Pier", "Holm", at(20, 30)))[0].itinerary.legs[0].leaves == expected
@@ -504,12 +500,12 @@ test "of two delays with the same issue time, the one that's delivered last wins
 test "staying on for the boat's next trip is a change, and its cutoff applies" {
   var islands = Planner.new(ferry_to_voe())
   query = riding("ferry", 1, "Voe", at(21, 30))
-  islands.apply(late("ferry", 0, minutes(10)))
+  islands.apply(news_of("ferry", leaves_late(0, minutes(10))))
   expect offers(islands, query) == ["21:30 ferry onward 23:00"]
   expect islands.plan(query)[0].itinerary.transfers == 1
   expect connections(islands, query) == ["Holm +0 last at risk"]
 
-  islands.apply(late("ferry", 0, minutes(11)))
+  islands.apply(news_of("ferry", leaves_late(0, minutes(11))))
   expect offers(islands, query).is_empty()
 }
 
@@ -537,11 +533,11 @@ test "a walk is a fallback, unless the ride closes at or after the night's end" 
   })
 
   query = leaving("Town", "Kirk", at(3, 45))
-  islands.apply(late("bus", 0, minutes(9)))
+  islands.apply(news_of("bus", leaves_late(0, minutes(9))))
   expect connections(islands, query) == ["Town +14 or 3:59 walk 4:59"]
   expect islands.plan(query)[0].connections[0].fallback?.arrives == at(4, 59) + 1
 
-  islands.apply(late("bus", 0, minutes(10)))
+  islands.apply(news_of("bus", leaves_late(0, minutes(10))))
   expect connections(islands, query) == ["Town +15 last"]
 }
 
@@ -550,13 +546,13 @@ test "time is only made up on the hop into a report" {
   boat = bus("boat", List.filled_by(5, call => (stops[call][..], at(21, 20 * call))))
   var islands = Planner.new(Timetable { stops, trips: [boat], night_ends: [at(28, 0)] })
   query = leaving("Pier", "Holm", at(20, 30))
-  for change in [leaves_late(0, 8), arrives_late(4, 0)] {
-    islands.apply(Update { trip: "boat", issued: 1, change })
+  for change in [leaves_late(0, minutes(8)), arrives_late(4, 0)] {
+    islands.apply(news_of("boat", change))
   }
 
   expect rides(islands, query) == ["21:00-22:20 +30"]
 
-  islands.apply(Update { trip: "boat", issued: 1, change: arrives_late(2, 4) })
+  islands.apply(news_of("boat", arrives_late(2, minutes(4))))
   expect rides(islands, query) == ["21:08-22:20 +38"]
 }
 

@@ -1,7 +1,8 @@
-import /tests/support/islands { at, bus, evening, minutes, take_in, with_trips }
-import ./live { Change, Delay, Update }
+import ./live { Change }
 import ./planner { Planner }
 import ./timetable { Timetable }
+import /tests/support/islands { at, bus, evening, minutes, take_in, with_trips }
+import /tests/support/news { leaves_late, news_of }
 
 // This is bus1, the walk to the pier and the fast ferry. Each boarding has a fallback.
 fn to_skerry() -> Query {
@@ -10,15 +11,13 @@ fn to_skerry() -> Query {
 
 fn offered(query: Query) -> Journey { Planner.new(evening()).plan(query)[0] }
 
-fn late(call: Int, seconds: Int) -> Change { :leaves_late(Delay { call, seconds }) }
-
 test "a journey doesn't pass once the news has changed it, or its fallback" {
   var network = Network.new(evening())
   journey = offered(to_skerry())
   expect passes_audit(network, to_skerry(), journey)
 
-  change = each(Change.cancel, Change.skip_call(0), late(0, 1))
-  take_in(edit network, Update { trip: each("bus1", "fast", "bus2", "slow"), issued: 1, change })
+  change = each(Change.cancel, Change.skip_call(0), leaves_late(0, 1))
+  take_in(edit network, news_of(each("bus1", "fast", "bus2", "slow"), change))
   expect not passes_audit(network, to_skerry(), journey)
 }
 
@@ -73,7 +72,7 @@ test "tomorrow's ferry doesn't pass as a fallback" {
 }
 
 test "nor does it when the last ferry is delayed until the night is over" {
-  delay = Update { trip: "last", issued: 1, change: late(0, minutes(each(230, 240))) }
+  delay = news_of("last", leaves_late(0, minutes(each(230, 240))))
   var network = Network.new(evening()), islands = Planner.new(evening())
   take_in(edit network, delay)
   islands.apply(delay)
@@ -89,7 +88,7 @@ test "nor does it when the last ferry is delayed until the night is over" {
 test "nor does a ferry that's delayed until then, though its check-in closes on time" {
   var timetable = evening()
   timetable.trips[6].calls[0].fixed_cutoff = true
-  delay = Update { trip: "last", issued: 1, change: late(0, minutes(240)) }
+  delay = news_of("last", leaves_late(0, minutes(240)))
   var network = Network.new(timetable), islands = Planner.new(timetable)
   take_in(edit network, delay)
   islands.apply(delay)
@@ -104,7 +103,7 @@ test "nor does a ferry that's delayed until then, though its check-in closes on 
 }
 
 test "nor does a ferry that lies over on the way" {
-  delay = Update { trip: "slow", issued: 1, change: late(1, minutes(600)) }
+  delay = news_of("slow", leaves_late(1, minutes(600)))
   timetable = with_trips(evening().trips.filter(trip => trip.id == "slow"))
   var network = Network.new(evening())
   var islands = Planner.new(evening())
@@ -166,6 +165,6 @@ test "a ride that's under way doesn't pass if it gets off at a call that's past 
   further = Query { ..query, from: :aboard(Aboard { trip: "slow", next_call: 2 }) }
   expect not passes_audit(network, further, journey)
 
-  take_in(edit network, Update { trip: "slow", issued: 1, change: :skip_call(1) })
+  take_in(edit network, news_of("slow", :skip_call(1)))
   expect not passes_audit(network, query, journey)
 }

@@ -1,5 +1,6 @@
+import ./live { Change, Update }
 import /tests/support/islands { at, bus, minutes, take_in, with_trips }
-import ./live { Change, Delay, Update }
+import /tests/support/news { arrives_late, leaves_late }
 
 // Buses 0, 1 and 2 leave Kirkton at 9:00, 9:20 and 9:40.
 fn three_buses() -> Network {
@@ -21,16 +22,16 @@ test "a bus that's late from the start changes places in its lane" {
   var network = three_buses(), index = Index.new(network, :forward)
   expect index.rows() == [[0, 1, 2]]
 
-  index.follow(edit network, 0, 1, :arrives_late(Delay { call: 0, seconds: minutes(30) }))
+  index.follow(edit network, 0, 1, arrives_late(0, minutes(30)))
   expect index.rows() == [[1, 0, 2]]
 }
 
 test "a bus that's overtaken on the way gets a lane of its own, until it recovers" {
   var network = three_buses(), index = Index.new(network, :forward)
-  index.follow(edit network, 0, 1, :leaves_late(Delay { call: 1, seconds: minutes(30) }))
+  index.follow(edit network, 0, 1, leaves_late(1, minutes(30)))
   expect index.rows() == [[1, 2], [0]]
 
-  index.follow(edit network, 0, 2, :leaves_late(Delay { call: 1, seconds: 0 }))
+  index.follow(edit network, 0, 2, leaves_late(1, 0))
   expect index.rows() == [[0, 1, 2]]
 }
 

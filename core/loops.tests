@@ -1,9 +1,10 @@
-import /tests/support/islands { at, bus, with_trips }
-import ./live { Change, Delay, Update }
+import ./live { Change, Update }
 import ./planner { Planner }
 import ./query { Query }
 import ./timetable { Problem, Timetable, Trip, WalkingLink }
 import ./updates { follow_update }
+import /tests/support/islands { at, bus, with_trips }
+import /tests/support/news { leaves_late }
 
 fn at_nine(id: Str, stops: [Str]) -> Trip { bus(id, stops.map(stop => (stop, at(9, 0)))) }
 
@@ -38,7 +39,7 @@ test "a wait breaks a loop, until the news uses it up" {
   spur.calls[1].leaves = at(9, 5)
   expect first_cutoffs(with_trips([spur])) == [0, 0, 0]
 
-  no_wait = Change.leaves_late(Delay { call: 1, seconds: -300 })
+  no_wait = leaves_late(1, -300)
   expect first_cutoffs(with_trips([spur]), [no_wait]) == [1, 0, 0]
 }
 
@@ -65,7 +66,7 @@ test "a fixed cutoff closes early too, if the trip leaves by then and there's a 
 
   // The ring leaves this long after its printed closing time.
   lag = each(-30, 0, 30)
-  news = Change.leaves_late(Delay { call: 0, seconds: lag - cutoff })
+  news = leaves_late(0, lag - cutoff)
   expect first_cutoffs(with_trips([ring]), [news]) == [max(lag, 1), 0, 0]
 }
 
@@ -77,7 +78,7 @@ test "a ride with a fixed cutoff is only a way back if it's still open as it lea
   back.calls[0].cutoff = cutoff
   back.calls[0].fixed_cutoff = true
   var town = Planner.new(with_trips([at_nine("out", ["Kirkton", "Mill", "Harbor"]), back]))
-  change = Change.leaves_late(Delay { call: 0, seconds: at(9, 0) - due })
+  change = leaves_late(0, at(9, 0) - due)
   town.apply(Update { trip: "back", issued: 1, change })
   query = Query { from: :stop("Kirkton"), to: "Mill", leave_after: at(9, 0) }
   expect town.plan(query).is_empty() == is_open

@@ -1,5 +1,5 @@
-import /tests/support/islands { at, bus, minutes, one_boat, sailing, with_trips }
 import ./timetable { max_seconds }
+import /tests/support/islands { at, bus, minutes, one_boat, sailing, with_trips }
 
 fn one_bus() -> Timetable {
   with_trips([bus("b", [("Mill", at(9, 0)), ("Harbor", at(9, 10))])])

@@ -1,7 +1,8 @@
 // A car ferry whose check-in closes at the printed time, by what a traveler is offered.
 
-import ferry { Delay, Planner, Query, Timetable, Update }
+import ferry { Planner, Query, Timetable }
 import ./support/islands { at, bus, minutes }
+import ./support/news { leaves_late, news_of, planner_for }
 import ./support/outlines { aboard, connections, leaving, offers }
 
 fn car_ferry(cutoff: Int = minutes(20), is_fixed: Bool = true) -> Timetable {
@@ -32,14 +33,8 @@ fn car_ferry(cutoff: Int = minutes(20), is_fixed: Bool = true) -> Timetable {
   }
 }
 
-fn late(trip: Str, seconds: Int) -> Update {
-  Update { trip, issued: 1, change: :leaves_late(Delay { call: 0, seconds }) }
-}
-
 fn delayed(timetable: Timetable = car_ferry(), seconds: Int = minutes(40)) -> Planner {
-  var planner = Planner.new(timetable)
-  planner.apply(late("ferry", seconds))
-  planner
+  planner_for(timetable, [("ferry", leaves_late(0, seconds))])
 }
 
 test "with no news, a fixed cutoff is like any other" {
@@ -67,7 +62,7 @@ test "arriving by a time, a late boat is no reason to take a later bus" {
 
 test "a bus that gets in after check-in closes is no fallback" {
   var planner = delayed()
-  planner.apply(Update { trip: "launch", issued: 1, change: :cancel })
+  planner.apply(news_of("launch", :cancel))
   query = leaving("Town", "Holm", at(19, 50))
   expect offers(planner, query) == ["20:00 bus1 ferry 22:40"]
   expect connections(planner, query)
@@ -109,7 +104,7 @@ test "two trips of one route may have different kinds of cutoff" {
   var timetable = car_ferry()
   timetable.trips.push(extra)
   var planner = delayed(timetable)
-  planner.apply(late("extra", minutes(40)))
+  planner.apply(news_of("extra", leaves_late(0, minutes(40))))
 
   // The extra boat closes after the ferry, though it sails first.
   query = leaving("Pier", "Holm", each(at(20, 30), at(21, 10)))
@@ -133,7 +128,7 @@ const until_dawn = (7 * 60 + 20) * 60
 test "a fixed cutoff doesn't change the mark for an overnight wait" {
   over = each(0, 1)
   var planner = delayed(car_ferry(is_fixed: each(true, false)), until_dawn + over)
-  planner.apply(Update { trip: "launch", issued: 1, change: :cancel })
+  planner.apply(news_of("launch", :cancel))
   journey = planner.plan(leaving("Pier", "Holm", at(20, 30)))[0]
   expect journey.connections[0].is_overnight == (over == 1)
 }
@@ -143,10 +138,10 @@ test "a boat that's delayed until morning is no fallback, though its check-in cl
   timetable.trips[3].calls[0].fixed_cutoff = each(true, false)
   var planner = Planner.new(timetable)
   query = leaving("Pier", "Holm", at(20, 35))
-  planner.apply(late("launch", minutes(365)))
+  planner.apply(news_of("launch", leaves_late(0, minutes(365))))
   expect connections(planner, query)[0].ends_with("launch 28:55")
 
-  planner.apply(late("launch", minutes(365) + 1))
+  planner.apply(news_of("launch", leaves_late(0, minutes(365) + 1)))
   expect connections(planner, query) == ["by 20:40 for 21:00 +5 last at risk"]
 }
 
@@ -155,7 +150,7 @@ test "such a boat doesn't hide a slower one that sails tonight" {
   timetable.trips[3].calls[0].fixed_cutoff = true
   timetable.trips.push(bus("barge", [("Pier", at(23, 0)), ("Holm", at(31, 0))]))
   var planner = Planner.new(timetable)
-  planner.apply(late("launch", minutes(420)))
+  planner.apply(news_of("launch", leaves_late(0, minutes(420))))
   expect connections(planner, leaving("Pier", "Holm", at(20, 35)))
     == ["by 20:40 for 21:00 +5 or 23:00 barge 31:00"]
   expect offers(planner, leaving("Pier", "Holm", at(21, 0))) == ["21:55 launch 29:50"]

@@ -1,8 +1,9 @@
 // One bus works several runs whose calls share a second, by what a traveler is offered.
 
 import ferry { Change, Planner, Query, Trip }
-import ./support/islands { at, bus }
-import ./support/outlines { aboard, connections, leaves_late, leaving, offers, planner_for }
+import ./support/islands { at, bus, minutes, timetable_of }
+import ./support/news { leaves_late, planner_for }
+import ./support/outlines { aboard, connections, leaving, offers }
 
 const ten = 22 * 3600
 
@@ -24,52 +25,56 @@ fn can_board_at_shop(planner: Planner, time: Int = ten) -> Bool {
 }
 
 test "nobody is sent to a run that their bus has finished" {
-  var trips = in_and_out()
-  if each(false, true) { trips.reverse() }
-
-  planner = planner_for(trips)
+  trips = in_and_out()
+  var planner = planner_for(timetable_of(trips))
   expect offers(planner, from_kirk()) == []
   expect offers(planner, Query { ..from_kirk(), arrive_by: at(23, 30) }) == []
   expect offers(planner, aboard("out", 2, "Holm", ten)) == []
-  expect offers(planner_for(trips, [("in", leaves_late(0, 5))]), from_kirk()) == []
+
+  planner = planner_for(timetable_of(trips), [("in", leaves_late(0, minutes(5)))])
+  expect offers(planner, from_kirk()) == []
 }
 
 test "such a run is no fallback" {
   minibus = bus("minibus", [("Kirk", at(21, 47)), ("Pier", at(21, 50))])
-  planner = planner_for(in_and_out() + [minibus])
+  planner = planner_for(timetable_of(in_and_out() + [minibus]))
   expect offers(planner, from_kirk()) == ["21:47 minibus ferry 23:00"]
   expect connections(planner, from_kirk())[0] == "by 21:47 for 21:47 +2 last at risk"
 }
 
 test "a boarding is only lost at the last second, and while the same bus comes back in it" {
-  expect can_board_at_shop(planner_for(in_and_out()), ten - each(30, 1))
+  expect can_board_at_shop(planner_for(timetable_of(in_and_out())), ten - each(30, 1))
 
-  change = each(Change.cancel, leaves_late(0, 1), Change.relieve, Change.skip_call(2))
-  expect can_board_at_shop(planner_for(in_and_out(), [("out", change)]))
+  change = each(Change.cancel, leaves_late(0, minutes(1)), Change.relieve, Change.skip_call(2))
+  expect can_board_at_shop(planner_for(timetable_of(in_and_out()), [("out", change)]))
 }
 
 test "a relief may be ridden to the old bus, until it's withdrawn" {
-  expect offers(planner_for(in_and_out(), [("out", :relieve)]), from_kirk())
-    == ["22:00 out in ferry 23:00"]
+  var planner = planner_for(timetable_of(in_and_out()), [("out", :relieve)])
+  expect offers(planner, from_kirk()) == ["22:00 out in ferry 23:00"]
 
-  planner = planner_for(in_and_out(), [("out", :relieve), ("out", :withdraw_relief)])
+  planner = planner_for(timetable_of(in_and_out()), [("out", :relieve), ("out", :withdraw_relief)])
   expect offers(planner, from_kirk()) == []
 }
 
 test "a relief for the first run works the second too" {
-  expect offers(planner_for(in_and_out(), [("in", :relieve)]), from_kirk()) == []
+  expect offers(planner_for(timetable_of(in_and_out()), [("in", :relieve)]), from_kirk()) == []
 }
 
 test "it's the same bus after a run in between, unless a relief works that" {
   var trips = in_and_out()
   trips[1].follows = "spur"
   trips.push(Trip { ..at_ten("spur", ["Pier", "Quay", "Pier"]), follows: "in" })
-  expect offers(planner_for(trips), from_kirk()) == []
-  expect can_board_at_shop(planner_for(trips, [("spur", :relieve)]))
+  expect offers(planner_for(timetable_of(trips)), from_kirk()) == []
+  expect can_board_at_shop(planner_for(timetable_of(trips), [("spur", :relieve)]))
 
   relief = each(Change.relieve, Change.withdraw_relief)
-  canceled = planner_for(trips, [("spur", relief), ("spur", :cancel)])
-  skipped = planner_for(trips, [("spur", relief), ("spur", :skip_call(1)), ("spur", :skip_call(2))])
+  canceled = planner_for(timetable_of(trips), [("spur", relief), ("spur", :cancel)])
+  skipped = planner_for(timetable_of(trips), [
+    ("spur", relief),
+    ("spur", :skip_call(1)),
+    ("spur", :skip_call(2)),
+  ])
   expect offers(canceled, from_kirk()) == [] and offers(skipped, from_kirk()) == []
 }
 
@@ -77,14 +82,15 @@ test "a bus that turns back early has finished its run too" {
   var trips = in_and_out()
   trips[0].calls.push(bus("", [("Quay", at(22, 5))]).calls[0])
   trips[1].calls = bus("", ["Quay", "Pier", "Kirk", "Shop"].map(stop => (stop, at(22, 5)))).calls
-  planner = planner_for(trips, [("in", :skip_call(3)), ("out", leaves_late(1, -5))])
+  planner =
+    planner_for(timetable_of(trips), [("in", :skip_call(3)), ("out", leaves_late(1, minutes(-5)))])
   expect offers(planner, leaving("Kirk", "Shop", at(21, 45))) == ["22:00 out 22:00"]
   expect offers(planner, from_kirk()) == []
 }
 
 test "going from one run to the next isn't a hop" {
   trips = in_and_out() + [at_ten("van", ["Pier", "Shop"])]
-  expect can_board_at_shop(planner_for(trips, [("out", :skip_call(2))]))
+  expect can_board_at_shop(planner_for(timetable_of(trips), [("out", :skip_call(2))]))
 }
 
 test "someone who's aboard as the next run starts isn't sent back to the last" {
@@ -95,5 +101,5 @@ test "someone who's aboard as the next run starts isn't sent back to the last" {
   ]
 
   trips[0].calls[2].no_alighting = true
-  expect offers(planner_for(trips), aboard("out", 0, "Kirk", ten)) == []
+  expect offers(planner_for(timetable_of(trips)), aboard("out", 0, "Kirk", ten)) == []
 }

@@ -1,8 +1,9 @@
 // A night on a pier or aboard at another island, by what a traveler is offered.
 
-import ferry { Change, Delay, Planner, Query, Trip }
-import ./support/islands { at, bus, minutes }
-import ./support/outlines { aboard, connections, leaves_late, leaving, offers, planner_for }
+import ferry { Change, Planner, Query, Trip }
+import ./support/islands { at, bus, minutes, timetable_of }
+import ./support/news { arrives_late, leaves_late, planner_for }
+import ./support/outlines { aboard, connections, leaving, offers }
 
 fn evening_ferry(is_fixed: Bool = true) -> Trip {
   var trip = bus("ferry", [("Pier", at(21, 0)), ("Skerry", at(21, 30)), ("Holm", at(22, 0))])
@@ -19,11 +20,13 @@ fn launch() -> Trip {
 fn with_launch_held(others: [Trip] = []) -> Planner {
   var trips: List<Trip> = [evening_ferry(), launch()]
   trips.extend(others)
-  if each(true, false) { return planner_for(trips, [("launch", leaves_late(1, 600))]) }
+  if each(true, false) {
+    return planner_for(timetable_of(trips), [("launch", leaves_late(1, minutes(600)))])
+  }
 
   trips[1] = bus("launch", [("Pier", at(22, 0)), ("Skerry", at(32, 25)), ("Holm", at(32, 50))])
   trips[1].calls[1].arrives = at(22, 25)
-  planner_for(trips)
+  planner_for(timetable_of(trips))
 }
 
 fn to_holm(planner: Planner) -> List<Text> {
@@ -56,50 +59,61 @@ test "a boat lies over if it's in by the night's end, and its cutoff is after th
   boat.calls[1].cutoff = minutes(cutoff)
   boat.calls[1].fixed_cutoff = each(false, true)
   trips: List<Trip> = [evening_ferry(), boat]
-  expect to_holm(planner_for(trips, [("launch", leaves_late(1, 335 + cutoff))]))
-    == ["by 20:40 for 21:00 +2 or 22:00 launch 28:{25 + cutoff}"]
-  expect to_holm(planner_for(trips, [("launch", leaves_late(1, 336 + cutoff))])) == last_ferry
 
-  at_sea = Change.arrives_late(Delay { call: 1, seconds: minutes(336) })
-  expect to_holm(planner_for(trips, [("launch", at_sea)]))
-    == ["by 20:40 for 21:00 +2 or 22:00 launch 28:26"]
+  var planner =
+    planner_for(timetable_of(trips), [("launch", leaves_late(1, minutes(335 + cutoff)))])
+  expect to_holm(planner) == ["by 20:40 for 21:00 +2 or 22:00 launch 28:{25 + cutoff}"]
 
-  just_in = Change.arrives_late(Delay { call: 1, seconds: minutes(335) })
-  expect to_holm(planner_for(trips, [("launch", just_in), ("launch", leaves_late(1, 600))]))
-    == last_ferry
+  planner = planner_for(timetable_of(trips), [("launch", leaves_late(1, minutes(336 + cutoff)))])
+  expect to_holm(planner) == last_ferry
+
+  at_sea = arrives_late(1, minutes(336))
+
+  planner = planner_for(timetable_of(trips), [("launch", at_sea)])
+  expect to_holm(planner) == ["by 20:40 for 21:00 +2 or 22:00 launch 28:26"]
+
+  just_in = arrives_late(1, minutes(335))
+
+  planner = planner_for(timetable_of(trips), [
+    ("launch", just_in),
+    ("launch", leaves_late(1, minutes(600))),
+  ])
+  expect to_holm(planner) == last_ferry
 }
 
 test "a boat lies over even at a call that's skipped or closed to boarding" {
   var boat = launch()
   boat.calls[1].no_boarding = each(false, true)
   change = each(Change.skip_call(1), Change.restore_call(1))
-  planner =
-    planner_for([evening_ferry(), boat], [("launch", leaves_late(1, 600)), ("launch", change)])
+  planner = planner_for(timetable_of([evening_ferry(), boat]), [
+    ("launch", leaves_late(1, minutes(600))),
+    ("launch", change),
+  ])
   expect to_holm(planner) == last_ferry
 }
 
 test "a boat that lies over the next night is no fallback either" {
   var slow = bus("slow", [("Pier", at(22, 0)), ("Skerry", at(55, 0)), ("Holm", at(56, 0))])
   slow.calls[1].arrives = at(46, 0)
-  expect to_holm(planner_for([evening_ferry(), slow])) == last_ferry
+  expect to_holm(planner_for(timetable_of([evening_ferry(), slow]))) == last_ferry
 }
 
 test "a boat that's no longer held is a fallback again" {
-  planner = planner_for(
-    [evening_ferry(), launch()],
-    [("launch", leaves_late(1, 600)), ("launch", leaves_late(1, 0))],
-  )
+  planner = planner_for(timetable_of([evening_ferry(), launch()]), [
+    ("launch", leaves_late(1, minutes(600))),
+    ("launch", leaves_late(1, 0)),
+  ])
   expect to_holm(planner) == ["by 20:40 for 21:00 +2 or 22:00 launch 22:50"]
 }
 
 test "arriving by a time, the wait for the first ride starts when its boarding closes" {
   query = Query { ..leaving("Pier", "Holm", at(19, 50)), arrive_by: at(33, 0) }
-  news: List<(Str, Change)> = [("launch", :cancel), ("ferry", leaves_late(0, 600))]
-  fixed = planner_for([evening_ferry(), launch()], news)
+  news: List<(Str, Change)> = [("launch", :cancel), ("ferry", leaves_late(0, minutes(600)))]
+  fixed = planner_for(timetable_of([evening_ferry(), launch()]), news)
   expect offers(fixed, query) == ["20:40 ferry 32:00"]
   expect connections(fixed, query) == ["by 20:40 for 31:00 +50 last overnight"]
 
-  moving = planner_for([evening_ferry(is_fixed: false), launch()], news)
+  moving = planner_for(timetable_of([evening_ferry(is_fixed: false), launch()]), news)
   expect offers(moving, query) == ["30:40 ferry 32:00"]
   expect connections(moving, query) == ["by 30:40 for 31:00 +650 last"]
 }

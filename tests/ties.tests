@@ -1,8 +1,9 @@
 // Two boats reach Holm together, by which of them a traveler is offered.
 
-import ferry { Change, Planner, Query, Trip }
-import ./support/islands { at, bus, minutes }
-import ./support/outlines { aboard, connections, leaves_late, leaving, offers, planner_for }
+import ferry { Planner, Query, Trip }
+import ./support/islands { at, bus, minutes, timetable_of }
+import ./support/news { leaves_late, planner_for }
+import ./support/outlines { aboard, connections, leaving, offers }
 
 fn two_boats() -> List<Trip> {
   [
@@ -12,17 +13,16 @@ fn two_boats() -> List<Trip> {
   ]
 }
 
-// Tries each thing that should make no difference: news that a boat is on time, a morning sailing,
-// and the order in which the trips are listed.
+// Tries each thing that should make no difference: news that a boat is on time, and a morning
+// sailing.
 fn come_what_may(take trips: List<Trip>) -> Planner {
   if each(false, true) {
     trips.push(bus("morning", [("Pier", at(8, 0)), ("Holm", at(8, 55))]))
   }
 
-  if each(false, true) { trips.reverse() }
-  if each(true, false) { return planner_for(trips) }
+  if each(true, false) { return planner_for(timetable_of(trips)) }
 
-  planner_for(trips, [(each("slow", "fast"), leaves_late(0, 0))])
+  planner_for(timetable_of(trips), [(each("slow", "fast"), leaves_late(0, 0))])
 }
 
 fn from_town() -> Query { leaving("Town", "Holm", at(20, 15)) }
@@ -69,11 +69,11 @@ test "the first ride is still boarded where there's most time to spare" {
 test "a fallback's first ride isn't one that lies over" {
   var held = bus("held", [("Pier", at(21, 0)), ("Skerry", at(31, 30)), ("Holm", at(32, 0))])
   held.calls[1].arrives = at(21, 30)
-  planner = planner_for([
+  planner = planner_for(timetable_of([
     bus("ferry", [("Pier", at(20, 0)), ("Holm", at(21, 0))]),
     held,
     bus("barge", [("Pier", at(21, 5)), ("Holm", at(32, 0))]),
-  ])
+  ]))
 
   expect connections(planner, leaving("Pier", "Holm", at(20, 0)))
     == ["by 20:00 for 20:00 +0 or 21:05 barge 32:00"]

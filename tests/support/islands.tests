@@ -24,6 +24,12 @@ pub fn sailing(id: Str, calls: [(Str, Int)]) -> Trip {
   trip
 }
 
+// Returns a timetable with these trips and their stops, and no walks. Each night ends at 04:00.
+pub fn timetable_of(take trips: List<Trip>) -> Timetable {
+  stops = Set.of(trips.flat_map(trip => trip.calls.map(call => call.stop))).keys()
+  Timetable { stops, trips, night_ends: [at(28, 0), at(52, 0), at(76, 0)] }
+}
+
 // Gives an update to its own trip, in a test that has no planner.
 pub fn take_in(edit network: Network, update: Update) {
   number = network.trip_number(update.trip)

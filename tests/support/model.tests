@@ -1,7 +1,7 @@
 // A slow, plain planner, written from the rules in SPEC.md, NOTES.md and README.md. It shares the
 // library's types and none of its code, and tries every ride and walk again until nothing improves.
 
-import ferry { Call, Delay, Itinerary, Journey, Leg, Query, Timetable, Trip, Update, WalkingLink }
+import ferry { Call, Delay, Itinerary, Journey, Leg, Query, Timetable, Trip, Update }
 
 pub data Model {
   timetable: Timetable,

@@ -1,6 +1,6 @@
 // The model's rules for which of two journeys with the same time and transfers is offered.
 
-import ferry { Call, Journey, Leg, Query, Trip }
+import ferry { Call, Journey, Leg, Query }
 import ./model { Model, Reach, closes }
 
 // A journey's nights on the way, its connections at risk, and its connections with no fallback.

@@ -1,20 +1,6 @@
 // Helpers for asking a query, and reading its answer as a few short lines.
 
-import ferry { Aboard, Change, Delay, Itinerary, Planner, Query, Trip, Timetable, Update }
-import ./islands { at, minutes }
-
-// Each night ends at 04:00, and each piece of news is newer than the one before it.
-pub fn planner_for(take trips: List<Trip>, news: [(Str, Change)] = []) -> Planner {
-  stops = Set.of(trips.flat_map(trip => trip.calls.map(call => call.stop))).keys()
-  var planner =
-    Planner.new(Timetable { stops, trips, night_ends: [at(28, 0), at(52, 0), at(76, 0)] })
-  for issued, (trip, change) in news { planner.apply(Update { trip, issued, change }) }
-  planner
-}
-
-pub fn leaves_late(call: Int, count: Int) -> Change {
-  :leaves_late(Delay { call, seconds: minutes(count) })
-}
+import ferry { Aboard, Itinerary, Planner, Query }
 
 pub fn leaving(from: Str, to: Str, leave_after: Int) -> Query {
   Query { from: :stop(from), to, leave_after }
