@@ -2,43 +2,8 @@ import ./tests/support/islands {
   at, bus, evening, ferry_to_voe, minutes, sailing, timetable_of, with_trips,
 }
 import ./tests/support/news { arrives_late, leaves_late, news_of, planner_for }
-
-fn clock(time: Int) -> Text { "{time / 3600}:{(time / 60 % 60).zero_pad(2)}" }
-
-// Sums up an itinerary, as in "20:00 bus1 walk fast 21:10".
-fn outline(itinerary: Itinerary) -> Text {
-  legs = itinerary.legs.map(leg => if leg.ride is some(ride) { ride.trip } else { "walk" })
-  ([clock(itinerary.leaves)] + legs + [clock(itinerary.arrives)]).join(" ")
-}
-
-fn leaving(from: Str, to: Str, leave_after: Int) -> Query {
-  Query { from: :stop(from), to, leave_after }
-}
-
-fn arriving(from: Str, to: Str, arrive_by: Int) -> Query {
-  Query { from: :stop(from), to, leave_after: at(12, 0), arrive_by }
-}
-
-fn riding(trip: Str, next_call: Int, to: Str, now: Int) -> Query {
-  Query { from: :aboard(Aboard { trip, next_call }), to, leave_after: now }
-}
-
-fn offers(islands: Planner, query: Query) -> List<Text> {
-  islands.plan(query).map(journey => outline(journey.itinerary))
-}
-
-// Sums up each connection of the journey with the fewest transfers.
-fn connections(islands: Planner, query: Query) -> List<Text> {
-  journey = islands.plan(query)[0]
-  journey.connections.map(connection => {
-    var line = "{journey.itinerary.legs[connection.leg].from} +{connection.spare_minutes}"
-    if connection.fallback is some(fallback) { line.add(" or {outline(fallback)}") }
-    if connection.is_last_tonight { line.add(" last") }
-    if connection.is_at_risk { line.add(" at risk") }
-    if connection.is_overnight { line.add(" overnight") }
-    line
-  })
-}
+import ./tests/support/outlines { clock, connections, offers }
+import ./tests/support/queries { aboard, arriving, leaving }
 
 test "an earlier arrival is weighed against fewer transfers" {
   expect offers(Planner.new(evening()), leaving("Kirkton", "Holm", at(20, 0)))
@@ -125,8 +90,8 @@ test "a stop of ten minutes is no layover, and one that's a second longer is" {
 test "a layover doesn't absorb the delay of someone aboard an overdue boat" {
   islands =
     planner_for(timetable_of([skerry_boat(at(20, 40))]), [("boat", leaves_late(0, minutes(20)))])
-  expect offers(islands, riding("boat", 0, "Holm", at(20, 20))) == ["20:20 boat 22:40"]
-  expect offers(islands, riding("boat", 0, "Holm", at(20, 25))) == ["20:25 boat 22:45"]
+  expect offers(islands, aboard("boat", 0, "Holm", at(20, 20))) == ["20:20 boat 22:40"]
+  expect offers(islands, aboard("boat", 0, "Holm", at(20, 25))) == ["20:25 boat 22:45"]
 }
 
 fn hours_crossing(news: [Change], now: Int = at(20, 30)) -> List<Text> {
@@ -204,53 +169,59 @@ test "a bad query or update is refused" {
 }
 
 test "each connection has its spare minutes and its fallback" {
-  expect connections(Planner.new(evening()), leaving("Kirkton", "Skerry", at(19, 50)))
-    == ["Kirkton +10 or 20:20 bus2 walk slow 22:00", "Pier +5 or 21:10 slow 22:00"]
+  expect connections(Planner.new(evening()), leaving("Kirkton", "Skerry", at(19, 50))) == [
+    "Kirkton by 20:00 for 20:00 +10 or 20:20 bus2 walk slow 22:00",
+    "Pier by 20:40 for 20:50 +5 or 21:10 slow 22:00",
+  ]
 }
 
 test "the last ferry is marked, and so is the bus that feeds it, as tomorrow's is no fallback" {
   expect connections(Planner.new(evening()), leaving("Kirkton", "Holm", at(23, 0)))
-    == ["Kirkton +20 last", "Pier +15 last"]
+    == ["Kirkton by 23:20 for 23:20 +20 last", "Pier by 24:10 for 24:20 +15 last"]
 }
 
 test "a delay puts the last ferry at risk" {
   var islands = Planner.new(evening())
   query = leaving("Kirkton", "Holm", at(23, 0))
   islands.apply(news_of("bus3", leaves_late(1, minutes(5))))
-  expect connections(islands, query)[1] == "Pier +10 last"
+  expect connections(islands, query)[1] == "Pier by 24:10 for 24:20 +10 last"
 
   islands.apply(news_of("bus3", leaves_late(1, minutes(5) + 1)))
-  expect connections(islands, query)[1] == "Pier +9 last at risk"
-  expect connections(islands, Query { ..query, margin_minutes: 9 })[1] == "Pier +9 last"
+  expect connections(islands, query)[1] == "Pier by 24:10 for 24:20 +9 last at risk"
+  expect connections(islands, Query { ..query, margin_minutes: 9 })[1]
+    == "Pier by 24:10 for 24:20 +9 last"
 }
 
 test "a sailing after midnight is a fallback, until it's canceled" {
   var islands = Planner.new(evening())
   query = leaving("Pier", "Holm", at(21, 5))
-  expect connections(islands, query) == ["Pier +5 or 24:10 last 25:20"]
+  expect connections(islands, query) == ["Pier by 21:10 for 21:20 +5 or 24:10 last 25:20"]
 
   islands.apply(news_of("last", :cancel))
-  expect connections(islands, query) == ["Pier +5 last at risk"]
+  expect connections(islands, query) == ["Pier by 21:10 for 21:20 +5 last at risk"]
 }
 
 test "a later ferry is no fallback if it doesn't get the traveler all the way" {
   var islands = Planner.new(evening())
   query = leaving("Pier", "Lighthouse", at(21, 0))
-  expect connections(islands, query) == ["Pier +10 or 24:10 last owl 25:50", "Holm +170 last"]
+  expect connections(islands, query)
+    == ["Pier by 21:10 for 21:20 +10 or 24:10 last owl 25:50", "Holm by 25:30 for 25:30 +170 last"]
 
   islands.apply(news_of("last", leaves_late(0, minutes(11))))
-  expect connections(islands, query) == ["Pier +10 last", "Holm +170 last"]
+  expect connections(islands, query)
+    == ["Pier by 21:10 for 21:20 +10 last", "Holm by 25:30 for 25:30 +170 last"]
 }
 
 test "a wait for the morning's ferry is marked" {
   expect connections(Planner.new(evening()), leaving("Pier", "Holm", at(24, 11)))
-    == ["Pier +399 last overnight"]
+    == ["Pier by 30:50 for 31:00 +399 last overnight"]
 }
 
 test "a last ferry that's delayed past the night's end doesn't gain a fallback" {
   var islands = Planner.new(evening())
   islands.apply(news_of("last", leaves_late(0, minutes(240))))
-  expect connections(islands, leaving("Pier", "Holm", at(24, 0))) == ["Pier +250 last overnight"]
+  expect connections(islands, leaving("Pier", "Holm", at(24, 0)))
+    == ["Pier by 28:10 for 28:20 +250 last overnight"]
 }
 
 test "arriving by a time, leaving later is weighed against fewer transfers" {
@@ -285,7 +256,7 @@ test "arriving by a time, of two ways that set off together, the quicker is offe
 
 test "planning tonight for tomorrow's deadline isn't a wait overnight" {
   expect connections(Planner.new(evening()), arriving("Pier", "Holm", at(33, 0)))
-    == ["Pier +1130 last"]
+    == ["Pier by 30:50 for 31:00 +1130 last"]
 }
 
 test "a later bus that makes the same ferry is preferred, unless it has no fallback" {
@@ -302,8 +273,10 @@ test "a later bus that puts the last ferry at risk isn't preferred" {
   var islands = Planner.new(evening())
   islands.apply(news_of("fast", :cancel))
   islands.apply(news_of("bus2", leaves_late(1, minutes(6))))
-  expect connections(islands, leaving("Kirkton", "Skerry", at(19, 0)))
-    == ["Kirkton +60 or 20:20 bus2 walk slow 22:00", "Pier +35 last"]
+  expect connections(islands, leaving("Kirkton", "Skerry", at(19, 0))) == [
+    "Kirkton by 20:00 for 20:00 +60 or 20:20 bus2 walk slow 22:00",
+    "Pier by 21:10 for 21:20 +35 last",
+  ]
 }
 
 test "nor is it when neither bus has a fallback" {
@@ -325,14 +298,19 @@ test "nobody is sent to sleep on the pier when the morning's bus would do, even 
   islands.apply(news_of("last", :cancel))
   query = leaving("Kirkton", "Holm", at(23, 0))
   expect offers(islands, query) == ["30:10 early walk dawn 32:00"]
-  expect connections(islands, query) == ["Kirkton +430 last overnight", "Pier +1 last at risk"]
+  expect connections(islands, query)
+    == ["Kirkton by 30:10 for 30:10 +430 last overnight", "Pier by 30:50 for 31:00 +1 last at risk"]
 
   islands.apply(news_of("early", :cancel))
-  expect connections(islands, query) == ["Kirkton +20 last", "Pier +415 last overnight"]
+  expect connections(islands, query)
+    == ["Kirkton by 23:20 for 23:20 +20 last", "Pier by 30:50 for 31:00 +415 last overnight"]
 }
 
 test "a ferry that can be caught at two piers is boarded where there's more time to spare" {
-  (skerry_at, expected) = each((at(9, 10), "Skerry +30 last"), (at(9, 35), "Pier +10 last"))
+  (skerry_at, expected) = each(
+    (at(9, 10), "Skerry by 9:40 for 9:50 +30 last"),
+    (at(9, 35), "Pier by 9:10 for 9:20 +10 last"),
+  )
   islands = Planner.new(with_trips([
     bus("causeway", [("Kirkton", at(8, 0)), ("Pier", at(9, 0)), ("Skerry", skerry_at)]),
     sailing("ferry", [("Pier", at(9, 20)), ("Skerry", at(9, 50)), ("Holm", at(10, 30))]),
@@ -344,7 +322,7 @@ test "a ferry that can be caught at two piers is boarded where there's more time
 test "someone aboard stays on without a cutoff, or changes to arrive sooner" {
   var islands = Planner.new(evening())
   islands.apply(news_of("hop", leaves_late(0, minutes(45))))
-  query = riding("slow", 1, "Holm", at(21, 55))
+  query = aboard("slow", 1, "Holm", at(21, 55))
   expect offers(islands, query) == ["21:55 slow 22:40", "21:55 slow hop 22:30"]
   expect connections(islands, query).is_empty()
   expect offers(islands, Query { ..query, arrive_by: at(22, 35) }) == ["21:55 slow hop 22:30"]
@@ -353,13 +331,15 @@ test "someone aboard stays on without a cutoff, or changes to arrive sooner" {
 test "someone on a bus that's held up is told that the last ferry is at risk" {
   var islands = Planner.new(evening())
   islands.apply(news_of("bus3", leaves_late(1, minutes(12))))
-  expect connections(islands, riding("bus3", 1, "Holm", at(23, 40))) == ["Pier +3 last at risk"]
+  expect connections(islands, aboard("bus3", 1, "Holm", at(23, 40)))
+    == ["Pier by 24:10 for 24:20 +3 last at risk"]
 }
 
 test "a bus that's overdue is known to be late, though no feed has said so" {
   islands = Planner.new(evening())
-  expect connections(islands, riding("bus3", 1, "Holm", at(23, 45))) == ["Pier +5 last at risk"]
-  expect offers(islands, riding("bus3", 1, "Holm", at(23, 51))) == ["23:51 bus3 walk dawn 32:00"]
+  expect connections(islands, aboard("bus3", 1, "Holm", at(23, 45)))
+    == ["Pier by 24:10 for 24:20 +5 last at risk"]
+  expect offers(islands, aboard("bus3", 1, "Holm", at(23, 51))) == ["23:51 bus3 walk dawn 32:00"]
 }
 
 test "a delay that's reported further along isn't counted again when the bus is overdue" {
@@ -368,23 +348,25 @@ test "a delay that's reported further along isn't counted again when the bus is 
 
   // The bus was due to leave the Mill at 23:35, so by 23:47 it's just as late as the feed says.
   now = each(at(23, 35), at(23, 40), at(23, 47))
-  expect connections(islands, riding("bus3", 1, "Holm", now)) == ["Pier +3 last at risk"]
-  expect connections(islands, riding("bus3", 1, "Holm", at(23, 49))) == ["Pier +1 last at risk"]
+  expect connections(islands, aboard("bus3", 1, "Holm", now))
+    == ["Pier by 24:10 for 24:20 +3 last at risk"]
+  expect connections(islands, aboard("bus3", 1, "Holm", at(23, 49)))
+    == ["Pier by 24:10 for 24:20 +1 last at risk"]
 }
 
 test "an overdue bus can't be boarded again at its stale times" {
   var loop_line = bus("loop", [("Kirkton", at(9, 0)), ("Mill", at(9, 10)), ("Harbor", at(9, 50))])
   loop_line.calls[1].leaves = at(9, 40)
   islands = Planner.new(with_trips([loop_line]))
-  expect offers(islands, riding("loop", 0, "Harbor", at(9, 5))) == ["9:05 loop 9:55"]
+  expect offers(islands, aboard("loop", 0, "Harbor", at(9, 5))) == ["9:05 loop 9:55"]
 }
 
 test "someone aboard can't get off at a call that's past or skipped" {
   var islands = Planner.new(evening())
-  expect offers(islands, riding("slow", 2, "Skerry", at(22, 10))).is_empty()
+  expect offers(islands, aboard("slow", 2, "Skerry", at(22, 10))).is_empty()
 
   islands.apply(news_of("slow", :skip_call(1)))
-  expect offers(islands, riding("slow", 1, "Skerry", at(21, 30))).is_empty()
+  expect offers(islands, aboard("slow", 1, "Skerry", at(21, 30))).is_empty()
 }
 
 test "a bus that makes several calls in one minute can't be boarded at one that it has left" {
@@ -396,7 +378,7 @@ test "a bus that makes several calls in one minute can't be boarded at one that 
   query = each(
     leaving("Harbor", "Mill", at(8, 0)),
     Query { ..leaving("Harbor", "Mill", at(8, 0)), arrive_by: at(10, 0) },
-    riding("loop", 2, "Mill", nine),
+    aboard("loop", 2, "Mill", nine),
   )
 
   expect offers(islands, query) == []
@@ -422,7 +404,7 @@ test "a morning bus doesn't hide the last bus home" {
   query = leaving("Main", "Croft", at(20, 30))
   expect offers(islands, query) == ["21:00 boat last 22:20"]
   expect islands.plan(query)[0].itinerary.transfers == 1
-  expect connections(islands, query)[1] == "Pier +0 last at risk"
+  expect connections(islands, query)[1] == "Pier by 22:00 for 22:00 +0 last at risk"
 }
 
 test "a bus that's delayed into being a way back only costs a boarding while it is one" {
@@ -448,9 +430,9 @@ test "a bus that's delayed into being a way back only costs a boarding while it 
 test "a traveler has to be aboard a trip that's running" {
   var islands = Planner.new(evening())
   islands.apply(news_of("slow", :cancel))
-  expect islands.plan(riding("slow", 1, "Holm", 0)) fails Problem { kind: :trip_canceled, .. }
-  expect islands.plan(riding("fast", 2, "Holm", 0)) fails Problem { kind: :unknown_call, .. }
-  expect islands.plan(riding("ark", 0, "Holm", 0)) fails Problem { kind: :unknown_trip, .. }
+  expect islands.plan(aboard("slow", 1, "Holm", 0)) fails Problem { kind: :trip_canceled, .. }
+  expect islands.plan(aboard("fast", 2, "Holm", 0)) fails Problem { kind: :unknown_call, .. }
+  expect islands.plan(aboard("ark", 0, "Holm", 0)) fails Problem { kind: :unknown_trip, .. }
 }
 
 test "the largest times, delays, cutoffs and walks that are accepted can be planned with" {
@@ -467,7 +449,7 @@ test "the largest times, delays, cutoffs and walks that are accepted can be plan
   var islands = Planner.new(schedule)
   islands.apply(news_of("far", leaves_late(0, each(-most, 0, most))))
 
-  var query = each(leaving("Kirkton", "Holm", 0), riding("long", 1, "Holm", most))
+  var query = each(leaving("Kirkton", "Holm", 0), aboard("long", 1, "Holm", most))
   query.arrive_by = if each(true, false) { most } else { none }
   query.margin_minutes = Int.max_value()
   for journey in islands.plan(query) { expect journey.connections.all(last => last.is_at_risk) }
@@ -484,7 +466,7 @@ test "a fallback may arrive after the deadline" {
   islands = Planner.new(ferry_to_voe())
   query = Query { ..leaving("Pier", "Holm", at(20, 30)), arrive_by: at(22, 15) }
   expect offers(islands, query) == ["20:50 ferry 22:00"]
-  expect connections(islands, query) == ["Pier +20 or 22:00 launch 22:50"]
+  expect connections(islands, query) == ["Pier by 20:50 for 21:00 +20 or 22:00 launch 22:50"]
 }
 
 test "of two delays with the same issue time, the one that's delivered last wins" {
@@ -499,18 +481,19 @@ test "of two delays with the same issue time, the one that's delivered last wins
 
 test "staying on for the boat's next trip is a change, and its cutoff applies" {
   var islands = Planner.new(ferry_to_voe())
-  query = riding("ferry", 1, "Voe", at(21, 30))
+  query = aboard("ferry", 1, "Voe", at(21, 30))
   islands.apply(news_of("ferry", leaves_late(0, minutes(10))))
   expect offers(islands, query) == ["21:30 ferry onward 23:00"]
   expect islands.plan(query)[0].itinerary.transfers == 1
-  expect connections(islands, query) == ["Holm +0 last at risk"]
+  expect connections(islands, query) == ["Holm by 22:10 for 22:30 +0 last at risk"]
 
   islands.apply(news_of("ferry", leaves_late(0, minutes(11))))
   expect offers(islands, query).is_empty()
 }
 
 test "a night that ends on the walk to the pier isn't marked" {
-  (walk, expected) = each((5, "Pier +300 last overnight"), (6, "Pier +299 last"))
+  (walk, expected) =
+    each((5, "Pier by 9:00 for 9:00 +300 last overnight"), (6, "Pier by 9:00 for 9:00 +299 last"))
   islands = Planner.new(Timetable {
     stops: ["Town", "Harbor", "Pier", "Holm"],
     trips: [
@@ -534,11 +517,11 @@ test "a walk is a fallback, unless the ride closes at or after the night's end" 
 
   query = leaving("Town", "Kirk", at(3, 45))
   islands.apply(news_of("bus", leaves_late(0, minutes(9))))
-  expect connections(islands, query) == ["Town +14 or 3:59 walk 4:59"]
+  expect connections(islands, query) == ["Town by 3:59 for 3:59 +14 or 3:59 walk 4:59"]
   expect islands.plan(query)[0].connections[0].fallback?.arrives == at(4, 59) + 1
 
   islands.apply(news_of("bus", leaves_late(0, minutes(10))))
-  expect connections(islands, query) == ["Town +15 last"]
+  expect connections(islands, query) == ["Town by 4:00 for 4:00 +15 last"]
 }
 
 test "time is only made up on the hop into a report" {

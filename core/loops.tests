@@ -1,12 +1,12 @@
 import ./live { Change, Update }
 import ./planner { Planner }
 import ./query { Query }
-import ./timetable { Problem, Timetable, Trip, WalkingLink }
+import ./timetable { Problem, Timetable, WalkingLink }
 import ./updates { follow_update }
-import /tests/support/islands { at, bus, with_trips }
+import /tests/support/islands { all_at, at, bus, with_trips }
 import /tests/support/news { leaves_late }
 
-fn at_nine(id: Str, stops: [Str]) -> Trip { bus(id, stops.map(stop => (stop, at(9, 0)))) }
+const nine = 9 * 3600
 
 // Returns how long before it leaves each of the first trip's calls closes, after some news of it.
 fn first_cutoffs(timetable: Timetable, news: [Change] = []) -> List<Int> {
@@ -22,11 +22,11 @@ fn first_cutoffs(timetable: Timetable, news: [Change] = []) -> List<Int> {
 }
 
 test "a call only gets a cutoff if a ride or a walk leads back to it in no time" {
-  var timetable = with_trips([at_nine("out", ["Kirkton", "Mill", "Harbor", "Pier"])])
+  var timetable = with_trips([all_at(nine, "out", ["Kirkton", "Mill", "Harbor", "Pier"])])
   expect first_cutoffs(timetable) == [0, 0, 0, 0]
 
   if each(true, false) {
-    timetable.trips.push(at_nine("back", ["Pier", "Mill"]))
+    timetable.trips.push(all_at(nine, "back", ["Pier", "Mill"]))
   } else {
     timetable.walks.push(WalkingLink { from: "Pier", to: "Mill", seconds: 0 })
   }
@@ -44,14 +44,14 @@ test "a wait breaks a loop, until the news uses it up" {
 }
 
 test "a hop that a trip has already made is no way back to it" {
-  ring = at_nine("ring", ["Kirkton", "Mill", "Harbor", "Kirkton"])
+  ring = all_at(nine, "ring", ["Kirkton", "Mill", "Harbor", "Kirkton"])
   expect first_cutoffs(with_trips([ring])) == [1, 0, 0, 0]
 }
 
 test "a way back still counts if it starts beyond a call that's skipped" {
   timetable = with_trips([
-    at_nine("out", ["Kirkton", "Mill", "Harbor", "Pier"]),
-    at_nine("back", ["Pier", "Kirkton"]),
+    all_at(nine, "out", ["Kirkton", "Mill", "Harbor", "Pier"]),
+    all_at(nine, "back", ["Pier", "Kirkton"]),
   ])
 
   expect first_cutoffs(timetable, [:skip_call(2)]) == [1, 0, 0, 0]
@@ -59,7 +59,7 @@ test "a way back still counts if it starts beyond a call that's skipped" {
 }
 
 test "a fixed cutoff closes early too, if the trip leaves by then and there's a way back" {
-  var ring = at_nine("ring", ["Kirkton", "Mill", "Kirkton"])
+  var ring = all_at(nine, "ring", ["Kirkton", "Mill", "Kirkton"])
   cutoff = each(0, 60)
   ring.calls[0].cutoff = cutoff
   ring.calls[0].fixed_cutoff = true
@@ -77,7 +77,7 @@ test "a ride with a fixed cutoff is only a way back if it's still open as it lea
   var back = bus("back", [("Harbor", due), ("Kirkton", due)])
   back.calls[0].cutoff = cutoff
   back.calls[0].fixed_cutoff = true
-  var town = Planner.new(with_trips([at_nine("out", ["Kirkton", "Mill", "Harbor"]), back]))
+  var town = Planner.new(with_trips([all_at(nine, "out", ["Kirkton", "Mill", "Harbor"]), back]))
   change = leaves_late(0, at(9, 0) - due)
   town.apply(Update { trip: "back", issued: 1, change })
   query = Query { from: :stop("Kirkton"), to: "Mill", leave_after: at(9, 0) }
@@ -85,7 +85,7 @@ test "a ride with a fixed cutoff is only a way back if it's still open as it lea
 }
 
 test "a loop doesn't hide a bad timetable" {
-  var timetable = with_trips([at_nine("spur", ["Mill", "Oz", "Mill"])])
+  var timetable = with_trips([all_at(nine, "spur", ["Mill", "Oz", "Mill"])])
   expect Planner.new(timetable) fails Problem { kind: :unknown_stop, .. }
 
   timetable.stops.push("Oz")
@@ -97,6 +97,6 @@ test "a loop doesn't hide a bad timetable" {
 }
 
 test "a trip that's too short for a loop is still refused" {
-  trip = if each(true, false) { at_nine("none", []) } else { at_nine("one", ["Mill"]) }
+  trip = if each(true, false) { all_at(nine, "none", []) } else { all_at(nine, "one", ["Mill"]) }
   expect Planner.new(with_trips([trip])) fails Problem { kind: :too_few_calls, .. }
 }

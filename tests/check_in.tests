@@ -3,7 +3,8 @@
 import ferry { Planner, Query, Timetable }
 import ./support/islands { at, bus, minutes }
 import ./support/news { leaves_late, news_of, planner_for }
-import ./support/outlines { aboard, connections, leaving, offers }
+import ./support/outlines { connections, offers }
+import ./support/queries { aboard, leaving }
 
 fn car_ferry(cutoff: Int = minutes(20), is_fixed: Bool = true) -> Timetable {
   var out = bus("ferry", [("Pier", at(21, 0)), ("Skerry", at(21, 30)), ("Holm", at(22, 0))])
@@ -41,17 +42,17 @@ test "with no news, a fixed cutoff is like any other" {
   planner = Planner.new(car_ferry(is_fixed: each(true, false)))
   query = leaving("Town", "Holm", at(19, 50))
   expect offers(planner, query) == ["20:00 bus1 ferry 22:00"]
-  expect connections(planner, query)[1] == "by 20:40 for 21:00 +10 or 21:55 launch 22:50"
+  expect connections(planner, query)[1] == "Pier by 20:40 for 21:00 +10 or 21:55 launch 22:50"
 }
 
 test "check-in for a late boat closes at the printed second, if it's fixed" {
   query = leaving("Pier", "Holm", at(20, 40))
   expect offers(delayed(), query) == ["20:40 ferry 22:40"]
-  expect connections(delayed(), query) == ["by 20:40 for 21:40 +0 or 21:55 launch 22:50"]
+  expect connections(delayed(), query) == ["Pier by 20:40 for 21:40 +0 or 21:55 launch 22:50"]
   expect offers(delayed(), leaving("Pier", "Holm", at(20, 40) + 1)) == ["21:55 launch 22:50"]
 
   moving = delayed(car_ferry(is_fixed: false))
-  expect connections(moving, query) == ["by 21:20 for 21:40 +40 or 21:55 launch 22:50"]
+  expect connections(moving, query) == ["Pier by 21:20 for 21:40 +40 or 21:55 launch 22:50"]
 }
 
 test "arriving by a time, a late boat is no reason to take a later bus" {
@@ -66,13 +67,13 @@ test "a bus that gets in after check-in closes is no fallback" {
   query = leaving("Town", "Holm", at(19, 50))
   expect offers(planner, query) == ["20:00 bus1 ferry 22:40"]
   expect connections(planner, query)
-    == ["by 20:00 for 20:00 +10 last", "by 20:40 for 21:40 +10 last"]
+    == ["Town by 20:00 for 20:00 +10 last", "Pier by 20:40 for 21:40 +10 last"]
 }
 
 test "someone aboard a bus can't change to a boat whose check-in has closed" {
   query = aboard("bus2", 1, "Holm", at(21, 0))
   expect offers(delayed(), query) == ["21:00 bus2 launch 22:50"]
-  expect connections(delayed(), query) == ["by 21:55 for 22:00 +45 last"]
+  expect connections(delayed(), query) == ["Pier by 21:55 for 22:00 +45 last"]
 }
 
 test "someone aboard the boat stays on after check-in has closed" {
@@ -81,20 +82,20 @@ test "someone aboard the boat stays on after check-in has closed" {
 
 test "the same trip's other cutoffs still move" {
   expect connections(delayed(), leaving("Skerry", "Holm", at(22, 0)))
-    == ["by 22:05 for 22:10 +5 last at risk"]
+    == ["Skerry by 22:05 for 22:10 +5 last at risk"]
 }
 
 test "a wait for the boat doesn't move its return's check-in" {
   query = leaving("Holm", "Pier", at(21, 55))
   expect offers(delayed(), query) == ["22:00 return 23:50"]
-  expect connections(delayed(), query) == ["by 22:00 for 22:50 +5 last at risk"]
+  expect connections(delayed(), query) == ["Holm by 22:00 for 22:50 +5 last at risk"]
   expect offers(delayed(), leaving("Holm", "Pier", at(22, 1))) == []
 }
 
 test "a fixed cutoff of zero closes at the scheduled departure" {
   planner = delayed(car_ferry(cutoff: 0))
   expect connections(planner, leaving("Pier", "Holm", at(21, 0)))
-    == ["by 21:00 for 21:40 +0 or 21:55 launch 22:50"]
+    == ["Pier by 21:00 for 21:40 +0 or 21:55 launch 22:50"]
   expect offers(planner, leaving("Pier", "Holm", at(21, 0) + 1)) == ["21:55 launch 22:50"]
 }
 
@@ -115,10 +116,10 @@ test "two trips of one route may have different kinds of cutoff" {
 test "an early boat keeps its printed closing time, unless it's gone by then" {
   query = leaving("Pier", "Holm", at(20, 30))
   expect connections(delayed(seconds: minutes(-10)), query)
-    == ["by 20:40 for 20:50 +10 or 21:55 launch 22:50"]
+    == ["Pier by 20:40 for 20:50 +10 or 21:55 launch 22:50"]
 
   gone = delayed(seconds: minutes(-25))
-  expect connections(gone, query) == ["by 20:35 for 20:35 +5 or 21:55 launch 22:50"]
+  expect connections(gone, query) == ["Pier by 20:35 for 20:35 +5 or 21:55 launch 22:50"]
   expect offers(gone, leaving("Pier", "Holm", at(20, 35) + 1)) == ["21:55 launch 22:50"]
 }
 
@@ -142,7 +143,7 @@ test "a boat that's delayed until morning is no fallback, though its check-in cl
   expect connections(planner, query)[0].ends_with("launch 28:55")
 
   planner.apply(news_of("launch", leaves_late(0, minutes(365) + 1)))
-  expect connections(planner, query) == ["by 20:40 for 21:00 +5 last at risk"]
+  expect connections(planner, query) == ["Pier by 20:40 for 21:00 +5 last at risk"]
 }
 
 test "such a boat doesn't hide a slower one that sails tonight" {
@@ -152,6 +153,6 @@ test "such a boat doesn't hide a slower one that sails tonight" {
   var planner = Planner.new(timetable)
   planner.apply(news_of("launch", leaves_late(0, minutes(420))))
   expect connections(planner, leaving("Pier", "Holm", at(20, 35)))
-    == ["by 20:40 for 21:00 +5 or 23:00 barge 31:00"]
+    == ["Pier by 20:40 for 21:00 +5 or 23:00 barge 31:00"]
   expect offers(planner, leaving("Pier", "Holm", at(21, 0))) == ["21:55 launch 29:50"]
 }

@@ -1,13 +1,12 @@
 // One bus works several runs whose calls share a second, by what a traveler is offered.
 
 import ferry { Change, Planner, Query, Trip }
-import ./support/islands { at, bus, minutes, timetable_of }
+import ./support/islands { all_at, at, bus, minutes, timetable_of }
 import ./support/news { leaves_late, planner_for }
-import ./support/outlines { aboard, connections, leaving, offers }
+import ./support/outlines { connections, offers }
+import ./support/queries { aboard, leaving }
 
 const ten = 22 * 3600
-
-fn at_ten(id: Str, stops: [Str]) -> Trip { bus(id, stops.map(stop => (stop, ten))) }
 
 fn in_and_out() -> List<Trip> {
   out = bus("out", [("Pier", ten), ("Kirk", ten), ("Shop", ten), ("Town", at(22, 20))])
@@ -39,7 +38,7 @@ test "such a run is no fallback" {
   minibus = bus("minibus", [("Kirk", at(21, 47)), ("Pier", at(21, 50))])
   planner = planner_for(timetable_of(in_and_out() + [minibus]))
   expect offers(planner, from_kirk()) == ["21:47 minibus ferry 23:00"]
-  expect connections(planner, from_kirk())[0] == "by 21:47 for 21:47 +2 last at risk"
+  expect connections(planner, from_kirk())[0] == "Kirk by 21:47 for 21:47 +2 last at risk"
 }
 
 test "a boarding is only lost at the last second, and while the same bus comes back in it" {
@@ -64,7 +63,7 @@ test "a relief for the first run works the second too" {
 test "it's the same bus after a run in between, unless a relief works that" {
   var trips = in_and_out()
   trips[1].follows = "spur"
-  trips.push(Trip { ..at_ten("spur", ["Pier", "Quay", "Pier"]), follows: "in" })
+  trips.push(Trip { ..all_at(ten, "spur", ["Pier", "Quay", "Pier"]), follows: "in" })
   expect offers(planner_for(timetable_of(trips)), from_kirk()) == []
   expect can_board_at_shop(planner_for(timetable_of(trips), [("spur", :relieve)]))
 
@@ -81,7 +80,7 @@ test "it's the same bus after a run in between, unless a relief works that" {
 test "a bus that turns back early has finished its run too" {
   var trips = in_and_out()
   trips[0].calls.push(bus("", [("Quay", at(22, 5))]).calls[0])
-  trips[1].calls = bus("", ["Quay", "Pier", "Kirk", "Shop"].map(stop => (stop, at(22, 5)))).calls
+  trips[1].calls = all_at(at(22, 5), "", ["Quay", "Pier", "Kirk", "Shop"]).calls
   planner =
     planner_for(timetable_of(trips), [("in", :skip_call(3)), ("out", leaves_late(1, minutes(-5)))])
   expect offers(planner, leaving("Kirk", "Shop", at(21, 45))) == ["22:00 out 22:00"]
@@ -89,15 +88,15 @@ test "a bus that turns back early has finished its run too" {
 }
 
 test "going from one run to the next isn't a hop" {
-  trips = in_and_out() + [at_ten("van", ["Pier", "Shop"])]
+  trips = in_and_out() + [all_at(ten, "van", ["Pier", "Shop"])]
   expect can_board_at_shop(planner_for(timetable_of(trips), [("out", :skip_call(2))]))
 }
 
 test "someone who's aboard as the next run starts isn't sent back to the last" {
   var trips: List<Trip> = [
-    at_ten("in", ["Shop", "Kirk", "Pier"]),
+    all_at(ten, "in", ["Shop", "Kirk", "Pier"]),
     Trip { ..bus("out", [("Pier", ten), ("Town", at(22, 20))]), follows: "in" },
-    at_ten("van", ["Pier", "Shop"]),
+    all_at(ten, "van", ["Pier", "Shop"]),
   ]
 
   trips[0].calls[2].no_alighting = true

@@ -3,7 +3,8 @@
 import ferry { Change, Planner, Query, Trip }
 import ./support/islands { at, bus, minutes, timetable_of }
 import ./support/news { arrives_late, leaves_late, planner_for }
-import ./support/outlines { aboard, connections, leaving, offers }
+import ./support/outlines { connections, offers }
+import ./support/queries { aboard, leaving }
 
 fn evening_ferry(is_fixed: Bool = true) -> Trip {
   var trip = bus("ferry", [("Pier", at(21, 0)), ("Skerry", at(21, 30)), ("Holm", at(22, 0))])
@@ -33,24 +34,25 @@ fn to_holm(planner: Planner) -> List<Text> {
   connections(planner, leaving("Pier", "Holm", at(20, 38)))
 }
 
-const last_ferry: List<Text> = ["by 20:40 for 21:00 +2 last at risk"]
+const last_ferry: List<Text> = ["Pier by 20:40 for 21:00 +2 last at risk"]
 
 test "a boat that lies over on the way is only a fallback as far as that call" {
   planner = with_launch_held()
   expect offers(planner, leaving("Pier", "Holm", at(20, 38))) == ["20:40 ferry 22:00"]
   expect to_holm(planner) == last_ferry
   expect connections(planner, leaving("Pier", "Skerry", at(20, 38)))
-    == ["by 20:40 for 21:00 +2 or 22:00 launch 22:25"]
+    == ["Pier by 20:40 for 21:00 +2 or 22:00 launch 22:25"]
 }
 
 test "it doesn't hide a later boat on its route that's under way as the night ends" {
   cargo = bus("cargo", [("Pier", at(27, 30)), ("Skerry", at(32, 30)), ("Holm", at(33, 0))])
-  expect to_holm(with_launch_held([cargo])) == ["by 20:40 for 21:00 +2 or 27:30 cargo 33:00"]
+  expect to_holm(with_launch_held([cargo])) == ["Pier by 20:40 for 21:00 +2 or 27:30 cargo 33:00"]
 }
 
 test "a fallback may get off where its trip lies over, and go on by another" {
   barge = bus("barge", [("Skerry", at(23, 0)), ("Holm", at(34, 0))])
-  expect to_holm(with_launch_held([barge])) == ["by 20:40 for 21:00 +2 or 22:00 launch barge 34:00"]
+  expect to_holm(with_launch_held([barge]))
+    == ["Pier by 20:40 for 21:00 +2 or 22:00 launch barge 34:00"]
 }
 
 test "a boat lies over if it's in by the night's end, and its cutoff is after that" {
@@ -62,7 +64,7 @@ test "a boat lies over if it's in by the night's end, and its cutoff is after th
 
   var planner =
     planner_for(timetable_of(trips), [("launch", leaves_late(1, minutes(335 + cutoff)))])
-  expect to_holm(planner) == ["by 20:40 for 21:00 +2 or 22:00 launch 28:{25 + cutoff}"]
+  expect to_holm(planner) == ["Pier by 20:40 for 21:00 +2 or 22:00 launch 28:{25 + cutoff}"]
 
   planner = planner_for(timetable_of(trips), [("launch", leaves_late(1, minutes(336 + cutoff)))])
   expect to_holm(planner) == last_ferry
@@ -70,7 +72,7 @@ test "a boat lies over if it's in by the night's end, and its cutoff is after th
   at_sea = arrives_late(1, minutes(336))
 
   planner = planner_for(timetable_of(trips), [("launch", at_sea)])
-  expect to_holm(planner) == ["by 20:40 for 21:00 +2 or 22:00 launch 28:26"]
+  expect to_holm(planner) == ["Pier by 20:40 for 21:00 +2 or 22:00 launch 28:26"]
 
   just_in = arrives_late(1, minutes(335))
 
@@ -103,7 +105,7 @@ test "a boat that's no longer held is a fallback again" {
     ("launch", leaves_late(1, minutes(600))),
     ("launch", leaves_late(1, 0)),
   ])
-  expect to_holm(planner) == ["by 20:40 for 21:00 +2 or 22:00 launch 22:50"]
+  expect to_holm(planner) == ["Pier by 20:40 for 21:00 +2 or 22:00 launch 22:50"]
 }
 
 test "arriving by a time, the wait for the first ride starts when its boarding closes" {
@@ -111,11 +113,11 @@ test "arriving by a time, the wait for the first ride starts when its boarding c
   news: List<(Str, Change)> = [("launch", :cancel), ("ferry", leaves_late(0, minutes(600)))]
   fixed = planner_for(timetable_of([evening_ferry(), launch()]), news)
   expect offers(fixed, query) == ["20:40 ferry 32:00"]
-  expect connections(fixed, query) == ["by 20:40 for 31:00 +50 last overnight"]
+  expect connections(fixed, query) == ["Pier by 20:40 for 31:00 +50 last overnight"]
 
   moving = planner_for(timetable_of([evening_ferry(is_fixed: false), launch()]), news)
   expect offers(moving, query) == ["30:40 ferry 32:00"]
-  expect connections(moving, query) == ["by 30:40 for 31:00 +650 last"]
+  expect connections(moving, query) == ["Pier by 30:40 for 31:00 +650 last"]
 }
 
 test "a ride that stays aboard while its trip lies over is offered, and is overnight" {
@@ -123,13 +125,14 @@ test "a ride that stays aboard while its trip lies over is offered, and is overn
   var query = leaving("Pier", "Holm", at(21, 30))
   if each(false, true) { query.arrive_by = at(33, 0) }
   expect offers(planner, query) == ["22:00 launch 32:50"]
-  expect connections(planner, query) == ["by 22:00 for 22:00 +30 last overnight"]
-  expect connections(planner, Query { ..query, to: "Skerry" }) == ["by 22:00 for 22:00 +30 last"]
+  expect connections(planner, query) == ["Pier by 22:00 for 22:00 +30 last overnight"]
+  expect connections(planner, Query { ..query, to: "Skerry" })
+    == ["Pier by 22:00 for 22:00 +30 last"]
 }
 
 test "it isn't overnight for someone who boards in the morning, where the trip lay over" {
   expect connections(with_launch_held(), leaving("Skerry", "Holm", at(32, 0)))
-    == ["by 32:25 for 32:25 +25 last"]
+    == ["Skerry by 32:25 for 32:25 +25 last"]
 }
 
 test "someone who's already aboard has no connection for that ride" {

@@ -3,7 +3,8 @@
 import ferry { Planner, Query, Trip }
 import ./support/islands { at, bus, minutes, timetable_of }
 import ./support/news { leaves_late, planner_for }
-import ./support/outlines { aboard, connections, leaving, offers }
+import ./support/outlines { connections, offers }
+import ./support/queries { aboard, leaving }
 
 fn two_boats() -> List<Trip> {
   [
@@ -31,7 +32,7 @@ test "the boat whose boarding closes first is the first ride, with the other as 
   planner = come_what_may(two_boats())
   query = leaving("Pier", "Holm", at(20, 58))
   expect offers(planner, query) == ["21:00 slow 22:00"]
-  expect connections(planner, query) == ["by 21:00 for 21:00 +2 or 21:05 fast 22:00"]
+  expect connections(planner, query) == ["Pier by 21:00 for 21:00 +2 or 21:05 fast 22:00"]
 }
 
 test "arriving by a time, the boat that sets off later is still offered" {
@@ -44,13 +45,13 @@ test "after a change, the first ride is offered in every kind of query" {
   var query = each(from_town(), aboard("bus", 1, "Holm", at(20, 30)))
   if each(false, true) { query.arrive_by = at(22, 0) }
   expect offers(planner, query) == ["20:30 bus slow 22:00"]
-  expect connections(planner, query).last() == "by 21:00 for 21:00 +2 or 21:05 fast 22:00"
+  expect connections(planner, query).last() == "Pier by 21:00 for 21:00 +2 or 21:05 fast 22:00"
 }
 
 test "a fallback takes the first ride too" {
   early = bus("early", [("Town", at(20, 20)), ("Holm", at(21, 0))])
   expect connections(come_what_may(two_boats() + [early]), from_town())
-    == ["by 20:20 for 20:20 +5 or 20:30 bus slow 22:00"]
+    == ["Town by 20:20 for 20:20 +5 or 20:30 bus slow 22:00"]
 }
 
 test "the first ride is the one that closes first, and not the one that leaves first" {
@@ -63,7 +64,7 @@ test "the first ride is the one that closes first, and not the one that leaves f
 test "the first ride is still boarded where there's most time to spare" {
   var trips = two_boats()
   trips[2] = bus("bus", [("Town", at(20, 30)), ("Pier", at(20, 58)), ("Skerry", at(21, 10))])
-  expect connections(come_what_may(trips), from_town())[1] == "by 21:30 for 21:30 +20 last"
+  expect connections(come_what_may(trips), from_town())[1] == "Skerry by 21:30 for 21:30 +20 last"
 }
 
 test "a fallback's first ride isn't one that lies over" {
@@ -76,5 +77,5 @@ test "a fallback's first ride isn't one that lies over" {
   ]))
 
   expect connections(planner, leaving("Pier", "Holm", at(20, 0)))
-    == ["by 20:00 for 20:00 +0 or 21:05 barge 32:00"]
+    == ["Pier by 20:00 for 20:00 +0 or 21:05 barge 32:00"]
 }

@@ -1,22 +1,18 @@
 // Follows one boat through an evening, by what a traveler is offered.
 
-import ferry { Aboard, Change, Journey, Planner, Problem, Query, Update }
+import ferry { Change, Planner, Problem, Update }
 import ./support/islands { at, bus, minutes, one_boat }
 import ./support/news { arrives_late, delivered, leaves_late, news_of, planner_for }
+import ./support/outlines { clock }
+import ./support/queries { aboard, leaving }
 
 const on_time: List<Text> = ["B 20:10-21:00", "C 21:15-22:05", "D 22:30-23:20"]
 const held_up: List<Text> = ["B 20:40-21:30", "C 21:40-22:30", "D 22:40-23:30"]
 
-fn clock(time: Int) -> Text { "{time / 3600}:{(time / 60 % 60).zero_pad(2)}" }
-
-fn journeys(planner: Planner, from: Str, to: Str, leave_after: Int) -> List<Journey> {
-  planner.plan(Query { from: :stop(from), to, leave_after })
-}
-
 // Returns each direct ride that's offered, to someone who misses one after another.
 fn sailings(planner: Planner, from: Str, to: Str) -> List<Text> {
   var found = List<Text>(), time = 0
-  while journeys(planner, from, to, time).first() is some(journey) {
+  while planner.plan(leaving(from, to, time)).first() is some(journey) {
     [leg] = journey.itinerary.legs else break
     ride = leg.ride else panic("there are no walks")
     found.push("{ride.trip} {clock(leg.leaves)}-{clock(leg.arrives)}")
@@ -30,10 +26,6 @@ fn sailings(planner: Planner, from: Str, to: Str) -> List<Text> {
 fn later_trips(planner: Planner) -> List<Text> {
   both_ways = sailings(planner, "Main", "Holm") + sailings(planner, "Holm", "Main")
   both_ways.filter(line => not line.starts_with("A")).sorted()
-}
-
-fn aboard(trip: Str, next_call: Int, to: Str, now: Int) -> Query {
-  Query { from: :aboard(Aboard { trip, next_call }), to, leave_after: now }
 }
 
 test "with no news, the boat works each of its trips" {
@@ -60,14 +52,14 @@ test "reinstating the trip out brings back its return" {
 }
 
 test "a boat that stays on the island is no fallback for the trip that took it there" {
-  usual = journeys(planner_for(one_boat()), "Main", "Holm", at(18, 0))[0].connections[0]
+  usual = planner_for(one_boat()).plan(leaving("Main", "Holm", at(18, 0)))[0].connections[0]
   expect usual.fallback is some(way) and way.legs[0].ride?.trip == "C"
 
   planner = planner_for(one_boat(), [("B", :cancel)])
   expect later_trips(planner) == on_time[2..]
   expect sailings(planner, "Main", "Holm") == ["A 19:00-19:50"]
 
-  connection = journeys(planner, "Main", "Holm", at(18, 0))[0].connections[0]
+  connection = planner.plan(leaving("Main", "Holm", at(18, 0)))[0].connections[0]
   expect connection.spare_minutes == 55 and connection.is_last_tonight
 }
 
@@ -108,13 +100,13 @@ test "a late boat holds up its later trips, until their slack absorbs the wait" 
   var planner = planner_for(one_boat(), [("A", leaves_late(0, minutes(40)))])
   expect later_trips(planner) == held_up
 
-  [journey] = journeys(planner, "Holm", "Town", at(22, 0)) else panic("one journey is offered")
+  [journey] = planner.plan(leaving("Holm", "Town", at(22, 0))) else panic("one journey is offered")
   expect journey.itinerary.legs.filter_map(leg => leg.ride?.trip) == ["D", "bus"]
   expect journey.connections.map(connection => connection.spare_minutes) == [35, 0]
   expect journey.connections[1].is_last_tonight and journey.connections[1].is_at_risk
 
   planner = planner_for(one_boat(), [("A", leaves_late(0, minutes(41)))])
-  expect journeys(planner, "Holm", "Town", at(22, 0)).is_empty()
+  expect planner.plan(leaving("Holm", "Town", at(22, 0))).is_empty()
   expect later_trips(planner_for(one_boat(), [("A", leaves_late(0, minutes(10)))])) == on_time
 }
 

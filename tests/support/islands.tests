@@ -17,6 +17,9 @@ pub fn bus(id: Str, calls: [(Str, Int)]) -> Trip {
   Trip { id, calls: calls.map(((stop, time)) => Call { stop, arrives: time, leaves: time }) }
 }
 
+// The bus makes all of its calls in the same second.
+pub fn all_at(time: Int, id: Str, stops: [Str]) -> Trip { bus(id, stops.map(stop => (stop, time))) }
+
 // Boarding for a ferry closes ten minutes before it leaves.
 pub fn sailing(id: Str, calls: [(Str, Int)]) -> Trip {
   var trip = bus(id, calls)
