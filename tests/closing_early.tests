@@ -1,13 +1,15 @@
-// One bus works several runs whose calls share a second, by what a traveler is offered.
+// A call closes a second early if there's a way back to it in no time, by what a traveler is
+// offered. core/loops.tests checks just which calls those are.
 
-import ferry { Change, Planner, Query, Trip }
-import ./support/islands { all_at, at, bus, minutes, timetable_of }
-import ./support/news { leaves_late, planner_for }
+import ferry { Change, Planner, Query, Timetable, Trip, Update }
+import ./support/islands { all_at, at, bus, minutes, timetable_of, with_trips }
+import ./support/news { leaves_late, news_of, planner_for }
 import ./support/outlines { connections, offers }
-import ./support/queries { aboard, leaving }
+import ./support/queries { aboard, arriving, leaving }
 
 const ten = 22 * 3600
 
+// One bus works two runs whose calls share a second.
 fn in_and_out() -> List<Trip> {
   out = bus("out", [("Pier", ten), ("Kirk", ten), ("Shop", ten), ("Town", at(22, 20))])
   [
@@ -101,4 +103,62 @@ test "someone who's aboard as the next run starts isn't sent back to the last" {
 
   trips[0].calls[2].no_alighting = true
   expect offers(planner_for(timetable_of(trips)), aboard("out", 0, "Kirk", ten)) == []
+}
+
+test "a bus that makes several calls in one minute can't be boarded at one that it has left" {
+  nine = at(9, 0)
+  islands = Planner.new(with_trips([
+    bus("loop", [("Kirkton", nine), ("Mill", nine), ("Harbor", nine), ("Kirkton", nine)]),
+  ]))
+
+  query = each(
+    leaving("Harbor", "Mill", at(8, 0)),
+    Query { ..leaving("Harbor", "Mill", at(8, 0)), arrive_by: at(10, 0) },
+    aboard("loop", 2, "Mill", nine),
+  )
+
+  expect offers(islands, query) == []
+  expect islands.plan(leaving("Kirkton", "Mill", at(8, 0))).size == 1
+}
+
+// The boat meets the last bus, which makes three calls at 22:00. The morning's makes them at 08:00.
+fn last_bus_home() -> Planner {
+  (morning, night) = (at(8, 0), at(22, 0))
+  Planner.new(Timetable {
+    stops: ["Main", "Pier", "Shop", "Kirk", "Croft"],
+    trips: [
+      bus("boat", [("Main", at(21, 0)), ("Pier", night)]),
+      bus("last", [("Pier", night), ("Shop", night), ("Kirk", night), ("Croft", at(22, 20))]),
+      bus("first", [("Croft", at(7, 40)), ("Kirk", morning), ("Shop", morning), ("Pier", morning)]),
+    ],
+    night_ends: [at(28, 0)],
+  })
+}
+
+test "a morning bus doesn't hide the last bus home" {
+  islands = last_bus_home()
+  query = leaving("Main", "Croft", at(20, 30))
+  expect offers(islands, query) == ["21:00 boat last 22:20"]
+  expect islands.plan(query)[0].itinerary.transfers == 1
+  expect connections(islands, query)[1] == "Pier by 22:00 for 22:00 +0 last at risk"
+}
+
+test "a bus that's delayed into being a way back only costs a boarding while it is one" {
+  var islands = last_bus_home()
+  query = each(leaving("Main", "Croft", at(20, 30)), arriving("Main", "Croft", at(23, 0)))
+  islands.apply(news_of("first", leaves_late(0, at(14, 0))))
+  expect offers(islands, query).is_empty()
+  expect offers(islands, leaving("Pier", "Croft", at(22, 0) - 1)) == ["21:59 last 22:20"]
+
+  (trip, change) = each(
+    ("first", Change.cancel),
+    ("first", Change.skip_call(1)),
+    ("first", Change.skip_call(3)),
+    ("first", leaves_late(0, 0)),
+    ("last", Change.skip_call(2)),
+    ("last", leaves_late(1, minutes(1))),
+  )
+
+  islands.apply(Update { trip, issued: 2, change })
+  expect offers(islands, query).size == 1
 }

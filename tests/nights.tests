@@ -1,10 +1,10 @@
 // A night on a pier or aboard at another island, by what a traveler is offered.
 
-import ferry { Change, Planner, Query, Trip }
-import ./support/islands { at, bus, minutes, timetable_of }
+import ferry { Change, Planner, Query, Timetable, Trip, WalkingLink }
+import ./support/islands { at, bus, evening, minutes, timetable_of }
 import ./support/news { arrives_late, leaves_late, planner_for }
 import ./support/outlines { connections, offers }
-import ./support/queries { aboard, leaving }
+import ./support/queries { aboard, arriving, leaving }
 
 fn evening_ferry(is_fixed: Bool = true) -> Trip {
   var trip = bus("ferry", [("Pier", at(21, 0)), ("Skerry", at(21, 30)), ("Holm", at(22, 0))])
@@ -151,4 +151,30 @@ test "in a tie, lying over is a night on the way, even on the first ride" {
   morning = bus("morning", [("Pier", at(32, 0)), ("Holm", at(32, 50))])
   cargo = bus("cargo", [("Pier", at(23, 0)), ("Holm", at(34, 0))])
   expect offers(with_launch_held([morning, cargo]), query) == ["32:00 morning 32:50"]
+}
+
+test "a wait for the morning's ferry is marked" {
+  expect connections(Planner.new(evening()), leaving("Pier", "Holm", at(24, 11)))
+    == ["Pier by 30:50 for 31:00 +399 last overnight"]
+}
+
+test "a night that ends on the walk to the pier isn't marked" {
+  (walk, expected) =
+    each((5, "Pier by 9:00 for 9:00 +300 last overnight"), (6, "Pier by 9:00 for 9:00 +299 last"))
+  islands = Planner.new(Timetable {
+    stops: ["Town", "Harbor", "Pier", "Holm"],
+    trips: [
+      bus("bus", [("Town", at(3, 30)), ("Harbor", at(3, 55))]),
+      bus("boat", [("Pier", at(9, 0)), ("Holm", at(10, 0))]),
+    ],
+    walks: [WalkingLink { from: "Harbor", to: "Pier", seconds: minutes(walk) }],
+    night_ends: [at(4, 0), at(28, 0)],
+  })
+
+  expect connections(islands, leaving("Town", "Holm", at(3, 0)))[1] == expected
+}
+
+test "planning tonight for tomorrow's deadline isn't a wait overnight" {
+  expect connections(Planner.new(evening()), arriving("Pier", "Holm", at(33, 0)))
+    == ["Pier by 30:50 for 31:00 +1130 last"]
 }

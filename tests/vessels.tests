@@ -1,9 +1,9 @@
 // Follows one boat through an evening, by what a traveler is offered.
 
 import ferry { Change, Planner, Problem, Update }
-import ./support/islands { at, bus, minutes, one_boat }
+import ./support/islands { at, bus, ferry_to_voe, minutes, one_boat }
 import ./support/news { arrives_late, delivered, leaves_late, news_of, planner_for }
-import ./support/outlines { clock }
+import ./support/outlines { clock, connections, offers }
 import ./support/queries { aboard, leaving }
 
 const on_time: List<Text> = ["B 20:10-21:00", "C 21:15-22:05", "D 22:30-23:20"]
@@ -269,4 +269,16 @@ test "reporting a departure again with an arrival keeps it where it was" {
   expect later_trips(delivered(one_boat(), [held, arrival])) == on_time
   expect later_trips(delivered(one_boat(), [held, arrival, Update { ..held, issued: 2 }]))
     == held_up
+}
+
+test "staying on for the boat's next trip is a change, and its cutoff applies" {
+  var islands = Planner.new(ferry_to_voe())
+  query = aboard("ferry", 1, "Voe", at(21, 30))
+  islands.apply(news_of("ferry", leaves_late(0, minutes(10))))
+  expect offers(islands, query) == ["21:30 ferry onward 23:00"]
+  expect islands.plan(query)[0].itinerary.transfers == 1
+  expect connections(islands, query) == ["Holm by 22:10 for 22:30 +0 last at risk"]
+
+  islands.apply(news_of("ferry", leaves_late(0, minutes(11))))
+  expect offers(islands, query).is_empty()
 }
