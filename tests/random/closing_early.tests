@@ -1,27 +1,27 @@
 // Checks who gets on with no time to spare, in a small town where most hops take no time. Its
 // delays are whole minutes, so the news is always making and breaking ways back.
 
-import ferry { Aboard, Call, Change, Delay, Planner, Query, Timetable, Trip, Update, WalkingLink }
+import ferry { Call, Planner, Query, Timetable, Trip, Update, WalkingLink }
 import random { Rng }
-import ../support/draws { fix_some_cutoffs, with_returns }
+import ../support/draws { Weather, any_stop, any_update, fix_some_cutoffs, with_returns }
 import ../support/model { Model, exits, never_goes_back }
+import ../support/outlines { arrivals }
+import ../support/queries { aboard, leaving }
 
 const stops: List<Text> = ["a", "b", "c", "d", "e", "f", "g", "h"]
 const night_end = 3600
-
-fn any_stop(edit rng: Rng) -> Text { stops[rng.below(stops.size)] }
 
 fn maybe_a_minute(edit rng: Rng, chance: F64) -> Int {
   if rng.chance(chance) { 60 } else { 0 }
 }
 
-fn any_trip(edit rng: Rng, id: Str, start: Int) -> Trip {
+fn any_quick_trip(edit rng: Rng, id: Str, start: Int) -> Trip {
   var calls = List<Call>(), arrives = start
   for _ in 0..rng.between(2, 6) {
     arrives += maybe_a_minute(edit rng, 0.15)
     leaves = arrives + maybe_a_minute(edit rng, 0.1)
     calls.push(Call {
-      stop: any_stop(edit rng),
+      stop: any_stop(edit rng, stops),
       arrives,
       leaves,
       cutoff: Int(rng.chance(0.1)),
@@ -36,9 +36,13 @@ fn any_trip(edit rng: Rng, id: Str, start: Int) -> Trip {
 }
 
 fn town(edit rng: Rng) -> Timetable {
-  trips = List.filled_by(Size(rng.between(1, 6)), n => any_trip(edit rng, "t{n}", 600))
+  trips = List.filled_by(Size(rng.between(1, 6)), n => any_quick_trip(edit rng, "t{n}", 600))
   walks = List.filled_by(Size(rng.below(4)), _ => {
-    WalkingLink { from: any_stop(edit rng), to: any_stop(edit rng), seconds: rng.below(2) }
+    WalkingLink {
+      from: any_stop(edit rng, stops),
+      to: any_stop(edit rng, stops),
+      seconds: rng.below(2),
+    }
   })
 
   Timetable { stops, trips, walks, night_ends: [night_end, 2 * night_end] }
@@ -50,7 +54,7 @@ fn rosters(edit rng: Rng) -> Timetable {
   for number in 0..rng.between(3, 7) {
     followed = if rng.chance(0.75) { trips.last() } else { none }
     end = followed?.calls.last()
-    var trip = any_trip(edit rng, "t{number}", end?.arrives else 600)
+    var trip = any_quick_trip(edit rng, "t{number}", end?.arrives else 600)
     trip.calls.truncate(Size(rng.between(2, 4)))
     trip.follows = followed?.id
     if end is some(call) { trip.calls[0].stop = call.stop }
@@ -65,27 +69,9 @@ fn rosters(edit rng: Rng) -> Timetable {
   Timetable { ..town(edit rng), trips }
 }
 
-fn any_update(edit rng: Rng, trips: [Trip], issued: Int) -> Update {
-  trip = trips[rng.below(trips.size)]
-  call = rng.below(trip.calls.size)
-  delay = Delay { call, seconds: 60 * rng.between(-1, 1) }
-  change: Change = match rng.below(10) {
-    0 => :cancel
-    1 => :reinstate
-    2 => :skip_call(call)
-    3 => :restore_call(call)
-    4 => :relieve
-    5 => :withdraw_relief
-    6 | 7 => :arrives_late(delay)
-    else => :leaves_late(delay)
-  }
+fn a_minute_either_way(edit rng: Rng) -> Int { 60 * rng.between(-1, 1) }
 
-  Update { trip: trip.id, issued, change }
-}
-
-fn arrivals(planner: Planner, query: Query) -> List<(Int, Int)> {
-  planner.plan(query).map(offer => (offer.itinerary.arrives, offer.itinerary.transfers))
-}
+const weather = Weather { delays: 4, any_seconds: a_minute_either_way }
 
 fn after_each_update(seed: u64, check: fn(Planner, Model, edit Rng)) {
   var rng = random.new(seed)
@@ -99,7 +85,7 @@ fn after_each_update(seed: u64, check: fn(Planner, Model, edit Rng)) {
   var planner = Planner.new(timetable), updates = List<Update>()
   for issued in 0..12 {
     check(planner, Model.new(timetable, updates), edit rng)
-    update = any_update(edit rng, timetable.trips, issued)
+    update = any_update(edit rng, weather, timetable.trips, issued)
     planner.apply(update)
     updates.push(update)
   }
@@ -107,10 +93,10 @@ fn after_each_update(seed: u64, check: fn(Planner, Model, edit Rng)) {
 
 test "a boarding is only lost to a way back that's running at that second" (seed: u64) {
   after_each_update(seed, (planner, model, edit rng) => {
-    from = any_stop(edit rng)
+    from = any_stop(edit rng, stops)
     for to in stops {
-      query = Query { from: :stop(from), to, leave_after: 60 * rng.between(9, 11) }
-      expect arrivals(planner, query) == model.best_arrivals(from, query.leave_after, to)
+      query = leaving(from, to, 60 * rng.between(9, 11))
+      expect arrivals(planner.plan(query)) == model.best_arrivals(from, query.leave_after, to)
       for offer in planner.plan(query) {
         model.travel(offer.itinerary, from, query.leave_after, to)
         model.check_connections(offer, query)
@@ -121,7 +107,7 @@ test "a boarding is only lost to a way back that's running at that second" (seed
 
 test "nobody who's arriving by a time is sent back to a call that a trip has left" (seed: u64) {
   after_each_update(seed, (planner, model, edit rng) => {
-    from = any_stop(edit rng)
+    from = any_stop(edit rng, stops)
     for to in stops {
       deadline = 60 * rng.between(10, 13)
       offers = planner.plan(Query { from: :stop(from), to, leave_after: 540, arrive_by: deadline })
@@ -141,9 +127,9 @@ test "nobody aboard is sent back to a call that their trip has left" (seed: u64)
     now = trip.calls[next_call].arrives
     (ahead, rest) = model.for_passenger(trip.id, next_call, now)
     for to in stops {
-      query = Query { from: :aboard(Aboard { trip: trip.id, next_call }), to, leave_after: now }
+      query = aboard(trip.id, next_call, to, now)
       expect planner.plan(query).all(offer => never_goes_back(offer.itinerary.legs))
-      expect arrivals(planner, query) == rest.best_onward(exits(ahead), to)
+      expect arrivals(planner.plan(query)) == rest.best_onward(exits(ahead), to)
     }
   })
 }
@@ -159,9 +145,9 @@ test "nobody rides a vessel and then boards a trip that it has finished" (seed: 
     call = trip.calls[next_call]
     now = max(call.arrives, model.duty(trip.id).boat.arrives else 0)
     for to in stops {
-      ashore = Query { from: :stop(call.stop), to, leave_after: 480 }
-      aboard = Query { from: :aboard(Aboard { trip: trip.id, next_call }), to, leave_after: now }
-      for query in [ashore, Query { ..ashore, arrive_by: night_end }, aboard] {
+      ashore = leaving(call.stop, to, 480)
+      afloat = aboard(trip.id, next_call, to, now)
+      for query in [ashore, Query { ..ashore, arrive_by: night_end }, afloat] {
         for offer in planner.plan(query) {
           ways = offer.connections.filter_map(connection => connection.fallback) + [offer.itinerary]
           expect ways.all(way => model.boards_no_finished_trip(way.legs))
@@ -175,17 +161,18 @@ test "nobody rides a vessel and then boards a trip that it has finished" (seed: 
 test "trips that run at another time of day never stop anyone boarding" (seed: u64) {
   var rng = random.new(seed)
   quiet = town(edit rng)
-  later = List.filled_by(6, n => any_trip(edit rng, "later{n}", night_end + 600))
+  later = List.filled_by(6, n => any_quick_trip(edit rng, "later{n}", night_end + 600))
   var alone = Planner.new(quiet)
   var busy = Planner.new(Timetable { ..quiet, trips: quiet.trips + later })
   for issued in 0..12 {
-    from = any_stop(edit rng)
+    from = any_stop(edit rng, stops)
     for to in stops {
-      query = Query { from: :stop(from), to, leave_after: 600 }
-      expect arrivals(busy, query).filter(score => score.0 < night_end) == arrivals(alone, query)
+      query = leaving(from, to, 600)
+      expect arrivals(busy.plan(query)).filter(score => score.0 < night_end)
+        == arrivals(alone.plan(query))
     }
 
-    update = any_update(edit rng, quiet.trips, issued)
+    update = any_update(edit rng, weather, quiet.trips, issued)
     alone.apply(update)
     busy.apply(update)
   }

@@ -1,31 +1,31 @@
 // Compares the planner with the model, on invented archipelagos in random storms. Their days last
 // only a minute or two, so that ties, overtaking and near misses are common.
 
-import ferry {
-  Aboard, Call, Change, Delay, Origin, Planner, Query, Timetable, Trip, Update, WalkingLink,
-}
+import ferry { Aboard, Call, Origin, Planner, Query, Timetable, Trip, Update, WalkingLink }
 import random { Rng }
-import ../support/draws { fix_some_cutoffs, with_returns }
+import ../support/draws { Weather, any_stop, any_update, fix_some_cutoffs, with_returns }
 import ../support/model { Model, exits, never_goes_back }
 import ../support/model_ties { boards_with_most_to_spare, check_setting_off, closes_first }
+import ../support/outlines { arrivals }
 
-const stop_count = 6
-
-fn any_stop(edit rng: Rng) -> Text { "s{rng.below(stop_count)}" }
+const stops: List<Text> = ["s0", "s1", "s2", "s3", "s4", "s5"]
 
 // Several trips share each route, at different speeds, and a route may loop.
 fn archipelago(edit rng: Rng) -> Timetable {
   var trips = List<Trip>()
   for _ in 0..rng.between(3, 8) {
-    route = List.filled_by(Size(rng.between(2, 4)), _ => any_stop(edit rng))
+    route = List.filled_by(Size(rng.between(2, 4)), _ => any_stop(edit rng, stops))
     for _ in 0..rng.between(1, 5) { trips.push(trip_along(edit rng, "t{trips.size}", route)) }
   }
 
   walks = List.filled_by(Size(rng.below(5)), _ => {
-    WalkingLink { from: any_stop(edit rng), to: any_stop(edit rng), seconds: rng.below(12) }
+    WalkingLink {
+      from: any_stop(edit rng, stops),
+      to: any_stop(edit rng, stops),
+      seconds: rng.below(12),
+    }
   })
 
-  stops = List.filled_by(stop_count, n => "s{n}")
   Timetable { stops, trips, walks, night_ends: [200, rng.between(30, 90)] }
 }
 
@@ -71,23 +71,9 @@ fn end_some_nights_at_calls(edit rng: Rng, edit timetable: Timetable) {
   }
 }
 
-fn any_update(edit rng: Rng, trips: [Trip]) -> Update {
-  trip = trips[rng.below(trips.size)]
-  call = rng.below(trip.calls.size)
-  delay = Delay { call, seconds: rng.between(-5, 25) }
-  change: Change = match rng.below(12) {
-    0 => :cancel
-    1 => :reinstate
-    2 => :skip_call(call)
-    3 => :restore_call(call)
-    4 => :relieve
-    5 => :withdraw_relief
-    6..=8 => :arrives_late(delay)
-    else => :leaves_late(delay)
-  }
+fn some_seconds(edit rng: Rng) -> Int { rng.between(-5, 25) }
 
-  Update { trip: trip.id, issued: rng.below(5), change }
-}
+const weather = Weather { delays: 6, any_seconds: some_seconds }
 
 // Asks questions before the storm, and after each burst of news.
 fn through_a_storm(seed: u64, check: fn(Planner, Model, edit Rng)) {
@@ -100,7 +86,7 @@ fn through_a_storm(seed: u64, check: fn(Planner, Model, edit Rng)) {
     model = Model.new(timetable, updates)
     for _ in 0..5 { check(planner, model, edit rng) }
     for _ in 0..12 {
-      update = any_update(edit rng, timetable.trips)
+      update = any_update(edit rng, weather, timetable.trips, rng.below(5))
       planner.apply(update)
       updates.push(update)
     }
@@ -108,16 +94,20 @@ fn through_a_storm(seed: u64, check: fn(Planner, Model, edit Rng)) {
 }
 
 fn any_query(edit rng: Rng, from: Origin) -> Query {
-  Query { from, to: any_stop(edit rng), leave_after: rng.below(50), margin_minutes: rng.below(3) }
+  Query {
+    from,
+    to: any_stop(edit rng, stops),
+    leave_after: rng.below(50),
+    margin_minutes: rng.below(3),
+  }
 }
 
 test "leaving after a time, the journeys are possible, and are the best there are" (seed: u64) {
   through_a_storm(seed, (planner, model, edit rng) => {
-    from = any_stop(edit rng)
+    from = any_stop(edit rng, stops)
     query = any_query(edit rng, :stop(from))
     offers = planner.plan(query)
-    expect offers.map(offer => (offer.itinerary.arrives, offer.itinerary.transfers))
-      == model.best_arrivals(from, query.leave_after, query.to)
+    expect arrivals(offers) == model.best_arrivals(from, query.leave_after, query.to)
     for offer in offers {
       model.travel(offer.itinerary, from, query.leave_after, query.to)
       model.check_connections(offer, query)
@@ -127,7 +117,7 @@ test "leaving after a time, the journeys are possible, and are the best there ar
 
 test "of journeys with the same arrival and transfers, the right one is offered" (seed: u64) {
   through_a_storm(seed, (planner, model, edit rng) => {
-    from = any_stop(edit rng)
+    from = any_stop(edit rng, stops)
     query = any_query(edit rng, :stop(from))
     for offer in planner.plan(query) {
       check_setting_off(model, offer, from, query)
@@ -143,7 +133,7 @@ test "of journeys with the same arrival and transfers, the right one is offered"
 
 test "arriving by a time, the journeys are possible, and are the best there are" (seed: u64) {
   through_a_storm(seed, (planner, model, edit rng) => {
-    from = any_stop(edit rng)
+    from = any_stop(edit rng, stops)
     asked = any_query(edit rng, :stop(from))
     deadline = asked.leave_after + rng.below(50)
     query = Query { ..asked, arrive_by: deadline }
@@ -181,8 +171,7 @@ test "for someone aboard, the journeys are possible, and are the best there are"
 
     (ahead, rest) = model.for_passenger(trip.id, next_call, now)
     best = rest.best_onward(exits(ahead), query.to)
-    expect offers.map(offer => (offer.itinerary.arrives, offer.itinerary.transfers))
-      == best.filter(score => score.0 <= (query.arrive_by else score.0))
+    expect arrivals(offers) == best.filter(score => score.0 <= (query.arrive_by else score.0))
     for offer in offers {
       legs = offer.itinerary.legs
       ride = legs[0].ride else panic("the first leg is the ride that they're on")

@@ -1,10 +1,12 @@
 // Checks what a traveler is shown of one vessel's trips, under random news. They last hours, among
 // a few stops, so that layovers matter and a vessel that's left somewhere is often picked up again.
 
-import ferry { Aboard, Call, Change, Delay, Leg, Planner, Query, Timetable, Trip, Update }
+import ferry { Call, Leg, Planner, Query, Timetable, Trip, Update }
 import random { Rng }
-import ../support/draws { any_duration }
+import ../support/draws { Weather, any_delay, any_duration, any_update }
 import ../support/model { Model, closes }
+import ../support/outlines { arrivals }
+import ../support/queries { aboard, leaving }
 
 const stops: List<Text> = ["a", "b", "c", "d"]
 
@@ -33,30 +35,13 @@ fn listed(edit rng: Rng, take trips: List<Trip>) -> Timetable {
   Timetable { stops, trips, night_ends: [1_000_000] }
 }
 
-fn any_delay(edit rng: Rng, trip: Trip) -> Change {
-  delay = Delay { call: rng.below(trip.calls.size), seconds: any_duration(edit rng, 90) - 1200 }
-  if rng.chance(0.5) { :arrives_late(delay) } else { :leaves_late(delay) }
-}
+fn up_to_an_hour_or_so(edit rng: Rng) -> Int { any_duration(edit rng, 90) - 1200 }
 
-fn any_update(edit rng: Rng, trips: [Trip], issued: Int) -> Update {
-  trip = trips[rng.below(trips.size)]
-  change: Change = match rng.below(14) {
-    0 => :cancel
-    1 => :reinstate
-    2 | 3 => :skip_call(rng.below(trip.calls.size))
-    4 => :restore_call(rng.below(trip.calls.size))
-    5 => :relieve
-    6 => :withdraw_relief
-    else => any_delay(edit rng, trip)
-  }
-
-  Update { trip: trip.id, issued, change }
-}
+const weather = Weather { skips: 2, delays: 7, any_seconds: up_to_an_hour_or_so }
 
 // Returns the leg for staying aboard from just before a call, or none if nobody can get off there.
 fn staying_on(planner: Planner, trip: Trip, call: Int) -> Leg? {
-  from = Aboard { trip: trip.id, next_call: call }
-  query = Query { from: :aboard(from), to: trip.calls[call].stop, leave_after: 0 }
+  query = aboard(trip.id, call, trip.calls[call].stop, 0)
   offers = planner.plan(query) catch problem {
     expect problem.kind == :trip_canceled
     return none
@@ -71,7 +56,7 @@ test "each call is made, or not, at the times that the rules give" (seed: u64) {
   timetable = listed(edit rng, any_roster(edit rng))
   var planner = Planner.new(timetable), updates = List<Update>()
   for _ in 0..15 {
-    update = any_update(edit rng, timetable.trips, rng.below(6))
+    update = any_update(edit rng, weather, timetable.trips, rng.below(6))
     planner.apply(update)
     updates.push(update)
     model = Model.new(timetable, updates)
@@ -81,10 +66,9 @@ test "each call is made, or not, at the times that the rules give" (seed: u64) {
         expect staying_on(planner, trip, at)?.arrives == arrives
 
         to = trip.calls.get(at + 1)?.stop else continue
-        query = Query { from: :stop(call.stop), to, leave_after: closes(call) }
+        query = leaving(call.stop, to, closes(call))
         offers = planner.plan(query)
-        expect offers.map(offer => (offer.itinerary.arrives, offer.itinerary.transfers))
-          == model.best_arrivals(call.stop, closes(call), to)
+        expect arrivals(offers) == model.best_arrivals(call.stop, closes(call), to)
         for offer in offers { model.travel(offer.itinerary, call.stop, closes(call), to) }
       }
     }
@@ -99,7 +83,7 @@ test "following a vessel never makes a trip earlier, or brings back a call" (see
   var following = Planner.new(listed(edit rng, trips))
   var alone = Planner.new(listed(edit rng, trips.map(trip => Trip { ..trip, follows: none })))
   for _ in 0..15 {
-    update = any_update(edit rng, trips, rng.below(6))
+    update = any_update(edit rng, weather, trips, rng.below(6))
     following.apply(update)
     alone.apply(update)
     for trip in trips {
@@ -118,7 +102,8 @@ test "if the newest news is of its first trip, a vessel is never in two places a
   trips = any_roster(edit rng)
   var planner = Planner.new(listed(edit rng, trips))
   for issued in 0..5 {
-    planner.apply(Update { trip: trips[0].id, issued, change: any_delay(edit rng, trips[0]) })
+    change = any_delay(edit rng, trips[0], up_to_an_hour_or_so(edit rng))
+    planner.apply(Update { trip: trips[0].id, issued, change })
     for number in 1..trips.size {
       (before, trip) = (trips[number - 1], trips[number])
       gets_in = staying_on(planner, before, before.calls.size - 1) else panic("nothing is skipped")
@@ -140,7 +125,7 @@ test "if the newest news is of its first trip, a vessel is never in two places a
 test "the answers are the same in whatever order the news is delivered" (seed: u64) {
   var rng = random.new(seed)
   trips = any_roster(edit rng)
-  var updates = List.filled_by(15, issued => any_update(edit rng, trips, issued))
+  var updates = List.filled_by(15, issued => any_update(edit rng, weather, trips, issued))
   var in_order = Planner.new(listed(edit rng, trips))
   var shuffled = Planner.new(listed(edit rng, trips))
   for update in updates { in_order.apply(update) }

@@ -1,11 +1,37 @@
-// Draws the parts of an invented timetable at random, for the tests in ../random.
+// Draws news, and the parts of an invented timetable, at random, for the tests in ../random.
 
-import ferry { Call, Timetable, Trip }
+import ferry { Call, Change, Timetable, Trip, Update }
 import random { Rng }
+import ./news { arrives_late, leaves_late }
+
+pub fn any_stop(edit rng: Rng, stops: [Text]) -> Text { stops[rng.below(stops.size)] }
 
 // Returns a multiple of five minutes, or a second or two more, so that limits are often just met.
 pub fn any_duration(edit rng: Rng, max_minutes: Int) -> Int {
   300 * rng.between(0, max_minutes / 5) + if rng.chance(0.3) { rng.between(1, 2) } else { 0 }
+}
+
+// How many skips and delays there are for each update of any other kind, and how long a delay is.
+pub data Weather { skips: Int = 1, delays: Int, any_seconds: fn(edit Rng) -> Int }
+
+pub fn any_delay(edit rng: Rng, trip: Trip, seconds: Int) -> Change {
+  call = rng.below(trip.calls.size)
+  if rng.chance(0.5) { arrives_late(call, seconds) } else { leaves_late(call, seconds) }
+}
+
+pub fn any_update(edit rng: Rng, weather: Weather, trips: [Trip], issued: Int) -> Update {
+  trip = trips[rng.below(trips.size)]
+  change: Change = match rng.below(5 + weather.skips + weather.delays) {
+    0 => :cancel
+    1 => :reinstate
+    2 => :relieve
+    3 => :withdraw_relief
+    4 => :restore_call(rng.below(trip.calls.size))
+    kind if kind < 5 + weather.skips => :skip_call(rng.below(trip.calls.size))
+    else => any_delay(edit rng, trip, weather.any_seconds(edit rng))
+  }
+
+  Update { trip: trip.id, issued, change }
 }
 
 // Half of the time, about half of the calls get a fixed cutoff.

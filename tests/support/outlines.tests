@@ -1,6 +1,6 @@
 // Helpers for reading the answer to a query as a few short lines.
 
-import ferry { Itinerary, Planner, Query }
+import ferry { Itinerary, Journey, Planner, Query }
 
 pub fn clock(time: Int) -> Text { "{time / 3600}:{(time / 60 % 60).zero_pad(2)}" }
 
@@ -12,6 +12,11 @@ fn outline(way: Itinerary) -> Text {
 
 pub fn offers(planner: Planner, query: Query) -> List<Text> {
   planner.plan(query).map(journey => outline(journey.itinerary))
+}
+
+// Gives each offer's arrival and its number of transfers, as the model scores them.
+pub fn arrivals(journeys: [Journey]) -> List<(Int, Int)> {
+  journeys.map(journey => (journey.itinerary.arrives, journey.itinerary.transfers))
 }
 
 // Sums up each connection of the journey with the fewest transfers. Each line has the stop, when
