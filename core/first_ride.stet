@@ -9,6 +9,34 @@ data Boarding { label: Size, stretch: Stretch }
 // Someone can get off the trip in a lane's row at this call.
 data Landing { lane: Size, row: Size, call: Size }
 
+// The rule for ties, as an order on the rides that make one arrival. The fields are compared from
+// the top, and the ride with the least is taken.
+data Rank {
+  // The first ride is the one whose boarding closes first, of those that can be caught at its stop.
+  closes_after_another: Bool,
+  // The change only moves to another stop to get such a ride.
+  moves_the_change: Bool,
+  // If there's none at any stop, the ride that comes nearest to closing first is taken.
+  seconds_after_the_first: Int,
+  // Then it's the one with the most time to spare.
+  spare_negated: Int,
+  // Where nothing tells two rides apart, the search's own choice stands.
+  replaces_the_found: Bool,
+}
+
+Rank is Ordered
+
+// The least spare time at a stop is that of the ride that closes first there.
+fn Rank.new(boarding: Boarding, spare: Int, least_spare: Int, found: Boarding) -> Rank {
+  Rank {
+    closes_after_another: spare > least_spare,
+    moves_the_change: boarding.label != found.label,
+    seconds_after_the_first: spare - least_spare,
+    spare_negated: -spare,
+    replaces_the_found: boarding != found,
+  }
+}
+
 // Returns the ride that closes first, of those that make the same arrival as the one that was
 // found. It's boarded at the same stop, unless its trip has more time to spare at another.
 fn Search.first_ride(self, index: Index, found: Boarding, arrival: Label) -> Boarding {
@@ -28,6 +56,8 @@ fn Search.first_ride(self, index: Index, found: Boarding, arrival: Label) -> Boa
     for seat in seats {
       edit least = least_spare.get_or_insert(seat.label, seat.spare)
       least = min(least, seat.spare)
+
+      // A trip is only boarded where it has the most time to spare.
       if seat.spare != most { continue }
 
       trip = index.lanes[landing.lane].trips[seat.row]
@@ -37,9 +67,8 @@ fn Search.first_ride(self, index: Index, found: Boarding, arrival: Label) -> Boa
   }
 
   first = choices.min_by(((boarding, spare)) => {
-    // This is how long it closes after the first ride from its stop.
-    lag = spare - (least_spare.get(boarding.label) else panic("each choice's stop was noted"))
-    (lag > 0, boarding.label != found.label, lag, -spare, boarding != found)
+    least = least_spare.get(boarding.label) else panic("each choice's stop was noted")
+    Rank.new(boarding, spare, least, found)
   })
 
   first?.0 else panic("the ride that was found is one of the choices")

@@ -151,6 +151,10 @@ pub fn Index.boarded_at(self, trip: Size, call: Size, closes: Int) -> Int {
   if times.get(call) is some(embarks) { max(closes, embarks) } else { closes }
 }
 
+// Returns whether any trip keeps people waiting after its boarding closes, as a late one does where
+// the cutoff is fixed. If none does, each ride counts as boarded when its boarding closes.
+pub fn Index.has_waits_after_closing(self) -> Bool { not @embarkings.is_empty() }
+
 pub fn Index.new(network: Network, direction: Direction) -> Index {
   claim result.direction == direction and result.matches(network)
 

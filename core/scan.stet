@@ -46,6 +46,13 @@ pub fn Limits.allow(self, index: Index, trip: Size, call: Size, closes: Int) -> 
   @avoided_trip != trip and index.boarded_at(trip, call, closes) <= @last_boarding
 }
 
+// Returns whether the limits allow just the rides that close by the last boarding, as they usually
+// do. The first row that can be caught is then the only one to try. That isn't so if a trip has to
+// be avoided, or if one that closed in time can keep people waiting too long.
+fn Limits.go_by_closing_time(self, index: Index) -> Bool {
+  @avoided_trip is none and not index.has_waits_after_closing()
+}
+
 pub spec fn Limits.allow_any_ride(self) -> Bool {
   @last_boarding == Int.max_value() and @may_lie_over and @avoided_trip is none
 }
@@ -374,7 +381,7 @@ fn Search.ride_lane(edit self, index: Index, lane: Lane, first_call: Size) {
   claim every on in first_call..lane.columns.size { @has_ridden_from(lane, on, lane.columns.size) }
 
   proof lanes_go_forward(@index, lane)
-  may_pass_over = @limits.avoided_trip is not none or not index.embarkings.is_empty()
+  may_pass_over = not @limits.go_by_closing_time(index)
   var held: Seat? = none
   for call in first_call..lane.columns.size {
     invariant if held is some(seat) { seat.call < call and @can_take(lane, seat) }
