@@ -5,7 +5,7 @@ part proofs/itinerary
 import ./index { Index }
 import ./network { Network }
 import ./promises { Terms, can_follow, can_make, can_take, ends_at, rides_in, time_after }
-import ./scan { Hop, Limits, Path, Start, Stretch }
+import ./scan { Limits, Path, Start, Step, Stretch }
 import ./way { Point, allows, is_sound, is_traveled, leads, rides_of }
 
 pub data Itinerary {
@@ -30,27 +30,27 @@ pub data Ride {
 }
 
 internal spec fn Itinerary.spells(self, network: Network, path: Path, ready: Int) -> Bool {
-  spells_hops(network, @legs, path.hops, @leaves)
+  spells_steps(network, @legs, path.steps, @leaves)
     and @arrives == path.arrives
     and @transfers == max(rides_of(path) - 1, 0)
     and rides_in(@legs) == rides_of(path)
     and if rides_of(path) == 0 {
       @leaves == ready
     } else {
-      is_timed_for_its_first_ride(@legs, path.hops, @leaves)
+      is_timed_for_its_first_ride(@legs, path.steps, @leaves)
     }
 }
 
-// There's a leg for each hop, and each walk starts as soon as it can.
-internal spec fn spells_hops(network: Network, legs: [Leg], hops: [Hop], ready: Int) -> Bool {
-  legs.size == hops.size and every at, leg in legs {
-    spells_hop(network, leg, hops[at])
+// There's a leg for each step, and each walk starts as soon as it can.
+internal spec fn spells_steps(network: Network, legs: [Leg], steps: [Step], ready: Int) -> Bool {
+  legs.size == steps.size and every at, leg in legs {
+    spells_step(network, leg, steps[at])
       and (leg.ride is not none or leg.leaves == time_after(legs, at, ready))
   }
 }
 
-spec fn spells_hop(network: Network, leg: Leg, hop: Hop) -> Bool {
-  match hop {
+spec fn spells_step(network: Network, leg: Leg, step: Step) -> Bool {
+  match step {
     :walk(link) => leg.ride is none
       and network.stops.get(link.from) == leg.from
       and network.stops.get(link.to) == leg.to
@@ -70,8 +70,8 @@ spec fn spells_hop(network: Network, leg: Leg, hop: Hop) -> Bool {
   }
 }
 
-internal spec fn is_timed_for_its_first_ride(legs: [Leg], hops: [Hop], leaves: Int) -> Bool {
-  hops.find_where(hop => hop is :ride(_)) is some(first)
+internal spec fn is_timed_for_its_first_ride(legs: [Leg], steps: [Step], leaves: Int) -> Bool {
+  steps.find_where(step => step is :ride(_)) is some(first)
     and legs.get(first)?.ride?.boarding_closes == time_after(legs, first, leaves)
 }
 
@@ -108,7 +108,7 @@ internal fn Itinerary.new(network: Network, path: Path, ready: Int) -> Itinerary
 // Spells out a path that starts where the traveler gets off the ride that they're on.
 internal fn Itinerary.after(network: Network, current: Leg, path: Path) -> Itinerary {
   claim result.legs.first() == current and result.leaves == current.leaves
-  claim spells_hops(network, result.legs[1..], path.hops, current.arrives)
+  claim spells_steps(network, result.legs[1..], path.steps, current.arrives)
   claim result.arrives == path.arrives and result.transfers == rides_of(path)
   claim rides_in(result.legs[1..]) == rides_of(path)
 
@@ -118,14 +118,14 @@ internal fn Itinerary.after(network: Network, current: Leg, path: Path) -> Itine
 }
 
 fn legs_of(network: Network, path: Path, ready: Int) -> List<Leg> {
-  claim spells_hops(network, result, path.hops, ready) and rides_in(result) == rides_of(path)
+  claim spells_steps(network, result, path.steps, ready) and rides_in(result) == rides_of(path)
 
   var legs = List<Leg>(), time = ready
-  for at, hop in path.hops {
-    invariant spells_hops(network, legs, path.hops[..at], ready)
+  for at, step in path.steps {
+    invariant spells_steps(network, legs, path.steps[..at], ready)
       and time == time_after(legs, at, ready)
 
-    leg = match hop {
+    leg = match step {
       :walk(link) => Leg {
         from: network.stops[link.from],
         to: network.stops[link.to],

@@ -8,7 +8,7 @@ import ./instants { Place, landing_place, lands_at }
 import ./live { LiveTrip }
 import ./network { Network }
 
-spec data Steps { count: Int }
+spec data Handovers { count: Int }
 
 // The trip that's handed the vessel in that second, after some others have handed it on.
 spec fn trip_after(network: Network, number: Size, others: Int) -> Size? {
@@ -29,8 +29,8 @@ pub spec fn runs_into(network: Network, number: Size, later: Size) -> Bool {
 
   claim if result { later < network.trips.size }
 
-  any steps: Steps {
-    steps.count >= 0 and trip_after(network, number, steps.count) == later
+  any handovers: Handovers {
+    handovers.count >= 0 and trip_after(network, number, handovers.count) == later
   }
 }
 

@@ -17,15 +17,16 @@ pub data Start { stop: Size, time: Int }
 // A way to the target from one of the starts, which is given by its position.
 pub data Path {
   start: Size,
-  hops: List<Hop>,
+  steps: List<Step>,
   arrives: Int,
-  // Where the traveler is before each hop, and after the last.
+  // Where the traveler is before each step, and after the last.
   points: ProofOnly<List<Point>>,
 }
 
-pub type Hop = walk(Link) | ride(Stretch)
+// A whole walking link, or a whole ride. A hop, elsewhere, is from one call to the next.
+pub type Step = walk(Link) | ride(Stretch)
 
-pub fn Path.rides(self) -> Int { @hops.count(hop => hop is :ride(_)) }
+pub fn Path.rides(self) -> Int { @steps.count(step => step is :ride(_)) }
 
 pub fn Path.transfers(self) -> Int { max(@rides() - 1, 0) }
 
@@ -185,7 +186,7 @@ data Label { stop: Size, time: Int, cause: Cause, rides: Int }
 
 spec fn Label.point(self) -> Point { Point { stop: @stop, time: @time, rides: @rides } }
 
-// The point is one of the starts, or a hop leads to it from one of the first few labels.
+// The point is one of the starts, or a step leads to it from one of the first few labels.
 spec fn explains(
   index: Index,
   starts: [Start],
@@ -198,17 +199,17 @@ spec fn explains(
   match cause {
     :start(position) => starts.get(position) is some(start)
       and point == Point { stop: start.stop, time: start.time, rides: 0 }
-    :hop(previous, hop) => previous < min(count, labels.size)
-      and leads(index, limits, labels[previous].point(), hop, point)
+    :step(previous, step) => previous < min(count, labels.size)
+      and leads(index, limits, labels[previous].point(), step, point)
   }
 }
 
 fn Search.rides_after(self, cause: Cause) -> Int {
-  :hop(previous, hop) = cause else return 0
-  @labels[previous].rides + if hop is :ride(_) { 1 } else { 0 }
+  :step(previous, step) = cause else return 0
+  @labels[previous].rides + if step is :ride(_) { 1 } else { 0 }
 }
 
-type Cause = start(Size) | hop(Size, Hop)
+type Cause = start(Size) | step(Size, Step)
 
 // Where the traveler got on the trip in a lane's row, and with how many seconds to spare.
 data Seat { row: Size, call: Size, label: Size, spare: Int }
@@ -275,7 +276,7 @@ fn Search.walk(edit self, index: Index, round_start: Size) {
       }
 
       arrives = time + link.seconds
-      next = @reach(link.to, arrives, :hop(label, :walk(link))) else continue
+      next = @reach(link.to, arrives, :step(label, :walk(link))) else continue
       pending.push((arrives, next), is_sooner)
     }
   }
@@ -392,7 +393,7 @@ fn Search.ride_lane(edit self, index: Index, lane: Lane, first_call: Size) {
     column = lane.columns[call]
     if column.halt.can_alight and held is some(seat) {
       stretch = Stretch { trip: lane.trips[seat.row], from_call: seat.call, to_call: call }
-      _ = @reach(column.halt.stop, column.arrives[seat.row], :hop(seat.label, :ride(stretch)))
+      _ = @reach(column.halt.stop, column.arrives[seat.row], :step(seat.label, :ride(stretch)))
     }
 
     prove every on in first_call..lane.columns.size { @has_ridden_from(lane, on, call + 1) }
@@ -447,29 +448,29 @@ fn Search.path_to(self, index: Index, last: Size) -> Path {
 
   claim result.arrives == @labels[last].time and rides_of(result) == @labels[last].rides
 
-  var hops = List<Hop>(), label = last
+  var steps = List<Step>(), label = last
   spec var points: [Point] = [@labels[last].point()]
   loop {
-    invariant points[0] == @labels[label].point() and points[hops.size] == @labels[last].point()
-    invariant @labels[last].rides == @labels[label].rides + hops.count(hop => hop is :ride(_))
-    invariant every at in 0..hops.size {
-      leads(@index, @limits, points[at], hops[hops.size - 1 - at], points[at + 1])
+    invariant points[0] == @labels[label].point() and points[steps.size] == @labels[last].point()
+    invariant @labels[last].rides == @labels[label].rides + steps.count(step => step is :ride(_))
+    invariant every at in 0..steps.size {
+      leads(@index, @limits, points[at], steps[steps.size - 1 - at], points[at + 1])
     }
 
     match @labels[label].cause {
       :start(start) => return Path {
         start,
-        hops: hops.reversed(),
+        steps: steps.reversed(),
         arrives: @labels[last].time,
         points: proof_only(points),
       }
-      :hop(previous, :walk(link)) => {
-        hops.push(:walk(link))
+      :step(previous, :walk(link)) => {
+        steps.push(:walk(link))
         label = previous
       }
-      :hop(previous, :ride(stretch)) => {
+      :step(previous, :ride(stretch)) => {
         first = @first_ride(index, Boarding { label: previous, stretch }, @labels[label])
-        hops.push(:ride(first.stretch))
+        steps.push(:ride(first.stretch))
         label = first.label
       }
     }

@@ -6,14 +6,14 @@ import ./index { Index }
 import ./itinerary { Leg }
 import ./network { Link, Network }
 import ./promises { Terms, can_follow, can_take, place_after, rides_in, time_after }
-import ./scan { Hop, Limits, Path, Start, Stretch }
+import ./scan { Limits, Path, Start, Step, Stretch }
 
 // A traveler is at a stop by a time, and has taken no more than some number of rides.
 pub spec data Point { stop: Size, time: Int, rides: Int }
 
-// The hop gets a traveler from one point to the other, perhaps with time or rides to spare.
-pub spec fn allows(index: Index, limits: Limits, from: Point, hop: Hop, to: Point) -> Bool {
-  match hop {
+// The step gets a traveler from one point to the other, perhaps with time or rides to spare.
+pub spec fn allows(index: Index, limits: Limits, from: Point, step: Step, to: Point) -> Bool {
+  match step {
     :walk(link) => from.stop < index.walks.size
       and index.walks[from.stop].has(link)
       and to.stop == link.to
@@ -40,12 +40,12 @@ pub spec fn allows(index: Index, limits: Limits, from: Point, hop: Hop, to: Poin
 }
 
 // The same, with nothing to spare.
-pub spec fn leads(index: Index, limits: Limits, from: Point, hop: Hop, to: Point) -> Bool {
+pub spec fn leads(index: Index, limits: Limits, from: Point, step: Step, to: Point) -> Bool {
   opaque
 
-  claim if result { allows(index, limits, from, hop, to) }
+  claim if result { allows(index, limits, from, step, to) }
 
-  allows(index, limits, from, hop, to) and match hop {
+  allows(index, limits, from, step, to) and match step {
     :walk(link) => to.time == from.time + link.seconds and to.rides == from.rides
     :ride(stretch) => index.runs[stretch.trip] is some(run)
       and to.time == run.calls[stretch.to_call].arrives
@@ -53,14 +53,14 @@ pub spec fn leads(index: Index, limits: Limits, from: Point, hop: Hop, to: Point
   }
 }
 
-// Each of the path's hops leads from one of its points to the next.
+// Each of the path's steps leads from one of its points to the next.
 pub spec fn is_traveled(index: Index, limits: Limits, path: Path) -> Bool {
-  path.points.size == path.hops.size + 1
+  path.points.size == path.steps.size + 1
     and path.points[0].rides == 0
-    and path.points[path.hops.size].time == path.arrives
-    and path.points[path.hops.size].rides == path.hops.count(hop => hop is :ride(_))
-    and every at, hop in path.hops {
-      leads(index, limits, path.points[at], hop, path.points[at + 1])
+    and path.points[path.steps.size].time == path.arrives
+    and path.points[path.steps.size].rides == path.steps.count(step => step is :ride(_))
+    and every at, step in path.steps {
+      leads(index, limits, path.points[at], step, path.points[at + 1])
     }
 }
 
@@ -76,13 +76,13 @@ pub spec fn is_sound(
     and path.start < starts.size
     and path.points[0].stop == starts[path.start].stop
     and path.points[0].time == starts[path.start].time
-    and path.points[path.hops.size].stop == target
+    and path.points[path.steps.size].stop == target
     and path.arrives <= limits.last_arrival
     and path.arrives < Int.max_value()
     and rides_of(path) <= max(limits.max_rides, 0)
 }
 
-pub spec fn rides_of(path: Path) -> Int { path.hops.count(hop => hop is :ride(_)) }
+pub spec fn rides_of(path: Path) -> Int { path.steps.count(step => step is :ride(_)) }
 
 // Any way that a traveler might go, whether or not the search finds it.
 pub spec data Way { points: [Point] }
@@ -90,7 +90,7 @@ pub spec data Way { points: [Point] }
 pub spec fn can_step(index: Index, limits: Limits, from: Point, to: Point) -> Bool {
   opaque
 
-  any hop: Hop { allows(index, limits, from, hop, to) }
+  any step: Step { allows(index, limits, from, step, to) }
 }
 
 pub spec fn is_open(index: Index, limits: Limits, way: Way) -> Bool {

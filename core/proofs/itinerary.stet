@@ -27,14 +27,14 @@ pub proof fn found_path_can_be_made(
 
   spec wait = itinerary.leaves - start.time
   keeps_time(network, index, limits, path, itinerary.legs, wait)
-  if path.hops.find_where(hop => hop is :ride(_)) is some(first) {
-    hop_can_be_taken(
+  if path.steps.find_where(step => step is :ride(_)) is some(first) {
+    step_can_be_taken(
       network,
       index,
       limits,
       terms,
       path.points[first],
-      path.hops[first],
+      path.steps[first],
       path.points[first + 1],
       itinerary.legs[first],
     )
@@ -55,8 +55,8 @@ pub proof fn path_can_be_followed(
 ) {
   require index.is_forward_of(network) and limits.enforce(terms, network)
   require is_traveled(index, limits, path) and path.points[0].stop < network.stops.size
-  require spells_hops(network, legs, path.hops, path.points[0].time + wait)
-  require wait == 0 or is_timed_for_its_first_ride(legs, path.hops, path.points[0].time + wait)
+  require spells_steps(network, legs, path.steps, path.points[0].time + wait)
+  require wait == 0 or is_timed_for_its_first_ride(legs, path.steps, path.points[0].time + wait)
 
   spec from = network.stops[path.points[0].stop]
   spec leaves = path.points[0].time + wait
@@ -66,15 +66,15 @@ pub proof fn path_can_be_followed(
 
   keeps_time(network, index, limits, path, legs, wait)
   prove every at, leg in legs {
-    is_hop(network, terms, path.points[at], path.points[at + 1], leg)
+    is_step(network, terms, path.points[at], path.points[at + 1], leg)
   } by {
-    hop_can_be_taken(
+    step_can_be_taken(
       network,
       index,
       limits,
       terms,
       path.points[at],
-      path.hops[at],
+      path.steps[at],
       path.points[at + 1],
       leg,
     )
@@ -90,39 +90,39 @@ proof fn keeps_time(
   wait: Int,
 ) {
   require index.is_forward_of(network) and is_traveled(index, limits, path)
-  require spells_hops(network, legs, path.hops, path.points[0].time + wait)
+  require spells_steps(network, legs, path.steps, path.points[0].time + wait)
 
-  spec first = path.hops.find_where(hop => hop is :ride(_)) else legs.size
+  spec first = path.steps.find_where(step => step is :ride(_)) else legs.size
   claim every at in 0..=legs.size {
     time_after(legs, at, path.points[0].time + wait)
       == path.points[at].time + if at <= first { wait } else { 0 }
   }
 
-  prove every at, hop in path.hops {
-    match hop {
+  prove every at, step in path.steps {
+    match step {
       :walk(link) => path.points[at + 1].time == path.points[at].time + link.seconds
       :ride(_) => path.points[at + 1].time == legs[at].arrives
     }
   }
 }
 
-spec fn is_hop(network: Network, terms: Terms, from: Point, to: Point, leg: Leg) -> Bool {
+spec fn is_step(network: Network, terms: Terms, from: Point, to: Point, leg: Leg) -> Bool {
   network.stops.get(from.stop) == leg.from
     and network.stops.get(to.stop) == leg.to
     and can_take(network, terms, leg, if leg.ride is none { leg.leaves } else { from.time })
 }
 
-proof fn hop_can_be_taken(
+proof fn step_can_be_taken(
   network: Network,
   index: Index,
   limits: Limits,
   terms: Terms,
   from: Point,
-  hop: Hop,
+  step: Step,
   to: Point,
   leg: Leg,
 ) {
   require index.is_forward_of(network) and limits.enforce(terms, network)
-  require allows(index, limits, from, hop, to) and spells_hop(network, leg, hop)
-  claim is_hop(network, terms, from, to, leg)
+  require allows(index, limits, from, step, to) and spells_step(network, leg, step)
+  claim is_step(network, terms, from, to, leg)
 }

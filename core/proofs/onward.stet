@@ -2,9 +2,9 @@
 
 part of onward
 
-proof fn runs_into_after(network: Network, number: Size, steps: Steps) {
-  require steps.count >= 0
-  claim if trip_after(network, number, steps.count) is some(later) {
+proof fn runs_into_after(network: Network, number: Size, handovers: Handovers) {
+  require handovers.count >= 0
+  claim if trip_after(network, number, handovers.count) is some(later) {
     runs_into(network, number, later)
   }
 }
@@ -22,10 +22,10 @@ proof fn runs_into_just(network: Network, number: Size, trips: [Size]) {
   require trip_after(network, number, trips.size) is none
   claim every later: Size { trips.has(later) == runs_into(network, number, later) }
 
-  prove every steps: Steps {
-    if steps.count >= trips.size { trip_after(network, number, steps.count) is none }
+  prove every handovers: Handovers {
+    if handovers.count >= trips.size { trip_after(network, number, handovers.count) is none }
   } by {
-    stays_none(network, number, trips.size, steps.count)
+    stays_none(network, number, trips.size, handovers.count)
   }
 }
 
@@ -57,11 +57,11 @@ proof fn all_are_traced(network: Network, handed: [Size], found: Set<Size>, late
   }
 
   prove every number: Size {
-    every steps: Steps {
-      if trip_after(network, number, steps.count) == later { found.has(number) }
+    every handovers: Handovers {
+      if trip_after(network, number, handovers.count) == later { found.has(number) }
     }
   } by {
-    is_found(network, handed, found, number, steps.count)
+    is_found(network, handed, found, number, handovers.count)
   }
 }
 
@@ -81,7 +81,7 @@ proof fn same_trip_after(network: Network, other: Network, number: Size, others:
 
   if others > 0 {
     same_trip_after(network, other, number, others - 1)
-    runs_into_after(network, number, Steps { count: others - 1 })
+    runs_into_after(network, number, Handovers { count: others - 1 })
   }
 }
 
@@ -97,12 +97,12 @@ pub proof fn lands_alike(network: Network, other: Network, number: Size) {
     }
   }
 
-  prove every steps: Steps {
-    if steps.count >= 0 {
-      trip_after(other, number, steps.count) == trip_after(network, number, steps.count)
+  prove every handovers: Handovers {
+    if handovers.count >= 0 {
+      trip_after(other, number, handovers.count) == trip_after(network, number, handovers.count)
     }
   } by {
-    same_trip_after(network, other, number, steps.count)
+    same_trip_after(network, other, number, handovers.count)
   }
 
   prove every later: Size {

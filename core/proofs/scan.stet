@@ -262,8 +262,8 @@ proof fn step_is_covered(before: Search, after: Search, from: Point, to: Point) 
     after.bounds().covers(to.stop, to.time)
   }
 
-  prove every hop: Hop {
-    if allows(after.index, after.limits, from, hop, to) {
+  prove every step: Step {
+    if allows(after.index, after.limits, from, step, to) {
       to.rides >= from.rides
         and (if before.bounds().covers(from.stop, from.time) {
           after.bounds().covers(to.stop, to.time)
@@ -273,7 +273,7 @@ proof fn step_is_covered(before: Search, after: Search, from: Point, to: Point) 
         })
     }
   } by {
-    if hop is :ride(stretch) and before.bounds().covers(from.stop, from.time) {
+    if step is :ride(stretch) and before.bounds().covers(from.stop, from.time) {
       ride_is_covered(before, after, from, stretch, to)
     }
   }

@@ -34,38 +34,38 @@ pub proof fn mirror_is_open(
     from = way.points[way.points.size - 1 - at]
     to = way.points[way.points.size - at]
     total = way.points[way.points.size - 1].rides
-    prove every hop: Hop {
-      if allows(index, limits, from, hop, to) {
+    prove every step: Step {
+      if allows(index, limits, from, step, to) {
         can_step(other, others, to.mirrored(total), from.mirrored(total))
       }
     } by {
-      hop_has_a_mirror(network, index, limits, other, others, from, hop, to, total)
+      step_has_a_mirror(network, index, limits, other, others, from, step, to, total)
     }
   }
 }
 
-proof fn hop_has_a_mirror(
+proof fn step_has_a_mirror(
   network: Network,
   index: Index,
   limits: Limits,
   other: Index,
   others: Limits,
   from: Point,
-  hop: Hop,
+  step: Step,
   to: Point,
   total: Int,
 ) {
   require index.matches(network) and other.matches(network) and index.direction != other.direction
-  require allows(index, limits, from, hop, to) and others.allow_any_ride()
+  require allows(index, limits, from, step, to) and others.allow_any_ride()
   claim can_step(other, others, to.mirrored(total), from.mirrored(total))
 
-  if hop is :walk(link) {
+  if step is :walk(link) {
     back = Link { from: link.to, to: link.from, seconds: link.seconds }
     prove network.links.get(index.direction.ends(link.from, link.to)) == link.seconds
-    hop_is_a_step(other, others, to.mirrored(total), :walk(back), from.mirrored(total))
+    can_step_by(other, others, to.mirrored(total), :walk(back), from.mirrored(total))
   }
 
-  if hop is :ride(stretch) {
+  if step is :ride(stretch) {
     trip = network.trips[stretch.trip]
     last = trip.stops.size - 1
     prove index.shows(stretch.trip, trip, network.night_ends)
@@ -76,12 +76,12 @@ proof fn hop_has_a_mirror(
       to_call: last - stretch.from_call,
     }
 
-    hop_is_a_step(other, others, to.mirrored(total), :ride(back), from.mirrored(total))
+    can_step_by(other, others, to.mirrored(total), :ride(back), from.mirrored(total))
   }
 }
 
-proof fn hop_is_a_step(index: Index, limits: Limits, from: Point, hop: Hop, to: Point) {
-  require allows(index, limits, from, hop, to)
+proof fn can_step_by(index: Index, limits: Limits, from: Point, step: Step, to: Point) {
+  require allows(index, limits, from, step, to)
   claim can_step(index, limits, from, to)
 }
 
@@ -126,11 +126,11 @@ proof fn leg_is_a_step(
   if leg.ride is some(ride) and network.trip_numbers.get(ride.trip) is some(trip) {
     prove index.shows(trip, network.trips[trip], network.night_ends)
     stretch = Stretch { trip, from_call: ride.from_call, to_call: ride.to_call }
-    hop_is_a_step(index, limits, from, :ride(stretch), to)
+    can_step_by(index, limits, from, :ride(stretch), to)
   }
 
   if leg.ride is none and network.links.get((from.stop, to.stop)) is some(seconds) {
-    hop_is_a_step(index, limits, from, :walk(Link { from: from.stop, to: to.stop, seconds }), to)
+    can_step_by(index, limits, from, :walk(Link { from: from.stop, to: to.stop, seconds }), to)
   }
 }
 
