@@ -6,7 +6,7 @@ import ./index { Index }
 import ./network { Network }
 import ./promises { Terms, can_follow, can_make, can_take, ends_at, rides_in, time_after }
 import ./scan { Limits, Path, Start, Step, Stretch }
-import ./way { Point, allows, is_sound, is_traveled, leads, rides_of }
+import ./way { Point, allows, is_sound, is_traveled, rides_of }
 
 pub data Itinerary {
   // The last moment at which the traveler can set off.

@@ -12,8 +12,7 @@ import ./live { Update }
 import ./loops { close_loops, closes_just_loops }
 import ./network { Network }
 import ./promises {
-  Terms, answers, can_make, checks_in_on_time, has_fair_connections, is_reliable, rides_in,
-  terms_for,
+  Terms, answers, can_make, checks_in_on_time, has_fair_connections, is_reliable, terms_for,
 }
 import ./query { Query, Request }
 import ./scan { Limits, Path, Start, scan }
@@ -24,8 +23,8 @@ import ./tradeoff {
 }
 import ./updates { follow_update }
 import ./way {
-  Point, Way, is_open, is_rival, is_sound, legs_are_a_rival, mirror_is_open, miss_nothing,
-  path_is_a_way, rides_of, rival_is_matched, stays_open, way_along, way_of,
+  Point, Way, is_open, is_rival, is_sound, legs_are_a_rival, mirror_is_open, miss_nothing, rides_of,
+  rival_is_matched, stays_open, way_along, way_of,
 }
 
 // A timetable and the latest news of its trips, ready to be searched.

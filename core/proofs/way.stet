@@ -1,12 +1,6 @@
-// Where ways come from: a path that was found, an itinerary that can be made, or another way that's
-// run backward.
+// Where ways come from: an itinerary that can be made, or another way that's run backward.
 
 part of way
-
-pub proof fn path_is_a_way(index: Index, limits: Limits, path: Path) {
-  require is_traveled(index, limits, path)
-  claim is_open(index, limits, way_along(path))
-}
 
 // Whether a way is open doesn't depend on a search's deadline, or on how many rides it may take.
 pub proof fn stays_open(index: Index, limits: Limits, others: Limits, way: Way) {
