@@ -3,6 +3,7 @@
 part proofs/itinerary
 
 import ./index { Index }
+import ./live { LiveTrip }
 import ./network { Network }
 import ./promises { Terms, can_follow, can_make, can_take, ends_at, rides_in, time_after }
 import ./scan { Limits, Path, Start, Step, Stretch }
@@ -27,6 +28,10 @@ pub data Ride {
   // The traveler has to be at the stop by then. It's none if they're already aboard, and the leg
   // then starts at the query's time, from the trip's next call.
   boarding_closes: Int?,
+}
+
+internal fn Ride.trip_in(self, network: Network) -> read LiveTrip {
+  network.trip(@trip) else panic("a ride names a trip of its network")
 }
 
 internal spec fn Itinerary.spells(self, network: Network, path: Path, ready: Int) -> Bool {

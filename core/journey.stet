@@ -3,10 +3,11 @@
 import ./index { Index }
 import ./itinerary { Itinerary, Ride, found_path_can_be_made }
 import ./network { Network }
+import ./overnight
 import ./promises {
   Terms, answers, checks_in_on_time, keeps_printed_times, has_fair_connections, is_fair,
   is_the_best_fallback, boardings, has_true_connections, is_connected, is_fallback, ready_for,
-  has_a_night_aboard, terms_for,
+  terms_for,
 }
 import ./query { Request }
 import ./scan { Limits, Start, scan }
@@ -44,17 +45,22 @@ pub spec fn is_marked(journey: Journey, margin_minutes: Int) -> Bool {
   }
 }
 
-// Ranks how likely a journey is to strand its traveler, with the worst kind of trouble first. The
-// wait for the first ride doesn't count as a night out, as it's spent where they already are.
-internal fn Journey.exposure(self, network: Network) -> (Int, Int, Int) {
-  first = @connections.first() else return (0, 0, 0)
-  first_ride = @itinerary.legs[first.leg].ride else panic("a connection is a boarding")
-  (
-    Int(lies_over_during(network, first_ride))
-      + @connections[1..].count(connection => connection.is_overnight),
-    @connections.count(connection => connection.is_at_risk),
-    @connections.count(connection => connection.is_last_tonight),
-  )
+// How likely a journey is to strand its traveler. The fields are compared from the top, so the
+// worst kind of trouble comes first.
+internal data Exposure { nights_on_the_way: Int, connections_at_risk: Int, last_connections: Int }
+
+pub Exposure is Ordered
+
+internal fn Exposure.is_safe(self) -> Bool {
+  @nights_on_the_way == 0 and @connections_at_risk == 0 and @last_connections == 0
+}
+
+internal fn Journey.exposure(self, network: Network) -> Exposure {
+  Exposure {
+    nights_on_the_way: overnight.nights_on_the_way(network, self),
+    connections_at_risk: @connections.count(connection => connection.is_at_risk),
+    last_connections: @connections.count(connection => connection.is_last_tonight),
+  }
 }
 
 pub fn assess(
@@ -86,11 +92,8 @@ pub fn assess(
 
     if leg.ride is some(ride) and ride.boarding_closes is some(closes) {
       fallback = fallback_for(network, index, request, ride, closes)
-
-      // Someone who plans ahead for a deadline isn't waiting until their first boarding closes.
-      is_waiting = query.goal() == :arrive_early or not connections.is_empty()
-      is_overnight = outlasts_the_night(network, ride, if is_waiting { ready } else { closes })
-        or lies_over_during(network, ride)
+      waits_from = overnight.wait_starts(query, connections.is_empty(), ready, closes)
+      is_overnight = overnight.is_overnight(network, ride, waits_from)
       connections.push(
         connection(position, closes - ready, query.margin_minutes, fallback, is_overnight)
       )
@@ -101,18 +104,6 @@ pub fn assess(
   }
 
   Journey { itinerary, connections }
-}
-
-fn outlasts_the_night(network: Network, ride: Ride, ready: Int) -> Bool {
-  trip = network.trip(ride.trip) else panic("a ride names a trip of its network")
-  network.is_overnight_wait(trip, ride.from_call, ready)
-}
-
-fn lies_over_during(network: Network, ride: Ride) -> Bool {
-  claim result == has_a_night_aboard(network, ride)
-
-  trip = network.trip(ride.trip) else panic("a ride names a trip of its network")
-  network.lies_over_between(trip, ride.from_call, ride.to_call)
 }
 
 fn connection(
@@ -142,7 +133,7 @@ fn fallback_for(
   claim if result is some(way) { is_fallback(network, request.query, ride, way) }
   claim if result is some(way) { keeps_printed_times(network, way) }
 
-  trip = network.trip(ride.trip) else panic("a ride names a trip of its network")
+  trip = ride.trip_in(network)
   call = trip.schedule.calls[ride.from_call]
 
   // The panic below can't happen.

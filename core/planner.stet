@@ -173,7 +173,7 @@ fn Planner.without_needless_waits(self, request: Request, start: Start, path: Pa
 
   latest = backward.last() else panic("a way that was found forward can be found backward")
   late = @journey(request, @retrace(start.stop, request.target, latest, path.arrives))
-  if late.exposure(@network) == (0, 0, 0) { return late }
+  if late.exposure(@network).is_safe() { return late }
 
   first_rides = Itinerary.new(@network, path, start.time)
   spec terms = terms_for(@network, request.query)
