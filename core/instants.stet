@@ -320,15 +320,7 @@ pub fn Instants.explore_from_each(
         or any start in starts { can_reach(network, avoided, start, place) })
   }
 
-  for at, start in starts {
-    invariant every place: Place {
-      reached.has(place)
-        == ((old reached).has(place)
-          or any done in starts[..at] { can_reach(network, avoided, done, place) })
-    }
-
-    @explore(network, avoided, start, edit reached)
-  }
+  for start in starts { @explore(network, avoided, start, edit reached) }
 }
 
 // Adds the places that are one move away. This runs for each place that's reached, so it makes no
