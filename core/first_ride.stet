@@ -16,7 +16,7 @@ data Rank {
   closes_after_another: Bool,
   // The change only moves to another stop to get such a ride.
   moves_the_change: Bool,
-  // If there's none at any stop, the ride that comes nearest to closing first is taken.
+  // If no stop has one, the change stays, and takes the ride that comes nearest to closing first.
   seconds_after_the_first: Int,
   // Then it's the one with the most time to spare.
   spare_negated: Int,
